@@ -1,0 +1,125 @@
+// A fragment is a flat list of items: characters, tags and comments. This module says what it means
+// for such a list to be sound, and what its words are.
+import ./element { Element }
+import ./rules { Rules }
+
+pub data Attribute { name: Text, value: Text }
+
+// A Tag is shared, so that a list of items is small and quick to copy.
+pub data Tag { element: Element, attributes: List<Attribute> = [] }
+
+// `void` is an element that has no end tag, such as br.
+pub type Item =
+  | char(Char)
+  | open(Frozen<Tag>)
+  | close(Element)
+  | void(Frozen<Tag>)
+  | comment(Frozen<Text>)
+
+// Returns the item that starts this element, which is all of it if it's void.
+pub fn start(take tag: Tag) -> Item {
+  if tag.element.is_void() { :void(Frozen.of(tag)) } else { :open(Frozen.of(tag)) }
+}
+
+pub fn Item.element(self) -> Element? {
+  match self {
+    :open(tag) | :void(tag) => tag.element
+    :close(element) => element
+    :char(_) | :comment(_) => none
+  }
+}
+
+pub fn Item.is_block(self) -> Bool { @element() is some(element) and element.is_block() }
+
+// These are the characters that HTML collapses. A no-break space isn't one.
+pub fn Item.is_space(self) -> Bool { self is :char(' ' | '\t' | '\n' | '\r' | '\x0c') }
+
+// What an item is to a reader: part of a word, something that keeps words apart, or neither.
+pub type Role = letter(Char) | gap | unseen
+
+pub fn Item.role(self) -> Role {
+  if @is_space() { return :gap }
+  if self is :char(char) { return :letter(char) }
+  if @element() is some(element) and element.separates_words() { :gap } else { :unseen }
+}
+
+// Returns whether `item` may come next, inside the `open` elements.
+pub fn fits(rules: Rules, open: [Element], item: Item) -> Bool {
+  claim result == may_follow(rules, open, item)
+
+  match item {
+    :char(_) => rules.holds_text(open.last())
+    :open(tag) => not tag.element.is_void() and rules.allows(open, tag.element)
+    :void(tag) => tag.element.is_void() and rules.allows(open, tag.element)
+    :close(element) => open.last() == element
+    :comment(_) => true
+  }
+}
+
+// Updates the `open` elements for an item that fits.
+pub fn step_over(edit open: List<Element>, item: Item) {
+  claim open == stepped(old open, item)
+
+  if item is :open(tag) { open.push(tag.element) }
+  if item is :close(_) { _ = open.pop() }
+}
+
+// Every tag is balanced, and everything is nested as the rules allow.
+pub spec fn is_sound(rules: Rules, items: [Item]) -> Bool {
+  is_nested(rules, items) and left_open(items).size == 0
+}
+
+// Like `is_sound`, but elements may still be open at the end.
+pub spec fn is_nested(rules: Rules, items: [Item]) -> Bool {
+  last = items.last() else return true
+  before = items[..items.size - 1]
+  is_nested(rules, before) and may_follow(rules, left_open(before), last)
+}
+
+pub spec fn may_follow(rules: Rules, open: [Element], item: Item) -> Bool {
+  match item {
+    :char(_) => rules.holds_text(open.last())
+    :open(tag) => not tag.element.is_void() and may_hold(rules, open, tag.element)
+    :void(tag) => tag.element.is_void() and may_hold(rules, open, tag.element)
+    :close(element) => open.last() == element
+    :comment(_) => true
+  }
+}
+
+pub spec fn may_hold(rules: Rules, open: [Element], child: Element) -> Bool {
+  rules.holds(open.last(), child)
+    and every ban in rules.bans { not (ban.inner == child and open.has(ban.outer)) }
+}
+
+// The elements that are open after these items, outermost first.
+pub spec fn left_open(items: [Item]) -> [Element] {
+  last = items.last() else return []
+  stepped(left_open(items[..items.size - 1]), last)
+}
+
+pub spec fn stepped(open: [Element], item: Item) -> [Element] {
+  match item {
+    :open(tag) => open + [tag.element]
+    :close(_) if open.size > 0 => open[..open.size - 1]
+    else => open
+  }
+}
+
+// The visible words in order, each with a space before it. Two lists have the same `words` only if
+// no word is lost, added, moved, cut in two or run into its neighbor.
+pub spec fn words(items: [Item]) -> [Char] {
+  last = items.last() else return []
+  before = items[..items.size - 1]
+  :letter(char) = last.role() else return words(before)
+  if ends_in_word(before) { words(before) + [char] } else { words(before) + [' ', char] }
+}
+
+// A letter that came next would be part of the last word.
+pub spec fn ends_in_word(items: [Item]) -> Bool {
+  last = items.last() else return false
+  match last.role() {
+    :letter(_) => true
+    :gap => false
+    :unseen => ends_in_word(items[..items.size - 1])
+  }
+}
