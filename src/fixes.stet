@@ -1,0 +1,43 @@
+// The repairs that can be made to a fragment, and how each is described.
+import ./element { Element }
+
+pub type Fix =
+  | reencoded
+  | escaped_bracket
+  | closed_quote(Text)
+  | closed_comment
+  | removed_declaration
+  | removed_unknown(Text)
+  | removed_hidden(Text)
+  | removed_attribute(Text)
+  | rewrote_end_br
+  | expanded(Element)
+  | added_end(Element)
+  | removed_end(Element)
+  | removed(Element)
+  | added(Element)
+  | interrupted(Element)
+
+// `line` is a line of the text as it was received.
+pub data Repair { line: Int, fix: Fix }
+
+pub fn Fix.message(self) -> Text {
+  match self {
+    :reencoded => "Read bytes that aren't UTF-8 as Windows-1252"
+    :escaped_bracket => "Kept an unfinished tag as text"
+    :closed_quote(name) => "Closed a quote in <{name}>"
+    :closed_comment => "Closed a comment that ran to the end"
+    :removed_declaration => "Removed a declaration"
+    :removed_unknown(name) => "Removed the unknown tag <{name}>, and kept any text"
+    :removed_hidden(name) => "Removed <{name}> with its contents, which readers don't see"
+    :removed_attribute(name) => "Removed the broken or repeated attribute {name}"
+    :rewrote_end_br => "Changed </br> to <br>"
+    :expanded(element) => "Gave <{element.name}/> an end tag"
+    :added_end(element) => "Added the missing </{element.name}>"
+    :removed_end(element) => "Removed a stray </{element.name}>"
+    :removed(element) if element.is_void() => "Removed <{element.name}>, which isn't allowed there"
+    :removed(element) => "Removed <{element.name}>, which isn't allowed there, and kept any text"
+    :added(element) => "Added <{element.name}> around content that needs it"
+    :interrupted(element) => "Closed <{element.name}> early, and reopened it for any text left"
+  }
+}

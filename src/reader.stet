@@ -1,0 +1,225 @@
+// Turns HTML into items, in the order they're written, and mends mistakes inside single tags.
+//
+// A browser hides all the words that follow an unclosed quote or an unfinished tag. Those are the
+// words that a repair has to keep, so this finds where each tag ends for itself.
+import html
+import html/scan
+import ./element { Element }
+import ./fixes { Fix, Repair }
+import ./items { Attribute, Item, Tag }
+
+// `lines` has the line that each item came from.
+pub data Source { items: List<Item> = [], lines: List<Int> = [], repairs: List<Repair> = [] }
+
+// Readers never see what's in these elements.
+const hidden_elements: List<Text> = ["script", "style", "title", "template", "xml"]
+
+const name_chars = ascii_set_where(c => c is 'a'..='z' | 'A'..='Z' | '0'..='9' | '-' | '_' | ':')
+const blanks = ascii_set(" \t\n\x0c")
+const between_attributes = ascii_set(" \t\n\x0c/")
+
+// `unended` has the hidden elements that are known to have no end tag in the rest of the text.
+type Reader { source: Source = Source {}, line: Int = 1, unended: Set<Text> = Set() }
+
+pub fn read(written: Str) -> Source {
+  text = scan.normalize_text(written.trim_prefix("\u{feff}"))
+  var reader = Reader {}, rest: Str = text
+  while not rest.is_empty() {
+    size = reader.read_next(rest)
+    reader.line += rest[..size].count("\n")
+    rest = rest[size..]
+  }
+
+  take reader.source
+}
+
+// Like `read`, for a file that may be in Windows-1252, wholly or in parts.
+pub fn read_bytes(bytes: [u8]) -> Source {
+  if bytes.utf8() is some(text) { return read(text) }
+
+  var text = "", at = 0, first_bad: Size? = none
+  while at < bytes.size {
+    if bytes.decode_char(at) is some((char, size)) {
+      text.push_char(char)
+      at += size
+    } else {
+      // HTML reads a numeric reference below 256 as a byte of Windows-1252.
+      text.add(html.unescape("&#{bytes[at]};"))
+      first_bad = first_bad else at
+      at += 1
+    }
+  }
+
+  var source = read(text)
+  if first_bad is some(bad) {
+    source.repairs.push(Repair { line: bytes[..bad].count(b => b == '\n') + 1, fix: :reencoded })
+  }
+
+  source
+}
+
+// Reads the attributes of a start tag, such as `href="/" class=wide`. Returns none if any is
+// broken.
+pub fn read_attributes(written: Str) -> List<Attribute>? {
+  source = read("<span {written} >")
+  [:open(tag)] = source.items[..] else return none
+  if source.repairs.is_empty() { tag.attributes } else { none }
+}
+
+// Reads whatever `rest` starts with, and returns its size. So do the methods below.
+fn Reader.read_next(edit self, rest: Str) -> Size {
+  if rest.starts_with("<!--") { return @read_comment(rest) }
+  if rest.starts_with("<!") or rest.starts_with("<?") { return @read_declaration(rest) }
+
+  name_start = if rest.starts_with("</") { 2 } else { 1 }
+  if rest.starts_with("<") and rest.get(name_start) is some(first) and first.is_letter() {
+    return @read_tag(rest, name_start)
+  }
+
+  // Text is read a line at a time, so that each character has the right line.
+  size = if rest.starts_with("<") or rest.starts_with("\n") {
+    1
+  } else {
+    rest.find_in(ascii_set("<\n")) else rest.size
+  }
+
+  for char in html.unescape(rest[..size]).chars { @add(:char(char)) }
+  size
+}
+
+fn Reader.read_comment(edit self, rest: Str) -> Size {
+  found = scan.comment(rest.bytes, 0)
+  if not rest[..found.end].ends_with("->") and not rest[..found.end].ends_with("--!>") {
+    @note(:closed_comment)
+  }
+
+  @add(:comment(Frozen.of(copy rest[found.text_start..found.text_end])))
+  found.end
+}
+
+fn Reader.read_declaration(edit self, rest: Str) -> Size {
+  if not (rest[1..].find_in(ascii_set("<>")) is some(end) and rest[1 + end] == '>') {
+    return @keep_bracket()
+  }
+
+  @note(:removed_declaration)
+  rest.find_or_end('>') + 1
+}
+
+fn Reader.read_tag(edit self, rest: Str, name_start: Size) -> Size {
+  name_end = rest.skip(name_start, name_chars)
+  name = rest[name_start..name_end].lower_ascii()
+
+  // An address in angle brackets, such as <ann@example.edu> or <https://example.edu>, is text.
+  is_name = rest.get(name_end) is some(next)
+    and (blanks.has(next) or next is '/' | '>')
+    and not name.ends_with(":")
+  if not is_name { return @keep_bracket() }
+
+  (size, open_quote) = tag_end(rest, name_end) else return @keep_bracket()
+  if name_start == 2 {
+    @add_end_tag(name)
+    return size
+  }
+
+  if hidden_elements.has(name) and @hidden_end(rest, name, size) is some(end) {
+    @note(:removed_hidden(name))
+    return end
+  }
+
+  if open_quote is some(quote) {
+    @note(:closed_quote(name))
+    @add_start_tag(name, "{rest[..size - 1]}{Char(quote)}>")
+  } else {
+    @add_start_tag(name, rest[..size])
+  }
+
+  // As in a browser, a line break straight after <pre> isn't part of its text.
+  if name == "pre" and rest.get(size) == '\n' { size + 1 } else { size }
+}
+
+// Returns the size of the tag that `rest` starts with, and the quote that it leaves open, if any.
+// Returns none if the text ends, or another tag starts, before this one is finished.
+fn tag_end(rest: Str, name_end: Size) -> (Size, u8?)? {
+  var at = name_end
+  loop {
+    at += try rest[at..].find_in(ascii_set("<>="))
+    if rest[at] == '<' { return none }
+    if rest[at] == '>' { return (at + 1, none) }
+
+    at = rest.skip(at + 1, blanks)
+    quote = try rest.get(at)
+    if quote is not '"' | '\'' {
+      at += try rest[at..].find_in(ascii_set("<> \t\n\x0c"))
+      continue
+    }
+
+    (value, after) = rest[at + 1..].cut(quote)
+    if value.find('>') is some(end) and not (after is some(next) and can_follow_value(next)) {
+      return (at + end + 2, quote)
+    }
+
+    if after is none { return none }
+    at += value.size + 2
+  }
+}
+
+// A quote that's followed by anything else is likelier to open a later tag's value.
+fn can_follow_value(next: Str) -> Bool {
+  next.starts_with(">") or next.starts_with("/>") or next.skip(0, blanks) > 0
+}
+
+// Returns the end of a hidden element's end tag. Without one, there's no telling where the hidden
+// part stops, so it's all kept as text.
+fn Reader.hidden_end(edit self, rest: Str, name: Str, contents_start: Size) -> Size? {
+  if @unended.has(name) { return none }
+  end_tag = scan.end_tag_start(rest.bytes, contents_start, name, false)
+  if rest[end_tag..].find('>') is some(end) { return end_tag + end + 1 }
+  @unended.add(name)
+  none
+}
+
+fn Reader.add_start_tag(edit self, name: Str, written: Str) {
+  element = Element.from_name(name) else return @note(:removed_unknown(name))
+  var attributes = List<Attribute>(), seen = Set<Text>()
+  var at = written.skip(1 + name.size, between_attributes)
+  while at < written.size - 1 {
+    (each, end) = scan.attribute(written.bytes, at)
+    at = written.skip(end, between_attributes)
+    key = written[each.name_start..each.name_end].lower_ascii()
+    if seen.has(key) or key.find_in(ascii_set("\"'<=")) is not none {
+      @note(:removed_attribute(key))
+      continue
+    }
+
+    seen.add(key)
+    value = html.unescape_attribute(written[each.value_start..each.value_end])
+    attributes.push(Attribute { name: key, value })
+  }
+
+  @add(items.start(Tag { element, attributes }))
+  if scan.is_self_closing(written.bytes[1..]) and not element.is_void() {
+    @note(:expanded(element))
+    @add(:close(element))
+  }
+}
+
+fn Reader.add_end_tag(edit self, name: Str) {
+  element = Element.from_name(name) else return @note(:removed_unknown("/{name}"))
+  if element is not :br { return @add(:close(element)) }
+  @note(:rewrote_end_br)
+  @add(items.start(Tag { element }))
+}
+
+fn Reader.keep_bracket(edit self) -> Size {
+  @note(:escaped_bracket)
+  @add(:char('<'))
+  1
+}
+
+fn Reader.add(edit self, take item: Item) {
+  @source.items.push(item)
+  @source.lines.push(@line)
+}
+
+fn Reader.note(edit self, take fix: Fix) { @source.repairs.push(Repair { line: @line, fix }) }

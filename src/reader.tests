@@ -1,0 +1,88 @@
+import ./helpers { spelled }
+
+fn reading(written: Str) -> (Text, List<Fix>) {
+  source = read(written)
+  (spelled(source.items), source.repairs.map(repair => repair.fix))
+}
+
+test "tags, attributes, references and comments are read" {
+  expect reading("\u{feff}<P Class=a id='b c'>x &amp; y<BR/>1 < 2</p><!-- n -->")
+    == ("[p class=a id=b c]x & y[br]1 < 2[/p][! n ]", [])
+  expect reading(`<a title="a > b" href=/x?a=1&copy=2>`)
+    == ("[a title=a > b href=/x?a=1&copy=2]", [])
+  expect reading("<pre>\r\n\r\na</pre>") == ("[pre]\na[/pre]", [])
+}
+
+test "the words after an unclosed quote are kept" {
+  expect reading(`<a href="/x>one</a> two`) == ("[a href=/x]one[/a] two", [:closed_quote("a")])
+  expect reading(`<a href="/x>one</a> <a href="/y">two</a>`)
+    == ("[a href=/x]one[/a] [a href=/y]two[/a]", [:closed_quote("a")])
+}
+
+test "what only looks like a tag is kept as text" {
+  for text in ["<ann@example.edu>", "<https://example.edu>", "x<y and z", `<a b="c`, "<! no"] {
+    expect reading(text) == (text, [:escaped_bracket])
+  }
+
+  expect reading("<p some words</p>") == ("<p some words[/p]", [:escaped_bracket])
+}
+
+test "what readers don't see is removed, and listed" {
+  expect reading("a<script>if (a<b) x</SCRIPT>b") == ("ab", [:removed_hidden("script")])
+  expect reading("<style>no end") == ("no end", [:removed_unknown("style")])
+  expect reading("<!DOCTYPE html>a") == ("a", [:removed_declaration])
+  expect reading("<o:p>a</o:p>") == ("a", [:removed_unknown("o:p"), :removed_unknown("/o:p")])
+}
+
+test "other slips in one tag are mended" {
+  expect reading(`<p id=a ID=b ">`)
+    == ("[p id=a]", [:removed_attribute("id"), :removed_attribute(`"`)])
+  expect reading("a</br>b") == ("a[br]b", [:rewrote_end_br])
+  expect reading(`<a id="x"/>`) == ("[a id=x][/a]", [:expanded(:a)])
+  expect reading("<!-- a") == ("[! a]", [:closed_comment])
+}
+
+test "each item and repair has its line" {
+  source = read("a\n<p\n>b<x>")
+  expect source.lines == [1, 1, 2, 3] and source.repairs[0].line == 3
+}
+
+test "bytes that aren't UTF-8 are read as Windows-1252" {
+  source = read_bytes(concat(["é\n", [0x93, 0xe9, 0x94]]))
+  expect spelled(source.items) == "é\n“é”"
+  expect source.repairs == [Repair { line: 2, fix: :reencoded }]
+}
+
+test "attributes that are typed have to be whole" {
+  expect read_attributes("href=/a/") == [Attribute { name: "href", value: "/a/" }]
+  expect read_attributes("") is some([])
+  for bad in [`href="a`, "a>b", "a=1 a=2", "a><b"] { expect read_attributes(bad) is none }
+}
+
+test "any bytes can be read" (bytes: List<u8>) {
+  source = read_bytes(bytes)
+  expect source.lines.size == source.items.size
+}
+
+test "any jumble of markup can be read" (choices: List<u8>) {
+  pieces = [
+    "<",
+    ">",
+    "</",
+    "<a ",
+    "<!--",
+    "-",
+    "!",
+    "=",
+    `"`,
+    "'",
+    "é",
+    " ",
+    "/",
+    "&",
+    "<style>",
+    "</style",
+  ]
+  source = read(choices.map(choice => pieces[choice % pieces.size]).join(""))
+  expect source.lines.size == source.items.size
+}
