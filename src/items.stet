@@ -31,6 +31,9 @@ pub fn Item.element(self) -> Element? {
 
 pub fn Item.is_block(self) -> Bool { @element() is some(element) and element.is_block() }
 
+// A browser starts a new line at this item.
+pub fn Item.ends_line(self) -> Bool { @is_block() or @element() == :br }
+
 // These are the characters that HTML collapses. A no-break space isn't one.
 pub fn Item.is_space(self) -> Bool { self is :char(' ' | '\t' | '\n' | '\r' | '\x0c') }
 

@@ -1,0 +1,34 @@
+// Removes the white space that a browser wouldn't show.
+import ./items { Item, ends_in_word, words }
+
+// Outside pre, each run of white space becomes one space, and none is left at either end of a line.
+pub fn tidy(list: [Item]) -> List<Item> {
+  claim words(result) == words(list)
+  claim result.filter(item => not item.is_space()) == list.filter(item => not item.is_space())
+
+  var kept = List<Item>(), is_in_pre = false, needs_no_space = true, owes_space = false
+  for at, item in list {
+    invariant words(kept) == words(list[..at])
+    invariant kept.filter(each => not each.is_space())
+      == list[..at].filter(each => not each.is_space())
+    invariant ends_in_word(list[..at]) == (ends_in_word(kept) and not owes_space)
+    invariant if needs_no_space { not ends_in_word(kept) }
+
+    if item.is_space() and not is_in_pre {
+      owes_space = not needs_no_space
+      continue
+    }
+
+    if owes_space and not item.ends_line() {
+      kept.push(:char(' '))
+      needs_no_space = true
+    }
+
+    kept.push(item)
+    owes_space = false
+    if item.role() is not :unseen { needs_no_space = item.ends_line() }
+    if item.element() == :pre { is_in_pre = item is :open(_) }
+  }
+
+  kept
+}
