@@ -145,6 +145,10 @@ pub fn Element.is_void(self) -> Bool { @kind().is_void }
 pub fn Element.separates_words(self) -> Bool { @kind().separates_words }
 pub fn Element.is_cell(self) -> Bool { self is :td | :th }
 
+pub fn Element.is_table_part(self) -> Bool {
+  @is_cell() or self is :tr | :thead | :tbody | :tfoot | :caption | :colgroup | :col
+}
+
 pub fn Element.heading_level(self) -> Int? {
   match self {
     :h1 => 1
