@@ -40,6 +40,14 @@ pub fn Builder.offer(edit self, item: Item, may_end_word: Bool) -> Bool {
   true
 }
 
+// Offers each of the moves in turn, and goes on past any that's refused.
+pub fn Builder.offer_all(edit self, moves: [Item], may_end_word: Bool) {
+  claim identical(@rules, old @rules) and words(@built) == words(old @built)
+  claim if not may_end_word { @is_in_word == old @is_in_word }
+
+  for move in moves { _ = @offer(move, may_end_word) }
+}
+
 // Adds a letter. If no text may go here, it starts a new paragraph at the top.
 pub fn Builder.add_letter(edit self, char: Char) {
   proved require Item.char(char).role() is :letter(_)

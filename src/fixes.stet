@@ -17,6 +17,8 @@ pub type Fix =
   | removed(Element)
   | added(Element)
   | interrupted(Element)
+  | moved(Element)
+  | removed_empty(Element)
 
 // `line` is a line of the text as it was received.
 pub data Repair { line: Int, fix: Fix }
@@ -39,5 +41,7 @@ pub fn Fix.message(self) -> Text {
     :removed(element) => "Removed <{element.name}>, which isn't allowed there, and kept any text"
     :added(element) => "Added <{element.name}> around content that needs it"
     :interrupted(element) => "Closed <{element.name}> early, and reopened it for any text left"
+    :moved(element) => "Moved <{element.name}> to where its text is"
+    :removed_empty(element) => "Removed <{element.name}>, which had nothing that it may hold"
   }
 }

@@ -1,4 +1,6 @@
 import ./items { Item }
+import ./rules { Rules }
+import ./writer
 
 // Shows items with no escaping or layout, and with tags in square brackets.
 pub fn spelled(list: [Item]) -> Text {
@@ -16,4 +18,60 @@ pub fn spelled(list: [Item]) -> Text {
   }
 
   text
+}
+
+// Returns the HTML that would be saved, without its line breaks and indents.
+pub fn one_line(list: [Item]) -> Text {
+  writer.write(list).lines().map(line => line.trim()).join("")
+}
+
+// Each number picks a piece of markup, so that most are tags that may or may not belong together.
+pub type Jumble = List<u8>
+
+const tag_names: List<Text> =
+  "p h2 h4 ul ol li blockquote table tr td figure figcaption pre div a em b code font".words()
+    .map(name => copy name)
+
+const other_pieces: List<Text> = [
+  "x", "y", "z", "one two", "é", " ", "\n", "<br>", "<img>", "<hr>", "<wbr>", "<!--c-->",
+  "<a id=n>",
+]
+
+pub fn jumble(choices: Jumble) -> Text {
+  var html = ""
+  for position, choice in choices {
+    // Generated numbers are mostly small, so this spreads them over the pieces.
+    pick = Int(choice) / 3 + position * 7
+    html.add(match choice % 3 {
+      0 => other_pieces[pick % other_pieces.size]
+      1 => "<{tag_names[pick % tag_names.size]}>"
+      else => "</{tag_names[pick % tag_names.size]}>"
+    })
+  }
+
+  html
+}
+
+// The built-in rules, some with text at the top, and some awkward ones.
+pub fn rule_sets() -> List<Rules> {
+  loose = """
+    $all = text p div ul h2 a em br wbr img
+    top div li: $all
+    p h2 a em: text a em wbr
+    ul: li
+    """
+  awkward = """
+    top: div figure table ul br
+    div: text em !code
+    em: text b code
+    b code: text
+    figure: img figcaption
+    figcaption: text code
+    table: tr
+    tr: td
+    td: div table !img
+    ul: li
+    li: figure
+    """
+  [rules.built_in(), rules.parse(loose), rules.parse(awkward)]
 }

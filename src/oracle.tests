@@ -1,0 +1,37 @@
+// The two main rules, written out plainly from SPEC.md, for tests to judge the code by.
+import ./element { Element }
+import ./items { Item }
+import ./rules { Rules }
+
+pub fn is_sound(site: Rules, list: [Item]) -> Bool {
+  var open = List<Element>()
+  for item in list {
+    contents = if open.last() is some(parent) { site.inside[parent] } else { site.top }
+    match item {
+      :char(_) => if not contents.has_text { return false }
+      :open(tag) | :void(tag) => {
+        is_banned = site.bans.any(ban => ban.inner == tag.element and open.has(ban.outer))
+        if is_banned or not contents.elements.has(tag.element) { return false }
+        if item is :open(_) { open.push(tag.element) }
+      }
+      :close(element) => if open.pop() != element { return false }
+      :comment(_) => {}
+    }
+  }
+
+  open.is_empty()
+}
+
+const within_words: List<Text> = [
+  "a", "abbr", "b", "cite", "code", "em", "font", "i", "q", "span", "strong", "sub", "sup", "wbr",
+]
+
+pub fn words(list: [Item]) -> List<Text> {
+  var text = ""
+  for item in list {
+    if item is :char(char) { text.push_char(char) }
+    if item.element() is some(element) and not within_words.has(element.name) { text.push(' ') }
+  }
+
+  text.split_in(ascii_set(" \t\n\r\x0c")).filter(word => not word.is_empty()).map(word => copy word)
+}

@@ -1,0 +1,327 @@
+// Decides which tags to open and close around each item, so that broken markup keeps as much of its
+// meaning as the rules allow. Markup that's already sound is left exactly as it is.
+import ./element { Element }
+import ./fixes { Fix }
+import ./items { Item, Tag }
+import ./rules { Rules }
+import ./wrappers
+
+// An element from the source has the position of its start tag as its `origin`. One that the
+// planner added has none. `content_before` is the planner's `content_count` when it was opened.
+type Opened { tag: Frozen<Tag>, origin: Size?, is_reopened: Bool, content_before: Int }
+
+// An element that the source has open, but that the output doesn't for now. It's opened when
+// there's something to put in it.
+type Waiting { tag: Frozen<Tag>, origin: Size, was_open: Bool }
+
+// Start tags that get special treatment, by their positions. `unwanted` ones are left out, and
+// `late` ones wait until there's something to put in them.
+pub data Exceptions { unwanted: Set<Size> = Set(), late: Set<Size> = Set() }
+
+pub type Planner {
+  rules: read Rules,
+  source: [Item],
+  partners: [Size?],
+  exceptions: read Exceptions,
+  at: Size = 0,
+  stack: List<Opened> = [],
+  open: List<Element> = [],     // the elements of `stack`
+  waiting: List<Waiting> = [],  // in the source's order
+  is_in_word: Bool = false,
+  is_ready_for_text: Bool = false,
+  content_count: Int = 0,
+  // What to add to the output for the last item. For a letter, these come before it.
+  pub readonly moves: List<Item> = [],
+  // Each fix has the position in the source that it's about.
+  pub readonly fixes: List<(Size, Fix)> = [],
+  // The start tags of elements that had to be closed while they were still empty.
+  pub readonly opened_too_soon: Set<Size> = Set(),
+}
+
+pub fn Planner.new(
+  rules: Rules,
+  source: [Item],
+  partners: [Size?],
+  exceptions: Exceptions,
+) -> Planner {
+  Planner { rules, source, partners, exceptions }
+}
+
+// Sets `moves` for the item at this position. Call it for each position in turn.
+pub fn Planner.plan(edit self, at: Size) {
+  @at = at
+  @moves.clear()
+  item = @source[at]
+  role = item.role()
+  if role is :gap { @is_in_word = false }
+  if item is not :char(_) { @is_ready_for_text = false }
+
+  match item {
+    :char(_) if role is :gap => if @rules.holds_text(@open.last()) { @moves.push(item) }
+    :char(_) => {
+      @prepare_for_text()
+      @is_in_word = true
+      @content_count += 1
+    }
+    :open(tag) => @start_element(tag)
+    :close(element) => @end_element(element)
+    :void(tag) => @add_void(tag)
+    :comment(_) => @moves.push(item)
+  }
+}
+
+// Sets `moves` to close whatever the source left open.
+pub fn Planner.finish(edit self) {
+  @moves.clear()
+  @close_to(0)
+  for element in replace(edit @waiting, []) { @give_up_on(element) }
+}
+
+fn Planner.start_element(edit self, tag: Frozen<Tag>) {
+  element = tag.element
+  if @exceptions.unwanted.has(@at) { return @leave_out(element) }
+  if @exceptions.late.has(@at) or @should_wait(tag.value) {
+    @leave_out(element)
+    return @waiting.push(Waiting { tag, origin: @at, was_open: false })
+  }
+
+  if @make_room_for(element) { return @push(tag, @at) }
+  @note(@at, :removed(element))
+  @leave_out(element)
+}
+
+// A phrase between blocks belongs inside whichever block gets its text. An empty one that has
+// attributes can't wait for that, and may be the target of a link.
+fn Planner.should_wait(self, tag: Tag) -> Bool {
+  is_anchor = @partners[@at] == @at + 1 and not tag.attributes.is_empty()
+  not tag.element.is_block()
+    and not @rules.holds_text(@open.last())
+    and @rules.mentions(tag.element)
+    and not is_anchor
+}
+
+fn Planner.end_element(edit self, element: Element) {
+  origin = @partners[@at] else {
+    @note(@at, :removed_end(element))
+    return @leave_out(element)
+  }
+
+  if @stack.find_last_where(opened => opened.origin == origin) is some(depth) {
+    @close_to(depth + 1)
+    if @open[depth] != element {
+      @note(@at, :added_end(@open[depth]))
+      @note(@at, :removed_end(element))
+    }
+
+    _ = @pop()
+    @content_count += 1
+    return
+  }
+
+  if @waiting.find_last_where(waiting => waiting.origin == origin) is some(index) {
+    @give_up_on(@waiting.remove(index))
+  }
+
+  @leave_out(element)
+}
+
+fn Planner.add_void(edit self, tag: Frozen<Tag>) {
+  // A line break between blocks is only there for spacing, and doesn't deserve a paragraph.
+  is_spacing =
+    tag.element is :br and not @rules.holds_text(@open.last()) and not @rules.allows(@open, :br)
+  if not is_spacing and @make_room_for(tag.element) {
+    @moves.push(:void(tag))
+    @content_count += 1
+  } else {
+    @note(@at, :removed(tag.element))
+    @leave_out(tag.element)
+  }
+}
+
+// Where a block's tag is left out, a paragraph that has no end tag of its own ends there.
+fn Planner.leave_out(edit self, element: Element) {
+  if not element.is_block() { return }
+  depth = @block_depth()
+  if depth == 0 { return }
+  block = @open[depth - 1]
+  is_paragraph = block is :p or block.heading_level() is not none
+  is_added_for_text = @stack[depth - 1].origin is none and @rules.holds_text(block)
+  if is_added_for_text or (is_paragraph and not @is_paired(depth - 1)) { @close_to(depth - 1) }
+}
+
+fn Planner.prepare_for_text(edit self) {
+  if @is_ready_for_text { return }
+  @reopen_blocks(none)
+  _ = @make_room(none)  // The top always has room for text.
+  @reopen_phrases()
+  @is_ready_for_text = true
+}
+
+// Opens and closes elements until `element` may come next, or returns false if it can't.
+fn Planner.make_room_for(edit self, element: Element) -> Bool {
+  if @waiting.is_empty() and @rules.allows(@open, element) { return true }
+  if not @rules.mentions(element) { return false }
+  if element.is_block() {
+    @reopen_blocks(element)
+    return @make_room(element)
+  }
+
+  // A picture is worth a paragraph of its own. Other things in a line are only worth splitting a
+  // phrase for.
+  if element.kind() is :object and element is not :br {
+    @reopen_blocks(none)
+    if not @make_room(element) { return false }
+    @reopen_phrases()
+  } else if not @rules.allows(@open, element) or @rules.holds_text(@open.last()) {
+    @prepare_for_text()
+    @is_ready_for_text = false
+  }
+
+  for depth in reverse @block_depth()..@open.size + 1 {
+    if @rules.allows(@open[..depth], element) {
+      @close_early(depth)
+      return true
+    }
+  }
+
+  false
+}
+
+// Prefers to close elements that may only be missing their end tags, then to add wrappers, and last
+// to close a container such as a list. A content of none stands for text.
+fn Planner.make_room(edit self, content: Element?) -> Bool {
+  for depth in reverse 0..@open.size + 1 {
+    if @accepts(depth, content) {
+      @close_early(depth)
+      return true
+    }
+
+    if depth == 0 or @keeps_in(depth - 1, content) { break }
+    if @is_paired(depth - 1) and not @rules.holds_text(@open[depth - 1]) { break }
+  }
+
+  for depth in reverse 0..@block_depth() + 1 {
+    is_added = depth > 0 and @stack[depth - 1].origin is none
+    if not is_added and wrappers.find(@rules, @open[..depth], content) is some(path) {
+      @close_early(depth)
+      for element in path {
+        @note(@at, :added(element))
+        @push(Frozen.of(Tag { element }), none)
+      }
+
+      return true
+    }
+
+    if depth > 0 and @keeps_in(depth - 1, content) { break }
+  }
+
+  false
+}
+
+fn Planner.accepts(self, depth: Size, content: Element?) -> Bool {
+  element = content else return @rules.holds_text(@open[..depth].last())
+  @rules.allows(@open[..depth], element)
+}
+
+// A table isn't torn apart for an element that's in one of its cells. The element gives way.
+fn Planner.keeps_in(self, depth: Size, content: Element?) -> Bool {
+  element = content else return false
+  @open[depth].is_cell() and (@is_paired(depth) or not element.is_table_part())
+}
+
+// Opens the waiting blocks that the source's position is directly in. For a block, it only opens
+// them as far as one that can hold it.
+fn Planner.reopen_blocks(edit self, block: Element?) {
+  if @waiting.is_empty() or @is_in_word { return }
+  innermost = @stack[..@block_depth()].last_where(opened => opened.origin is not none)?.origin
+  candidates = @waiting.filter(waiting => {
+    waiting.tag.element.is_block() and waiting.origin > (innermost else -1)
+  })
+
+  last = candidates.find_last_where(waiting => {
+    element = block else return true
+    @rules.holds(waiting.tag.element, element)
+  }) else return
+
+  for waiting in candidates[..last + 1] {
+    if @make_room(waiting.tag.element) { @reopen(waiting) }
+  }
+}
+
+fn Planner.reopen_phrases(edit self) {
+  for waiting in copy @waiting {
+    element = waiting.tag.element
+    if not element.is_block() and @rules.allows(@open, element) { @reopen(waiting) }
+  }
+}
+
+fn Planner.reopen(edit self, waiting: Waiting) {
+  @waiting.retain(other => other.origin != waiting.origin)
+  if waiting.was_open {
+    return @push(Frozen.of(waiting.tag.without_id()), waiting.origin, is_reopened: true)
+  }
+
+  // If all that it waited for was a paragraph, that's the whole repair.
+  has_own_wrapper = @stack.last() is some(parent) and parent.origin is none
+  if not has_own_wrapper or @exceptions.late.has(waiting.origin) {
+    @note(waiting.origin, :moved(waiting.tag.element))
+  }
+
+  @push(waiting.tag, waiting.origin)
+}
+
+fn Planner.give_up_on(edit self, waiting: Waiting) {
+  if not waiting.was_open { @note(waiting.origin, :removed_empty(waiting.tag.element)) }
+}
+
+// Like `close_to`, where it's to make room for something else.
+fn Planner.close_early(edit self, depth: Size) {
+  for opened in @stack[depth..] {
+    // An empty cell keeps the columns in line.
+    is_worth_keeping = opened.tag.element.is_cell() or opened.is_reopened
+    if opened.origin is some(origin)
+        and opened.content_before == @content_count
+        and not is_worth_keeping {
+      @opened_too_soon.add(origin)
+    }
+  }
+
+  @close_to(depth)
+}
+
+// Closes elements until `depth` are open. Those whose end tags are still to come wait to be
+// reopened.
+fn Planner.close_to(edit self, depth: Size) {
+  while @stack.size > depth {
+    opened = @pop()
+    origin = opened.origin else continue
+    if @partners[origin] is none {
+      @note(origin, :added_end(opened.tag.element))
+      continue
+    }
+
+    if not opened.is_reopened { @note(origin, :interrupted(opened.tag.element)) }
+    place = @waiting.partition_point(waiting => waiting.origin < origin)
+    @waiting.insert(place, Waiting { tag: opened.tag, origin, was_open: true })
+  }
+}
+
+fn Planner.push(edit self, tag: Frozen<Tag>, origin: Size?, is_reopened: Bool = false) {
+  @moves.push(:open(tag))
+  @open.push(tag.element)
+  @stack.push(Opened { tag, origin, is_reopened, content_before: @content_count })
+}
+
+fn Planner.pop(edit self) -> Opened {
+  @moves.push(:close(@open.remove(@open.size - 1)))
+  @stack.remove(@stack.size - 1)
+}
+
+// Returns how many of the open elements are blocks. They always come before the phrases.
+fn Planner.block_depth(self) -> Size { @open.partition_point(element => element.is_block()) }
+
+fn Planner.is_paired(self, depth: Size) -> Bool {
+  @stack[depth].origin is some(origin) and @partners[origin] is not none
+}
+
+fn Planner.note(edit self, at: Size, take fix: Fix) { @fixes.push((at, fix)) }
