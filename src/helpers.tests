@@ -1,4 +1,6 @@
+import ./document { Change, Document, Edited }
 import ./items { Item }
+import ./reader
 import ./rules { Rules }
 import ./writer
 
@@ -74,4 +76,38 @@ pub fn rule_sets() -> List<Rules> {
     li: figure
     """
   [rules.built_in(), rules.parse(loose), rules.parse(awkward)]
+}
+
+// A document with a caret, or a selection in `from..to`.
+pub data Scene { document: Document, from: Size, to: Size }
+
+// Reads sound HTML in which | marks the caret, or two of them mark the ends of a selection.
+pub fn scene(marked: Str, site: Rules = rules.built_in()) -> Scene {
+  var list = List<Item>(), marks = List<Size>()
+  for item in reader.read(marked).items {
+    if item == :char('|') { marks.push(list.size) } else { list.push(item) }
+  }
+
+  empty = document.open(site, reader.Source {}).0
+  built = empty.changed(Change { from: 0, to: 0, items: list, caret: 0 }).document
+  if built.items != list { panic("the scene isn't sound: {marked}") }
+  Scene { document: built, from: marks.first() else 0, to: marks.last() else 0 }
+}
+
+// Returns a document as it is, with | at the caret.
+pub fn marked(edited: Edited) -> Text {
+  list = edited.document.items
+  "{spelled(list[..edited.caret])}|{spelled(list[edited.caret..])}"
+    .replace("[", "<")
+    .replace("]", ">")
+}
+
+// Returns a scene under each set of rules, with a selection that the two numbers choose.
+pub fn generated_scenes(written: Jumble, first: u8, second: u8) -> List<Scene> {
+  rule_sets().map(site => {
+    opened = document.open(site, reader.read(jumble(written))).0
+    (one, other) =
+      (Int(first) * 7 % (opened.items.size + 1), Int(second) * 11 % (opened.items.size + 1))
+    Scene { document: opened, from: min(one, other), to: max(one, other) }
+  })
 }

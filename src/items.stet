@@ -26,6 +26,13 @@ pub fn start(take tag: Tag) -> Item {
   if tag.element.is_void() { :void(Frozen.of(tag)) } else { :open(Frozen.of(tag)) }
 }
 
+pub fn tag_at(list: [Item], start: Size) -> Tag {
+  match list[start] {
+    :open(tag) | :void(tag) => tag.value
+    else => panic("an element starts at this position")
+  }
+}
+
 pub fn Item.element(self) -> Element? {
   match self {
     :open(tag) | :void(tag) => tag.element

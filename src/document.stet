@@ -1,0 +1,106 @@
+// A fragment that's being edited. Every edit makes a new Document, and every Document is sound.
+import ./element { Element }
+import ./fixes { Repair }
+import ./items { Item, Tag, fits, is_sound, left_open, step_over, words }
+import ./reader { Source }
+import ./repair
+import ./rules { Rules }
+import ./spacing
+
+// A position in a Document is an index into `items`. The caret at a position is before that item.
+pub type Document { pub readonly rules: Rules, pub readonly items: List<Item> }
+  claim is_sound(@rules, @items)
+
+// A proposal to replace the items in `from..to`. `caret` is a position in the list that results.
+pub data Change { from: Size, to: Size, items: List<Item>, caret: Size }
+
+pub data Edited { document: Document, caret: Size }
+
+// Why an edit can't be made, in words for the user.
+pub data Refusal { message: Text }
+
+// Repairs a fragment that has been read, and lists the repairs in the order of their lines.
+pub fn open(rules: Rules, source: Source) -> (Document, List<Repair>) {
+  claim identical(result.0.rules, rules) and words(result.0.items) == words(source.items)
+
+  repaired = repair.repair(rules, source.items)
+  found = repaired.fixes.map(((at, fix)) => Repair { line: source.lines[at], fix })
+  document = rebuilt(rules, spacing.tidy(repaired.items), 0, Set()).document
+  (document, (source.repairs + found).sorted_by(each => each.line))
+}
+
+// Makes a change, and repairs whatever it would have broken.
+pub fn Document.changed(self, change: Change) -> Edited {
+  claim identical(result.document.rules, @rules)
+  claim words(result.document.items)
+    == words(@items[..change.from] + change.items + @items[change.to..])
+
+  var proposed = copy @items[..change.from]
+  proposed.extend(change.items)
+  proposed.extend(@items[change.to..])
+  rebuilt(@rules, proposed, change.caret, Set())
+}
+
+// Removes the elements that start at these positions, but not their contents.
+pub fn Document.without_tags(self, starts: Set<Size>, caret: Size) -> Edited {
+  claim identical(result.document.rules, @rules) and words(result.document.items) == words(@items)
+
+  rebuilt(@rules, @items, caret, starts)
+}
+
+fn rebuilt(rules: Rules, list: [Item], caret: Size, unwanted: Set<Size>) -> Edited {
+  claim identical(result.document.rules, rules) and words(result.document.items) == words(list)
+
+  repaired = repair.repair(rules, list, caret, unwanted)
+  Edited { document: Document { rules, items: repaired.items }, caret: repaired.caret }
+}
+
+// Returns whether the change can be made just as it is, with no repair.
+pub fn Document.admits(self, change: Change) -> Bool {
+  var stack = @open_at(change.from)
+  for item in change.items {
+    if not fits(@rules, stack, item) { return false }
+    step_over(edit stack, item)
+  }
+
+  stack == @open_at(change.to)
+}
+
+// Returns the elements around a position, outermost first.
+pub fn Document.open_at(self, position: Size) -> List<Element> {
+  claim result == left_open(@items[..position])
+
+  var stack = List<Element>()
+  for at in 0..position {
+    invariant stack == left_open(@items[..at])
+
+    step_over(edit stack, @items[at])
+  }
+
+  stack
+}
+
+// Like `open_at`, but returns the positions of their start tags.
+pub fn Document.path(self, position: Size) -> List<Size> {
+  var starts = List<Size>()
+  for at, item in @items[..position] {
+    if item is :open(_) { starts.push(at) }
+    if item is :close(_) { _ = starts.pop() }
+  }
+
+  starts
+}
+
+pub fn Document.tag(self, start: Size) -> Tag { items.tag_at(@items, start) }
+
+// Returns the position just after the element that starts at `start`.
+pub fn Document.end_of(self, start: Size) -> Size {
+  var depth = 0
+  for at in start..@items.size {
+    if @items[at] is :open(_) { depth += 1 }
+    if @items[at] is :close(_) { depth -= 1 }
+    if depth == 0 { return at + 1 }
+  }
+
+  panic("every start tag in a Document has an end tag")
+}
