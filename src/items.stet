@@ -26,6 +26,13 @@ pub fn start(take tag: Tag) -> Item {
   if tag.element.is_void() { :void(Frozen.of(tag)) } else { :open(Frozen.of(tag)) }
 }
 
+// These return the tags for elements that are inside one another, which are given outermost first.
+pub fn start_tags(nested: [Element]) -> List<Item> { nested.map(element => start(Tag { element })) }
+
+pub fn end_tags(nested: [Element]) -> List<Item> {
+  nested.reversed().map(element => Item.close(element))
+}
+
 pub fn tag_at(list: [Item], start: Size) -> Tag {
   match list[start] {
     :open(tag) | :void(tag) => tag.value

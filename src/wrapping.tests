@@ -1,0 +1,77 @@
+import ./helpers { Jumble, generated_scenes, marked, scene }
+import ./oracle
+
+fn inserted(html: Str, element: Element) -> Text {
+  at = scene(html)
+  marked(insert(at.document, at.from, Tag { element }))
+}
+
+fn wrapped(html: Str, element: Element) -> Text {
+  at = scene(html)
+  marked(wrap(at.document, at.from, at.to, Tag { element }))
+}
+
+fn offers(html: Str) -> Text {
+  at = scene(html)
+  offered(at.document, at.from, at.to).map(element => element.name).join(" ")
+}
+
+test "an element is inserted with the caret where its text goes" {
+  expect inserted("<p>a|b</p>", :em) == "<p>a<em>|</em>b</p>"
+  expect inserted("<p>a|b</p>", :br) == "<p>a<br>|b</p>"
+  expect inserted("|", :table) == "<table><tr><td>|</td></tr></table>"
+  expect inserted("<p>a|b</p>", :ul) fails Refusal { .. }
+}
+
+test "a phrase is closed and reopened around the tags that a selection cuts" {
+  expect wrapped("<p>a|b<b>c</b>|d</p>", :em) == "<p>a<em>b<b>c</b>|</em>d</p>"
+  expect wrapped("<p><b>a|b</b>c|d</p>", :em) == "<p><b>a<em>b</em></b><em>c|</em>d</p>"
+  expect wrapped("<h2>a|b</h2><p>c|d</p>", :em) == "<h2>a<em>b</em></h2><p><em>c|</em>d</p>"
+}
+
+test "a block takes in the whole of the blocks that a selection cuts" {
+  expect wrapped("<p>a|b</p><p>c|d</p>", :blockquote)
+    == "<blockquote><p>ab</p><p>cd</p>|</blockquote>"
+  expect wrapped("<p>a|b</p><p>c|d</p>", :ol) == "<ol><li>ab</li><li>cd</li>|</ol>"
+  expect wrapped("<ul><li>a|b|</li></ul>", :ul) == "<ul><li>a<ul><li>b</li>|</ul></li></ul>"
+}
+
+test "only what can hold the selection is offered" {
+  expect offers("<pre>a|b|c</pre>") == "strong em a code"
+  expect offers("<pre>|<a>b</a>|</pre>") == "strong em code"
+  expect offers("|<p></p>|") == "ul ol blockquote"
+  expect offers("|<hr>|") == ""
+}
+
+test "whatever is offered is what's added, and nothing else can be" (
+  written: Jumble,
+  from: u8,
+  to: u8,
+) {
+  for at in generated_scenes(written, from, to) {
+    before = at.document.items
+    for element in insertable(at.document, at.from) {
+      after = insert(at.document, at.from, Tag { element }).document.items
+      expect after[at.from].element() == element and after[..at.from] == before[..at.from]
+      expect after.last_items(before.size - at.from) == before[at.from..]
+    }
+
+    choices = offered(at.document, at.from, at.to)
+    for element in [
+      Element.em,
+      Element.a,
+      Element.code,
+      Element.p,
+      Element.ul,
+      Element.blockquote,
+    ] {
+      after = wrap(at.document, at.from, at.to, Tag { element }) catch _ {
+        expect not choices.has(element)
+        continue
+      }
+
+      expect choices.has(element) and after.document.open_at(after.caret).last() == element
+      expect oracle.words(after.document.items).join("") == oracle.words(before).join("")
+    }
+  }
+}
