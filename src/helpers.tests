@@ -22,6 +22,9 @@ pub fn spelled(list: [Item]) -> Text {
   text
 }
 
+// Returns the characters that aren't white space.
+pub fn letters(list: [Item]) -> Text { spelled(list.filter(item => item.role() is :letter(_))) }
+
 // Returns the HTML that would be saved, without its line breaks and indents.
 pub fn one_line(list: [Item]) -> Text {
   writer.write(list).lines().map(line => line.trim()).join("")

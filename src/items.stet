@@ -8,6 +8,8 @@ pub data Attribute { name: Text, value: Text }
 // A Tag is shared, so that a list of items is small and quick to copy.
 pub data Tag { element: Element, attributes: List<Attribute> = [] }
 
+pub fn Tag.id(self) -> Attribute? { @attributes.first_where(attribute => attribute.name == "id") }
+
 // Returns the tag for another part of the same element. An id may only be used once on a page.
 pub fn Tag.without_id(self) -> Tag {
   Tag { ..self, attributes: @attributes.filter(attribute => attribute.name != "id") }

@@ -1,0 +1,89 @@
+// Delete and Backspace. An element's two tags only ever go together.
+import ./characters
+import ./document { Change, Document, Edited }
+import ./items { Item }
+import ./pairing
+import ./reshaping
+import ./seams
+
+// Deletes a selection. An element that it cuts keeps both of its tags, and two that are left facing
+// each other are joined if they're alike.
+pub fn delete_range(document: Document, from: Size, to: Size) -> Edited {
+  selected = document.items[from..to]
+  partners = pairing.partners(selected)
+  var before = copy document.items[..from], starts = List<Item>()
+  for at, item in selected {
+    if partners[at] is none and item is :close(_) { before.push(item) }
+    if partners[at] is none and item is :open(_) { starts.push(item) }
+  }
+
+  var after = starts + document.items[to..]
+  for _ in 0..min(before.size - from, starts.size) {
+    if not seams.join(edit before, edit after) { break }
+  }
+
+  document.changed(Change { from: 0, to: document.items.size, items: before + after, caret: from })
+}
+
+pub fn backspace(document: Document, caret: Size) -> Edited {
+  if caret == 0 { return Edited { document, caret } }
+  from = characters.previous(document.items, caret)
+  match document.items[from] {
+    :open(tag) if tag.element.is_block() => {
+      remove_if_empty(document, from, is_backward: true)
+        else join_blocks(document, from)
+        else Edited { document, caret: from }
+    }
+    :close(element) if element.is_block() => Edited { document, caret: from }
+    :open(_) => reshaping.unwrap(document, from, caret)
+    :close(_) => reshaping.unwrap(document, seams.start_of_last(document.items[..caret]), caret)
+    else => delete_range(document, from, caret)
+  }
+}
+
+pub fn delete(document: Document, caret: Size) -> Edited {
+  next = document.items.get(caret) else return Edited { document, caret }
+  stepped = characters.next(document.items, caret)
+  start = if next is :close(_) { seams.start_of_last(document.items[..stepped]) } else { caret }
+  match next {
+    :open(_) | :close(_) if next.is_block() => {
+      remove_if_empty(document, start, is_backward: false)
+        else (if next is :close(_) { join_blocks(document, stepped) } else { none })
+        else Edited { document, caret: stepped }
+    }
+    :open(_) | :close(_) => reshaping.unwrap(document, start, caret)
+    else => delete_range(document, caret, stepped)
+  }
+}
+
+// Leaves the caret inside the block next to the one that's removed, if there is one.
+fn remove_if_empty(document: Document, start: Size, is_backward: Bool) -> Edited? {
+  if document.items[start + 1] is not :close(_) { return none }
+  edited = delete_range(document, start, start + 2)
+  list = edited.document.items
+  var caret = edited.caret
+  if is_backward {
+    while list.get(caret - 1) is some(:close(element)) and element.is_block() { caret -= 1 }
+  } else {
+    while list.get(caret) is some(:open(tag)) and tag.element.is_block() { caret += 1 }
+  }
+
+  Edited { ..edited, caret }
+}
+
+// Adds the contents of the block that starts at `seam` to the one that ends there, if they may go
+// in it. An empty block just makes way for the next.
+fn join_blocks(document: Document, seam: Size) -> Edited? {
+  some(:close(left)) = document.items.get(seam - 1) else return none
+  some(:open(right)) = document.items.get(seam) else return none
+  if not left.is_block() or not right.element.is_block() or left.is_table_part() { return none }
+  if remove_if_empty(document, seams.start_of_last(document.items[..seam]), false) is some(edited) {
+    return edited
+  }
+
+  if left == right.element { return delete_range(document, seam - 1, seam + 1) }
+  end = document.end_of(seam)
+  moved = document.items[seam + 1..end - 1] + [Item.close(left)]
+  change = Change { from: seam - 1, to: end, items: moved, caret: seam - 1 }
+  if document.admits(change) { document.changed(change) } else { none }
+}

@@ -1,0 +1,39 @@
+// Joins two elements that meet at a place where a list of items has been cut in two.
+import ./items { Item, Tag, tag_at }
+
+// If `before` ends with an element and `after` starts with another like it, this makes them one, by
+// removing the two tags that meet.
+pub fn join(edit before: List<Item>, edit after: List<Item>) -> Bool {
+  if before.last() is not some(:close(_)) { return false }
+  some(:open(right)) = after.first() else return false
+  start = start_of_last(before)
+  left = tag_at(before, start)
+  if not are_alike(left, right.value) { return false }
+
+  // Links to either half should still lead somewhere.
+  if left.id() is none and right.id() is some(id) {
+    before[start] = items.start(Tag { ..left, attributes: [id] + left.attributes })
+  }
+
+  _ = before.pop()
+  _ = after.remove(0)
+  true
+}
+
+// Joining cells or rows would move a table's columns, and joining two links would change one.
+fn are_alike(left: Tag, right: Tag) -> Bool {
+  if left.element != right.element or left.element.is_table_part() { return false }
+  left.element.is_block() or left.without_id() == right.without_id()
+}
+
+// Returns the position of the start tag for the end tag that `list` ends with.
+pub fn start_of_last(list: [Item]) -> Size {
+  var depth = 0
+  for at, item in reverse list {
+    if item is :close(_) { depth += 1 }
+    if item is :open(_) { depth -= 1 }
+    if depth == 0 { return at }
+  }
+
+  panic("every end tag in a Document has a start tag")
+}
