@@ -1,0 +1,79 @@
+// What a letter or Enter does at the caret.
+import ./document { Change, Document, Edited, Refusal }
+import ./element { Element }
+import ./items { Item, Tag, end_tags, start_tags }
+import ./wrappers
+import ./wrapping
+
+// Where text isn't allowed, a letter gets the elements that it needs, such as a paragraph.
+pub fn type_char(document: Document, caret: Size, char: Char) -> Edited {
+  needed = wrappers_for_text(document, document.open_at(caret))
+  if Item.char(char).is_space() and not needed.is_empty() { return Edited { document, caret } }
+  added = start_tags(needed) + [Item.char(char)] + end_tags(needed)
+  document.changed(Change { from: caret, to: caret, items: added, caret: caret + needed.size + 1 })
+}
+
+pub fn enter(document: Document, caret: Size) -> Edited {
+  open = document.open_at(caret)
+  if not document.rules.holds_text(open.last()) { return start_text(document, caret, caret, open) }
+
+  block = open.last_where(element => element.is_block())
+  if block == :pre { return type_char(document, caret, '\n') }
+  if block is some(element) and can_repeat(element) {
+    return leave_container(document, caret) else split_block(document, caret)
+  }
+
+  wrapping.insert(document, caret, Tag { element: :br })
+}
+
+// A second cell would add a column, and a table or a figure has only one caption.
+pub fn can_repeat(block: Element) -> Bool {
+  not block.is_table_part() and block is not :figcaption | :summary
+}
+
+fn wrappers_for_text(document: Document, open: [Element]) -> List<Element> {
+  wrappers.find(document.rules, open, none) else fail Refusal { message: "Text isn't allowed here" }
+}
+
+// Replaces `from..to` by end tags for the elements that aren't in `open`, and a place to type.
+fn start_text(document: Document, from: Size, to: Size, open: [Element]) -> Edited {
+  needed = wrappers_for_text(document, open)
+  leading = end_tags(document.open_at(from)[open.size..]) + start_tags(needed)
+  document.changed(Change {
+    from,
+    to,
+    items: leading + end_tags(needed),
+    caret: from + leading.size,
+  })
+}
+
+// In an empty block at the end of a list or a quotation, Enter goes on below that.
+fn leave_container(document: Document, caret: Size) -> Edited? {
+  [.., container, block] = document.path(caret)[..] else return none
+  is_empty_and_last = caret == block + 1 and document.end_of(container) == caret + 2
+  if not is_empty_and_last or not document.items[block].is_block() { return none }
+  if not can_repeat(document.tag(container).element) { return none }
+
+  from = if block == container + 1 { container } else { block }
+  start_text(document, from, caret + 2, document.open_at(container))
+}
+
+fn split_block(document: Document, caret: Size) -> Edited {
+  // Stepping out of the phrases that start or end here avoids leaving an empty half of one.
+  list = document.items
+  var at = caret
+  while list[at] is :close(element) and not element.is_block() { at += 1 }
+  while list[at - 1] is :open(tag) and not tag.element.is_block() { at -= 1 }
+
+  path = document.path(at)
+  depth = path.count(start => list[start].is_block()) - 1
+  halves = path[depth..].map(start => document.tag(start))
+  outside = document.open_at(path[depth])
+  is_heading = halves[0].element.heading_level() is not none
+  if (is_heading or halves[0].element is :dt) and list[at] is :close(_) {
+    return start_text(document, at, at + 1, outside)
+  }
+
+  seam = end_tags(halves.map(tag => tag.element)) + halves.map(tag => items.start(tag.without_id()))
+  document.changed(Change { from: at, to: at, items: seam, caret: at + seam.size })
+}

@@ -1,0 +1,58 @@
+import ./helpers { Jumble, generated_scenes, letters, marked, scene }
+
+fn typed(html: Str, char: Char) -> Text {
+  at = scene(html)
+  marked(type_char(at.document, at.from, char))
+}
+
+fn after_enter(html: Str) -> Text {
+  at = scene(html)
+  marked(enter(at.document, at.from))
+}
+
+test "a letter gets whatever elements it needs" {
+  expect typed("<p>a|b</p>", '&') == "<p>a&|b</p>"
+  expect typed("|", 'x') == "<p>x|</p>"
+  expect typed("<ul>|<li>a</li></ul>", 'x') == "<ul><li>x|</li><li>a</li></ul>"
+  expect typed("<figure>|<img></figure>", 'x')
+    == "<figure><figcaption>x|</figcaption><img></figure>"
+  expect typed("<p>a</p>|", ' ') == "<p>a</p>|"
+}
+
+test "Enter splits the block, and the phrases in it" {
+  expect after_enter("<p id=x><em>a|b</em></p>") == "<p id=x><em>a</em></p><p><em>|b</em></p>"
+  expect after_enter("<p><em>a|</em></p>") == "<p><em>a</em></p><p>|</p>"
+  expect after_enter("<p>a<em>|b</em></p>") == "<p>a</p><p>|<em>b</em></p>"
+  expect after_enter("<ol><li>a|</li></ol>") == "<ol><li>a</li><li>|</li></ol>"
+}
+
+test "Enter after a heading or a term, or between blocks, starts ordinary text" {
+  expect after_enter("<h2>a|</h2>") == "<h2>a</h2><p>|</p>"
+  expect after_enter("<h2>a|b</h2>") == "<h2>a</h2><h2>|b</h2>"
+  expect after_enter("<dl><dt>a|</dt></dl>") == "<dl><dt>a</dt><dd>|</dd></dl>"
+  expect after_enter("<hr>|<hr>") == "<hr><p>|</p><hr>"
+}
+
+test "Enter in an empty last item leaves the list" {
+  expect after_enter("<ul><li>a</li><li>|</li></ul>") == "<ul><li>a</li></ul><p>|</p>"
+  expect after_enter("<ul><li>|</li></ul>") == "<p>|</p>"
+}
+
+test "Enter breaks the line in pre or in a cell" {
+  expect after_enter("<pre>a|b</pre>") == "<pre>a\n|b</pre>"
+  expect after_enter("<table><tr><td>a|</td></tr></table>")
+    == "<table><tr><td>a<br>|</td></tr></table>"
+}
+
+test "typing and Enter leave the other letters where they were" (written: Jumble, place: u8) {
+  for at in generated_scenes(written, place, place) {
+    (before, after) = (letters(at.document.items[..at.from]), letters(at.document.items[at.from..]))
+    with_letter = type_char(at.document, at.from, '#')
+    expect with_letter.document.items[with_letter.caret - 1] == :char('#')
+    expect letters(with_letter.document.items) == "{before}#{after}"
+
+    with_break = enter(at.document, at.from) catch _ { continue }
+    expect letters(with_break.document.items[..with_break.caret]) == before
+    expect letters(with_break.document.items[with_break.caret..]) == after
+  }
+}
