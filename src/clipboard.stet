@@ -71,8 +71,7 @@ fn split_depth(open: [Element], clip: Clip) -> Size {
 fn split(edit before: List<Item>, edit after: List<Item>, count: Size) -> (Size, Size) {
   var left_halves = 0, right_halves = 0
   for _ in 0..count {
-    // Any end tag will do to find the innermost start tag that's still open.
-    start = seams.start_of_last(before + [Item.close(:p)])
+    start = seams.last_open(before)
     var tag = items.tag_at(before, start)
     if start == before.size - 1 {
       _ = before.pop()

@@ -36,7 +36,7 @@ pub fn backspace(document: Document, caret: Size) -> Edited {
     }
     :close(element) if element.is_block() => Edited { document, caret: from }
     :open(_) => reshaping.unwrap(document, from, caret)
-    :close(_) => reshaping.unwrap(document, seams.start_of_last(document.items[..caret]), caret)
+    :close(_) => reshaping.unwrap(document, seams.last_open(document.items[..from]), caret)
     else => delete_range(document, from, caret)
   }
 }
@@ -44,7 +44,7 @@ pub fn backspace(document: Document, caret: Size) -> Edited {
 pub fn delete(document: Document, caret: Size) -> Edited {
   next = document.items.get(caret) else return Edited { document, caret }
   stepped = characters.next(document.items, caret)
-  start = if next is :close(_) { seams.start_of_last(document.items[..stepped]) } else { caret }
+  start = if next is :close(_) { seams.last_open(document.items[..caret]) } else { caret }
   match next {
     :open(_) | :close(_) if next.is_block() => {
       remove_if_empty(document, start, is_backward: false)
@@ -77,7 +77,7 @@ fn join_blocks(document: Document, seam: Size) -> Edited? {
   some(:close(left)) = document.items.get(seam - 1) else return none
   some(:open(right)) = document.items.get(seam) else return none
   if not left.is_block() or not right.element.is_block() or left.is_table_part() { return none }
-  if remove_if_empty(document, seams.start_of_last(document.items[..seam]), false) is some(edited) {
+  if remove_if_empty(document, seams.last_open(document.items[..seam - 1]), false) is some(edited) {
     return edited
   }
 

@@ -6,7 +6,7 @@ import ./items { Item, Tag, tag_at }
 pub fn join(edit before: List<Item>, edit after: List<Item>) -> Bool {
   if before.last() is not some(:close(_)) { return false }
   some(:open(right)) = after.first() else return false
-  start = start_of_last(before)
+  start = last_open(before[..before.size - 1])
   left = tag_at(before, start)
   if not are_alike(left, right.value) { return false }
 
@@ -26,14 +26,14 @@ fn are_alike(left: Tag, right: Tag) -> Bool {
   left.element.is_block() or left.without_id() == right.without_id()
 }
 
-// Returns the position of the start tag for the end tag that `list` ends with.
-pub fn start_of_last(list: [Item]) -> Size {
+// Returns the position of the innermost start tag that's still open at the end of the list.
+pub fn last_open(list: [Item]) -> Size {
   var depth = 0
   for at, item in reverse list {
     if item is :close(_) { depth += 1 }
     if item is :open(_) { depth -= 1 }
-    if depth == 0 { return at }
+    if depth < 0 { return at }
   }
 
-  panic("every end tag in a Document has a start tag")
+  panic("the list ends inside an element")
 }
