@@ -4,6 +4,7 @@ import ./deleting
 import ./document { Document, Edited, Refusal }
 import ./editor { Editor }
 import ./importing
+import ./menus { Form, Menu }
 import ./reshaping
 import ./typing
 import ./viewport { Viewport }
@@ -19,6 +20,8 @@ pub type Edit =
   | unwrap
   | split
 
+pub type Dialog = menu(Menu) | form(Form)
+
 // A message that's shown until the next key.
 pub data Notice { text: Text, is_problem: Bool = false }
 
@@ -29,6 +32,7 @@ pub data App {
   saved: Frozen<Document>?,
   clip: Frozen<Clip>? = none,
   notice: Notice? = none,
+  dialog: Dialog? = none,
 }
 
 pub fn App.new(take opened: Document, is_repaired: Bool) -> App {

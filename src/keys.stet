@@ -1,6 +1,7 @@
 // What each key does while the text is being edited.
 import extra/tui { Event, Key }
 import ./app { App }
+import ./menus
 
 pub fn handle(edit app: App, event: Event) {
   match event {
@@ -23,6 +24,9 @@ fn control_key(edit app: App, char: Char) {
     'z' => app.undo()
     'y' => app.redo()
     'e' => app.editor.select_more()
+    'w' => menus.start_wrapping(edit app)
+    'r' => menus.start_renaming(edit app)
+    'a' => menus.start_attributes(edit app)
     'u' => app.perform(:unwrap)
     'k' => app.perform(:split)
     'h' => app.perform(:backspace)  // Some terminals send this for Backspace.

@@ -1,20 +1,22 @@
 // The screen: a title, the text, the trail of elements around the caret, and a line for messages.
 import unicode
 import extra/term_ui as ui
-import extra/tui { Style }
+import extra/tui { Event, Style }
 import ./app { App }
+import ./dialogs
 import ./editor { Editor }
 import ./keys
 import ./page
 
 const bar_style = Style { reverse: true }
-const key_hints = "^U Unwrap  ^K Split  ^Q Quit"
+const key_hints = "^W Wrap  ^U Unwrap  ^K Split  ^R Rename  ^Q Quit"
 
 // This runs again after every key, so it only changes the document inside a handler.
 pub fn show(edit app: App, name: Str) {
   ui.intercept_keys(event => {
     app.notice = none
     if event is :key(:char('l'), :ctrl) { return false }  // This redraws the screen.
+    if app.dialog is not none { return closes_dialog(edit app, event) }
     if event is :key(:char('q'), :ctrl) { ui.quit() } else { keys.handle(edit app, event) }
     true
   })
@@ -27,6 +29,14 @@ pub fn show(edit app: App, name: Str) {
 
   trail_bar(app.editor)
   message_line(app)
+  dialogs.show(edit app)
+}
+
+// Ctrl-C and Ctrl-Z are taken too, since they'd otherwise end or suspend the program.
+fn closes_dialog(edit app: App, event: Event) -> Bool {
+  if event is not (:key(:escape, _) | :key(:char('c' | 'z'), :ctrl)) { return false }
+  app.dialog = none
+  true
 }
 
 fn title_bar(app: App, name: Str) {

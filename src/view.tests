@@ -108,3 +108,43 @@ test "a screen of any size can be drawn" (columns: u8, rows: u8) {
   var screen = Screen.new("<ul><li>one <a href=x>two</a></li></ul>", (Int(columns), Int(rows)))
   screen.press("{page_down}{up}x")
 }
+
+test "the menu has just what's allowed at the caret" {
+  var screen = Screen.new("<table><tr><td>a</td></tr></table>")
+  screen.press("{left}{ctrl('w')}")
+  expect screen.app.dialog is some(:menu(menu))
+    and menu.choices.map(each => each.name) == ["td", "th"]
+  screen.press("p\r")
+  expect screen.shows("No such element is allowed here")
+  screen.press("\x7f{down}\rb")
+  expect screen.html() == "<table><tr><th>b</th><td>a</td></tr></table>"
+}
+
+test "a name that's typed in full is chosen before longer ones" {
+  expect html_after("<p>ab</p>", "{shift_right}{ctrl('w')}b\r") == "<p><b>a</b>b</p>"
+  expect html_after("<p>ab</p>", "{ctrl('w')}{down}{down}s\rx") == "<p><strong>x</strong>ab</p>"
+}
+
+test "a paragraph can be renamed, or selected and made a list" {
+  expect html_after("<p>a</p>", "{ctrl('r')}h2\r") == "<h2>a</h2>"
+  expect html_after("<p>a</p>", "{ctrl('e')}{ctrl('w')}ul\r") == "<ul><li>a</li></ul>"
+  expect html_after("<ul><li>a</li></ul>", "{ctrl('e')}{ctrl('e')}{ctrl('r')}\r")
+    == "<ol><li>a</li></ol>"
+}
+
+test "a link asks for its address, and broken attributes are sent back" {
+  var screen = Screen.new("<p>ab</p>")
+  screen.press("{shift_right}{ctrl('w')}a\r\"/x\r")
+  expect screen.shows("Write each one once") and screen.html() == "<p>ab</p>"
+  screen.press("\"\r{ctrl('a')} id=y\r")
+  expect screen.html() == `<p><a href="/x" id="y">a</a>b</p>`
+  expect html_after("<p><img></p>", "{ctrl('a')}alt=x\r") == `<p><img alt="x"></p>`
+}
+
+test "a dialog can be canceled, and Ctrl-C doesn't quit" {
+  var screen = Screen.new("<p>a</p>")
+  screen.press("{ctrl('w')}em")
+  screen.press(each(escape, "\x03", "\x1a"))
+  screen.press("x")
+  expect screen.html() == "<p>xa</p>" and not screen.session.has_quit()
+}
