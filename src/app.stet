@@ -5,7 +5,9 @@ import ./document { Document, Edited, Refusal }
 import ./editor { Editor }
 import ./importing
 import ./menus { Form, Menu }
+import ./reader
 import ./reshaping
+import ./rules { Rules }
 import ./typing
 import ./viewport { Viewport }
 
@@ -20,24 +22,32 @@ pub type Edit =
   | unwrap
   | split
 
-pub type Dialog = menu(Menu) | form(Form)
+pub type Dialog = menu(Menu) | form(Form) | quit | overwrite
 
 // A message that's shown until the next key.
 pub data Notice { text: Text, is_problem: Bool = false }
 
-// `saved` is what the file would show if it were opened now, or none if it needs repairs.
+// `on_disk` is the file as it was last read or saved, or none if there wasn't one. `saved` is the
+// document that it held, or none if that needed repairs.
 pub data App {
   editor: Editor,
   viewport: Viewport = Viewport.new(),
+  on_disk: Frozen<List<u8>>?,
   saved: Frozen<Document>?,
   clip: Frozen<Clip>? = none,
   notice: Notice? = none,
   dialog: Dialog? = none,
 }
 
-pub fn App.new(take opened: Document, is_repaired: Bool) -> App {
+// `file` is none for a fragment that doesn't exist yet.
+pub fn App.new(site: Rules, file: [u8]?) -> App {
+  (opened, repairs) = document.open(site, reader.read_bytes(file else []))
   editor = Editor.new(opened)
-  App { editor, saved: if is_repaired { none } else { editor.document } }
+  App {
+    editor,
+    on_disk: file.map(bytes => Frozen.of(copy bytes)),
+    saved: if repairs.is_empty() { editor.document } else { none },
+  }
 }
 
 pub fn App.is_modified(self) -> Bool {

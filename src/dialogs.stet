@@ -4,15 +4,18 @@ import extra/tui { Style }
 import ./app { App }
 import ./element { Element }
 import ./menus { Form, Menu }
+import ./saving
 
 const hint_style = Style { dim: true }
 const max_menu_rows = 12
 
-pub fn show(edit app: App) {
+pub fn show(edit app: App, path: Path) {
   match copy app.dialog {
     none => {}
     some(:menu(menu)) => show_menu(edit app, menu)
     some(:form(form)) => show_form(edit app, form)
+    some(:quit) => ask_to_quit(edit app, path)
+    some(:overwrite) => ask_to_overwrite(edit app, path)
   }
 }
 
@@ -64,6 +67,32 @@ fn show_form(edit app: App, take form: Form) {
   if is_submitted {
     menus.submit(edit app, form) catch refusal { app.complain(refusal.message) }
   }
+}
+
+fn ask_to_quit(edit app: App, path: Path) {
+  ui.dialog("quit", "Save before quitting?", () => {
+    ui.label("Y saves, N discards the changes, Esc goes back")
+    if is_letter_pressed('n', 'N') { ui.quit() }
+    if is_letter_pressed('y', 'Y') {
+      app.dialog = none
+      if saving.save(edit app, path) { ui.quit() }
+    }
+  })
+}
+
+// This takes a key other than Y, so that pressing Y twice to quit doesn't answer it.
+fn ask_to_overwrite(edit app: App, path: Path) {
+  ui.dialog("overwrite", "The file was changed by something else", () => {
+    ui.label("O overwrites those changes, Esc goes back")
+    if is_letter_pressed('o', 'O') {
+      app.dialog = none
+      _ = saving.save(edit app, path, overwrites: true)
+    }
+  })
+}
+
+fn is_letter_pressed(small: Char, capital: Char) -> Bool {
+  ui.is_pressed(:char(small)) or ui.is_pressed(:char(capital))
 }
 
 fn description(element: Element) -> Str {

@@ -7,21 +7,27 @@ import ./dialogs
 import ./editor { Editor }
 import ./keys
 import ./page
+import ./saving
 
 const bar_style = Style { reverse: true }
-const key_hints = "^W Wrap  ^U Unwrap  ^K Split  ^R Rename  ^Q Quit"
+const key_hints = "^W Wrap  ^U Unwrap  ^K Split  ^R Rename  ^S Save  ^Q Quit"
 
 // This runs again after every key, so it only changes the document inside a handler.
-pub fn show(edit app: App, name: Str) {
+pub fn show(edit app: App, path: Path) {
   ui.intercept_keys(event => {
     app.notice = none
     if event is :key(:char('l'), :ctrl) { return false }  // This redraws the screen.
     if app.dialog is not none { return closes_dialog(edit app, event) }
-    if event is :key(:char('q'), :ctrl) { ui.quit() } else { keys.handle(edit app, event) }
+    match event {
+      :key(:char('s'), :ctrl) => _ = saving.save(edit app, path)
+      :key(:char('q'), :ctrl) => if app.is_modified() { app.dialog = :quit } else { ui.quit() }
+      else => keys.handle(edit app, event)
+    }
+
     true
   })
 
-  title_bar(app, name)
+  title_bar(app, path.display())
   ui.canvas((edit frame) => {
     app.viewport.follow(app.editor, frame.columns, frame.rows)
     page.draw(edit frame, app.editor, app.viewport)
@@ -29,7 +35,7 @@ pub fn show(edit app: App, name: Str) {
 
   trail_bar(app.editor)
   message_line(app)
-  dialogs.show(edit app)
+  dialogs.show(edit app, path)
 }
 
 // Ctrl-C and Ctrl-Z are taken too, since they'd otherwise end or suspend the program.

@@ -1,9 +1,10 @@
 // A Session runs the view with no terminal.
+import system { FakeDisk }
 import extra/tui
-import ./document
 import ./rules
 import ./helpers { one_line }
-import ./reader
+
+with Fs, Disk, FileInfo, FileControl = FakeDisk.new()
 
 const up = "\x1b[A"
 const down = "\x1b[B"
@@ -21,8 +22,7 @@ fn ctrl(letter: u8) -> Text { "{Char(letter - 'a' + 1)}" }
 type Screen { app: App, session: ui.Session, frame: tui.Frame }
 
 fn Screen.new(html: Str, size: (Int, Int) = (80, 24)) -> Screen {
-  (opened, repairs) = document.open(rules.built_in(), reader.read(html))
-  app = App.new(opened, not repairs.is_empty())
+  app = App.new(rules.built_in(), html.bytes)
   var screen = Screen { app, session: ui.Session.new(size), frame: tui.Frame.new(size) }
   screen.press("")
   screen

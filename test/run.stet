@@ -33,9 +33,10 @@ fn main() {
   wait_for(terminal, edit screen, "<p>one</p>")
   terminal.add("x".bytes)
   wait_for(terminal, edit screen, "<p>xone</p>")
-  terminal.add("\x11".bytes)
+  terminal.add("\x13\x11".bytes)
 
   // Read to the end, since it can't end while the terminal's buffer is full.
   while tasks.limit_waits(10s, () => terminal.next()) is not none {}
   if not exec.wait_for_end(child) is :exited(0) { panic("it didn't end cleanly") }
+  if io.read_text("page.html") != "<p>xone</p>\n" { panic("it didn't save") }
 }
