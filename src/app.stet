@@ -3,6 +3,7 @@ import ./clipboard { Clip }
 import ./deleting
 import ./document { Document, Edited, Refusal }
 import ./editor { Editor }
+import ./headings
 import ./importing
 import ./menus { Form, Menu }
 import ./reader
@@ -22,7 +23,8 @@ pub type Edit =
   | unwrap
   | split
 
-pub type Dialog = menu(Menu) | form(Form) | quit | overwrite
+// The report has the position of its selected entry.
+pub type Dialog = menu(Menu) | form(Form) | report(Size) | quit | overwrite
 
 // A message that's shown until the next key.
 pub data Notice { text: Text, is_problem: Bool = false }
@@ -34,6 +36,7 @@ pub data App {
   viewport: Viewport = Viewport.new(),
   on_disk: Frozen<List<u8>>?,
   saved: Frozen<Document>?,
+  repairs: Frozen<List<Text>>,
   clip: Frozen<Clip>? = none,
   notice: Notice? = none,
   dialog: Dialog? = none,
@@ -42,11 +45,14 @@ pub data App {
 // `file` is none for a fragment that doesn't exist yet.
 pub fn App.new(site: Rules, file: [u8]?) -> App {
   (opened, repairs) = document.open(site, reader.read_bytes(file else []))
+  has_news = not repairs.is_empty() or not headings.skips(opened).is_empty()
   editor = Editor.new(opened)
   App {
     editor,
     on_disk: file.map(bytes => Frozen.of(copy bytes)),
     saved: if repairs.is_empty() { editor.document } else { none },
+    repairs: Frozen.of(repairs.map(repair => "Line {repair.line}: {repair.fix.message()}")),
+    dialog: if has_news { :report(0) } else { none },
   }
 }
 
@@ -90,8 +96,19 @@ fn App.insertion(edit self, action: Edit, document: Document, caret: Size) -> Ed
       clip = @clip else fail Refusal { message: "Nothing has been copied yet" }
       clipboard.paste(document, caret, clip.value)
     }
-    :paste_text(text) =>
-      clipboard.paste(document, caret, importing.clip_for(document, caret, text).0)
+    :paste_text(text) => {
+      (clip, repairs) = importing.clip_for(document, caret, text)
+      if not repairs.is_empty() {
+        @repairs.edit_value(
+          list => list.append(
+            repairs.map(repair => "Pasted line {repair.line}: {repair.fix.message()}")
+          )
+        )
+        @tell("Pasted with {repairs.size.with_noun("repair", "repairs")}, which Ctrl-O lists")
+      }
+
+      clipboard.paste(document, caret, clip)
+    }
     else => Edited { document, caret }
   }
 }

@@ -4,6 +4,7 @@ import extra/tui { Style }
 import ./app { App }
 import ./element { Element }
 import ./menus { Form, Menu }
+import ./report
 import ./saving
 
 const hint_style = Style { dim: true }
@@ -14,6 +15,7 @@ pub fn show(edit app: App, path: Path) {
     none => {}
     some(:menu(menu)) => show_menu(edit app, menu)
     some(:form(form)) => show_form(edit app, form)
+    some(:report(selected)) => report.show(edit app, selected)
     some(:quit) => ask_to_quit(edit app, path)
     some(:overwrite) => ask_to_overwrite(edit app, path)
   }

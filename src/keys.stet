@@ -29,6 +29,7 @@ fn control_key(edit app: App, char: Char) {
     'a' => menus.start_attributes(edit app)
     'u' => app.perform(:unwrap)
     'k' => app.perform(:split)
+    'o' => app.dialog = :report(0)
     'h' => app.perform(:backspace)  // Some terminals send this for Backspace.
     else => {}
   }

@@ -2,12 +2,14 @@
 import extra/tui { Frame, Style }
 import ./editor { Editor }
 import ./element { Element }
+import ./headings { Skip }
 import ./items { Item }
 import ./viewport { Viewport }
 
 const current_tag_style = Style { color: :yellow, bold: true }
+const warning_style = Style { color: :red, bold: true, underline: true }
 
-pub fn draw(edit frame: Frame, editor: Editor, viewport: Viewport) {
+pub fn draw(edit frame: Frame, editor: Editor, viewport: Viewport, skips: [Skip]) {
   document = editor.document
   layout = viewport.layout
   (from, to) = editor.selection()
@@ -22,7 +24,14 @@ pub fn draw(edit frame: Frame, editor: Editor, viewport: Viewport) {
     for cell in layout.cells(document.items, row) {
       item = document.items[cell.at]
       items.step_over(edit open, item)
-      style = if current_tags.has(cell.at) { current_tag_style } else { style_of(item, open) }
+      style = if item is :open(_) and skips.any(skip => skip.at == cell.at) {
+        warning_style
+      } else if current_tags.has(cell.at) {
+        current_tag_style
+      } else {
+        style_of(item, open)
+      }
+
       frame.put(cell.column, row - viewport.top, cell.text, Style {
         ..style,
         reverse: from <= cell.at < to,

@@ -1,6 +1,7 @@
 // Writes the document to its file.
 import io
 import ./app { App }
+import ./headings
 import ./writer
 
 type ChangedOnDisk {}
@@ -26,6 +27,12 @@ pub fn save(edit app: App, path: Path, overwrites: Bool = false) -> Bool {
 
   app.on_disk = Frozen.of(contents)
   app.saved = app.editor.document
-  app.tell("Saved")
+  skips = headings.skips(app.editor.document.value).size
+  if skips == 0 {
+    app.tell("Saved")
+  } else {
+    app.complain("Saved, but {skips.with_noun("heading skips", "headings skip")} a level (Ctrl-O)")
+  }
+
   true
 }

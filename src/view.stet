@@ -2,9 +2,10 @@
 import unicode
 import extra/term_ui as ui
 import extra/tui { Event, Style }
-import ./app { App }
+import ./app { App, Notice }
 import ./dialogs
 import ./editor { Editor }
+import ./headings { Skip }
 import ./keys
 import ./page
 import ./saving
@@ -27,14 +28,15 @@ pub fn show(edit app: App, path: Path) {
     true
   })
 
-  title_bar(app, path.display())
+  skips = headings.skips(app.editor.document.value)
+  title_bar(app, path.display(), skips.size)
   ui.canvas((edit frame) => {
     app.viewport.follow(app.editor, frame.columns, frame.rows)
-    page.draw(edit frame, app.editor, app.viewport)
+    page.draw(edit frame, app.editor, app.viewport, skips)
   })
 
   trail_bar(app.editor)
-  message_line(app)
+  message_line(app, skips)
   dialogs.show(edit app, path)
 }
 
@@ -45,9 +47,12 @@ fn closes_dialog(edit app: App, event: Event) -> Bool {
   true
 }
 
-fn title_bar(app: App, name: Str) {
+fn title_bar(app: App, name: Str, warnings: Size) {
   ui.row(padding: (1, 0), style: bar_style, () => {
     ui.label(if app.is_modified() { "{name} (not saved)" } else { "{name}" }, width: :fill)
+    if warnings > 0 {
+      ui.label("{warnings.with_noun("heading warning", "heading warnings")} (^O)")
+    }
   })
 }
 
@@ -59,8 +64,12 @@ fn trail_bar(editor: Editor) {
   }))
 }
 
-fn message_line(app: App) {
-  notice = app.notice else return ui.label(key_hints, style: Style { dim: true })
+fn message_line(app: App, skips: [Skip]) {
+  path = app.editor.document.path(app.editor.caret)
+  warning = skips
+    .first_where(skip => path.has(skip.at))
+    .map(skip => Notice { text: skip.message(), is_problem: true })
+  notice = (app.notice else warning) else return ui.label(key_hints, style: Style { dim: true })
   ui.label(notice.text, style: Style {
     color: if notice.is_problem { :red } else { :green },
     bold: true,

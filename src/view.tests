@@ -148,3 +148,25 @@ test "a dialog can be canceled, and Ctrl-C doesn't quit" {
   screen.press("x")
   expect screen.html() == "<p>xa</p>" and not screen.session.has_quit()
 }
+
+test "the repairs are listed on opening, and again on request" {
+  var screen = Screen.new("<p>a\n<b>b</p>")
+  expect screen.shows("1 repair, 0 warnings") and screen.shows("Line 2: Added the missing </b>")
+  screen.press("\r")
+  expect not screen.shows("Line 2") and screen.shows("(not saved)")
+  screen.press("\x1b[200~<i>c\x1b[201~")
+  expect screen.shows("Pasted with 1 repair")
+  screen.press(ctrl('o'))
+  expect screen.shows("Line 2") and screen.shows("Pasted line 1: Added the missing </i>")
+}
+
+test "a skipped heading is warned about until it's mended" {
+  var screen = Screen.new("<h2>One</h2><h4>Two</h4>")
+  expect screen.shows("<h4> skips a level: expected <h3> or higher: Two")
+  screen.press("\r")
+  expect screen.shows("1 heading warning") and screen.shows("<h4> skips a level")
+  screen.press(ctrl('s'))
+  expect screen.shows("Saved, but 1 heading skips a level")
+  screen.press("{ctrl('r')}h3\r")
+  expect screen.html() == "<h2>One</h2><h3>Two</h3>" and not screen.shows("warning")
+}
