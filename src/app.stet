@@ -24,7 +24,7 @@ pub type Edit =
   | split
 
 // The report has the position of its selected entry.
-pub type Dialog = menu(Menu) | form(Form) | report(Size) | quit | overwrite
+pub type Dialog = menu(Menu) | form(Form) | report(Size) | help | quit | overwrite
 
 // A message that's shown until the next key.
 pub data Notice { text: Text, is_problem: Bool = false }

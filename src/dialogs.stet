@@ -3,6 +3,7 @@ import extra/term_ui as ui
 import extra/tui { Style }
 import ./app { App }
 import ./element { Element }
+import ./help
 import ./menus { Form, Menu }
 import ./report
 import ./saving
@@ -16,6 +17,7 @@ pub fn show(edit app: App, path: Path) {
     some(:menu(menu)) => show_menu(edit app, menu)
     some(:form(form)) => show_form(edit app, form)
     some(:report(selected)) => report.show(edit app, selected)
+    some(:help) => help.show()
     some(:quit) => ask_to_quit(edit app, path)
     some(:overwrite) => ask_to_overwrite(edit app, path)
   }

@@ -8,6 +8,7 @@ pub fn handle(edit app: App, event: Event) {
     :paste(text) => app.perform(:paste_text(text))
     :key(:char(char), :ctrl) => control_key(edit app, char)
     :key(:char(char), :plain) => app.perform(:type_char(char))
+    :key(:function(1), _) => app.dialog = :help
     :key(:enter, _) => app.perform(:enter)
     :key(:backspace, _) => app.perform(:backspace)
     :key(:delete, _) => app.perform(:delete)
@@ -30,6 +31,7 @@ fn control_key(edit app: App, char: Char) {
     'u' => app.perform(:unwrap)
     'k' => app.perform(:split)
     'o' => app.dialog = :report(0)
+    'g' => app.dialog = :help
     'h' => app.perform(:backspace)  // Some terminals send this for Backspace.
     else => {}
   }

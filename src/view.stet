@@ -11,7 +11,7 @@ import ./page
 import ./saving
 
 const bar_style = Style { reverse: true }
-const key_hints = "^W Wrap  ^U Unwrap  ^K Split  ^R Rename  ^S Save  ^Q Quit"
+const key_hints = "^W Wrap  ^U Unwrap  ^K Split  ^R Rename  ^S Save  ^Q Quit  ^G All keys"
 
 // This runs again after every key, so it only changes the document inside a handler.
 pub fn show(edit app: App, path: Path) {

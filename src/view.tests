@@ -170,3 +170,9 @@ test "a skipped heading is warned about until it's mended" {
   screen.press("{ctrl('r')}h3\r")
   expect screen.html() == "<h2>One</h2><h3>Two</h3>" and not screen.shows("warning")
 }
+
+test "the keys are listed on request" {
+  var screen = Screen.new("")
+  screen.press(ctrl('g'))
+  expect screen.shows("Rename the element")
+}
