@@ -5,7 +5,6 @@ pub type Fix =
   | reencoded
   | escaped_bracket
   | closed_quote(Text)
-  | closed_comment
   | removed_declaration
   | removed_unknown(Text)
   | removed_hidden(Text)
@@ -26,9 +25,8 @@ pub data Repair { line: Int, fix: Fix }
 pub fn Fix.message(self) -> Text {
   match self {
     :reencoded => "Read bytes that aren't UTF-8 as Windows-1252"
-    :escaped_bracket => "Kept an unfinished tag as text"
+    :escaped_bracket => "Kept an unfinished tag or comment as text"
     :closed_quote(name) => "Closed a quote in <{name}>"
-    :closed_comment => "Closed a comment that ran to the end"
     :removed_declaration => "Removed a declaration"
     :removed_unknown(name) => "Removed the unknown tag <{name}>, and kept any text"
     :removed_hidden(name) => "Removed <{name}> with its contents, which readers don't see"

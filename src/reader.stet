@@ -18,7 +18,8 @@ const name_chars = ascii_set_where(c => c is 'a'..='z' | 'A'..='Z' | '0'..='9' |
 const blanks = ascii_set(" \t\n\x0c")
 const between_attributes = ascii_set(" \t\n\x0c/")
 
-// `unended` has the hidden elements that are known to have no end tag in the rest of the text.
+// `unended` has the hidden elements, and `<!--`, that are known to have no end in the rest of the
+// text.
 type Reader { source: Source = Source {}, line: Int = 1, unended: Set<Text> = Set() }
 
 pub fn read(written: Str) -> Source {
@@ -87,10 +88,13 @@ fn Reader.read_next(edit self, rest: Str) -> Size {
   size
 }
 
+// A comment with no end would hide all the words that follow, so it's kept as text.
 fn Reader.read_comment(edit self, rest: Str) -> Size {
+  if @unended.has("<!--") { return @keep_bracket() }
   found = scan.comment(rest.bytes, 0)
-  if not rest[..found.end].ends_with("->") and not rest[..found.end].ends_with("--!>") {
-    @note(:closed_comment)
+  if not rest[..found.end].ends_with("-->") and not rest[..found.end].ends_with("--!>") {
+    @unended.add("<!--")
+    return @keep_bracket()
   }
 
   @add(:comment(Frozen.of(copy rest[found.text_start..found.text_end])))

@@ -25,6 +25,7 @@ test "what only looks like a tag is kept as text" {
   }
 
   expect reading("<p some words</p>") == ("<p some words[/p]", [:escaped_bracket])
+  expect reading("<!-- a <p>b") == ("<!-- a [p]b", [:escaped_bracket])
 }
 
 test "what readers don't see is removed, and listed" {
@@ -39,7 +40,6 @@ test "other slips in one tag are mended" {
     == ("[p id=a]", [:removed_attribute("id"), :removed_attribute(`"`)])
   expect reading("a</br>b") == ("a[br]b", [:rewrote_end_br])
   expect reading(`<a id="x"/>`) == ("[a id=x][/a]", [:expanded(:a)])
-  expect reading("<!-- a") == ("[! a]", [:closed_comment])
 }
 
 test "each item and repair has its line" {
