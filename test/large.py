@@ -1,0 +1,93 @@
+#!/usr/bin/env python3
+"""Opens large and hostile fragments in the built program, types a letter and saves.
+
+Python's own HTML parser then checks that the file is balanced and has the same words.
+"""
+import fcntl, os, pty, random, select, struct, subprocess, termios, time
+from html.parser import HTMLParser
+
+PHRASES = {"a", "b", "em", "font", "i", "span"}
+VOIDS = {"br", "hr", "img"}
+SECONDS_FOR_EACH_STEP = 60
+
+
+class Reading(HTMLParser):
+    def __init__(self, html):
+        super().__init__()
+        self.text, self.open, self.is_balanced = [], [], True
+        self.feed(html)
+        self.close()
+        self.words = "".join(self.text).split()
+
+    def handle_data(self, data):
+        self.text.append(data)
+
+    def handle_starttag(self, name, _attributes):
+        self.text.append("" if name in PHRASES else " ")
+        if name not in VOIDS:
+            self.open.append(name)
+
+    def handle_endtag(self, name):
+        self.text.append("" if name in PHRASES else " ")
+        if not self.open or self.open.pop() != name:
+            self.is_balanced = False
+
+
+def wait_for(terminal, text):
+    """Reads the program's output until it has the text, and returns how long that took."""
+    start, output = time.monotonic(), b""
+    while text.encode() not in output:
+        left = start + SECONDS_FOR_EACH_STEP - time.monotonic()
+        assert left > 0 and select.select([terminal], [], [], left)[0], f"no {text} in {output}"
+        output += os.read(terminal, 65536)
+    return time.monotonic() - start
+
+
+def check(name, html, expected_words=None):
+    with open("page.html", "w", encoding="utf-8") as file:
+        file.write("<p>start</p><font>" + html)
+    terminal, its_end = pty.openpty()
+    fcntl.ioctl(terminal, termios.TIOCSWINSZ, struct.pack("HHHH", 24, 80, 0, 0))
+    program = subprocess.Popen(
+        [os.environ["PROGRAM"], "page.html"],
+        stdin=its_end, stdout=its_end, stderr=its_end, start_new_session=True,
+        env={**os.environ, "TERM": "xterm"},
+    )
+    try:
+        opening = wait_for(terminal, "repair")
+        os.write(terminal, b"\r")
+        os.write(terminal, b"@")
+        typing = wait_for(terminal, "@")
+        os.write(terminal, b"\x13")
+        wait_for(terminal, "Saved")
+    finally:
+        program.kill()
+        program.wait()
+        os.close(terminal)
+        os.close(its_end)
+
+    with open("page.html", encoding="utf-8") as file:
+        saved = Reading(file.read())
+    assert saved.is_balanced and not saved.open, name
+    assert saved.words == ["@start"] + (expected_words or Reading(html).words), name
+    print(f"{name}: {len(html):,} characters, opened in {opening:.2f} s, two keys in {typing:.3f} s")
+
+
+def soup(size):
+    pick = random.Random(1)
+    names = "p p p h2 ul ol li li table tr td div blockquote a b em font i span".split()
+    pieces = []
+    while len(pieces) * 5 < size:
+        name = pick.choice(names)
+        pieces.append(pick.choice([f"<{name}>", f"</{name}>", "<br>", "word ", "café ", "in", "&amp;"]))
+    return "".join(pieces)
+
+
+ordinary = '<h2>Title</h2><p>Some <b>bold</b> words, and <a href="/x">a link</a>.<ul><li>one<li>two</ul>\n'
+check("a long page", ordinary * 500)
+check("a megabyte", ordinary * 11_000)
+check("one paragraph", "字字字 word " * 60_000)
+check("random tags", soup(200_000))
+check("deep phrases", "<b>x" * 20_000)
+check("deep blocks", "<blockquote>x" * 20_000 + "<h2>y</h2>")
+check("unfinished tags", "<a <!-- " * 50_000, ["<a", "<!--"] * 50_000)
