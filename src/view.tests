@@ -2,7 +2,9 @@
 import system { FakeDisk }
 import extra/tui
 import ./rules
-import ./helpers { one_line }
+import ./helpers { jumble, one_line, rule_sets }
+import ./oracle
+import ./writer
 
 with Fs, Disk, FileInfo, FileControl = FakeDisk.new()
 
@@ -21,8 +23,12 @@ fn ctrl(letter: u8) -> Text { "{Char(letter - 'a' + 1)}" }
 
 type Screen { app: App, session: ui.Session, frame: tui.Frame }
 
-fn Screen.new(html: Str, size: (Int, Int) = (80, 24)) -> Screen {
-  app = App.new(rules.built_in(), html.bytes)
+fn Screen.new(
+  html: Str,
+  size: (Int, Int) = (80, 24),
+  site: rules.Rules = rules.built_in(),
+) -> Screen {
+  app = App.new(site, html.bytes)
   var screen = Screen { app, session: ui.Session.new(size), frame: tui.Frame.new(size) }
   screen.press("")
   screen
@@ -175,4 +181,71 @@ test "the keys are listed on request" {
   var screen = Screen.new("")
   screen.press(ctrl('g'))
   expect screen.shows("Rename the element")
+}
+
+const any_keys: List<Text> = [
+  "x",
+  " ",
+  "\u{301}",
+  "\r",
+  "\x7f",
+  "\x1b[3~",
+  escape,
+  up,
+  down,
+  left,
+  right,
+  right,
+  home,
+  end,
+  shift_down,
+  shift_right,
+  "\x1b[1;2D",
+  "\x1b[1;6C",
+  ctrl('e'),
+  ctrl('u'),
+  ctrl('k'),
+  ctrl('c'),
+  ctrl('x'),
+  ctrl('v'),
+  ctrl('z'),
+  ctrl('y'),
+  "{ctrl('w')}\r",
+  "{ctrl('w')}{down}{down}\r\r",
+  "{ctrl('w')}u\r",
+  "{ctrl('r')}\r",
+  "{ctrl('a')} id=k\r",
+  "{ctrl('o')}\r",
+  "\x1b[200~a\n\nb\x1b[201~",
+  "\x1b[200~<td><a>c<li>d</b>\x1b[201~",
+]
+
+// Every key rebuilds the document, so these are kept short. test/large.py tries long documents.
+type FewChoices = List<u8> where it.size <= 100
+
+test "after any keys, the text is sound, saves cleanly and can be undone" (
+  written: FewChoices,
+  choices: FewChoices,
+  which: u8,
+) {
+  site = rule_sets()[which % 3]
+  var screen = Screen.new(jumble(written), (50, 12), site)
+  original = screen.app.editor.document
+  screen.press(escape)
+  for position, choice in choices {
+    screen.press(any_keys[(Int(choice) + position * 5) % any_keys.size])
+    expect oracle.is_sound(site, screen.app.editor.document.items)
+  }
+
+  edited = screen.app.editor.document
+  saved = writer.write(edited.items)
+  reopened = App.new(site, saved.bytes)
+  expect reopened.repairs.is_empty() and writer.write(reopened.editor.document.items) == saved
+  expect oracle.words(reopened.editor.document.items) == oracle.words(edited.items)
+
+  var undone = 0
+  while screen.app.editor.undo() { undone += 1 }
+  expect screen.app.editor.document.items == original.items
+  for _ in 0..undone { expect screen.app.editor.redo() }
+  expect screen.app.editor.document.items == edited.items
 }
