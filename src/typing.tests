@@ -1,4 +1,5 @@
 import ./helpers { Jumble, generated_scenes, letters, marked, scene }
+import ./rules
 
 fn typed(html: Str, char: Char) -> Text {
   at = scene(html)
@@ -55,4 +56,12 @@ test "typing and Enter leave the other letters where they were" (written: Jumble
     expect letters(with_break.document.items[..with_break.caret]) == before
     expect letters(with_break.document.items[with_break.caret..]) == after
   }
+}
+
+test "a letter finds its way down through unusual rules, or is refused if there's none" {
+  site = rules.parse("top: p ul ol\nul: li\nli: figure\nfigure: p\nol: hr\np: text")
+  at = scene("<ul>|</ul><ol>|</ol>", site)
+  expect marked(type_char(at.document, at.from, 'x'))
+    == "<ul><li><figure><p>x|</p></figure></li></ul><ol></ol>"
+  expect type_char(at.document, at.to, 'x') fails Refusal { .. }
 }

@@ -11,10 +11,23 @@ const containers: List<Element> = [:ul, :ol, :dl, :table, :colgroup, :figure, :d
 // Returns the fewest elements to open, outermost first, after which `content` may go inside the
 // `open` ones. A content of none stands for text.
 pub fn find(rules: Rules, open: [Element], content: Element?) -> List<Element>? {
-  var unused = copy fillers, paths: List<List<Element>> = [[]]
-  if rules.paragraph is some(paragraph) { unused.push_unique(paragraph) }
-  if content is some(element) and is_part(element) { unused.extend(containers) }
+  var usual = copy fillers
+  if rules.paragraph is some(paragraph) { usual.push_unique(paragraph) }
+  if content is some(element) and is_part(element) { usual.extend(containers) }
+  if search(rules, open, content, usual) is some(path) { return path }
 
+  // Under unusual rules, any block is better than having nowhere to type.
+  if content is not none { return none }
+  search(rules, open, none, Element.all.filter(element => element.kind() is :block))
+}
+
+fn search(
+  rules: Rules,
+  open: [Element],
+  content: Element?,
+  take unused: List<Element>,
+) -> List<Element>? {
+  var paths: List<List<Element>> = [[]]
   while not paths.is_empty() {
     path = paths.remove(0)
     parent = path.last() else open.last()
