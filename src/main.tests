@@ -1,4 +1,7 @@
 // These tests run the real main on a simulated machine.
+import sockets { FakeSignals }
+import system { FakeDisk, FakeEnv, FakeStdin, FakeStdout }
+import unix { FakeTerminal }
 import extra/tui
 import server/scenarios {
   HostProcess, becomes_true, main_host, read_file, run_command, start_command, write_file,
@@ -110,4 +113,17 @@ test "it says why it can't start" with scenarios {
       expect result.exit_code == 1 and result.stderr.contains(message)
     }
   })
+}
+
+test "the terminal is put back after SIGTERM"
+    with Env = FakeEnv { vars: Map(), arguments: ["page.html"] },
+      Fs, Disk, FileInfo, FileControl = FakeDisk.new(),
+      Signals = FakeSignals.new(),
+      Stdin = FakeStdin { input: [], stays_open: true },
+      Stdout, Console = FakeStdout.new(),
+      Terminal = FakeTerminal.new() {
+  run_as_written()  // If the signal were lost, the program would rightly keep running.
+  Signals.after(1s, :term)
+  _ = main()
+  expect Terminal.mode is :normal and Signals.exit_signal == :term
 }
