@@ -12,3 +12,32 @@
 5. What I save opens again as the same text, with nothing to repair.
 6. I'm told about every repair, and about every skipped heading level.
 7. My file changes only when I save, and I'm asked before my edits or someone else's are thrown away.
+
+## Other rules
+**Repairs**
+- White space, a block's tag, `<br>` and `<img>` keep words apart. Where such a tag is removed, a space or a new paragraph takes its place.
+- An element that isn't allowed loses its tags and attributes, but not its text, even if it was marked `hidden`.
+- `script`, `style`, `title`, `template` and `xml` are removed with their contents, and doctypes are removed. Comments are kept, and can be deleted but not edited.
+- An unfinished tag or comment, or something like `<ann@example.edu>`, is kept as text. An unclosed quote is closed at the next `>`.
+- A phrase such as `<b>` that's never closed ends with its block. One that overlaps others is closed and reopened.
+- A block that doesn't belong is moved out of a paragraph or a list, but in a table cell it loses its tags instead.
+- Bytes that aren't UTF-8 are read as Windows-1252. A file that has a zero byte is refused.
+- Attributes aren't checked against any rules, so this isn't a sanitizer.
+
+**The rules file**
+- It can name only HTML's own elements, and not custom ones or those that are removed with their contents.
+- It's refused if a phrase, `p` or `pre` may hold a block, if a phrase or its parent may not hold text, or if neither `top` nor a block in it may.
+
+**Editing**
+- Typing where text isn't allowed adds the paragraph, item or cell that it needs.
+- An element that its text needs, such as a top-level `<p>` or an `<li>`, can't be unwrapped. Unwrapping a list or a table makes paragraphs.
+- A block can only be renamed to a block, and a phrase to a phrase. It keeps only the attributes that apply to any element, and a cell's spans.
+- When an element is split, only the first part keeps its `id`. An `id` that's in use isn't pasted again.
+- Enter at the end of a heading starts a paragraph, in an empty last item leaves the list, and in a cell or a caption adds `<br>`.
+- A paste from the terminal is read as HTML if it has an HTML tag, except in `pre` or `code`. Otherwise a blank line starts a new paragraph.
+- Ctrl-C copies to the editor's own clipboard, and not the system's.
+
+**Saving**
+- The file is UTF-8, with a line for each block and two spaces for each level of indent. White space is collapsed outside `pre`. Empty elements are kept.
+- A heading warning doesn't stop a save.
+- If a signal or a closed terminal ends the editor, nobody can be asked. Unsaved text is printed to standard output, and is lost if that has gone too.
