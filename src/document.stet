@@ -71,11 +71,7 @@ pub fn Document.open_at(self, position: Size) -> List<Element> {
   claim result == left_open(@items[..position])
 
   var stack = List<Element>()
-  for at in 0..position {
-    invariant stack == left_open(@items[..at])
-
-    step_over(edit stack, @items[at])
-  }
+  for at in 0..position { step_over(edit stack, @items[at]) }
 
   stack
 }

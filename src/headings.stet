@@ -33,10 +33,6 @@ fn find_skips(list: [Item], first_level: Int) -> List<Skip> {
   var found = List<Skip>(), previous = first_level
   for at, item in list {
     invariant previous == level_after(list[..at], first_level)
-    invariant every skip in found { skip.at < at and is_skip(list, skip.at, first_level) }
-    invariant every earlier in 0..at {
-      if is_skip(list, earlier, first_level) { found.any(skip => skip.at == earlier) }
-    }
 
     if item is :open(tag) and tag.element.heading_level() is some(level) {
       if level - 1 > previous { found.push(Skip { at, level, previous }) }

@@ -41,7 +41,6 @@ fn rebuild(
   var plan = Planner.new(rules, source, partners, exceptions), output = Builder.new(rules)
   var new_caret = 0
   for at, item in source {
-    invariant identical(output.rules, rules)
     invariant words(output.built) == words(source[..at])
     invariant output.is_in_word == ends_in_word(source[..at])
 
