@@ -10,7 +10,7 @@
 3. I'm only offered elements that the rules allow where I am, and the one that I choose is the one that I get.
 4. When I paste a selection that cuts across elements, all of its text arrives, and the elements are closed and reopened around it.
 5. What I save opens again as the same text, with nothing to repair.
-6. I'm told about every repair, and about every skipped heading level.
+6. I'm told about every repair to the markup that I open, and about every skipped heading level.
 7. My file changes only when I save, and I'm asked before my edits or someone else's are thrown away.
 
 ## Other rules
@@ -35,6 +35,7 @@
 - When an element is split, only the first part keeps its `id`. An `id` that's in use isn't pasted again.
 - Enter at the end of a heading starts a paragraph, in an empty last item leaves the list, and in a cell or a caption adds `<br>`.
 - A paste from the terminal is read as HTML if it has an HTML tag, except in `pre` or `code`. Otherwise a blank line starts a new paragraph.
+- What's pasted is fitted to the rules at the caret, and loses any tags that can't go there. Only the repairs to pasted HTML itself are listed.
 - Ctrl-C copies to the editor's own clipboard, and not the system's.
 
 **Saving**
