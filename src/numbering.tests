@@ -1,7 +1,11 @@
+import ./browser
 import ./document
-import ./helpers { one_line }
+import ./helpers { Jumble, one_line }
+import ./items { Item, Tag }
+import ./oracle
 import ./reader
 import ./rules { Rules }
+import ./writer
 
 fn saved(html: Str, site: Rules = rules.built_in()) -> Text {
   one_line(document.open(site, reader.read(html)).0.items)
@@ -41,4 +45,113 @@ test "a sub-list that's cut keeps its numbers, and so does the list around it" {
   )
     == "<ol><li>A</li><li>B<ol><li>b1</li><li>b2</li></ol></li></ol><hr>"
       + `<ol start="2"><li><ol start="3"><li>b3</li></ol></li><li>C</li></ol>`
+}
+
+// Each of these has a place for both kinds of list, and cuts them for its own reasons.
+fn sites() -> List<Rules> {
+  written = [
+    "top: p h2 hr ol ul\nol ul: li\np h2 li: text",
+    "top li: text p ol ul\nol ul: li h2 hr\np h2: text",
+    "top: p h2 hr ol ul\nol ul: li\nli: p ol ul\np h2: text",
+    "top: p hr ol ul li\nol ul: li\nli: text h2 ol ul blockquote\nblockquote: p ol ul\np h2: text",
+  ]
+
+  [rules.built_in()] + written.map(text => rules.parse(text))
+}
+
+const list_tags: List<Text> = [
+  "ol",
+  "ol",
+  "ul",
+  "ol reversed",
+  "ol start=4",
+  "ol start=0",
+  "ol start=9 reversed",
+]
+
+const item_tags: List<Text> = ["li", "li", "li", "li", "li value=1", "li", "li value=7"]
+
+const contents: List<Text> = [
+  "x",
+  "<hr>",
+  "<p>x</p>",
+  "<h2>h</h2>",
+  "<b>x</b>",
+  "<pre>h</pre>",
+  "<table><tr><td>h</td></tr></table>",
+]
+
+// Returns lists within lists, in which every list and item has a title of its own. An x is text
+// that any item can hold, and an h is text that may have to be moved out.
+fn nested_lists(choices: Jumble) -> Text {
+  var html = "", open = List<Text>()
+  for position, choice in choices {
+    // Generated numbers are mostly small, so this spreads them over the pieces.
+    pick = Int(choice) / 8 + position * 3
+    is_in_list = open.last() is some(name) and name is "ol" | "ul"
+    var tag: Text? = none
+    match (Int(choice) + position * 5) % 8 {
+      _ if open.is_empty() => tag = list_tags[pick % list_tags.size]
+      0..=5 if is_in_list => tag = item_tags[pick % item_tags.size]
+      0 => tag = list_tags[pick % list_tags.size]
+      1 if pick % 4 == 0 => tag = "blockquote"
+      1..=4 if open.last() == "li" => html.add(contents[pick % contents.size])
+      else => html.add("</{open.remove(open.size - 1)}>")
+    }
+
+    if tag is some(written) {
+      html.add("<{written} title={position}>")
+      open.push(written.cut(' ').0)
+    }
+  }
+
+  html + open.reversed().map(name => "</{name}>").join("")
+}
+
+// Opens the HTML under each set of rules, and compares what a browser shows before and after.
+fn expect_same_numbers(html: Str) {
+  source = reader.read(html)
+  before = browser.show(source.items)
+  for site in sites() {
+    text = writer.write(document.open(site, source).0.items)
+    (reopened, repairs) = document.open(site, reader.read(text))
+    expect repairs.is_empty() and writer.write(reopened.items) == text
+    expect oracle.words(reopened.items) == oracle.words(source.items)
+
+    after = browser.show(reopened.items)
+    for item in after.items {
+      if not item.title.is_empty() { expect before.items.has(item) }
+    }
+
+    for index, (char, item) in before.letters {
+      if char == 'x' { expect after.letters[index].1 == item }
+    }
+
+    for without in each_added_number_removed(source.items, reopened.items) {
+      expect browser.show(without) != after
+    }
+  }
+}
+
+// Returns a copy of `repaired` for each `start` or `value` that the repair added, without that one.
+fn each_added_number_removed(source: [Item], repaired: [Item]) -> List<List<Item>> {
+  var copies = List<List<Item>>()
+  for at, item in repaired {
+    :open(tag) = item else continue
+    attributes = tag.attributes.filter(each => each.name is not "start" | "value")
+    is_original = source.has(item) and not repaired[..at].has(item)
+    if attributes != tag.attributes and not is_original {
+      bare = items.start(Tag { element: tag.element, attributes })
+      copies.push(repaired[..at] + [bare] + repaired[at + 1..])
+    }
+  }
+
+  copies
+}
+
+// Each is opened ten times, so these are kept short. test/large.py tries long lists.
+type FewChoices = List<u8> where it.size <= 100
+
+test "every item keeps its number, with no start or value to spare" (choices: FewChoices) {
+  expect_same_numbers(nested_lists(choices))
 }

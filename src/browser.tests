@@ -1,0 +1,86 @@
+// How a browser nests blocks and numbers list items, written out plainly from the HTML standard,
+// for tests to judge the code by.
+import ./element { Element }
+import ./items { Item, Tag }
+
+// A list item, which tests know by its title. One that has a bullet has no number.
+pub data Numbered { title: Text, number: Int? }
+
+// `letters` has each letter, and the innermost list item that it's in.
+pub data Page { items: List<Numbered>, letters: List<(Char, Numbered?)> }
+
+pub fn show(list: [Item]) -> Page {
+  var open = List<(Size, Element)>(), lists = Map<Size, List<Size>>()
+  var shown = Map<Size, Numbered>(), letters = List<(Char, Size?)>()
+  for at, item in list {
+    if item.role() is :letter(char) { letters.push((char, innermost(open, [:li]))) }
+    if item is :close(element) { end_tag(edit open, element) }
+    if item is :open(tag) | :void(tag) and item.is_block() {
+      start_tag(edit open, at, tag.element)
+    }
+
+    if item is :open(tag) and tag.element is :li {
+      shown[at] = Numbered { title: attribute(tag.value, "title") else "", number: none }
+      if innermost(open, [:ol, :ul]) is some(owner) { lists.get_or_insert(owner, []).push(at) }
+    }
+  }
+
+  for owner, members in lists {
+    tag = items.tag_at(list, owner)
+    if tag.element is not :ol { continue }
+    is_reversed = attribute(tag, "reversed") is not none
+    var number = integer(tag, "start") else (if is_reversed { members.size } else { 1 })
+    for member in members {
+      number = integer(items.tag_at(list, member), "value") else number
+      shown[member].number = number
+      number += if is_reversed { -1 } else { 1 }
+    }
+  }
+
+  Page {
+    items: shown.values(),
+    letters: letters.map(((char, item)) => (char, item.map(at => copy shown[at]))),
+  }
+}
+
+pub fn attribute(tag: Tag, name: Str) -> Text? {
+  tag.attributes.first_where(each => each.name == name)?.value
+}
+
+fn integer(tag: Tag, name: Str) -> Int? { (try attribute(tag, name)).to_int() }
+
+fn innermost(open: [(Size, Element)], wanted: [Element]) -> Size? {
+  (try open.last_where(((_, element)) => wanted.has(element))).0
+}
+
+const headings: List<Element> = [:h1, :h2, :h3, :h4, :h5, :h6]
+
+fn start_tag(edit open: List<(Size, Element)>, at: Size, element: Element) {
+  if element.is_table_part() {
+    table = open.find_last_where(((_, each)) => each is :table) else return
+    open.truncate(table + 1)
+  }
+
+  if element is :li
+      and open.find_last_where(((_, each)) => each is not :div | :p) is some(depth)
+      and open[depth].1 is :li {
+    open.truncate(depth)
+  }
+
+  end_tag(edit open, :p)
+  if headings.has(element) and open.last() is some((_, last)) and headings.has(last) {
+    _ = open.pop()
+  }
+
+  if not element.is_void() { open.push((at, element)) }
+}
+
+fn end_tag(edit open: List<(Size, Element)>, element: Element) {
+  for depth, (_, each) in reverse copy open {
+    if each == element or (headings.has(each) and headings.has(element)) {
+      return open.truncate(depth)
+    }
+
+    if each is :table or (element is :li and each is :ol | :ul) { return }
+  }
+}
