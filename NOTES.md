@@ -1,8 +1,7 @@
 # Notes
 
 ## Open questions
-- SPEC.md doesn't give the site's rules or their format. src/site.rules is a guess at both, and `--rules` replaces it.
-- SPEC.md doesn't say what level a fragment's first heading should have. The page is taken to supply the `<h1>`, so a fragment may start at `<h1>` or `<h2>` (or at the highest level that the rules allow, if that's lower).
+- Where a site's rules have no place for `<ol>`, its items can't show their numbers. The list loses its tags like any other element, and that's listed. Should such a file be refused instead?
 
 ## Rules that must always hold
 1. After opening, and after every edit, my tags are balanced and nested as the site's rules allow.
@@ -12,6 +11,7 @@
 5. What I save opens again as the same text, with nothing to repair.
 6. I'm told about every repair to the markup that I open, and about every skipped heading level.
 7. My file changes only when I save, and I'm asked before my edits or someone else's are thrown away.
+8. A repair never changes the number of a list item.
 
 ## Other rules
 **Repairs**
@@ -23,6 +23,14 @@
 - A block that doesn't belong is moved out of a paragraph or a list, but in a table cell it loses its tags instead.
 - Bytes that aren't UTF-8 are read as Windows-1252. A file that has a zero byte is refused.
 - Attributes aren't checked against any rules, so this isn't a sanitizer.
+
+**Lists**
+- An item's number is the one that a browser shows, counting `start`, `reversed` and `value` and leaving out `hidden` items. Styles aren't looked at.
+- Where a list is closed and reopened, a part gets a `start` if its numbers would otherwise change. An item gets a `value` only where a `start` can't do that. Both are listed as repairs.
+- Both halves of an item that's cut show its number, and an item whose contents are all moved out is still counted.
+
+**Headings**
+- The page supplies the `<h1>`, so a fragment may start at `<h1>` or `<h2>` (or at the highest level that the rules allow, if that's lower).
 
 **The rules file**
 - It can name only HTML's own elements, and not custom ones or those that are removed with their contents.

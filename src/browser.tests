@@ -15,9 +15,7 @@ pub fn show(list: [Item]) -> Page {
   for at, item in list {
     if item.role() is :letter(char) { letters.push((char, innermost(open, [:li]))) }
     if item is :close(element) { end_tag(edit open, element) }
-    if item is :open(tag) | :void(tag) and item.is_block() {
-      start_tag(edit open, at, tag.element)
-    }
+    if item is :open(tag) | :void(tag) and item.is_block() { start_tag(edit open, at, tag.element) }
 
     if item is :open(tag) and tag.element is :li {
       shown[at] = Numbered { title: attribute(tag.value, "title") else "", number: none }

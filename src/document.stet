@@ -51,7 +51,7 @@ pub fn Document.without_tags(self, starts: Set<Size>, caret: Size) -> Edited {
 fn rebuilt(rules: Rules, list: [Item], caret: Size, unwanted: Set<Size>) -> Edited {
   claim identical(result.document.rules, rules) and words(result.document.items) == words(list)
 
-  repaired = repair.repair(rules, list, caret, unwanted)
+  repaired = repair.repair(rules, list, caret, unwanted, is_edit: true)
   Edited { document: Document { rules, items: repaired.items }, caret: repaired.caret }
 }
 

@@ -8,12 +8,31 @@ pub data Attribute { name: Text, value: Text }
 // A Tag is shared, so that a list of items is small and quick to copy.
 pub data Tag { element: Element, attributes: List<Attribute> = [] }
 
-pub fn Tag.id(self) -> Attribute? { @attributes.first_where(attribute => attribute.name == "id") }
+pub fn Tag.attribute(self, name: Str) -> Attribute? {
+  @attributes.first_where(attribute => attribute.name == name)
+}
+
+pub fn Tag.has(self, name: Str) -> Bool { @attributes.any(attribute => attribute.name == name) }
+pub fn Tag.id(self) -> Attribute? { @attribute("id") }
+
+// An attribute that's already there keeps its place.
+pub fn Tag.with_attribute(self, name: Str, value: Str) -> Tag {
+  var attributes = copy @attributes
+  if attributes.find_where(attribute => attribute.name == name) is some(at) {
+    attributes[at].value = value
+  } else {
+    attributes.push(Attribute { name, value })
+  }
+
+  Tag { element: @element, attributes }
+}
+
+pub fn Tag.without(self, name: Str) -> Tag {
+  Tag { ..self, attributes: @attributes.filter(attribute => attribute.name != name) }
+}
 
 // Returns the tag for another part of the same element. An id may only be used once on a page.
-pub fn Tag.without_id(self) -> Tag {
-  Tag { ..self, attributes: @attributes.filter(attribute => attribute.name != "id") }
-}
+pub fn Tag.without_id(self) -> Tag { @without("id") }
 
 // `void` is an element that has no end tag, such as br.
 pub type Item =
@@ -86,6 +105,27 @@ pub fn step_over(edit open: List<Element>, item: Item) {
 
   if item is :open(tag) { open.push(tag.element) }
   if item is :close(_) { _ = open.pop() }
+}
+
+// Gives the start tag at each of these positions the attributes of the tag that's listed for it.
+pub fn retagged(list: [Item], tags: Map<Size, Tag>) -> List<Item> {
+  claim words(result) == words(list)
+  claim every rules: Rules { is_sound(rules, result) == is_sound(rules, list) }
+
+  var done = List<Item>()
+  for at, item in list {
+    invariant words(done) == words(list[..at]) and ends_in_word(done) == ends_in_word(list[..at])
+    invariant left_open(done) == left_open(list[..at])
+    invariant every rules: Rules { is_nested(rules, done) == is_nested(rules, list[..at]) }
+
+    if item is :open(tag) and tags.get(at) is some(other) {
+      done.push(:open(Frozen.of(Tag { element: tag.element, attributes: other.attributes })))
+    } else {
+      done.push(item)
+    }
+  }
+
+  done
 }
 
 // Every tag is balanced, and everything is nested as the rules allow.

@@ -47,6 +47,44 @@ test "a sub-list that's cut keeps its numbers, and so does the list around it" {
       + `<ol start="2"><li><ol start="3"><li>b3</li></ol></li><li>C</li></ol>`
 }
 
+test "a part that counts from the right number anyway has no start" {
+  expect saved("<ol start=0><li>a<hr></li><li>b</li></ol>")
+    == `<ol start="0"><li>a</li></ol><hr><ol><li>b</li></ol>`
+  expect saved("<ol start=4><li>a<hr></li><li value=9>b</li></ol>")
+    == `<ol start="4"><li>a</li></ol><hr><ol><li value="9">b</li></ol>`
+  expect saved("<ol><li>a</li></ol><hr><ol><li>b") == "<ol><li>a</li></ol><hr><ol><li>b</li></ol>"
+}
+
+test "a start is read as a browser reads it" {
+  (written, second) = each(
+    (" +07th", 8),
+    ("-3", -2),
+    ("", 2),
+    ("iv", 2),
+    ("2147483647", 2147483647),
+    ("2147483648", 2),
+    ("99999999999999999999", 2),
+  )
+  expect saved("<ol start='{written}'><li>a<hr></li><li>b</li></ol>")
+    == "<ol start=\"{written}\"><li>a</li></ol><hr><ol start=\"{second}\"><li>b</li></ol>"
+}
+
+test "a hidden item isn't counted" {
+  expect saved("<ol><li hidden>a</li><li>b<hr></li><li>c</li></ol>")
+    == `<ol><li hidden="">a</li><li>b</li></ol><hr><ol start="2"><li>c</li></ol>`
+}
+
+test "an item gets a value where a start can't keep its number" {
+  site = rules.parse("top: p ol\nol: li\np li: text")
+  expect saved("<ol><li>a<ul><li>bullet</li></ul></li><li>b</li><li>c</li></ol>", site)
+    == `<ol><li>a</li><li>bullet</li><li value="2">b</li><li>c</li></ol>`
+}
+
+test "a start that's added is listed" {
+  repairs = document.open(rules.built_in(), reader.read("<ol><li>a<hr></li><li>b</li></ol>")).1
+  expect repairs.map(repair => repair.fix).has(:renumbered(:ol))
+}
+
 // Each of these has a place for both kinds of list, and cuts them for its own reasons.
 fn sites() -> List<Rules> {
   written = [
@@ -74,7 +112,7 @@ const item_tags: List<Text> = ["li", "li", "li", "li", "li value=1", "li", "li v
 const contents: List<Text> = [
   "x",
   "<hr>",
-  "<p>x</p>",
+  "<p>y</p>",
   "<h2>h</h2>",
   "<b>x</b>",
   "<pre>h</pre>",
@@ -82,7 +120,7 @@ const contents: List<Text> = [
 ]
 
 // Returns lists within lists, in which every list and item has a title of its own. An x is text
-// that any item can hold, and an h is text that may have to be moved out.
+// that any item can hold, a y is in a paragraph, and an h is text that may have to be moved out.
 fn nested_lists(choices: Jumble) -> Text {
   var html = "", open = List<Text>()
   for position, choice in choices {
@@ -124,7 +162,8 @@ fn expect_same_numbers(html: Str) {
     }
 
     for index, (char, item) in before.letters {
-      if char == 'x' { expect after.letters[index].1 == item }
+      stays = char == 'x' or (char == 'y' and site.holds(:li, :p))
+      if stays { expect after.letters[index].1 == item }
     }
 
     for without in each_added_number_removed(source.items, reopened.items) {
@@ -134,10 +173,13 @@ fn expect_same_numbers(html: Str) {
 }
 
 // Returns a copy of `repaired` for each `start` or `value` that the repair added, without that one.
+// The second half of a bulleted item just has the same attributes as the first.
 fn each_added_number_removed(source: [Item], repaired: [Item]) -> List<List<Item>> {
+  bulleted = browser.show(repaired).items.filter(item => item.number is none)
   var copies = List<List<Item>>()
   for at, item in repaired {
     :open(tag) = item else continue
+    if bulleted.any(each => each.title == browser.attribute(tag.value, "title")) { continue }
     attributes = tag.attributes.filter(each => each.name is not "start" | "value")
     is_original = source.has(item) and not repaired[..at].has(item)
     if attributes != tag.attributes and not is_original {

@@ -32,6 +32,9 @@ pub type Planner {
   content_count: Int = 0,
   // What to add to the output for the last item. For a letter, these come before it.
   pub readonly moves: List<Item> = [],
+  // The lists and items that `moves` open: each has its index there, and its position in the
+  // source.
+  pub readonly origins: List<(Size, Size)> = [],
   // Each fix has the position in the source that it's about.
   pub readonly fixes: List<(Size, Fix)> = [],
   // The start tags of elements that had to be closed while they were still empty.
@@ -51,6 +54,7 @@ pub fn Planner.new(
 pub fn Planner.plan(edit self, at: Size) {
   @at = at
   @moves.clear()
+  @origins.clear()
   item = @source[at]
   role = item.role()
   if role is :gap { @is_in_word = false }
@@ -307,6 +311,7 @@ fn Planner.close_to(edit self, depth: Size) {
 }
 
 fn Planner.push(edit self, tag: Frozen<Tag>, origin: Size?, is_reopened: Bool = false) {
+  if tag.element is :ol | :li and origin is some(at) { @origins.push((@moves.size, at)) }
   @moves.push(:open(tag))
   @open.push(tag.element)
   @stack.push(Opened { tag, origin, is_reopened, content_before: @content_count })

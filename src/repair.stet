@@ -1,7 +1,8 @@
-// Makes any list of items sound, without changing its words.
+// Makes any list of items sound, without changing its words or the numbers of its list items.
 import ./builder { Builder }
 import ./fixes { Fix }
-import ./items { Item, ends_in_word, is_sound, words }
+import ./items { Item, ends_in_word, is_sound, retagged, words }
+import ./numbering
 import ./pairing
 import ./planner { Exceptions, Planner }
 import ./rules { Rules }
@@ -9,42 +10,63 @@ import ./rules { Rules }
 // Each fix has the position in the source that it's about. `caret` is a position in `items`.
 pub data Repaired { items: List<Item>, fixes: List<(Size, Fix)>, caret: Size }
 
+// `origins` has the position in the source of each list and item that came from there. `too_soon`
+// has the start tags that were opened too soon.
+type Attempt { repaired: Repaired, origins: Map<Size, Size>, too_soon: Set<Size> }
+
 // `caret` is a position in the source to keep track of. The elements whose start tags are at the
-// `unwanted` positions are left out, though not their contents.
+// `unwanted` positions are left out, though not their contents. `is_edit` says that the source is
+// an edit to a sound document, which is free to change a list's numbers.
 pub fn repair(
   rules: Rules,
   source: [Item],
   caret: Size = 0,
   unwanted: Set<Size> = Set(),
+  is_edit: Bool = false,
 ) -> Repaired {
   claim is_sound(rules, result.items)
   claim words(result.items) == words(source)
 
   partners = pairing.partners(source)
-  (first_try, late) = rebuild(rules, source, partners, caret, Exceptions { unwanted })
-  if late.is_empty() { return first_try }
+  var attempt = rebuild(rules, source, partners, caret, Exceptions { unwanted })
+  if not attempt.too_soon.is_empty() {
+    // The first try left empty elements behind, as for the b in <p><b><h2>, so open those later.
+    exceptions = Exceptions { unwanted, late: attempt.too_soon }
+    attempt = rebuild(rules, source, partners, caret, exceptions)
+  }
 
-  // The first try left empty elements behind, as for the b in <p><b><h2>, so open those later.
-  rebuild(rules, source, partners, caret, Exceptions { unwanted, late }).0
+  var repaired = take attempt.repaired
+  if is_edit or repaired.fixes.is_empty() { return repaired }
+
+  tags = numbering.restore(source, repaired.items, attempt.origins)
+  for at, tag in tags {
+    if attempt.origins.get(at) is some(origin) {
+      repaired.fixes.push((origin, :renumbered(tag.element)))
+    }
+  }
+
+  repaired.items = retagged(repaired.items, tags)
+  repaired
 }
 
-// Also returns the start tags that were opened too soon.
 fn rebuild(
   rules: Rules,
   source: [Item],
   partners: [Size?],
   caret: Size,
   exceptions: Exceptions,
-) -> (Repaired, Set<Size>) {
-  claim is_sound(rules, result.0.items) and words(result.0.items) == words(source)
+) -> Attempt {
+  claim is_sound(rules, result.repaired.items) and words(result.repaired.items) == words(source)
 
   var plan = Planner.new(rules, source, partners, exceptions), output = Builder.new(rules)
-  var new_caret = 0
+  var new_caret = 0, origins = Map<Size, Size>()
   for at, item in source {
     invariant words(output.built) == words(source[..at])
     invariant output.is_in_word == ends_in_word(source[..at])
 
     plan.plan(at)
+    for (move, origin) in plan.origins { origins[output.built.size + move] = origin }
+
     role = item.role()
     output.offer_all(plan.moves, may_end_word: role is :gap)
     match role {
@@ -58,5 +80,6 @@ fn rebuild(
 
   plan.finish()
   output.offer_all(plan.moves, may_end_word: true)
-  (Repaired { items: output.finish(), fixes: plan.fixes, caret: new_caret }, plan.opened_too_soon)
+  repaired = Repaired { items: output.finish(), fixes: plan.fixes, caret: new_caret }
+  Attempt { repaired, origins, too_soon: plan.opened_too_soon }
 }
