@@ -85,6 +85,18 @@ test "a start that's added is listed" {
   expect repairs.map(repair => repair.fix).has(:renumbered(:ol))
 }
 
+test "content between two items joins the first, and that's listed" {
+  list = each("ol", "ul")
+  (loose, joined) = each(
+    ("<{list}><li>sub</li></{list}>", "<{list}><li>sub</li></{list}>"),
+    ("\n<p>note</p>\n", "<p>note</p>"),
+    ("&nbsp;", " &nbsp;"),
+  )
+  html = "<{list}><li>one</li>{loose}<li>two</li></{list}>"
+  expect saved(html) == "<{list}><li>one{joined}</li><li>two</li></{list}>"
+  expect document.open(rules.built_in(), reader.read(html)).1.size == 1
+}
+
 // Each of these has a place for both kinds of list, and cuts them for its own reasons.
 fn sites() -> List<Rules> {
   written = [
