@@ -5,6 +5,7 @@ import ./items { Item, Tag }
 import ./oracle
 import ./reader
 import ./rules { Rules }
+import ./seams
 import ./writer
 
 fn saved(html: Str, site: Rules = rules.built_in()) -> Text {
@@ -131,8 +132,14 @@ const contents: List<Text> = [
   "<table><tr><td>h</td></tr></table>",
 ]
 
+const loose_contents: List<Text> = [
+  "z", "&nbsp;", "<p>z</p>", "<b>z</b>", "<div>z</div>", "<br>", "<!--c-->", " ", "<hr>",
+  "<h2>h</h2>",
+]
+
 // Returns lists within lists, in which every list and item has a title of its own. An x is text
 // that any item can hold, a y is in a paragraph, and an h is text that may have to be moved out.
+// A z stands directly in a list.
 fn nested_lists(choices: Jumble) -> Text {
   var html = "", open = List<Text>()
   for position, choice in choices {
@@ -142,7 +149,8 @@ fn nested_lists(choices: Jumble) -> Text {
     var tag: Text? = none
     match (Int(choice) + position * 5) % 8 {
       _ if open.is_empty() => tag = list_tags[pick % list_tags.size]
-      0..=5 if is_in_list => tag = item_tags[pick % item_tags.size]
+      1 | 2 if is_in_list => html.add(loose_contents[pick % loose_contents.size])
+      3..=6 if is_in_list => tag = item_tags[pick % item_tags.size]
       0 => tag = list_tags[pick % list_tags.size]
       1 if pick % 4 == 0 => tag = "blockquote"
       1..=4 if open.last() == "li" => html.add(contents[pick % contents.size])
@@ -178,10 +186,23 @@ fn expect_same_numbers(html: Str) {
       if stays { expect after.letters[index].1 == item }
     }
 
+    if site.holds(:li, :p) { expect not has_item_added_after_another(reopened.items) }
     for without in each_added_number_removed(source.items, reopened.items) {
       expect browser.show(without) != after
     }
   }
+}
+
+// An item that has no title was added. It's only needed where there's no item for content to join.
+fn has_item_added_after_another(repaired: [Item]) -> Bool {
+  list = repaired.filter(item => item is not :comment(_))
+  added = items.start(Tag { element: :li })
+  for at in 1..list.size {
+    follows_item = list[at] == added and list[at - 1] == :close(:li)
+    if follows_item and list[seams.last_open(list[..at - 1])] != added { return true }
+  }
+
+  false
 }
 
 // Returns a copy of `repaired` for each `start` or `value` that the repair added, without that one.
@@ -206,6 +227,6 @@ fn each_added_number_removed(source: [Item], repaired: [Item]) -> List<List<Item
 // Each is opened ten times, so these are kept short. test/large.py tries long lists.
 type FewChoices = List<u8> where it.size <= 100
 
-test "every item keeps its number, with no start or value to spare" (choices: FewChoices) {
+test "every item keeps its number, with no item, start or value to spare" (choices: FewChoices) {
   expect_same_numbers(nested_lists(choices))
 }
