@@ -28,6 +28,10 @@
 - An item's number is the one that a browser shows, counting `start`, `reversed` and `value` and leaving out `hidden` items. Styles aren't looked at.
 - Where a list is closed and reopened, a part gets a `start` if its numbers would otherwise change. An item gets a `value` only where a `start` can't do that. Both are listed as repairs.
 - Both halves of an item that's cut show its number, and an item whose contents are all moved out is still counted.
+- Content that stands directly in a list of either kind joins the item before it, if the rules allow it there and that item isn't hidden. That's listed as a repair. A `<br>` between items is removed.
+- Text before the first item gets an item of its own, and the list starts one earlier. Text after a block that was moved out of the list gets an item with the number of the one before.
+- A list with no end tag is taken to end with its last item.
+- What's typed or pasted between two items makes a new item, and the later ones count on from it.
 
 **Headings**
 - The page supplies the `<h1>`, so a fragment may start at `<h1>` or `<h2>` (or at the highest level that the rules allow, if that's lower).

@@ -18,6 +18,7 @@ pub type Fix =
   | interrupted(Element)
   | moved(Element)
   | removed_empty(Element)
+  | joined
   | renumbered(Element)
 
 // `line` is a line of the text as it was received.
@@ -42,6 +43,7 @@ pub fn Fix.message(self) -> Text {
     :interrupted(element) => "Closed <{element.name}> early, and reopened it for any text left"
     :moved(element) => "Moved <{element.name}> to where its text is"
     :removed_empty(element) => "Removed <{element.name}>, which had nothing that it may hold"
+    :joined => "Moved content that stood directly in a list into the item before it"
     :renumbered(:ol) => "Set where an <ol> starts counting, so that its items keep their numbers"
     :renumbered(element) => "Set the value of an <{element.name}>, so that it keeps its number"
   }

@@ -18,6 +18,11 @@ test "HTML is repaired by itself, so its tags can't pair with the document's" {
   expect pasted("<li>a<li>b", "<p>x|y</p>") == ("<p>x</p><ul><li>a</li><li>b</li></ul>|<p>y</p>", 3)
 }
 
+test "text that's pasted between two items is a new item, as it is when it's typed" {
+  expect pasted("b", "<ol><li>a</li>|<li>c</li></ol>").0
+    == "<ol><li>a</li><li>b|</li><li>c</li></ol>"
+}
+
 test "a code sample gets the text itself" {
   expect pasted("<b>\n\na", "<pre>|</pre>").0 == "<pre><b>\n\na|</pre>"
   expect pasted("<b>", "<p><code>|</code></p>").0 == "<p><code><b>|</code></p>"

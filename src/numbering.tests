@@ -92,10 +92,32 @@ test "content between two items joins the first, and that's listed" {
     ("<{list}><li>sub</li></{list}>", "<{list}><li>sub</li></{list}>"),
     ("\n<p>note</p>\n", "<p>note</p>"),
     ("&nbsp;", " &nbsp;"),
+    ("<b>more</b>", " <b>more</b>"),
   )
   html = "<{list}><li>one</li>{loose}<li>two</li></{list}>"
   expect saved(html) == "<{list}><li>one{joined}</li><li>two</li></{list}>"
   expect document.open(rules.built_in(), reader.read(html)).1.size == 1
+}
+
+test "content with no item to join gets its own, and the others keep their numbers" {
+  expect saved("<ol>intro<li>one</li></ol>") == `<ol start="0"><li>intro</li><li>one</li></ol>`
+  expect saved("<ol><li>a</li><li>b</li><hr>more</ol>")
+    == `<ol><li>a</li><li>b</li></ol><hr><ol start="2"><li>more</li></ol>`
+  expect saved("<ol><li hidden>a</li>seen<li>b</li></ol>")
+    == `<ol start="0"><li hidden="">a</li><li>seen</li><li>b</li></ol>`
+}
+
+test "what isn't content doesn't join an item" {
+  list = "<ol><li>a</li><li>b</li></ol>"
+  html = "<ol><li>a</li> {each("<br>", "<b></b>", "</p>", "<font></font>")} <li>b</li></ol>"
+  expect saved(html) == list
+  expect not document.open(rules.built_in(), reader.read(html)).1.any(each => each.fix is :joined)
+  expect saved("<ol><li>a</li><!--c--><li>b</li></ol>") == "<ol><li>a</li><!--c--><li>b</li></ol>"
+}
+
+test "a list with no end tag only takes in what's between its items" {
+  expect saved("<ul><li>a</li><p>b</p><li>c</li><p>d</p>")
+    == "<ul><li>a<p>b</p></li><li>c</li></ul><p>d</p>"
 }
 
 // Each of these has a place for both kinds of list, and cuts them for its own reasons.

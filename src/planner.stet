@@ -2,13 +2,23 @@
 // meaning as the rules allow. Markup that's already sound is left exactly as it is.
 import ./element { Element }
 import ./fixes { Fix }
-import ./items { Item, Tag }
+import ./items { Item, Tag, fits }
+import ./lists { Lists }
 import ./rules { Rules }
 import ./wrappers
 
 // An element from the source has the position of its start tag as its `origin`. One that the
 // planner added has none. `content_before` is the planner's `content_count` when it was opened.
-type Opened { tag: Frozen<Tag>, origin: Size?, is_reopened: Bool, content_before: Int }
+//
+// A list item is held open after its end tag if content follows it directly in the list. Then
+// `loose_content` is where that starts, and `content_before` is the count at the end tag.
+type Opened {
+  tag: Frozen<Tag>,
+  origin: Size?,
+  is_reopened: Bool,
+  content_before: Int,
+  loose_content: Size? = none,
+}
 
 // An element that the source has open, but that the output doesn't for now. It's opened when
 // there's something to put in it.
@@ -22,6 +32,7 @@ pub type Planner {
   rules: read Rules,
   source: [Item],
   partners: [Size?],
+  lists: read Lists,
   exceptions: read Exceptions,
   at: Size = 0,
   stack: List<Opened> = [],
@@ -45,9 +56,10 @@ pub fn Planner.new(
   rules: Rules,
   source: [Item],
   partners: [Size?],
+  lists: Lists,
   exceptions: Exceptions,
 ) -> Planner {
-  Planner { rules, source, partners, exceptions }
+  Planner { rules, source, partners, lists, exceptions }
 }
 
 // Sets `moves` for the item at this position. Call it for each position in turn.
@@ -99,9 +111,16 @@ fn Planner.start_element(edit self, tag: Frozen<Tag>) {
 fn Planner.should_wait(self, tag: Tag) -> Bool {
   is_anchor = @partners[@at] == @at + 1 and not tag.attributes.is_empty()
   not tag.element.is_block()
-    and not @rules.holds_text(@open.last())
+    and (not @rules.holds_text(@open.last()) or @is_after_item())
     and @rules.mentions(tag.element)
     and not is_anchor
+}
+
+// An item is being held open, and nothing has joined it yet.
+fn Planner.is_after_item(self) -> Bool {
+  @stack.last() is some(opened)
+    and opened.loose_content is not none
+    and opened.content_before == @content_count
 }
 
 fn Planner.end_element(edit self, element: Element) {
@@ -117,8 +136,14 @@ fn Planner.end_element(edit self, element: Element) {
       @note(@at, :removed_end(element))
     }
 
-    _ = @pop()
     @content_count += 1
+    if @loose_content_after(origin) is some(at) {
+      @stack[depth].loose_content = at
+      @stack[depth].content_before = @content_count
+    } else {
+      _ = @pop()
+    }
+
     return
   }
 
@@ -129,10 +154,22 @@ fn Planner.end_element(edit self, element: Element) {
   @leave_out(element)
 }
 
+// If the element that's ending is a list item, returns the position of any content that follows it
+// and can't stand directly in the list. Joining a hidden item would hide that content.
+fn Planner.loose_content_after(self, origin: Size) -> Size? {
+  limit = try @lists.limits.get(origin)
+  [.., list, item] = @stack[..] else return none
+  if limit < @at or list.origin != @lists.owners[origin] or item.tag.has("hidden") { return none }
+
+  rest = @source[@at + 1..limit]
+  next = try rest.find_where(each => not each.is_space() and each is not :comment(_))
+  if fits(@rules, @open[..@open.size - 1], rest[next]) { none } else { @at + 1 + next }
+}
+
 fn Planner.add_void(edit self, tag: Frozen<Tag>) {
   // A line break between blocks is only there for spacing, and doesn't deserve a paragraph.
-  is_spacing =
-    tag.element is :br and not @rules.holds_text(@open.last()) and not @rules.allows(@open, :br)
+  is_spacing = tag.element is :br
+    and (@is_after_item() or not (@rules.holds_text(@open.last()) or @rules.allows(@open, :br)))
   if not is_spacing and @make_room_for(tag.element) {
     @moves.push(:void(tag))
     @content_count += 1
@@ -208,10 +245,7 @@ fn Planner.make_room(edit self, content: Element?) -> Bool {
     is_added = depth > 0 and @stack[depth - 1].origin is none
     if not is_added and wrappers.find(@rules, @open[..depth], content) is some(path) {
       @close_early(depth)
-      for element in path {
-        @note(@at, :added(element))
-        @push(Frozen.of(Tag { element }), none)
-      }
+      for element in path { @add_wrapper(element) }
 
       return true
     }
@@ -220,6 +254,18 @@ fn Planner.make_room(edit self, content: Element?) -> Bool {
   }
 
   false
+}
+
+// An item that's added after another is the rest of that one, and has its number.
+fn Planner.add_wrapper(edit self, element: Element) {
+  if element is :li
+      and @stack.last()?.origin is some(list)
+      and @lists.item_before(list, @at) is some(previous) {
+    @origins.push((@moves.size, previous))
+  }
+
+  @note(@at, :added(element))
+  @push(Frozen.of(Tag { element }), none)
 }
 
 fn Planner.accepts(self, depth: Size, content: Element?) -> Bool {
@@ -265,8 +311,8 @@ fn Planner.reopen(edit self, waiting: Waiting) {
     return @push(Frozen.of(waiting.tag.without_id()), waiting.origin, is_reopened: true)
   }
 
-  // If all that it waited for was a paragraph, that's the whole repair.
-  has_own_wrapper = @stack.last() is some(parent) and parent.origin is none
+  // If all that it waited for was a paragraph or an item, that's the whole repair.
+  has_own_wrapper = (@stack.last() is some(parent) and parent.origin is none) or @is_after_item()
   if not has_own_wrapper or @exceptions.late.has(waiting.origin) {
     @note(waiting.origin, :moved(waiting.tag.element))
   }
@@ -282,7 +328,8 @@ fn Planner.give_up_on(edit self, waiting: Waiting) {
 fn Planner.close_early(edit self, depth: Size) {
   for opened in @stack[depth..] {
     // An empty cell keeps the columns in line.
-    is_worth_keeping = opened.tag.element.is_cell() or opened.is_reopened
+    is_worth_keeping =
+      opened.tag.element.is_cell() or opened.is_reopened or opened.loose_content is not none
     if opened.origin is some(origin)
         and opened.content_before == @content_count
         and not is_worth_keeping {
@@ -299,6 +346,11 @@ fn Planner.close_to(edit self, depth: Size) {
   while @stack.size > depth {
     opened = @pop()
     origin = opened.origin else continue
+    if opened.loose_content is some(at) {
+      if opened.content_before != @content_count { @note(at, :joined) }
+      continue
+    }
+
     if @partners[origin] is none {
       @note(origin, :added_end(opened.tag.element))
       continue
@@ -325,8 +377,10 @@ fn Planner.pop(edit self) -> Opened {
 // Returns how many of the open elements are blocks. They always come before the phrases.
 fn Planner.block_depth(self) -> Size { @open.partition_point(element => element.is_block()) }
 
+// The open element at this depth has an end tag still to come.
 fn Planner.is_paired(self, depth: Size) -> Bool {
-  @stack[depth].origin is some(origin) and @partners[origin] is not none
+  opened = @stack[depth]
+  opened.origin is some(origin) and @partners[origin] is not none and opened.loose_content is none
 }
 
 fn Planner.note(edit self, at: Size, take fix: Fix) { @fixes.push((at, fix)) }

@@ -2,6 +2,7 @@
 import ./builder { Builder }
 import ./fixes { Fix }
 import ./items { Item, ends_in_word, is_sound, retagged, words }
+import ./lists { Lists }
 import ./numbering
 import ./pairing
 import ./planner { Exceptions, Planner }
@@ -16,7 +17,7 @@ type Attempt { repaired: Repaired, origins: Map<Size, Size>, too_soon: Set<Size>
 
 // `caret` is a position in the source to keep track of. The elements whose start tags are at the
 // `unwanted` positions are left out, though not their contents. `is_edit` says that the source is
-// an edit to a sound document, which is free to change a list's numbers.
+// an edit to a sound document, which is free to add items to a list and to change its numbers.
 pub fn repair(
   rules: Rules,
   source: [Item],
@@ -28,11 +29,12 @@ pub fn repair(
   claim words(result.items) == words(source)
 
   partners = pairing.partners(source)
-  var attempt = rebuild(rules, source, partners, caret, Exceptions { unwanted })
+  outline = if is_edit { Lists {} } else { lists.find(source, partners) }
+  var attempt = rebuild(rules, source, partners, outline, caret, Exceptions { unwanted })
   if not attempt.too_soon.is_empty() {
     // The first try left empty elements behind, as for the b in <p><b><h2>, so open those later.
     exceptions = Exceptions { unwanted, late: attempt.too_soon }
-    attempt = rebuild(rules, source, partners, caret, exceptions)
+    attempt = rebuild(rules, source, partners, outline, caret, exceptions)
   }
 
   var repaired = take attempt.repaired
@@ -53,12 +55,13 @@ fn rebuild(
   rules: Rules,
   source: [Item],
   partners: [Size?],
+  outline: Lists,
   caret: Size,
   exceptions: Exceptions,
 ) -> Attempt {
   claim is_sound(rules, result.repaired.items) and words(result.repaired.items) == words(source)
 
-  var plan = Planner.new(rules, source, partners, exceptions), output = Builder.new(rules)
+  var plan = Planner.new(rules, source, partners, outline, exceptions), output = Builder.new(rules)
   var new_caret = 0, origins = Map<Size, Size>()
   for at, item in source {
     invariant words(output.built) == words(source[..at])

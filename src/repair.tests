@@ -93,9 +93,10 @@ test "what's written reads back the same, with nothing to repair" (written: Jumb
 test "the builder never has to overrule the planner" (written: Jumble) {
   source = reader.read(jumble(written)).items
   partners = pairing.partners(source)
+  outline = lists.find(source, partners)
   exceptions = Exceptions {}
   for site in rule_sets() {
-    var plan = Planner.new(site, source, partners, exceptions), output = Builder.new(site)
+    var plan = Planner.new(site, source, partners, outline, exceptions), output = Builder.new(site)
     for at, item in source {
       plan.plan(at)
       for move in plan.moves { expect output.offer(move, item.role() is :gap) }
