@@ -36,6 +36,14 @@ test "list items bring their list if they need one" {
   expect pasted(source, "<ul><li>x|y</li></ul>") == "<ul><li>xb</li><li>c|y</li></ul>"
 }
 
+test "a numbered list that a paste splits goes on counting" {
+  target = "<ol start=4><li>x|y</li><li>z</li></ol>"
+  expect pasted("<ol><li>a|b</li></ol><h2>c|d</h2>", target)
+    == "<ol start=4><li>xb</li></ol><h2>c</h2>|<ol start=4><li>y</li><li>z</li></ol>"
+  expect pasted("<ol><li>a|b</li><li>c</li></ol><h2>d|e</h2>", target)
+    == "<ol start=4><li>xb</li><li>c</li></ol><h2>d</h2>|<ol start=6><li>y</li><li>z</li></ol>"
+}
+
 test "what the rules ban at the caret is moved out, or loses its tags" {
   expect pasted("<p>|<a href=1>b</a>|</p>", "<p><a href=2>x|y</a></p>")
     == "<p><a href=2>x</a><a href=1>b</a>|<a href=2>y</a></p>"

@@ -100,6 +100,12 @@ test "a paste from the terminal is one edit" {
   expect html_after("<p>a</p>", "{pasted}{ctrl('z')}") == "<p>a</p>"
 }
 
+test "a heading that's pasted in a numbered list doesn't restart its count" {
+  list = "<ol><li>one</li><li>two</li><li>three</li></ol>"
+  expect html_after(list, "{down}{end}\x1b[200~<h2>Note</h2>\x1b[201~")
+    == `<ol><li>one</li><li>two</li></ol><h2>Note</h2><ol start="3"><li>three</li></ol>`
+}
+
 test "keys unwrap and split, or say why they can't" {
   var screen = Screen.new("<p><em>ab</em></p>")
   screen.press("{right}{ctrl('k')}-{left}{left}{ctrl('u')}")
