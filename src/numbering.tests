@@ -1,6 +1,7 @@
 import ./browser
+import ./clipboard
 import ./document
-import ./helpers { Jumble, one_line }
+import ./helpers { Jumble, one_line, scene }
 import ./items { Item, Tag }
 import ./oracle
 import ./reader
@@ -251,4 +252,36 @@ type FewChoices = List<u8> where it.size <= 100
 
 test "every item keeps its number, with no item, start or value to spare" (choices: FewChoices) {
   expect_same_numbers(nested_lists(choices))
+}
+
+// None of these adds an item to the list that it's pasted in.
+const selections: List<Text> = [
+  "|<h2>n</h2>|",
+  "|<hr><p>n</p><hr>|",
+  "|<ol start=3><li>n</li></ol>|",
+  "<p>|n</p><h2>n|</h2>",
+  "<ol><li>|n</li></ol><h2>n|</h2>",
+  "<ul><li>|n</li></ul><h2>n|</h2>",
+]
+
+test "every item keeps its number when blocks are pasted in one" (
+  choices: FewChoices,
+  place: u8,
+  which: u8,
+) {
+  copied = scene(selections[which % selections.size])
+  clip = clipboard.copy_range(copied.document, copied.from, copied.to)
+  for site in sites() {
+    opened = document.open(site, reader.read(nested_lists(choices))).0
+    carets = List
+      .filled_by(opened.items.size, at => at + 1)
+      .filter(at => opened.items[at - 1] == :char('x'))
+    if carets.is_empty() { continue }
+
+    before = browser.show(opened.items)
+    pasted = clipboard.paste(opened, carets[place % carets.size], clip).document
+    for item in browser.show(pasted.items).items {
+      if not item.title.is_empty() { expect before.items.has(item) }
+    }
+  }
 }
