@@ -2,6 +2,7 @@
 
 ## Open questions
 - Where a site's rules have no place for `<ol>`, its items can't show their numbers. The list loses its tags like any other element, and that's listed. Should such a file be refused instead?
+- A heading that's pasted in an empty item replaces the item, which is then no longer counted. So Enter and a paste put a heading between steps 2 and 3 and leave step 3 as it was. Should the empty item count, as one does whose contents a repair moves out?
 
 ## Rules that must always hold
 1. After opening, and after every edit, my tags are balanced and nested as the site's rules allow.
@@ -32,6 +33,7 @@
 - Text before the first item gets an item of its own, and the list starts one earlier. Text after a block that was moved out of the list gets an item with the number of the one before.
 - A list with no end tag is taken to end with its last item.
 - What's typed or pasted between two items makes a new item, and the later ones count on from it.
+- When a pasted block cuts a numbered list, the second part goes on counting from the first. If the paste ends inside a list of its own, the second part joins that one and counts on from it instead.
 
 **Headings**
 - The page supplies the `<h1>`, so a fragment may start at `<h1>` or `<h2>` (or at the highest level that the rules allow, if that's lower).

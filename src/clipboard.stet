@@ -3,6 +3,7 @@
 import ./document { Change, Document, Edited }
 import ./element { Element }
 import ./items { Item, end_tags, start_tags }
+import ./numbering
 import ./seams
 
 // `items` are balanced. The first `cut_starts` and the last `cut_ends` of them are the tags that
@@ -33,7 +34,8 @@ pub fn copy_range(document: Document, from: Size, to: Size) -> Clip {
 pub fn paste(document: Document, caret: Size, clip: Clip) -> Edited {
   open = document.open_at(caret)
   var before = copy document.items[..caret], after = copy document.items[caret..]
-  (left_halves, right_halves) = split(edit before, edit after, open.size - split_depth(open, clip))
+  depth = split_depth(open, clip)
+  (left_halves, right_halves) = split(edit before, edit after, open.size - depth)
   context = if needs_context(document, open, clip) { clip.context } else { [] }
   var pasted = start_tags(context) + with_unique_ids(clip.items, before + after) + end_tags(context)
 
@@ -45,17 +47,28 @@ pub fn paste(document: Document, caret: Size, clip: Clip) -> Edited {
   }
 
   before.append(pasted)
-  for joined in 0..clip.cut_ends {
-    is_neighbor = joined >= right_halves and before[before.size - 1].is_block()
+  var joined_ends = 0
+  while joined_ends < clip.cut_ends {
+    is_neighbor = joined_ends >= right_halves and before[before.size - 1].is_block()
     if is_neighbor or not seams.join(edit before, edit after) { break }
+    joined_ends += 1
   }
 
-  document.changed(Change {
-    from: 0,
-    to: document.items.size,
-    items: before + after,
-    caret: before.size,
-  })
+  // These elements are still in two halves, and `after` starts with the second of each.
+  halved = document.path(caret)[depth..].first_items(min(left_halves, right_halves))
+  proposed =
+    with_lists_counted_on(before + after, halved[min(joined_ends, halved.size)..], before.size)
+  document.changed(Change { from: 0, to: document.items.size, items: proposed, caret: before.size })
+}
+
+// The first halves of some elements start at `firsts`, and their second halves in a row from
+// `seam`.
+fn with_lists_counted_on(take list: List<Item>, firsts: [Size], seam: Size) -> List<Item> {
+  if not firsts.any(start => list[start].element() == :ol) { return list }
+  var origins = Map.of(firsts, start => (start, start))
+  for index, start in firsts { origins[seam + index] = start }
+
+  items.retagged(list, numbering.count_on(list, origins))
 }
 
 // A clip that starts by finishing an element takes the place of the end of a like one at the caret.

@@ -44,6 +44,11 @@ test "a numbered list that a paste splits goes on counting" {
     == "<ol start=4><li>xb</li><li>c</li></ol><h2>d</h2>|<ol start=6><li>y</li><li>z</li></ol>"
 }
 
+test "an item that's pasted inside another is counted like any other" {
+  expect pasted("<ol>|<li>b</li>|</ol>", "<ol><li>x|y</li><li>z</li></ol>")
+    == "<ol><li>x</li><li>b</li>|<li>y</li><li>z</li></ol>"
+}
+
 test "what the rules ban at the caret is moved out, or loses its tags" {
   expect pasted("<p>|<a href=1>b</a>|</p>", "<p><a href=2>x|y</a></p>")
     == "<p><a href=2>x</a><a href=1>b</a>|<a href=2>y</a></p>"

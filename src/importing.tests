@@ -1,4 +1,5 @@
 import ./helpers { marked, scene }
+import ./rules
 
 fn pasted(text: Str, target: Str) -> (Text, Int) {
   at = scene(target)
@@ -21,6 +22,33 @@ test "HTML is repaired by itself, so its tags can't pair with the document's" {
 test "text that's pasted between two items is a new item, as it is when it's typed" {
   expect pasted("b", "<ol><li>a</li>|<li>c</li></ol>").0
     == "<ol><li>a</li><li>b|</li><li>c</li></ol>"
+}
+
+test "the second part of a list counts on from the first, with any items gained or lost" {
+  heading = "<h2>n</h2>"
+  expect pasted(heading, "<ol><li>a</li><li>b|c</li></ol>").0
+    == "<ol><li>a</li><li>b</li></ol><h2>n</h2>|<ol start=2><li>c</li></ol>"
+  expect pasted(heading, "<ol><li>a</li><li>|</li><li>c</li></ol>").0
+    == "<ol><li>a</li></ol><h2>n</h2>|<ol start=2><li>c</li></ol>"
+  expect pasted("<p>b</p>{heading}", "<ol><li>a</li>|<li>c</li></ol>").0
+    == "<ol><li>a</li><li><p>b</p></li></ol><h2>n</h2>|<ol start=3><li>c</li></ol>"
+}
+
+test "both halves of an item show its number, where a pasted block may stand between them" {
+  at = scene("<ol><li>a|b</li><li>c</li></ol>", rules.parse("top: p hr ol\nol: li hr\np li: text"))
+  clip = clip_for(at.document, at.from, "<hr>").0
+  expect marked(clipboard.paste(at.document, at.from, clip))
+    == "<ol><li>a</li><hr>|<li value=1>b</li><li>c</li></ol>"
+}
+
+test "a pasted list keeps its numbers, even where fitting it moves an item's contents out" {
+  expect pasted("<ol><li>a<hr></li><li>b</li></ol>", "|").0
+    == "<ol><li>a</li></ol><hr><ol start=2><li>b</li></ol>|"
+
+  site = rules.parse("top: p h2 ol div\ndiv: ol !h2\nol: li\nli: text h2\np h2: text")
+  at = scene("<div>|</div>", site)
+  clip = clip_for(at.document, at.from, "<ol><li><h2>a</h2></li><li>b</li></ol>").0
+  expect marked(clipboard.paste(at.document, at.from, clip)).contains("<ol start=2><li>b</li></ol>")
 }
 
 test "a code sample gets the text itself" {

@@ -17,7 +17,7 @@ type Attempt { repaired: Repaired, origins: Map<Size, Size>, too_soon: Set<Size>
 
 // `caret` is a position in the source to keep track of. The elements whose start tags are at the
 // `unwanted` positions are left out, though not their contents. `is_edit` says that the source is
-// an edit to a sound document, which is free to add items to a list and to change its numbers.
+// an edit to a sound document, so content between a list's items is a new item.
 pub fn repair(
   rules: Rules,
   source: [Item],
@@ -38,9 +38,9 @@ pub fn repair(
   }
 
   var repaired = take attempt.repaired
-  if is_edit or repaired.fixes.is_empty() { return repaired }
+  if repaired.fixes.is_empty() { return repaired }
 
-  tags = numbering.restore(source, repaired.items, attempt.origins)
+  tags = numbering.restore(source, repaired.items, attempt.origins, caret)
   for at, tag in tags {
     if attempt.origins.get(at) is some(origin) {
       repaired.fixes.push((origin, :renumbered(tag.element)))

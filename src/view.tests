@@ -106,6 +106,13 @@ test "a heading that's pasted in a numbered list doesn't restart its count" {
     == `<ol><li>one</li><li>two</li></ol><h2>Note</h2><ol start="3"><li>three</li></ol>`
 }
 
+test "staff's own edits to a numbered list add no start or value" {
+  list = "<ol><li>a</li><li>b</li></ol>"
+  expect html_after(list, "{end}\rx") == "<ol><li>a</li><li>x</li><li>b</li></ol>"
+  expect html_after(list, "{ctrl('e')}\x7f") == "<ol><li>b</li></ol>"
+  expect html_after(list, "{end}{right}{ctrl('k')}") == "<ol><li>a</li></ol><ol><li>b</li></ol>"
+}
+
 test "keys unwrap and split, or say why they can't" {
   var screen = Screen.new("<p><em>ab</em></p>")
   screen.press("{right}{ctrl('k')}-{left}{left}{ctrl('u')}")
