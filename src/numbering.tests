@@ -121,6 +121,29 @@ test "a list with no end tag only takes in what's between its items" {
     == "<ul><li>a<p>b</p></li><li>c</li></ul><p>d</p>"
 }
 
+test "a list that's cut keeps its numbers when its end tags are missing" {
+  expect saved("<ol type=a><li>a<hr><li>b")
+    == `<ol type="a"><li>a</li></ol><hr><ol type="a" start="2"><li>b</li></ol>`
+  expect saved("<ol><li>a<li>b<hr>more</li>")
+    == `<ol><li>a</li><li>b</li></ol><hr><ol start="2"><li>more</li></ol>`
+  expect saved("<ol><li>a<h2>h<li>b</ol>")
+    == `<ol><li>a</li></ol><h2>h</h2><ol start="2"><li>b</li></ol>`
+  expect saved("<ol><li>A<li>B<ol><li>a<hr><p>more<li>b</ol><li>C")
+    == "<ol><li>A</li><li>B<ol><li>a</li></ol></li></ol><hr>"
+      + `<ol start="2"><li><ol><li><p>more</p></li><li>b</li></ol></li><li>C</li></ol>`
+  expect saved("<ol><li><h2>A</h2><li><h2>B</h2>b")
+    == `<h2>A</h2><h2>B</h2><ol start="2"><li>b</li></ol>`
+}
+
+test "an end tag that a browser ignores doesn't end a numbered list" {
+  expect saved("<ul><li>a<ol><li>x</li></li><li>y</li></ol></li></ul>")
+    == "<ul><li>a<ol><li>x</li><li>y</li></ol></li></ul>"
+  expect saved("<p>Steps<ol><li>a</p></li><li>b</li></ol>")
+    == "<p>Steps</p><ol><li>a</li><li>b</li></ol>"
+  expect saved("<div><ol><li>a<table><tr><td>x</div></td></tr></table></li><li>b</li></ol></div>")
+    == `<ol><li>a</li></ol><table><tr><td>x</td></tr></table><ol start="2"><li>b</li></ol>`
+}
+
 // Each of these has a place for both kinds of list, and cuts them for its own reasons.
 fn sites() -> List<Rules> {
   written = [
