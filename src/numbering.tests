@@ -277,6 +277,38 @@ test "every item keeps its number, with no item, start or value to spare" (choic
   expect_same_numbers(nested_lists(choices))
 }
 
+const stray_tags: List<Text> = [
+  "</li>", "</p>", "</ol>", "</ul>", "</div>", "<div>", "<p>", "</li>",
+]
+
+// Leaves out some of the end tags, and adds some tags that don't belong.
+fn broken(html: Str, damage: Jumble) -> Text {
+  var text = ""
+  for index, piece in html.split('<').list()[1..] {
+    choice = Int(damage.get(index) else 1) + index * 3
+    if choice % 11 == 0 { text.add(stray_tags[choice / 11 % stray_tags.size]) }
+    is_left_out = piece.starts_with("/") and choice % 3 == 0
+    text.add(if is_left_out { copy piece.cut('>').1 else "" } else { "<{piece}" })
+  }
+
+  text
+}
+
+test "every item keeps its number, whichever end tags are missing or stray" (
+  choices: FewChoices,
+  damage: FewChoices,
+) {
+  source = reader.read(broken(nested_lists(choices), damage))
+  before = browser.show(source.items)
+  for site in sites() {
+    opened = document.open(site, source).0
+    for item in browser.show(opened.items).items {
+      came_with = before.items.first_where(each => each.title == item.title)?.number
+      if came_with is not none { expect item.number == came_with }
+    }
+  }
+}
+
 // None of these adds an item to the list that it's pasted in.
 const selections: List<Text> = [
   "|<h2>n</h2>|",
