@@ -31,7 +31,7 @@
 - Both halves of an item that's cut show its number, and an item whose contents are all moved out is still counted.
 - Content that stands directly in a list of either kind joins the item before it, if the rules allow it there and that item isn't hidden. That's listed as a repair. A `<br>` between items is removed.
 - Text before the first item gets an item of its own, and the list starts one earlier. Text after a block that was moved out of the list gets an item with the number of the one before.
-- A list with no end tag is taken to end with its last item.
+- An item stays in the numbered list that a browser would put it in, even if end tags are missing or stray. A list with no end tag is taken to end with its last item.
 - What's typed or pasted between two items makes a new item, and the later ones count on from it.
 - When a pasted block cuts a numbered list, the second part goes on counting from the first. If the paste ends inside a list of its own, the second part joins that one and counts on from it instead.
 

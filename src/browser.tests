@@ -56,7 +56,8 @@ const headings: List<Element> = [:h1, :h2, :h3, :h4, :h5, :h6]
 fn start_tag(edit open: List<(Size, Element)>, at: Size, element: Element) {
   if element.is_table_part() {
     table = open.find_last_where(((_, each)) => each is :table) else return
-    open.truncate(table + 1)
+    is_in_row = element.is_cell() and open.get(table + 1) is some((_, :tr))
+    open.truncate(table + if is_in_row { 2 } else { 1 })
   }
 
   if element is :li

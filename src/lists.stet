@@ -1,36 +1,50 @@
-// Works out which list each item belongs to, even in broken markup.
+// Works out which list a browser puts each item in, even in broken markup.
 import ./element { Element }
 import ./items { Item }
+import ./pairing { family }
 
-// Lists and items are known by the positions of their start tags.
+const list_elements: List<Element> = [:ol, :ul, :menu]
+
+// Elements are known by the positions of their start tags.
 pub data Lists {
   members: Map<Size, List<Size>> = Map(),  // the items of each list
-  owners: Map<Size, Size> = Map(),         // the list of each item
-  // For each item, the next one in its list, or else the list's end tag if it has one.
-  limits: Map<Size, Size> = Map(),
+  next_items: Map<Size, Size> = Map(),
+  owners: Map<Size, Size> = Map(),  // the list of each item
+  // The numbered lists, the lists inside those, and the items of both.
+  counted: Set<Size> = Set(),
+  ends: Map<Size, Size> = Map(),  // the tag at which each block ends, which may not be its own
 }
 
-// As in a browser, an item belongs to the innermost list around it, whatever stands between them.
-pub fn find(source: [Item], partners: [Size?]) -> Lists {
-  var found = Lists {}, open = List<Size>()
+// An item belongs to the innermost list around it, whatever stands between them.
+pub fn find(source: [Item]) -> Lists {
+  var found = Lists {}, open = OpenBlocks {}
   for at, item in source {
-    if item is :close(element) and element.is_block() and partners[at] is some(start) {
-      open.truncate(open.partition_point(list => list < start))
+    // Any block ends a paragraph, so there's never a list in one.
+    element = item.element() else continue
+    if element.kind() is not :block or element is :p { continue }
+    if item is :close(_) {
+      open.end(at, element)
+      continue
     }
 
-    :open(tag) = item else continue
-    if is_list(tag.element) {
-      open.push(at)
+    open.make_way_for(at, element)
+    if element is :li and open.innermost(list_elements) is some(list) { found.add_item(list, at) }
+    open.push(at, element)
+    if is_list(element) {
       found.members[at] = []
-    } else if tag.element is :li and open.last() is some(list) {
-      if found.members[list].last() is some(previous) { found.limits[previous] = at }
-      if partners[list] is some(end) { found.limits[at] = end }
-      found.members[list].push(at)
-      found.owners[at] = list
+      if open.innermost([:ol]) is not none { found.counted.add(at) }
     }
   }
 
-  found
+  Lists { ..found, ends: open.ends }
+}
+
+// Returns whether this is a counted list or item that has ended by the position `at`. An item ends
+// at the next one, even if a browser puts that inside it.
+pub fn Lists.has_ended(self, start: Size, at: Size) -> Bool {
+  if not @counted.has(start) { return false }
+  (@ends.get(start) is some(end) and end <= at)
+    or (@next_items.get(start) is some(next) and next <= at)
 }
 
 // Returns the last item of this list that starts before `at`.
@@ -39,4 +53,75 @@ pub fn Lists.item_before(self, list: Size, at: Size) -> Size? {
   members.get(members.partition_point(item => item < at) - 1)
 }
 
-fn is_list(element: Element) -> Bool { element is :ol | :ul | :menu }
+// Returns the last item of each counted list.
+pub fn Lists.last_items(self) -> Map<Size, Size> {
+  var found = Map<Size, Size>()
+  for list, members in @members {
+    if @counted.has(list) and members.last() is some(item) { found[list] = item }
+  }
+
+  found
+}
+
+pub fn is_list(element: Element) -> Bool { list_elements.has(element) }
+
+fn Lists.add_item(edit self, list: Size, item: Size) {
+  if @members[list].last() is some(previous) { @next_items[previous] = item }
+  @members[list].push(item)
+  @owners[item] = list
+  if @counted.has(list) { @counted.add(item) }
+}
+
+// `item` is the list item that the start of another would end, if this were the innermost block.
+type Block { start: Size, element: Element, item: Size? }
+
+// The blocks that a browser has open. `starts` lists them by name, so deep markup is quick to
+// search.
+type OpenBlocks {
+  stack: List<Block> = [],
+  starts: Map<Element, List<Size>> = Map(),
+  ends: Map<Size, Size> = Map(),
+}
+
+fn OpenBlocks.innermost(self, elements: [Element]) -> Size? {
+  elements.filter_map(element => @starts.get(element)?.last()).max()
+}
+
+// An item, a heading or a cell ends the one before it.
+fn OpenBlocks.make_way_for(edit self, at: Size, element: Element) {
+  top = @stack.last() else return
+  if element is :li and top.item is some(item) {
+    @close(item, at)
+  } else if family(element) is :h1 and family(top.element) is :h1 {
+    @close(top.start, at)
+  } else if element.is_table_part() and @innermost([:table]) is not none {
+    if @innermost([:table, :thead, :tbody, :tfoot, :tr]) is some(outer) { @close(outer + 1, at) }
+  }
+}
+
+fn OpenBlocks.push(edit self, start: Size, element: Element) {
+  item = match element {
+    :li => some(start)
+    :div | :address => @stack.last()?.item
+    else => none
+  }
+
+  @stack.push(Block { start, element, item })
+  @starts.get_or_insert(family(element), []).push(start)
+}
+
+// An end tag can't reach outside the table that it's in, and </li> can't reach outside a list.
+fn OpenBlocks.end(edit self, at: Size, element: Element) {
+  start = @innermost([family(element)]) else return
+  barrier = if element is :li { @innermost([:table, :ol, :ul]) } else { @innermost([:table]) }
+  if (barrier else 0) <= start { @close(start, at) }
+}
+
+// Closes the blocks that start at `from` or later.
+fn OpenBlocks.close(edit self, from: Size, at: Size) {
+  while @stack.last() is some(block) and block.start >= from {
+    _ = @starts[family(block.element)].pop()
+    @ends[block.start] = at
+    _ = @stack.pop()
+  }
+}

@@ -87,7 +87,7 @@ fn numbers_in(source: [Item]) -> Map<Size, i32> {
 
 // A browser doesn't count the items that are hidden.
 fn numbered_lists(source: [Item]) -> List<Part> {
-  lists.find(source, pairing.partners(source)).members.filter_map((list, members) => {
+  lists.find(source).members.filter_map((list, members) => {
     if source[list].element() != :ol { return none }
     Part { list, members: members.filter(item => not tag_at(source, item).has("hidden")) }
   })

@@ -135,6 +135,27 @@ test "a list that's cut keeps its numbers when its end tags are missing" {
     == `<h2>A</h2><h2>B</h2><ol start="2"><li>b</li></ol>`
 }
 
+test "an item goes back to its own list, whatever was left open" {
+  expect saved("<ol><li>a<div><ul><li>x</div><li>b</ol>")
+    == "<ol><li>a<ul><li>x</li></ul></li><li>b</li></ol>"
+  expect saved("<ol><li>a<table><tr><td>x<li>b</ol>")
+    == `<ol><li>a</li></ol><table><tr><td>x<ol start="2"><li>b</li></ol></td></tr></table>`
+
+  site = rules.parse("top: p hr div\ndiv: ol\nol: li\np li: text")
+  expect saved("<div><ol><li>a<hr><li>b", site)
+    == `<div><ol><li>a</li></ol></div><hr><div><ol start="2"><li>b</li></ol></div>`
+}
+
+test "the paragraphs after a list that has no end tags stay out of it" {
+  expect saved("<ol><li>a<li>b<h2>h</h2><p>c</p>d")
+    == "<ol><li>a</li><li>b</li></ol><h2>h</h2><p>c</p><p>d</p>"
+}
+
+test "a later list isn't reopened inside one that only lacked its end tags" {
+  expect saved("<ol><li>a<h2>h</h2><ol><li>b<hr><li>c")
+    == `<ol><li>a</li></ol><h2>h</h2><ol><li>b</li></ol><hr><ol start="2"><li>c</li></ol>`
+}
+
 test "an end tag that a browser ignores doesn't end a numbered list" {
   expect saved("<ul><li>a<ol><li>x</li></li><li>y</li></ol></li></ul>")
     == "<ul><li>a<ol><li>x</li><li>y</li></ol></li></ul>"
@@ -302,6 +323,7 @@ test "every item keeps its number, whichever end tags are missing or stray" (
   before = browser.show(source.items)
   for site in sites() {
     opened = document.open(site, source).0
+    expect document.open(site, reader.read(writer.write(opened.items))).1.is_empty()
     for item in browser.show(opened.items).items {
       came_with = before.items.first_where(each => each.title == item.title)?.number
       if came_with is not none { expect item.number == came_with }

@@ -2,8 +2,8 @@
 // meaning as the rules allow. Markup that's already sound is left exactly as it is.
 import ./element { Element }
 import ./fixes { Fix }
-import ./items { Item, Tag, fits }
-import ./lists { Lists }
+import ./items { Item, Tag, fits, tag_at }
+import ./lists { Lists, is_list }
 import ./rules { Rules }
 import ./wrappers
 
@@ -38,6 +38,10 @@ pub type Planner {
   stack: List<Opened> = [],
   open: List<Element> = [],     // the elements of `stack`
   waiting: List<Waiting> = [],  // in the source's order
+  // Elements that were closed with no end tag to wait for. A later item of a list may reopen them.
+  unended: Set<Size> = Set(),
+  // For an element that's closed early or opened late, the earlier one to put it back in.
+  parents: Map<Size, Size> = Map(),
   is_in_word: Bool = false,
   is_ready_for_text: Bool = false,
   content_count: Int = 0,
@@ -98,12 +102,69 @@ fn Planner.start_element(edit self, tag: Frozen<Tag>) {
   if @exceptions.unwanted.has(@at) { return @leave_out(element) }
   if @exceptions.late.has(@at) or @should_wait(tag.value) {
     @leave_out(element)
+    if is_list(element) and @innermost_block_for(element) is some(parent) { @parents[@at] = parent }
     return @waiting.push(Waiting { tag, origin: @at, was_open: false })
   }
 
+  if element is :li { @return_to_place(@at) }
   if @make_room_for(element) { return @push(tag, @at) }
   @note(@at, :removed(element))
   @leave_out(element)
+}
+
+// Returns the origin of the innermost block, open or waiting, if it may hold this element.
+fn Planner.innermost_block_for(self, element: Element) -> Size? {
+  waiting = @waiting.last_where(each => each.tag.element.is_block())?.origin
+  block = try [@stack.last()?.origin, waiting].filter_map(origin => origin).max()
+  if @rules.holds(@source[block].element(), element) { block } else { none }
+}
+
+// Opens and closes elements so that a counted list or item goes back in the one that it came in.
+fn Planner.return_to_place(edit self, origin: Size) {
+  if not @lists.counted.has(origin) { return }
+  @reopen_around(origin)
+  @close_to_list(origin)
+}
+
+// If this is an item whose list is open, closes whatever would take it into another list.
+fn Planner.close_to_list(edit self, origin: Size) {
+  if @source[origin].element() != :li { return }
+  list = @depth_of(@lists.owners.get(origin) else return) else return
+
+  // Some rules allow markup that a browser nests differently, and that's still left alone.
+  if @fixes.is_empty() and @rules.allows(@open, :li) { return }
+
+  inner = list + 1 + (@open[list + 1..].find_where(is_list) else @open.size - list - 1)
+  for depth in reverse list + 1..inner + 1 {
+    if @accepts(depth, :li) { return @close_early(depth) }
+  }
+}
+
+// Reopens the elements that a list or an item was in, if they've been closed.
+fn Planner.reopen_around(edit self, origin: Size) {
+  var closed = List<Waiting>(), inner = origin
+  while (@lists.owners.get(inner) else @parents.get(inner)) is some(outer)
+      and @depth_of(outer) is none {
+    waiting = @reopenable(outer) else {
+      // An item isn't reopened without its list.
+      if @lists.owners.has(inner) { _ = closed.pop() }
+      break
+    }
+
+    closed.push(waiting)
+    inner = outer
+  }
+
+  for waiting in reverse closed {
+    @close_to_list(waiting.origin)
+    if @make_room(waiting.tag.element) { @reopen(waiting) }
+  }
+}
+
+fn Planner.reopenable(self, origin: Size) -> Waiting? {
+  if @waiting.last_where(waiting => waiting.origin == origin) is some(waiting) { return waiting }
+  if not @unended.has(origin) { return none }
+  Waiting { tag: Frozen.of(tag_at(@source, origin)), origin, was_open: true }
 }
 
 // A phrase between blocks belongs inside whichever block gets its text. An empty one that has
@@ -129,7 +190,10 @@ fn Planner.end_element(edit self, element: Element) {
     return @leave_out(element)
   }
 
-  if @stack.find_last_where(opened => opened.origin == origin) is some(depth) {
+  // A browser ignores an end tag that's inside a table, so more of the list may follow.
+  if @lists.counted.has(origin) and not @lists.has_ended(origin, @at) { @unended.add(origin) }
+
+  if @depth_of(origin) is some(depth) {
     @close_to(depth + 1)
     if @open[depth] != element {
       @note(@at, :added_end(@open[depth]))
@@ -157,13 +221,19 @@ fn Planner.end_element(edit self, element: Element) {
 // If the element that's ending is a list item, returns the position of any content that follows it
 // and can't stand directly in the list. Joining a hidden item would hide that content.
 fn Planner.loose_content_after(self, origin: Size) -> Size? {
-  limit = try @lists.limits.get(origin)
+  limit = try @limit_of(origin)
   [.., list, item] = @stack[..] else return none
   if limit < @at or list.origin != @lists.owners[origin] or item.tag.has("hidden") { return none }
 
   rest = @source[@at + 1..limit]
   next = try rest.find_where(each => not each.is_space() and each is not :comment(_))
   if fits(@rules, @open[..@open.size - 1], rest[next]) { none } else { @at + 1 + next }
+}
+
+// For a list item, returns the position of the next one, or else of the list's end tag.
+fn Planner.limit_of(self, origin: Size) -> Size? {
+  if @source[origin].element() != :li { return none }
+  @lists.next_items.get(origin) else @partners[try @lists.owners.get(origin)]
 }
 
 fn Planner.add_void(edit self, tag: Frozen<Tag>) {
@@ -283,6 +353,7 @@ fn Planner.keeps_in(self, depth: Size, content: Element?) -> Bool {
 // them as far as one that can hold it.
 fn Planner.reopen_blocks(edit self, block: Element?) {
   if @waiting.is_empty() or @is_in_word { return }
+  @give_up_on_ended()
   innermost = @stack[..@block_depth()].last_where(opened => opened.origin is not none)?.origin
   candidates = @waiting.filter(waiting => {
     waiting.tag.element.is_block() and waiting.origin > (innermost else -1)
@@ -294,6 +365,7 @@ fn Planner.reopen_blocks(edit self, block: Element?) {
   }) else return
 
   for waiting in candidates[..last + 1] {
+    @return_to_place(waiting.origin)
     if @make_room(waiting.tag.element) { @reopen(waiting) }
   }
 }
@@ -320,6 +392,13 @@ fn Planner.reopen(edit self, waiting: Waiting) {
   @push(waiting.tag, waiting.origin)
 }
 
+// A numbered list or item isn't reopened once a browser has ended it, with or without an end tag.
+fn Planner.give_up_on_ended(edit self) {
+  for index in reverse 0..@waiting.size {
+    if @lists.has_ended(@waiting[index].origin, @at) { @give_up_on(@waiting.remove(index)) }
+  }
+}
+
 fn Planner.give_up_on(edit self, waiting: Waiting) {
   if not waiting.was_open { @note(waiting.origin, :removed_empty(waiting.tag.element)) }
 }
@@ -341,18 +420,24 @@ fn Planner.close_early(edit self, depth: Size) {
 }
 
 // Closes elements until `depth` are open. Those whose end tags are still to come wait to be
-// reopened.
+// reopened, and so does an item of a numbered list, until the next one.
 fn Planner.close_to(edit self, depth: Size) {
   while @stack.size > depth {
+    is_paired = @is_paired(@stack.size - 1)
     opened = @pop()
     origin = opened.origin else continue
-    if opened.loose_content is some(at) {
-      if opened.content_before != @content_count { @note(at, :joined) }
-      continue
+    if opened.loose_content is some(at) and opened.content_before != @content_count {
+      @note(at, :joined)
     }
 
-    if @partners[origin] is none {
-      @note(origin, :added_end(opened.tag.element))
+    outer = @stack.last_where(each => each.origin is some(start) and start < origin)
+    if outer?.origin is some(parent) { @parents[origin] = parent }
+
+    has_no_end = @partners[origin] is none
+    if has_no_end and not opened.is_reopened { @note(origin, :added_end(opened.tag.element)) }
+    goes_on = has_no_end and @lists.counted.has(origin) and (@limit_of(origin) else 0) > @at
+    if not is_paired and not goes_on {
+      @unended.add(origin)
       continue
     }
 
@@ -379,8 +464,11 @@ fn Planner.block_depth(self) -> Size { @open.partition_point(element => element.
 
 // The open element at this depth has an end tag still to come.
 fn Planner.is_paired(self, depth: Size) -> Bool {
-  opened = @stack[depth]
-  opened.origin is some(origin) and @partners[origin] is not none and opened.loose_content is none
+  @stack[depth].origin is some(origin) and @partners[origin] is some(end) and end > @at
+}
+
+fn Planner.depth_of(self, origin: Size) -> Size? {
+  @stack.find_last_where(opened => opened.origin == origin)
 }
 
 fn Planner.note(edit self, at: Size, take fix: Fix) { @fixes.push((at, fix)) }

@@ -28,8 +28,8 @@ pub fn repair(
   claim is_sound(rules, result.items)
   claim words(result.items) == words(source)
 
-  partners = pairing.partners(source)
-  outline = if is_edit { Lists {} } else { lists.find(source, partners) }
+  outline = if is_edit { Lists {} } else { lists.find(source) }
+  partners = pairing.partners(source, outline.last_items())
   var attempt = rebuild(rules, source, partners, outline, caret, Exceptions { unwanted })
   if not attempt.too_soon.is_empty() {
     // The first try left empty elements behind, as for the b in <p><b><h2>, so open those later.

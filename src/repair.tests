@@ -92,8 +92,8 @@ test "what's written reads back the same, with nothing to repair" (written: Jumb
 
 test "the builder never has to overrule the planner" (written: Jumble) {
   source = reader.read(jumble(written)).items
-  partners = pairing.partners(source)
-  outline = lists.find(source, partners)
+  outline = lists.find(source)
+  partners = pairing.partners(source, outline.last_items())
   exceptions = Exceptions {}
   for site in rule_sets() {
     var plan = Planner.new(site, source, partners, outline, exceptions), output = Builder.new(site)
