@@ -20,6 +20,8 @@ pub fn restore(
   origins: Map<Size, Size>,
   caret: Size,
 ) -> Map<Size, Tag> {
+  if not origins.any((at, _) => repaired.get(at)?.element() == :ol) { return Map() }
+
   partners = pairing.partners(source)
   edited = origins.filter((_, start) => partners[start] is some(end) and start < caret <= end)
   numbers = numbers_in(source)

@@ -1,7 +1,8 @@
 #!/usr/bin/env python3
 """Opens large and hostile fragments in the built program, types a letter and saves.
 
-Python's own HTML parser then checks that the file is balanced and has the same words.
+Python's own HTML parser then checks that the file is balanced and has the same words, and counts
+the items of the numbered lists.
 """
 import fcntl, os, pty, random, select, struct, subprocess, termios, time
 from html.parser import HTMLParser
@@ -15,6 +16,7 @@ class Reading(HTMLParser):
     def __init__(self, html):
         super().__init__()
         self.text, self.open, self.is_balanced = [], [], True
+        self.next_numbers, self.numbers = [], []
         self.feed(html)
         self.close()
         self.words = "".join(self.text).split()
@@ -22,13 +24,20 @@ class Reading(HTMLParser):
     def handle_data(self, data):
         self.text.append(data)
 
-    def handle_starttag(self, name, _attributes):
+    def handle_starttag(self, name, attributes):
         self.text.append("" if name in PHRASES else " ")
+        if name == "ol":
+            self.next_numbers.append(int(dict(attributes).get("start", 1)))
+        if name == "li" and self.open[-1:] == ["ol"]:
+            self.numbers.append(int(dict(attributes).get("value", self.next_numbers[-1])))
+            self.next_numbers[-1] = self.numbers[-1] + 1
         if name not in VOIDS:
             self.open.append(name)
 
     def handle_endtag(self, name):
         self.text.append("" if name in PHRASES else " ")
+        if name == "ol" and self.next_numbers:
+            self.next_numbers.pop()
         if not self.open or self.open.pop() != name:
             self.is_balanced = False
 
@@ -43,7 +52,7 @@ def wait_for(terminal, text):
     return time.monotonic() - start
 
 
-def check(name, html, expected_words=None):
+def check(name, html, expected_words=None, expected_numbers=None):
     with open("page.html", "w", encoding="utf-8") as file:
         file.write("<p>start</p><font>" + html)
     terminal, its_end = pty.openpty()
@@ -70,6 +79,7 @@ def check(name, html, expected_words=None):
         saved = Reading(file.read())
     assert saved.is_balanced and not saved.open, name
     assert saved.words == ["@start"] + (expected_words or Reading(html).words), name
+    assert expected_numbers is None or saved.numbers == list(expected_numbers), name
     print(f"{name}: {len(html):,} characters, opened in {opening:.2f} s, two keys in {typing:.3f} s")
 
 
@@ -91,3 +101,8 @@ check("random tags", soup(200_000))
 check("deep phrases", "<b>x" * 20_000)
 check("deep blocks", "<blockquote>x" * 20_000 + "<h2>y</h2>")
 check("unfinished tags", "<a <!-- " * 50_000, ["<a", "<!--"] * 50_000)
+check("a heading in each step", "<ol>" + "<li><h2>Step</h2>Do it" * 45_000, None, range(1, 45_001))
+check("notes between steps", "<ol>" + "<li>a</li><p>b</p>" * 55_000 + "</ol>", None, range(1, 55_001))
+check("deep lists", "<ol><li>x" * 10_000 + "<hr><li>y", None, [1] * 19_999 + [2])
+check("many unclosed lists", "<ol><li>a<hr><li>b<h2>c</h2>" * 10_000, None, [1, 2] * 10_000)
+check("a list deep in divs", "<div>" * 50_000 + "<ol>" + "<li>a<hr>" * 20_000, None, range(1, 20_001))
