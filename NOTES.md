@@ -1,7 +1,7 @@
 # Notes
 
 ## Open questions
-- Where a site's rules have no place for `<ol>`, its items can't show their numbers. The list loses its tags like any other element, and that's listed. Should such a file be refused instead?
+- Where a site's rules have no place for an `<ol>`, at all or in the table cell that it's in, its items can't show their numbers. The list loses its tags like any other element, and that's listed. Should staff be warned more loudly?
 - A heading that's pasted in an empty item replaces the item, which is then no longer counted. So Enter and a paste put a heading between steps 2 and 3 and leave step 3 as it was. Should the empty item count, as one does whose contents a repair moves out?
 
 ## Rules that must always hold
