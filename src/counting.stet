@@ -9,10 +9,7 @@ pub fn Counting.numbers(self) -> List<i32> {
   claim every at, number in result { number == shown(self, at) }
 
   var numbers = List<i32>(), next = @first()
-  for at, value in @values {
-    invariant next == next_number(@first(), @is_reversed, @values[..at])
-    invariant numbers.size == at and every i, number in numbers { number == shown(self, i) }
-
+  for value in @values {
     number = value else next
     numbers.push(number)
     next = after(number, @is_reversed)
