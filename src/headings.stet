@@ -12,7 +12,34 @@ pub fn Skip.message(self) -> Text {
 }
 
 pub fn skips(document: Document) -> List<Skip> {
-  find_skips(document.items, page_level(document.rules))
+  spec first_level = page_level(document.rules)
+
+  // Every heading that skips a level gets a warning, and nothing else does.
+  claim every at in 0..document.items.size {
+    result.any(skip => skip.at == at) == is_skip(document.items, at, first_level)
+  }
+
+  // A warning names its own heading's level, and that of the heading before it.
+  claim every skip in result {
+    skip.at < document.items.size
+      and document.items[skip.at].element()?.heading_level() == skip.level
+      and skip.previous == level_after(document.items[..skip.at], first_level)
+  }
+
+  // The level that a warning asks for exists, and isn't the one that the heading has already.
+  claim every skip in result { 2 <= skip.previous + 1 < skip.level <= 6 }
+
+  var found = List<Skip>(), previous = page_level(document.rules)
+  for at, item in document.items {
+    invariant previous == level_after(document.items[..at], first_level) and previous >= 1
+
+    if item is :open(tag) and tag.element.heading_level() is some(level) {
+      if level - 1 > previous { found.push(Skip { at, level, previous }) }
+      previous = level
+    }
+  }
+
+  found
 }
 
 // The page around the fragment has the h1, and any other levels above those that the rules allow.
@@ -22,25 +49,6 @@ fn page_level(rules: Rules) -> Int {
     .filter_map(element => element.heading_level())
     .min()
   max((highest else 1) - 1, 1)
-}
-
-fn find_skips(list: [Item], first_level: Int) -> List<Skip> {
-  // Every heading that skips a level gets a warning, and nothing else does.
-  claim every at in 0..list.size {
-    result.any(skip => skip.at == at) == is_skip(list, at, first_level)
-  }
-
-  var found = List<Skip>(), previous = first_level
-  for at, item in list {
-    invariant previous == level_after(list[..at], first_level)
-
-    if item is :open(tag) and tag.element.heading_level() is some(level) {
-      if level - 1 > previous { found.push(Skip { at, level, previous }) }
-      previous = level
-    }
-  }
-
-  found
 }
 
 spec fn is_skip(list: [Item], at: Int, first_level: Int) -> Bool {

@@ -22,3 +22,18 @@ test "a warning says where it is, and what was expected" {
   [skip] = skips(scene("<h2>a</h2><h5>b</h5>").document)[..] else panic("expected one warning")
   expect skip.at == 3 and skip.message() == "<h5> skips a level: expected <h3> or higher"
 }
+
+test "each of three headings is compared with the one before, and its warning names both" {
+  levels = [each(1..=6), each(1..=6), each(1..=6)]
+  var expected = List<Text>(), previous = 1
+  for level in levels {
+    if level >= previous + 2 {
+      expected.push("<h{level}> skips a level: expected <h{previous + 1}> or higher")
+    }
+
+    previous = level
+  }
+
+  html = levels.map(level => "<h{level}>x</h{level}><p>y</p>").join("")
+  expect skips(scene(html).document).map(skip => skip.message()) == expected
+}
