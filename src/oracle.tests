@@ -1,4 +1,5 @@
 // The two main rules, written out plainly from SPEC.md, for tests to judge the code by.
+import html
 import ./element { Element }
 import ./items { Item }
 import ./rules { Rules }
@@ -33,5 +34,23 @@ pub fn words(list: [Item]) -> List<Text> {
     if item.element() is some(element) and not within_words.has(element.name) { text.push(' ') }
   }
 
+  split_words(text)
+}
+
+// The same for HTML that's well formed. This reads it with the library's tokenizer, and not ours.
+pub fn words_of_html(written: Str) -> List<Text> {
+  var text = ""
+  for token in html.tokens(written) {
+    match token {
+      :text(part) => text.add(part)
+      :start(html.Tag { name, .. }) | :end(name) => if not within_words.has(name) { text.push(' ') }
+      :comment(_) => {}
+    }
+  }
+
+  split_words(text)
+}
+
+fn split_words(text: Str) -> List<Text> {
   text.split_in(ascii_set(" \t\n\r\x0c")).filter(word => not word.is_empty()).map(word => copy word)
 }

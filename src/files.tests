@@ -1,0 +1,94 @@
+// Follows words from the bytes that are opened to the bytes that are saved. The words to expect are
+// known from how each file is made up, so a word that the reader loses can't go unnoticed.
+import ./document
+import ./helpers { Jumble, rule_sets }
+import ./oracle
+import ./reader
+import ./rules { Rules }
+import ./writer
+
+fn saved(site: Rules, file: [u8]) -> Text {
+  writer.write(document.open(site, reader.read_bytes(file)).0.items)
+}
+
+// Each is written as on the left, and shown as on the right. A % stands for a word of its own.
+const whole_pieces: List<(Text, Text)> = [
+  ("%", "%"),
+  (" % ", " % "),
+  ("\r\n%", " %"),
+  (`"%" `, `"%" `),
+  (`%" % `, `%" % `),
+  ("%' %", "%' %"),
+  ("% = %", "% = %"),
+  ("% < %", "% < %"),
+  ("%<3", "%<3"),
+  ("é%字😀", "é%字😀"),
+  ("%&amp;%", "%&%"),
+  ("&amp;lt;%", "&lt;%"),
+  ("&lt;b&gt;%&lt;/b&gt;", "<b>%</b>"),
+  ("&lt;!--%--&gt;", "<!--%-->"),
+  ("&quot;%&apos;", `"%'`),
+  ("&eacute;%&#233;&#xE9;", "é%éé"),
+  ("&#147;%&#x1F600;", "“%😀"),
+  ("&copy %&pound5", "© %£5"),
+  ("R&D% & %&zzz;", "R&D% & %&zzz;"),
+  ("&am<b></b>p;%", "&amp;%"),
+  ("%&nbsp;%&shy;%&#8203;", "%\u{a0}%\u{ad}%\u{200b}"),
+  ("%&#32;%&#13;%&Tab;", "% % % "),
+  ("<p>", " "),
+  ("</P >", " "),
+  ("<ul><li>", " "),
+  ("<td>%</td>", " % "),
+  ("<pre>\n%\n%</pre>", " % % "),
+  ("<div\nclass = 'a b'>", " "),
+  ("<br/>", " "),
+  (`<img alt=" no " src=a.png>`, " "),
+  ("<b>", ""),
+  ("</b>", ""),
+  ("<b>% > %</b>", "% > %"),
+  ("<o:p>%</o:p>", "%"),
+  (`<a href="/x?a=1&copy=2">%</a>`, "%"),
+  (`<a title="no > no">%`, "%"),
+  (`<a title='no > 12" no'>%`, "%"),
+  (`<a title="no > <b>no</b>" id=n>%`, "%"),
+  (`<a title="<a href='/'>no</a>">%</a>`, "%"),
+  (`<a href="/x"id="y">%`, "%"),
+  (`<!-- 12" no > -->`, ""),
+  ("<!DOCTYPE no>", ""),
+  ("<style>no > no</style>", ""),
+]
+
+// Returns the pieces that the numbers choose. Generated numbers are mostly small, so this spreads
+// them out.
+fn chosen<T: Copy>(pieces: [T], choices: Jumble) -> List<T> {
+  List.filled_by(choices.size, at => copy pieces[(Int(choices[at]) + at * 7) % pieces.size])
+}
+
+// Replaces each % by a word, so that no two are the same.
+fn numbered(text: Str) -> Text {
+  var done = "", count = 0
+  for char in text.chars {
+    if char == '%' { count += 1 }
+    if char == '%' { done.add("w{count}.") } else { done.push_char(char) }
+  }
+
+  done
+}
+
+fn expect_words_saved(pieces: [(Text, Text)]) {
+  file = numbered(pieces.map(piece => copy piece.0).join(""))
+  shown = numbered(pieces.map(piece => copy piece.1).join(""))
+  for site in rule_sets() {
+    expect oracle.words_of_html(saved(site, file.bytes)) == shown.words().map(word => copy word)
+  }
+}
+
+test "a file is saved with just the words that it shows" (choices: Jumble) {
+  expect_words_saved(chosen(whole_pieces, choices))
+}
+
+test "the words are kept whichever two pieces meet" {
+  for first in whole_pieces {
+    for second in whole_pieces { expect_words_saved([first, second]) }
+  }
+}
