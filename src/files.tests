@@ -92,3 +92,46 @@ test "the words are kept whichever two pieces meet" {
     for second in whole_pieces { expect_words_saved([first, second]) }
   }
 }
+
+// A browser would hide the words that come after these.
+const broken_pieces: List<Text> = [
+  `<a href="/x>%</a>`,
+  `<a href='/x>%</a>`,
+  `<a href=/x">%</a>`,
+  `<a href="/x %</a>`,
+  `<a href="/x" %</a>`,
+  `<a href="/x % `,
+  `<img src="a.png>%`,
+  `<img src=a.png alt='%`,
+  `<p class="x'>%`,
+  "<p % %",
+  "<p class= %",
+  "</b %",
+  `</b x=">%`,
+  "<! %",
+  "<%@example.edu>",
+  "%<%",
+]
+
+// Some of the markup may be kept as text too, so this only looks for the numbered words.
+fn expect_no_word_lost(pieces: [Text]) {
+  file = numbered(pieces.join(""))
+  shown = oracle.words_of_html(saved(rules.built_in(), file.bytes)).join(" ")
+  expect numbers_of_words(shown) == numbers_of_words(file)
+}
+
+fn numbers_of_words(text: Str) -> List<Int> {
+  text.split('w').filter_map(rest => rest.cut('.').0.to_int())
+}
+
+test "no word is lost after an unclosed quote or an unfinished tag" (choices: Jumble) {
+  expect_no_word_lost(chosen(whole_pieces.map(piece => copy piece.0) + broken_pieces, choices))
+}
+
+test "no word is lost, whichever two pieces follow a broken one" {
+  pieces = whole_pieces.map(piece => copy piece.0) + broken_pieces
+  first = broken_pieces[each(0..broken_pieces.size)]
+  for second in pieces {
+    for third in pieces { expect_no_word_lost([first, second, third]) }
+  }
+}

@@ -120,7 +120,7 @@ fn Reader.read_tag(edit self, rest: Str, name_start: Size) -> Size {
     and not name.ends_with(":")
   if not is_name { return @keep_bracket() }
 
-  (size, open_quote) = tag_end(rest, name_end) else return @keep_bracket()
+  (size, open_quote) = tag_end(rest, name, name_end) else return @keep_bracket()
   if name_start == 2 {
     @add_end_tag(name)
     return size
@@ -144,7 +144,7 @@ fn Reader.read_tag(edit self, rest: Str, name_start: Size) -> Size {
 
 // Returns the size of the tag that `rest` starts with, and the quote that it leaves open, if any.
 // Returns none if the text ends, or another tag starts, before this one is finished.
-fn tag_end(rest: Str, name_end: Size) -> (Size, u8?)? {
+fn tag_end(rest: Str, name: Str, name_end: Size) -> (Size, u8?)? {
   var at = name_end
   loop {
     at += try rest[at..].find_in(ascii_set("<>="))
@@ -159,18 +159,47 @@ fn tag_end(rest: Str, name_end: Size) -> (Size, u8?)? {
     }
 
     (value, after) = rest[at + 1..].cut(quote)
-    if value.find('>') is some(end) and not (after is some(next) and can_follow_value(next)) {
-      return (at + end + 2, quote)
+    if after is some(next) and is_closed(name, value, next) {
+      at += value.size + 2
+      continue
     }
 
-    if after is none { return none }
-    at += value.size + 2
+    end = try value.find('>')
+    if last_markup(value[..end]) is not none { return none }
+    return (at + end + 2, quote)
   }
 }
 
-// A quote that's followed by anything else is likelier to open a later tag's value.
-fn can_follow_value(next: Str) -> Bool {
-  next.starts_with(">") or next.starts_with("/>") or next.skip(0, blanks) > 0
+// Returns whether the quote between `value` and `next` is the one that ends the value, in a tag
+// with this name. If that one is missing, this one belongs to some later text or tag.
+fn is_closed(name: Str, value: Str, next: Str) -> Bool {
+  can_follow = next.starts_with(">") or next.starts_with("/>") or next.skip(0, blanks) > 0
+  if value.has('>') and not can_follow { return false }
+  markup = last_markup(value) else return true
+
+  lower = value.lower_ascii()
+  has_own_end_tag = lower.contains("</{name}>") and not lower.contains("<{name}")
+  not has_own_end_tag and not is_cut_short(markup)
+}
+
+// Returns the text from the last `<` that could start a tag or a comment.
+fn last_markup(text: Str) -> Str? {
+  var end = text.size
+  loop {
+    end = try text[..end].find_last('<')
+    if scan.markup_at(text.bytes, end) is not :text { return text[end..] }
+  }
+}
+
+// The text starts a comment, or a tag that has a value, and ends before that does.
+fn is_cut_short(markup: Str) -> Bool {
+  if markup.starts_with("<!--") { return not markup.contains("-->") }
+
+  var attributes = List<scan.Attribute>()
+  tag = markup[1..].trim_prefix("/")
+  Element.from_name(tag[..tag.skip(0, name_chars)].lower_ascii()) is not none
+    and tag.has('=')
+    and scan.tag(tag.bytes, 0, edit attributes) is none
 }
 
 // Returns the end of a hidden element's end tag. Without one, there's no telling where the hidden

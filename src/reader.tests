@@ -19,6 +19,25 @@ test "the words after an unclosed quote are kept" {
     == ("[a href=/x]one[/a] [a href=/y]two[/a]", [:closed_quote("a")])
 }
 
+test "a quote in a later tag or in the text doesn't close one that was left open" {
+  closed = [Fix.closed_quote("a")]
+  expect reading(`<a href="/x>one<img alt=" two">`) == ("[a href=/x]one[img alt= two]", closed)
+  expect reading(`<a href="/x>one<!-- 12" -->`) == (`[a href=/x]one[! 12" ]`, closed)
+  expect reading(`<a href="/x>one</a> 12" > 10`) == (`[a href=/x]one[/a] 12" > 10`, closed)
+}
+
+test "a tag that has lost both its quote and its end is kept as text" {
+  expect reading(`<a href="/x one</a> two`) == (`<a href="/x one[/a] two`, [:escaped_bracket])
+  expect reading(`<a href="/x one <a href="/y">`)
+    == (`<a href="/x one [a href=/y]`, [:escaped_bracket])
+}
+
+test "a value may hold markup or a script" {
+  for value in ["a > <b>c</b>", "<a href='/'>b</a>", "the <img tag", "if (a>b && c<d) e=1"] {
+    expect reading("<a title=\"{value}\">") == ("[a title={value}]", [])
+  }
+}
+
 test "what only looks like a tag is kept as text" {
   for text in ["<ann@example.edu>", "<https://example.edu>", "x<y and z", `<a b="c`, "<! no"] {
     expect reading(text) == (text, [:escaped_bracket])
