@@ -1,5 +1,7 @@
 // Follows words from the bytes that are opened to the bytes that are saved. The words to expect are
 // known from how each file is made up, so a word that the reader loses can't go unnoticed.
+import html
+import random
 import ./document
 import ./helpers { Jumble, rule_sets }
 import ./oracle
@@ -109,6 +111,7 @@ const broken_pieces: List<Text> = [
   "</b %",
   `</b x=">%`,
   "<! %",
+  "<style>no</style %",
   "<%@example.edu>",
   "%<%",
 ]
@@ -134,4 +137,46 @@ test "no word is lost, whichever two pieces follow a broken one" {
   for second in pieces {
     for third in pieces { expect_no_word_lost([first, second, third]) }
   }
+}
+
+const scraps: List<Text> = [
+  "%",
+  "%",
+  " ",
+  "<",
+  ">",
+  ">",
+  "/",
+  "=",
+  `="`,
+  `"`,
+  `">`,
+  "'",
+  "<a ",
+  "</a",
+  "<p>",
+  "&",
+]
+
+test "every word that a browser shows is saved, and the file reopens as it is" (seed: u64) {
+  site = rules.built_in()
+  var dice = random.new(seed)
+  for _ in 0..200 {
+    inside = List.filled_by(9, _ => copy scraps[dice.below(scraps.size)])
+    file = numbered("<a {inside.join("")}>%")
+    text = saved(site, file.bytes)
+    (reopened, repairs) = document.open(site, reader.read(text))
+    expect repairs.is_empty() and writer.write(reopened.items) == text
+    if has_tag_in_value(file) { continue }
+
+    kept = numbers_of_words(oracle.words_of_html(text).join(" "))
+    for number in numbers_of_words(oracle.words_of_html(file).join(" ")) { expect kept.has(number) }
+  }
+}
+
+// In `<a b="<a c=">d">`, a browser shows the d. NOTES.md has us take it for the second tag's value.
+fn has_tag_in_value(file: Str) -> Bool {
+  html.tokens(file).any(token => {
+    token is :start(tag) and tag.attributes.any(((_, value)) => value.has('<') and value.has('='))
+  })
 }

@@ -9,6 +9,7 @@ pub type Fix =
   | removed_unknown(Text)
   | removed_hidden(Text)
   | removed_attribute(Text)
+  | trimmed_end(Text)
   | rewrote_end_br
   | expanded(Element)
   | added_end(Element)
@@ -33,6 +34,7 @@ pub fn Fix.message(self) -> Text {
     :removed_unknown(name) => "Removed the unknown tag <{name}>, and kept any text"
     :removed_hidden(name) => "Removed <{name}> with its contents, which readers don't see"
     :removed_attribute(name) => "Removed the broken or repeated attribute {name}"
+    :trimmed_end(name) => "Removed what followed the name in </{name}>"
     :rewrote_end_br => "Changed </br> to <br>"
     :expanded(element) => "Gave <{element.name}/> an end tag"
     :added_end(element) => "Added the missing </{element.name}>"

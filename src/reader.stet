@@ -123,6 +123,7 @@ fn Reader.read_tag(edit self, rest: Str, name_start: Size) -> Size {
   (size, open_quote) = tag_end(rest, name, name_end) else return @keep_bracket()
   if name_start == 2 {
     @add_end_tag(name)
+    if not rest[name_end..size - 1].is_blank() { @note(:trimmed_end(name)) }
     return size
   }
 
@@ -147,9 +148,14 @@ fn Reader.read_tag(edit self, rest: Str, name_start: Size) -> Size {
 fn tag_end(rest: Str, name: Str, name_end: Size) -> (Size, u8?)? {
   var at = name_end
   loop {
-    at += try rest[at..].find_in(ascii_set("<>="))
+    // An `=` that has no name before it starts no value, so a quote after it may be anything's.
+    at = rest.skip(at, between_attributes)
+    if rest.get(at) == '=' { return none }
+
+    at += try rest[at..].find_in(ascii_set("<>=/"))
     if rest[at] == '<' { return none }
     if rest[at] == '>' { return (at + 1, none) }
+    if rest[at] == '/' { continue }
 
     at = rest.skip(at + 1, blanks)
     quote = try rest.get(at)
@@ -207,9 +213,13 @@ fn is_cut_short(markup: Str) -> Bool {
 fn Reader.hidden_end(edit self, rest: Str, name: Str, contents_start: Size) -> Size? {
   if @unended.has(name) { return none }
   end_tag = scan.end_tag_start(rest.bytes, contents_start, name, false)
-  if rest[end_tag..].find('>') is some(end) { return end_tag + end + 1 }
-  @unended.add(name)
-  none
+  if end_tag == rest.size {
+    @unended.add(name)
+    return none
+  }
+
+  // An end tag that's unfinished is left to be read as text, with the words that follow it.
+  end_tag + (tag_end(rest[end_tag..], name, "</".size + name.size)?.0 else 0)
 }
 
 fn Reader.add_start_tag(edit self, name: Str, written: Str) {

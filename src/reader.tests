@@ -44,12 +44,16 @@ test "what only looks like a tag is kept as text" {
   }
 
   expect reading("<p some words</p>") == ("<p some words[/p]", [:escaped_bracket])
+  expect reading(`<a ="x>one two">`) == (`<a ="x>one two">`, [:escaped_bracket])
+  expect reading(`<a <a =="x>one=">`) == (`<a <a =="x>one=">`, [:escaped_bracket, :escaped_bracket])
   expect reading("<!-- a <p>b") == ("<!-- a [p]b", [:escaped_bracket])
 }
 
 test "what readers don't see is removed, and listed" {
   expect reading("a<script>if (a<b) x</SCRIPT>b") == ("ab", [:removed_hidden("script")])
   expect reading("<style>no end") == ("no end", [:removed_unknown("style")])
+  expect reading("<style>a</style one<p>")
+    == ("</style one[p]", [:removed_hidden("style"), :escaped_bracket])
   expect reading("<!DOCTYPE html>a") == ("a", [:removed_declaration])
   expect reading("<o:p>a</o:p>") == ("a", [:removed_unknown("o:p"), :removed_unknown("/o:p")])
 }
@@ -57,6 +61,7 @@ test "what readers don't see is removed, and listed" {
 test "other slips in one tag are mended" {
   expect reading(`<p id=a ID=b ">`)
     == ("[p id=a]", [:removed_attribute("id"), :removed_attribute(`"`)])
+  expect reading("</p one></p >") == ("[/p][/p]", [:trimmed_end("p")])
   expect reading("a</br>b") == ("a[br]b", [:rewrote_end_br])
   expect reading(`<a id="x"/>`) == ("[a id=x][/a]", [:expanded(:a)])
 }
