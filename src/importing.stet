@@ -4,7 +4,7 @@ import ./clipboard { Clip }
 import ./document { Document }
 import ./element { Element }
 import ./fixes { Repair }
-import ./items { Item, Tag }
+import ./items { Item, Tag, as_items }
 import ./reader
 
 // Text that has an HTML tag is read as HTML and repaired, unless it's going in a code sample.
@@ -44,5 +44,3 @@ fn plain_clip(text: Str, block: Element) -> Clip {
 
   Clip { items: list, cut_starts: 1, cut_ends: 1 }
 }
-
-fn as_items(text: Str) -> List<Item> { text.char_list().map(char => Item.char(char)) }

@@ -54,6 +54,8 @@ pub fn end_tags(nested: [Element]) -> List<Item> {
   nested.reversed().map(element => Item.close(element))
 }
 
+pub fn as_items(text: Str) -> List<Item> { text.char_list().map(char => Item.char(char)) }
+
 pub fn tag_at(list: [Item], start: Size) -> Tag {
   match list[start] {
     :open(tag) | :void(tag) => tag.value

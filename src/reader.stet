@@ -6,7 +6,7 @@ import html
 import html/scan
 import ./element { Element }
 import ./fixes { Fix, Repair }
-import ./items { Attribute, Item, Tag }
+import ./items { Attribute, Item, Tag, as_items }
 
 // `lines` has the line that each item came from.
 pub data Source { items: List<Item> = [], lines: List<Int> = [], repairs: List<Repair> = [] }
@@ -69,6 +69,16 @@ pub fn read_attributes(written: Str) -> List<Attribute>? {
 
 // Reads whatever `rest` starts with, and returns its size. So do the methods below.
 fn Reader.read_next(edit self, rest: Str) -> Size {
+  proved require not rest.is_empty()
+  claim 0 < result <= rest.size
+
+  // Text is kept whole, with its references decoded.
+  claim if rest[0] != '<' {
+    @source.items == old @source.items + as_items(html.unescape(rest[..result]))
+  }
+
+  claim if rest[0] == '<' { is_kept_or_markup(old @source, @source, rest[..result]) }
+
   if rest.starts_with("<!--") { return @read_comment(rest) }
   if rest.starts_with("<!") or rest.starts_with("<?") { return @read_declaration(rest) }
 
@@ -77,19 +87,34 @@ fn Reader.read_next(edit self, rest: Str) -> Size {
     return @read_tag(rest, name_start)
   }
 
-  // Text is read a line at a time, so that each character has the right line.
-  size = if rest.starts_with("<") or rest.starts_with("\n") {
-    1
-  } else {
-    rest.find_in(ascii_set("<\n")) else rest.size
+  if rest.starts_with("<") {
+    @add(:char('<'))
+    return 1
   }
 
-  for char in html.unescape(rest[..size]).chars { @add(:char(char)) }
+  // Text is read a line at a time, so that each character has the right line.
+  size = if rest.starts_with("\n") { 1 } else { rest.find_in(ascii_set("<\n")) else rest.size }
+  text = as_items(html.unescape(rest[..size]))
+  @source.lines.grow_by(text.size, @line)
+  @source.items.append(text)
   size
+}
+
+// A `<` is kept as text, unless it starts markup that's finished, or a hidden element that's listed
+// as removed. Markup leaves the characters that were read before it as they are, and adds none.
+spec fn is_kept_or_markup(before: Source, after: Source, piece: [u8]) -> Bool {
+  if piece.size == 1 { return after.items == before.items + [Item.char('<')] }
+  is_finished = piece.last() == '>' or (piece.last() == '\n' and piece.get(piece.size - 2) == '>')
+  (is_finished or after.repairs.last()?.fix is some(:removed_hidden(_)))
+    and after.items.filter(item => item is :char(_))
+      == before.items.filter(item => item is :char(_))
 }
 
 // A comment with no end would hide all the words that follow, so it's kept as text.
 fn Reader.read_comment(edit self, rest: Str) -> Size {
+  proved require rest.size >= 2 and rest[0] == '<'
+  claim 0 < result <= rest.size and is_kept_or_markup(old @source, @source, rest[..result])
+
   if @unended.has("<!--") { return @keep_bracket() }
   found = scan.comment(rest.bytes, 0)
   if not rest[..found.end].ends_with("-->") and not rest[..found.end].ends_with("--!>") {
@@ -102,6 +127,9 @@ fn Reader.read_comment(edit self, rest: Str) -> Size {
 }
 
 fn Reader.read_declaration(edit self, rest: Str) -> Size {
+  proved require rest.size >= 2 and rest[0] == '<'
+  claim 0 < result <= rest.size and is_kept_or_markup(old @source, @source, rest[..result])
+
   if not (rest[1..].find_in(ascii_set("<>")) is some(end) and rest[1 + end] == '>') {
     return @keep_bracket()
   }
@@ -111,6 +139,9 @@ fn Reader.read_declaration(edit self, rest: Str) -> Size {
 }
 
 fn Reader.read_tag(edit self, rest: Str, name_start: Size) -> Size {
+  proved require name_start >= 1
+  claim 0 < result <= rest.size and is_kept_or_markup(old @source, @source, rest[..result])
+
   name_end = rest.skip(name_start, name_chars)
   name = rest[name_start..name_end].lower_ascii()
 
@@ -146,8 +177,26 @@ fn Reader.read_tag(edit self, rest: Str, name_start: Size) -> Size {
 // Returns the size of the tag that `rest` starts with, and the quote that it leaves open, if any.
 // Returns none if the text ends, or another tag starts, before this one is finished.
 fn tag_end(rest: Str, name: Str, name_end: Size) -> (Size, u8?)? {
+  claim if result is some((size, _)) { name_end < size <= rest.size and rest[size - 1] == '>' }
+
+  // Only a quote lets a tag run past a `>`, or into another tag.
+  claim if result is some((size, _)) {
+    every i in name_end..size - 1 {
+      if rest[i] is '<' | '>' {
+        any j in name_end..i { rest[j] is '"' | '\'' }
+      }
+    }
+  }
+
   var at = name_end
   loop {
+    invariant name_end <= at
+    invariant every i in name_end..at {
+      if rest.get(i) is some('<' | '>') {
+        any j in name_end..i { rest.get(j) is some('"' | '\'') }
+      }
+    }
+
     // An `=` that has no name before it starts no value, so a quote after it may be anything's.
     at = rest.skip(at, between_attributes)
     if rest.get(at) == '=' { return none }
@@ -223,6 +272,9 @@ fn Reader.hidden_end(edit self, rest: Str, name: Str, contents_start: Size) -> S
 }
 
 fn Reader.add_start_tag(edit self, name: Str, written: Str) {
+  claim @source.items.filter(item => item is :char(_))
+    == (old @source.items).filter(item => item is :char(_))
+
   element = Element.from_name(name) else return @note(:removed_unknown(name))
   var attributes = List<Attribute>(), seen = Set<Text>()
   var at = written.skip(1 + name.size, between_attributes)
