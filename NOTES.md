@@ -13,6 +13,7 @@
 6. I'm told about every repair to the markup that I open, and about every skipped heading level.
 7. My file changes only when I save, and I'm asked before my edits or someone else's are thrown away.
 8. A repair never changes the number of a list item.
+9. A repair never puts my text in an element that it wasn't in, other than a plain paragraph, item or cell that it needs, or the list item that it follows.
 
 ## Other rules
 **Repairs**
@@ -22,6 +23,7 @@
 - An unfinished tag or comment, a tag that has an `=` with no name before it, or something like `<ann@example.edu>`, is kept as text. An unclosed quote is closed at the next `>`, but if another tag starts before that, its tag is unfinished.
 - A quote counts as unclosed if the next one is inside a later tag or comment, or comes after the element's own end tag, or comes after a `>` and isn't followed by a space or the tag's end. Otherwise all that's between them is the value, as in a browser.
 - A phrase such as `<b>` that's never closed ends with its block. One that overlaps others is closed and reopened.
+- A block that's never closed ends no later than it does in a browser. If it's still empty when another block displaces it, it's removed.
 - A block that doesn't belong is moved out of a paragraph or a list, but in a table cell it loses its tags instead.
 - Bytes that aren't UTF-8 are read as Windows-1252. A file that has a zero byte is refused.
 - Attributes aren't checked against any rules, so this isn't a sanitizer.

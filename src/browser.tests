@@ -41,6 +41,25 @@ pub fn show(list: [Item]) -> Page {
   }
 }
 
+// Returns, for each item, the start tags of the blocks that it's in. A browser ignores a row or a
+// cell that has no table, but a repair gives it one, so here it's a block like any other.
+pub fn blocks_around(list: [Item]) -> List<List<Size>> {
+  var open = List<(Size, Element)>(), found = List<List<Size>>()
+  for at, item in list {
+    found.push(open.map(block => block.0))
+    if item is :close(element) { end_tag(edit open, element) }
+    :open(tag) | :void(tag) = item else continue
+    if tag.element.is_table_part() and innermost(open, [:table]) is none {
+      end_tag(edit open, :p)
+      open.push((at, tag.element))
+    } else if item.is_block() {
+      start_tag(edit open, at, tag.element)
+    }
+  }
+
+  found
+}
+
 pub fn attribute(tag: Tag, name: Str) -> Text? {
   tag.attributes.first_where(each => each.name == name)?.value
 }

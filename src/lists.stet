@@ -13,6 +13,7 @@ pub data Lists {
   // The numbered lists, the lists inside those, and the items of both.
   counted: Set<Size> = Set(),
   ends: Map<Size, Size> = Map(),  // the tag at which each block ends, which may not be its own
+  outermost_ended: Map<Size, Size> = Map(),  // for each tag that ends blocks, the first of them
 }
 
 // An item belongs to the innermost list around it, whatever stands between them.
@@ -35,6 +36,8 @@ pub fn find(source: [Item]) -> Lists {
       if open.innermost([:ol]) is not none { found.counted.add(at) }
     }
   }
+
+  for start, end in open.ends { found.outermost_ended[end] = start }
 
   Lists { ..found, ends: open.ends }
 }
@@ -87,7 +90,7 @@ fn OpenBlocks.innermost(self, elements: [Element]) -> Size? {
   elements.filter_map(element => @starts.get(element)?.last()).max()
 }
 
-// An item, a heading or a cell ends the one before it.
+// An item, a heading, a row or a cell ends the one before it.
 fn OpenBlocks.make_way_for(edit self, at: Size, element: Element) {
   top = @stack.last() else return
   if element is :li and top.item is some(item) {
@@ -95,7 +98,15 @@ fn OpenBlocks.make_way_for(edit self, at: Size, element: Element) {
   } else if family(element) is :h1 and family(top.element) is :h1 {
     @close(top.start, at)
   } else if element.is_table_part() and @innermost([:table]) is not none {
-    if @innermost([:table, :thead, :tbody, :tfoot, :tr]) is some(outer) { @close(outer + 1, at) }
+    if @innermost(holders_of(element)) is some(outer) { @close(outer + 1, at) }
+  }
+}
+
+fn holders_of(part: Element) -> List<Element> {
+  match part {
+    :td | :th => [:table, :thead, :tbody, :tfoot, :tr]
+    :tr => [:table, :thead, :tbody, :tfoot]
+    else => [:table]
   }
 }
 

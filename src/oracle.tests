@@ -1,7 +1,7 @@
 // The two main rules, written out plainly from SPEC.md, for tests to judge the code by.
 import html
 import ./element { Element }
-import ./items { Item }
+import ./items { Item, Tag }
 import ./rules { Rules }
 
 pub fn is_sound(site: Rules, list: [Item]) -> Bool {
@@ -21,6 +21,18 @@ pub fn is_sound(site: Rules, list: [Item]) -> Bool {
   }
 
   open.is_empty()
+}
+
+// Returns, for each letter of a sound list, the elements that it's in, outermost first.
+pub fn tags_around_letters(list: [Item]) -> List<List<Tag>> {
+  var open = List<Tag>(), found = List<List<Tag>>()
+  for item in list {
+    if item is :open(tag) { open.push(tag.value) }
+    if item is :close(_) { _ = open.pop() }
+    if item.role() is :letter(_) { found.push(open) }
+  }
+
+  found
 }
 
 const within_words: List<Text> = [

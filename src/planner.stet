@@ -17,6 +17,7 @@ type Opened {
   origin: Size?,
   is_reopened: Bool,
   content_before: Int,
+  latest_origin: Int,  // of this element and those around it, or -1
   loose_content: Size? = none,
 }
 
@@ -75,6 +76,7 @@ pub fn Planner.plan(edit self, at: Size) {
   role = item.role()
   if role is :gap { @is_in_word = false }
   if item is not :char(_) { @is_ready_for_text = false }
+  if item.is_block() { @end_unclosed() }
 
   match item {
     :char(_) if role is :gap => if @rules.holds_text(@open.last()) { @moves.push(item) }
@@ -95,6 +97,35 @@ pub fn Planner.finish(edit self) {
   @moves.clear()
   @close_to(0)
   for element in replace(edit @waiting, []) { @give_up_on(element) }
+}
+
+// At a block's tag, ends the elements that have no end tag and reach no further, so that they can't
+// take in later text. The tag itself may be one that's left out.
+fn Planner.end_unclosed(edit self) {
+  is_end_tag = @source[@at] is :close(_)
+  first_block = @lists.outermost_ended.get(@at) else @at
+  first_phrase = if is_end_tag { min(first_block, @partners[@at] else @at) } else { first_block }
+
+  var kept = @stack.size
+  for depth, opened in reverse @stack {
+    if opened.latest_origin < first_phrase { break }
+    first = if opened.tag.element.is_block() { first_block } else { first_phrase }
+    if opened.origin is some(origin) and origin >= first and not @awaits_end(origin) {
+      kept = depth
+    }
+  }
+
+  if is_end_tag { @close_to(kept) } else { @close_early(kept) }
+
+  for index in reverse 0..@waiting.size {
+    (element, origin) = (@waiting[index].tag.element, @waiting[index].origin)
+    first = if element.is_block() { first_block } else { first_phrase }
+
+    // Any other block ends a paragraph, so one that's still open is the last block here.
+    is_over = origin >= first or (element is :p and not is_end_tag)
+    if is_over and not @awaits_end(origin) { @give_up_on(@waiting.remove(index)) }
+    if element.is_block() and origin < first_phrase { break }
+  }
 }
 
 fn Planner.start_element(edit self, tag: Frozen<Tag>) {
@@ -163,7 +194,8 @@ fn Planner.reopen_around(edit self, origin: Size) {
 
 fn Planner.reopenable(self, origin: Size) -> Waiting? {
   if @waiting.last_where(waiting => waiting.origin == origin) is some(waiting) { return waiting }
-  if not @unended.has(origin) { return none }
+  is_over = @lists.ends.get(origin) is some(end) and end <= @at
+  if is_over or not @unended.has(origin) { return none }
   Waiting { tag: Frozen.of(tag_at(@source, origin)), origin, was_open: true }
 }
 
@@ -451,7 +483,8 @@ fn Planner.push(edit self, tag: Frozen<Tag>, origin: Size?, is_reopened: Bool = 
   if tag.element is :ol | :li and origin is some(at) { @origins.push((@moves.size, at)) }
   @moves.push(:open(tag))
   @open.push(tag.element)
-  @stack.push(Opened { tag, origin, is_reopened, content_before: @content_count })
+  latest_origin = max(origin else -1, @stack.last()?.latest_origin else -1)
+  @stack.push(Opened { tag, origin, is_reopened, content_before: @content_count, latest_origin })
 }
 
 fn Planner.pop(edit self) -> Opened {
@@ -466,6 +499,9 @@ fn Planner.block_depth(self) -> Size { @open.partition_point(element => element.
 fn Planner.is_paired(self, depth: Size) -> Bool {
   @stack[depth].origin is some(origin) and @partners[origin] is some(end) and end > @at
 }
+
+// The end tag of the element that starts here is this item, or a later one.
+fn Planner.awaits_end(self, origin: Size) -> Bool { @partners[origin] is some(end) and end >= @at }
 
 fn Planner.depth_of(self, origin: Size) -> Size? {
   @stack.find_last_where(opened => opened.origin == origin)
