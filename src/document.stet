@@ -32,13 +32,23 @@ pub fn open(rules: Rules, source: Source) -> (Document, List<Repair>) {
 // Makes a change, and repairs whatever it would have broken.
 pub fn Document.changed(self, change: Change) -> Edited {
   claim identical(result.document.rules, @rules)
-  claim words(result.document.items)
-    == words(@items[..change.from] + change.items + @items[change.to..])
+  claim words(result.document.items) == words(proposed_by(self, change))
+
+  // A change that needs no repair is made just as it is.
+  claim if is_sound(@rules, proposed_by(self, change)) {
+    result.document.items == proposed_by(self, change) and result.caret == change.caret
+  }
 
   var proposed = copy @items[..change.from]
   proposed.extend(change.items)
   proposed.extend(@items[change.to..])
-  rebuilt(@rules, proposed, change.caret, Set())
+  if not @admits(change) { return rebuilt(@rules, proposed, change.caret, Set()) }
+  Edited { document: Document { rules: @rules, items: proposed }, caret: change.caret }
+}
+
+pub spec fn proposed_by(document: Document, change: Change) -> [Item] {
+  list = document.items
+  list[..min(change.from, list.size)] + change.items + list[min(change.to, list.size)..]
 }
 
 // Removes the elements that start at these positions, but not their contents.
@@ -57,8 +67,16 @@ fn rebuilt(rules: Rules, list: [Item], caret: Size, unwanted: Set<Size>) -> Edit
 
 // Returns whether the change can be made just as it is, with no repair.
 pub fn Document.admits(self, change: Change) -> Bool {
+  require change.from <= change.to <= @items.size
+  claim result == is_sound(@rules, proposed_by(self, change))
+
+  proof items.sound_replacement(@rules, @items, change.from, change.to, change.items)
   var stack = @open_at(change.from)
-  for item in change.items {
+  for at, item in change.items {
+    invariant items.may_all_follow(@rules, left_open(@items[..change.from]), change.items[..at])
+    invariant stack == items.open_after(left_open(@items[..change.from]), change.items[..at])
+
+    proof items.start_follows(@rules, left_open(@items[..change.from]), change.items, at + 1)
     if not fits(@rules, stack, item) { return false }
     step_over(edit stack, item)
   }

@@ -1,5 +1,7 @@
 // A fragment is a flat list of items: characters, tags and comments. This module says what it means
 // for such a list to be sound, and what its words are.
+part proofs/items
+
 import ./element { Element }
 import ./rules { Rules }
 
@@ -150,6 +152,18 @@ pub spec fn may_follow(rules: Rules, open: [Element], item: Item) -> Bool {
     :close(element) => open.last() == element
     :comment(_) => true
   }
+}
+
+// These are like `is_nested` and `left_open`, for items that start inside the `open` elements.
+pub spec fn may_all_follow(rules: Rules, open: [Element], items: [Item]) -> Bool {
+  last = items.last() else return true
+  before = items[..items.size - 1]
+  may_all_follow(rules, open, before) and may_follow(rules, open_after(open, before), last)
+}
+
+pub spec fn open_after(open: [Element], items: [Item]) -> [Element] {
+  last = items.last() else return open
+  stepped(open_after(open, items[..items.size - 1]), last)
 }
 
 pub spec fn may_hold(rules: Rules, open: [Element], child: Element) -> Bool {
