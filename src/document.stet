@@ -96,8 +96,12 @@ pub fn Document.open_at(self, position: Size) -> List<Element> {
 
 // Like `open_at`, but returns the positions of their start tags.
 pub fn Document.path(self, position: Size) -> List<Size> {
+  claim are_starts_of(@items[..position], result, left_open(@items[..position]))
+
   var starts = List<Size>()
   for at, item in @items[..position] {
+    invariant are_starts_of(@items[..at], starts, left_open(@items[..at]))
+
     if item is :open(_) { starts.push(at) }
     if item is :close(_) { _ = starts.pop() }
   }
@@ -105,12 +109,43 @@ pub fn Document.path(self, position: Size) -> List<Size> {
   starts
 }
 
+pub spec fn are_starts_of(list: [Item], starts: [Size], elements: [Element]) -> Bool {
+  starts.size == elements.size and every depth, start in starts {
+    list.get(start) is some(:open(tag)) and tag.element == elements[depth]
+  }
+}
+
 pub fn Document.tag(self, start: Size) -> Tag { items.tag_at(@items, start) }
 
 // Returns the position just after the element that starts at `start`.
 pub fn Document.end_of(self, start: Size) -> Size {
+  claim start < result <= @items.size
+
+  // It's the first place where the element is no longer open, so its own end tag is just before.
+  claim if @items[start] is :open(tag) {
+    start + 2 <= result
+      and @items[result - 1] == :close(tag.element)
+      and left_open(@items[..result]) == left_open(@items[..start])
+      and every at in start + 1..result {
+        left_open(@items[..start + 1]).is_prefix_of(left_open(@items[..at]))
+      }
+  }
+
   var depth = 0
   for at in start..@items.size {
+    invariant if at == start { depth == 0 }
+    invariant if at > start and @items[start] is :open(_) {
+      depth > 0 and depth == left_open(@items[..at]).size - left_open(@items[..start]).size
+    }
+
+    invariant if @items.get(start) is some(:open(_)) {
+      every i in start + 1..at + 1 {
+        left_open(@items[..start + 1]).is_prefix_of(left_open(@items[..i]))
+      }
+    }
+
+    proof items.step_at(@rules, @items, start)
+    proof items.step_at(@rules, @items, at)
     if @items[at] is :open(_) { depth += 1 }
     if @items[at] is :close(_) { depth -= 1 }
     if depth == 0 { return at + 1 }

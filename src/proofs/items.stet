@@ -40,3 +40,82 @@ pub proof fn start_follows(rules: Rules, open: [Element], items: [Item], count: 
 
   if count < items.size { start_follows(rules, open, items[..items.size - 1], count) }
 }
+
+pub proof fn step_at(rules: Rules, items: [Item], at: Int) {
+  require is_nested(rules, items), 0 <= at < items.size
+  claim may_follow(rules, left_open(items[..at]), items[at])
+  claim left_open(items[..at + 1]) == stepped(left_open(items[..at]), items[at])
+
+  if at < items.size - 1 { step_at(rules, items[..items.size - 1], at) }
+}
+
+// What a reader sees of these items.
+pub spec fn seen(items: [Item]) -> [Role] {
+  items.map(item => item.role()).filter(role => role is not :unseen)
+}
+
+pub proof fn same_words_if_seen_alike(one: [Item], other: [Item]) {
+  require seen(one) == seen(other)
+  claim words(one) == words(other) and ends_in_word(one) == ends_in_word(other)
+  decreases one.size + other.size
+
+  if one.last() is some(last) and last.role() is :unseen {
+    same_words_if_seen_alike(one[..one.size - 1], other)
+  } else if other.last() is some(last) and last.role() is :unseen {
+    same_words_if_seen_alike(one, other[..other.size - 1])
+  } else if one.size > 0 and other.size > 0 {
+    same_words_if_seen_alike(one[..one.size - 1], other[..other.size - 1])
+  }
+}
+
+// A letter that came just before would be part of the first word.
+pub spec fn starts_in_word(items: [Item]) -> Bool { seen(items).first() is some(:letter(_)) }
+
+pub proof fn word_ends(items: [Item]) {
+  claim ends_in_word(items) == (seen(items).last() is some(:letter(_)))
+  claim if starts_in_word(items) or ends_in_word(items) { words(items).size > 0 }
+
+  if items.size > 0 { word_ends(items[..items.size - 1]) }
+}
+
+proof fn ends_of_parts(first: [Item], second: [Item]) {
+  claim ends_in_word(first + second)
+    == ends_in_word(if seen(second).size == 0 { first } else { second })
+  claim if seen(second).size == 0 { words(second).size == 0 and not ends_in_word(second) }
+
+  if second.size > 0 { ends_of_parts(first, second[..second.size - 1]) }
+}
+
+// Two lists that are put together keep their words, but for the two that may meet.
+pub proof fn words_of_parts(first: [Item], second: [Item]) {
+  claim if ends_in_word(first) and starts_in_word(second) {
+    words(second).size > 0 and words(first + second) == words(first) + words(second)[1..]
+  } else {
+    words(first + second) == words(first) + words(second)
+  }
+
+  if second.size > 0 {
+    before = second[..second.size - 1]
+    words_of_parts(first, before)
+    ends_of_parts(first, before)
+    word_ends(before)
+    prove seen(second) == seen(before) + seen([second[second.size - 1]])
+    prove (first + second)[..(first + second).size - 1] == first + before
+  }
+}
+
+// An element's attributes have no bearing on where it may go, or on what it may hold.
+pub proof fn attributes_are_free(
+  rules: Rules,
+  before: [Item],
+  one: Item,
+  other: Item,
+  after: [Item],
+) {
+  require (one is :open(_) and other is :open(_)) or (one is :void(_) and other is :void(_))
+  require one.element() == other.element()
+  claim is_sound(rules, before + [one] + after) == is_sound(rules, before + [other] + after)
+
+  nesting_of_parts(rules, before + [one], after)
+  nesting_of_parts(rules, before + [other], after)
+}
