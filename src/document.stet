@@ -120,6 +120,7 @@ pub fn Document.tag(self, start: Size) -> Tag { items.tag_at(@items, start) }
 // Returns the position just after the element that starts at `start`.
 pub fn Document.end_of(self, start: Size) -> Size {
   claim start < result <= @items.size
+  claim if @items[start] is :void(_) { result == start + 1 }
 
   // It's the first place where the element is no longer open, so its own end tag is just before.
   claim if @items[start] is :open(tag) {
@@ -134,6 +135,7 @@ pub fn Document.end_of(self, start: Size) -> Size {
   var depth = 0
   for at in start..@items.size {
     invariant if at == start { depth == 0 }
+    invariant if @items.get(start) is some(:void(_)) { at == start }
     invariant if at > start and @items[start] is :open(_) {
       depth > 0 and depth == left_open(@items[..at]).size - left_open(@items[..start]).size
     }

@@ -75,3 +75,59 @@ test "whatever is offered is what's added, and nothing else can be" (
     }
   }
 }
+
+// Each of these tags has its partner here too.
+fn is_whole(list: [Item]) -> Bool {
+  var depth = 0
+  for item in list {
+    if item is :open(_) { depth += 1 }
+    if item is :close(_) { depth -= 1 }
+    if depth < 0 { return false }
+  }
+
+  depth == 0
+}
+
+const samples: List<Text> = [
+  "<h2>a<b>b</b></h2><hr><p><a>c<em>d</em></a> <img></p>",
+  "<ul><li>a<p>b</p>c<ol><li></li></ol></li></ul><pre>d<code>e</code></pre>",
+  "<table><tr><td>a</td><td><p>b</p></td></tr></table><figure><img></figure>",
+]
+
+test "a selection is widened just as far as it takes to cut no element" {
+  sample = scene(samples[each(0..samples.size)]).document
+  list = sample.items
+  for from in 0..list.size {
+    for to in from + 1..=list.size {
+      (start, end) = widened(sample, from, to)
+      expect start <= from and to <= end and is_whole(list[start..end])
+      for first in start..=from {
+        for last in to..=end {
+          expect is_whole(list[first..last]) == ((first, last) == (start, end))
+        }
+      }
+    }
+  }
+}
+
+test "a phrase is offered for part of a line just when its tags could go around it" {
+  sample = scene(samples[each(0..samples.size)]).document
+  list = sample.items
+  for from in 0..list.size {
+    for to in from + 1..=list.size {
+      selected = list[from..to]
+      is_part_of_line = is_whole(selected) and not selected.any(item => item.is_block())
+      if not is_part_of_line or not selected.any(item => item is :char(_) | :void(_)) { continue }
+
+      choices = offered(sample, from, to)
+      for element in Element.all.filter(each => each.kind() is :phrase) {
+        expected =
+          list[..from] + start_tags([element]) + selected + end_tags([element]) + list[to..]
+        expect choices.has(element) == oracle.is_sound(sample.rules, expected)
+        if choices.has(element) {
+          expect wrap(sample, from, to, Tag { element }).document.items == expected
+        }
+      }
+    }
+  }
+}

@@ -54,6 +54,13 @@ pub spec fn seen(items: [Item]) -> [Role] {
   items.map(item => item.role()).filter(role => role is not :unseen)
 }
 
+pub proof fn seen_of_range(items: [Item], from: Int, to: Int) {
+  require 0 <= from <= to <= items.size
+  claim seen(items[..to]) == seen(items[..from]) + seen(items[from..to])
+
+  prove items[..to] == items[..from] + items[from..to]
+}
+
 pub proof fn same_words_if_seen_alike(one: [Item], other: [Item]) {
   require seen(one) == seen(other)
   claim words(one) == words(other) and ends_in_word(one) == ends_in_word(other)
@@ -118,4 +125,29 @@ pub proof fn attributes_are_free(
 
   nesting_of_parts(rules, before + [one], after)
   nesting_of_parts(rules, before + [other], after)
+}
+
+pub proof fn words_between_gaps(
+  before: [Item],
+  left: Item,
+  inner: [Item],
+  right: Item,
+  after: [Item],
+) {
+  require left.role() is :gap, right.role() is :gap
+  claim words(before + [left] + inner + [right] + after)
+    == words(before) + words(inner) + words(after)
+
+  words_of_parts(before + [left], inner)
+  words_of_parts(before + [left] + inner + [right], after)
+}
+
+pub proof fn open_are_mentioned(rules: Rules, items: [Item]) {
+  require is_nested(rules, items)
+  claim every element in left_open(items) { rules.mentions(element) }
+  claim every item in items {
+    if item is :close(element) { rules.mentions(element) }
+  }
+
+  if items.size > 0 { open_are_mentioned(rules, items[..items.size - 1]) }
 }
