@@ -2,30 +2,31 @@
 // elements around the caret are closed and reopened when it's pasted.
 import ./document { Change, Document, Edited }
 import ./element { Element }
-import ./items { Item, end_tags, start_tags }
+import ./items { Item, Tag, end_tags, first_seen, last_seen, start_tags }
 import ./numbering
 import ./seams
 
-// `items` are balanced. The first `cut_starts` and the last `cut_ends` of them are the tags that
-// were added to make them so. `context` is the list or table that they were parts of, if any.
+// `items` are what was selected. `starts` and `ends` are the elements that its two ends cut,
+// outermost first. `context` is the list or table that they were parts of, if any.
 pub data Clip {
   items: List<Item>,
-  cut_starts: Size = 0,
-  cut_ends: Size = 0,
+  starts: List<Tag> = [],
+  ends: List<Element> = [],
   context: List<Element> = [],
 }
 
+fn Clip.balanced(self) -> List<Item> {
+  @starts.map(tag => items.start(tag)) + @items + end_tags(@ends)
+}
+
 pub fn copy_range(document: Document, from: Size, to: Size) -> Clip {
-  (first, last) = (document.path(from), document.path(to))
-  shared = last.count(start => start < from)
-  starts = first[shared..].map(start => copy document.items[start])
-  ends = end_tags(document.open_at(to)[shared..])
+  shared = document.path(to).count(start => start < from)
   around = document.open_at(from)[..shared]
   context_start = around.find_last_where(element => document.rules.holds_text(element)) else -1
   Clip {
-    items: starts + document.items[from..to] + ends,
-    cut_starts: starts.size,
-    cut_ends: ends.size,
+    items: document.items[from..to],
+    starts: document.path(from)[shared..].map(start => document.tag(start)),
+    ends: document.open_at(to)[shared..],
     context: around[context_start + 1..],
   }
 }
@@ -37,21 +38,24 @@ pub fn paste(document: Document, caret: Size, clip: Clip) -> Edited {
   depth = split_depth(open, clip)
   (left_halves, right_halves) = split(edit before, edit after, open.size - depth)
   context = if needs_context(document, open, clip) { clip.context } else { [] }
-  var pasted = start_tags(context) + with_unique_ids(clip.items, before + after) + end_tags(context)
+  used = ids_in(before + after)
 
-  // An element that the selection cut is joined to the half that it meets. A block is never joined
-  // to a neighbor that the caret wasn't in.
-  for joined in 0..clip.cut_starts {
-    is_neighbor = joined >= left_halves and pasted[0].is_block()
-    if is_neighbor or not seams.join(edit before, edit pasted) { break }
+  opening = start_tags(context) + without_ids(clip.starts.map(tag => items.start(tag)), used)
+  join_starts(edit before, opening, clip.starts.size, left_halves)
+
+  // A half that would have been empty is left out, but its tag may have kept two words apart.
+  was_apart = last_seen(document.items[..caret]) is not :letter(_)
+  if was_apart and last_seen(before) is :letter(_) and first_seen(clip.items) is not :gap {
+    before.push(:char(' '))
   }
 
-  before.append(pasted)
-  var joined_ends = 0
-  while joined_ends < clip.cut_ends {
-    is_neighbor = joined_ends >= right_halves and before[before.size - 1].is_block()
-    if is_neighbor or not seams.join(edit before, edit after) { break }
-    joined_ends += 1
+  before.append(without_ids(clip.items, used))
+  closing = end_tags(context + clip.ends)
+  joined_ends = join_ends(edit before, closing, edit after, clip.ends.size, right_halves)
+  if first_seen(document.items[caret..]) is not :letter(_)
+      and first_seen(after) is :letter(_)
+      and last_seen(before) is not :gap {
+    after.insert(0, :char(' '))
   }
 
   // These elements are still in two halves, and `after` starts with the second of each.
@@ -59,6 +63,36 @@ pub fn paste(document: Document, caret: Size, clip: Clip) -> Edited {
   proposed =
     with_lists_counted_on(before + after, halved[min(joined_ends, halved.size)..], before.size)
   document.changed(Change { from: 0, to: document.items.size, items: proposed, caret: before.size })
+}
+
+// Adds the `opening` tags to `before`. Each of the elements that the selection `cut` is joined to
+// the half that it meets, but a block is never joined to a neighbor that the caret wasn't in.
+fn join_starts(edit before: List<Item>, take opening: List<Item>, cut: Size, halves: Size) {
+  for joined in 0..cut {
+    is_neighbor = joined >= halves and opening[0].is_block()
+    if is_neighbor or not seams.join(edit before, edit opening) { break }
+  }
+
+  before.append(opening)
+}
+
+// The same for the `closing` tags and what comes `after` them. Returns how many it joined.
+fn join_ends(
+  edit before: List<Item>,
+  closing: [Item],
+  edit after: List<Item>,
+  cut: Size,
+  halves: Size,
+) -> Size {
+  before.extend(closing)
+  var joined = 0
+  while joined < cut {
+    is_neighbor = joined >= halves and before[before.size - 1].is_block()
+    if is_neighbor or not seams.join(edit before, edit after) { break }
+    joined += 1
+  }
+
+  joined
 }
 
 // The first halves of some elements start at `firsts`, and their second halves in a row from
@@ -74,8 +108,8 @@ fn with_lists_counted_on(take list: List<Item>, firsts: [Size], seam: Size) -> L
 // A clip that starts by finishing an element takes the place of the end of a like one at the caret.
 // Returns how many of the `open` elements stay whole.
 fn split_depth(open: [Element], clip: Clip) -> Size {
-  if clip.cut_starts == 0 { return open.size }
-  depth = open.find_last_where(element => element == clip.items[0].element()) else return open.size
+  first = clip.starts.first() else return open.size
+  depth = open.find_last_where(element => element == first.element) else return open.size
   if open[depth..].any(element => element.is_table_part()) { open.size } else { depth }
 }
 
@@ -107,17 +141,21 @@ fn split(edit before: List<Item>, edit after: List<Item>, count: Size) -> (Size,
 
 // Items from a numbered list are still one when they're pasted where there's no list.
 fn needs_context(document: Document, open: [Element], clip: Clip) -> Bool {
-  first = clip.items.first_where(item => item.is_block())?.element() else return false
+  first = clip.balanced().first_where(item => item.is_block())?.element() else return false
   not document.rules.holds(none, first)
     and not open.any(parent => document.rules.holds(parent, first))
 }
 
-fn with_unique_ids(pasted: [Item], others: [Item]) -> List<Item> {
+fn ids_in(list: [Item]) -> Set<Text> {
   var used = Set<Text>()
-  for item in others {
+  for item in list {
     if item is :open(tag) | :void(tag) and tag.id() is some(id) { used.add(id.value) }
   }
 
+  used
+}
+
+fn without_ids(pasted: [Item], used: Set<Text>) -> List<Item> {
   pasted.map(item => {
     if item is :open(tag) | :void(tag) and tag.id() is some(id) and used.has(id.value) {
       return items.start(tag.without_id())

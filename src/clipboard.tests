@@ -1,5 +1,5 @@
 import ./deleting
-import ./helpers { Jumble, generated_scenes, letters, marked, scene, spelled }
+import ./helpers { Jumble, Scene, generated_scenes, letters, marked, scene, spelled }
 import ./oracle
 
 fn clip_of(html: Str) -> Clip {
@@ -13,8 +13,9 @@ fn pasted(source: Str, target: Str) -> Text {
 }
 
 test "a copy is balanced" {
-  expect spelled(clip_of("<p><em>a|b</em></p><h2>c|d</h2>").items) == "[p][em]b[/em][/p][h2]c[/h2]"
-  expect spelled(clip_of("<p><em>a|b|</em></p>").items) == "b"
+  expect spelled(clip_of("<p><em>a|b</em></p><h2>c|d</h2>").balanced())
+    == "[p][em]b[/em][/p][h2]c[/h2]"
+  expect spelled(clip_of("<p><em>a|b|</em></p>").balanced()) == "b"
 }
 
 test "part of a phrase is pasted as a whole one" {
@@ -90,4 +91,58 @@ test "any selection pastes anywhere with all of its letters" (
     expect letters(result[..edited.caret]) == letters(list[..caret] + list[at.from..at.to])
     expect letters(result[edited.caret..]) == letters(list[caret..])
   }
+}
+
+// Every letter is different, and what's copied is made capitals, so each is known after a paste.
+const samples: List<Text> = [
+  "<h2 class=h>a<b class=x>bc</b></h2><p><a href=1 id=n>d<em>ef</em></a> g</p>",
+  "<ul class=u><li>a<p lang=fr>bc</p>d<ol><li>e</li></ol>f</li><li><b>g</b></li></ul>",
+  "<table><tr><td>a<br>b</td><td><p>c</p>d</td></tr></table><p><b class=y>ef</b><a href=2>g</a></p>",
+]
+
+// Calls `check` with each selection of one sample, and each caret in another.
+fn each_paste(check: fn(Scene, Scene, Edited)) {
+  source = scene(samples[each(0..samples.size)]).document
+  target = scene(samples[each(0..samples.size)]).document
+  capitals = source.items.map(item => {
+    if item is :char(char) { Item.char(char.upper_ascii()) } else { copy item }
+  })
+
+  copied = source.changed(Change { from: 0, to: capitals.size, items: capitals, caret: 0 }).document
+  for from in 0..capitals.size {
+    for to in from + 1..=capitals.size {
+      clip = copy_range(copied, from, to)
+      for caret in 0..=target.items.size {
+        check(
+          Scene { document: copied, from, to },
+          Scene { document: target, from: caret, to: caret },
+          paste(target, caret, clip),
+        )
+      }
+    }
+  }
+}
+
+test "a paste runs no words together, and only cuts one where it brings a block" {
+  each_paste((source, target, edited) => {
+    selected = source.document.items[source.from..source.to]
+    (before, after) = (target.document.items[..target.from], target.document.items[target.from..])
+    gaps: List<List<Item>> = if selected.any(item => item.is_block()) {
+      [[], [:char(' ')]]
+    } else {
+      [[]]
+    }
+
+    found = oracle.words(edited.document.items)
+    expect gaps.any(
+      left => gaps.any(right => found == oracle.words(before + left + selected + right + after))
+    )
+  })
+}
+
+test "words stay apart where a paste takes the place of a paragraph's tag" {
+  expect pasted("<ul><li>a|b</li><li>c|d</li></ul>", "<ul><li>w<p>|y</p></li></ul>")
+    == "<ul><li>w b</li><li>c|<p>y</p></li></ul>"
+  expect pasted("<ul><li><p>a|b</p>c|d</li></ul>", "<ul><li><p>x|</p>z</li></ul>")
+    == "<ul><li><p>xb</p>c| z</li></ul>"
 }

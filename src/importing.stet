@@ -35,12 +35,12 @@ fn plain_clip(text: Str, block: Element) -> Clip {
   paragraphs = lines.split_where(line => line.is_blank()).filter(group => not group.is_empty())
   if paragraphs.size <= 1 { return Clip { items: as_items(text.replace("\n", " ")) } }
 
+  tag = Tag { element: block }
   var list = List<Item>()
   for group in paragraphs {
-    list.push(items.start(Tag { element: block }))
+    if not list.is_empty() { list.extend([Item.close(block), items.start(copy tag)]) }
     list.append(as_items(group.join(" ")))
-    list.push(:close(block))
   }
 
-  Clip { items: list, cut_starts: 1, cut_ends: 1 }
+  Clip { items: list, starts: [tag], ends: [block] }
 }

@@ -90,6 +90,15 @@ pub fn Item.role(self) -> Role {
   if @element() is some(element) and element.separates_words() { :gap } else { :unseen }
 }
 
+// These return the role of the first or the last item that a reader sees, if there is one.
+pub fn first_seen(list: [Item]) -> Role {
+  list.first_where(item => item.role() is not :unseen)?.role() else :unseen
+}
+
+pub fn last_seen(list: [Item]) -> Role {
+  list.last_where(item => item.role() is not :unseen)?.role() else :unseen
+}
+
 // Returns whether `item` may come next, inside the `open` elements.
 pub fn fits(rules: Rules, open: [Element], item: Item) -> Bool {
   claim result == may_follow(rules, open, item)
