@@ -1,8 +1,13 @@
 // Copying and pasting. A selection that cuts across elements is balanced when it's copied, and the
 // elements around the caret are closed and reopened when it's pasted.
+part proofs/clipboard
+
 import ./document { Change, Document, Edited }
 import ./element { Element }
-import ./items { Item, Tag, end_tags, first_seen, last_seen, start_tags }
+import ./items {
+  Item, Tag, are_tags, end_tags, ends_in_word, first_seen, last_seen, seen, start_tags,
+  starts_in_word, words,
+}
 import ./numbering
 import ./seams
 
@@ -20,6 +25,8 @@ fn Clip.balanced(self) -> List<Item> {
 }
 
 pub fn copy_range(document: Document, from: Size, to: Size) -> Clip {
+  claim result.items == document.items[from..to]
+
   shared = document.path(to).count(start => start < from)
   around = document.open_at(from)[..shared]
   context_start = around.find_last_where(element => document.rules.holds_text(element)) else -1
@@ -33,6 +40,14 @@ pub fn copy_range(document: Document, from: Size, to: Size) -> Clip {
 
 // Leaves the caret after what's pasted.
 pub fn paste(document: Document, caret: Size, clip: Clip) -> Edited {
+  // The words are those of the selection put in at the caret. All that can differ is that a word
+  // ends at either seam.
+  claim any ends_left: Bool, ends_right: Bool {
+    words(result.document.items) == words(
+      spliced(document.items[..caret], clip.items, document.items[caret..], ends_left, ends_right)
+    )
+  }
+
   open = document.open_at(caret)
   var before = copy document.items[..caret], after = copy document.items[caret..]
   depth = split_depth(open, clip)
@@ -43,20 +58,42 @@ pub fn paste(document: Document, caret: Size, clip: Clip) -> Edited {
   opening = start_tags(context) + without_ids(clip.starts.map(tag => items.start(tag)), used)
   join_starts(edit before, opening, clip.starts.size, left_halves)
 
+  proof items.word_ends(before)
+  proof items.word_ends(document.items[..caret])
+
   // A half that would have been empty is left out, but its tag may have kept two words apart.
   was_apart = last_seen(document.items[..caret]) is not :letter(_)
   if was_apart and last_seen(before) is :letter(_) and first_seen(clip.items) is not :gap {
     before.push(:char(' '))
   }
 
+  spec left = before
+  prove words(left) == words(document.items[..caret])
+  prove ends_in_word(document.items[..caret])
+    or not ends_in_word(left)
+    or seen(clip.items).first() == :gap
   before.append(without_ids(clip.items, used))
+  prove seen(before) == seen(left + clip.items)
   closing = end_tags(context + clip.ends)
   joined_ends = join_ends(edit before, closing, edit after, clip.ends.size, right_halves)
   if first_seen(document.items[caret..]) is not :letter(_)
       and first_seen(after) is :letter(_)
       and last_seen(before) is not :gap {
+    proof items.words_of_parts([Item.char(' ')], after)
     after.insert(0, :char(' '))
   }
+
+  spec unjoined = closing[..closing.size - joined_ends]
+  prove words(after) == words(document.items[caret..])
+  proof finish_paste(
+    document.items[..caret],
+    left,
+    clip.items,
+    unjoined,
+    before,
+    after,
+    document.items[caret..],
+  )
 
   // These elements are still in two halves, and `after` starts with the second of each.
   halved = document.path(caret)[depth..].first_items(min(left_halves, right_halves))
@@ -65,14 +102,34 @@ pub fn paste(document: Document, caret: Size, clip: Clip) -> Edited {
   document.changed(Change { from: 0, to: document.items.size, items: proposed, caret: before.size })
 }
 
+spec fn spliced(
+  before: [Item],
+  inner: [Item],
+  after: [Item],
+  ends_left: Bool,
+  ends_right: Bool,
+) -> [Item] {
+  before + gap_if(ends_left) + inner + gap_if(ends_right) + after
+}
+
+spec fn gap_if(is_wanted: Bool) -> [Item] {
+  if is_wanted { [Item.char(' ')] } else { [] }
+}
+
 // Adds the `opening` tags to `before`. Each of the elements that the selection `cut` is joined to
 // the half that it meets, but a block is never joined to a neighbor that the caret wasn't in.
 fn join_starts(edit before: List<Item>, take opening: List<Item>, cut: Size, halves: Size) {
+  proved require are_tags(opening)
+  claim words(before) == words(old before)
+
   for joined in 0..cut {
+    invariant are_tags(opening) and words(before) == words(old before)
+
     is_neighbor = joined >= halves and opening[0].is_block()
     if is_neighbor or not seams.join(edit before, edit opening) { break }
   }
 
+  proof items.tags_add_no_words(before, opening)
   before.append(opening)
 }
 
@@ -84,20 +141,32 @@ fn join_ends(
   cut: Size,
   halves: Size,
 ) -> Size {
+  proved require cut <= closing.size and are_tags(closing)
+  claim result <= cut and words(after) == words(old after)
+  claim seen(before) == seen(old before) + seen(closing[..closing.size - result])
+
   before.extend(closing)
   var joined = 0
   while joined < cut {
+    invariant 0 <= joined <= cut and words(after) == words(old after)
+    invariant before.size == (old before).size + closing.size - joined
+    invariant before.map(item => item.role())
+      == (old before + closing[..closing.size - joined]).map(item => item.role())
+
     is_neighbor = joined >= halves and before[before.size - 1].is_block()
     if is_neighbor or not seams.join(edit before, edit after) { break }
     joined += 1
   }
 
+  proof items.seen_of_roles(before, old before, closing[..closing.size - joined])
   joined
 }
 
 // The first halves of some elements start at `firsts`, and their second halves in a row from
 // `seam`.
 fn with_lists_counted_on(take list: List<Item>, firsts: [Size], seam: Size) -> List<Item> {
+  claim words(result) == words(old list)
+
   if not firsts.any(start => list[start].element() == :ol) { return list }
   var origins = Map.of(firsts, start => (start, start))
   for index, start in firsts { origins[seam + index] = start }
@@ -116,8 +185,12 @@ fn split_depth(open: [Element], clip: Clip) -> Size {
 // Closes this many elements at the end of `before`, and reopens them at the start of `after`.
 // Returns how many halves each side got, since those that would be empty are left out.
 fn split(edit before: List<Item>, edit after: List<Item>, count: Size) -> (Size, Size) {
+  claim words(before) == words(old before) and words(after) == words(old after)
+
   var left_halves = 0, right_halves = 0
   for _ in 0..count {
+    invariant words(before) == words(old before) and words(after) == words(old after)
+
     start = seams.last_open(before)
     var tag = items.tag_at(before, start)
     if start == before.size - 1 {
@@ -129,8 +202,11 @@ fn split(edit before: List<Item>, edit after: List<Item>, count: Size) -> (Size,
     }
 
     if after[0] is :close(_) {
+      prove after == [after[0]] + after[1..]
+      proof items.leading_tags_add_no_words([after[0]], after[1..])
       _ = after.remove(0)
     } else {
+      proof items.leading_tags_add_no_words([items.start(tag)], after)
       after.insert(0, items.start(tag))
       right_halves += 1
     }
@@ -156,6 +232,9 @@ fn ids_in(list: [Item]) -> Set<Text> {
 }
 
 fn without_ids(pasted: [Item], used: Set<Text>) -> List<Item> {
+  claim result.map(item => item.role()) == pasted.map(item => item.role())
+  claim if are_tags(pasted) { are_tags(result) }
+
   pasted.map(item => {
     if item is :open(tag) | :void(tag) and tag.id() is some(id) and used.has(id.value) {
       return items.start(tag.without_id())

@@ -92,10 +92,16 @@ pub fn Item.role(self) -> Role {
 
 // These return the role of the first or the last item that a reader sees, if there is one.
 pub fn first_seen(list: [Item]) -> Role {
+  claim result == (seen(list).first() else :unseen)
+
+  proof ends_as_seen(list)
   list.first_where(item => item.role() is not :unseen)?.role() else :unseen
 }
 
 pub fn last_seen(list: [Item]) -> Role {
+  claim result == (seen(list).last() else :unseen)
+
+  proof ends_as_seen(list)
   list.last_where(item => item.role() is not :unseen)?.role() else :unseen
 }
 

@@ -1,9 +1,20 @@
 // Joins two elements that meet at a place where a list of items has been cut in two.
-import ./items { Item, Tag, tag_at }
+import ./items { Item, Tag, tag_at, words }
 
 // If `before` ends with an element and `after` starts with another like it, this makes them one, by
 // removing the two tags that meet.
 pub fn join(edit before: List<Item>, edit after: List<Item>) -> Bool {
+  claim if not result { before == old before and after == old after }
+  claim if result {
+    (old before).last() is some(:close(_))
+      and (old after).first() is some(:open(_))
+      and before.map(item => item.role())
+        == (old before)[..(old before).size - 1].map(item => item.role())
+      and after == (old after)[1..]
+  }
+
+  claim words(before) == words(old before) and words(after) == words(old after)
+
   if before.last() is not some(:close(_)) { return false }
   some(:open(right)) = after.first() else return false
   start = last_open(before[..before.size - 1])
@@ -15,7 +26,12 @@ pub fn join(edit before: List<Item>, edit after: List<Item>) -> Bool {
     before[start] = items.start(Tag { ..left, attributes: [id] + left.attributes })
   }
 
+  prove before[..before.size - 1].map(item => item.role())
+    == (old before)[..before.size - 1].map(item => item.role())
   _ = before.pop()
+  proof items.same_words_if_seen_alike(before, (old before)[..before.size])
+  prove after == [after[0]] + after[1..]
+  proof items.leading_tags_add_no_words([after[0]], after[1..])
   _ = after.remove(0)
   true
 }

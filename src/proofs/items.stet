@@ -61,6 +61,13 @@ pub proof fn seen_of_range(items: [Item], from: Int, to: Int) {
   prove items[..to] == items[..from] + items[from..to]
 }
 
+pub proof fn seen_of_roles(items: [Item], first: [Item], second: [Item]) {
+  require items.map(item => item.role()) == (first + second).map(item => item.role())
+  claim seen(items) == seen(first) + seen(second)
+
+  prove seen(items) == seen(first + second)
+}
+
 pub proof fn same_words_if_seen_alike(one: [Item], other: [Item]) {
   require seen(one) == seen(other)
   claim words(one) == words(other) and ends_in_word(one) == ends_in_word(other)
@@ -150,4 +157,35 @@ pub proof fn open_are_mentioned(rules: Rules, items: [Item]) {
   }
 
   if items.size > 0 { open_are_mentioned(rules, items[..items.size - 1]) }
+}
+
+pub proof fn ends_as_seen(items: [Item]) {
+  claim (items.first_where(item => item.role() is not :unseen)?.role() else :unseen)
+    == (seen(items).first() else :unseen)
+  claim (items.last_where(item => item.role() is not :unseen)?.role() else :unseen)
+    == (seen(items).last() else :unseen)
+
+  if items.size > 0 {
+    ends_as_seen(items[..items.size - 1])
+    seen_of_range(items, items.size - 1, items.size)
+  }
+}
+
+pub spec fn are_tags(items: [Item]) -> Bool {
+  every item in items { item is not :char(_) }
+}
+
+pub proof fn tags_add_no_words(items: [Item], tags: [Item]) {
+  require are_tags(tags)
+  claim words(items + tags) == words(items) and words(tags) == [] and not ends_in_word(tags)
+
+  if tags.size > 0 { tags_add_no_words(items, tags[..tags.size - 1]) }
+}
+
+pub proof fn leading_tags_add_no_words(tags: [Item], items: [Item]) {
+  require are_tags(tags)
+  claim words(tags + items) == words(items)
+
+  tags_add_no_words([], tags)
+  words_of_parts(tags, items)
 }
