@@ -146,3 +146,68 @@ test "words stay apart where a paste takes the place of a paragraph's tag" {
   expect pasted("<ul><li><p>a|b</p>c|d</li></ul>", "<ul><li><p>x|</p>z</li></ul>")
     == "<ul><li><p>xb</p>c| z</li></ul>"
 }
+
+// Returns the elements around each letter, outermost first, without what only one part may have.
+fn surroundings(list: [Item]) -> Map<Char, List<Tag>> {
+  var found = Map<Char, List<Tag>>()
+  chars = letters(list).char_list()
+  for index, tags in oracle.tags_around_letters(list) {
+    found[chars[index]] = tags.map(tag => tag.without("id").without("start").without("value"))
+  }
+
+  found
+}
+
+fn phrases(tags: [Tag]) -> List<Tag> { tags.filter(tag => not tag.element.is_block()) }
+
+// Returns how many elements are open all through the selection. Those aren't copied.
+fn shared_depth(at: Scene) -> Int {
+  List.filled_by(at.to - at.from + 1, step => at.document.open_at(at.from + step).size).min() else 0
+}
+
+test "the text around a paste stays in its own elements, with their attributes" {
+  each_paste((source, target, edited) => {
+    found = surroundings(edited.document.items)
+    later = letters(target.document.items[target.from..])
+    cut_by_end = source.document.path(source.to)[shared_depth(source)..]
+      .map(start => source.document.tag(start))
+    for char, tags in surroundings(target.document.items) {
+      expect found[char].size == tags.size
+      for depth, tag in found[char] {
+        // What's left of a block is joined to the like one that the selection ended in.
+        is_joined = later.chars.has(char) and tag.element.is_block() and cut_by_end.has(tag)
+        expect tag == tags[depth] or (is_joined and tag.element == tags[depth].element)
+      }
+    }
+  })
+}
+
+test "pasted text is in the elements that it was copied with, and otherwise only the caret's" {
+  each_paste((source, target, edited) => {
+    found = surroundings(edited.document.items)
+    came_in = surroundings(source.document.items)
+    at_caret =
+      target.document.path(target.from).map(start => target.document.tag(start).without("id"))
+    is_in_cell = at_caret.any(tag => tag.element.is_cell())
+    for char in letters(source.document.items[source.from..source.to]).chars {
+      copied = came_in[char][shared_depth(source)..]
+      for tag in phrases(copied) { expect found[char].has(tag) }
+      for tag in phrases(found[char]) { expect copied.has(tag) or at_caret.has(tag) }
+
+      // A block may be joined to a like one at the caret, and a cell can't hold every block.
+      for tag in copied {
+        is_joined = found[char].any(each => each.element == tag.element and at_caret.has(each))
+        is_refused = is_in_cell and not target.document.rules.holds(:td, tag.element)
+        if tag.element.is_block() { expect found[char].has(tag) or is_joined or is_refused }
+      }
+    }
+  })
+}
+
+test "a paste leaves no id in use twice, and loses none that was there" {
+  each_paste((_, target, edited) => {
+    count = edited.document.items.count(item => item is :open(tag) and tag.has("id"))
+    expect count <= 1
+    if target.document.items.any(item => item is :open(tag) and tag.has("id")) { expect count == 1 }
+  })
+}
