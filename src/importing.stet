@@ -4,7 +4,7 @@ import ./clipboard { Clip }
 import ./document { Document }
 import ./element { Element }
 import ./fixes { Repair }
-import ./items { Item, Tag, as_items }
+import ./items { Item, Tag, as_items, first_seen, last_seen }
 import ./reader
 
 // Text that has an HTML tag is read as HTML and repaired, unless it's going in a code sample.
@@ -19,14 +19,21 @@ pub fn clip_for(target: Document, caret: Size, pasted: Str) -> (Clip, List<Repai
   }
 
   (repaired, repairs) = document.open(target.rules, source)
-  if source.items.any(item => item.is_block()) { return (Clip { items: repaired.items }, repairs) }
+  original = source.items + as_items(text[text.trim_end().size..])
+  if source.items.any(item => item.is_block()) {
+    return (Clip { items: with_outer_gaps(original, repaired.items) }, repairs)
+  }
 
-  // This is part of a line, so it keeps its outer spaces, and doesn't need the paragraph that it
-  // got.
-  line = as_items(if text.starts_with(" ") { " " } else { "" })
-    + repaired.items.filter(item => not item.is_block())
-    + as_items(if text.ends_with(" ") { " " } else { "" })
+  // This is part of a line, so it doesn't need the paragraph that it got.
+  line = with_outer_gaps(original, repaired.items.filter(item => not item.is_block()))
   (Clip { items: line }, repairs.filter(repair => repair.fix is not :added(_)))
+}
+
+// Adds a space at each end where the `original` would have kept a word apart, and `list` wouldn't.
+fn with_outer_gaps(original: [Item], take list: List<Item>) -> List<Item> {
+  if first_seen(original) is :gap and first_seen(list) is not :gap { list.insert(0, :char(' ')) }
+  if last_seen(original) is :gap and last_seen(list) is not :gap { list.push(:char(' ')) }
+  list
 }
 
 // A blank line starts a new block, and any other line break is a space.
@@ -42,5 +49,5 @@ fn plain_clip(text: Str, block: Element) -> Clip {
     list.append(as_items(group.join(" ")))
   }
 
-  Clip { items: list, starts: [tag], ends: [block] }
+  Clip { items: with_outer_gaps(as_items(text), list), starts: [tag], ends: [block] }
 }

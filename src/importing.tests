@@ -1,4 +1,5 @@
-import ./helpers { marked, scene }
+import ./helpers { marked, rule_sets, scene }
+import ./oracle
 import ./rules
 
 fn pasted(text: Str, target: Str) -> (Text, Int) {
@@ -54,4 +55,36 @@ test "a pasted list keeps its numbers, even where fitting it moves an item's con
 test "a code sample gets the text itself" {
   expect pasted("<b>\n\na", "<pre>|</pre>").0 == "<pre><b>\n\na|</pre>"
   expect pasted("<b>", "<p><code>|</code></p>").0 == "<p><code><b>|</code></p>"
+}
+
+const scraps: List<Text> = [
+  "", "a", " ", "\n", "\n\n", "<b>", "</b>", "<br>", "<img>", "<p>", "</h2>",
+]
+
+test "a paste from the terminal runs no words together, and only a block cuts one" {
+  site = rule_sets()[each(0..3)]
+  target = document.open(site, reader.read("xy")).0
+  caret = target.items.find(:char('y')) else panic("the y is kept")
+  is_early = each(false, true)
+  for first in scraps {
+    for second in scraps {
+      for third in scraps {
+        text = if is_early { "{first}c{second}{third}" } else { "{first}{second}c{third}" }
+        edited = clipboard.paste(target, caret, clip_for(target, caret, text).0)
+        has_paragraphs = not text.has('<') and text.trim().contains("\n\n")
+        has_block = has_paragraphs or text.contains("<p>") or text.contains("</h2>")
+        gaps: List<Text> = if has_block { ["", " "] } else { [""] }
+        found = oracle.words(edited.document.items)
+        expect gaps.any(
+          left => gaps.any(right => found == oracle.words_of_html("x{left}{text}{right}y"))
+        )
+      }
+    }
+  }
+}
+
+test "white space at either end of a paste keeps it apart from the text there" {
+  expect pasted("<b> a</b>\n", "<p>x|y</p>").0 == "<p>x <b>a</b> |y</p>"
+  expect pasted("<br>a", "<p>x|y</p>").0 == "<p>x a|y</p>"
+  expect pasted("a\n\nb\n", "<p>x|y</p>").0 == "<p>xa</p><p>b |y</p>"
 }

@@ -17,6 +17,16 @@ pub fn insertable(document: Document, caret: Size) -> List<Element> {
 // Inserts an element with the caret inside it. One that can't hold text, such as a list, gets its
 // first item too.
 pub fn insert(document: Document, caret: Size, tag: Tag) -> Edited {
+  require caret <= document.items.size
+  claim succeeds == may_hold(document.rules, left_open(document.items[..caret]), tag.element)
+
+  // All that it can do to the words is to end one at the caret.
+  claim if succeeds {
+    words(result.document.items) == words(document.items)
+      or words(result.document.items)
+        == words(document.items[..caret]) + words(document.items[caret..])
+  }
+
   open = document.open_at(caret)
   if not document.rules.allows(open, tag.element) { fail not_allowed(tag.element) }
 
@@ -27,6 +37,8 @@ pub fn insert(document: Document, caret: Size, tag: Tag) -> Edited {
     new_caret += inner.size
   }
 
+  prove document.items == document.items[..caret] + document.items[caret..]
+  proof items.words_around_tags(document.items[..caret], added, document.items[caret..])
   document.changed(Change { from: caret, to: caret, items: added, caret: new_caret })
 }
 

@@ -189,3 +189,14 @@ pub proof fn leading_tags_add_no_words(tags: [Item], items: [Item]) {
   tags_add_no_words([], tags)
   words_of_parts(tags, items)
 }
+
+pub proof fn words_around_tags(before: [Item], tags: [Item], after: [Item]) {
+  require are_tags(tags)
+  claim words(before + tags + after) == words(before + after)
+    or words(before + tags + after) == words(before) + words(after)
+
+  tags_add_no_words(before, tags)
+  ends_of_parts(before, tags)
+  words_of_parts(before + tags, after)
+  words_of_parts(before, after)
+}
