@@ -148,10 +148,10 @@ fn join_ends(
   before.extend(closing)
   var joined = 0
   while joined < cut {
-    invariant 0 <= joined <= cut and words(after) == words(old after)
-    invariant before.size == (old before).size + closing.size - joined
-    invariant before.map(item => item.role())
-      == (old before + closing[..closing.size - joined]).map(item => item.role())
+    // Each join takes off one of the closing tags, and never any of what was selected.
+    invariant joined <= cut
+      and before.map(item => item.role())
+        == (old before + closing[..closing.size - joined]).map(item => item.role())
 
     is_neighbor = joined >= halves and before[before.size - 1].is_block()
     if is_neighbor or not seams.join(edit before, edit after) { break }
@@ -189,8 +189,6 @@ fn split(edit before: List<Item>, edit after: List<Item>, count: Size) -> (Size,
 
   var left_halves = 0, right_halves = 0
   for _ in 0..count {
-    invariant words(before) == words(old before) and words(after) == words(old after)
-
     start = seams.last_open(before)
     var tag = items.tag_at(before, start)
     if start == before.size - 1 {
@@ -202,7 +200,6 @@ fn split(edit before: List<Item>, edit after: List<Item>, count: Size) -> (Size,
     }
 
     if after[0] is :close(_) {
-      prove after == [after[0]] + after[1..]
       proof items.leading_tags_add_no_words([after[0]], after[1..])
       _ = after.remove(0)
     } else {

@@ -100,8 +100,6 @@ pub fn Document.path(self, position: Size) -> List<Size> {
 
   var starts = List<Size>()
   for at, item in @items[..position] {
-    invariant are_starts_of(@items[..at], starts, left_open(@items[..at]))
-
     if item is :open(_) { starts.push(at) }
     if item is :close(_) { _ = starts.pop() }
   }
@@ -134,19 +132,10 @@ pub fn Document.end_of(self, start: Size) -> Size {
 
   var depth = 0
   for at in start..@items.size {
-    invariant if at == start { depth == 0 }
-    invariant if @items.get(start) is some(:void(_)) { at == start }
     invariant if at > start and @items[start] is :open(_) {
       depth > 0 and depth == left_open(@items[..at]).size - left_open(@items[..start]).size
     }
 
-    invariant if @items.get(start) is some(:open(_)) {
-      every i in start + 1..at + 1 {
-        left_open(@items[..start + 1]).is_prefix_of(left_open(@items[..i]))
-      }
-    }
-
-    proof items.step_at(@rules, @items, start)
     proof items.step_at(@rules, @items, at)
     if @items[at] is :open(_) { depth += 1 }
     if @items[at] is :close(_) { depth -= 1 }

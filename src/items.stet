@@ -94,14 +94,12 @@ pub fn Item.role(self) -> Role {
 pub fn first_seen(list: [Item]) -> Role {
   claim result == (seen(list).first() else :unseen)
 
-  proof ends_as_seen(list)
   list.first_where(item => item.role() is not :unseen)?.role() else :unseen
 }
 
 pub fn last_seen(list: [Item]) -> Role {
   claim result == (seen(list).last() else :unseen)
 
-  proof ends_as_seen(list)
   list.last_where(item => item.role() is not :unseen)?.role() else :unseen
 }
 

@@ -30,7 +30,6 @@ pub fn join(edit before: List<Item>, edit after: List<Item>) -> Bool {
     == (old before)[..before.size - 1].map(item => item.role())
   _ = before.pop()
   proof items.same_words_if_seen_alike(before, (old before)[..before.size])
-  prove after == [after[0]] + after[1..]
   proof items.leading_tags_add_no_words([after[0]], after[1..])
   _ = after.remove(0)
   true

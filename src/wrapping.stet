@@ -37,7 +37,6 @@ pub fn insert(document: Document, caret: Size, tag: Tag) -> Edited {
     new_caret += inner.size
   }
 
-  prove document.items == document.items[..caret] + document.items[caret..]
   proof items.words_around_tags(document.items[..caret], added, document.items[caret..])
   document.changed(Change { from: caret, to: caret, items: added, caret: new_caret })
 }

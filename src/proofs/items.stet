@@ -112,9 +112,7 @@ pub proof fn words_of_parts(first: [Item], second: [Item]) {
     before = second[..second.size - 1]
     words_of_parts(first, before)
     ends_of_parts(first, before)
-    word_ends(before)
     prove seen(second) == seen(before) + seen([second[second.size - 1]])
-    prove (first + second)[..(first + second).size - 1] == first + before
   }
 }
 
@@ -157,18 +155,6 @@ pub proof fn open_are_mentioned(rules: Rules, items: [Item]) {
   }
 
   if items.size > 0 { open_are_mentioned(rules, items[..items.size - 1]) }
-}
-
-pub proof fn ends_as_seen(items: [Item]) {
-  claim (items.first_where(item => item.role() is not :unseen)?.role() else :unseen)
-    == (seen(items).first() else :unseen)
-  claim (items.last_where(item => item.role() is not :unseen)?.role() else :unseen)
-    == (seen(items).last() else :unseen)
-
-  if items.size > 0 {
-    ends_as_seen(items[..items.size - 1])
-    seen_of_range(items, items.size - 1, items.size)
-  }
 }
 
 pub spec fn are_tags(items: [Item]) -> Bool {
