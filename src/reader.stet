@@ -94,9 +94,7 @@ fn Reader.read_next(edit self, rest: Str) -> Size {
 
   // Text is read a line at a time, so that each character has the right line.
   size = if rest.starts_with("\n") { 1 } else { rest.find_in(ascii_set("<\n")) else rest.size }
-  text = as_items(html.unescape(rest[..size]))
-  @source.lines.grow_by(text.size, @line)
-  @source.items.append(text)
+  for char in html.unescape(rest[..size]).chars { @add(:char(char)) }
   size
 }
 
