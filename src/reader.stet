@@ -103,7 +103,9 @@ fn Reader.read_next(edit self, rest: Str) -> Size {
 spec fn is_kept_or_markup(before: Source, after: Source, piece: [u8]) -> Bool {
   if piece.size == 1 { return after.items == before.items + [Item.char('<')] }
   is_finished = piece.last() == '>' or (piece.last() == '\n' and piece.get(piece.size - 2) == '>')
-  (is_finished or after.repairs.last()?.fix is some(:removed_hidden(_)))
+  is_listed = after.repairs.size > before.repairs.size
+    and after.repairs.last()?.fix is some(:removed_hidden(_))
+  (is_finished or is_listed)
     and after.items.filter(item => item is :char(_))
       == before.items.filter(item => item is :char(_))
 }
