@@ -3,6 +3,8 @@
 ## Open questions
 - Where a site's rules have no place for an `<ol>`, at all or in the table cell that it's in, its items can't show their numbers. The list loses its tags like any other element, and that's listed. Should staff be warned more loudly?
 - A heading that's pasted in an empty item replaces the item, which is then no longer counted. So Enter and a paste put a heading between steps 2 and 3 and leave step 3 as it was. Should the empty item count, as one does whose contents a repair moves out?
+- Some broken quotes can be read two ways. In `<img src="a.png>a 12" rule > 10`, the words before the second `>` are taken for attributes, as in a browser, since the tag is well formed and `title="a > b"` has to work. Should staff be warned about any value that has a `>`?
+- `<button>` and `<canvas>` count as phrases, so that rules can allow them in a line. A browser sets their text apart, but where their tags are removed, `<button>Yes</button><button>No</button>` becomes one word. Should they keep words apart, as `<img>` does?
 
 ## Rules that must always hold
 1. After opening, and after every edit, my tags are balanced and nested as the site's rules allow.
