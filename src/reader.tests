@@ -58,6 +58,19 @@ test "what readers don't see is removed, and listed" {
   expect reading("<o:p>a</o:p>") == ("a", [:removed_unknown("o:p"), :removed_unknown("/o:p")])
 }
 
+test "the text in xml is kept, since a browser shows it" {
+  expect reading("a <xml>b</xml>") == ("a b", [:removed_unknown("xml"), :removed_unknown("/xml")])
+}
+
+test "a sample of markup is text, where a browser shows it as it's written" {
+  expect reading("<textarea><script src=x></script>&amp;</TEXTAREA><b>")
+    == ("[textarea]<script src=x></script>&[/textarea][b]", [])
+  expect reading("a<xmp><b>&amp;</xmp>&amp;").0 == "a[pre]<b>&amp;[/pre]&"
+  expect reading("a<listing><b></listing>").0 == "a[pre][b][/pre]"
+  expect reading("a<plaintext><b></plaintext>").0 == "a[pre]<b></plaintext>"
+  expect reading("<textarea>no end<p>") == ("[textarea]no end[p]", [])
+}
+
 test "other slips in one tag are mended" {
   expect reading(`<p id=a ID=b ">`)
     == ("[p id=a]", [:removed_attribute("id"), :removed_attribute(`"`)])
