@@ -1,5 +1,5 @@
 import html
-import html/appearance
+import ./oracle
 
 test "the void elements are HTML's" {
   for element in Element.all { expect element.is_void() == html.is_void(element.name) }
@@ -7,12 +7,8 @@ test "the void elements are HTML's" {
 
 // The proofs take these two facts as given.
 test "the elements that keep words apart are those that a browser's own style does" {
-  // NOTES.md counts these too, since each is a block or stands in a line as a picture does.
-  ours_alone = "area body col colgroup embed head html img input marquee tbody tfoot thead".words()
-    .map(name => copy name)
-
   for element in Element.all {
-    is_apart = appearance.separates_words(element.name) or ours_alone.has(element.name)
+    is_apart = oracle.keeps_words_apart(element.name)
 
     // These two may stand in a line of text, and so count as phrases. See NOTES.md.
     expect element.separates_words() == (is_apart and element is not :button | :canvas)

@@ -3,6 +3,7 @@
 import html
 import random
 import ./document
+import ./element { Element }
 import ./helpers { Jumble, rule_sets }
 import ./oracle
 import ./reader
@@ -92,6 +93,42 @@ test "a file is saved with just the words that it shows" (choices: Jumble) {
 test "the words are kept whichever two pieces meet" {
   for first in whole_pieces {
     for second in whole_pieces { expect_words_saved([first, second]) }
+  }
+}
+
+// These are the only elements whose contents may go.
+const never_shown: List<Text> = ["script", "style", "title", "template"]
+
+// Returns the words by the library's tokenizer, for any elements at all.
+fn shown_words(file: Str) -> List<Text> {
+  var text = "", is_hidden = false
+  for token in html.tokens(file) {
+    match token {
+      :text(part) => if not is_hidden { text.add(part) }
+      :start(html.Tag { name, .. }) | :end(name) => {
+        if never_shown.has(name) { is_hidden = token is :start(_) }
+        if oracle.keeps_words_apart(name) { text.push(' ') }
+      }
+      :comment(_) => {}
+    }
+  }
+
+  text.words().map(word => copy word)
+}
+
+test "whatever element text is in, it's saved as a browser shows it" {
+  others =
+    "xmp listing plaintext xml svg math nobr blink meter o:p my-own".words().map(name => copy name)
+
+  // A browser never shows what's in an iframe, and NOTES.md has a question about the other two.
+  known = Element.all.filter(element => element is not :iframe | :button | :canvas)
+  contents = each("b", "b <i>c</i>", "b&amp;c", "b <!-- c --> d", "<style>b</style>", "<b c>d")
+  for name in known.map(element => copy element.name) + others + never_shown {
+    end_tag = if html.is_void(name) { "" } else { "</{name}>" }
+    file = "a<{name}>{contents}{end_tag}y<i>&amp;z</i>"
+    for site in rule_sets() {
+      expect shown_words(saved(site, file.bytes)) == shown_words(file)
+    }
   }
 }
 

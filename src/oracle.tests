@@ -1,5 +1,6 @@
 // The two main rules, written out plainly from SPEC.md, for tests to judge the code by.
 import html
+import html/appearance
 import ./element { Element }
 import ./items { Item, Tag }
 import ./rules { Rules }
@@ -33,6 +34,12 @@ pub fn tags_around_letters(list: [Item]) -> List<List<Tag>> {
   }
 
   found
+}
+
+pub fn keeps_words_apart(name: Str) -> Bool {
+  // NOTES.md counts these too, since each is a block or stands in a line as a picture does.
+  ours_alone = "area body col colgroup embed head html img input marquee tbody tfoot thead"
+  appearance.separates_words(name) or ours_alone.words().any(each => each == name)
 }
 
 const within_words: List<Text> = [
