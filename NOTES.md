@@ -21,7 +21,8 @@
 **Repairs**
 - White space, a block's tag, `<br>` and `<img>` keep words apart. Where such a tag is removed, a space or a new paragraph takes its place.
 - An element that isn't allowed loses its tags and attributes, but not its text, even if it was marked `hidden`.
-- `script`, `style`, `title`, `template` and `xml` are removed with their contents, and doctypes are removed. Comments are kept, and can be deleted but not edited.
+- Markup inside `textarea`, `xmp` or `plaintext` is text, as in a browser, unless a `textarea` or an `xmp` has no end tag. `xmp`, `plaintext` and `listing` become `pre`.
+- `script`, `style`, `title` and `template` are removed with their contents, and doctypes are removed. Comments are kept, and can be deleted but not edited.
 - An unfinished tag or comment, a tag that has an `=` with no name before it, or something like `<ann@example.edu>`, is kept as text. An unclosed quote is closed at the next `>`, but if another tag starts before that, its tag is unfinished.
 - A quote counts as unclosed if the next one is inside a later tag or comment, or comes after the element's own end tag, or comes after a `>` and isn't followed by a space or the tag's end. Otherwise all that's between them is the value, as in a browser.
 - A phrase such as `<b>` that's never closed ends with its block. One that overlaps others is closed and reopened.
@@ -45,7 +46,7 @@
 
 **The rules file**
 - It can name only HTML's own elements, and not custom ones or those that are removed with their contents.
-- It's refused if a phrase, `p` or `pre` may hold a block, if a phrase or its parent may not hold text, or if neither `top` nor a block in it may.
+- It's refused if a phrase, `p` or `pre` may hold a block, if `textarea` may hold any element, if a phrase or its parent may not hold text, or if neither `top` nor a block in it may.
 
 **Editing**
 - Typing where text isn't allowed adds the paragraph, item or cell that it needs.

@@ -106,8 +106,11 @@ fn shown_words(file: Str) -> List<Text> {
     match token {
       :text(part) => if not is_hidden { text.add(part) }
       :start(html.Tag { name, .. }) | :end(name) => {
-        if never_shown.has(name) { is_hidden = token is :start(_) }
-        if oracle.keeps_words_apart(name) { text.push(' ') }
+        if never_shown.has(name) {
+          is_hidden = token is :start(_)
+        } else if oracle.keeps_words_apart(name) {
+          text.push(' ')
+        }
       }
       :comment(_) => {}
     }

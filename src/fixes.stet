@@ -11,6 +11,7 @@ pub type Fix =
   | removed_attribute(Text)
   | trimmed_end(Text)
   | rewrote_end_br
+  | rewrote_as_pre(Text)
   | expanded(Element)
   | added_end(Element)
   | removed_end(Element)
@@ -36,6 +37,7 @@ pub fn Fix.message(self) -> Text {
     :removed_attribute(name) => "Removed the broken or repeated attribute {name}"
     :trimmed_end(name) => "Removed what followed the name in </{name}>"
     :rewrote_end_br => "Changed </br> to <br>"
+    :rewrote_as_pre(name) => "Changed <{name}> to <pre>"
     :expanded(element) => "Gave <{element.name}/> an end tag"
     :added_end(element) => "Added the missing </{element.name}>"
     :removed_end(element) => "Removed a stray </{element.name}>"

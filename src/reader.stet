@@ -12,15 +12,30 @@ import ./items { Attribute, Item, Tag, as_items }
 pub data Source { items: List<Item> = [], lines: List<Int> = [], repairs: List<Repair> = [] }
 
 // Readers never see what's in these elements.
-const hidden_elements: List<Text> = ["script", "style", "title", "template", "xml"]
+const hidden_elements: List<Text> = ["script", "style", "title", "template"]
+
+// These are obsolete, and a browser shows each as it does a pre.
+const other_names_for_pre: List<Text> = ["listing", "xmp", "plaintext"]
+
+// A browser shows any markup in these elements as text.
+table Sample | has_references: Bool | has_end_tag: Bool {
+  textarea   | true                 | true
+  xmp        | false                | true
+  plaintext  | false                | false
+}
 
 const name_chars = ascii_set_where(c => c is 'a'..='z' | 'A'..='Z' | '0'..='9' | '-' | '_' | ':')
 const blanks = ascii_set(" \t\n\x0c")
 const between_attributes = ascii_set(" \t\n\x0c/")
 
-// `unended` has the hidden elements, and `<!--`, that are known to have no end in the rest of the
-// text.
-type Reader { source: Source = Source {}, line: Int = 1, unended: Set<Text> = Set() }
+// `unended` has the elements, and `<!--`, that are known to have no end in the rest of the text.
+// `sample` is the one that's being read, if any.
+type Reader {
+  source: Source = Source {},
+  line: Int = 1,
+  unended: Set<Text> = Set(),
+  sample: Sample? = none,
+}
 
 pub fn read(written: Str) -> Source {
   text = scan.normalize_text(written.trim_prefix("\u{feff}"))
@@ -72,19 +87,31 @@ fn Reader.read_next(edit self, rest: Str) -> Size {
   proved require not rest.is_empty()
   claim 0 < result <= rest.size
 
-  // Text is kept whole, with its references decoded.
-  claim if rest[0] != '<' {
+  // Text is kept whole, with its references decoded wherever a browser decodes them.
+  claim if rest[0] != '<' and old @sample is not some(:xmp | :plaintext) {
     @source.items == old @source.items + as_items(html.unescape(rest[..result]))
+  }
+
+  claim if rest[0] != '<' and old @sample is some(:xmp | :plaintext) {
+    @source.items == old @source.items + as_items(rest[..result])
   }
 
   claim if rest[0] == '<' { is_kept_or_markup(old @source, @source, rest[..result]) }
 
-  if rest.starts_with("<!--") { return @read_comment(rest) }
-  if rest.starts_with("<!") or rest.starts_with("<?") { return @read_declaration(rest) }
+  if @sample is some(sample)
+      and sample.has_end_tag
+      and scan.is_end_tag(rest.bytes, 0, sample.name) {
+    @sample = none
+  }
 
-  name_start = if rest.starts_with("</") { 2 } else { 1 }
-  if rest.starts_with("<") and rest.get(name_start) is some(first) and first.is_letter() {
-    return @read_tag(rest, name_start)
+  if @sample is none {
+    if rest.starts_with("<!--") { return @read_comment(rest) }
+    if rest.starts_with("<!") or rest.starts_with("<?") { return @read_declaration(rest) }
+
+    name_start = if rest.starts_with("</") { 2 } else { 1 }
+    if rest.starts_with("<") and rest.get(name_start) is some(first) and first.is_letter() {
+      return @read_tag(rest, name_start)
+    }
   }
 
   if rest.starts_with("<") {
@@ -94,7 +121,9 @@ fn Reader.read_next(edit self, rest: Str) -> Size {
 
   // Text is read a line at a time, so that each character has the right line.
   size = if rest.starts_with("\n") { 1 } else { rest.find_in(ascii_set("<\n")) else rest.size }
-  for char in html.unescape(rest[..size]).chars { @add(:char(char)) }
+  has_references = @sample?.has_references else true
+  text = if has_references { html.unescape(rest[..size]) } else { copy rest[..size] }
+  for char in text.chars { @add(:char(char)) }
   size
 }
 
@@ -170,8 +199,14 @@ fn Reader.read_tag(edit self, rest: Str, name_start: Size) -> Size {
     @add_start_tag(name, rest[..size])
   }
 
+  // If a sample's end tag is missing, what follows is more likely to be the rest of the page.
+  if Sample.from_name(name) is some(sample)
+      and (not sample.has_end_tag or @find_end_tag(rest, name, size) is not none) {
+    @sample = sample
+  }
+
   // As in a browser, a line break straight after <pre> isn't part of its text.
-  if name == "pre" and rest.get(size) == '\n' { size + 1 } else { size }
+  if element_named(name) == :pre and rest.get(size) == '\n' { size + 1 } else { size }
 }
 
 // Returns the size of the tag that `rest` starts with, and the quote that it leaves open, if any.
@@ -260,22 +295,32 @@ fn is_cut_short(markup: Str) -> Bool {
 // Returns the end of a hidden element's end tag. Without one, there's no telling where the hidden
 // part stops, so it's all kept as text.
 fn Reader.hidden_end(edit self, rest: Str, name: Str, contents_start: Size) -> Size? {
-  if @unended.has(name) { return none }
-  end_tag = scan.end_tag_start(rest.bytes, contents_start, name, false)
-  if end_tag == rest.size {
-    @unended.add(name)
-    return none
-  }
+  end_tag = try @find_end_tag(rest, name, contents_start)
 
   // An end tag that's unfinished is left to be read as text, with the words that follow it.
   end_tag + (tag_end(rest[end_tag..], name, "</".size + name.size)?.0 else 0)
+}
+
+// Returns where the end tag starts, for an element whose contents aren't read as markup.
+fn Reader.find_end_tag(edit self, rest: Str, name: Str, contents_start: Size) -> Size? {
+  if @unended.has(name) { return none }
+  end_tag = scan.end_tag_start(rest.bytes, contents_start, name, false)
+  if end_tag < rest.size { return end_tag }
+  @unended.add(name)
+  none
+}
+
+fn element_named(name: Str) -> Element? {
+  if other_names_for_pre.has(name) { :pre } else { Element.from_name(name) }
 }
 
 fn Reader.add_start_tag(edit self, name: Str, written: Str) {
   claim @source.items.filter(item => item is :char(_))
     == (old @source.items).filter(item => item is :char(_))
 
-  element = Element.from_name(name) else return @note(:removed_unknown(name))
+  element = element_named(name) else return @note(:removed_unknown(name))
+  if element.name != name { @note(:rewrote_as_pre(name)) }
+
   var attributes = List<Attribute>(), seen = Set<Text>()
   var at = written.skip(1 + name.size, between_attributes)
   while at < written.size - 1 {
@@ -300,7 +345,7 @@ fn Reader.add_start_tag(edit self, name: Str, written: Str) {
 }
 
 fn Reader.add_end_tag(edit self, name: Str) {
-  element = Element.from_name(name) else return @note(:removed_unknown("/{name}"))
+  element = element_named(name) else return @note(:removed_unknown("/{name}"))
   if element is not :br { return @add(:close(element)) }
   @note(:rewrote_end_br)
   @add(items.start(Tag { element }))

@@ -66,7 +66,7 @@ test "a sample of markup is text, where a browser shows it as it's written" {
   expect reading("<textarea><script src=x></script>&amp;</TEXTAREA><b>")
     == ("[textarea]<script src=x></script>&[/textarea][b]", [])
   expect reading("a<xmp><b>&amp;</xmp>&amp;").0 == "a[pre]<b>&amp;[/pre]&"
-  expect reading("a<listing><b></listing>").0 == "a[pre][b][/pre]"
+  expect reading("a<listing><b></listing>") == ("a[pre][b][/pre]", [:rewrote_as_pre("listing")])
   expect reading("a<plaintext><b></plaintext>").0 == "a[pre]<b></plaintext>"
   expect reading("<textarea>no end<p>") == ("[textarea]no end[p]", [])
 }

@@ -160,6 +160,10 @@ fn check_contents(parent: Element?, contents: Contents) {
     fail mistake("{element.name} has to hold text")
   }
 
+  if element is :textarea and not contents.elements.is_empty() {
+    fail mistake("textarea can only hold text")
+  }
+
   is_line_of_text = not element.is_block() or element is :p | :pre
   if is_line_of_text and contents.elements.first_where(e => e.is_block()) is some(block) {
     fail mistake("{element.name} can't hold {block.name}, which is a block")

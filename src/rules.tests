@@ -45,6 +45,7 @@ test "rules that would strand a word, or that HTML doesn't permit, are refused" 
   expect complaint("top: em") == "1: whatever holds em has to hold text too"
   expect complaint("em: br") == "1: em has to hold text"
   expect complaint("br: text") == "1: br can't hold anything"
+  expect complaint("textarea: text b") == "1: textarea can only hold text"
   expect complaint("a: text p") == "1: a can't hold p, which is a block"
   expect complaint("p: text ul") == "1: p can't hold ul, which is a block"
 }
