@@ -58,6 +58,22 @@ test "what readers don't see is removed, and listed" {
   expect reading("<o:p>a</o:p>") == ("a", [:removed_unknown("o:p"), :removed_unknown("/o:p")])
 }
 
+test "a hidden element that has no end tag doesn't take a later one's" {
+  for (name, first) in [
+    ("style", "<style>"),
+    ("title", "<TITLE>"),
+    ("script", `<script src="a"/>`),
+  ] {
+    expect reading("{first}one<{name}>no</{name}>")
+      == ("one", [:removed_unknown(name), :removed_hidden(name)])
+  }
+}
+
+test "a script that writes another is removed whole" {
+  expect reading(`<script><!-- write("<script></script>") //--></script>a`)
+    == ("a", [:removed_hidden("script")])
+}
+
 test "the text in xml is kept, since a browser shows it" {
   expect reading("a <xml>b</xml>") == ("a b", [:removed_unknown("xml"), :removed_unknown("/xml")])
 }
