@@ -59,6 +59,9 @@ const whole_pieces: List<(Text, Text)> = [
   (`<!-- 12" no > -->`, ""),
   ("<!DOCTYPE no>", ""),
   ("<style>no > no</style>", ""),
+  ("<title>no</title>", ""),
+  (`<script>no("<script></" + "script>")</script>`, ""),
+  (`<script><!-- no("<script></script>") --></script>`, ""),
 ]
 
 // Returns the pieces that the numbers choose. Generated numbers are mostly small, so this spreads
@@ -152,6 +155,10 @@ const broken_pieces: List<Text> = [
   `</b x=">%`,
   "<! %",
   "<style>no</style %",
+  "<style>%",
+  "<title>%",
+  "<script src=a>%",
+  `<script src="a"/>%`,
   "<%@example.edu>",
   "%<%",
 ]
