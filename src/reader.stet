@@ -295,16 +295,39 @@ fn is_cut_short(markup: Str) -> Bool {
 // Returns the end of a hidden element's end tag. Without one, there's no telling where the hidden
 // part stops, so it's all kept as text.
 fn Reader.hidden_end(edit self, rest: Str, name: Str, contents_start: Size) -> Size? {
+  if not may_hold_own_tag(name, rest[..contents_start])
+      and starts_again(rest[contents_start..], name) {
+    return none
+  }
+
   end_tag = try @find_end_tag(rest, name, contents_start)
 
   // An end tag that's unfinished is left to be read as text, with the words that follow it.
   end_tag + (tag_end(rest[end_tag..], name, "</".size + name.size)?.0 else 0)
 }
 
+// Templates nest, and a script may write another unless its code is in a separate file.
+fn may_hold_own_tag(name: Str, start_tag: Str) -> Bool {
+  if name != "script" { return name == "template" }
+  html.tokens(start_tag).first() is some(:start(tag)) and tag.get("src") is none
+}
+
+// The next tag that has this name is a start tag.
+fn starts_again(text: Str, name: Str) -> Bool {
+  for piece in text[text.find_or_end('<')..].split('<') {
+    tag = piece.trim_prefix("/")
+    if tag[..tag.skip(0, name_chars)].equals_no_case_ascii(name) {
+      return not piece.starts_with("/")
+    }
+  }
+
+  false
+}
+
 // Returns where the end tag starts, for an element whose contents aren't read as markup.
 fn Reader.find_end_tag(edit self, rest: Str, name: Str, contents_start: Size) -> Size? {
   if @unended.has(name) { return none }
-  end_tag = scan.end_tag_start(rest.bytes, contents_start, name, false)
+  end_tag = scan.raw_text_end(rest.bytes, contents_start, name)
   if end_tag < rest.size { return end_tag }
   @unended.add(name)
   none
