@@ -38,6 +38,15 @@ test "a value may hold markup or a script" {
   }
 }
 
+test "a quote in a later tag doesn't close an open one, even if that tag is unknown" {
+  expect reading(`<a href="/x one <o:p class="a">two`).0 == `<a href="/x one two`
+}
+
+test "a comparison in a value isn't taken for a later tag" {
+  code = "for(i=0;i<a.length;i+=1)f()"
+  expect reading("<a onclick=\"{code}\">x</a>") == ("[a onclick={code}]x[/a]", [])
+}
+
 test "what only looks like a tag is kept as text" {
   for text in ["<ann@example.edu>", "<https://example.edu>", "x<y and z", `<a b="c`, "<! no"] {
     expect reading(text) == (text, [:escaped_bracket])
