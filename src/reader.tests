@@ -47,6 +47,16 @@ test "a comparison in a value isn't taken for a later tag" {
   expect reading("<a onclick=\"{code}\">x</a>") == ("[a onclick={code}]x[/a]", [])
 }
 
+test "a quote is a later tag's just when that would be a tag by itself" {
+  for name in Element.all.map(element => element.name) + ["script", "svg", "o:p"] {
+    for char in " \n/.,;()[]+-*&|@:_1é".chars {
+      later = "<{name}{char}x y="
+      is_tag = not reading("{later}1>").0.starts_with("<")
+      expect (reading("<a title=\"one {later}\">") == ("[a title=one {later}]", [])) != is_tag
+    }
+  }
+}
+
 test "what only looks like a tag is kept as text" {
   for text in ["<ann@example.edu>", "<https://example.edu>", "x<y and z", `<a b="c`, "<! no"] {
     expect reading(text) == (text, [:escaped_bracket])
