@@ -171,15 +171,8 @@ fn Reader.read_tag(edit self, rest: Str, name_start: Size) -> Size {
   proved require name_start >= 1
   claim 0 < result <= rest.size and is_kept_or_markup(old @source, @source, rest[..result])
 
-  name_end = rest.skip(name_start, name_chars)
-  name = rest[name_start..name_end].lower_ascii()
-
-  // An address in angle brackets, such as <ann@example.edu> or <https://example.edu>, is text.
-  is_name = rest.get(name_end) is some(next)
-    and (blanks.has(next) or next is '/' | '>')
-    and not name.ends_with(":")
-  if not is_name { return @keep_bracket() }
-
+  name = tag_name(rest[name_start..]) else return @keep_bracket()
+  name_end = name_start + name.size
   (size, open_quote) = tag_end(rest, name, name_end) else return @keep_bracket()
   if name_start == 2 {
     @add_end_tag(name)
@@ -207,6 +200,14 @@ fn Reader.read_tag(edit self, rest: Str, name_start: Size) -> Size {
 
   // As in a browser, a line break straight after <pre> isn't part of its text.
   if element_named(name) == :pre and rest.get(size) == '\n' { size + 1 } else { size }
+}
+
+// Returns the name that the text starts with, if it could be a tag's. An address in angle brackets,
+// such as <ann@example.edu> or <https://example.edu>, has none.
+fn tag_name(text: Str) -> Text? {
+  name = text[..text.skip(0, name_chars)]
+  is_ended = text.get(name.size) is some(next) and (blanks.has(next) or next is '/' | '>')
+  if is_ended and not name.ends_with(":") { name.lower_ascii() } else { none }
 }
 
 // Returns the size of the tag that `rest` starts with, and the quote that it leaves open, if any.
@@ -287,9 +288,11 @@ fn is_cut_short(markup: Str) -> Bool {
 
   var attributes = List<scan.Attribute>()
   tag = markup[1..].trim_prefix("/")
-  Element.from_name(tag[..tag.skip(0, name_chars)].lower_ascii()) is not none
-    and tag.has('=')
-    and scan.tag(tag.bytes, 0, edit attributes) is none
+  name = tag_name(tag) else return false
+
+  // An unknown name is more likely to be part of a comparison, unless the quote starts its value.
+  has_value = if element_named(name) is none { tag.trim_end().ends_with("=") } else { tag.has('=') }
+  has_value and scan.tag(tag.bytes, 0, edit attributes) is none
 }
 
 // Returns the end of a hidden element's end tag. Without one, there's no telling where the hidden
