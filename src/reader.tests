@@ -68,6 +68,10 @@ test "what only looks like a tag is kept as text" {
   expect reading("<!-- a <p>b") == ("<!-- a [p]b", [:escaped_bracket])
 }
 
+test "a broken end tag that's kept as text is listed" {
+  for text in ["a</ b>", "a</>", "a</3>"] { expect reading(text) == (text, [:escaped_bracket]) }
+}
+
 test "what readers don't see is removed, and listed" {
   expect reading("a<script>if (a<b) x</SCRIPT>b") == ("ab", [:removed_hidden("script")])
   expect reading("<style>no end") == ("no end", [:removed_unknown("style")])
