@@ -112,6 +112,10 @@ fn Reader.read_next(edit self, rest: Str) -> Size {
     if rest.starts_with("<") and rest.get(name_start) is some(first) and first.is_letter() {
       return @read_tag(rest, name_start)
     }
+
+    if rest.starts_with("<") and scan.markup_at(rest.bytes, 0) is not :text {
+      return @keep_bracket()
+    }
   }
 
   if rest.starts_with("<") {
