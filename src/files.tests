@@ -138,6 +138,12 @@ test "whatever element text is in, it's saved as a browser shows it" {
   }
 }
 
+test "two buttons, or the words on either side of a video, don't become one word" {
+  site = rules.built_in()
+  expect saved(site, "<button>Yes</button><button>No</button>") == "<p>Yes No</p>\n"
+  expect saved(site, "Watch<iframe src=v></iframe>Apply") == "<p>Watch Apply</p>\n"
+}
+
 // A browser would hide the words that come after these.
 const broken_pieces: List<Text> = [
   `<a href="/x>%</a>`,
