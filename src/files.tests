@@ -102,6 +102,9 @@ test "the words are kept whichever two pieces meet" {
 // These are the only elements whose contents may go.
 const never_shown: List<Text> = ["script", "style", "title", "template"]
 
+// These stand in a line as a picture does.
+const players: List<Text> = ["audio", "video", "object"]
+
 // Returns the words by the library's tokenizer, for any elements at all.
 fn shown_words(file: Str) -> List<Text> {
   var text = "", is_hidden = false
@@ -111,7 +114,7 @@ fn shown_words(file: Str) -> List<Text> {
       :start(html.Tag { name, .. }) | :end(name) => {
         if never_shown.has(name) {
           is_hidden = token is :start(_)
-        } else if oracle.keeps_words_apart(name) {
+        } else if oracle.keeps_words_apart(name) or players.has(name) {
           text.push(' ')
         }
       }
@@ -126,8 +129,8 @@ test "whatever element text is in, it's saved as a browser shows it" {
   others =
     "xmp listing plaintext xml svg math nobr blink meter o:p my-own".words().map(name => copy name)
 
-  // A browser never shows what's in an iframe, and NOTES.md has a question about the other two.
-  known = Element.all.filter(element => element is not :iframe | :button | :canvas)
+  // A browser never shows what's in an iframe.
+  known = Element.all.filter(element => element is not :iframe)
   contents = each("b", "b <i>c</i>", "b&amp;c", "b <!-- c --> d", "<style>b</style>", "<b c>d")
   for name in known.map(element => copy element.name) + others + never_shown {
     end_tag = if html.is_void(name) { "" } else { "</{name}>" }
