@@ -4,7 +4,6 @@
 - Where a site's rules have no place for an `<ol>`, at all or in the table cell that it's in, its items can't show their numbers. The list loses its tags like any other element, and that's listed. Should staff be warned more loudly?
 - A heading that's pasted in an empty item replaces the item, which is then no longer counted. So Enter and a paste put a heading between steps 2 and 3 and leave step 3 as it was. Should the empty item count, as one does whose contents a repair moves out?
 - Some broken quotes can be read two ways. In `<img src="a.png>a 12" rule > 10`, the words before the second `>` are taken for attributes, as in a browser, since the tag is well formed and `title="a > b"` has to work. Should staff be warned about any value that has a `>`?
-- `<button>` and `<canvas>` count as phrases, so that rules can allow them in a line. A browser sets their text apart, but where their tags are removed, `<button>Yes</button><button>No</button>` becomes one word. Should they keep words apart, as `<img>` does?
 
 ## Rules that must always hold
 1. After opening, and after every edit, my tags are balanced and nested as the site's rules allow.
@@ -20,6 +19,7 @@
 ## Other rules
 **Repairs**
 - White space, a block's tag, `<br>` and `<img>` keep words apart. Where such a tag is removed, a space or a new paragraph takes its place.
+- So does a `button`, `canvas`, `iframe`, `video`, `audio` or `object` that's opened or pasted as HTML. Where words meet at its tag, it gets a space on the inside, which a browser doesn't show.
 - An element that isn't allowed loses its tags and attributes, but not its text, even if it was marked `hidden`.
 - Markup inside `textarea`, `xmp` or `plaintext` is text, as in a browser, unless a `textarea` or an `xmp` has no end tag. `xmp`, `plaintext` and `listing` become `pre`.
 - `script`, `style`, `title` and `template` are removed with their contents, and doctypes are removed. Comments are kept, and can be deleted but not edited.

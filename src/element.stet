@@ -145,6 +145,11 @@ pub fn Element.is_void(self) -> Bool { @kind().is_void }
 pub fn Element.separates_words(self) -> Bool { @kind().separates_words }
 pub fn Element.is_cell(self) -> Bool { self is :td | :th }
 
+// A box nests as a phrase does, but a browser sets it apart from the text on either side.
+pub fn Element.is_box(self) -> Bool {
+  self is :audio | :button | :canvas | :iframe | :object | :video
+}
+
 pub fn Element.is_table_part(self) -> Bool {
   @is_cell() or self is :tr | :thead | :tbody | :tfoot | :caption | :colgroup | :col
 }

@@ -10,7 +10,8 @@ test "the elements that keep words apart are those that a browser's own style do
   for element in Element.all {
     is_apart = oracle.keeps_words_apart(element.name)
 
-    // These two may stand in a line of text, and so count as phrases. See NOTES.md.
+    // These two may stand in a line of text, and so count as phrases. The reader adds any space
+    // that they need.
     expect element.separates_words() == (is_apart and element is not :button | :canvas)
   }
 }

@@ -6,7 +6,7 @@ import html
 import html/scan
 import ./element { Element }
 import ./fixes { Fix, Repair }
-import ./items { Attribute, Item, Tag, as_items }
+import ./items { Attribute, Item, Tag, as_items, first_seen, last_seen }
 
 // `lines` has the line that each item came from.
 pub data Source { items: List<Item> = [], lines: List<Int> = [], repairs: List<Repair> = [] }
@@ -46,7 +46,44 @@ pub fn read(written: Str) -> Source {
     rest = rest[size..]
   }
 
-  take reader.source
+  with_boxes_apart(take reader.source)
+}
+
+// Adds a space wherever only a box's tag parts two words, so that they stay apart if that's
+// removed. The space goes inside the box, where a browser doesn't show it.
+fn with_boxes_apart(take source: Source) -> Source {
+  claim result.items.filter(item => not item.is_space())
+    == (old source.items).filter(item => not item.is_space())
+
+  gaps = missing_gaps(source.items)
+  if gaps.is_empty() { return source }
+
+  var spaced = List<Item>(), lines = List<Int>()
+  for at, item in source.items {
+    if gaps.has(at) {
+      spaced.push(:char(' '))
+      lines.push(source.lines[at])
+    }
+
+    spaced.push(item)
+    lines.push(source.lines[at])
+  }
+
+  Source { ..source, items: spaced, lines }
+}
+
+fn missing_gaps(list: [Item]) -> Set<Size> {
+  var gaps = Set<Size>(), start = 0
+  for at, item in list {
+    if item.element()?.is_box() != true { continue }
+    if last_seen(list[start..at]) is :letter(_) and first_seen(list[at..]) is :letter(_) {
+      gaps.add(if item is :open(_) { at + 1 } else { at })
+    }
+
+    start = at
+  }
+
+  gaps
 }
 
 // Like `read`, for a file that may be in Windows-1252, wholly or in parts.

@@ -110,6 +110,11 @@ test "a sample of markup is text, where a browser shows it as it's written" {
   expect reading("<textarea>no end<p>") == ("[textarea]no end[p]", [])
 }
 
+test "a box gets a space inside it, and only where two words would meet" {
+  expect reading("a<button>b</button><video>c</video> <button>d</button>")
+    == ("a[button] b [/button][video]c[/video] [button]d[/button]", [])
+}
+
 test "other slips in one tag are mended" {
   expect reading(`<p id=a ID=b ">`)
     == ("[p id=a]", [:removed_attribute("id"), :removed_attribute(`"`)])
