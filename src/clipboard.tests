@@ -60,6 +60,16 @@ test "an id that's in use isn't pasted again" {
   expect pasted("|<hr id=a><hr id=b>|", "<hr id=a>|") == "<hr id=a><hr><hr id=b>|"
 }
 
+test "the text after the caret keeps its block's attributes" {
+  expect pasted("<p>a|b</p><p hidden>c|d</p>", "<p>x|y</p>") == "<p>xb</p><p>c|y</p>"
+  expect pasted("<p>a|b</p><p id=c>c|d</p>", "<p id=y lang=fr>|y</p>")
+    == "<p>b</p><p id=y lang=fr>c|y</p>"
+}
+
+test "an empty block keeps its attributes when a paste carries it on" {
+  expect pasted("<p>a|b</p><p>c|d</p>", "<p id=x>|</p>") == "<p id=x>b</p><p>c</p>|"
+}
+
 test "cutting and pasting in the same place changes nothing" {
   at = scene(
     each(
