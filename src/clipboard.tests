@@ -108,6 +108,7 @@ const samples: List<Text> = [
   "<h2 class=h>a<b class=x>bc</b></h2><p><a href=1 id=n>d<em>ef</em></a> g</p>",
   "<ul class=u><li>a<p lang=fr>bc</p>d<ol><li>e</li></ol>f</li><li><b>g</b></li></ul>",
   "<table><tr><td>a<br>b</td><td><p>c</p>d</td></tr></table><p><b class=y>ef</b><a href=2>g</a></p>",
+  "<p id=i class=p>a</p><p id=j></p><p id=k hidden>b</p><ol type=a><li>c</li></ol>",
 ]
 
 // Calls `check` with each selection of one sample, and each caret in another.
@@ -176,19 +177,9 @@ fn shared_depth(at: Scene) -> Int {
 }
 
 test "the text around a paste stays in its own elements, with their attributes" {
-  each_paste((source, target, edited) => {
+  each_paste((_, target, edited) => {
     found = surroundings(edited.document.items)
-    later = letters(target.document.items[target.from..])
-    cut_by_end = source.document.path(source.to)[shared_depth(source)..]
-      .map(start => source.document.tag(start))
-    for char, tags in surroundings(target.document.items) {
-      expect found[char].size == tags.size
-      for depth, tag in found[char] {
-        // What's left of a block is joined to the like one that the selection ended in.
-        is_joined = later.chars.has(char) and tag.element.is_block() and cut_by_end.has(tag)
-        expect tag == tags[depth] or (is_joined and tag.element == tags[depth].element)
-      }
-    }
+    for char, tags in surroundings(target.document.items) { expect found[char] == tags }
   })
 }
 
@@ -214,10 +205,22 @@ test "pasted text is in the elements that it was copied with, and otherwise only
   })
 }
 
+fn ids(list: [Item]) -> List<Text> {
+  list.filter_map(item => if item is :open(tag) { tag.id()?.value } else { none })
+}
+
 test "a paste leaves no id in use twice, and loses none that was there" {
-  each_paste((_, target, edited) => {
-    count = edited.document.items.count(item => item is :open(tag) and tag.has("id"))
-    expect count <= 1
-    if target.document.items.any(item => item is :open(tag) and tag.has("id")) { expect count == 1 }
+  each_paste((source, target, edited) => {
+    found = ids(edited.document.items)
+    expect Set.of(found).size == found.size
+
+    // A pasted block replaces an empty one that it doesn't carry on. NOTES.md asks about that.
+    list = target.document.items
+    first = copy_range(source.document, source.from, source.to).starts.first()?.element
+    is_replaced = list.get(target.from) is some(:close(element))
+      and element != first
+      and source.document.items[source.from..source.to].any(item => item.is_block())
+    replaced = if is_replaced { ids(list[target.from - 1..target.from]) } else { [] }
+    for id in ids(list) { expect found.has(id) or replaced.has(id) }
   })
 }
