@@ -154,7 +154,7 @@ fn join_ends(
         == (old before + closing[..closing.size - joined]).map(item => item.role())
 
     is_neighbor = joined >= halves and before[before.size - 1].is_block()
-    if is_neighbor or not seams.join(edit before, edit after) { break }
+    if is_neighbor or not seams.join(edit before, edit after, kept: :right) { break }
     joined += 1
   }
 
@@ -183,7 +183,8 @@ fn split_depth(open: [Element], clip: Clip) -> Size {
 }
 
 // Closes this many elements at the end of `before`, and reopens them at the start of `after`.
-// Returns how many halves each side got, since those that would be empty are left out.
+// Returns how many halves each side got, since those that would be empty are left out. An element
+// that's empty already keeps one half if it has attributes.
 fn split(edit before: List<Item>, edit after: List<Item>, count: Size) -> (Size, Size) {
   claim words(before) == words(old before) and words(after) == words(old after)
 
@@ -191,7 +192,8 @@ fn split(edit before: List<Item>, edit after: List<Item>, count: Size) -> (Size,
   for _ in 0..count {
     start = seams.last_open(before)
     var tag = items.tag_at(before, start)
-    if start == before.size - 1 {
+    is_only_half = after[0] is :close(_) and not tag.attributes.is_empty()
+    if start == before.size - 1 and not is_only_half {
       _ = before.pop()
     } else {
       before.push(:close(tag.element))

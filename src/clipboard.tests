@@ -66,6 +66,15 @@ test "the text after the caret keeps its block's attributes" {
     == "<p>b</p><p id=y lang=fr>c|y</p>"
 }
 
+test "a list or an item that's joined to a pasted one counts on from it" {
+  expect pasted("<ol><li>a|b</li><li>c|d</li></ol>", "<ol><li value=5>x|y</li></ol>")
+    == "<ol><li value=5>xb</li><li>c|y</li></ol>"
+  expect pasted(
+    "<ol><li>a|b</li></ol><ol start=7><li>c|d</li></ol>",
+    "<ol type=a start=3><li>x|y</li></ol>",
+  ) == "<ol type=a start=3><li>xb</li></ol><ol type=a start=7><li>c|y</li></ol>"
+}
+
 test "an empty block keeps its attributes when a paste carries it on" {
   expect pasted("<p>a|b</p><p>c|d</p>", "<p id=x>|</p>") == "<p id=x>b</p><p>c</p>|"
 }

@@ -1,9 +1,11 @@
 // Joins two elements that meet at a place where a list of items has been cut in two.
-import ./items { Item, Tag, tag_at, words }
+import ./items { Attribute, Item, Tag, tag_at, words }
+
+pub type Side = left | right
 
 // If `before` ends with an element and `after` starts with another like it, this makes them one, by
-// removing the two tags that meet.
-pub fn join(edit before: List<Item>, edit after: List<Item>) -> Bool {
+// removing the two tags that meet. It has the attributes of the `kept` one.
+pub fn join(edit before: List<Item>, edit after: List<Item>, kept: Side = :left) -> Bool {
   claim if not result { before == old before and after == old after }
   claim if result {
     (old before).last() is some(:close(_))
@@ -21,10 +23,8 @@ pub fn join(edit before: List<Item>, edit after: List<Item>) -> Bool {
   left = tag_at(before, start)
   if not are_alike(left, right.value) { return false }
 
-  // Links to either half should still lead somewhere.
-  if left.id() is none and right.id() is some(id) {
-    before[start] = items.start(Tag { ..left, attributes: [id] + left.attributes })
-  }
+  before[start] =
+    items.start(Tag { ..left, attributes: joined_attributes(left, right.value, kept) })
 
   prove before[..before.size - 1].map(item => item.role())
     == (old before)[..before.size - 1].map(item => item.role())
@@ -33,6 +33,25 @@ pub fn join(edit before: List<Item>, edit after: List<Item>) -> Bool {
   proof items.leading_tags_add_no_words([after[0]], after[1..])
   _ = after.remove(0)
   true
+}
+
+fn joined_attributes(left: Tag, right: Tag, kept: Side) -> List<Attribute> {
+  var tag = if kept is :left { copy left } else { copy right }
+
+  // The right half's numbers are for where that started, so counting goes on from the left.
+  if tag.element is :ol | :li {
+    for name in ["start", "reversed", "value"] {
+      tag = if left.attribute(name) is some(first) {
+        tag.with_attribute(name, first.value)
+      } else {
+        tag.without(name)
+      }
+    }
+  }
+
+  // Links to either half should still lead somewhere.
+  if tag.id() is none and (left.id() else right.id()) is some(id) { return [id] + tag.attributes }
+  tag.attributes
 }
 
 // Joining cells or rows would move a table's columns, and joining two links would change one.
