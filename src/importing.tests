@@ -25,6 +25,13 @@ test "text that's pasted between two items is a new item, as it is when it's typ
     == "<ol><li>a</li><li>b|</li><li>c</li></ol>"
 }
 
+test "items, rows and cells go into the list or table that they're pasted in" {
+  expect pasted("<li>b</li>\n", "<ol><li>a</li>|<li>c</li></ol>")
+    == ("<ol><li>a</li><li>b</li>|<li>c</li></ol>", 0)
+  expect pasted("<td>b", "<table><tr><td>a</td>|<td>c</td></tr></table>")
+    == ("<table><tr><td>a</td><td>b</td>|<td>c</td></tr></table>", 1)
+}
+
 test "the second part of a list counts on from the first, with any items gained or lost" {
   heading = "<h2>n</h2>"
   expect pasted(heading, "<ol><li>a</li><li>b|c</li></ol>").0
