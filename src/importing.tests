@@ -1,4 +1,5 @@
-import ./helpers { marked, rule_sets, scene }
+import ./deleting
+import ./helpers { marked, one_line, rule_sets, scene, spelled }
 import ./oracle
 import ./rules
 
@@ -30,6 +31,24 @@ test "items, rows and cells go into the list or table that they're pasted in" {
     == ("<ol><li>a</li><li>b</li>|<li>c</li></ol>", 0)
   expect pasted("<td>b", "<table><tr><td>a</td>|<td>c</td></tr></table>")
     == ("<table><tr><td>a</td><td>b</td>|<td>c</td></tr></table>", 1)
+}
+
+test "an element that's deleted comes back as it was when its HTML is pasted there" {
+  whole = scene(
+    each(
+      "<ol><li>a<ul><li>b</li><li><p>c</p></li></ul></li><li>d<br><b>e</b><img></li></ol>",
+      "<table><caption>a</caption><thead><tr><th>b</th></tr></thead><tr><td>c</td><td></td></tr></table>",
+      "<dl><dt>a</dt><dd>b</dd></dl><figure><img><figcaption>c</figcaption></figure><hr>",
+    )
+  ).document
+  for start, item in whole.items {
+    if item is not :open(_) | :void(_) { continue }
+    end = whole.end_of(start)
+    rest = deleting.delete_range(whole, start, end).document
+    (clip, repairs) = clip_for(rest, start, one_line(whole.items[start..end]))
+    expect spelled(clipboard.paste(rest, start, clip).document.items) == spelled(whole.items)
+    expect repairs.is_empty()
+  }
 }
 
 test "the second part of a list counts on from the first, with any items gained or lost" {
