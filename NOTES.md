@@ -56,6 +56,7 @@
 - When an element is split, only the first part keeps its `id`. An `id` that's in use isn't pasted again.
 - Enter at the end of a heading starts a paragraph, in an empty last item leaves the list, and in a cell or a caption adds `<br>`.
 - A paste from the terminal is read as HTML if it has an HTML tag, except in `pre` or `code`. Otherwise a blank line starts a new paragraph. White space or a `<br>` at either end still keeps it apart from the text there.
+- An item, a row or a cell that's pasted from the terminal only gets a list or a table of its own if the caret isn't in one that may hold it.
 - A selection brings the elements that it holds or cuts, but not those that it's wholly inside. Where a pasted block is joined to half of the block at the caret, that half keeps its attributes, apart from how a list is counted.
 - What's pasted is fitted to the rules at the caret, and loses any tags that can't go there. Only the repairs to pasted HTML itself are listed.
 - Ctrl-C copies to the editor's own clipboard, and not the system's.

@@ -5,7 +5,8 @@ import ./document { Document }
 import ./element { Element }
 import ./fixes { Repair }
 import ./items { Item, Tag, as_items, first_seen, last_seen }
-import ./reader
+import ./reader { Source }
+import ./rules { Rules }
 
 // Text that has an HTML tag is read as HTML and repaired, unless it's going in a code sample.
 pub fn clip_for(target: Document, caret: Size, pasted: Str) -> (Clip, List<Repair>) {
@@ -18,15 +19,56 @@ pub fn clip_for(target: Document, caret: Size, pasted: Str) -> (Clip, List<Repai
     return (plain_clip(text, if open.has(:li) { :li } else { target.rules.paragraph else :p }), [])
   }
 
-  (repaired, repairs) = document.open(target.rules, source)
-  original = source.items + as_items(text[text.trim_end().size..])
-  if source.items.any(item => item.is_block()) {
-    return (Clip { items: with_outer_gaps(original, repaired.items) }, repairs)
+  (list, repairs) = match source.items.first_where(item => item.is_block())?.element() {
+    some(first) => repair_blocks(target.rules, source, first, open)
+    none => repair_line(target.rules, source)
   }
 
-  // This is part of a line, so it doesn't need the paragraph that it got.
-  line = with_outer_gaps(original, repaired.items.filter(item => not item.is_block()))
-  (Clip { items: line }, repairs.filter(repair => repair.fix is not :added(_)))
+  original = source.items + as_items(text[text.trim_end().size..])
+  (Clip { items: with_outer_gaps(original, list) }, repairs)
+}
+
+// Part of a line doesn't need the paragraph that it gets. A letter stands in for the text before
+// it, so that a <br> at its start is kept.
+fn repair_line(rules: Rules, source: Source) -> (List<Item>, List<Repair>) {
+  line = Source { ..source, items: as_items("x") + source.items, lines: [1] + source.lines }
+  (repaired, repairs) = document.open(rules, line)
+  list = repaired.items.filter(item => not item.is_block())
+  (list[1..], repairs.filter(repair => repair.fix is not :added(_)))
+}
+
+// An item doesn't need the list that it gets if one is `open` at the caret, and the same for a
+// cell.
+fn repair_blocks(
+  rules: Rules,
+  source: Source,
+  first: Element,
+  open: [Element],
+) -> (List<Item>, List<Repair>) {
+  (repaired, repairs) = document.open(rules, source)
+  if not open.any(parent => rules.holds(parent, first)) { return (repaired.items, repairs) }
+  without_wrappers(repaired, repairs, first)
+}
+
+// Takes back the elements that a repair began by adding around the `first` block.
+fn without_wrappers(
+  repaired: Document,
+  take repairs: List<Repair>,
+  first: Element,
+) -> (List<Item>, List<Repair>) {
+  var tags = List<Size>()
+  for at, item in repaired.items {
+    if item is :comment(_) { continue }
+    :open(tag) = item else break
+    added = repairs.find_where(repair => repair.fix is :added(_)) else break
+    if tag.element == first or repairs[added].fix != :added(tag.element) { break }
+    _ = repairs.remove(added)
+    tags.extend([at, repaired.end_of(at) - 1])
+  }
+
+  var list = copy repaired.items
+  for at in reverse tags.sorted() { _ = list.remove(at) }
+  (list, repairs)
 }
 
 // Adds a space at each end where the `original` would have kept a word apart, and `list` wouldn't.

@@ -110,7 +110,7 @@ test "a paste from the terminal runs no words together, and only a block cuts on
 }
 
 test "white space at either end of a paste keeps it apart from the text there" {
-  expect pasted("<b> a</b>\n", "<p>x|y</p>").0 == "<p>x <b>a</b> |y</p>"
-  expect pasted("<br>a", "<p>x|y</p>").0 == "<p>x a|y</p>"
+  expect pasted("<b> a</b>\n", "<p>x|y</p>").0 == "<p>x<b> a</b> |y</p>"
+  expect pasted("<br>a", "<p>x|y</p>").0 == "<p>x<br>a|y</p>"
   expect pasted("a\n\nb\n", "<p>x|y</p>").0 == "<p>xa</p><p>b |y</p>"
 }
