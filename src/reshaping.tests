@@ -37,6 +37,10 @@ test "an element that its text needs can't be unwrapped" {
   expect unwrapped("<table><tr>|<td>a</td></tr></table>") fails Refusal { .. }
 }
 
+test "a heading cell can't be unwrapped either" {
+  expect unwrapped("<table><tr><th>a|<p>b</p>c</th><td>d</td></tr></table>") fails Refusal { .. }
+}
+
 test "a new name has to fit its place and its contents" {
   expect names_for("<ul>|<li>a</li></ul>") == "ol"
   expect names_for("<p>a|<img></p>") == "h2 h3 h4 h5 h6 h1"
