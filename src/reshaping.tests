@@ -41,6 +41,25 @@ test "a heading cell can't be unwrapped either" {
   expect unwrapped("<table><tr><th>a|<p>b</p>c</th><td>d</td></tr></table>") fails Refusal { .. }
 }
 
+test "unwrapping anything in a row leaves the later cells in their columns" {
+  name = each("td", "th")
+  contents = each("a", "<br>", "a<p>b</p>c", "<ul><li>a</li><li><b>b</b></li></ul>")
+  whole = scene("<table><tr><{name} colspan=2>{contents}</{name}><td>z</td></tr></table>").document
+  for start, item in whole.items {
+    if start == 0 or item is not :open(_) { continue }
+    after = unwrap(whole, start, 0) catch _ { continue }
+    spans = after.document.items.filter_map(each => {
+      if each is :open(tag) and tag.element.is_cell() {
+        some(tag.attribute("colspan")?.value else "1")
+      } else {
+        none
+      }
+    })
+
+    expect spans == ["2", "1"]
+  }
+}
+
 test "a new name has to fit its place and its contents" {
   expect names_for("<ul>|<li>a</li></ul>") == "ol"
   expect names_for("<p>a|<img></p>") == "h2 h3 h4 h5 h6 h1"
