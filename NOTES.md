@@ -51,7 +51,7 @@
 
 **Editing**
 - Typing where text isn't allowed adds the paragraph, item or cell that it needs.
-- An element that its text needs, such as a top-level `<p>` or an `<li>`, can't be unwrapped. Unwrapping a list or a table makes paragraphs.
+- An element that its text needs, such as a top-level `<p>`, an `<li>` or either kind of cell, can't be unwrapped. Unwrapping a list or a table makes paragraphs.
 - A block can only be renamed to a block, and a phrase to a phrase. It keeps only the attributes that apply to any element, and a cell's spans.
 - When an element is split, only the first part keeps its `id`. An `id` that's in use isn't pasted again.
 - Enter at the end of a heading starts a paragraph, in an empty last item leaves the list, and in a cell or a caption adds `<br>`.

@@ -19,7 +19,7 @@ pub fn unwrap(document: Document, start: Size, caret: Size) -> Edited {
   is_empty = document.end_of(start) <= start + 2
   if not is_empty
       and wrappers.find(document.rules, outside, none) is some(needed)
-      and needed.has(element) {
+      and needed.any(each => each == element or (each.is_cell() and element.is_cell())) {
     fail Refusal { message: "The text here needs its <{element.name}>" }
   }
 
