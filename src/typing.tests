@@ -39,6 +39,10 @@ test "Enter in an empty last item leaves the list" {
   expect after_enter("<ul><li>|</li></ul>") == "<p>|</p>"
 }
 
+test "leaving an empty list keeps the words on either side of it apart" {
+  expect after_enter("<ul><li>a<ul><li>|</li></ul>b</li></ul>") == "<ul><li>a |b</li></ul>"
+}
+
 test "Enter breaks the line in pre or in a cell" {
   expect after_enter("<pre>a|b</pre>") == "<pre>a\n|b</pre>"
   expect after_enter("<table><tr><td>a|</td></tr></table>")
