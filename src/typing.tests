@@ -1,4 +1,6 @@
-import ./helpers { Jumble, generated_scenes, letters, marked, scene }
+import ./helpers { Jumble, generated_scenes, letters, marked, rule_sets, scene }
+import ./oracle
+import ./reader
 import ./rules
 
 fn typed(html: Str, char: Char) -> Text {
@@ -59,6 +61,23 @@ test "typing and Enter leave the other letters where they were" (written: Jumble
     with_break = enter(at.document, at.from) catch _ { continue }
     expect letters(with_break.document.items[..with_break.caret]) == before
     expect letters(with_break.document.items[with_break.caret..]) == after
+  }
+}
+
+test "Enter can only end a word at the caret, even in an element that's just been inserted" {
+  site = rule_sets()[each(0..3)]
+  written = "ab<ul><li>cd<p>e<em>f</em></p></li></ul><table><tr><td>gh</td></tr></table>"
+  opened = document.open(site, reader.read(written)).0
+  for caret in 0..=opened.items.size {
+    inserted = wrapping.insertable(opened, caret)
+      .map(element => wrapping.insert(opened, caret, Tag { element }))
+    for at in inserted + [Edited { document: opened, caret }] {
+      list = at.document.items
+      edited = enter(at.document, at.caret) catch _ { continue }
+      found = oracle.words(edited.document.items)
+      expect found == oracle.words(list)
+        or found == oracle.words(list[..at.caret]) + oracle.words(list[at.caret..])
+    }
   }
 }
 
