@@ -1,7 +1,7 @@
 // What a letter or Enter does at the caret.
 import ./document { Change, Document, Edited, Refusal }
 import ./element { Element }
-import ./items { Item, Tag, end_tags, start_tags }
+import ./items { Item, Tag, end_tags, first_seen, last_seen, start_tags }
 import ./wrappers
 import ./wrapping
 
@@ -38,7 +38,15 @@ fn wrappers_for_text(document: Document, open: [Element]) -> List<Element> {
 // Replaces `from..to` by end tags for the elements that aren't in `open`, and a place to type.
 fn start_text(document: Document, from: Size, to: Size, open: [Element]) -> Edited {
   needed = wrappers_for_text(document, open)
-  leading = end_tags(document.open_at(from)[open.size..]) + start_tags(needed)
+  var leading = end_tags(document.open_at(from)[open.size..]) + start_tags(needed)
+
+  // The tags that are replaced may be all that kept two words apart.
+  if leading.is_empty()
+      and last_seen(document.items[..from]) is :letter(_)
+      and first_seen(document.items[to..]) is :letter(_) {
+    leading.push(:char(' '))
+  }
+
   document.changed(Change {
     from,
     to,
