@@ -25,6 +25,10 @@ test "groups, comments, capitals and CR LF are understood" {
   expect parse("top: text").paragraph is none
 }
 
+test "loose text isn't made a heading because that's listed first" {
+  expect parse("top: h2 div\nh2 div: text").paragraph == :div
+}
+
 test "a mistake is reported with its line" {
   expect complaint("top: text\nwhat") == "2: expected a line such as ul: li"
   expect complaint(": text") == "1: expected an element before the colon"
