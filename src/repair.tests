@@ -38,6 +38,18 @@ test "loose content gets the wrappers that it needs" {
   expect repaired("<a href=x><img></a><a id=y></a>") == `<p><a href="x"><img></a><a id="y"></a></p>`
 }
 
+test "loose text gets a plain block if there is one, whatever order the rules list them in" {
+  plain = each("p", "div", "section")
+  other = each("h1", "h2", "h6", "pre", "blockquote", "address", "summary")
+  names = each("{plain} {other}", "{other} {plain}")
+  site = rules.parse("top: {names}\n{names}: text")
+  expect one_line(repair(site, reader.read("a").items).items) == "<{plain}>a</{plain}>"
+
+  nested = rules.parse("top: text aside\naside: {names}\n{names}: text")
+  expect one_line(repair(nested, reader.read("<aside>a</aside>").items).items)
+    == "<aside><{plain}>a</{plain}></aside>"
+}
+
 test "an element that isn't allowed goes, and its words stay apart" {
   expect repaired("<div>a</div><div><font>b</font>c</div>") == "<p>a</p><p>bc</p>"
   expect repaired("<ul><li>a<div>b</div>c</li></ul>") == "<ul><li>a b c</li></ul>"
