@@ -47,6 +47,7 @@
 
 **The rules file**
 - It can name only HTML's own elements, and not custom ones or those that are removed with their contents.
+- Loose text at the top gets a `p`, or else a `div` or a `section`. If the rules let none of those hold it, it gets the first block that may, even a heading.
 - It's refused if a phrase, `p` or `pre` may hold a block, if `textarea` may hold any element, if a phrase or its parent may not hold text, or if neither `top` nor a block in it may.
 
 **Editing**

@@ -124,6 +124,9 @@ pub type Element =
   | video
   | wbr
 
+// These say nothing about the text that's in them, and the first is the most usual.
+pub const plain_blocks: List<Element> = [:p, :div, :section]
+
 pub fn Element.kind(self) -> Kind {
   match self {
     :address | :article | :aside | :blockquote | :body | :center | :dialog | :div => :block

@@ -1,5 +1,5 @@
 // A site's nesting rules, and the file that they're written in. site.rules explains the format.
-import ./element { Element }
+import ./element { Element, plain_blocks }
 
 // What one element, or the top of the fragment, may hold directly.
 pub data Contents { has_text: Bool = false, elements: List<Element> = [] }
@@ -178,12 +178,12 @@ fn check_defined(contents: Contents, inside: Map<Element, Contents>) {
   }
 }
 
-// Prefers p, and otherwise takes the first block at the top that holds text.
+// Prefers a plain block, and otherwise takes the first block at the top that holds text.
 fn find_paragraph(top: Contents, inside: Map<Element, Contents>) -> Element {
   candidates = top.elements.filter(e => {
     e.kind() is :block and inside.get(e) is some(contents) and contents.has_text
   })
 
-  if candidates.has(:p) { return :p }
+  if plain_blocks.first_where(block => candidates.has(block)) is some(plain) { return plain }
   candidates.first() else fail mistake("top has to hold text, or an element such as p that does")
 }

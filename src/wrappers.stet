@@ -1,5 +1,5 @@
 // Finds the elements that can be added around something, so that it may go where it is.
-import ./element { Element }
+import ./element { Element, plain_blocks }
 import ./rules { Rules }
 
 // These can be added around anything without changing what it means.
@@ -18,7 +18,8 @@ pub fn find(rules: Rules, open: [Element], content: Element?) -> List<Element>? 
 
   // Under unusual rules, any block is better than having nowhere to type.
   if content is not none { return none }
-  search(rules, open, none, Element.all.filter(element => element.kind() is :block))
+  others = Element.all.filter(element => element.kind() is :block and not plain_blocks.has(element))
+  search(rules, open, none, plain_blocks + others)
 }
 
 fn search(
