@@ -91,6 +91,17 @@ test "after SIGTERM, unsaved text is printed and the file is left alone" with sc
   })
 }
 
+test "a fragment that's printed after a signal can't send commands to the terminal" with scenarios {
+  scenarios.run(main, autostart: false, () => {
+    write_file("page.html", "<p>&#27;]0;x&#7;</p>")
+    editor = start()
+    press(editor, "one", "one")
+    editor.signal(:term)
+    expect editor.wait_for_exit(5s) != 0
+    expect editor.terminal_output().contains("<p>one&#27;]0;x&#7;</p>")
+  })
+}
+
 test "a site's own rules replace the built-in ones" with scenarios {
   scenarios.run(main, autostart: false, () => {
     write_file("site.rules", "top: div\ndiv: text")
