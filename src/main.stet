@@ -70,6 +70,20 @@ fn run_on_screen(edit app: App, path: Path) -> ui.Ending {
   ending
 }
 
+// Writes each character that a terminal would act on as a reference.
+fn safe_to_print(html: Str) -> Text {
+  var text = ""
+  for char in html.chars {
+    if char.is_unsafe_to_print() and char is not '\n' | '\t' {
+      text.add("&#{Int(char)};")
+    } else {
+      text.push_char(char)
+    }
+  }
+
+  text
+}
+
 fn run(options: Options) {
   site = load_rules(options.rules)
   path = options.file.path()
@@ -80,7 +94,7 @@ fn run(options: Options) {
 
   // Nobody asked for these edits to be saved, or to be thrown away.
   if ending is :interrupted and app.editor.version > 0 and app.is_modified() {
-    Console.print(writer.write(app.editor.document.items).trim_end())
+    Console.print(safe_to_print(writer.write(app.editor.document.items).trim_end()))
     fail Failure { message: "stopped before the text was saved, so it's printed above" }
   }
 }
