@@ -110,6 +110,11 @@ test "a selection is widened just as far as it takes to cut no element" {
   }
 }
 
+test "the menu opens for a selection that's inside 40,000 elements" {
+  at = scene("<p>" + "<b>x".repeat(40_000) + "|y|" + "</b>".repeat(40_000) + "</p>")
+  expect offered(at.document, at.from, at.to).has(:em)
+}
+
 test "a phrase is offered for part of a line just when its tags could go around it" {
   sample = scene(samples[each(0..samples.size)]).document
   list = sample.items
