@@ -233,6 +233,18 @@ const any_keys: List<Text> = [
   "\x1b[200~<td><a>c<li>d</b>\x1b[201~",
 ]
 
+// A key whose time grew with the square of the depth would take this past its time limit.
+test "every key works on a selection that's inside 40,000 elements" {
+  depth = 40_000
+  var screen = Screen.new("<p>" + "<b>".repeat(depth) + "ab" + "</b>".repeat(depth) + "</p>")
+  screen.press(shift_right)
+  selected = copy screen.app
+  for key in any_keys {
+    screen.app = selected
+    screen.press(key)
+  }
+}
+
 // Every key rebuilds the document, so these are kept short. test/large.py tries long documents.
 type FewChoices = List<u8> where it.size <= 100
 
