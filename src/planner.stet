@@ -403,9 +403,13 @@ fn Planner.reopen_blocks(edit self, block: Element?) {
 }
 
 fn Planner.reopen_phrases(edit self) {
-  for waiting in copy @waiting {
+  for waiting in replace(edit @waiting, []) {
     element = waiting.tag.element
-    if not element.is_block() and @rules.allows(@open, element) { @reopen(waiting) }
+    if not element.is_block() and @rules.allows(@open, element) {
+      @reopen(waiting)
+    } else {
+      @waiting.push(waiting)
+    }
   }
 }
 

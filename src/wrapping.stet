@@ -287,7 +287,9 @@ fn add_element(edit list: List<Item>, tag: Tag, contents: [Item]) {
 
 // Extends a selection to take in the whole of each element that it cuts.
 pub fn widened(document: Document, from: Size, to: Size) -> (Size, Size) {
-  start = document.path(from).first_where(each => document.end_of(each) <= to) else from
-  last = document.path(to).first_where(each => each >= from) else return (start, to)
+  around_end = document.path(to)
+  shared = around_end.count(each => each < from)
+  start = document.path(from).get(shared) else from
+  last = around_end.get(shared) else return (start, to)
   (start, document.end_of(last))
 }
