@@ -242,6 +242,7 @@ test "every key works on a selection that's inside 40,000 elements" {
   for key in any_keys {
     screen.app = selected
     screen.press(key)
+    expect oracle.is_sound(selected.editor.document.rules, screen.app.editor.document.items)
   }
 }
 
