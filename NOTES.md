@@ -2,8 +2,16 @@
 
 ## Open questions
 - Where a site's rules have no place for an `<ol>`, at all or in the table cell that it's in, its items can't show their numbers. The list loses its tags like any other element, and that's listed. Should staff be warned more loudly?
-- A heading that's pasted in an empty item replaces the item, which is then no longer counted. So Enter and a paste put a heading between steps 2 and 3 and leave step 3 as it was. Should the empty item count, as one does whose contents a repair moves out?
+- A heading that's pasted in an empty item replaces the item, which is then no longer counted. So Enter and a paste put a heading between steps 2 and 3 and leave step 3 as it was. Any empty block that's replaced in this way loses its `id` too. Should the empty item count, as one does whose contents a repair moves out, and should a block with an `id` stay?
 - Some broken quotes can be read two ways. In `<img src="a.png>a 12" rule > 10`, the words before the second `>` are taken for attributes, as in a browser, since the tag is well formed and `title="a > b"` has to work. Should staff be warned about any value that has a `>`?
+- Enter or Ctrl-K in `<li value="5">` makes a second item 5, since staff's own edits to a list were to stay as they were. Should the new item be 6?
+- A file that isn't all UTF-8 may be a mixture, so any bytes that could be UTF-8 are read that way. In Windows-1252, `“CAFÉ”` then becomes `“CAFɔ`. Should such a file be read wholly as Windows-1252, which would garble a mixed one instead?
+- Pasting `if a<b and c>d` from the terminal makes a `<b>` whose attributes are "and" and "c". Should a paste only be HTML if it has an end tag too, or should there be a key to paste plain text?
+- A script that has code of its own and no end tag takes the words up to the end of the next script with it, as in a browser, since a script may write another. Should those be kept, at the risk of showing code as text?
+- Unknown tags don't keep words apart, so the labels in `<svg><text>2019</text><text>2020</text></svg>` become one word. Should the editor know SVG's and MathML's elements?
+- Text that stands directly in a table gets a cell where it was written, but a browser shows it above the table. Which order should be kept?
+- A link is lost, though that's listed, in `<a href="x"/>text</a>`, which is read as an empty link, and around the picture in a `figure`, where the built-in rules allow none. Should either keep it?
+- Nesting has no limit. If each of 2,000 nested lists has a block that must be moved out, they're all reopened each time, so a file of 40 KB can take 6 s or more to open, and over a gigabyte. Should deep nesting be flattened or refused?
 
 ## Rules that must always hold
 1. After opening, and after every edit, my tags are balanced and nested as the site's rules allow.
@@ -19,12 +27,12 @@
 ## Other rules
 **Repairs**
 - White space, a block's tag, `<br>` and `<img>` keep words apart. Where such a tag is removed, a space or a new paragraph takes its place.
-- So does a `button`, `canvas`, `iframe`, `video`, `audio` or `object` that's opened or pasted as HTML. Where words meet at its tag, it gets a space on the inside, which a browser doesn't show.
+- Where two words of the HTML that's read meet at a tag of `button`, `canvas`, `iframe`, `video`, `audio` or `object`, a space goes just inside that tag. A browser doesn't show it, and it keeps them apart if the tag is removed.
 - An element that isn't allowed loses its tags and attributes, but not its text, even if it was marked `hidden`.
 - Markup inside `textarea`, `xmp` or `plaintext` is text, as in a browser, unless a `textarea` or an `xmp` has no end tag. `xmp`, `plaintext` and `listing` become `pre`.
 - `script`, `style`, `title` and `template` are removed with their contents, and doctypes are removed. Comments are kept, and can be deleted but not edited.
 - If one of those four has no end tag, what follows it is kept. That goes too for a `style`, a `title` or a `script` with a `src`, if another starts before it ends.
-- An unfinished tag or comment, a tag that has an `=` with no name before it, or something like `<ann@example.edu>`, is kept as text. An unclosed quote is closed at the next `>`, but if another tag starts before that, its tag is unfinished.
+- An unfinished tag or comment, a tag that has an `=` with no name before it, or something like `</ b>` or `<ann@example.edu>`, is kept as text. An unclosed quote is closed at the next `>`, but if another tag starts before that, its tag is unfinished.
 - A quote counts as unclosed if the next one is inside a later tag or comment, or comes after the element's own end tag, or comes after a `>` and isn't followed by a space or the tag's end. Otherwise all that's between them is the value, as in a browser.
 - A phrase such as `<b>` that's never closed ends with its block. One that overlaps others is closed and reopened.
 - A block that's never closed ends no later than it does in a browser. If it's still empty when another block displaces it, it's removed.
@@ -65,4 +73,4 @@
 **Saving**
 - The file is UTF-8, with a line for each block and two spaces for each level of indent. White space is collapsed outside `pre`. Empty elements are kept.
 - A heading warning doesn't stop a save.
-- If a signal or a closed terminal ends the editor, nobody can be asked. Unsaved text is printed to standard output, and is lost if that has gone too.
+- If a signal or a closed terminal ends the editor, nobody can be asked. Unsaved text is printed to standard output, with control characters as references, and is lost if that has gone too.
