@@ -236,3 +236,26 @@ fn has_tag_in_value(file: Str) -> Bool {
     token is :start(tag) and tag.attributes.any(((_, value)) => value.has('<') and value.has('='))
   })
 }
+
+// Returns the text's bytes in Windows-1252, which are those of Latin-1 but for a few signs.
+fn in_windows_1252(text: Str) -> List<u8> {
+  text.char_list().map(char => match char {
+    '€' => 0x80
+    '„' => 0x84
+    '…' => 0x85
+    '’' => 0x92
+    '“' => 0x93
+    '”' => 0x94
+    else => u8(Int(char))
+  })
+}
+
+test "an old file keeps the letters that look like UTF-8" {
+  file = each("<p>“CAFÉ”</p>\n", "<p>JOSÉ’S café, „Gruß“</p>\n")
+  expect saved(rules.built_in(), in_windows_1252(file)) == file
+}
+
+test "a file that's mostly UTF-8 may have a part in Windows-1252" {
+  file = concat(["<p>café “x”</p>", in_windows_1252("<p>naïve</p>")])
+  expect saved(rules.built_in(), file) == "<p>café “x”</p>\n<p>naïve</p>\n"
+}
