@@ -4,7 +4,7 @@ import html
 import random
 import ./document
 import ./element { Element }
-import ./helpers { Jumble, rule_sets }
+import ./helpers { Jumble, rule_sets, spelled }
 import ./oracle
 import ./reader
 import ./rules { Rules }
@@ -258,4 +258,48 @@ test "an old file keeps the letters that look like UTF-8" {
 test "a file that's mostly UTF-8 may have a part in Windows-1252" {
   file = concat(["<p>café “x”</p>", in_windows_1252("<p>naïve</p>")])
   expect saved(rules.built_in(), file) == "<p>café “x”</p>\n<p>naïve</p>\n"
+}
+
+// In Windows-1252, each word has this many seeming UTF-8 characters, and this many stray bytes.
+const old_words: List<(Text, Int, Int)> = [
+  ("plain", 0, 0),
+  ("naïve", 0, 1),
+  ("€5…", 0, 2),
+  ("é”", 0, 2),
+  ("JOSÉ’S", 1, 0),
+  ("„Gruß“", 1, 1),
+  ("café…”", 1, 0),
+]
+
+const new_words: List<Text> = ["é", "“x”", "字", "😀"]
+
+test "a file is read wholly as Windows-1252 unless it's mostly UTF-8, or says it is" (seed: u64) {
+  var dice = random.new(seed)
+  has_mark = dice.below(4) == 0
+  var file = concat([if has_mark { "\u{feff}" } else { "" }, in_windows_1252("à")])
+  var as_mixture = "à", characters = 0, strays = 1
+  for _ in 0..dice.below(8) {
+    if dice.below(3) == 0 {
+      word = new_words[dice.below(new_words.size)]
+      file.extend(" {word}")
+      as_mixture.add(" {word}")
+      characters += word.char_list().count(char => Int(char) > 127)
+    } else {
+      (word, seeming, stray) = old_words[dice.below(old_words.size)]
+      file.append(in_windows_1252(" {word}"))
+      as_mixture.add(" {word.replace("É’", "ɒ").replace("ß“", "\u{7d3}").replace("é…”", "酔")}")
+      characters += seeming
+      strays += stray
+    }
+  }
+
+  source = reader.read_bytes(file)
+  listed = source.repairs.map(repair => repair.fix.message())
+  if has_mark or characters > strays {
+    expect spelled(source.items) == as_mixture
+    expect listed == ["Read bytes that aren't UTF-8 as Windows-1252"]
+  } else {
+    expect spelled(source.items) == file.map(byte => html.unescape("&#{byte};")).join("")
+    expect listed == ["Read the whole file as Windows-1252"]
+  }
 }
