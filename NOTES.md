@@ -5,7 +5,6 @@
 - A heading that's pasted in an empty item replaces the item, which is then no longer counted. So Enter and a paste put a heading between steps 2 and 3 and leave step 3 as it was. Any empty block that's replaced in this way loses its `id` too. Should the empty item count, as one does whose contents a repair moves out, and should a block with an `id` stay?
 - Some broken quotes can be read two ways. In `<img src="a.png>a 12" rule > 10`, the words before the second `>` are taken for attributes, as in a browser, since the tag is well formed and `title="a > b"` has to work. Should staff be warned about any value that has a `>`?
 - Enter or Ctrl-K in `<li value="5">` makes a second item 5, since staff's own edits to a list were to stay as they were. Should the new item be 6?
-- A file that isn't all UTF-8 may be a mixture, so any bytes that could be UTF-8 are read that way. In Windows-1252, `“CAFÉ”` then becomes `“CAFɔ`. Should such a file be read wholly as Windows-1252, which would garble a mixed one instead?
 - Pasting `if a<b and c>d` from the terminal makes a `<b>` whose attributes are "and" and "c". Should a paste only be HTML if it has an end tag too, or should there be a key to paste plain text?
 - A script that has code of its own and no end tag takes the words up to the end of the next script with it, as in a browser, since a script may write another. Should those be kept, at the risk of showing code as text?
 - Unknown tags don't keep words apart, so the labels in `<svg><text>2019</text><text>2020</text></svg>` become one word. Should the editor know SVG's and MathML's elements?
@@ -37,7 +36,8 @@
 - A phrase such as `<b>` that's never closed ends with its block. One that overlaps others is closed and reopened.
 - A block that's never closed ends no later than it does in a browser. If it's still empty when another block displaces it, it's removed.
 - A block that doesn't belong is moved out of a paragraph or a list, but in a table cell it loses its tags instead.
-- Bytes that aren't UTF-8 are read as Windows-1252. A file that has a zero byte is refused.
+- A file that isn't all UTF-8 is read wholly as Windows-1252, unless it starts with UTF-8's byte order mark, or its UTF-8 characters beyond ASCII outnumber its stray bytes. Then only the stray bytes are. The listed repair says which.
+- A file that has a zero byte is refused.
 - Attributes aren't checked against any rules, so this isn't a sanitizer.
 
 **Lists**

@@ -2,7 +2,8 @@
 import ./element { Element }
 
 pub type Fix =
-  | reencoded
+  | reencoded_file
+  | reencoded_strays
   | escaped_bracket
   | closed_quote(Text)
   | removed_declaration
@@ -28,7 +29,8 @@ pub data Repair { line: Int, fix: Fix }
 
 pub fn Fix.message(self) -> Text {
   match self {
-    :reencoded => "Read bytes that aren't UTF-8 as Windows-1252"
+    :reencoded_file => "Read the whole file as Windows-1252"
+    :reencoded_strays => "Read bytes that aren't UTF-8 as Windows-1252"
     :escaped_bracket => "Kept an unfinished tag or comment as text"
     :closed_quote(name) => "Closed a quote in <{name}>"
     :removed_declaration => "Removed a declaration"

@@ -24,6 +24,7 @@ table Sample | has_references: Bool | has_end_tag: Bool {
   plaintext  | false                | false
 }
 
+const byte_order_mark = "\u{feff}"
 const name_chars = ascii_set_where(c => c is 'a'..='z' | 'A'..='Z' | '0'..='9' | '-' | '_' | ':')
 const blanks = ascii_set(" \t\n\x0c")
 const between_attributes = ascii_set(" \t\n\x0c/")
@@ -38,7 +39,7 @@ type Reader {
 }
 
 pub fn read(written: Str) -> Source {
-  text = scan.normalize_text(written.trim_prefix("\u{feff}"))
+  text = scan.normalize_text(written.trim_prefix(byte_order_mark))
   var reader = Reader {}, rest: Str = text
   while not rest.is_empty() {
     size = reader.read_next(rest)
@@ -86,29 +87,42 @@ fn missing_gaps(list: [Item]) -> Set<Size> {
   gaps
 }
 
-// Like `read`, for a file that may be in Windows-1252, wholly or in parts.
+// Like `read`, for a file that may be in Windows-1252, wholly or in parts. A few of that encoding's
+// bytes can pass for UTF-8, so a file is only taken for a mixture if it's mostly UTF-8, or says so.
 pub fn read_bytes(bytes: [u8]) -> Source {
   if bytes.utf8() is some(text) { return read(text) }
 
-  var text = "", at = 0, first_bad: Size? = none
+  var mixture = "", at = 0, beyond_ascii = 0, strays = List<Size>()
   while at < bytes.size {
     if bytes.decode_char(at) is some((char, size)) {
-      text.push_char(char)
+      mixture.push_char(char)
+      if size > 1 { beyond_ascii += 1 }
       at += size
     } else {
-      // HTML reads a numeric reference below 256 as a byte of Windows-1252.
-      text.add(html.unescape("&#{bytes[at]};"))
-      first_bad = first_bad else at
+      mixture.add(from_windows_1252(bytes[at..at + 1]))
+      strays.push(at)
       at += 1
     }
   }
 
-  var source = read(text)
-  if first_bad is some(bad) {
-    source.repairs.push(Repair { line: bytes[..bad].count(b => b == '\n') + 1, fix: :reencoded })
-  }
+  is_mixture = beyond_ascii > strays.size or bytes.starts_with(byte_order_mark)
+  var source = read(if is_mixture { mixture } else { from_windows_1252(bytes) })
+  source.repairs.push(Repair {
+    line: bytes[..strays[0]].count(b => b == '\n') + 1,
+    fix: if is_mixture { :reencoded_strays } else { :reencoded_file },
+  })
 
   source
+}
+
+fn from_windows_1252(bytes: [u8]) -> Text {
+  var text = ""
+  for byte in bytes {
+    // HTML reads a numeric reference below 256 as a byte of Windows-1252.
+    if byte < 128 { text.push(byte) } else { text.add(html.unescape("&#{byte};")) }
+  }
+
+  text
 }
 
 // Reads the attributes of a start tag, such as `href="/" class=wide`. Returns none if any is

@@ -129,9 +129,9 @@ test "each item and repair has its line" {
 }
 
 test "bytes that aren't UTF-8 are read as Windows-1252" {
-  source = read_bytes(concat(["é\n", [0x93, 0xe9, 0x94]]))
-  expect spelled(source.items) == "é\n“é”"
-  expect source.repairs == [Repair { line: 2, fix: :reencoded }]
+  source = read_bytes(concat(["éééé\n", [0x93, 0xe9, 0x94]]))
+  expect spelled(source.items) == "éééé\n“é”"
+  expect source.repairs == [Repair { line: 2, fix: :reencoded_strays }]
 }
 
 test "attributes that are typed have to be whole" {
