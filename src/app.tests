@@ -1,5 +1,7 @@
 // Edits as they're asked for, with whatever is selected.
-import ./helpers { Scene, one_line, scene }
+import ./helpers { Scene, letters, one_line, rule_sets, scene }
+import ./items { as_items }
+import ./oracle
 
 fn performed(at: Scene, action: Edit) -> App {
   var app = App {
@@ -32,4 +34,63 @@ test "a paste is HTML if it starts with a tag, or has an end tag or a line break
   expect saved_after("<p>|</p>", :paste_text("a <b>bold</b> word")) == "<p>a <b>bold</b> word</p>"
   expect saved_after("<p>|</p>", :paste_text("one<br>two")) == "<p>one<br>two</p>"
   expect saved_after("<p>|</p>", :paste_text("<h2>Fees")) == "<h2>Fees</h2>"
+}
+
+// A `sure` piece makes a paste HTML anywhere, and a `tag` only at its start. So does `other`
+// markup, if there's one of those in the paste.
+type Sign = prose | other | tag | sure
+
+const pieces: List<(Text, Sign)> = [
+  ("&amp;", :prose),
+  ("&#32;", :prose),
+  ("a < b > c", :prose),
+  ("<ann@example.edu>", :prose),
+  ("</ b>", :prose),
+  ("<TBD>", :other),
+  ("</o:p>", :other),
+  ("<title>", :other),
+  ("<!DOCTYPE html>", :other),
+  ("<p and q>", :tag),
+  ("<b/>", :tag),
+  ("<input>", :tag),
+  ("<!-- <br> -->", :tag),
+  (`<a title="</b>">`, :tag),
+  ("</B >", :sure),
+  ("</br>", :sure),
+  ("<br/>", :sure),
+  ("<hr>", :sure),
+  ("<IMG src=a>", :sure),
+  ("<i><style>a</style>", :sure),
+]
+
+test "a paste that the rule doesn't call HTML arrives word for word" {
+  indent = each("", " \n")
+  between = each(" ", "\r\n\r\n")
+  at = scene("<p>|</p>")
+  for (first, start) in pieces {
+    for (second, middle) in pieces {
+      for (third, end) in pieces {
+        text = "{indent}{first}{second}{between}{third}"
+        signs = [start, middle, end]
+        app = performed(at, :paste_text(text))
+        is_as_written = oracle.words(app.editor.document.items) == oracle.words(as_items(text))
+        is_html = signs.has(:sure) or (start is not :prose and signs.has(:tag))
+        expect (text, is_as_written) == (text, not is_html)
+        expect is_html or app.repairs.is_empty()
+      }
+    }
+  }
+}
+
+test "plain text arrives word for word at any caret" {
+  site = rule_sets()[each(0..3)]
+  written = "a<h2><a>b</a></h2><ol><li><p>c</p></li></ol><pre>d</pre><table><td><code>e</table>"
+  opened = document.open(site, reader.read("{written}<figure><img></figure>")).0
+  words = pieces.filter(piece => piece.1 is not :sure).map(piece => copy piece.0)
+  text = " {words.join(each(" ", "\n", "\n\n"))} "
+  for caret in 0..=opened.items.size {
+    app = performed(Scene { document: opened, from: caret, to: caret }, :paste_text(text))
+    expect oracle.words(app.editor.document.items)
+      == oracle.words(opened.items[..caret] + as_items(text) + opened.items[caret..])
+  }
 }
