@@ -5,7 +5,6 @@
 - A heading that's pasted in an empty item replaces the item, which is then no longer counted. So Enter and a paste put a heading between steps 2 and 3 and leave step 3 as it was. Any empty block that's replaced in this way loses its `id` too. Should the empty item count, as one does whose contents a repair moves out, and should a block with an `id` stay?
 - Some broken quotes can be read two ways. In `<img src="a.png>a 12" rule > 10`, the words before the second `>` are taken for attributes, as in a browser, since the tag is well formed and `title="a > b"` has to work. Should staff be warned about any value that has a `>`?
 - Enter or Ctrl-K in `<li value="5">` makes a second item 5, since staff's own edits to a list were to stay as they were. Should the new item be 6?
-- Pasting `if a<b and c>d` from the terminal makes a `<b>` whose attributes are "and" and "c". Should a paste only be HTML if it has an end tag too, or should there be a key to paste plain text?
 - A script that has code of its own and no end tag takes the words up to the end of the next script with it, as in a browser, since a script may write another. Should those be kept, at the risk of showing code as text?
 - Unknown tags don't keep words apart, so the labels in `<svg><text>2019</text><text>2020</text></svg>` become one word. Should the editor know SVG's and MathML's elements?
 - Text that stands directly in a table gets a cell where it was written, but a browser shows it above the table. Which order should be kept?
@@ -22,6 +21,7 @@
 7. My file changes only when I save, and I'm asked before my edits or someone else's are thrown away.
 8. A repair never changes the number of a list item.
 9. A repair never puts my text in an element that it wasn't in, other than a plain paragraph, item or cell that it needs, or the list item that it follows.
+10. When a paste is plain text, every word of it arrives as written.
 
 ## Other rules
 **Repairs**
@@ -64,7 +64,8 @@
 - A block can only be renamed to a block, and a phrase to a phrase. It keeps only the attributes that apply to any element, and a cell's spans.
 - When an element is split, only the first part keeps its `id`. An `id` that's in use isn't pasted again.
 - Enter at the end of a heading starts a paragraph, in an empty last item leaves the list, and in a cell or a caption adds `<br>`.
-- A paste from the terminal is read as HTML if it has an HTML tag, except in `pre` or `code`. Otherwise a blank line starts a new paragraph. White space or a `<br>` at either end still keeps it apart from the text there.
+- A paste from the terminal is HTML only if it starts with a tag, a comment or a doctype, white space aside, or holds an HTML end tag, `<br>`, `<hr>` or `<img>`. Even then, it's plain text in `pre` or `code`, or if it has no comment and all its tags are unknown or would be removed with their contents.
+- In plain text, a blank line starts a new paragraph. White space or a `<br>` at either end of any paste keeps it apart from the text there.
 - An item, a row or a cell that's pasted from the terminal only gets a list or a table of its own if the caret isn't in one that may hold it.
 - A selection brings the elements that it holds or cuts, but not those that it's wholly inside. Where a pasted block is joined to half of the block at the caret, that half keeps its attributes, apart from how a list is counted.
 - What's pasted is fitted to the rules at the caret, and loses any tags that can't go there. Only the repairs to pasted HTML itself are listed.

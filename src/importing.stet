@@ -8,14 +8,14 @@ import ./items { Item, Tag, as_items, first_seen, last_seen }
 import ./reader { Source }
 import ./rules { Rules }
 
-// Text that has an HTML tag is read as HTML and repaired, unless it's going in a code sample.
+// HTML is read and repaired, unless it's going in a code sample.
 pub fn clip_for(target: Document, caret: Size, pasted: Str) -> (Clip, List<Repair>) {
   text = scan.normalize_text(pasted)
   open = target.open_at(caret)
   if open.has(:pre) { return (Clip { items: as_items(text) }, []) }
 
   source = reader.read(text.trim_end())
-  if open.has(:code) or source.items.all(item => item is :char(_)) {
+  if open.has(:code) or not is_html(text, source) {
     return (plain_clip(text, if open.has(:li) { :li } else { target.rules.paragraph else :p }), [])
   }
 
@@ -26,6 +26,14 @@ pub fn clip_for(target: Document, caret: Size, pasted: Str) -> (Clip, List<Repai
 
   original = source.items + as_items(text[text.trim_end().size..])
   (Clip { items: with_outer_gaps(original, list) }, repairs)
+}
+
+// Prose can have what looks like a start tag, as in `0<p and q>1`, so it takes more than that.
+fn is_html(text: Str, source: Source) -> Bool {
+  if source.items.all(item => item is :char(_)) { return false }
+  source.has_end_tag
+    or source.items.any(item => item.element() is some(:br | :hr | :img))
+    or reader.starts_with_markup(text)
 }
 
 // Part of a line doesn't need the paragraph that it gets. A letter stands in for the text before

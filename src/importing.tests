@@ -97,12 +97,15 @@ test "a paste from the terminal runs no words together, and only a block cuts on
       for third in scraps {
         text = if is_early { "{first}c{second}{third}" } else { "{first}{second}c{third}" }
         edited = clipboard.paste(target, caret, clip_for(target, caret, text).0)
-        has_paragraphs = not text.has('<') and text.trim().contains("\n\n")
-        has_block = has_paragraphs or text.contains("<p>") or text.contains("</h2>")
+        is_markup =
+          text.trim().starts_with("<") or ["</", "<br>", "<img>"].any(tag => text.contains(tag))
+        html = if is_markup { copy text } else { text.replace("<", "&lt;") }
+        has_paragraphs = not is_markup and text.trim().contains("\n\n")
+        has_block = has_paragraphs or html.contains("<p>") or html.contains("</h2>")
         gaps: List<Text> = if has_block { ["", " "] } else { [""] }
         found = oracle.words(edited.document.items)
         expect gaps.any(
-          left => gaps.any(right => found == oracle.words_of_html("x{left}{text}{right}y"))
+          left => gaps.any(right => found == oracle.words_of_html("x{left}{html}{right}y"))
         )
       }
     }

@@ -8,8 +8,14 @@ import ./element { Element }
 import ./fixes { Fix, Repair }
 import ./items { Attribute, Item, Tag, as_items, first_seen, last_seen }
 
-// `lines` has the line that each item came from.
-pub data Source { items: List<Item> = [], lines: List<Int> = [], repairs: List<Repair> = [] }
+// `lines` has the line that each item came from. `has_end_tag` says whether one was written, for
+// any of HTML's own elements.
+pub data Source {
+  items: List<Item> = [],
+  lines: List<Int> = [],
+  repairs: List<Repair> = [],
+  has_end_tag: Bool = false,
+}
 
 // Readers never see what's in these elements.
 const hidden_elements: List<Text> = ["script", "style", "title", "template"]
@@ -131,6 +137,13 @@ pub fn read_attributes(written: Str) -> List<Attribute>? {
   source = read("<span {written} >")
   [:open(tag)] = source.items[..] else return none
   if source.repairs.is_empty() { tag.attributes } else { none }
+}
+
+// Returns whether the text starts with a tag, a comment or a declaration, white space aside.
+pub fn starts_with_markup(text: Str) -> Bool {
+  rest = text.trim_prefix(byte_order_mark).trim_start()
+  var reader = Reader {}
+  rest.starts_with("<") and reader.read_next(rest) > "<".size
 }
 
 // Reads whatever `rest` starts with, and returns its size. So do the methods below.
@@ -361,7 +374,9 @@ fn Reader.hidden_end(edit self, rest: Str, name: Str, contents_start: Size) -> S
   end_tag = try @find_end_tag(rest, name, contents_start)
 
   // An end tag that's unfinished is left to be read as text, with the words that follow it.
-  end_tag + (tag_end(rest[end_tag..], name, "</".size + name.size)?.0 else 0)
+  (size, _) = tag_end(rest[end_tag..], name, "</".size + name.size) else return end_tag
+  @source.has_end_tag = true
+  end_tag + size
 }
 
 // Templates nest, and a script may write another unless its code is in a separate file.
@@ -426,6 +441,7 @@ fn Reader.add_start_tag(edit self, name: Str, written: Str) {
 }
 
 fn Reader.add_end_tag(edit self, name: Str) {
+  if element_named(name) is not none or hidden_elements.has(name) { @source.has_end_tag = true }
   element = element_named(name) else return @note(:removed_unknown("/{name}"))
   if element is not :br { return @add(:close(element)) }
   @note(:rewrote_end_br)
