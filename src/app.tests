@@ -94,3 +94,10 @@ test "plain text arrives word for word at any caret" {
       == oracle.words(opened.items[..caret] + as_items(text) + opened.items[caret..])
   }
 }
+
+test "a pasted block takes the id of the empty one that it replaces, unless it has its own" {
+  expect saved_after(`<h2 id="fees">|Fees|</h2><p>x</p>`, :paste_text("<h2>New fees</h2>"))
+    == `<h2 id="fees">New fees</h2><p>x</p>`
+  expect saved_after(`<p id="s">|</p>`, :paste_text(`<h2 id="t">Fees</h2>`))
+    == `<p id="s"></p><h2 id="t">Fees</h2>`
+}
