@@ -1,5 +1,8 @@
 // Edits as they're asked for, with whatever is selected.
-import ./helpers { Scene, letters, one_line, rule_sets, scene }
+import random
+import ./helpers {
+  Jumble, Scene, generated_scenes, ids, spelled, letters, one_line, rule_sets, scene,
+}
 import ./items { as_items }
 import ./oracle
 
@@ -100,4 +103,73 @@ test "a pasted block takes the id of the empty one that it replaces, unless it h
     == `<h2 id="fees">New fees</h2><p>x</p>`
   expect saved_after(`<p id="s">|</p>`, :paste_text(`<h2 id="t">Fees</h2>`))
     == `<p id="s"></p><h2 id="t">Fees</h2>`
+}
+
+// Gives the start tags at the chosen positions an id each, and takes away any others.
+fn with_ids(whole: Document, is_chosen: fn(Size) -> Bool) -> Document {
+  var list = copy whole.items
+  for at, edit item in list {
+    :open(tag) | :void(tag) = item else continue
+    item =
+      items.start(if is_chosen(at) { tag.with_attribute("id", "{at}") } else { tag.without_id() })
+  }
+
+  whole.changed(document.Change { from: 0, to: list.size, items: list, caret: 0 }).document
+}
+
+const pastes: List<Text> = [
+  "n",
+  " ",
+  "n\n\nm",
+  "<hr>",
+  "<h2>n</h2>",
+  "<h2 id=new><a>n</a></h2>",
+  "<p id=0>n</p>",
+  "<img>",
+  "<a>n</a>",
+  "<li>n",
+  "<td>n",
+  "<pre>n</pre>",
+  "<hr><p>n</p>",
+  "<!--n--><ul></ul>",
+]
+
+fn expect_ids_kept(at: Scene) {
+  list = at.document.items
+  for text in pastes {
+    found = ids(performed(at, :paste_text(text)).editor.document.items)
+    lost = ids(list[..at.from] + list[at.to..]).filter(id => not found.has(id))
+    expect lost == [] and Set.of(found).size == found.size
+  }
+}
+
+test "a paste keeps every id that isn't selected, whichever elements have one" {
+  whole = scene(
+    each(
+      "<ol><li><p><b>a</b></p></li></ol>",
+      "<h2><a> <b></b></a><br>a</h2>",
+      "<table><tr><td><p></p></td></tr></table>",
+      "<pre><em></em></pre><figure><img></figure>",
+    )
+  ).document
+  starts =
+    List.filled_by(whole.items.size, at => at).filter(at => whole.items[at] is :open(_) | :void(_))
+  for mask in 0..1 << starts.size {
+    named = with_ids(whole, at => starts.find(at) is some(bit) and (mask >> bit) % 2 == 1)
+    for from in 0..=whole.items.size {
+      for to in from..=whole.items.size { expect_ids_kept(Scene { document: named, from, to }) }
+    }
+  }
+}
+
+test "a paste keeps every id that isn't selected, in any fragment" (
+  written: Jumble,
+  from: u8,
+  to: u8,
+  seed: u64,
+) {
+  var dice = random.new(seed)
+  for at in generated_scenes(written, from, to) {
+    expect_ids_kept(Scene { ..at, document: with_ids(at.document, _ => dice.below(3) > 0) })
+  }
 }

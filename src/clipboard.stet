@@ -48,6 +48,9 @@ pub fn paste(document: Document, caret: Size, clip: Clip) -> Edited {
     )
   }
 
+  // A link that led somewhere in the document still does.
+  claim keeps_ids(document.items, result.document.items)
+
   open = document.open_at(caret)
   var before = copy document.items[..caret], after = copy document.items[caret..]
   depth = split_depth(open, clip)
@@ -100,6 +103,12 @@ pub fn paste(document: Document, caret: Size, clip: Clip) -> Edited {
   proposed =
     with_lists_counted_on(before + after, halved[min(joined_ends, halved.size)..], before.size)
   document.changed(Change { from: 0, to: document.items.size, items: proposed, caret: before.size })
+}
+
+spec fn keeps_ids(before: [Item], after: [Item]) -> Bool {
+  every id: Text {
+    after.count(item => item.id() == id) >= before.count(item => item.id() == id)
+  }
 }
 
 spec fn spliced(

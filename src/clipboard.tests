@@ -1,5 +1,5 @@
 import ./deleting
-import ./helpers { Jumble, Scene, generated_scenes, letters, marked, scene, spelled }
+import ./helpers { Jumble, Scene, generated_scenes, ids, letters, marked, scene, spelled }
 import ./oracle
 
 fn clip_of(html: Str) -> Clip {
@@ -214,22 +214,10 @@ test "pasted text is in the elements that it was copied with, and otherwise only
   })
 }
 
-fn ids(list: [Item]) -> List<Text> {
-  list.filter_map(item => if item is :open(tag) { tag.id()?.value } else { none })
-}
-
 test "a paste leaves no id in use twice, and loses none that was there" {
-  each_paste((source, target, edited) => {
+  each_paste((_, target, edited) => {
     found = ids(edited.document.items)
     expect Set.of(found).size == found.size
-
-    // A pasted block replaces an empty one that it doesn't carry on. NOTES.md asks about that.
-    list = target.document.items
-    first = copy_range(source.document, source.from, source.to).starts.first()?.element
-    is_replaced = list.get(target.from) is some(:close(element))
-      and element != first
-      and source.document.items[source.from..source.to].any(item => item.is_block())
-    replaced = if is_replaced { ids(list[target.from - 1..target.from]) } else { [] }
-    for id in ids(list) { expect found.has(id) or replaced.has(id) }
+    for id in ids(target.document.items) { expect found.has(id) }
   })
 }

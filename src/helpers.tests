@@ -25,6 +25,10 @@ pub fn spelled(list: [Item]) -> Text {
 // Returns the characters that aren't white space.
 pub fn letters(list: [Item]) -> Text { spelled(list.filter(item => item.role() is :letter(_))) }
 
+pub fn ids(list: [Item]) -> List<Text> {
+  list.filter_map(item => if item is :open(tag) | :void(tag) { tag.id()?.value } else { none })
+}
+
 // Returns the HTML that would be saved, without its line breaks and indents.
 pub fn one_line(list: [Item]) -> Text {
   writer.write(list).lines().map(line => line.trim()).join("")

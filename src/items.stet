@@ -73,6 +73,10 @@ pub fn Item.element(self) -> Element? {
   }
 }
 
+pub fn Item.id(self) -> Text? {
+  if self is :open(tag) | :void(tag) { tag.id()?.value } else { none }
+}
+
 pub fn Item.is_block(self) -> Bool { @element() is some(element) and element.is_block() }
 
 // A browser starts a new line at this item.
