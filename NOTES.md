@@ -2,7 +2,6 @@
 
 ## Open questions
 - Where a site's rules have no place for an `<ol>`, at all or in the table cell that it's in, its items can't show their numbers. The list loses its tags like any other element, and that's listed. Should staff be warned more loudly?
-- A heading that's pasted in an empty item replaces the item, which is then no longer counted. So Enter and a paste put a heading between steps 2 and 3 and leave step 3 as it was. Any empty block that's replaced in this way loses its `id` too. Should the empty item count, as one does whose contents a repair moves out, and should a block with an `id` stay?
 - Some broken quotes can be read two ways. In `<img src="a.png>a 12" rule > 10`, the words before the second `>` are taken for attributes, as in a browser, since the tag is well formed and `title="a > b"` has to work. Should staff be warned about any value that has a `>`?
 - Enter or Ctrl-K in `<li value="5">` makes a second item 5, since staff's own edits to a list were to stay as they were. Should the new item be 6?
 - A script that has code of its own and no end tag takes the words up to the end of the next script with it, as in a browser, since a script may write another. Should those be kept, at the risk of showing code as text?
@@ -22,6 +21,7 @@
 8. A repair never changes the number of a list item.
 9. A repair never puts my text in an element that it wasn't in, other than a plain paragraph, item or cell that it needs, or the list item that it follows.
 10. When a paste is plain text, every word of it arrives as written.
+11. A paste never removes an `id` that I didn't select.
 
 ## Other rules
 **Repairs**
@@ -48,6 +48,7 @@
 - Text before the first item gets an item of its own, and the list starts one earlier. Text after a block that was moved out of the list gets an item with the number of the one before.
 - An item stays in the numbered list that a browser would put it in, even if end tags are missing or stray. A list with no end tag is taken to end with its last item.
 - What's typed or pasted between two items makes a new item, and the later ones count on from it.
+- An empty item that a paste replaces isn't counted. One that stays for its `id` is.
 - When a pasted block cuts a numbered list, the second part goes on counting from the first. If the paste ends inside a list of its own, the second part joins that one and counts on from it instead.
 
 **Headings**
@@ -63,6 +64,8 @@
 - An element that its text needs, such as a top-level `<p>`, an `<li>` or either kind of cell, can't be unwrapped. Unwrapping a list or a table makes paragraphs.
 - A block can only be renamed to a block, and a phrase to a phrase. It keeps only the attributes that apply to any element, and a cell's spans.
 - When an element is split, only the first part keeps its `id`. An `id` that's in use isn't pasted again.
+- Where a paste replaces an empty block that has an `id`, the first pasted block that keeps its tags takes it. If that has its own, the empty block stays before it. Of several empty blocks inside one another, the innermost with an `id` passes it on. Any other element that has an `id` stays, even if it's empty.
+- An `id` is selected if its element's start tag is.
 - Enter at the end of a heading starts a paragraph, in an empty last item leaves the list, and in a cell or a caption adds `<br>`.
 - A paste from the terminal is HTML only if it starts with a tag, a comment or a doctype, white space aside, or holds an HTML end tag, `<br>`, `<hr>` or `<img>`. Even then, it's plain text in `pre` or `code`, or if it has no comment and all its tags are unknown or would be removed with their contents.
 - In plain text, a blank line starts a new paragraph. White space or a `<br>` at either end of any paste keeps it apart from the text there.

@@ -2,7 +2,8 @@
 // elements around the caret are closed and reopened when it's pasted.
 part proofs/clipboard
 
-import ./document { Change, Document, Edited }
+import ./anchors { keeps_ids }
+import ./document { Change, Document, Edited, proposed_by }
 import ./element { Element }
 import ./items {
   Item, Tag, are_tags, end_tags, ends_in_word, first_seen, last_seen, seen, start_tags,
@@ -55,6 +56,7 @@ pub fn paste(document: Document, caret: Size, clip: Clip) -> Edited {
   var before = copy document.items[..caret], after = copy document.items[caret..]
   depth = split_depth(open, clip)
   (left_halves, right_halves) = split(edit before, edit after, open.size - depth)
+  paste_start = before.size
   context = if needs_context(document, open, clip) { clip.context } else { [] }
   used = ids_in(before + after)
 
@@ -102,13 +104,9 @@ pub fn paste(document: Document, caret: Size, clip: Clip) -> Edited {
   halved = document.path(caret)[depth..].first_items(min(left_halves, right_halves))
   proposed =
     with_lists_counted_on(before + after, halved[min(joined_ends, halved.size)..], before.size)
-  document.changed(Change { from: 0, to: document.items.size, items: proposed, caret: before.size })
-}
-
-spec fn keeps_ids(before: [Item], after: [Item]) -> Bool {
-  every id: Text {
-    after.count(item => item.id() == id) >= before.count(item => item.id() == id)
-  }
+  change = Change { from: 0, to: document.items.size, items: proposed, caret: before.size }
+  prove proposed_by(document, change) == change.items
+  anchors.changed_keeping_ids(document, change, paste_start)
 }
 
 spec fn spliced(
@@ -233,7 +231,7 @@ fn needs_context(document: Document, open: [Element], clip: Clip) -> Bool {
 fn ids_in(list: [Item]) -> Set<Text> {
   var used = Set<Text>()
   for item in list {
-    if item is :open(tag) | :void(tag) and tag.id() is some(id) { used.add(id.value) }
+    if item.id() is some(id) { used.add(id) }
   }
 
   used

@@ -2,6 +2,7 @@
 import ./element { Element }
 import ./fixes { Repair }
 import ./items { Item, Tag, fits, is_sound, left_open, step_over, words }
+import ./planner { Exceptions }
 import ./reader { Source }
 import ./repair
 import ./rules { Rules }
@@ -25,12 +26,13 @@ pub fn open(rules: Rules, source: Source) -> (Document, List<Repair>) {
 
   repaired = repair.repair(rules, source.items)
   found = repaired.fixes.map(((at, fix)) => Repair { line: source.lines[at], fix })
-  document = rebuilt(rules, spacing.tidy(repaired.items), 0, Set()).document
+  document = rebuilt(rules, spacing.tidy(repaired.items), 0, Exceptions {}).document
   (document, (source.repairs + found).sorted_by(each => each.line))
 }
 
-// Makes a change, and repairs whatever it would have broken.
-pub fn Document.changed(self, change: Change) -> Edited {
+// Makes a change, and repairs whatever it would have broken. `anchors` are positions in the list
+// that results, of elements that have to stay even if they're left empty.
+pub fn Document.changed(self, change: Change, anchors: Set<Size> = Set()) -> Edited {
   claim identical(result.document.rules, @rules)
   claim words(result.document.items) == words(proposed_by(self, change))
 
@@ -42,7 +44,10 @@ pub fn Document.changed(self, change: Change) -> Edited {
   var proposed = copy @items[..change.from]
   proposed.extend(change.items)
   proposed.extend(@items[change.to..])
-  if not @admits(change) { return rebuilt(@rules, proposed, change.caret, Set()) }
+  if not @admits(change) {
+    return rebuilt(@rules, proposed, change.caret, Exceptions { anchors })
+  }
+
   Edited { document: Document { rules: @rules, items: proposed }, caret: change.caret }
 }
 
@@ -55,13 +60,13 @@ pub spec fn proposed_by(document: Document, change: Change) -> [Item] {
 pub fn Document.without_tags(self, starts: Set<Size>, caret: Size) -> Edited {
   claim identical(result.document.rules, @rules) and words(result.document.items) == words(@items)
 
-  rebuilt(@rules, @items, caret, starts)
+  rebuilt(@rules, @items, caret, Exceptions { unwanted: starts })
 }
 
-fn rebuilt(rules: Rules, list: [Item], caret: Size, unwanted: Set<Size>) -> Edited {
+fn rebuilt(rules: Rules, list: [Item], caret: Size, exceptions: Exceptions) -> Edited {
   claim identical(result.document.rules, rules) and words(result.document.items) == words(list)
 
-  repaired = repair.repair(rules, list, caret, unwanted, is_edit: true)
+  repaired = repair.repair(rules, list, caret, exceptions, is_edit: true)
   Edited { document: Document { rules, items: repaired.items }, caret: repaired.caret }
 }
 

@@ -25,9 +25,14 @@ type Opened {
 // there's something to put in it.
 type Waiting { tag: Frozen<Tag>, origin: Size, was_open: Bool }
 
-// Start tags that get special treatment, by their positions. `unwanted` ones are left out, and
-// `late` ones wait until there's something to put in them.
-pub data Exceptions { unwanted: Set<Size> = Set(), late: Set<Size> = Set() }
+// Start tags that get special treatment, by their positions. `unwanted` ones are left out, though
+// not their contents. `late` ones wait until there's something to put in them, and `anchors` stay
+// even if there's nothing.
+pub data Exceptions {
+  unwanted: Set<Size> = Set(),
+  late: Set<Size> = Set(),
+  anchors: Set<Size> = Set(),
+}
 
 pub type Planner {
   rules: read Rules,
@@ -202,7 +207,8 @@ fn Planner.reopenable(self, origin: Size) -> Waiting? {
 // A phrase between blocks belongs inside whichever block gets its text. An empty one that has
 // attributes can't wait for that, and may be the target of a link.
 fn Planner.should_wait(self, tag: Tag) -> Bool {
-  is_anchor = @partners[@at] == @at + 1 and not tag.attributes.is_empty()
+  is_anchor =
+    @exceptions.anchors.has(@at) or (@partners[@at] == @at + 1 and not tag.attributes.is_empty())
   not tag.element.is_block()
     and (not @rules.holds_text(@open.last()) or @is_after_item())
     and @rules.mentions(tag.element)
@@ -270,7 +276,7 @@ fn Planner.limit_of(self, origin: Size) -> Size? {
 
 fn Planner.add_void(edit self, tag: Frozen<Tag>) {
   // A line break between blocks is only there for spacing, and doesn't deserve a paragraph.
-  is_spacing = tag.element is :br
+  is_spacing = @is_plain_break(tag.element)
     and (@is_after_item() or not (@rules.holds_text(@open.last()) or @rules.allows(@open, :br)))
   if not is_spacing and @make_room_for(tag.element) {
     @moves.push(:void(tag))
@@ -279,6 +285,11 @@ fn Planner.add_void(edit self, tag: Frozen<Tag>) {
     @note(@at, :removed(tag.element))
     @leave_out(tag.element)
   }
+}
+
+// A line break that's an anchor is kept as a picture is.
+fn Planner.is_plain_break(self, element: Element) -> Bool {
+  element is :br and not @exceptions.anchors.has(@at)
 }
 
 // Where a block's tag is left out, a paragraph that has no end tag of its own ends there.
@@ -311,7 +322,7 @@ fn Planner.make_room_for(edit self, element: Element) -> Bool {
 
   // A picture is worth a paragraph of its own. Other things in a line are only worth splitting a
   // phrase for.
-  if element.kind() is :object and element is not :br {
+  if element.kind() is :object and not @is_plain_break(element) {
     @reopen_blocks(none)
     if not @make_room(element) { return false }
     @reopen_phrases()

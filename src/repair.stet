@@ -15,14 +15,13 @@ pub data Repaired { items: List<Item>, fixes: List<(Size, Fix)>, caret: Size }
 // has the start tags that were opened too soon.
 type Attempt { repaired: Repaired, origins: Map<Size, Size>, too_soon: Set<Size> }
 
-// `caret` is a position in the source to keep track of. The elements whose start tags are at the
-// `unwanted` positions are left out, though not their contents. `is_edit` says that the source is
-// an edit to a sound document, so content between a list's items is a new item.
+// `caret` is a position in the source to keep track of. `is_edit` says that the source is an edit
+// to a sound document, so content between a list's items is a new item.
 pub fn repair(
   rules: Rules,
   source: [Item],
   caret: Size = 0,
-  unwanted: Set<Size> = Set(),
+  exceptions: Exceptions = Exceptions {},
   is_edit: Bool = false,
 ) -> Repaired {
   claim is_sound(rules, result.items)
@@ -30,11 +29,11 @@ pub fn repair(
 
   outline = if is_edit { Lists {} } else { lists.find(source) }
   partners = pairing.partners(source, outline.last_items())
-  var attempt = rebuild(rules, source, partners, outline, caret, Exceptions { unwanted })
+  var attempt = rebuild(rules, source, partners, outline, caret, exceptions)
   if not attempt.too_soon.is_empty() {
     // The first try left empty elements behind, as for the b in <p><b><h2>, so open those later.
-    exceptions = Exceptions { unwanted, late: attempt.too_soon }
-    attempt = rebuild(rules, source, partners, outline, caret, exceptions)
+    late = attempt.too_soon.difference(exceptions.anchors)
+    attempt = rebuild(rules, source, partners, outline, caret, Exceptions { ..exceptions, late })
   }
 
   var repaired = take attempt.repaired

@@ -1,0 +1,39 @@
+import ./clipboard
+import ./helpers { marked, scene }
+import ./importing
+
+fn pasted(text: Str, target: Str) -> Text {
+  at = scene(target)
+  marked(clipboard.paste(at.document, at.from, importing.clip_for(at.document, at.from, text).0))
+}
+
+test "the id goes to the first block that arrives, and the other attributes don't" {
+  expect pasted("<hr><p>n</p>", "<p id=s hidden>|</p>") == "<hr id=s><p>n</p>|"
+  expect pasted("<hr><p>n</p>", "<table><tr><td><p id=s>|</p></td></tr></table>")
+    == "<table><tr><td><p id=s>n</p>|</td></tr></table>"
+}
+
+test "a pasted id that's in use doesn't count as the block's own" {
+  expect pasted("<h2 id=s>n</h2>", "<h2 id=s>|</h2>") == "<h2 id=s>n</h2>|"
+  expect pasted("<h2 id=t>n</h2>", "<p id=s>|</p><hr id=t>") == "<h2 id=s>n</h2>|<hr id=t>"
+}
+
+test "an id is passed on even if a later element has it too" {
+  expect pasted("<h2>n</h2>", "<p id=s>|</p><hr id=s>") == "<h2 id=s>n</h2>|<hr id=s>"
+}
+
+test "of several empty blocks, the innermost passes on its id and the others stay" {
+  expect pasted("<h2>n</h2>", "<ul id=u><li id=s>|</li></ul>") == "<ul id=u></ul><h2 id=s>n</h2>|"
+}
+
+test "a phrase or a line break that has an id stays, in its block" {
+  expect pasted("<hr>", "<p id=s><a id=t>|</a></p>") == "<p id=s><a id=t></a></p><hr>|"
+  expect pasted("<hr>", "<p id=s>|<br id=t></p>") == "<hr>|<p id=s><br id=t></p>"
+}
+
+test "an empty item is only counted if it stays" {
+  list = "<ol><li>a</li><li id=s>|</li><li>c</li></ol>"
+  expect pasted("<hr>", list) == "<ol><li>a</li></ol><hr id=s>|<ol start=2><li>c</li></ol>"
+  expect pasted("<hr id=t>", list)
+    == "<ol><li>a</li><li id=s></li></ol><hr id=t>|<ol start=3><li>c</li></ol>"
+}
