@@ -4,7 +4,7 @@ import html
 import random
 import ./document
 import ./element { Element }
-import ./helpers { Jumble, rule_sets, spelled }
+import ./helpers { Jumble, one_line, rule_sets, spelled }
 import ./oracle
 import ./reader
 import ./rules { Rules }
@@ -302,4 +302,11 @@ test "a file is read wholly as Windows-1252 unless it's mostly UTF-8, or says it
     expect spelled(source.items) == file.map(byte => html.unescape("&#{byte};")).join("")
     expect listed == ["Read the whole file as Windows-1252"]
   }
+}
+
+test "a link keeps its text despite a slash, if it has an end tag" {
+  site = rules.built_in()
+  (opened, repairs) = document.open(site, reader.read(`<p><a href="x"/>text</a> more</p>`))
+  expect one_line(opened.items) == `<p><a href="x">text</a> more</p>` and repairs.size == 1
+  expect saved(site, `<p><a name="x"/>text</p>`).trim() == `<p><a name="x"></a>text</p>`
 }
