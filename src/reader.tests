@@ -167,3 +167,24 @@ test "any jumble of markup can be read" (choices: List<u8>) {
   source = read(choices.map(choice => pieces[choice % pieces.size]).join(""))
   expect source.lines.size == source.items.size
 }
+
+// Each is written as on the left, and means what's on the right.
+const links: List<(Text, Text)> = [
+  ("<a href='1'/>x</a>", "[a href=1]x[/a]"),
+  ("<A href=2 /></A>", "[a href=2][/a]"),
+  ("<a href='3'/><h2>x</h2><img></a>", "[a href=3][h2]x[/h2][img][/a]"),
+  ("<a href='4'/>x<a id=n></a>x</a>", "[a href=4]x[a id=n][/a]x[/a]"),
+  ("<a href='5'>x</a>", "[a href=5]x[/a]"),
+  ("<a href='6'>x<a id='n'/>x</a>", "[a href=6]x[a id=n][/a]x[/a]"),
+  ("<a id='n'/>x", "[a id=n][/a]x"),
+  ("<a id='n'/><!--</a>-->", "[a id=n][/a][!</a>]"),
+  ("<b/>x</b>", "[b][/b]x[/b]"),
+]
+
+test "each link holds just its own text, whichever others are near, and each slash is listed" {
+  chosen = List.filled_by(3, _ => copy links[each(0..links.size)])
+  written = chosen.map(link => copy link.0).join("")
+  (found, fixes) = reading(written)
+  expect found == chosen.map(link => copy link.1).join("")
+  expect fixes.size == written.count("/>")
+}
