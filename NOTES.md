@@ -33,6 +33,7 @@
 - If one of those four has no end tag, what follows it is kept. That goes too for a `style`, a `title` or a `script` with a `src`, if another starts before it ends.
 - An unfinished tag or comment, a tag that has an `=` with no name before it, or something like `</ b>` or `<ann@example.edu>`, is kept as text. An unclosed quote is closed at the next `>`, but if another tag starts before that, its tag is unfinished.
 - A quote counts as unclosed if the next one is inside a later tag or comment, or comes after the element's own end tag, or comes after a `>` and isn't followed by a space or the tag's end. Otherwise all that's between them is the value, as in a browser.
+- `<a/>` is an empty link, unless the `</a>` that it would have without its slash would otherwise be stray. Then the slash is ignored, and that's listed. Of several that could have that `</a>`, the nearest does.
 - A phrase such as `<b>` that's never closed ends with its block. One that overlaps others is closed and reopened.
 - A block that's never closed ends no later than it does in a browser. If it's still empty when another block displaces it, it's removed.
 - A block that doesn't belong is moved out of a paragraph or a list, but in a table cell it loses its tags instead.

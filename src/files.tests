@@ -307,6 +307,7 @@ test "a file is read wholly as Windows-1252 unless it's mostly UTF-8, or says it
 test "a link keeps its text despite a slash, if it has an end tag" {
   site = rules.built_in()
   (opened, repairs) = document.open(site, reader.read(`<p><a href="x"/>text</a> more</p>`))
-  expect one_line(opened.items) == `<p><a href="x">text</a> more</p>` and repairs.size == 1
+  expect one_line(opened.items) == `<p><a href="x">text</a> more</p>`
+  expect repairs[..] is [repair] and repair.fix is :ignored_slash
   expect saved(site, `<p><a name="x"/>text</p>`).trim() == `<p><a name="x"></a>text</p>`
 }

@@ -36,12 +36,14 @@ const blanks = ascii_set(" \t\n\x0c")
 const between_attributes = ascii_set(" \t\n\x0c/")
 
 // `unended` has the elements, and `<!--`, that are known to have no end in the rest of the text.
-// `sample` is the one that's being read, if any.
+// `sample` is the one that's being read, if any. `slashes` has the position of the end tag that
+// each `<a/>` was given, and that of its repair.
 type Reader {
   source: Source = Source {},
   line: Int = 1,
   unended: Set<Text> = Set(),
   sample: Sample? = none,
+  slashes: Map<Size, Size> = Map(),
 }
 
 pub fn read(written: Str) -> Source {
@@ -53,7 +55,39 @@ pub fn read(written: Str) -> Source {
     rest = rest[size..]
   }
 
-  with_boxes_apart(take reader.source)
+  with_boxes_apart(with_links_whole(take reader.source, reader.slashes))
+}
+
+// Takes back the end tag that an `<a/>` was given, if its own would otherwise be stray.
+fn with_links_whole(take source: Source, slashes: Map<Size, Size>) -> Source {
+  if slashes.is_empty() { return source }
+
+  var open_links = 0, emptied = List<Size>(), spare = Set<Size>()
+  for at, item in source.items {
+    if item.element() != :a { continue }
+    if item is :open(_) {
+      open_links += 1
+    } else if open_links > 0 {
+      open_links -= 1
+
+      // Inside another link, the next end tag is that one's.
+      if slashes.has(at) and open_links == 0 { emptied.push(at) }
+    } else if emptied.pop() is some(given) {
+      spare.add(given)
+    }
+  }
+
+  var kept = List<Item>(), lines = List<Int>()
+  for at, item in source.items {
+    if spare.has(at) {
+      source.repairs[slashes[at]].fix = :ignored_slash
+    } else {
+      kept.push(item)
+      lines.push(source.lines[at])
+    }
+  }
+
+  Source { ..source, items: kept, lines }
 }
 
 // Adds a space wherever only a box's tag parts two words, so that they stay apart if that's
@@ -435,6 +469,7 @@ fn Reader.add_start_tag(edit self, name: Str, written: Str) {
 
   @add(items.start(Tag { element, attributes }))
   if scan.is_self_closing(written.bytes[1..]) and not element.is_void() {
+    if element is :a { @slashes[@source.items.size] = @source.repairs.size }
     @note(:expanded(element))
     @add(:close(element))
   }
