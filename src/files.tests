@@ -311,3 +311,9 @@ test "a link keeps its text despite a slash, if it has an end tag" {
   expect repairs[..] is [repair] and repair.fix is :ignored_slash
   expect saved(site, `<p><a name="x"/>text</p>`).trim() == `<p><a name="x"></a>text</p>`
 }
+
+test "a figure's picture keeps its link" {
+  file = `<figure><a href="big.jpg"><img src="s.jpg" alt="Quad"></a><figcaption>Quad</figcaption></figure>`
+  (opened, repairs) = document.open(rules.built_in(), reader.read(file))
+  expect one_line(opened.items) == file and repairs.is_empty()
+}
