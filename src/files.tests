@@ -4,7 +4,7 @@ import html
 import random
 import ./document
 import ./element { Element }
-import ./helpers { Jumble, one_line, rule_sets, spelled }
+import ./helpers { Jumble, jumble, one_line, rule_sets, spelled }
 import ./oracle
 import ./reader
 import ./rules { Rules }
@@ -315,5 +315,15 @@ test "a link keeps its text despite a slash, if it has an end tag" {
 test "a figure's picture keeps its link" {
   file = `<figure><a href="big.jpg"><img src="s.jpg" alt="Quad"></a><figcaption>Quad</figcaption></figure>`
   (opened, repairs) = document.open(rules.built_in(), reader.read(file))
+  expect one_line(opened.items) == file and repairs.is_empty()
+}
+
+test "whatever a paragraph may hold opens in a figure with nothing to repair" (written: Jumble) {
+  site = rules.built_in()
+  line =
+    document.open(site, reader.read(jumble(written))).0.items.filter(item => not item.is_block())
+  contents = one_line(line)
+  file = "<figure>{contents}<figcaption>c</figcaption>{contents}</figure>"
+  (opened, repairs) = document.open(site, reader.read(file))
   expect one_line(opened.items) == file and repairs.is_empty()
 }
