@@ -37,6 +37,12 @@ test "list items bring their list if they need one" {
   expect pasted(source, "<ul><li>x|y</li></ul>") == "<ul><li>xb</li><li>c|y</li></ul>"
 }
 
+test "a picture and its caption bring their figure" {
+  expect pasted("<figure>|<img><figcaption>a</figcaption>|</figure>", "<p>x|y</p>")
+    == "<p>x</p><figure><img><figcaption>a</figcaption></figure>|<p>y</p>"
+  expect pasted("<figure>|<img>|</figure>", "<p>x|y</p>") == "<p>x<img>|y</p>"
+}
+
 test "a numbered list that a paste splits goes on counting" {
   target = "<ol start=4><li>x|y</li><li>z</li></ol>"
   expect pasted("<ol><li>a|b</li></ol><h2>c|d</h2>", target)

@@ -175,3 +175,9 @@ test "text that's between an em's tags stays in it, however the others cut acros
     expect marks.join("") == letters(repaired)
   }
 }
+
+test "a figure that's added for a caption takes in a picture, but no text" {
+  caption = "<figcaption>a</figcaption>"
+  expect saved("{caption}<img>b") == "<figure>{caption}<img></figure><p>b</p>"
+  expect saved("{caption} <b>b</b>c") == "<figure>{caption}</figure><p><b>b</b>c</p>"
+}

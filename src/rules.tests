@@ -7,6 +7,7 @@ test "the built-in rules say what may go where" {
   rules = built_in()
   expect rules.paragraph == :p
   expect rules.allowed([:ul]) == [Element.li]
+  expect rules.allowed([:figure])[..2] == [Element.img, Element.figcaption]
   expect rules.allows([:ul, :li], :p) and not rules.allows([:p], :p) and not rules.allows([], :em)
   expect rules.holds_text(:li) and not rules.holds_text(:ul) and not rules.holds_text(none)
   expect rules.mentions(:td) and not rules.mentions(:font)

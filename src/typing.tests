@@ -36,6 +36,11 @@ test "Enter after a heading or a term, or between blocks, starts ordinary text" 
   expect after_enter("<hr>|<hr>") == "<hr><p>|</p><hr>"
 }
 
+test "Enter beside a figure's picture starts a caption" {
+  expect after_enter("<figure><img>|</figure>")
+    == "<figure><img><figcaption>|</figcaption></figure>"
+}
+
 test "Enter in an empty last item leaves the list" {
   expect after_enter("<ul><li>a</li><li>|</li></ul>") == "<ul><li>a</li></ul><p>|</p>"
   expect after_enter("<ul><li>|</li></ul>") == "<p>|</p>"
