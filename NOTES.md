@@ -7,7 +7,6 @@
 - A script that has code of its own and no end tag takes the words up to the end of the next script with it, as in a browser, since a script may write another. Should those be kept, at the risk of showing code as text?
 - Unknown tags don't keep words apart, so the labels in `<svg><text>2019</text><text>2020</text></svg>` become one word. Should the editor know SVG's and MathML's elements?
 - Text that stands directly in a table gets a cell where it was written, but a browser shows it above the table. Which order should be kept?
-- A link is lost, though that's listed, in `<a href="x"/>text</a>`, which is read as an empty link, and around the picture in a `figure`, where the built-in rules allow none. Should either keep it?
 - Nesting has no limit. If each of 2,000 nested lists has a block that must be moved out, they're all reopened each time, so a file of 40 KB can take 6 s or more to open, and over a gigabyte. Should deep nesting be flattened or refused?
 
 ## Rules that must always hold
@@ -67,7 +66,7 @@
 - When an element is split, only the first part keeps its `id`. An `id` that's in use isn't pasted again.
 - Where a paste replaces an empty block that has an `id`, the first pasted block that keeps its tags takes it. If that has its own, the empty block stays before it. Of several empty blocks inside one another, the innermost with an `id` passes it on. Any other element that has an `id` stays, even if it's empty.
 - An `id` is selected if its element's start tag is.
-- Enter at the end of a heading starts a paragraph, in an empty last item leaves the list, and in a cell or a caption adds `<br>`.
+- Enter at the end of a heading starts a paragraph, in an empty last item leaves the list, and in a cell or a caption adds `<br>`. Directly in a figure, with no word at the caret, it starts a caption.
 - A paste from the terminal is HTML only if it starts with a tag, a comment or a doctype, white space aside, or holds an HTML end tag, `<br>`, `<hr>` or `<img>`. Even then, it's plain text in `pre` or `code`, or if it has no comment and all its tags are unknown or would be removed with their contents.
 - In plain text, a blank line starts a new paragraph. White space or a `<br>` at either end of any paste keeps it apart from the text there.
 - An item, a row or a cell that's pasted from the terminal only gets a list or a table of its own if the caret isn't in one that may hold it.

@@ -13,7 +13,7 @@ import ./numbering
 import ./seams
 
 // `items` are what was selected. `starts` and `ends` are the elements that its two ends cut,
-// outermost first. `context` is the list or table that they were parts of, if any.
+// outermost first. `context` is the list, table or figure that they were parts of, if any.
 pub data Clip {
   items: List<Item>,
   starts: List<Tag> = [],
@@ -30,7 +30,10 @@ pub fn copy_range(document: Document, from: Size, to: Size) -> Clip {
 
   shared = document.path(to).count(start => start < from)
   around = document.open_at(from)[..shared]
-  context_start = around.find_last_where(element => document.rules.holds_text(element)) else -1
+  context_start = around.find_last_where(element => {
+    document.rules.holds_text(element) and element is not :figure
+  }) else -1
+
   Clip {
     items: document.items[from..to],
     starts: document.path(from)[shared..].map(start => document.tag(start)),

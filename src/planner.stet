@@ -19,6 +19,7 @@ type Opened {
   content_before: Int,
   latest_origin: Int,  // of this element and those around it, or -1
   loose_content: Size? = none,
+  is_for_part: Bool = false,  // it was added, as a figure is around a caption
 }
 
 // An element that the source has open, but that the output doesn't for now. It's opened when
@@ -305,6 +306,13 @@ fn Planner.leave_out(edit self, element: Element) {
 
 fn Planner.prepare_for_text(edit self) {
   if @is_ready_for_text { return }
+
+  // What was only added for a caption or the like doesn't take in the text that follows.
+  depth = @block_depth()
+  if depth > 0 and @stack[depth - 1].is_for_part and @rules.holds_text(@open[depth - 1]) {
+    @close_early(depth - 1)
+  }
+
   @reopen_blocks(none)
   _ = @make_room(none)  // The top always has room for text.
   @reopen_phrases()
@@ -358,7 +366,7 @@ fn Planner.make_room(edit self, content: Element?) -> Bool {
     is_added = depth > 0 and @stack[depth - 1].origin is none
     if not is_added and wrappers.find(@rules, @open[..depth], content) is some(path) {
       @close_early(depth)
-      for element in path { @add_wrapper(element) }
+      for element in path { @add_wrapper(element, content) }
 
       return true
     }
@@ -370,7 +378,7 @@ fn Planner.make_room(edit self, content: Element?) -> Bool {
 }
 
 // An item that's added after another is the rest of that one, and has its number.
-fn Planner.add_wrapper(edit self, element: Element) {
+fn Planner.add_wrapper(edit self, element: Element, content: Element?) {
   if element is :li
       and @stack.last()?.origin is some(list)
       and @lists.item_before(list, @at) is some(previous) {
@@ -379,6 +387,7 @@ fn Planner.add_wrapper(edit self, element: Element) {
 
   @note(@at, :added(element))
   @push(Frozen.of(Tag { element }), none)
+  @stack[@stack.size - 1].is_for_part = wrappers.containers_for(content).has(element)
 }
 
 fn Planner.accepts(self, depth: Size, content: Element?) -> Bool {

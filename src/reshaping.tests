@@ -62,7 +62,7 @@ test "unwrapping anything in a row leaves the later cells in their columns" {
 
 test "a new name has to fit its place and its contents" {
   expect names_for("<ul>|<li>a</li></ul>") == "ol"
-  expect names_for("<p>a|<img></p>") == "h2 h3 h4 h5 h6 h1"
+  expect names_for("<p>a|<img></p>") == "h2 h3 h4 h5 h6 h1 figure"
   expect names_for("<pre><em>|<a>a</a></em></pre>") == "strong code"
   expect names_for("<ul><li>a|</li></ul>") == ""
 }

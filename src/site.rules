@@ -28,4 +28,4 @@ thead tbody tfoot: tr
 tr: td th
 td th: $inline p ul ol
 caption figcaption: $inline
-figure: img figcaption
+figure: img figcaption $inline

@@ -17,6 +17,14 @@ pub fn enter(document: Document, caret: Size) -> Edited {
   open = document.open_at(caret)
   if not document.rules.holds_text(open.last()) { return start_text(document, caret, caret, open) }
 
+  // Splitting a figure beside its picture would part that from the caption.
+  if open.last() == :figure
+      and document.rules.allows(open, :figcaption)
+      and last_seen(document.items[..caret]) is not :letter(_)
+      and first_seen(document.items[caret..]) is not :letter(_) {
+    return wrapping.insert(document, caret, Tag { element: :figcaption })
+  }
+
   block = open.last_where(element => element.is_block())
   if block == :pre { return type_char(document, caret, '\n') }
   if block is some(element) and can_repeat(element) {

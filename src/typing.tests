@@ -17,9 +17,14 @@ test "a letter gets whatever elements it needs" {
   expect typed("<p>a|b</p>", '&') == "<p>a&|b</p>"
   expect typed("|", 'x') == "<p>x|</p>"
   expect typed("<ul>|<li>a</li></ul>", 'x') == "<ul><li>x|</li><li>a</li></ul>"
-  expect typed("<figure>|<img></figure>", 'x')
-    == "<figure><figcaption>x|</figcaption><img></figure>"
+  expect typed("<figure>|<img></figure>", 'x') == "<figure>x|<img></figure>"
   expect typed("<p>a</p>|", ' ') == "<p>a</p>|"
+}
+
+test "a letter makes a caption where the rules let a figure hold no text" {
+  at = scene("<figure>|<img></figure>", rule_sets()[2])
+  expect marked(type_char(at.document, at.from, 'x'))
+    == "<figure><figcaption>x|</figcaption><img></figure>"
 }
 
 test "Enter splits the block, and the phrases in it" {
@@ -39,6 +44,7 @@ test "Enter after a heading or a term, or between blocks, starts ordinary text" 
 test "Enter beside a figure's picture starts a caption" {
   expect after_enter("<figure><img>|</figure>")
     == "<figure><img><figcaption>|</figcaption></figure>"
+  expect after_enter("<figure>a|b</figure>") == "<figure>a</figure><figure>|b</figure>"
 }
 
 test "Enter in an empty last item leaves the list" {

@@ -13,7 +13,7 @@ const containers: List<Element> = [:ul, :ol, :dl, :table, :colgroup, :figure, :d
 pub fn find(rules: Rules, open: [Element], content: Element?) -> List<Element>? {
   var usual = copy fillers
   if rules.paragraph is some(paragraph) { usual.push_unique(paragraph) }
-  if content is some(element) and is_part(element) { usual.extend(containers) }
+  usual.extend(containers_for(content))
   if search(rules, open, content, usual) is some(path) { return path }
 
   // Under unusual rules, any block is better than having nowhere to type.
@@ -56,6 +56,10 @@ fn obeys_bans(rules: Rules, open: [Element], path: [Element], content: Element?)
 
   element = content else return true
   rules.allows(stack, element)
+}
+
+pub fn containers_for(content: Element?) -> [Element] {
+  if content is some(element) and is_part(element) { containers } else { [] }
 }
 
 fn is_part(element: Element) -> Bool {
