@@ -173,3 +173,8 @@ test "a paste keeps every id that isn't selected, in any fragment" (
     expect_ids_kept(Scene { ..at, document: with_ids(at.document, _ => dice.below(3) > 0) })
   }
 }
+
+test "only the first part of an item that's split keeps its value" {
+  expect saved_after(`<ol><li value="5">a|b</li><li>c</li></ol>`, each(Edit.enter, Edit.split))
+    == `<ol><li value="5">a</li><li>b</li><li>c</li></ol>`
+}
