@@ -1,5 +1,6 @@
 // Edits as they're asked for, with whatever is selected.
 import random
+import ./browser
 import ./helpers {
   Jumble, Scene, generated_scenes, ids, spelled, letters, one_line, rule_sets, scene,
 }
@@ -177,4 +178,24 @@ test "a paste keeps every id that isn't selected, in any fragment" (
 test "only the first part of an item that's split keeps its value" {
   expect saved_after(`<ol><li value="5">a|b</li><li>c</li></ol>`, each(Edit.enter, Edit.split))
     == `<ol><li value="5">a</li><li>b</li><li>c</li></ol>`
+}
+
+test "an item that's split anywhere is followed by the next number" {
+  (list, step) = each(("<ol>", 1), ("<ol reversed>", -1))
+  contents = each("", "ab", "<b>a<i>b</i></b>c", "a<p>b</p>")
+  action = each(Edit.enter, Edit.split)
+  whole = scene("{list}<li value=5 title=t>{contents}</li><li title=t></li></ol>").document
+  for from in 2..whole.end_of(1) {
+    for to in from..whole.end_of(1) {
+      app = performed(Scene { document: whole, from, to }, action)
+      for index, item in browser.show(app.editor.document.items).items {
+        expect item == browser.Numbered { title: "t", number: 5 + index * step }
+      }
+    }
+  }
+}
+
+test "both parts keep a value that isn't an item's number" {
+  at = scene("<p><data value=5>a|b</data></p>", rules.parse("top: p\np data: text data"))
+  expect performed(at, each(Edit.enter, Edit.split)).html().count(`value="5"`) == 2
 }
