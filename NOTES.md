@@ -3,7 +3,6 @@
 ## Open questions
 - Where a site's rules have no place for an `<ol>`, at all or in the table cell that it's in, its items can't show their numbers. The list loses its tags like any other element, and that's listed. Should staff be warned more loudly?
 - Some broken quotes can be read two ways. In `<img src="a.png>a 12" rule > 10`, the words before the second `>` are taken for attributes, as in a browser, since the tag is well formed and `title="a > b"` has to work. Should staff be warned about any value that has a `>`?
-- Enter or Ctrl-K in `<li value="5">` makes a second item 5, since staff's own edits to a list were to stay as they were. Should the new item be 6?
 - A script that has code of its own and no end tag takes the words up to the end of the next script with it, as in a browser, since a script may write another. Should those be kept, at the risk of showing code as text?
 - Unknown tags don't keep words apart, so the labels in `<svg><text>2019</text><text>2020</text></svg>` become one word. Should the editor know SVG's and MathML's elements?
 - Text that stands directly in a table gets a cell where it was written, but a browser shows it above the table. Which order should be kept?
@@ -43,7 +42,8 @@
 **Lists**
 - An item's number is the one that a browser shows, counting `start`, `reversed` and `value` and leaving out `hidden` items. Styles aren't looked at.
 - Where a list is closed and reopened, a part gets a `start` if its numbers would otherwise change. An item gets a `value` only where a `start` can't do that. Both are listed as repairs.
-- Both halves of an item that's cut show its number, and an item whose contents are all moved out is still counted.
+- Both halves of an item that a repair or a paste cuts show its number, and an item whose contents are all moved out is still counted.
+- When Enter or Ctrl-K splits an item, only the first part keeps its `value`.
 - Content that stands directly in a list of either kind joins the item before it, if the rules allow it there and that item isn't hidden. That's listed as a repair. A `<br>` between items is removed.
 - Text before the first item gets an item of its own, and the list starts one earlier. Text after a block that was moved out of the list gets an item with the number of the one before.
 - An item stays in the numbered list that a browser would put it in, even if end tags are missing or stray. A list with no end tag is taken to end with its last item.

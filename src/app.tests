@@ -184,18 +184,20 @@ test "an item that's split anywhere is followed by the next number" {
   (list, step) = each(("<ol>", 1), ("<ol reversed>", -1))
   contents = each("", "ab", "<b>a<i>b</i></b>c", "a<p>b</p>")
   action = each(Edit.enter, Edit.split)
-  whole = scene("{list}<li value=5 title=t>{contents}</li><li title=t></li></ol>").document
+  whole = scene("{list}<li value=5>{contents}</li><li></li></ol>").document
   for from in 2..whole.end_of(1) {
     for to in from..whole.end_of(1) {
       app = performed(Scene { document: whole, from, to }, action)
       for index, item in browser.show(app.editor.document.items).items {
-        expect item == browser.Numbered { title: "t", number: 5 + index * step }
+        expect item.number == 5 + index * step
       }
     }
   }
 }
 
-test "both parts keep a value that isn't an item's number" {
+test "both parts keep their other attributes, and a value that isn't an item's number" {
+  action = each(Edit.enter, Edit.split)
+  expect saved_after("<ol><li value=5 title=t>a|b</li></ol>", action).count(`title="t"`) == 2
   at = scene("<p><data value=5>a|b</data></p>", rules.parse("top: p\np data: text data"))
-  expect performed(at, each(Edit.enter, Edit.split)).html().count(`value="5"`) == 2
+  expect performed(at, action).html().count(`value="5"`) == 2
 }

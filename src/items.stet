@@ -36,6 +36,11 @@ pub fn Tag.without(self, name: Str) -> Tag {
 // Returns the tag for another part of the same element. An id may only be used once on a page.
 pub fn Tag.without_id(self) -> Tag { @without("id") }
 
+// The same for a part that's split off to be an element of its own. A new item has the next number.
+pub fn Tag.split_off(self) -> Tag {
+  if @element is :li { @without_id().without("value") } else { @without_id() }
+}
+
 // `void` is an element that has no end tag, such as br.
 pub type Item =
   | char(Char)

@@ -207,7 +207,7 @@ pub fn split(document: Document, caret: Size) -> Edited {
   start = document.path(caret).last()
     else fail Refusal { message: "There's no element here to split" }
   tag = document.tag(start)
-  seam = end_tags([tag.element]) + [items.start(tag.without_id())]
+  seam = end_tags([tag.element]) + [items.start(tag.split_off())]
   prove document.items == before + after
   prove if not tag.element.separates_words() {
     words(before + seam + after) == words(before + after)

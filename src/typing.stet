@@ -90,6 +90,6 @@ fn split_block(document: Document, caret: Size) -> Edited {
     return start_text(document, at, at + 1, outside)
   }
 
-  seam = end_tags(halves.map(tag => tag.element)) + halves.map(tag => items.start(tag.without_id()))
+  seam = end_tags(halves.map(tag => tag.element)) + halves.map(tag => items.start(tag.split_off()))
   document.changed(Change { from: at, to: at, items: seam, caret: at + seam.size })
 }
