@@ -327,3 +327,8 @@ test "whatever a paragraph may hold opens in a figure with nothing to repair" (w
   (opened, repairs) = document.open(site, reader.read(file))
   expect one_line(opened.items) == file and repairs.is_empty()
 }
+
+test "a chart's labels don't become one word" {
+  chart = "<svg><text>20<tspan>19</tspan></text><text>2020</text></svg>"
+  expect saved(rules.built_in(), chart) == "<p>2019 2020</p>\n"
+}
