@@ -50,6 +50,12 @@ const whole_pieces: List<(Text, Text)> = [
   ("</b>", ""),
   ("<b>% > %</b>", "% > %"),
   ("<o:p>%</o:p>", "%"),
+  ("<svg><text>%<tspan>%</tspan></text><TEXT x=1><a>%</a></TEXT></svg>", " %% % "),
+  ("<svg><svg></svg><g><text>%</text></g></svg>", " % "),
+  ("<svg><path/></svg>", ""),
+  ("<svg/>", ""),
+  ("</svg>", ""),
+  ("%<text>%</text>", "%%"),
   (`<a href="/x?a=1&copy=2">%</a>`, "%"),
   (`<a title="no > no">%`, "%"),
   (`<a title='no > 12" no'>%`, "%"),
