@@ -4,7 +4,6 @@
 - Where a site's rules have no place for an `<ol>`, at all or in the table cell that it's in, its items can't show their numbers. The list loses its tags like any other element, and that's listed. Should staff be warned more loudly?
 - Some broken quotes can be read two ways. In `<img src="a.png>a 12" rule > 10`, the words before the second `>` are taken for attributes, as in a browser, since the tag is well formed and `title="a > b"` has to work. Should staff be warned about any value that has a `>`?
 - A script that has code of its own and no end tag takes the words up to the end of the next script with it, as in a browser, since a script may write another. Should those be kept, at the risk of showing code as text?
-- Unknown tags don't keep words apart, so the labels in `<svg><text>2019</text><text>2020</text></svg>` become one word. Should the editor know SVG's and MathML's elements?
 - Text that stands directly in a table gets a cell where it was written, but a browser shows it above the table. Which order should be kept?
 - Nesting has no limit. If each of 2,000 nested lists has a block that must be moved out, they're all reopened each time, so a file of 40 KB can take 6 s or more to open, and over a gigabyte. Should deep nesting be flattened or refused?
 
@@ -25,6 +24,7 @@
 **Repairs**
 - White space, a block's tag, `<br>` and `<img>` keep words apart. Where such a tag is removed, a space or a new paragraph takes its place.
 - Where two words of the HTML that's read meet at a tag of `button`, `canvas`, `iframe`, `video`, `audio` or `object`, a space goes just inside that tag. A browser doesn't show it, and it keeps them apart if the tag is removed.
+- Inside an `svg`, a `text` tag keeps words apart. No other unknown tag does.
 - An element that isn't allowed loses its tags and attributes, but not its text, even if it was marked `hidden`.
 - Markup inside `textarea`, `xmp` or `plaintext` is text, as in a browser, unless a `textarea` or an `xmp` has no end tag. `xmp`, `plaintext` and `listing` become `pre`.
 - `script`, `style`, `title` and `template` are removed with their contents, and doctypes are removed. Comments are kept, and can be deleted but not edited.

@@ -36,14 +36,17 @@ const blanks = ascii_set(" \t\n\x0c")
 const between_attributes = ascii_set(" \t\n\x0c/")
 
 // `unended` has the elements, and `<!--`, that are known to have no end in the rest of the text.
-// `sample` is the one that's being read, if any. `slashes` has the position of the end tag that
-// each `<a/>` was given, and that of its repair.
+// `sample` is the one that's being read, if any.
 type Reader {
   source: Source = Source {},
   line: Int = 1,
   unended: Set<Text> = Set(),
   sample: Sample? = none,
+  // The position of the end tag that each `<a/>` was given, and that of its repair.
   slashes: Map<Size, Size> = Map(),
+  svg_depth: Size = 0,
+  // The positions among the items where SVG's text tags were.
+  label_edges: Set<Size> = Set(),
 }
 
 pub fn read(written: Str) -> Source {
@@ -55,7 +58,7 @@ pub fn read(written: Str) -> Source {
     rest = rest[size..]
   }
 
-  with_boxes_apart(with_links_whole(take reader.source, reader.slashes))
+  with_words_apart(with_links_whole(take reader.source, reader.slashes), reader.label_edges)
 }
 
 // Takes back the end tag that an `<a/>` was given, if its own would otherwise be stray.
@@ -90,13 +93,13 @@ fn with_links_whole(take source: Source, slashes: Map<Size, Size>) -> Source {
   Source { ..source, items: kept, lines }
 }
 
-// Adds a space wherever only a box's tag parts two words, so that they stay apart if that's
-// removed. The space goes inside the box, where a browser doesn't show it.
-fn with_boxes_apart(take source: Source) -> Source {
+// Adds a space wherever only the tag of a box or a label parts two words, so that they stay apart
+// if that's removed. The space goes inside a box, where a browser doesn't show it.
+fn with_words_apart(take source: Source, label_edges: Set<Size>) -> Source {
   claim result.items.filter(item => not item.is_space())
     == (old source.items).filter(item => not item.is_space())
 
-  gaps = missing_gaps(source.items)
+  gaps = missing_gaps(source.items, label_edges)
   if gaps.is_empty() { return source }
 
   var spaced = List<Item>(), lines = List<Int>()
@@ -113,12 +116,13 @@ fn with_boxes_apart(take source: Source) -> Source {
   Source { ..source, items: spaced, lines }
 }
 
-fn missing_gaps(list: [Item]) -> Set<Size> {
+fn missing_gaps(list: [Item], label_edges: Set<Size>) -> Set<Size> {
   var gaps = Set<Size>(), start = 0
   for at, item in list {
-    if item.element()?.is_box() != true { continue }
+    is_box = item.element()?.is_box() == true
+    if not is_box and not label_edges.has(at) { continue }
     if last_seen(list[start..at]) is :letter(_) and first_seen(list[at..]) is :letter(_) {
-      gaps.add(if item is :open(_) { at + 1 } else { at })
+      gaps.add(if is_box and item is :open(_) { at + 1 } else { at })
     }
 
     start = at
@@ -276,6 +280,7 @@ fn Reader.read_tag(edit self, rest: Str, name_start: Size) -> Size {
   name = tag_name(rest[name_start..]) else return @keep_bracket()
   name_end = name_start + name.size
   (size, open_quote) = tag_end(rest, name, name_end) else return @keep_bracket()
+  @follow_svg(name, rest[..size])
   if name_start == 2 {
     @add_end_tag(name)
     if not rest[name_end..size - 1].is_blank() { @note(:trimmed_end(name)) }
@@ -302,6 +307,17 @@ fn Reader.read_tag(edit self, rest: Str, name_start: Size) -> Size {
 
   // As in a browser, a line break straight after <pre> isn't part of its text.
   if element_named(name) == :pre and rest.get(size) == '\n' { size + 1 } else { size }
+}
+
+// Outside an svg, a text tag means nothing to a browser, and may be in the middle of a word.
+fn Reader.follow_svg(edit self, name: Str, tag: Str) {
+  if name == "text" and @svg_depth > 0 { @label_edges.add(@source.items.size) }
+  if name != "svg" { return }
+  if tag.starts_with("</") {
+    if @svg_depth > 0 { @svg_depth -= 1 }
+  } else if not scan.is_self_closing(tag.bytes[1..]) {
+    @svg_depth += 1
+  }
 }
 
 // Returns the name that the text starts with, if it could be a tag's. An address in angle brackets,
