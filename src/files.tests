@@ -62,6 +62,7 @@ const whole_pieces: List<(Text, Text)> = [
   (`<a title="no > <b>no</b>" id=n>%`, "%"),
   (`<a title="<a href='/'>no</a>">%</a>`, "%"),
   (`<a href="/x"id="y">%`, "%"),
+  (`<a href="/x"/>%</a>`, "%"),
   (`<!-- 12" no > -->`, ""),
   ("<!DOCTYPE no>", ""),
   ("<style>no > no</style>", ""),

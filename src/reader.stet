@@ -58,15 +58,35 @@ pub fn read(written: Str) -> Source {
     rest = rest[size..]
   }
 
-  with_words_apart(with_links_whole(take reader.source, reader.slashes), reader.label_edges)
+  reader.ignore_slashes()
+  with_words_apart(take reader.source, reader.label_edges)
 }
 
 // Takes back the end tag that an `<a/>` was given, if its own would otherwise be stray.
-fn with_links_whole(take source: Source, slashes: Map<Size, Size>) -> Source {
-  if slashes.is_empty() { return source }
+fn Reader.ignore_slashes(edit self) {
+  if @slashes.is_empty() { return }
 
+  spare = spare_ends(@source.items, @slashes)
+  var kept = List<Item>(), lines = List<Int>(), edges = Set<Size>()
+  for at, item in @source.items {
+    if @label_edges.has(at) { edges.add(kept.size) }
+    if spare.has(at) {
+      @source.repairs[@slashes[at]].fix = :ignored_slash
+    } else {
+      kept.push(item)
+      lines.push(@source.lines[at])
+    }
+  }
+
+  @source.items = kept
+  @source.lines = lines
+  @label_edges = edges
+}
+
+// Each stray `</a>` belongs to the nearest `<a/>` before it that has no other.
+fn spare_ends(list: [Item], slashes: Map<Size, Size>) -> Set<Size> {
   var open_links = 0, emptied = List<Size>(), spare = Set<Size>()
-  for at, item in source.items {
+  for at, item in list {
     if item.element() != :a { continue }
     if item is :open(_) {
       open_links += 1
@@ -80,17 +100,7 @@ fn with_links_whole(take source: Source, slashes: Map<Size, Size>) -> Source {
     }
   }
 
-  var kept = List<Item>(), lines = List<Int>()
-  for at, item in source.items {
-    if spare.has(at) {
-      source.repairs[slashes[at]].fix = :ignored_slash
-    } else {
-      kept.push(item)
-      lines.push(source.lines[at])
-    }
-  }
-
-  Source { ..source, items: kept, lines }
+  spare
 }
 
 // Adds a space wherever only the tag of a box or a label parts two words, so that they stay apart
