@@ -4,7 +4,7 @@ import ./browser
 import ./helpers {
   Jumble, Scene, generated_scenes, ids, spelled, letters, one_line, rule_sets, scene,
 }
-import ./items { as_items }
+import ./items { Item, as_items }
 import ./oracle
 
 fn performed(at: Scene, action: Edit) -> App {
@@ -201,3 +201,72 @@ test "both parts keep their other attributes, and a value that isn't an item's n
   at = scene("<p><data value=5>a|b</data></p>", rules.parse("top: p\np data: text data"))
   expect performed(at, action).html().count(`value="5"`) == 2
 }
+
+test "a letter that's typed before a space doesn't replace it" {
+  expect saved_after("<p>cat| sleep</p>", :type_char('s')) == "<p>cats sleep</p>"
+}
+
+// Spaces, line breaks, pictures and comments stand beside each other, and beside each kind of tag.
+const spaced_samples: List<Text> = [
+  "<h2> a  b. </h2><p id=i> <b> c </b> <br> <img> <!--d--> &nbsp;</p><p></p><hr>",
+  "<p><br>a<br><br></p><p><img><a><img>b<br></a><b><!--c--></b><img></p><h2><!--d-->e</h2>",
+  "<ul><li>a <p> b</p><p></p> <ol><li></li></ol><br></li><li> </li><li></li></ul>",
+  "<table><tr><td>a </td><td><br></td></tr></table><figure><img> <figcaption> b</figcaption></figure>",
+  "<p>a</p><pre>b\n\n\tc  <em> <br>d<img></em>\n</pre><pre> e</pre><p> f<br></p>",
+]
+
+// Calls `check` with each caret and each selection in those samples.
+fn each_scene(check: fn(Scene)) {
+  whole = scene(spaced_samples[each(0..spaced_samples.size)]).document
+  for from in 0..=whole.items.size {
+    for to in from..=whole.items.size { check(Scene { document: whole, from, to }) }
+  }
+}
+
+fn is_tag(item: Item) -> Bool { item is :open(_) | :close(_) }
+
+fn expect_only_typed(at: Scene, char: Char) {
+  cleared = if at.from == at.to {
+    at.document
+  } else {
+    performed(at, :delete).editor.document.value
+  }
+
+  (before, after) = (cleared.items[..at.from], cleared.items[at.from..])
+  editor = performed(at, :type_char(char)).editor
+  found = editor.document.items
+  typed = Item.char(char)
+  if cleared.rules.holds_text(cleared.open_at(at.from).last()) {
+    expect spelled(found) == spelled(before + [typed] + after) and editor.caret == at.from + 1
+  } else if typed.is_space() {
+    expect found == cleared.items
+  } else {
+    expect found[..at.from] == before and found.last_items(after.size) == after
+    expect found[at.from..found.size - after.size].filter(item => not is_tag(item)) == [typed]
+  }
+}
+
+test "typing adds its character at any caret, and replaces only what's selected" {
+  char = each('s', ' ', '.', '\u{a0}', '\u{301}')
+  each_scene(at => expect_only_typed(at, char))
+}
+
+test "typing only adds, in any fragment" (written: Jumble, from: u8, to: u8, char: Char) {
+  for at in generated_scenes(written, from, to) {
+    expect_only_typed(at, char)
+    expect_only_typed(Scene { ..at, to: at.from }, char)
+  }
+}
+
+test "Enter keeps all that's on either side of the caret" {
+  each_scene(at => {
+    list = at.document.items
+    editor = performed(at, :enter).editor
+    found = editor.document.items
+    before = text_of(list[..at.from])
+    expect ["", " ", "\n", "[br]"].any(added => text_of(found[..editor.caret]) == before + added)
+    expect text_of(found[editor.caret..]) == text_of(list[at.to..])
+  })
+}
+
+fn text_of(list: [Item]) -> Text { spelled(list.filter(item => not is_tag(item))) }
