@@ -270,3 +270,8 @@ test "Enter keeps all that's on either side of the caret" {
 }
 
 fn text_of(list: [Item]) -> Text { spelled(list.filter(item => not is_tag(item))) }
+
+test "Backspace leaves the space or the line break after the caret" {
+  expect saved_after("<p>cats| sleep</p>", :backspace) == "<p>cat sleep</p>"
+  expect saved_after("<p>cats|<br>sleep</p>", :backspace) == "<p>cat<br>sleep</p>"
+}

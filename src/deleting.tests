@@ -41,6 +41,18 @@ test "deleting either tag of a phrase removes both" {
   expect after_delete("<p><em>a|</em></p>") == "<p>a|</p>"
 }
 
+test "a phrase's tags stay if a line break or a picture in it needs them" {
+  contents = each("a<br>b", "a<img>b")
+  expect after_backspace("<pre><em>|{contents}</em></pre>") fails document.Refusal { .. }
+  expect after_delete("<pre><em>{contents}|</em></pre>") fails document.Refusal { .. }
+}
+
+test "a code sample isn't joined to a block that would lose its line breaks" {
+  expect after_backspace("<p>a</p><pre>|b\nc</pre>") == "<p>a</p>|<pre>b\nc</pre>"
+  expect after_backspace("<p>a</p><pre>|b c</pre>") == "<p>a|b c</p>"
+  expect after_backspace("<pre>a</pre><pre>|b\nc</pre>") == "<pre>a|b\nc</pre>"
+}
+
 test "at the edge of a block, the blocks are joined if the rules allow" {
   expect after_backspace("<p>a</p><p>|b</p>") == "<p>a|b</p>"
   expect after_delete("<h2>a|</h2><p>b</p>") == "<h2>a|b</h2>"
