@@ -6,6 +6,7 @@ import ./helpers {
 }
 import ./items { Item, as_items }
 import ./oracle
+import ./writer
 
 fn performed(at: Scene, action: Edit) -> App {
   var app = App {
@@ -274,4 +275,55 @@ fn text_of(list: [Item]) -> Text { spelled(list.filter(item => not is_tag(item))
 test "Backspace leaves the space or the line break after the caret" {
   expect saved_after("<p>cats| sleep</p>", :backspace) == "<p>cat sleep</p>"
   expect saved_after("<p>cats|<br>sleep</p>", :backspace) == "<p>cat<br>sleep</p>"
+}
+
+// Returns the range that a key is asked to delete. Accents are left to deleting.tests.
+fn chosen_range(at: Scene, action: Edit) -> (Size, Size) {
+  if at.from == at.to and action is :backspace { return (max(at.from - 1, 0), at.to) }
+  if at.from == at.to and action is :delete {
+    return (at.from, min(at.to + 1, at.document.items.size))
+  }
+
+  (at.from, at.to)
+}
+
+// Counts the line breaks and tabs that are left in a file once it's saved and opened again.
+fn breaks_saved(whole: Document) -> Int {
+  reopened = document.open(whole.rules, reader.read(writer.write(whole.items))).0
+  reopened.items.count(item => item is :char('\n' | '\t'))
+}
+
+fn expect_only_deleted(at: Scene, action: Edit) {
+  list = at.document.items
+  (from, to) = chosen_range(at, action)
+  editor = performed(at, action).editor
+  found = editor.document.items
+  expect text_of(found[..editor.caret]) == text_of(list[..from])
+  expect text_of(found[editor.caret..]) == text_of(list[to..])
+
+  if at.from < at.to or not list[from..to].any(is_tag) {
+    // A join may give an id to an element that starts before the caret.
+    expect found[..from].map(item => item.element()) == list[..from].map(item => item.element())
+    expect found.last_items(list.size - to) == list[to..]
+  } else if list[from].is_block() {
+    expect found.filter(item => not item.is_block()) == list.filter(item => not item.is_block())
+    expect breaks_saved(editor.document.value) == breaks_saved(at.document)
+  } else {
+    expect found.filter(item => item.is_block() or not is_tag(item))
+      == list.filter(item => item.is_block() or not is_tag(item))
+  }
+}
+
+test "deleting takes only what's chosen, at any caret or selection" {
+  action = each(Edit.backspace, Edit.delete, Edit.cut)
+  each_scene(at => expect_only_deleted(at, action))
+}
+
+test "deleting takes only what's chosen, in any fragment" (written: Jumble, from: u8, to: u8) {
+  for at in generated_scenes(written, from, to) {
+    for action in [Edit.backspace, Edit.delete] {
+      expect_only_deleted(at, action)
+      expect_only_deleted(Scene { ..at, to: at.from }, action)
+    }
+  }
 }
