@@ -19,6 +19,7 @@
 9. A repair never puts my text in an element that it wasn't in, other than a plain paragraph, item or cell that it needs, or the list item that it follows.
 10. When a paste is plain text, every word of it arrives as written.
 11. A paste never removes an `id` that I didn't select.
+12. Typing and deleting change no text but what I typed or deleted. The other spaces, line breaks and pictures stay where they were.
 
 ## Other rules
 **Repairs**
@@ -61,6 +62,8 @@
 
 **Editing**
 - Typing where text isn't allowed adds the paragraph, item or cell that it needs.
+- Backspace and Delete refuse to remove a phrase's tags if a line break or a picture in it can't stay without them, as in `pre`. Ctrl-U still unwraps it.
+- They don't join a `pre` to another kind of block before it if it has line breaks, tabs, or spaces in a row or at an end. The caret steps over the tag instead.
 - An element that its text needs, such as a top-level `<p>`, an `<li>` or either kind of cell, can't be unwrapped. Unwrapping a list or a table makes paragraphs.
 - A block can only be renamed to a block, and a phrase to a phrase. It keeps only the attributes that apply to any element, and a cell's spans.
 - When an element is split, only the first part keeps its `id`. An `id` that's in use isn't pasted again.

@@ -1,10 +1,11 @@
 // Delete and Backspace. An element's two tags only ever go together.
 import ./characters
-import ./document { Change, Document, Edited }
+import ./document { Change, Document, Edited, Refusal }
 import ./items { Item }
 import ./pairing
 import ./reshaping
 import ./seams
+import ./spacing
 
 // Deletes a selection. An element that it cuts keeps both of its tags, and two that are left facing
 // each other are joined if they're alike.
@@ -35,8 +36,8 @@ pub fn backspace(document: Document, caret: Size) -> Edited {
         else Edited { document, caret: from }
     }
     :close(element) if element.is_block() => Edited { document, caret: from }
-    :open(_) => reshaping.unwrap(document, from, caret)
-    :close(_) => reshaping.unwrap(document, seams.last_open(document.items[..from]), caret)
+    :open(_) => remove_phrase(document, from, caret)
+    :close(_) => remove_phrase(document, seams.last_open(document.items[..from]), caret)
     else => delete_range(document, from, caret)
   }
 }
@@ -51,9 +52,25 @@ pub fn delete(document: Document, caret: Size) -> Edited {
         else (if next is :close(_) { join_blocks(document, stepped) } else { none })
         else Edited { document, caret: stepped }
     }
-    :open(_) | :close(_) => reshaping.unwrap(document, start, caret)
+    :open(_) | :close(_) => remove_phrase(document, start, caret)
     else => delete_range(document, caret, stepped)
   }
+}
+
+// A phrase may hold what its parent can't, as an em in pre may hold a picture.
+fn remove_phrase(document: Document, start: Size, caret: Size) -> Edited {
+  edited = reshaping.unwrap(document, start, caret)
+  if without_phrases(edited.document.items) != without_phrases(document.items) {
+    fail Refusal {
+      message: "A line break or a picture here needs its <{document.tag(start).element.name}>",
+    }
+  }
+
+  edited
+}
+
+fn without_phrases(list: [Item]) -> List<Item> {
+  list.filter(item => item.is_block() or item is not :open(_) | :close(_))
 }
 
 // Leaves the caret inside the block next to the one that's removed, if there is one.
@@ -83,7 +100,12 @@ fn join_blocks(document: Document, seam: Size) -> Edited? {
 
   if left == right.element { return delete_range(document, seam - 1, seam + 1) }
   end = document.end_of(seam)
-  moved = document.items[seam + 1..end - 1] + [Item.close(left)]
+  inner = document.items[seam + 1..end - 1]
+
+  // Outside pre, its line breaks and indents wouldn't be saved.
+  if right.element is :pre and spacing.tidy(inner) != inner { return none }
+
+  moved = inner + [Item.close(left)]
   change = Change { from: seam - 1, to: end, items: moved, caret: seam - 1 }
   if document.admits(change) { document.changed(change) } else { none }
 }
