@@ -5,6 +5,7 @@ import ./items { Item }
 // Returns the position after the tag or the whole character at `at`.
 pub fn next(list: [Item], at: Size) -> Size {
   require at < list.size
+  claim if list[at] is not :char(_) { result == at + 1 }
 
   // Nothing in ASCII attaches to the character before it.
   if list[at] is not :char(_) or not is_beyond_ascii(list, at + 1) { return at + 1 }
@@ -20,6 +21,7 @@ pub fn next(list: [Item], at: Size) -> Size {
 // Returns the position of the tag or the whole character that ends at `at`.
 pub fn previous(list: [Item], at: Size) -> Size {
   require at > 0
+  claim result < at <= list.size and (list[result] is :char(_) or result == at - 1)
 
   var start = at - 1
   while is_beyond_ascii(list, start) and list.get(start - 1) is some(:char(_)) { start -= 1 }

@@ -1,7 +1,7 @@
 // Delete and Backspace. An element's two tags only ever go together.
 import ./characters
 import ./document { Change, Document, Edited, Refusal }
-import ./items { Item }
+import ./items { Item, content }
 import ./pairing
 import ./reshaping
 import ./seams
@@ -10,23 +10,43 @@ import ./spacing
 // Deletes a selection. An element that it cuts keeps both of its tags, and two that are left facing
 // each other are joined if they're alike.
 pub fn delete_range(document: Document, from: Size, to: Size) -> Edited {
+  claim content(result.document.items)
+    == content(document.items[..from]) + content(document.items[to..])
+
   selected = document.items[from..to]
   partners = pairing.partners(selected)
   var before = copy document.items[..from], starts = List<Item>()
   for at, item in selected {
+    invariant content(before) == content(document.items[..from]) and content(starts) == []
+
     if partners[at] is none and item is :close(_) { before.push(item) }
     if partners[at] is none and item is :open(_) { starts.push(item) }
   }
 
   var after = starts + document.items[to..]
   for _ in 0..min(before.size - from, starts.size) {
+    invariant content(before) == content(document.items[..from])
+    invariant content(after) == content(document.items[to..])
+
     if not seams.join(edit before, edit after) { break }
   }
 
-  document.changed(Change { from: 0, to: document.items.size, items: before + after, caret: from })
+  document.changed_exactly(Change {
+    from: 0,
+    to: document.items.size,
+    items: before + after,
+    caret: from,
+  })
 }
 
 pub fn backspace(document: Document, caret: Size) -> Edited {
+  require caret <= document.items.size
+  claim if succeeds {
+    from = if caret == 0 { 0 } else { characters.previous(document.items, caret) }
+    content(result.document.items)
+      == content(document.items[..from]) + content(document.items[caret..])
+  }
+
   if caret == 0 { return Edited { document, caret } }
   from = characters.previous(document.items, caret)
   match document.items[from] {
@@ -43,6 +63,13 @@ pub fn backspace(document: Document, caret: Size) -> Edited {
 }
 
 pub fn delete(document: Document, caret: Size) -> Edited {
+  require caret <= document.items.size
+  claim if succeeds {
+    to = if caret == document.items.size { caret } else { characters.next(document.items, caret) }
+    content(result.document.items)
+      == content(document.items[..caret]) + content(document.items[to..])
+  }
+
   next = document.items.get(caret) else return Edited { document, caret }
   stepped = characters.next(document.items, caret)
   start = if next is :close(_) { seams.last_open(document.items[..caret]) } else { caret }
@@ -59,6 +86,8 @@ pub fn delete(document: Document, caret: Size) -> Edited {
 
 // A phrase may hold what its parent can't, as an em in pre may hold a picture.
 fn remove_phrase(document: Document, start: Size, caret: Size) -> Edited {
+  claim if succeeds { content(result.document.items) == content(document.items) }
+
   edited = reshaping.unwrap(document, start, caret)
   if without_phrases(edited.document.items) != without_phrases(document.items) {
     fail Refusal {
@@ -70,11 +99,16 @@ fn remove_phrase(document: Document, start: Size, caret: Size) -> Edited {
 }
 
 fn without_phrases(list: [Item]) -> List<Item> {
+  claim content(result) == content(list)
+
   list.filter(item => item.is_block() or item is not :open(_) | :close(_))
 }
 
 // Leaves the caret inside the block next to the one that's removed, if there is one.
 fn remove_if_empty(document: Document, start: Size, is_backward: Bool) -> Edited? {
+  require document.items[start] is :open(_)
+  claim if result is some(edited) { content(edited.document.items) == content(document.items) }
+
   if document.items[start + 1] is not :close(_) { return none }
   edited = delete_range(document, start, start + 2)
   list = edited.document.items
@@ -91,6 +125,8 @@ fn remove_if_empty(document: Document, start: Size, is_backward: Bool) -> Edited
 // Adds the contents of the block that starts at `seam` to the one that ends there, if they may go
 // in it. An empty block just makes way for the next.
 fn join_blocks(document: Document, seam: Size) -> Edited? {
+  claim if result is some(edited) { content(edited.document.items) == content(document.items) }
+
   some(:close(left)) = document.items.get(seam - 1) else return none
   some(:open(right)) = document.items.get(seam) else return none
   if not left.is_block() or not right.element.is_block() or left.is_table_part() { return none }

@@ -41,14 +41,27 @@ pub fn Document.changed(self, change: Change, anchors: Set<Size> = Set()) -> Edi
     result.document.items == proposed_by(self, change) and result.caret == change.caret
   }
 
-  var proposed = copy @items[..change.from]
-  proposed.extend(change.items)
-  proposed.extend(@items[change.to..])
+  proposed = @items_after(change)
   if not @admits(change) {
     return rebuilt(@rules, proposed, change.caret, Exceptions { anchors })
   }
 
   Edited { document: Document { rules: @rules, items: proposed }, caret: change.caret }
+}
+
+// Makes a change that's known to need no repair, so nothing else can be touched.
+pub fn Document.changed_exactly(self, change: Change) -> Edited {
+  claim result.document.items == proposed_by(self, change) and result.caret == change.caret
+
+  if not @admits(change) { panic("this change needs no repair") }
+  Edited { document: Document { rules: @rules, items: @items_after(change) }, caret: change.caret }
+}
+
+fn Document.items_after(self, change: Change) -> List<Item> {
+  var list = copy @items[..change.from]
+  list.extend(change.items)
+  list.extend(@items[change.to..])
+  list
 }
 
 pub spec fn proposed_by(document: Document, change: Change) -> [Item] {

@@ -207,6 +207,11 @@ pub spec fn stepped(open: [Element], item: Item) -> [Element] {
   }
 }
 
+// All but the tags that come in pairs: each letter, space, line break, picture and comment.
+pub spec fn content(items: [Item]) -> [Item] {
+  items.filter(item => item is not :open(_) | :close(_))
+}
+
 // The visible words in order, each with a space before it. Two lists have the same `words` only if
 // no word is lost, added, moved, cut in two or run into its neighbor.
 pub spec fn words(items: [Item]) -> [Char] {

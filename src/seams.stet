@@ -1,5 +1,5 @@
 // Joins two elements that meet at a place where a list of items has been cut in two.
-import ./items { Attribute, Item, Tag, tag_at, words }
+import ./items { Attribute, Item, Tag, content, tag_at, words }
 
 pub type Side = left | right
 
@@ -16,6 +16,7 @@ pub fn join(edit before: List<Item>, edit after: List<Item>, kept: Side = :left)
   }
 
   claim words(before) == words(old before) and words(after) == words(old after)
+  claim content(before) == content(old before) and content(after) == content(old after)
 
   if before.last() is not some(:close(_)) { return false }
   some(:open(right)) = after.first() else return false
@@ -24,7 +25,7 @@ pub fn join(edit before: List<Item>, edit after: List<Item>, kept: Side = :left)
   if not are_alike(left, right.value) { return false }
 
   before[start] =
-    items.start(Tag { ..left, attributes: joined_attributes(left, right.value, kept) })
+    :open(Frozen.of(Tag { ..left, attributes: joined_attributes(left, right.value, kept) }))
 
   prove before[..before.size - 1].map(item => item.role())
     == (old before)[..before.size - 1].map(item => item.role())

@@ -1,16 +1,37 @@
 // What a letter or Enter does at the caret.
 import ./document { Change, Document, Edited, Refusal }
 import ./element { Element }
-import ./items { Item, Tag, end_tags, first_seen, last_seen, start_tags }
+import ./items { Item, Tag, end_tags, first_seen, last_seen, left_open, start_tags }
 import ./wrappers
 import ./wrapping
 
 // Where text isn't allowed, a letter gets the elements that it needs, such as a paragraph.
 pub fn type_char(document: Document, caret: Size, char: Char) -> Edited {
+  require caret <= document.items.size
+  spec before = document.items[..caret]
+  spec after = document.items[caret..]
+
+  // The character goes in at the caret, and nothing that was there changes.
+  claim if document.rules.holds_text(left_open(before).last()) {
+    succeeds and result.document.items == before + [Item.char(char)] + after
+  } else if succeeds and Item.char(char).is_space() {
+    result.document.items == document.items
+  } else if succeeds {
+    any around: List<Element> {
+      result.document.items
+        == before + start_tags(around) + [Item.char(char)] + end_tags(around) + after
+    }
+  }
+
   needed = wrappers_for_text(document, document.open_at(caret))
   if Item.char(char).is_space() and not needed.is_empty() { return Edited { document, caret } }
   added = start_tags(needed) + [Item.char(char)] + end_tags(needed)
-  document.changed(Change { from: caret, to: caret, items: added, caret: caret + needed.size + 1 })
+  document.changed_exactly(Change {
+    from: caret,
+    to: caret,
+    items: added,
+    caret: caret + needed.size + 1,
+  })
 }
 
 pub fn enter(document: Document, caret: Size) -> Edited {

@@ -11,6 +11,8 @@ const containers: List<Element> = [:ul, :ol, :dl, :table, :colgroup, :figure, :d
 // Returns the fewest elements to open, outermost first, after which `content` may go inside the
 // `open` ones. A content of none stands for text.
 pub fn find(rules: Rules, open: [Element], content: Element?) -> List<Element>? {
+  claim if content is none { (result is some([])) == rules.holds_text(open.last()) }
+
   var usual = copy fillers
   if rules.paragraph is some(paragraph) { usual.push_unique(paragraph) }
   usual.extend(containers_for(content))
@@ -28,8 +30,12 @@ fn search(
   content: Element?,
   take unused: List<Element>,
 ) -> List<Element>? {
+  claim if content is none { (result is some([])) == rules.holds_text(open.last()) }
+
   var paths: List<List<Element>> = [[]]
   while not paths.is_empty() {
+    invariant if content is none and rules.holds_text(open.last()) { paths.first() is some([]) }
+
     path = paths.remove(0)
     parent = path.last() else open.last()
     is_held = if content is some(element) {
