@@ -2,7 +2,7 @@
 import system { FakeDisk }
 import extra/tui
 import ./rules
-import ./helpers { jumble, one_line, rule_sets }
+import ./helpers { jumble, one_line, rule_sets, spelled }
 import ./oracle
 import ./writer
 
@@ -59,6 +59,32 @@ test "the screen shows the tags, the caret and its trail" {
 
 test "typing makes paragraphs, and a typed tag is only text" {
   expect html_after("", "onx\x7fe\r<b> & é") == "<p>one</p><p>&lt;b&gt; &amp; é</p>"
+}
+
+type LineKey = letter | space | backspace | delete | left | right
+
+test "the keys for typing and deleting edit a line as they would plain text" (
+  pressed: List<LineKey>,
+) {
+  var before = "a b", after = " c d"
+  var screen = Screen.new("<p>{before}{after}</p>", (30, 6))
+  screen.press(right.repeat(before.size))
+  for key in pressed {
+    if before.is_empty() and key is :backspace | :left { continue }
+    if after.is_empty() and key is :delete | :right { continue }
+    (typed, new_before, new_after) = match key {
+      :letter => ("x", before + "x", copy after)
+      :space => (" ", before + " ", copy after)
+      :backspace => ("\x7f", copy before[..before.size - 1], copy after)
+      :delete => ("\x1b[3~", copy before, copy after[1..])
+      :left => (left, copy before[..before.size - 1], before.last_bytes(1) + after)
+      :right => (right, before + after[..1], copy after[1..])
+    }
+
+    screen.press(typed)
+    (before, after) = (new_before, new_after)
+    expect spelled(screen.app.editor.document.items) == "[p]{before}{after}[/p]"
+  }
 }
 
 test "the title says whether the text differs from the file" {
