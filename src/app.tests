@@ -176,6 +176,26 @@ test "a paste keeps every id that isn't selected, in any fragment" (
   }
 }
 
+test "what's cut and then pasted anywhere leaves every id that was there" (
+  written: Jumble,
+  from: u8,
+  to: u8,
+  seed: u64,
+) {
+  var dice = random.new(seed)
+  for at in generated_scenes(written, from, to) {
+    cut = performed(Scene { ..at, document: with_ids(at.document, _ => dice.below(3) > 0) }, :cut)
+    list = cut.editor.document.items
+    for _ in 0..10 {
+      var app = copy cut
+      app.editor.move_to(dice.below(list.size + 1))
+      app.perform(:paste)
+      found = ids(app.editor.document.items)
+      expect ids(list).filter(id => not found.has(id)) == [] and Set.of(found).size == found.size
+    }
+  }
+}
+
 test "only the first part of an item that's split keeps its value" {
   expect saved_after(`<ol><li value="5">a|b</li><li>c</li></ol>`, each(Edit.enter, Edit.split))
     == `<ol><li value="5">a</li><li>b</li><li>c</li></ol>`
