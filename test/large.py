@@ -52,9 +52,9 @@ def wait_for(terminal, text):
     return time.monotonic() - start
 
 
-def check(name, html, expected_words=None, expected_numbers=None):
-    with open("page.html", "w", encoding="utf-8") as file:
-        file.write("<p>start</p><font>" + html)
+def check(name, html, expected_words=None, expected_numbers=None, encoding="utf-8", keys=b""):
+    with open("page.html", "w", encoding=encoding) as file:
+        file.write("<p id=top>start</p><font>" + html)
     terminal, its_end = pty.openpty()
     fcntl.ioctl(terminal, termios.TIOCSWINSZ, struct.pack("HHHH", 24, 80, 0, 0))
     program = subprocess.Popen(
@@ -65,7 +65,7 @@ def check(name, html, expected_words=None, expected_numbers=None):
     try:
         opening = wait_for(terminal, "repair")
         os.write(terminal, b"\r")
-        os.write(terminal, b"@")
+        os.write(terminal, keys + b"@")
         typing = wait_for(terminal, "@")
         os.write(terminal, b"\x13")
         wait_for(terminal, "Saved")
@@ -76,11 +76,13 @@ def check(name, html, expected_words=None, expected_numbers=None):
         os.close(its_end)
 
     with open("page.html", encoding="utf-8") as file:
-        saved = Reading(file.read())
+        text = file.read()
+    saved = Reading(text)
+    assert ' id="top">@start' in text, name
     assert saved.is_balanced and not saved.open, name
     assert saved.words == ["@start"] + (expected_words or Reading(html).words), name
     assert expected_numbers is None or saved.numbers == list(expected_numbers), name
-    print(f"{name}: {len(html):,} characters, opened in {opening:.2f} s, two keys in {typing:.3f} s")
+    print(f"{name}: {len(html):,} characters, opened in {opening:.2f} s, keys in {typing:.3f} s")
 
 
 def soup(size):
@@ -111,3 +113,10 @@ check("notes between steps", "<ol>" + "<li>a</li><p>b</p>" * 55_000 + "</ol>", N
 check("deep lists", "<ol><li>x" * 10_000 + "<hr><li>y", None, [1] * 19_999 + [2])
 check("many unclosed lists", "<ol><li>a<hr><li>b<h2>c</h2>" * 10_000, None, [1, 2] * 10_000)
 check("a list deep in divs", "<div>" * 50_000 + "<ol>" + "<li>a<hr>" * 20_000, None, range(1, 20_001))
+check("an old file", "<p>JOSÉ’S café, „Gruß“</p>" * 40_000, encoding="cp1252")
+check("links with slashes", '<a href="x"/>a ' * 50_000 + '<a href="x"/>b</a> ' * 15_000)
+check("labels", "<svg>" + "<text>2019</text>" * 60_000 + "</svg>")
+
+# Selects the first paragraph's text, pastes a heading over it, and goes back to its start.
+paste_heading = b"\x1b[1;2F\x1b[200~<h2>start</h2>\x1b[201~\x1b[1;5H\x1b[C"
+check("a paste among many ids", "".join(f"<p id={n}>word</p>" for n in range(50_000)), keys=paste_heading)
