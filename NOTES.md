@@ -1,11 +1,8 @@
 # Notes
 
 ## Open questions
-- Where a site's rules have no place for an `<ol>`, at all or in the table cell that it's in, its items can't show their numbers. The list loses its tags like any other element, and that's listed. Should staff be warned more loudly?
-- Some broken quotes can be read two ways. In `<img src="a.png>a 12" rule > 10`, the words before the second `>` are taken for attributes, as in a browser, since the tag is well formed and `title="a > b"` has to work. Should staff be warned about any value that has a `>`?
-- A script that has code of its own and no end tag takes the words up to the end of the next script with it, as in a browser, since a script may write another. Should those be kept, at the risk of showing code as text?
-- Text that stands directly in a table gets a cell where it was written, but a browser shows it above the table. Which order should be kept?
-- Nesting has no limit. If each of 2,000 nested lists has a block that must be moved out, they're all reopened each time, so a file of 40 KB can take 6 s or more to open, and over a gigabyte. Should deep nesting be flattened or refused?
+- In `<p><a href="1">one</p><p><a href="2"/>two</a></p>`, the `</a>` isn't stray, since the unclosed link takes it. So the slash counts, and "two" links to 1. Should the nearer link have it?
+- Enter in a figure's own words or phrases splits the figure as it does a paragraph, which can part the picture from its caption. Should it add a `<br>` instead?
 
 ## Rules that must always hold
 1. After opening, and after every edit, my tags are balanced and nested as the site's rules allow.
@@ -29,13 +26,15 @@
 - An element that isn't allowed loses its tags and attributes, but not its text, even if it was marked `hidden`.
 - Markup inside `textarea`, `xmp` or `plaintext` is text, as in a browser, unless a `textarea` or an `xmp` has no end tag. `xmp`, `plaintext` and `listing` become `pre`.
 - `script`, `style`, `title` and `template` are removed with their contents, and doctypes are removed. Comments are kept, and can be deleted but not edited.
-- If one of those four has no end tag, what follows it is kept. That goes too for a `style`, a `title` or a `script` with a `src`, if another starts before it ends.
+- If one of those four has no end tag, what follows it is kept. That goes too for a `style`, a `title` or a `script` with a `src`, if another starts before it ends. An unclosed script that has code of its own ends with the next script, as in a browser.
 - An unfinished tag or comment, a tag that has an `=` with no name before it, or something like `</ b>` or `<ann@example.edu>`, is kept as text. An unclosed quote is closed at the next `>`, but if another tag starts before that, its tag is unfinished.
-- A quote counts as unclosed if the next one is inside a later tag or comment, or comes after the element's own end tag, or comes after a `>` and isn't followed by a space or the tag's end. Otherwise all that's between them is the value, as in a browser.
+- A quote counts as unclosed if the next one is inside a later tag or comment, or comes after the element's own end tag, or comes after a `>` and isn't followed by a space or the tag's end. Otherwise all that's between them is the value, as in a browser, and a `>` there gets no warning.
 - `<a/>` is an empty link, unless the `</a>` that it would have without its slash would otherwise be stray. Then the slash is ignored, and that's listed. Of several that could have that `</a>`, the nearest does.
 - A phrase such as `<b>` that's never closed ends with its block. One that overlaps others is closed and reopened.
 - A block that's never closed ends no later than it does in a browser. If it's still empty when another block displaces it, it's removed.
 - A block that doesn't belong is moved out of a paragraph or a list, but in a table cell it loses its tags instead.
+- Text that stands directly in a table gets a cell where it was written.
+- Nesting has no limit.
 - A file that isn't all UTF-8 is read wholly as Windows-1252, unless it starts with UTF-8's byte order mark, or its UTF-8 characters beyond ASCII outnumber its stray bytes. Then only the stray bytes are. The listed repair says which.
 - A file that has a zero byte is refused.
 - Attributes aren't checked against any rules, so this isn't a sanitizer.
@@ -43,6 +42,7 @@
 **Lists**
 - An item's number is the one that a browser shows, counting `start`, `reversed` and `value` and leaving out `hidden` items. Styles aren't looked at.
 - Where a list is closed and reopened, a part gets a `start` if its numbers would otherwise change. An item gets a `value` only where a `start` can't do that. Both are listed as repairs.
+- Where the rules have no place for an `ol`, it loses its tags and so its numbers. The listed repair is the only warning.
 - Both halves of an item that a repair or a paste cuts show its number, and an item whose contents are all moved out is still counted.
 - When Enter or Ctrl-K splits an item, only the first part keeps its `value`.
 - Content that stands directly in a list of either kind joins the item before it, if the rules allow it there and that item isn't hidden. That's listed as a repair. A `<br>` between items is removed.
