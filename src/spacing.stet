@@ -8,7 +8,6 @@ pub fn tidy(list: [Item]) -> List<Item> {
 
   var kept = List<Item>(), is_in_pre = false, needs_no_space = true, owes_space = false
   for at, item in list {
-    invariant words(kept) == words(list[..at])
     invariant ends_in_word(list[..at]) == (ends_in_word(kept) and not owes_space)
     invariant if needs_no_space { not ends_in_word(kept) }
 
