@@ -1,8 +1,8 @@
 # Notes
 
 ## Open questions
-- In `<p><a href="1">one</p><p><a href="2"/>two</a></p>`, the `</a>` isn't stray, since the unclosed link takes it. So the slash counts, and "two" links to 1. Should the nearer link have it?
-- Enter in a figure's own words or phrases splits the figure as it does a paragraph, which can part the picture from its caption. Should it add a `<br>` instead?
+- Renaming "also" drops what the new name may not have, so it still drops what it did before, even where the rules allow it: `hidden`, and `headers` when a `th` becomes a `td`. The notice names them. Should they stay?
+- Is `class*` "a required class"? It's taken as a required attribute that may hold any class, and only the likes of `.lead*` are refused.
 
 ## Rules that must always hold
 1. After opening, and after every edit, my tags are balanced and nested as the site's rules allow.
@@ -10,13 +10,16 @@
 3. I'm only offered elements that the rules allow where I am, and the one that I choose is the one that I get.
 4. When I paste a selection that cuts across elements, all of its text arrives, no words that were apart are run together, and the elements are closed and reopened around it.
 5. What I save opens again as the same text, with nothing to repair.
-6. I'm told about every repair to the markup that I open, and about every skipped heading level.
+6. I'm told about every repair to the markup that I open, every skipped heading level and every missing required attribute.
 7. My file changes only when I save, and I'm asked before my edits or someone else's are thrown away.
 8. A repair never changes the number of a list item.
 9. A repair never puts my text in an element that it wasn't in, other than a plain paragraph, item or cell that it needs, or the list item that it follows.
 10. When a paste is plain text, every word of it arrives as written.
 11. A paste never removes an `id` that I didn't select.
 12. Typing and deleting change no text but what I typed or deleted. The other spaces, line breaks and pictures stay where they were.
+13. After opening, and after every edit, each attribute, class and address is one that the rules allow, and no `id` appears twice.
+14. Cleaning attributes changes no word, no list number and, repeated ids aside, nothing that the rules allow.
+15. A required attribute is never made up.
 
 ## Other rules
 **Repairs**
@@ -25,11 +28,11 @@
 - Inside an `svg`, a `text` tag keeps words apart. No other unknown tag does.
 - An element that isn't allowed loses its tags and attributes, but not its text, even if it was marked `hidden`.
 - Markup inside `textarea`, `xmp` or `plaintext` is text, as in a browser, unless a `textarea` or an `xmp` has no end tag. `xmp`, `plaintext` and `listing` become `pre`.
-- `script`, `style`, `title` and `template` are removed with their contents, and doctypes are removed. Comments are kept, and can be deleted but not edited.
+- `script`, `style`, `title` and `template` are removed with their contents, and doctypes are removed. Word's comments, which start with exactly `[if ` or `[endif]`, are removed. Its `<![if …]>` has no dashes, and is removed as a doctype is. Other comments are kept, and can be deleted but not edited.
 - If one of those four has no end tag, what follows it is kept. That goes too for a `style`, a `title` or a `script` with a `src`, if another starts before it ends. An unclosed script that has code of its own ends with the next script, as in a browser.
 - An unfinished tag or comment, a tag that has an `=` with no name before it, or something like `</ b>` or `<ann@example.edu>`, is kept as text. An unclosed quote is closed at the next `>`, but if another tag starts before that, its tag is unfinished.
 - A quote counts as unclosed if the next one is inside a later tag or comment, or comes after the element's own end tag, or comes after a `>` and isn't followed by a space or the tag's end. Otherwise all that's between them is the value, as in a browser, and a `>` there gets no warning.
-- `<a/>` is an empty link, unless the `</a>` that it would have without its slash would otherwise be stray. Then the slash is ignored, and that's listed. Of several that could have that `</a>`, the nearest does.
+- `<a/>` is an empty link, unless the `</a>` that it would have without its slash would otherwise be stray. Then the slash is ignored, and that's listed. Of several that could have that `</a>`, the nearest does. A link that was left open in an earlier block doesn't take it, but one that starts and ends in the same block keeps its end tag, whatever blocks it holds.
 - A phrase such as `<b>` that's never closed ends with its block. One that overlaps others is closed and reopened.
 - A block that's never closed ends no later than it does in a browser. If it's still empty when another block displaces it, it's removed.
 - A block that doesn't belong is moved out of a paragraph or a list, but in a table cell it loses its tags instead.
@@ -37,7 +40,15 @@
 - Nesting has no limit.
 - A file that isn't all UTF-8 is read wholly as Windows-1252, unless it starts with UTF-8's byte order mark, or its UTF-8 characters beyond ASCII outnumber its stray bytes. Then only the stray bytes are. The listed repair says which.
 - A file that has a zero byte is refused.
-- Attributes aren't checked against any rules, so this isn't a sanitizer.
+
+**Attributes**
+- An attribute that isn't allowed, or whose address isn't, is removed, and its element stays. Classes go singly. An empty `class` goes too, unless any class is allowed.
+- Of the elements that keep their tags and share an `id`, the first in the repaired text keeps it.
+- Each `id`, `href`, `src` or `cite` that's removed is listed with its value, whatever the reason. The rest have one entry for each name, and one for Word's comments, with a count and the first line.
+- Each class that's removed counts as one. An element that a repair splits is counted once, and one that loses its tags isn't counted.
+- An empty value counts as given, and an `a` with a `name` or an `id` needs no `href`.
+- Enter on an attribute's warning puts the caret where Ctrl-A edits the element. For one like `<hr>`, that means selecting it.
+- The attribute form refuses the first attribute, class or address that isn't allowed, or `id` that another element has, and stays open. It accepts a tag that lacks a required attribute.
 
 **Lists**
 - An item's number is the one that a browser shows, counting `start`, `reversed` and `value` and leaving out `hidden` items. Styles aren't looked at.
@@ -57,6 +68,9 @@
 
 **The rules file**
 - It can name only HTML's own elements, and not custom ones or those that are removed with their contents.
+- Every name before an `@` line's colon has its own `@`. Groups work on both sides, as in `@$cells: $common`. The line may name an element that the nesting rules leave out.
+- An attribute's name starts with a letter, ends with a letter or a digit, and may have `-`, `_`, `:` and `.` between. So `data-*` is refused, and isn't a wildcard. A class has letters of any alphabet, digits, `-`, `_`, `:` and `/`.
+- `schemes` applies even with no `@` line. If it lists nothing, no scheme is allowed.
 - Loose text at the top gets a `p`, or else a `div` or a `section`. If the rules let none of those hold it, it gets the first block that may, even a heading.
 - It's refused if a phrase, `p` or `pre` may hold a block, if `textarea` may hold any element, if a phrase or its parent may not hold text, or if neither `top` nor a block in it may.
 
@@ -65,11 +79,12 @@
 - Backspace and Delete refuse to remove a phrase's tags if a line break or a picture in it can't stay without them, as in `pre`. Ctrl-U still unwraps it.
 - They don't join a `pre` to another kind of block before it if it has line breaks, tabs, or spaces in a row or at an end. The caret steps over the tag instead.
 - An element that its text needs, such as a top-level `<p>`, an `<li>` or either kind of cell, can't be unwrapped. Unwrapping a list or a table makes paragraphs.
-- A block can only be renamed to a block, and a phrase to a phrase. It keeps only the attributes that apply to any element, and a cell's spans.
-- When an element is split, only the first part keeps its `id`. An `id` that's in use isn't pasted again.
+- A block can only be renamed to a block, and a phrase to a phrase. It keeps only the attributes that apply to any element, and a cell's spans, and of those only what the new name may have. The notice names what went.
+- A paragraph that's made a list item loses what an item may not have, with the same notice.
+- When an element is split, only the first part keeps its `id`. An `id` that's in use isn't pasted again, and that's listed, for Ctrl-V too.
 - Where a paste replaces an empty block that has an `id`, the first pasted block that keeps its tags takes it. If that has its own, the empty block stays before it. Of several empty blocks inside one another, the innermost with an `id` passes it on. Any other element that has an `id` stays, even if it's empty.
 - An `id` is selected if its element's start tag is.
-- Enter at the end of a heading starts a paragraph, in an empty last item leaves the list, and in a cell or a caption adds `<br>`. Directly in a figure, with no word at the caret, it starts a caption.
+- Enter at the end of a heading starts a paragraph, in an empty last item leaves the list, and in a cell or a caption adds `<br>`. Directly in a figure, with no word at the caret, it starts a caption. It never splits a figure or starts a second caption, but adds `<br>`, or is refused if the rules allow none there.
 - A paste from the terminal is HTML only if it starts with a tag, a comment or a doctype, white space aside, or holds an HTML end tag, `<br>`, `<hr>` or `<img>`. Even then, it's plain text in `pre` or `code`, or if it has no comment and all its tags are unknown or would be removed with their contents.
 - In plain text, a blank line starts a new paragraph. White space or a `<br>` at either end of any paste keeps it apart from the text there.
 - An item, a row or a cell that's pasted from the terminal only gets a list or a table of its own if the caret isn't in one that may hold it.
@@ -79,5 +94,5 @@
 
 **Saving**
 - The file is UTF-8, with a line for each block and two spaces for each level of indent. White space is collapsed outside `pre`. Empty elements are kept.
-- A heading warning doesn't stop a save.
+- A warning doesn't stop a save.
 - If a signal or a closed terminal ends the editor, nobody can be asked. Unsaved text is printed to standard output, with control characters as references, and is lost if that has gone too.
