@@ -319,6 +319,20 @@ test "a link keeps its text despite a slash, if it has an end tag" {
   expect saved(site, `<p><a name="x"/>text</p>`).trim() == `<p><a name="x"></a>text</p>`
 }
 
+test "an unclosed link in an earlier block leaves a link with a slash its end tag" {
+  expect saved(rules.built_in(), `<p><a href="1">one</p><p><a href="2"/>two</a></p>`).lines()
+    == [`<p><a href="1">one</a></p>`, `<p><a href="2">two</a></p>`]
+}
+
+test "after an unclosed link, a slash changes nothing, however the blocks are written" {
+  site = rules.built_in()
+  before = each("<p>%</p>", "<p>%", "%", "<h2>%%</h3>", "<ul><li>%", "<table><td>%", "<div>%</div>")
+    .replace("%", "<a href=1>one")
+  after = each("<p>%</p>", "<p>% %", "<li>%<li>%", "<td>%", "<p>x</p><h2><b>%</b></h2>")
+  expect saved(site, before + after.replace("%", "<a href='2'/>two</a>"))
+    == saved(site, before + after.replace("%", "<a href='2'>two</a>"))
+}
+
 test "a figure's picture keeps its link" {
   file = `<figure><a href="big.jpg"><img src="s.jpg" alt="Quad"></a><figcaption>Quad</figcaption></figure>`
   (opened, repairs) = document.open(rules.built_in(), reader.read(file))

@@ -7,6 +7,7 @@ import html/scan
 import ./element { Element }
 import ./fixes { Fix, Repair }
 import ./items { Attribute, Item, Tag, as_items, first_seen, last_seen }
+import ./lists
 
 // `lines` has the line that each item came from. `has_end_tag` says whether one was written, for
 // any of HTML's own elements.
@@ -83,24 +84,45 @@ fn Reader.ignore_slashes(edit self) {
   @label_edges = edges
 }
 
-// Each stray `</a>` belongs to the nearest `<a/>` before it that has no other.
-fn spare_ends(list: [Item], slashes: Map<Size, Size>) -> Set<Size> {
-  var open_links = 0, emptied = List<Size>(), spare = Set<Size>()
-  for at, item in list {
-    if item.element() != :a { continue }
-    if item is :open(_) {
-      open_links += 1
-    } else if open_links > 0 {
-      open_links -= 1
+// The position of a link's tag, and that of the innermost block around it.
+type LinkTag { at: Size, block: Size? }
 
-      // Inside another link, the next end tag is that one's.
-      if slashes.has(at) and open_links == 0 { emptied.push(at) }
+// Each `</a>` that no open link has a right to belongs to the nearest `<a/>` that has no other.
+fn spare_ends(list: [Item], slashes: Map<Size, Size>) -> Set<Size> {
+  block_ends = lists.find(list).ends
+  var blocks = List<Size>(), open = List<LinkTag>(), emptied = List<LinkTag>(), spare = Set<Size>()
+  for at, item in list {
+    if item.is_block() {
+      while blocks.last() is some(last)
+          and (list[last].element() == :p or block_ends.get(last) == at) {
+        _ = blocks.pop()
+      }
+
+      if item is :open(_) { blocks.push(at) }
+    }
+
+    if item.element() != :a { continue }
+    tag = LinkTag { at, block: blocks.last() }
+    if item is :open(_) {
+      open.push(tag)
+    } else if slashes.has(at) {
+      _ = open.pop()
+      emptied.push(tag)
+    } else if open.last() is some(link) and takes_end(link, tag, emptied.last()) {
+      emptied.truncate(emptied.partition_point(given => given.at < link.at))
+      _ = open.pop()
     } else if emptied.pop() is some(given) {
-      spare.add(given)
+      spare.add(given.at)
     }
   }
 
   spare
+}
+
+// An open link takes the next end tag, unless that and a later `<a/>` are both in other blocks.
+fn takes_end(link: LinkTag, end: LinkTag, emptied: LinkTag?) -> Bool {
+  rival = emptied else return true
+  rival.at < link.at or rival.block == link.block or end.block == link.block
 }
 
 // Adds a space wherever only the tag of a box or a label parts two words, so that they stay apart

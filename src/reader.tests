@@ -176,6 +176,8 @@ const links: List<(Text, Text)> = [
   ("<a href='4'/>x<a id=n></a>x</a>", "[a href=4]x[a id=n][/a]x[/a]"),
   ("<a href='5'>x</a>", "[a href=5]x[/a]"),
   ("<a href='6'>x<a id='n'/>x</a>", "[a href=6]x[a id=n][/a]x[/a]"),
+  ("<a href='7'><p><a id='n'/>x</p></a>", "[a href=7][p][a id=n][/a]x[/p][/a]"),
+  ("<p><a href='8'><a id='n'/>x<p>x</a></p>", "[p][a href=8][a id=n][/a]x[p]x[/a][/p]"),
   ("<a id='n'/>x", "[a id=n][/a]x"),
   ("<a id='n'/><!--</a>-->", "[a id=n][/a][!</a>]"),
   ("<b/>x</b>", "[b][/b]x[/b]"),
