@@ -36,23 +36,44 @@ pub fn type_char(document: Document, caret: Size, char: Char) -> Edited {
 
 pub fn enter(document: Document, caret: Size) -> Edited {
   open = document.open_at(caret)
-  if not document.rules.holds_text(open.last()) { return start_text(document, caret, caret, open) }
+  if not document.rules.holds_text(open.last()) {
+    return start_text(document, caret, caret, caret, open)
+  }
 
-  // Splitting a figure beside its picture would part that from the caption.
   if open.last() == :figure
       and document.rules.allows(open, :figcaption)
       and last_seen(document.items[..caret]) is not :letter(_)
-      and first_seen(document.items[caret..]) is not :letter(_) {
+      and first_seen(document.items[caret..]) is not :letter(_)
+      and not has_caption(document, caret, open) {
     return wrapping.insert(document, caret, Tag { element: :figcaption })
   }
 
   block = open.last_where(element => element.is_block())
   if block == :pre { return type_char(document, caret, '\n') }
   if block is some(element) and can_repeat(element) {
-    return leave_container(document, caret) else split_block(document, caret)
+    if leave_container(document, caret) is some(edited) { return edited }
+
+    // Splitting a figure could part its picture from its caption.
+    if element is not :figure { return split_block(document, caret) }
   }
 
+  break_line(document, caret)
+}
+
+fn break_line(document: Document, caret: Size) -> Edited {
   wrapping.insert(document, caret, Tag { element: :br })
+}
+
+// The last of the `open` elements, which are the outer ones around the caret, holds a caption.
+fn has_caption(document: Document, caret: Size, open: [Element]) -> Bool {
+  parent = document.path(caret).get(open.size - 1) else return false
+  var at = parent + 1
+  while document.items[at] is not :close(_) {
+    if document.items[at].element() == :figcaption { return true }
+    at = document.end_of(at)
+  }
+
+  false
 }
 
 // A second cell would add a column, and a table or a figure has only one caption.
@@ -64,9 +85,14 @@ fn wrappers_for_text(document: Document, open: [Element]) -> List<Element> {
   wrappers.find(document.rules, open, none) else fail Refusal { message: "Text isn't allowed here" }
 }
 
-// Replaces `from..to` by end tags for the elements that aren't in `open`, and a place to type.
-fn start_text(document: Document, from: Size, to: Size, open: [Element]) -> Edited {
+// Replaces `from..to` by end tags for the elements that aren't in `open`, and a place to type. If
+// that would be a second caption, it breaks the line at the caret instead.
+fn start_text(document: Document, caret: Size, from: Size, to: Size, open: [Element]) -> Edited {
   needed = wrappers_for_text(document, open)
+  if needed.first() == :figcaption and has_caption(document, caret, open) {
+    return break_line(document, caret)
+  }
+
   var leading = end_tags(document.open_at(from)[open.size..]) + start_tags(needed)
 
   // The tags that are replaced may be all that kept two words apart.
@@ -92,7 +118,7 @@ fn leave_container(document: Document, caret: Size) -> Edited? {
   if not can_repeat(document.tag(container).element) { return none }
 
   from = if block == container + 1 { container } else { block }
-  start_text(document, from, caret + 2, document.open_at(container))
+  start_text(document, caret, from, caret + 2, document.open_at(container))
 }
 
 fn split_block(document: Document, caret: Size) -> Edited {
@@ -108,7 +134,7 @@ fn split_block(document: Document, caret: Size) -> Edited {
   outside = document.open_at(path[depth])
   is_heading = halves[0].element.heading_level() is not none
   if (is_heading or halves[0].element is :dt) and list[at] is :close(_) {
-    return start_text(document, at, at + 1, outside)
+    return start_text(document, caret, at, at + 1, outside)
   }
 
   seam = end_tags(halves.map(tag => tag.element)) + halves.map(tag => items.start(tag.split_off()))

@@ -44,7 +44,35 @@ test "Enter after a heading or a term, or between blocks, starts ordinary text" 
 test "Enter beside a figure's picture starts a caption" {
   expect after_enter("<figure><img>|</figure>")
     == "<figure><img><figcaption>|</figcaption></figure>"
-  expect after_enter("<figure>a|b</figure>") == "<figure>a</figure><figure>|b</figure>"
+}
+
+test "Enter breaks the line where it would split a figure, or start a second caption" {
+  figure = each(
+    "<figure>a|b</figure>",
+    "<figure><img src=a.png alt=x>Photo:|Ann<figcaption>Quad</figcaption></figure>",
+    "<figure><a><img>|</a></figure>",
+    "<figure><img>|<figcaption>a</figcaption></figure>",
+    "<figure><figcaption></figcaption><img>|</figure>",
+  )
+  expect after_enter(figure) == figure.replace("|", "<br>|")
+}
+
+test "Enter leaves one figure with one caption, at any caret and whatever else it may hold" {
+  holds = each("text br em p h2 ul", "text em", "br h2 ul", "h2 ul", "p", "")
+  site = rules.parse(
+    "top: p figure\nfigure: img figcaption {holds}\nul: li\np h2 li em figcaption: text br"
+  )
+  parts = [("em", "a <em>b</em>"), ("h2", "<h2>a</h2><ul><li></li></ul>"), ("p", "<p></p>")]
+  inner = parts.filter(part => holds.contains(part.0)).map(part => copy part.1).join("")
+  whole = scene("<figure>{inner}<img><figcaption>c</figcaption>{inner}</figure>", site).document
+  for caret in 0..=whole.items.size {
+    edited = enter(whole, caret) catch refusal {
+      expect refusal.message == "<br> isn't allowed here" and not holds.contains("br")
+      continue
+    }
+
+    expect edited.document.items.count(item => item.element() is some(:figure | :figcaption)) == 4
+  }
 }
 
 test "Enter in an empty last item leaves the list" {
