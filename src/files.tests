@@ -180,9 +180,9 @@ const broken_pieces: List<Text> = [
 ]
 
 // Some of the markup may be kept as text too, so this only looks for the numbered words.
-fn expect_no_word_lost(pieces: [Text]) {
+fn expect_no_word_lost(site: Rules, pieces: [Text]) {
   file = numbered(pieces.join(""))
-  shown = oracle.words_of_html(saved(rules.built_in(), file.bytes)).join(" ")
+  shown = oracle.words_of_html(saved(site, file.bytes)).join(" ")
   expect numbers_of_words(shown) == numbers_of_words(file)
 }
 
@@ -191,14 +191,18 @@ fn numbers_of_words(text: Str) -> List<Int> {
 }
 
 test "no word is lost after an unclosed quote or an unfinished tag" (choices: Jumble) {
-  expect_no_word_lost(chosen(whole_pieces.map(piece => copy piece.0) + broken_pieces, choices))
+  expect_no_word_lost(
+    rules.built_in(),
+    chosen(whole_pieces.map(piece => copy piece.0) + broken_pieces, choices),
+  )
 }
 
 test "no word is lost, whichever two pieces follow a broken one" {
   pieces = whole_pieces.map(piece => copy piece.0) + broken_pieces
+  site = rules.built_in()
   first = broken_pieces[each(0..broken_pieces.size)]
   for second in pieces {
-    for third in pieces { expect_no_word_lost([first, second, third]) }
+    for third in pieces { expect_no_word_lost(site, [first, second, third]) }
   }
 }
 

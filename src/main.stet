@@ -1,6 +1,6 @@
 // tagwright [--rules RULES] FILE
 //
-// Edits an HTML fragment on the terminal, and keeps it valid under a site's nesting rules.
+// Edits an HTML fragment on the terminal, and keeps it valid under a site's rules.
 import cli
 import io
 import screen_io { ScreenIo }
@@ -18,7 +18,7 @@ claim never uses files except [files.read, saving.save]
 // Edits an HTML fragment, and keeps it valid. FILE is created when it's first saved.
 data Options {
   file: cli.File,
-  rules: cli.File?,  // the site's nesting rules, in place of the built-in ones
+  rules: cli.File?,  // the site's rules, in place of the built-in ones
 }
 
 Options is cli.Cli { file as "FILE", rules as "--rules RULES" }

@@ -1,4 +1,5 @@
-// A site's nesting rules, and the file that they're written in. site.rules explains the format.
+// A site's rules, and the file that they're written in. site.rules explains the format.
+import ./attribute_rules { AttributeRules }
 import ./element { Element, plain_blocks }
 
 // What one element, or the top of the fragment, may hold directly.
@@ -13,6 +14,7 @@ pub type Rules {
   pub readonly inside: Map<Element, Contents>,
   pub readonly bans: List<Ban>,
   pub readonly paragraph: Element?,
+  pub readonly attributes: Frozen<AttributeRules>,
 }
   // There's always somewhere to put a word, so a repair never has to leave one out.
   claim match @paragraph {
@@ -65,12 +67,13 @@ type Draft {
   top: Contents? = none,
   inside: Map<Element, Contents> = Map(),
   bans: List<Ban> = [],
+  attributes: AttributeRules = AttributeRules.new(),
 }
 
 pub fn parse(text: Str) -> Rules {
   var draft = Draft {}
   for index, line in text.lines() {
-    draft.add_line(line.cut('#').0.lower_ascii()) catch e { fail Mistake { ..e, line: index + 1 } }
+    draft.add_line(line.cut('#').0) catch e { fail Mistake { ..e, line: index + 1 } }
   }
 
   top = draft.top else fail mistake("there's no line for top")
@@ -78,21 +81,31 @@ pub fn parse(text: Str) -> Rules {
   for _, contents in draft.inside { check_defined(contents, draft.inside) }
 
   paragraph = if top.has_text { none } else { some(find_paragraph(top, draft.inside)) }
-  Rules { top, inside: draft.inside, bans: draft.bans, paragraph }
+  Rules {
+    top,
+    inside: draft.inside,
+    bans: draft.bans,
+    paragraph,
+    attributes: Frozen.of(draft.attributes),
+  }
 }
 
-fn mistake(message: Str) -> Mistake { Mistake { line: none, message } }
+pub fn mistake(message: Str) -> Mistake { Mistake { line: none, message } }
 
 fn Draft.add_line(edit self, line: Str) {
   if line.is_blank() { return }
-  if line.cut('=') is (name, some(members)) {
-    if not name.trim().starts_with("$") { fail mistake("a group's name starts with $") }
-    if @groups.has(name.trim()) { fail mistake("{name.trim()} is defined twice") }
-    @groups[name.trim()] = @expand(members)
+  if line.trim().starts_with("@") { return @add_attribute_line(line) }
+  if line.cut('=') is (written, some(members)) {
+    name = written.trim().lower_ascii()
+    if not name.starts_with("$") { fail mistake("a group's name starts with $") }
+    if @groups.has(name) { fail mistake("{name} is defined twice") }
+    @groups[name] = @expand(members)
     return
   }
 
   (left, some(right)) = line.cut(':') else fail mistake("expected a line such as ul: li")
+  if left.trim().equals_no_case_ascii("schemes") { return @attributes.set_schemes(@expand(right)) }
+
   parents = @expand(left)
   if parents.is_empty() { fail mistake("expected an element before the colon") }
   for name in parents {
@@ -101,10 +114,23 @@ fn Draft.add_line(edit self, line: Str) {
   }
 }
 
-// Splits a list into its words, and replaces each group by its members.
+fn Draft.add_attribute_line(edit self, line: Str) {
+  (left, some(right)) = line.cut(':') else fail mistake("expected a line such as @a: href")
+  for word in left.words() {
+    if not word.starts_with("@") or word == "@" {
+      fail mistake("expected @ and an element, in place of {word}")
+    }
+
+    for target in @expand(word[1..]) { @attributes.add_line(target, @expand(right)) }
+  }
+}
+
+// Splits a list into its words, and replaces each group by its members. Only a class keeps its
+// case.
 fn Draft.expand(self, list: Str) -> List<Text> {
   var words = List<Text>()
-  for word in list.words() {
+  for written in list.words() {
+    word = if written.starts_with(".") { copy written } else { written.lower_ascii() }
     if not word.starts_with("$") {
       words.push_unique(word)
       continue
@@ -140,7 +166,7 @@ fn Draft.add_rule(edit self, parent: Element?, words: [Text]) {
   }
 }
 
-fn element_named(name: Str) -> Element {
+pub fn element_named(name: Str) -> Element {
   Element.from_name(name) else fail mistake("{name} isn't an element that a fragment can have")
 }
 

@@ -45,6 +45,30 @@ test "a mistake is reported with its line" {
   expect complaint("top: p") == "0: no line says what p may hold"
 }
 
+test "a mistake in a line for attributes or schemes is reported with its line" {
+  (line, message) = each(
+    ("@blink: class", "blink isn't an element that a fragment can have"),
+    ("@top: class", "top isn't an element that a fragment can have"),
+    ("@p: .lead*", ".lead* is a class, so it can't be required"),
+    ("@p class", "expected a line such as @a: href"),
+    ("@th td: scope", "expected @ and an element, in place of td"),
+    ("@: lang", "expected @ and an element, in place of @"),
+    ("schemes: https:", "https: isn't the name of a scheme"),
+  )
+  expect complaint("top: p h2 ol\np h2 li: text\nol: li\n{line}") == "4: {message}"
+  expect complaint("schemes:\ntop: text\nschemes: tel") == "3: schemes has two lines"
+}
+
+test "a malformed name is refused" {
+  for word in ["*", "alt**", "*alt", "data-*", "href,", "dir=rtl", "!style", "1st", `"a"`] {
+    expect complaint("@p: {word}") == "1: {word} isn't the name of an attribute"
+  }
+
+  for word in [".", "..a", ".a.b", ".a,", ".a*b"] {
+    expect complaint("@p: {word}") == "1: {word} isn't the name of a class"
+  }
+}
+
 test "rules that would strand a word, or that HTML doesn't permit, are refused" {
   expect complaint("top: hr") == "0: top has to hold text, or an element such as p that does"
   expect complaint("top: em") == "1: whatever holds em has to hold text too"

@@ -29,3 +29,26 @@ tr: td th
 td th: $inline p ul ol
 caption figcaption: $inline
 figure: img figcaption $inline
+
+# An @ line lists the attributes that its elements may have, and lines add up. With no @ line, every
+# attribute is allowed.
+#
+#   @all     stands for every element
+#   name*    is required
+#   .name    allows that class, and class allows any
+#
+# These are always allowed: id and hidden, an ol's start, reversed and type, an li's value, and a
+# cell's colspan and rowspan.
+
+@all: lang dir title aria-label
+@a: href* name
+@img: src* alt* width height
+@p: .lead .note
+@th: scope
+@th @td: headers
+@blockquote @q: cite
+
+# The schemes that href, src and cite may have. Without this line, any is allowed. An address with
+# no scheme always is, and so is a picture's src that starts data:image/.
+
+schemes: http https mailto tel
