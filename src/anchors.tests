@@ -1,6 +1,8 @@
 import ./clipboard
 import ./helpers { marked, scene }
 import ./importing
+import ./reader
+import ./rules
 
 fn pasted(text: Str, target: Str) -> Text {
   at = scene(target)
@@ -18,8 +20,10 @@ test "a pasted id that's in use doesn't count as the block's own" {
   expect pasted("<h2 id=t>n</h2>", "<p id=s>|</p><hr id=t>") == "<h2 id=s>n</h2>|<hr id=t>"
 }
 
-test "an id is passed on even if a later element has it too" {
-  expect pasted("<h2>n</h2>", "<p id=s>|</p><hr id=s>") == "<h2 id=s>n</h2>|<hr id=s>"
+test "an id is passed on even if a later element had it too in the file" {
+  opened = document.open(rules.built_in(), reader.read("<p id=s></p><hr id=s>")).0
+  clip = importing.clip_for(opened, 1, "<h2>n</h2>").0
+  expect marked(clipboard.paste(opened, 1, clip)) == "<h2 id=s>n</h2>|<hr>"
 }
 
 test "of several empty blocks, the innermost passes on its id and the others stay" {

@@ -1,5 +1,7 @@
 import ./deleting
-import ./helpers { Jumble, Scene, generated_scenes, ids, letters, marked, scene, spelled }
+import ./helpers {
+  built_in_with, Jumble, Scene, generated_scenes, ids, letters, marked, scene, spelled,
+}
 import ./oracle
 
 fn clip_of(html: Str) -> Clip {
@@ -128,8 +130,9 @@ const samples: List<Text> = [
 
 // Calls `check` with each selection of one sample, and each caret in another.
 fn each_paste(check: fn(Scene, Scene, Edited)) {
-  source = scene(samples[each(0..samples.size)]).document
-  target = scene(samples[each(0..samples.size)]).document
+  site = built_in_with("@all: class")
+  source = scene(samples[each(0..samples.size)], site).document
+  target = scene(samples[each(0..samples.size)], site).document
   capitals = source.items.map(item => {
     if item is :char(char) { Item.char(char.upper_ascii()) } else { copy item }
   })

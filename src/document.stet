@@ -1,4 +1,6 @@
-// A fragment that's being edited. Every edit makes a new Document, and every Document is sound.
+// A fragment that's being edited. Every edit makes a new Document, and every Document is sound,
+// with attributes that are clean.
+import ./cleaning
 import ./element { Element }
 import ./fixes { Repair }
 import ./items { Item, Tag, fits, is_sound, left_open, step_over, words }
@@ -27,7 +29,8 @@ pub fn open(rules: Rules, source: Source) -> (Document, List<Repair>) {
   repaired = repair.repair(rules, source.items)
   found = repaired.fixes.map(((at, fix)) => Repair { line: source.lines[at], fix })
   document = rebuilt(rules, spacing.tidy(repaired.items), 0, Exceptions {}).document
-  (document, (source.repairs + found).sorted_by(each => each.line))
+  removals = cleaning.repairs(rules, repaired.kept_tags, source.lines)
+  (document, (source.repairs + found + removals).sorted_by(each => each.line))
 }
 
 // Makes a change, and repairs whatever it would have broken. `anchors` are positions in the list
@@ -46,15 +49,19 @@ pub fn Document.changed(self, change: Change, anchors: Set<Size> = Set()) -> Edi
     return rebuilt(@rules, proposed, change.caret, Exceptions { anchors })
   }
 
-  Edited { document: Document { rules: @rules, items: proposed }, caret: change.caret }
+  Edited { document: cleaned(@rules, proposed), caret: change.caret }
 }
 
 // Makes a change that's known to need no repair, so nothing else can be touched.
 pub fn Document.changed_exactly(self, change: Change) -> Edited {
   claim result.document.items == proposed_by(self, change) and result.caret == change.caret
 
-  if not @admits(change) { panic("this change needs no repair") }
-  Edited { document: Document { rules: @rules, items: @items_after(change) }, caret: change.caret }
+  proposed = @items_after(change)
+  if not @admits(change) or cleaning.needs_cleaning(@rules, proposed) {
+    panic("this change needs no repair")
+  }
+
+  Edited { document: Document { rules: @rules, items: proposed }, caret: change.caret }
 }
 
 fn Document.items_after(self, change: Change) -> List<Item> {
@@ -80,7 +87,13 @@ fn rebuilt(rules: Rules, list: [Item], caret: Size, exceptions: Exceptions) -> E
   claim identical(result.document.rules, rules) and words(result.document.items) == words(list)
 
   repaired = repair.repair(rules, list, caret, exceptions, is_edit: true)
-  Edited { document: Document { rules, items: repaired.items }, caret: repaired.caret }
+  Edited { document: cleaned(rules, repaired.items), caret: repaired.caret }
+}
+
+fn cleaned(rules: Rules, take list: List<Item>) -> Document {
+  proved require is_sound(rules, list)
+
+  Document { rules, items: cleaning.cleaned(rules, list) }
 }
 
 // Returns whether the change can be made just as it is, with no repair.

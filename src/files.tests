@@ -348,7 +348,8 @@ test "whatever a paragraph may hold opens in a figure with nothing to repair" (w
   line =
     document.open(site, reader.read(jumble(written))).0.items.filter(item => not item.is_block())
   contents = one_line(line)
-  file = "<figure>{contents}<figcaption>c</figcaption>{contents}</figure>"
+  with_other_ids = contents.replace(` id="`, ` id="other-`)
+  file = "<figure>{contents}<figcaption>c</figcaption>{with_other_ids}</figure>"
   (opened, repairs) = document.open(site, reader.read(file))
   expect one_line(opened.items) == file and repairs.is_empty()
 }

@@ -1,5 +1,6 @@
 // The repairs that can be made to a fragment, and how each is described.
 import ./element { Element }
+import ./items { Attribute }
 
 pub type Fix =
   | reencoded_file
@@ -24,6 +25,9 @@ pub type Fix =
   | removed_empty(Element)
   | joined
   | renumbered(Element)
+  | removed_unlisted(name: Text, count: Size)
+  | removed_address(Attribute)
+  | removed_id(Text)
 
 // `line` is a line of the text as it was received.
 pub data Repair { line: Int, fix: Fix }
@@ -54,5 +58,10 @@ pub fn Fix.message(self) -> Text {
     :joined => "Moved content that stood directly in a list into the item before it"
     :renumbered(:ol) => "Set where an <ol> starts counting, so that its items keep their numbers"
     :renumbered(element) => "Set the value of an <{element.name}>, so that it keeps its number"
+    :removed_unlisted("class", count) =>
+      "Removed {count.with_noun("class name", "class names")} that the rules don't allow"
+    :removed_unlisted(name, count) => "Removed {count.with_noun("{name} attribute", "{name} attributes")} that the rules don't allow"
+    :removed_address(address) => "Removed {address.name}=\"{address.value}\", which isn't allowed"
+    :removed_id(id) => "Removed id=\"{id}\", which another element has"
   }
 }

@@ -42,8 +42,22 @@ const tag_names: List<Text> =
     .map(name => copy name)
 
 const other_pieces: List<Text> = [
-  "x", "y", "z", "one two", "é", " ", "\n", "<br>", "<img>", "<hr>", "<wbr>", "<!--c-->",
+  "x",
+  "y",
+  "z",
+  "one two",
+  "é",
+  " ",
+  "\n",
+  "<br>",
+  "<img>",
+  "<hr>",
+  "<wbr>",
+  "<!--c-->",
   "<a id=n>",
+  "<p class='lead x' id=n>",
+  "<em onclick=x>",
+  "<img src=cid:x alt=y id=m>",
 ]
 
 pub fn jumble(choices: Jumble) -> Text {
@@ -60,6 +74,10 @@ pub fn jumble(choices: Jumble) -> Text {
 
   html
 }
+
+const built_in_file: [u8] = embed "site.rules"
+
+pub fn built_in_with(lines: Str) -> Rules { rules.parse("{built_in_file.utf8_lossy()}{lines}") }
 
 // The built-in rules, some with text at the top, and some awkward ones.
 pub fn rule_sets() -> List<Rules> {
@@ -81,6 +99,8 @@ pub fn rule_sets() -> List<Rules> {
     td: div table !img
     ul: li
     li: figure
+    @div @em: .lead onclick
+    @br @em: title*
     """
   [rules.built_in(), rules.parse(loose), rules.parse(awkward)]
 }

@@ -1,8 +1,8 @@
-// The two main rules, written out plainly from SPEC.md, for tests to judge the code by.
+// The main rules, written out plainly from the owner's words, for tests to judge the code by.
 import html
 import html/appearance
 import ./element { Element }
-import ./items { Item, Tag }
+import ./items { Attribute, Item, Tag }
 import ./rules { Rules }
 
 pub fn is_sound(site: Rules, list: [Item]) -> Bool {
@@ -22,6 +22,63 @@ pub fn is_sound(site: Rules, list: [Item]) -> Bool {
   }
 
   open.is_empty()
+}
+
+// Returns the attributes that each start tag may keep. It only knows addresses that are plainly
+// written, and leaves the others to addresses.tests.
+pub fn allowed_attributes(site: Rules, list: [Item]) -> List<List<Attribute>> {
+  var found = List<List<Attribute>>(), ids = List<Text>()
+  for item in list {
+    :open(tag) | :void(tag) = item else continue
+    var kept = List<Attribute>()
+    for attribute in tag.attributes {
+      if attribute.name == "id" and ids.has(attribute.value) { continue }
+      if attribute.name == "id" { ids.push(attribute.value) }
+      value = allowed_value(site, tag.element, attribute.name, attribute.value) else continue
+      kept.push(Attribute { name: attribute.name, value })
+    }
+
+    found.push(kept)
+  }
+
+  found
+}
+
+const on_their_own_elements: List<Text> = [
+  "ol start", "ol reversed", "ol type", "li value", "td colspan", "td rowspan", "th colspan",
+  "th rowspan",
+]
+
+fn allowed_value(site: Rules, element: Element, name: Str, value: Str) -> Text? {
+  if name is "href" | "src" | "cite"
+      and site.attributes.schemes is some(schemes)
+      and value.cut(':') is (scheme, some(rest))
+      and not schemes.has(scheme) {
+    is_picture =
+      element is :img and name == "src" and scheme == "data" and rest.starts_with("image/")
+    if not is_picture { return none }
+  }
+
+  is_always = name is "id" | "hidden" or on_their_own_elements.has("{element.name} {name}")
+  if is_always or site.attributes.listed.is_empty() { return value }
+  listed = try site.attributes.listed.get(element)
+  if listed.names.has(name) { return value }
+
+  classes = value.words().filter(class => listed.classes.has(class))
+  if name != "class" or classes.is_empty() { return none }
+  if classes.size == value.words().count() { value } else { classes.join(" ") }
+}
+
+pub fn attributes(list: [Item]) -> List<List<Attribute>> {
+  list.filter_map(item => if item is :open(tag) | :void(tag) {
+    some(copy tag.attributes)
+  } else {
+    none
+  })
+}
+
+pub fn is_clean(site: Rules, list: [Item]) -> Bool {
+  attributes(list) == allowed_attributes(site, list)
 }
 
 // Returns, for each letter of a sound list, the elements that it's in, outermost first.

@@ -57,6 +57,9 @@ pub type Planner {
   // The lists and items that `moves` open: each has its index there, and its position in the
   // source.
   pub readonly origins: List<(Size, Size)> = [],
+  // The start tags that were kept and have attributes, by their positions in the source. They're in
+  // the output's order, and an element that's reopened is only here once.
+  pub readonly kept_tags: Map<Size, Frozen<Tag>> = Map(),
   // Each fix has the position in the source that it's about.
   pub readonly fixes: List<(Size, Fix)> = [],
   // The start tags of elements that had to be closed while they were still empty.
@@ -280,6 +283,7 @@ fn Planner.add_void(edit self, tag: Frozen<Tag>) {
   is_spacing = @is_plain_break(tag.element)
     and (@is_after_item() or not (@rules.holds_text(@open.last()) or @rules.allows(@open, :br)))
   if not is_spacing and @make_room_for(tag.element) {
+    @keep(tag, @at)
     @moves.push(:void(tag))
     @content_count += 1
   } else {
@@ -505,10 +509,15 @@ fn Planner.close_to(edit self, depth: Size) {
 
 fn Planner.push(edit self, tag: Frozen<Tag>, origin: Size?, is_reopened: Bool = false) {
   if tag.element is :ol | :li and origin is some(at) { @origins.push((@moves.size, at)) }
+  if origin is some(at) { @keep(tag, at) }
   @moves.push(:open(tag))
   @open.push(tag.element)
   latest_origin = max(origin else -1, @stack.last()?.latest_origin else -1)
   @stack.push(Opened { tag, origin, is_reopened, content_before: @content_count, latest_origin })
+}
+
+fn Planner.keep(edit self, tag: Frozen<Tag>, origin: Size) {
+  if not tag.attributes.is_empty() and not @kept_tags.has(origin) { @kept_tags[origin] = tag }
 }
 
 fn Planner.pop(edit self) -> Opened {

@@ -1,7 +1,7 @@
 // Makes any list of items sound, without changing its words or the numbers of its list items.
 import ./builder { Builder }
 import ./fixes { Fix }
-import ./items { Item, ends_in_word, is_sound, retagged, words }
+import ./items { Item, Tag, ends_in_word, is_sound, retagged, words }
 import ./lists { Lists }
 import ./numbering
 import ./pairing
@@ -9,7 +9,13 @@ import ./planner { Exceptions, Planner }
 import ./rules { Rules }
 
 // Each fix has the position in the source that it's about. `caret` is a position in `items`.
-pub data Repaired { items: List<Item>, fixes: List<(Size, Fix)>, caret: Size }
+// `kept_tags` are the planner's.
+pub data Repaired {
+  items: List<Item>,
+  fixes: List<(Size, Fix)>,
+  kept_tags: Map<Size, Frozen<Tag>>,
+  caret: Size,
+}
 
 // `origins` has the position in the source of each list and item that came from there. `too_soon`
 // has the start tags that were opened too soon.
@@ -82,6 +88,12 @@ fn rebuild(
 
   plan.finish()
   output.offer_all(plan.moves, may_end_word: true)
-  repaired = Repaired { items: output.finish(), fixes: plan.fixes, caret: new_caret }
+  repaired = Repaired {
+    items: output.finish(),
+    fixes: plan.fixes,
+    kept_tags: plan.kept_tags,
+    caret: new_caret,
+  }
+
   Attempt { repaired, origins, too_soon: plan.opened_too_soon }
 }

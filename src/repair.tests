@@ -87,7 +87,8 @@ test "sound markup is left exactly as it is" (written: Jumble, caret: u8) {
   for site in rule_sets() {
     sound = repair(site, reader.read(jumble(written)).items).items
     at = caret % (sound.size + 1)
-    expect repair(site, sound, at) == Repaired { items: sound, fixes: [], caret: at }
+    again = repair(site, sound, at)
+    expect again.items == sound and again.fixes.is_empty() and again.caret == at
   }
 }
 

@@ -1,4 +1,4 @@
-import ./helpers { Jumble, Scene, generated_scenes, marked, scene }
+import ./helpers { Jumble, Scene, built_in_with, generated_scenes, marked, scene }
 import ./oracle
 
 fn innermost(at: Scene) -> Size { at.document.path(at.from).last() else panic("no element") }
@@ -68,7 +68,7 @@ test "a new name has to fit its place and its contents" {
 }
 
 test "renaming changes both tags, and keeps the attributes that still apply" {
-  at = scene("<p><a href=x class=y data-z=1>a|b</a></p>")
+  at = scene("<p><a href=x class=y data-z=1>a|b</a></p>", built_in_with("@all: href class data-z"))
   expect marked(rename(at.document, 1, :em, at.from)) == "<p><em class=y data-z=1>a|b</em></p>"
   expect rename(at.document, 1, :h2, at.from) fails Refusal { .. }
 }

@@ -257,6 +257,7 @@ const any_keys: List<Text> = [
   "{ctrl('o')}\r",
   "\x1b[200~a\n\nb\x1b[201~",
   "\x1b[200~<td><a>c<li>d</b>\x1b[201~",
+  "\x1b[200~<p id=k class='lead x'><a id=k href=x:y style=z>e\x1b[201~",
 ]
 
 // A key whose time grew with the square of the depth would take this past its time limit.
@@ -285,8 +286,9 @@ test "after any keys, the text is sound, saves cleanly and can be undone" (
   original = screen.app.editor.document
   screen.press(escape)
   for position, choice in choices {
-    screen.press(any_keys[(Int(choice) + position * 5) % any_keys.size])
+    screen.press(any_keys[(Int(choice) + position * 3) % any_keys.size])
     expect oracle.is_sound(site, screen.app.editor.document.items)
+    expect oracle.is_clean(site, screen.app.editor.document.items)
   }
 
   edited = screen.app.editor.document

@@ -1,0 +1,148 @@
+import random
+import ./browser
+import ./document
+import ./helpers { Jumble, jumble, one_line, rule_sets }
+import ./oracle
+import ./reader
+import ./repair
+import ./writer
+
+// Returns what would be saved, and the list of repairs.
+fn opened(html: Str, site: Rules = rules.built_in()) -> (Text, List<Text>) {
+  (whole, listed) = document.open(site, reader.read(html))
+  (one_line(whole.items), listed.map(each => "{each.line} {each.fix.message()}"))
+}
+
+test "what isn't allowed is removed, and listed once for each name" {
+  expect opened("<p lang=fr>\n<b style=a dir=rtl onclick=b lang=en>x</b></p>\n<hr style=c>")
+    == (
+      `<p lang="fr"><b dir="rtl" lang="en">x</b></p><hr>`,
+      [
+        "2 Removed 2 style attributes that the rules don't allow",
+        "2 Removed 1 onclick attribute that the rules don't allow",
+      ],
+    )
+}
+
+test "classes go singly, and those that are allowed stay as they're written" {
+  expect opened("<p class='note x\tLead lead'></p><p class=''></p><p class=' lead  note'></p>")
+    == (
+      `<p class="note lead"></p><p></p><p class=" lead  note"></p>`,
+      ["1 Removed 3 class names that the rules don't allow"],
+    )
+}
+
+test "each address that's removed is listed with its value" {
+  others = `<a href="fees?at=9:30">b</a> <a href="TEL:123">c</a><a name="top"></a></p>`
+  expect opened(`<p><a href=" Java&#9;Script:go()" onclick="x()">a</a> ` + others)
+    == (
+      "<p><a>a</a> {others}",
+      [
+        "1 Removed href=\" Java\tScript:go()\", which isn't allowed",
+        "1 Removed 1 onclick attribute that the rules don't allow",
+      ],
+    )
+  expect opened("<p cite=/x></p>").1 == [`1 Removed cite="/x", which isn't allowed`]
+}
+
+test "of the elements that keep their tags, the first keeps an id, under any rules" {
+  site = each(rules.built_in(), rules.parse("top: p h2\np h2: text"))
+  expect opened("<div id=s><h2 id=s>A</h2></div>\n<p id=s>B</p>", site)
+    == (
+      `<h2 id="s">A</h2><p>B</p>`,
+      [
+        "1 Removed <div>, which isn't allowed there, and kept any text",
+        `2 Removed id="s", which another element has`,
+      ],
+    )
+  expect opened("<br id=s><p id=s>a</p><p id=S>b</p>", site).0 == `<p id="s">a</p><p id="S">b</p>`
+}
+
+test "an element that's split is counted once, and one that loses its tags isn't counted" {
+  listed = opened("<font style=a face=b>\n<b style=c id=s>\n<p>x</p><p>y</p></b></font>").1
+  expect listed.filter(entry => not entry.contains("<"))
+    == ["2 Removed 1 style attribute that the rules don't allow"]
+}
+
+test "both parts of a list keep their numbers, and their class unless the rules have an @ line" {
+  nesting = "top: p h2 ol\np h2 li: text\nol: li\n"
+  file = `<ol type="a" class="x" start="5"><li>a</li><h2>H</h2><li>b</li></ol><p class="x y">c</p>`
+  saved = `<ol type="a"% start="5"><li>a</li></ol><h2>H</h2>`
+    + `<ol type="a"% start="6"><li>b</li></ol><p class="x y">c</p>`
+  expect opened(file, rules.parse("{nesting}@p: class")).0 == saved.replace("%", "")
+  expect opened(file, rules.parse(nesting)).0 == saved.replace("%", ` class="x"`)
+}
+
+const any_attributes: List<Text> = [
+  "id=a",
+  "id=b",
+  "id",
+  "class=lead",
+  "class='note x lead'",
+  "class",
+  "style=x",
+  "lang=fr",
+  "hidden",
+  "href=/x",
+  "href=javascript:x",
+  "src=data:image/png",
+  "cite=https:x",
+  "start=4",
+  "value=7",
+  "reversed",
+]
+
+// Gives the start tags that have no attributes some at random.
+fn with_attributes(html: Str, seed: u64) -> Text {
+  var dice = random.new(seed), done = ""
+  for char in html.chars {
+    if char == '>'
+        and done.cut_last('<').1 is some(name)
+        and name.find_in(ascii_set("/! ")) is none {
+      for _ in 0..dice.below(4) {
+        done.add(" {any_attributes[dice.below(any_attributes.size)]}")
+      }
+    }
+
+    done.push_char(char)
+  }
+
+  done
+}
+
+test "opening removes just what isn't allowed, says so, and leaves nothing to repair" (
+  written: Jumble,
+  seed: u64,
+) {
+  source = reader.read(with_attributes("<ol><li>a<li>b{jumble(written)}<li>c", seed))
+  for site in rule_sets() {
+    uncleaned = repair.repair(site, source.items).items
+    (whole, listed) = document.open(site, source)
+    (before, after) = (oracle.attributes(uncleaned), oracle.attributes(whole.items))
+    expect after == oracle.allowed_attributes(site, uncleaned)
+    expect oracle.words(whole.items) == oracle.words(source.items)
+    expect browser.show(whole.items).items.map(item => item.number)
+      == browser.show(uncleaned).items.map(item => item.number)
+
+    var changed = List<Text>()
+    for index, attributes in before {
+      changed.append(
+        attributes.filter(each => not after[index].has(each)).map(each => copy each.name)
+      )
+    }
+
+    named = listed.filter_map(each => name_in(each.fix))
+    expect Set.of(named) == Set.of(changed)
+    expect named.count(name => name == "id") == changed.count(name => name == "id")
+    expect document.open(site, reader.read(writer.write(whole.items))).1.is_empty()
+  }
+}
+
+fn name_in(fix: Fix) -> Text? {
+  match fix {
+    :removed_unlisted(name, _) => name
+    :removed_address(address) => address.name
+    :removed_id(_) => "id"
+    else => none
+  }
+}
