@@ -3,8 +3,10 @@ import ./clipboard { Clip }
 import ./deleting
 import ./document { Document, Edited, Refusal }
 import ./editor { Editor }
+import ./fixes { Fix }
 import ./headings
 import ./importing
+import ./items { ids_in }
 import ./menus { Form, Menu }
 import ./reader
 import ./reshaping
@@ -94,23 +96,23 @@ fn App.insertion(edit self, action: Edit, document: Document, caret: Size) -> Ed
     :enter => typing.enter(document, caret)
     :paste => {
       clip = @clip else fail Refusal { message: "Nothing has been copied yet" }
+      repeated = ids_in(clip.items).intersection(ids_in(document.items))
+      @list_paste_repairs(repeated.map(id => "Pasted: {Fix.removed_id(id).message()}"))
       clipboard.paste(document, caret, clip.value)
     }
     :paste_text(text) => {
       (clip, repairs) = importing.clip_for(document, caret, text)
-      if not repairs.is_empty() {
-        @repairs.edit_value(
-          list => list.append(
-            repairs.map(repair => "Pasted line {repair.line}: {repair.fix.message()}")
-          )
-        )
-        @tell("Pasted with {repairs.size.with_noun("repair", "repairs")}, which Ctrl-O lists")
-      }
-
+      @list_paste_repairs(repairs.map(each => "Pasted line {each.line}: {each.fix.message()}"))
       clipboard.paste(document, caret, clip)
     }
     else => Edited { document, caret }
   }
+}
+
+fn App.list_paste_repairs(edit self, entries: [Text]) {
+  if entries.is_empty() { return }
+  @repairs.edit_value(list => list.extend(entries))
+  @tell("Pasted with {entries.size.with_noun("repair", "repairs")}, which Ctrl-O lists")
 }
 
 fn App.current_element(self) -> Size {

@@ -107,6 +107,36 @@ test "a pasted block takes the id of the empty one that it replaces, unless it h
     == `<p id="s"></p><h2 id="t">Fees</h2>`
 }
 
+test "a paste loses what isn't allowed, and that's listed" {
+  app = performed(scene("<p>a|b</p>"), :paste_text(`<em style="color:red" lang="fr">x</em>`))
+  expect app.html() == `<p>a<em lang="fr">x</em>b</p>`
+  expect app.repairs.value
+    == ["Pasted line 1: Removed 1 style attribute that the rules don't allow"]
+}
+
+test "an id that's in use stays where it is, and the pasted one is listed" {
+  app = performed(scene("<p>a|</p><hr id=s>"), :paste_text("<b id=t>x</b>\n<i id=s>y</i><br id=t>"))
+  expect app.html() == `<p>a<b id="t">x</b> <i>y</i><br></p><hr id="s">`
+  expect app.repairs.value
+    == ["s", "t"].map(id => "Pasted line 2: Removed id=\"{id}\", which another element has")
+}
+
+test "the editor's own paste lists an id only once it's in use" {
+  var app = performed(scene("|<hr id=s>|"), :cut)
+  app.perform(:paste)
+  expect app.repairs.is_empty()
+  app.perform(:paste)
+  expect app.html() == `<hr id="s"><hr>`
+  expect app.repairs.value == [`Pasted: Removed id="s", which another element has`]
+}
+
+test "a pasted element that loses its tags at the caret leaves its id to the next" {
+  expect saved_after(
+    "<table><tr><td>|</td></tr></table>",
+    :paste_text("<h2 id=s>A</h2><p id=s>B</p>"),
+  ) == `<table><tr><td>A<p id="s">B</p></td></tr></table>`
+}
+
 // Gives the start tags at the chosen positions an id each, and takes away any others.
 fn with_ids(whole: Document, is_chosen: fn(Size) -> Bool) -> Document {
   var list = copy whole.items

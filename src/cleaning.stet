@@ -82,8 +82,13 @@ fn with_listed_classes(rules: Rules, element: Element, attribute: Attribute) -> 
 }
 
 // Lists what cleaning takes from these tags, each of which has its position in `lines`.
-pub fn repairs(rules: Rules, tags: Map<Size, Frozen<Tag>>, lines: [Int]) -> List<Repair> {
-  var found = List<Repair>(), lines_by_name = Map<Text, List<Int>>(), used = Set<Text>()
+pub fn repairs(
+  rules: Rules,
+  tags: Map<Size, Frozen<Tag>>,
+  lines: [Int],
+  take used: Set<Text>,
+) -> List<Repair> {
+  var found = List<Repair>(), lines_by_name = Map<Text, List<Int>>()
   for at, tag in tags {
     line = lines[at]
     for fault in faults(rules, tag.value, used) {

@@ -6,7 +6,7 @@ import ./anchors { keeps_ids }
 import ./document { Change, Document, Edited, proposed_by }
 import ./element { Element }
 import ./items {
-  Item, Tag, are_tags, end_tags, ends_in_word, first_seen, last_seen, seen, start_tags,
+  Item, Tag, are_tags, end_tags, ends_in_word, first_seen, ids_in, last_seen, seen, start_tags,
   starts_in_word, words,
 }
 import ./numbering
@@ -229,15 +229,6 @@ fn needs_context(document: Document, open: [Element], clip: Clip) -> Bool {
   first = clip.balanced().first_where(item => item.is_block())?.element() else return false
   not document.rules.holds(none, first)
     and not open.any(parent => document.rules.holds(parent, first))
-}
-
-fn ids_in(list: [Item]) -> Set<Text> {
-  var used = Set<Text>()
-  for item in list {
-    if item.id() is some(id) { used.add(id) }
-  }
-
-  used
 }
 
 fn without_ids(pasted: [Item], used: Set<Text>) -> List<Item> {

@@ -26,11 +26,20 @@ pub data Refusal { message: Text }
 pub fn open(rules: Rules, source: Source) -> (Document, List<Repair>) {
   claim identical(result.0.rules, rules) and words(result.0.items) == words(source.items)
 
+  (list, repairs) = mended(rules, source, Set())
+  (cleaned(rules, list), repairs)
+}
+
+// Like `open`, for a fragment that's going where the `used` ids are. What cleaning will remove is
+// listed, but is still there, since an element may yet lose its tags and leave its id to another.
+pub fn mended(rules: Rules, source: Source, take used: Set<Text>) -> (List<Item>, List<Repair>) {
+  claim is_sound(rules, result.0) and words(result.0) == words(source.items)
+
   repaired = repair.repair(rules, source.items)
   found = repaired.fixes.map(((at, fix)) => Repair { line: source.lines[at], fix })
-  document = rebuilt(rules, spacing.tidy(repaired.items), 0, Exceptions {}).document
-  removals = cleaning.repairs(rules, repaired.kept_tags, source.lines)
-  (document, (source.repairs + found + removals).sorted_by(each => each.line))
+  removals = cleaning.repairs(rules, repaired.kept_tags, source.lines, used)
+  list = repair.repair(rules, spacing.tidy(repaired.items), is_edit: true).items
+  (list, (source.repairs + found + removals).sorted_by(each => each.line))
 }
 
 // Makes a change, and repairs whatever it would have broken. `anchors` are positions in the list

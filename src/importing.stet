@@ -4,7 +4,8 @@ import ./clipboard { Clip }
 import ./document { Document }
 import ./element { Element }
 import ./fixes { Repair }
-import ./items { Item, Tag, as_items, first_seen, last_seen }
+import ./items { Item, Tag, as_items, first_seen, ids_in, last_seen }
+import ./pairing
 import ./reader { Source }
 import ./rules { Rules }
 
@@ -19,9 +20,10 @@ pub fn clip_for(target: Document, caret: Size, pasted: Str) -> (Clip, List<Repai
     return (plain_clip(text, if open.has(:li) { :li } else { target.rules.paragraph else :p }), [])
   }
 
+  used = ids_in(target.items)
   (list, repairs) = match source.items.first_where(item => item.is_block())?.element() {
-    some(first) => repair_blocks(target.rules, source, first, open)
-    none => repair_line(target.rules, source)
+    some(first) => repair_blocks(target.rules, source, used, first, open)
+    none => repair_line(target.rules, source, used)
   }
 
   original = source.items + as_items(text[text.trim_end().size..])
@@ -38,10 +40,10 @@ fn is_html(text: Str, source: Source) -> Bool {
 
 // Part of a line doesn't need the paragraph that it gets. A letter stands in for the text before
 // it, so that a <br> at its start is kept.
-fn repair_line(rules: Rules, source: Source) -> (List<Item>, List<Repair>) {
+fn repair_line(rules: Rules, source: Source, used: Set<Text>) -> (List<Item>, List<Repair>) {
   line = Source { ..source, items: as_items("x") + source.items, lines: [1] + source.lines }
-  (repaired, repairs) = document.open(rules, line)
-  list = repaired.items.filter(item => not item.is_block())
+  (repaired, repairs) = document.mended(rules, line, used)
+  list = repaired.filter(item => not item.is_block())
   (list[1..], repairs.filter(repair => repair.fix is not :added(_)))
 }
 
@@ -50,31 +52,32 @@ fn repair_line(rules: Rules, source: Source) -> (List<Item>, List<Repair>) {
 fn repair_blocks(
   rules: Rules,
   source: Source,
+  used: Set<Text>,
   first: Element,
   open: [Element],
 ) -> (List<Item>, List<Repair>) {
-  (repaired, repairs) = document.open(rules, source)
-  if not open.any(parent => rules.holds(parent, first)) { return (repaired.items, repairs) }
+  (repaired, repairs) = document.mended(rules, source, used)
+  if not open.any(parent => rules.holds(parent, first)) { return (repaired, repairs) }
   without_wrappers(repaired, repairs, first)
 }
 
 // Takes back the elements that a repair began by adding around the `first` block.
 fn without_wrappers(
-  repaired: Document,
+  take list: List<Item>,
   take repairs: List<Repair>,
   first: Element,
 ) -> (List<Item>, List<Repair>) {
+  partners = pairing.partners(list)
   var tags = List<Size>()
-  for at, item in repaired.items {
+  for at, item in list {
     if item is :comment(_) { continue }
     :open(tag) = item else break
     added = repairs.find_where(repair => repair.fix is :added(_)) else break
     if tag.element == first or repairs[added].fix != :added(tag.element) { break }
     _ = repairs.remove(added)
-    tags.extend([at, repaired.end_of(at) - 1])
+    tags.extend([at, partners[at] else panic("a repair leaves every tag paired")])
   }
 
-  var list = copy repaired.items
   for at in reverse tags.sorted() { _ = list.remove(at) }
   (list, repairs)
 }

@@ -82,6 +82,15 @@ pub fn Item.id(self) -> Text? {
   if self is :open(tag) | :void(tag) { tag.id()?.value } else { none }
 }
 
+pub fn ids_in(list: [Item]) -> Set<Text> {
+  var used = Set<Text>()
+  for item in list {
+    if item.id() is some(id) { used.add(id) }
+  }
+
+  used
+}
+
 pub fn Item.is_block(self) -> Bool { @element() is some(element) and element.is_block() }
 
 // A browser starts a new line at this item.
