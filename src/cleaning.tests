@@ -24,6 +24,21 @@ test "what isn't allowed is removed, and listed once for each name" {
     )
 }
 
+test "text from Word is cleaned, and then opens with nothing to repair" {
+  (saved, listed) = opened(
+    `<p class="MsoNormal lead" style="margin:0" lang="fr"><!--[if !supportLists]-->1. <!--[endif]-->`
+      + `Un<!-- check --></p><p class="Lead" style="color:red">Two</p>`
+  )
+  expect saved == `<p class="lead" lang="fr">1. Un<!-- check --></p><p>Two</p>`
+  expect listed == [
+    "1 Removed 2 of Word's comments",
+    "1 Removed 2 class names that the rules don't allow",
+    "1 Removed 2 style attributes that the rules don't allow",
+  ]
+  expect opened(saved) == (saved, [])
+  expect opened("a<!--[endif]-->b", rules.parse("top: text")).0 == "ab"
+}
+
 test "classes go singly, and those that are allowed stay as they're written" {
   expect opened("<p class='note x\tLead lead'></p><p class=''></p><p class=' lead  note'></p>")
     == (

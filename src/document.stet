@@ -9,6 +9,7 @@ import ./reader { Source }
 import ./repair
 import ./rules { Rules }
 import ./spacing
+import ./word_comments
 
 // A position in a Document is an index into `items`. The caret at a position is before that item.
 pub type Document { pub readonly rules: Rules, pub readonly items: List<Item> }
@@ -32,12 +33,13 @@ pub fn open(rules: Rules, source: Source) -> (Document, List<Repair>) {
 
 // Like `open`, for a fragment that's going where the `used` ids are. What cleaning will remove is
 // listed, but is still there, since an element may yet lose its tags and leave its id to another.
-pub fn mended(rules: Rules, source: Source, take used: Set<Text>) -> (List<Item>, List<Repair>) {
-  claim is_sound(rules, result.0) and words(result.0) == words(source.items)
+pub fn mended(rules: Rules, received: Source, used: Set<Text>) -> (List<Item>, List<Repair>) {
+  claim is_sound(rules, result.0) and words(result.0) == words(received.items)
 
+  source = word_comments.removed(received)
   repaired = repair.repair(rules, source.items)
   found = repaired.fixes.map(((at, fix)) => Repair { line: source.lines[at], fix })
-  removals = cleaning.repairs(rules, repaired.kept_tags, source.lines, used)
+  removals = cleaning.repairs(rules, repaired.kept_tags, source.lines, copy used)
   list = repair.repair(rules, spacing.tidy(repaired.items), is_edit: true).items
   (list, (source.repairs + found + removals).sorted_by(each => each.line))
 }

@@ -28,6 +28,7 @@ pub type Fix =
   | removed_unlisted(name: Text, count: Size)
   | removed_address(Attribute)
   | removed_id(Text)
+  | removed_word_comments(count: Size)
 
 // `line` is a line of the text as it was received.
 pub data Repair { line: Int, fix: Fix }
@@ -63,5 +64,6 @@ pub fn Fix.message(self) -> Text {
     :removed_unlisted(name, count) => "Removed {count.with_noun("{name} attribute", "{name} attributes")} that the rules don't allow"
     :removed_address(address) => "Removed {address.name}=\"{address.value}\", which isn't allowed"
     :removed_id(id) => "Removed id=\"{id}\", which another element has"
+    :removed_word_comments(count) => "Removed {count} of Word's comments"
   }
 }

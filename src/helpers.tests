@@ -54,6 +54,7 @@ const other_pieces: List<Text> = [
   "<hr>",
   "<wbr>",
   "<!--c-->",
+  "<!--[if c]-->",
   "<a id=n>",
   "<p class='lead x' id=n>",
   "<em onclick=x>",

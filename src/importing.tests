@@ -78,6 +78,11 @@ test "a pasted list keeps its numbers, even where fitting it moves an item's con
   expect marked(clipboard.paste(at.document, at.from, clip)).contains("<ol start=2><li>b</li></ol>")
 }
 
+test "a paste whose only markup is Word's comments is still HTML" {
+  expect pasted("<!--[if !supportLists]-->1. <!--[endif]-->", "<p>x|y</p>") == ("<p>x1. |y</p>", 1)
+  expect pasted("<!--[endif]-->", "<p>x|y</p>") == ("<p>x|y</p>", 1)
+}
+
 test "a code sample gets the text itself" {
   expect pasted("<b>\n\na", "<pre>|</pre>").0 == "<pre><b>\n\na|</pre>"
   expect pasted("<b>", "<p><code>|</code></p>").0 == "<p><code><b>|</code></p>"
