@@ -55,6 +55,32 @@ pub fn classes_in(value: Str) -> List<Str> {
   value.split_in(ascii_set(" \t\n\r\x0c")).filter(class => not class.is_empty())
 }
 
+// Says what the element must and may have, in lines for the attribute form.
+pub fn AttributeRules.summary(self, element: Element) -> List<Text> {
+  listed = @listed.get(element) else Listed {}
+  var names = listed.names.filter(name => not listed.required.has(name))
+  for name in always_allowed(element) {
+    if not listed.names.has(name) { names.push(name) }
+  }
+
+  var lines = List<Text>()
+  if not listed.required.is_empty() { lines.push("Required: {in_words(listed.required)}") }
+  lines.push("Allowed:  {if @listed.is_empty() { "(any)" } else { in_words(names) }}")
+  lines.push(
+    "Classes:  {if @allows_name(element, "class") { "(any)" } else { in_words(listed.classes) }}"
+  )
+  if @schemes is some(schemes)
+      and (@listed.is_empty() or listed.names.any(name => is_address(name))) {
+    lines.push("Schemes:  {in_words(schemes)}")
+  }
+
+  lines
+}
+
+fn in_words(names: [Text]) -> Text {
+  if names.is_empty() { "(none)" } else { names.join(" ") }
+}
+
 // `target` is an element's name, or `all`.
 pub fn AttributeRules.add_line(edit self, target: Str, words: [Text]) {
   elements: List<Element> = if target == "all" { Element.all } else { [element_named(target)] }

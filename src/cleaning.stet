@@ -9,6 +9,16 @@ import ./rules { Rules }
 // Something that a tag may not have. An `id` is one that another element has.
 pub type Fault = attribute(Text) | class(Text) | address(Attribute) | id(Text)
 
+pub fn Fault.message(self, element: Element) -> Text {
+  match self {
+    :attribute("class") => "<{element.name}> may not have an empty class"
+    :attribute(name) => "<{element.name}> may not have the attribute {name}"
+    :class(name) => "<{element.name}> may not have the class {name}"
+    :address(address) => "<{element.name}> may not have {address.name}=\"{address.value}\""
+    :id(id) => "Another element has id=\"{id}\""
+  }
+}
+
 // Lists what cleaning takes from this tag, in order. Other elements have the `used` ids.
 pub fn faults(rules: Rules, tag: Tag, used: Set<Text>) -> List<Fault> {
   var found = List<Fault>()

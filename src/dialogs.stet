@@ -60,11 +60,13 @@ fn show_form(edit app: App, take form: Form) {
   var is_submitted = false
   ui.dialog("form", "Attributes of <{form.element.name}>", width: :percent(85), () => {
     is_submitted = ui.text_input("attributes", edit form.typed, max_rows: 5)
-    if form.is_broken {
-      ui.label(`Write each one once, as name="value"`, style: Style { color: :red })
+    if form.problem is some(problem) {
+      ui.label(problem, style: Style { color: :red })
     } else {
       ui.label("Enter applies them, Esc cancels", style: hint_style)
     }
+
+    for line in app.editor.document.rules.attributes.summary(form.element) { ui.text(line) }
   })
 
   app.dialog = :form(form)

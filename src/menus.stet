@@ -1,7 +1,8 @@
 // The commands that ask for an element or its attributes before they edit.
 import ./app { App }
+import ./cleaning
 import ./element { Element }
-import ./items { Tag }
+import ./items { Tag, ids_in }
 import ./reader
 import ./reshaping
 import ./wrapping
@@ -19,8 +20,8 @@ pub data Menu {
   selected: Size = 0,
 }
 
-// `typed` holds attributes as they're written in a start tag.
-pub data Form { element: Element, purpose: FormPurpose, typed: Text, is_broken: Bool = false }
+// `typed` holds attributes as they're written in a start tag. `problem` is why they were refused.
+pub data Form { element: Element, purpose: FormPurpose, typed: Text, problem: Text? = none }
 
 // Returns the choices that start with what's been typed, with an exact match first.
 pub fn Menu.matches(self) -> List<Element> {
@@ -92,7 +93,19 @@ table needed_attribute(element: Element) -> Str? {
 
 pub fn submit(edit app: App, form: Form) {
   attributes = reader.read_attributes(form.typed) else {
-    app.dialog = :form(Form { ..form, is_broken: true })
+    app.dialog = :form(Form { ..form, problem: `Write each one once, as name="value"` })
+    return
+  }
+
+  document = app.editor.document
+  var used = ids_in(document.items)
+  if form.purpose is :change(start) and document.items[start].id() is some(own) {
+    _ = used.swap_remove(own)
+  }
+
+  tag = Tag { element: form.element, attributes }
+  if cleaning.faults(document.rules, tag, used).first() is some(fault) {
+    app.dialog = :form(Form { ..form, problem: fault.message(form.element) })
     return
   }
 

@@ -186,6 +186,46 @@ test "a link asks for its address, and broken attributes are sent back" {
   expect html_after("<p><img></p>", "{ctrl('a')}alt=x\r") == `<p><img alt="x"></p>`
 }
 
+test "the form shows what's allowed, and what's required" {
+  var screen = Screen.new("<p>a</p>")
+  screen.press(ctrl('a'))
+  expect screen.shows("Allowed:  lang dir title aria-label id hidden")
+  expect screen.shows("Classes:  lead note") and not screen.shows("Required")
+  screen.press("\r{ctrl('w')}img\r")
+  expect screen.shows("Required: src alt") and screen.shows("width height id")
+  expect screen.shows("Classes:  (none)") and screen.shows("Schemes:  http https mailto tel")
+
+  screen = Screen.new("<p>a</p>", site: rules.parse("top: p\np: text"))
+  screen.press(ctrl('a'))
+  expect screen.shows("Allowed:  (any)") and screen.shows("Classes:  (any)")
+}
+
+test "the form names the first thing that it refuses, and stays open as it was typed" {
+  (typed, problem) = each(
+    (`src="a.png" alt=A nice view`, "<img> may not have the attribute nice"),
+    (`src="a.png" id="s"`, `Another element has id="s"`),
+    (`src="javascript:x"`, `<img> may not have src="javascript:x"`),
+    (`class="lead x" id=s`, "<img> may not have the class lead"),
+    (`class=""`, "<img> may not have an empty class"),
+  )
+  html = `<h2 id="s">T</h2><p><img src="a.png"></p>`
+  var screen = Screen.new(html)
+  screen.press(escape)
+  opening = each(ctrl('a'), "{ctrl('w')}img\r")
+  screen.press("{down}{opening}{ctrl('u')}{typed}\r")
+  expect screen.shows(problem) and screen.app.dialog is some(:form(form)) and form.typed == typed
+  screen.press(escape)
+  expect screen.html() == html
+
+  screen.press("{ctrl('a')} alt=\"A nice view\"\r")
+  expect screen.html() == `<h2 id="s">T</h2><p><img src="a.png" alt="A nice view"></p>`
+}
+
+test "the form accepts an element's own id, and a tag that lacks what's required" {
+  expect html_after("<p id=s>a</p>", "{ctrl('a')} class=note\r") == `<p id="s" class="note">a</p>`
+  expect html_after("<p>a</p>", "{ctrl('w')}img\rb.png\r") == `<p><img src="b.png">a</p>`
+}
+
 test "a dialog can be canceled, and Ctrl-C doesn't quit" {
   var screen = Screen.new("<p>a</p>")
   screen.press("{ctrl('w')}em")
