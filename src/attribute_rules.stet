@@ -29,8 +29,7 @@ pub fn AttributeRules.allows(self, element: Element, attribute: Attribute) -> Bo
     return not is_address(attribute.name) or @allows_address(element, attribute)
   }
 
-  if attribute.name != "class" { return false }
-  classes = classes_in(attribute.value)
+  classes = attribute.classes()
   not classes.is_empty() and classes.all(class => @lists_class(element, class))
 }
 
@@ -49,10 +48,6 @@ fn AttributeRules.allows_address(self, element: Element, address: Attribute) -> 
   scheme = addresses.scheme_of(address.value) else return true
   schemes.has(scheme)
     or (element is :img and address.name == "src" and addresses.is_embedded_picture(address.value))
-}
-
-pub fn classes_in(value: Str) -> List<Str> {
-  value.split_in(ascii_set(" \t\n\r\x0c")).filter(class => not class.is_empty())
 }
 
 // Says what the element must and may have, in lines for the attribute form.

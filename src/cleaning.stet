@@ -1,6 +1,5 @@
 // Removes the attributes, classes and addresses that the rules don't allow, and repeated ids.
 import ./addresses { is_address }
-import ./attribute_rules { classes_in }
 import ./element { Element }
 import ./fixes { Fix, Repair }
 import ./items { Attribute, Item, Tag }
@@ -26,8 +25,8 @@ pub fn faults(rules: Rules, tag: Tag, used: Set<Text>) -> List<Fault> {
     if is_repeated(attribute, used) { found.push(:id(attribute.value)) }
     if rules.attributes.allows(tag.element, attribute) { continue }
 
-    classes = if attribute.name == "class" { classes_in(attribute.value) } else { [] }
-    unlisted = classes.filter(class => not rules.attributes.lists_class(tag.element, class))
+    unlisted =
+      attribute.classes().filter(class => not rules.attributes.lists_class(tag.element, class))
     if not unlisted.is_empty() {
       found.append(unlisted.map(class => Fault.class(class)))
     } else if is_address(attribute.name) {
@@ -87,7 +86,7 @@ pub fn cleaned_tag(rules: Rules, tag: Tag, used: Set<Text> = Set()) -> Tag {
 
 fn with_listed_classes(rules: Rules, element: Element, attribute: Attribute) -> Attribute {
   if attribute.name != "class" or rules.attributes.allows(element, attribute) { return attribute }
-  kept = classes_in(attribute.value).filter(class => rules.attributes.lists_class(element, class))
+  kept = attribute.classes().filter(class => rules.attributes.lists_class(element, class))
   Attribute { name: attribute.name, value: kept.join(" ") }
 }
 

@@ -7,6 +7,11 @@ import ./rules { Rules }
 
 pub data Attribute { name: Text, value: Text }
 
+pub fn Attribute.classes(self) -> List<Str> {
+  if @name != "class" { return [] }
+  @value.split_in(ascii_set(" \t\n\r\x0c")).filter(class => not class.is_empty())
+}
+
 // A Tag is shared, so that a list of items is small and quick to copy.
 pub data Tag { element: Element, attributes: List<Attribute> = [] }
 

@@ -1,8 +1,9 @@
 // The commands that ask for an element or its attributes before they edit.
 import ./app { App }
 import ./cleaning
+import ./document { Edited }
 import ./element { Element }
-import ./items { Tag, ids_in }
+import ./items { Item, Tag, ids_in }
 import ./reader
 import ./reshaping
 import ./wrapping
@@ -75,7 +76,7 @@ pub fn choose(edit app: App, menu: Menu) {
   match menu.purpose {
     :rename(start) => {
       edited = reshaping.rename(app.editor.document.value, start, element, app.editor.caret)
-      app.editor.apply(edited)
+      apply_naming_losses(edit app, edited)
     }
     :wrap if needed_attribute(element) is some(name) => {
       app.dialog = :form(Form { element, purpose: :wrap(element), typed: "{name}=" })
@@ -123,11 +124,36 @@ pub fn submit(edit app: App, form: Form) {
 fn wrap(edit app: App, tag: Tag) {
   (from, to) = app.editor.selection()
   document = app.editor.document
-  app.editor.apply(
+  apply_naming_losses(
+    edit app,
     if from == to {
       wrapping.insert(document.value, from, tag)
     } else {
       wrapping.wrap(document.value, from, to, tag)
-    }
+    },
   )
+}
+
+// An element can lose attributes when it's renamed, as a paragraph is when it's wrapped in a list.
+fn apply_naming_losses(edit app: App, take edited: Edited) {
+  left = attribute_counts(edited.document.items)
+  lost = attribute_counts(app.editor.document.items)
+    .filter((name, count) => (left.get(name) else 0) < count)
+  if not lost.is_empty() { app.tell("Dropped {lost.keys().join(", ")}") }
+  app.editor.apply(edited)
+}
+
+// Each class is counted by itself.
+fn attribute_counts(list: [Item]) -> Map<Text, Int> {
+  var counts = Map<Text, Int>()
+  for item in list {
+    :open(tag) = item else continue
+    for attribute in tag.attributes {
+      classes = attribute.classes()
+      if classes.is_empty() { counts.increment(attribute.name) }
+      for class in classes { counts.increment("class {class}") }
+    }
+  }
+
+  counts
 }

@@ -1,4 +1,5 @@
 // Changes an element that's already there. Each takes the position of the element's start tag.
+import ./cleaning
 import ./document { Change, Document, Edited, Refusal, proposed_by }
 import ./element { Element }
 import ./items { Attribute, Item, Tag, end_tags, is_sound, left_open, words }
@@ -115,12 +116,14 @@ fn renaming(document: Document, start: Size, element: Element, caret: Size) -> C
     return none
   }
 
-  attributes = tag.attributes.filter(each => {
+  portable = tag.attributes.filter(each => {
     portable_attributes.has(each.name)
       or each.name.starts_with("data-")
       or each.name.starts_with("aria-")
   })
 
+  attributes =
+    cleaning.cleaned_tag(document.rules, Tag { element, attributes: portable }).attributes
   end = document.end_of(start)
   renamed = [items.start(Tag { element, attributes })]
     + document.items[start + 1..end - 1]

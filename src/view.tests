@@ -2,7 +2,7 @@
 import system { FakeDisk }
 import extra/tui
 import ./rules
-import ./helpers { jumble, one_line, rule_sets, spelled }
+import ./helpers { built_in_with, jumble, one_line, rule_sets, spelled }
 import ./oracle
 import ./writer
 
@@ -175,6 +175,40 @@ test "a paragraph can be renamed, or selected and made a list" {
   expect html_after("<p>a</p>", "{ctrl('e')}{ctrl('w')}ul\r") == "<ul><li>a</li></ul>"
   expect html_after("<ul><li>a</li></ul>", "{ctrl('e')}{ctrl('e')}{ctrl('r')}\r")
     == "<ol><li>a</li></ol>"
+}
+
+test "renaming drops what the new name may not have, and names all that went" {
+  (html, name, saved, notice) = each(
+    (`<p id="a" class="lead" lang="fr">Un</p>`, "h2", `<h2 id="a" lang="fr">Un</h2>`, "class lead"),
+    (
+      `<p><a href="x" dir="rtl" name="y">a</a></p>`,
+      "em",
+      `<p><em dir="rtl">a</em></p>`,
+      "href, name",
+    ),
+  )
+  var screen = Screen.new(html)
+  screen.press("{ctrl('r')}{name}\r")
+  expect screen.html() == saved and screen.shows("Dropped {notice}")
+  screen.press(ctrl('z'))
+  expect screen.html() == html
+}
+
+test "renaming keeps the classes that both names may have" {
+  var screen = Screen.new(
+    "<p class='lead note'>a</p><p class=lead>b</p>",
+    site: built_in_with("@h2 @h1: .note"),
+  )
+  screen.press("{ctrl('r')}h2\r")
+  expect screen.html().starts_with(`<h2 class="note">`) and screen.shows("Dropped class lead")
+  screen.press("{ctrl('r')}h1\r")
+  expect screen.html().starts_with(`<h1 class="note">`) and screen.app.notice is none
+}
+
+test "a paragraph that's made a list item loses what an item may not have" {
+  var screen = Screen.new("<p id=a class=lead>a</p>")
+  screen.press("{ctrl('e')}{ctrl('w')}ul\r")
+  expect screen.html() == `<ul><li id="a">a</li></ul>` and screen.shows("Dropped class lead")
 }
 
 test "a link asks for its address, and broken attributes are sent back" {
