@@ -4,7 +4,6 @@ import ./deleting
 import ./document { Document, Edited, Refusal }
 import ./editor { Editor }
 import ./fixes { Fix }
-import ./headings
 import ./importing
 import ./items { ids_in }
 import ./menus { Form, Menu }
@@ -13,6 +12,7 @@ import ./reshaping
 import ./rules { Rules }
 import ./typing
 import ./viewport { Viewport }
+import ./warnings
 
 pub type Edit =
   | type_char(Char)
@@ -47,7 +47,7 @@ pub data App {
 // `file` is none for a fragment that doesn't exist yet.
 pub fn App.new(site: Rules, file: [u8]?) -> App {
   (opened, repairs) = document.open(site, reader.read_bytes(file else []))
-  has_news = not repairs.is_empty() or not headings.skips(opened).is_empty()
+  has_news = not repairs.is_empty() or not warnings.all_in(opened).is_empty()
   editor = Editor.new(opened)
   App {
     editor,

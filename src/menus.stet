@@ -70,6 +70,20 @@ pub fn start_attributes(edit app: App) {
   app.dialog = :form(Form { element: tag.element, purpose: :change(start), typed })
 }
 
+// Moves the caret so that `start_attributes` takes the element that starts here.
+pub fn go_to_element(edit app: App, start: Size) {
+  document = app.editor.document
+  end = document.end_of(start)
+  if document.items[start] is :open(_) {
+    app.editor.move_to(
+      if document.items[start + 1].element() == :img { end - 1 } else { start + 1 }
+    )
+  } else {
+    app.editor.move_to(start)
+    if document.items[start].element() != :img { app.editor.move_to(end, selects: true) }
+  }
+}
+
 pub fn choose(edit app: App, menu: Menu) {
   element = menu.matches().get(menu.selected) else return
   app.dialog = none

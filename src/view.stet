@@ -9,6 +9,7 @@ import ./headings { Skip }
 import ./keys
 import ./page
 import ./saving
+import ./warnings
 
 const bar_style = Style { reverse: true }
 const key_hints = "^W Wrap  ^U Unwrap  ^K Split  ^R Rename  ^S Save  ^Q Quit  ^G All keys"
@@ -47,12 +48,12 @@ fn closes_dialog(edit app: App, event: Event) -> Bool {
   true
 }
 
-fn title_bar(app: App, name: Str, warnings: Size) {
+fn title_bar(app: App, name: Str, skip_count: Size) {
+  count = skip_count + warnings.missing(app.editor.document.value).size
+  noun = if count == skip_count { "heading warning" } else { "warning" }
   ui.row(padding: (1, 0), style: bar_style, () => {
     ui.label(if app.is_modified() { "{name} (not saved)" } else { "{name}" }, width: :fill)
-    if warnings > 0 {
-      ui.label("{warnings.with_noun("heading warning", "heading warnings")} (^O)")
-    }
+    if count > 0 { ui.label("{count.with_noun(noun, "{noun}s")} (^O)") }
   })
 }
 

@@ -217,7 +217,7 @@ test "a link asks for its address, and broken attributes are sent back" {
   expect screen.shows("Write each one once") and screen.html() == "<p>ab</p>"
   screen.press("\"\r{ctrl('a')} id=y\r")
   expect screen.html() == `<p><a href="/x" id="y">a</a>b</p>`
-  expect html_after("<p><img></p>", "{ctrl('a')}alt=x\r") == `<p><img alt="x"></p>`
+  expect html_after("<p><img></p>", "\r{ctrl('a')}alt=x\r") == `<p><img alt="x"></p>`
 }
 
 test "the form shows what's allowed, and what's required" {
@@ -288,6 +288,35 @@ test "a skipped heading is warned about until it's mended" {
   expect screen.shows("Saved, but 1 heading skips a level")
   screen.press("{ctrl('r')}h3\r")
   expect screen.html() == "<h2>One</h2><h3>Two</h3>" and not screen.shows("warning")
+}
+
+test "a missing attribute is warned about until it's given, and doesn't stop a save" {
+  var screen =
+    Screen.new(`<p><img src="a.png"><img src="b.png" alt=""><img src="cid:c.png" alt="Quad"></p>`)
+  expect screen.shows("1 repair, 2 warnings") and screen.shows("2 warnings (^O)")
+  expect screen.shows(`<img> has no alt: <img src="a.png">`)
+  expect screen.shows(`<img> has no src: <img alt="Quad">`) and screen.shows(`src="cid:c.png"`)
+  screen.press("\r{ctrl('a')} alt=\"Hall\"\r")
+  expect screen.html()
+    == `<p><img src="a.png" alt="Hall"><img src="b.png" alt=""><img alt="Quad"></p>`
+  expect screen.shows("1 warning (^O)")
+  screen.press("{ctrl('z')}{ctrl('s')}")
+  expect screen.shows("2 warnings (^O)") and screen.shows("Saved") and not screen.app.is_modified()
+}
+
+test "Enter on each warning, and then Ctrl-A, edits the element that it's about" {
+  html = "<hr><h2><a name=n><img src alt></a><br><img src alt></h2><ul><li></li></ul>"
+  var screen = Screen.new(html, site: built_in_with("@all: title*"))
+  index = each(0..8)
+  screen.press("\r{ctrl('e')}{ctrl('o')}{down.repeat(index)}\r{ctrl('a')} title=t\r")
+  titled = oracle.attributes(screen.app.editor.document.items)
+    .find_where(attributes => attributes.any(each => each.name == "title"))
+  expect titled == index and screen.shows("7 warnings")
+}
+
+test "both kinds of warning are counted together" {
+  screen = Screen.new("<p><a>Fees</a></p><h4>x</h4>")
+  expect screen.shows("2 warnings (^O)") and screen.shows("<a> has no href: Fees")
 }
 
 test "the keys are listed on request" {
