@@ -61,7 +61,7 @@ fn show_form(edit app: App, take form: Form) {
   ui.dialog("form", "Attributes of <{form.element.name}>", width: :percent(85), () => {
     is_submitted = ui.text_input("attributes", edit form.typed, max_rows: 5)
     if form.problem is some(problem) {
-      ui.label(problem, style: Style { color: :red })
+      ui.text(problem, style: Style { color: :red })
     } else {
       ui.label("Enter applies them, Esc cancels", style: hint_style)
     }
