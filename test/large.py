@@ -2,13 +2,16 @@
 """Opens large and hostile fragments in the built program, types a letter and saves.
 
 Python's own HTML parser then checks that the file is balanced and has the same words, and counts
-the items of the numbered lists.
+the items of the numbered lists. It also looks for repeated ids, and attributes that aren't allowed.
 """
 import fcntl, os, pty, random, select, struct, subprocess, termios, time
 from html.parser import HTMLParser
+from urllib.parse import urlsplit
 
 PHRASES = {"a", "b", "em", "font", "i", "span"}
 VOIDS = {"br", "hr", "img"}
+# What the built-in rules allow, of the attributes that these fragments have.
+ATTRIBUTES = {"alt", "class", "href", "id", "lang", "src", "start", "value"}
 SECONDS_FOR_EACH_STEP = 60
 
 
@@ -16,7 +19,7 @@ class Reading(HTMLParser):
     def __init__(self, html):
         super().__init__()
         self.text, self.open, self.is_balanced = [], [], True
-        self.next_numbers, self.numbers = [], []
+        self.next_numbers, self.numbers, self.attributes = [], [], {}
         self.feed(html)
         self.close()
         self.words = "".join(self.text).split()
@@ -26,6 +29,8 @@ class Reading(HTMLParser):
 
     def handle_starttag(self, name, attributes):
         self.text.append("" if name in PHRASES else " ")
+        for key, value in attributes:
+            self.attributes.setdefault(key, []).append(value)
         if name == "ol":
             self.next_numbers.append(int(dict(attributes).get("start", 1)))
         if name == "li" and self.open[-1:] == ["ol"]:
@@ -64,7 +69,8 @@ def check(name, html, expected_words=None, expected_numbers=None, encoding="utf-
     )
     try:
         opening = wait_for(terminal, "repair")
-        os.write(terminal, b"\r")
+        # Enter goes to the first warning, if there is one, so this comes back to the start.
+        os.write(terminal, b"\r\x1b[1;5H\x1b[C")
         os.write(terminal, keys + b"@")
         typing = wait_for(terminal, "@")
         os.write(terminal, b"\x13")
@@ -82,7 +88,11 @@ def check(name, html, expected_words=None, expected_numbers=None, encoding="utf-
     assert saved.is_balanced and not saved.open, name
     assert saved.words == ["@start"] + (expected_words or Reading(html).words), name
     assert expected_numbers is None or saved.numbers == list(expected_numbers), name
+    assert set(saved.attributes) <= ATTRIBUTES, name
+    assert len(set(saved.attributes["id"])) == len(saved.attributes["id"]), name
+    assert all(urlsplit(href).scheme in ("", "https") for href in saved.attributes.get("href", [])), name
     print(f"{name}: {len(html):,} characters, opened in {opening:.2f} s, keys in {typing:.3f} s")
+    return saved.attributes
 
 
 def soup(size):
@@ -120,3 +130,17 @@ check("labels", "<svg>" + "<text>2019</text>" * 60_000 + "</svg>")
 # Selects the first paragraph's text, pastes a heading over it, and goes back to its start.
 paste_heading = b"\x1b[1;2F\x1b[200~<h2>start</h2>\x1b[201~\x1b[1;5H\x1b[C"
 check("a paste among many ids", "".join(f"<p id={n}>word</p>" for n in range(50_000)), keys=paste_heading)
+
+from_word = (
+    '<p class="MsoNormal lead" style="margin:0" lang=fr id=s><!--[if !supportLists]-->1. <!--[endif]-->'
+    '<a href=" Java&#9;Script:go()" onclick="x()">Un</a> <a href="https://example.edu/">deux</a></p>\n'
+)
+kept = check("text from Word", from_word * 5_000)
+assert kept["class"] == ["lead"] * 5_000 and len(kept["href"]) == 5_000 and kept["id"] == ["top", "s"]
+check("many warnings", "<img id=s>a" * 90_000)
+check("many attributes", "<p " + " ".join(f"a{n}" for n in range(140_000)) + ">a")
+kept = check("many classes", '<p class="' + "x lead " * 140_000 + '">a')
+assert kept["class"][0].split() == ["lead"] * 140_000
+picture = "data:image/png;base64," + "A" * 500_000
+kept = check("long addresses", f'<a href="{picture}">a<img src="{picture}"></a>')
+assert kept["src"] == [picture]
