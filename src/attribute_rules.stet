@@ -25,6 +25,11 @@ pub table always_allowed(element: Element) -> [Str] {
 
 // Returns whether the element may have this attribute just as it is.
 pub fn AttributeRules.allows(self, element: Element, attribute: Attribute) -> Bool {
+  // No rules can take away what links lead to, or anything that an item's number depends on.
+  claim if attribute.name is "id" | "hidden" { result }
+  claim if element is :ol and attribute.name is "start" | "reversed" | "type" { result }
+  claim if element is :li and attribute.name == "value" { result }
+
   if @allows_name(element, attribute.name) {
     return not is_address(attribute.name) or @allows_address(element, attribute)
   }

@@ -1,8 +1,10 @@
 // Removes the attributes, classes and addresses that the rules don't allow, and repeated ids.
+part proofs/cleaning
+
 import ./addresses { is_address }
 import ./element { Element }
 import ./fixes { Fix, Repair }
-import ./items { Attribute, Item, Tag }
+import ./items { Attribute, Item, Tag, ends_in_word, is_nested, is_sound, left_open, words }
 import ./rules { Rules }
 
 // Something that a tag may not have. An `id` is one that another element has.
@@ -20,9 +22,13 @@ pub fn Fault.message(self, element: Element) -> Text {
 
 // Lists what cleaning takes from this tag, in order. Other elements have the `used` ids.
 pub fn faults(rules: Rules, tag: Tag, used: Set<Text>) -> List<Fault> {
+  claim result.is_empty() == every each in tag.attributes {
+    rules.attributes.allows(tag.element, each) and not (each.name == "id" and used.has(each.value))
+  }
+
   var found = List<Fault>()
   for attribute in tag.attributes {
-    if is_repeated(attribute, used) { found.push(:id(attribute.value)) }
+    if attribute.name == "id" and used.has(attribute.value) { found.push(:id(attribute.value)) }
     if rules.attributes.allows(tag.element, attribute) { continue }
 
     unlisted =
@@ -39,13 +45,14 @@ pub fn faults(rules: Rules, tag: Tag, used: Set<Text>) -> List<Fault> {
   found
 }
 
-fn is_repeated(attribute: Attribute, used: Set<Text>) -> Bool {
-  attribute.name == "id" and used.has(attribute.value)
-}
-
 pub fn needs_cleaning(rules: Rules, list: [Item]) -> Bool {
+  claim result == not is_clean(rules, list)
+
   var used = Set<Text>()
-  for item in list {
+  for at, item in list {
+    invariant is_clean(rules, list[..at])
+    invariant every id: Text { used.has(id) == (uses_of(id, list[..at]) > 0) }
+
     :open(tag) | :void(tag) = item else continue
     if not tag.attributes.all(each => rules.attributes.allows(tag.element, each)) { return true }
     id = item.id() else continue
@@ -58,10 +65,31 @@ pub fn needs_cleaning(rules: Rules, list: [Item]) -> Bool {
 
 // Every item keeps its position.
 pub fn cleaned(rules: Rules, take list: List<Item>) -> List<Item> {
+  claim is_clean(rules, result)
+  claim is_cleaned_from(rules, old list, result)
+  claim every at, item in old list { keeps_allowed(rules, item, result[at]) }
+
+  // The first element to have an id keeps it.
+  claim every at, item in old list {
+    if item.id() is some(id) and uses_of(id, (old list)[..at]) == 0 { result[at].id() == id }
+  }
+
+  claim words(result) == words(old list) and is_sound(rules, result) == is_sound(rules, old list)
+
   if not needs_cleaning(rules, list) { return list }
 
   var done = List<Item>(), used = Set<Text>()
-  for item in list {
+  for at, item in list {
+    invariant words(done) == words(list[..at]) and ends_in_word(done) == ends_in_word(list[..at])
+    invariant left_open(done) == left_open(list[..at])
+    invariant is_nested(rules, done) == is_nested(rules, list[..at])
+    invariant are_allowed(rules, done) and done.size == at
+    invariant every id: Text { used.has(id) == (uses_of(id, list[..at]) > 0) }
+    invariant every i in 0..at { keeps_allowed(rules, list[i], done[i]) }
+    invariant every id: Text {
+      uses_of(id, done) == if used.has(id) { 1 } else { 0 }
+    }
+
     done.push(cleaned_item(rules, item, used))
     if item.id() is some(id) { used.add(id) }
   }
@@ -70,17 +98,33 @@ pub fn cleaned(rules: Rules, take list: List<Item>) -> List<Item> {
 }
 
 fn cleaned_item(rules: Rules, item: Item, used: Set<Text>) -> Item {
-  match item {
-    :open(tag) => :open(Frozen.of(cleaned_tag(rules, tag.value, used)))
-    :void(tag) => :void(Frozen.of(cleaned_tag(rules, tag.value, used)))
-    else => item
-  }
+  claim is_allowed(rules, result) and keeps_allowed(rules, item, result)
+  claim result.id() == if item.id() is some(id) and used.has(id) { none } else { item.id() }
+
+  :open(tag) | :void(tag) = item else return item
+  var clean = cleaned_tag(rules, tag.value)
+  proof plain_without_id(clean.attributes)
+  if item.id() is some(id) and used.has(id) { clean = clean.without_id() }
+  if item is :open(_) { :open(Frozen.of(clean)) } else { :void(Frozen.of(clean)) }
 }
 
-pub fn cleaned_tag(rules: Rules, tag: Tag, used: Set<Text> = Set()) -> Tag {
-  attributes = tag.attributes
-    .map(each => with_listed_classes(rules, tag.element, each))
-    .filter(each => rules.attributes.allows(tag.element, each) and not is_repeated(each, used))
+pub fn cleaned_tag(rules: Rules, tag: Tag) -> Tag {
+  claim result.element == tag.element and result.id() == tag.id()
+  claim every each in result.attributes { rules.attributes.allows(tag.element, each) }
+  claim keeps_attributes(rules, tag, result)
+
+  var attributes = List<Attribute>()
+  for at, attribute in tag.attributes {
+    invariant attributes.first_where(each => each.name == "id")
+      == tag.attributes[..at].first_where(each => each.name == "id")
+    invariant attributes.filter(each => is_plain(each)) == tag.attributes[..at].filter(
+      each => is_plain(each) and rules.attributes.allows(tag.element, each)
+    )
+
+    trimmed = with_listed_classes(rules, tag.element, attribute)
+    if rules.attributes.allows(tag.element, trimmed) { attributes.push(trimmed) }
+  }
+
   Tag { element: tag.element, attributes }
 }
 

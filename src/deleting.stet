@@ -1,9 +1,11 @@
 // Delete and Backspace. An element's two tags only ever go together.
 import ./characters
+import ./cleaning { is_clean }
 import ./document { Change, Document, Edited, Refusal }
 import ./items { Item, content }
 import ./pairing
 import ./reshaping
+import ./rules { Rules }
 import ./seams
 import ./spacing
 
@@ -143,5 +145,22 @@ fn join_blocks(document: Document, seam: Size) -> Edited? {
 
   moved = inner + [Item.close(left)]
   change = Change { from: seam - 1, to: end, items: moved, caret: seam - 1 }
+  proof joining_keeps_contents(document.rules, document.items, seam, end)
   if document.admits(change) { document.changed(change) } else { none }
+}
+
+// The second block's tags go, and the first's end tag moves to where the second ended.
+proof fn joining_keeps_contents(rules: Rules, list: [Item], seam: Int, end: Int) {
+  require is_clean(rules, list), 1 <= seam, seam + 2 <= end <= list.size
+  require list[seam - 1] is :close(_), list[seam] is :open(_), list[end - 1] is :close(_)
+
+  spec moved = list[seam + 1..end - 1] + [list[seam - 1]]
+  spec joined = list[..seam - 1] + moved + list[end..]
+  claim is_clean(rules, joined) and content(joined) == content(list)
+
+  prove list[seam - 1..end]
+    == [list[seam - 1], list[seam]] + list[seam + 1..end - 1] + [list[end - 1]]
+  cleaning.clean_replacement(rules, list, seam - 1, end, moved)
+  prove content(list[seam - 1..end]) == content(moved)
+  prove list == list[..seam - 1] + list[seam - 1..end] + list[end..]
 }

@@ -1,6 +1,6 @@
 // A fragment that's being edited. Every edit makes a new Document, and every Document is sound,
 // with attributes that are clean.
-import ./cleaning
+import ./cleaning { is_clean, is_cleaned_from }
 import ./element { Element }
 import ./fixes { Repair }
 import ./items { Item, Tag, fits, is_sound, left_open, step_over, words }
@@ -14,6 +14,7 @@ import ./word_comments
 // A position in a Document is an index into `items`. The caret at a position is before that item.
 pub type Document { pub readonly rules: Rules, pub readonly items: List<Item> }
   claim is_sound(@rules, @items)
+  claim is_clean(@rules, @items)
 
 // A proposal to replace the items in `from..to`. `caret` is a position in the list that results.
 pub data Change { from: Size, to: Size, items: List<Item>, caret: Size }
@@ -50,9 +51,10 @@ pub fn Document.changed(self, change: Change, anchors: Set<Size> = Set()) -> Edi
   claim identical(result.document.rules, @rules)
   claim words(result.document.items) == words(proposed_by(self, change))
 
-  // A change that needs no repair is made just as it is.
+  // A change that needs no repair is made just as it is, but for any attributes that need cleaning.
   claim if is_sound(@rules, proposed_by(self, change)) {
-    result.document.items == proposed_by(self, change) and result.caret == change.caret
+    is_cleaned_from(@rules, proposed_by(self, change), result.document.items)
+      and result.caret == change.caret
   }
 
   proposed = @items_after(change)
@@ -103,6 +105,8 @@ fn rebuilt(rules: Rules, list: [Item], caret: Size, exceptions: Exceptions) -> E
 
 fn cleaned(rules: Rules, take list: List<Item>) -> Document {
   proved require is_sound(rules, list)
+  claim identical(result.rules, rules) and words(result.items) == words(old list)
+  claim is_cleaned_from(rules, old list, result.items)
 
   Document { rules, items: cleaning.cleaned(rules, list) }
 }

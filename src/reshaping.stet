@@ -1,5 +1,5 @@
 // Changes an element that's already there. Each takes the position of the element's start tag.
-import ./cleaning
+import ./cleaning { is_clean }
 import ./document { Change, Document, Edited, Refusal, proposed_by }
 import ./element { Element }
 import ./items { Attribute, Item, Tag, end_tags, is_sound, left_open, words }
@@ -103,6 +103,7 @@ fn renaming(document: Document, start: Size, element: Element, caret: Size) -> C
   claim (result is not none) == can_rename(document, start, document.end_of(start), element)
   claim if result is some(change) {
     is_sound(document.rules, proposed_by(document, change))
+      and is_clean(document.rules, proposed_by(document, change))
       and words(proposed_by(document, change)) == words(document.items)
       and proposed_by(document, change).get(start) is some(:open(tag))
       and tag.element == element
@@ -140,6 +141,9 @@ fn renaming(document: Document, start: Size, element: Element, caret: Size) -> C
   prove list
     == list[..start] + [list[start]] + list[start + 1..end - 1] + [list[end - 1]] + list[end..]
   proof items.same_words_if_seen_alike(proposed_by(document, change), list)
+  prove change.items[0].id() == list[start].id()
+  prove list[start..end] == [list[start]] + list[start + 1..end - 1] + [list[end - 1]]
+  proof cleaning.clean_replacement(document.rules, list, start, end, change.items)
   if document.admits(change) { change } else { none }
 }
 
@@ -169,11 +173,13 @@ pub fn set_attributes(
 ) -> Edited {
   claim words(result.document.items) == words(document.items)
 
-  // The element gets these attributes, and nothing else changes.
-  claim result.document.items == document.items.with_item_at(start, items.start(Tag {
+  // If the element may have these attributes, it gets them, and nothing else changes.
+  spec wanted = document.items.with_item_at(start, items.start(Tag {
     element: document.tag(start).element,
-    attributes: old attributes,
+    attributes: (old attributes),
   }))
+
+  claim if is_clean(document.rules, wanted) { result.document.items == wanted }
 
   tag = Tag { element: document.tag(start).element, attributes }
   spec list = document.items

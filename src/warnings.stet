@@ -22,11 +22,23 @@ fn Warning.at(self) -> Size {
 }
 
 pub fn missing(document: Document) -> List<Missing> {
+  // Every required attribute that's missing gets a warning, and nothing else does.
+  claim every lack: Missing { result.has(lack) == is_missing(document, lack) }
+
   var found = List<Missing>()
   for at, item in document.items {
+    invariant every lack: Missing {
+      found.has(lack) == (lack.at < at and is_missing(document, lack))
+    }
+
     :open(tag) | :void(tag) = item else continue
     listed = document.rules.attributes.listed.get(tag.element) else continue
-    for name in listed.required {
+    for index, name in listed.required {
+      invariant every lack: Missing {
+        is_done = lack.at < at or (lack.at == at and listed.required[..index].has(lack.name))
+        found.has(lack) == (is_done and is_missing(document, lack))
+      }
+
       if lacks(tag.value, name) { found.push(Missing { at, name }) }
     }
   }
@@ -38,4 +50,15 @@ pub fn missing(document: Document) -> List<Missing> {
 fn lacks(tag: Tag, name: Str) -> Bool {
   is_excused = tag.element is :a and name == "href" and (tag.has("name") or tag.has("id"))
   not tag.has(name) and not is_excused
+}
+
+spec fn is_missing(document: Document, lack: Missing) -> Bool {
+  some(:open(tag) | :void(tag)) = document.items.get(lack.at) else return false
+  if tag.element is :a and lack.name == "href" and (tag.has("name") or tag.has("id")) {
+    return false
+  }
+
+  document.rules.attributes.listed.get(tag.element) is some(listed)
+    and listed.required.has(lack.name)
+    and every attribute in tag.attributes { attribute.name != lack.name }
 }
