@@ -142,7 +142,6 @@ fn renaming(document: Document, start: Size, element: Element, caret: Size) -> C
     == list[..start] + [list[start]] + list[start + 1..end - 1] + [list[end - 1]] + list[end..]
   proof items.same_words_if_seen_alike(proposed_by(document, change), list)
   prove change.items[0].id() == list[start].id()
-  prove list[start..end] == [list[start]] + list[start + 1..end - 1] + [list[end - 1]]
   proof cleaning.clean_replacement(document.rules, list, start, end, change.items)
   if document.admits(change) { change } else { none }
 }

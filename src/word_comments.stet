@@ -10,8 +10,6 @@ pub fn removed(source: Source) -> Source {
   first = source.items.find_where(is_from_word) else return source
   var kept = List<Item>(), lines = List<Int>()
   for at, item in source.items {
-    invariant kept == source.items[..at].filter(each => not is_from_word(each))
-    invariant words(kept) == words(source.items[..at])
     invariant ends_in_word(kept) == ends_in_word(source.items[..at])
 
     if is_from_word(item) { continue }

@@ -52,8 +52,6 @@ pub proof fn clean_replacement(rules: Rules, list: [Item], from: Int, to: Int, a
   require is_clean(rules, list), 0 <= from <= to <= list.size, are_allowed(rules, added)
   require every id: Text { uses_of(id, added) <= uses_of(id, list[from..to]) }
   claim is_clean(rules, list[..from] + added + list[to..])
-
-  prove list == list[..from] + list[from..to] + list[to..]
 }
 
 proof fn plain_without_id(attributes: [Attribute]) {
