@@ -89,7 +89,7 @@
 - In plain text, a blank line starts a new paragraph. White space or a `<br>` at either end of any paste keeps it apart from the text there.
 - An item, a row or a cell that's pasted from the terminal only gets a list or a table of its own if the caret isn't in one that may hold it.
 - A selection brings the elements that it holds or cuts, but not those that it's wholly inside. Where a pasted block is joined to half of the block at the caret, that half keeps its attributes, apart from how a list is counted.
-- What's pasted is fitted to the rules at the caret, and loses any tags that can't go there. Only the repairs to pasted HTML itself are listed.
+- What's pasted is fitted to the rules at the caret, and loses any tags that can't go there. Only the repairs to pasted HTML itself are listed, so an `id` that it repeats is listed even if the first element then loses its tags and the second keeps the `id`.
 - Ctrl-C copies to the editor's own clipboard, and not the system's.
 
 **Saving**
