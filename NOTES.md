@@ -28,7 +28,7 @@
 - Inside an `svg`, a `text` tag keeps words apart. No other unknown tag does.
 - An element that isn't allowed loses its tags and attributes, but not its text, even if it was marked `hidden`.
 - Markup inside `textarea`, `xmp` or `plaintext` is text, as in a browser, unless a `textarea` or an `xmp` has no end tag. `xmp`, `plaintext` and `listing` become `pre`.
-- `script`, `style`, `title` and `template` are removed with their contents, and doctypes are removed. Word's comments, which start with exactly `[if ` or `[endif]`, are removed. Its `<![if …]>` has no dashes, and is removed as a doctype is. Other comments are kept, and can be deleted but not edited.
+- `script`, `style`, `title` and `template` are removed with their contents, and doctypes are removed. Word's comments, which start with exactly `[if ` or `[endif]`, are removed first, so an element that held nothing else counts as empty. Its `<![if …]>` has no dashes, and is removed as a doctype is. Other comments are kept, and can be deleted but not edited.
 - If one of those four has no end tag, what follows it is kept. That goes too for a `style`, a `title` or a `script` with a `src`, if another starts before it ends. An unclosed script that has code of its own ends with the next script, as in a browser.
 - An unfinished tag or comment, a tag that has an `=` with no name before it, or something like `</ b>` or `<ann@example.edu>`, is kept as text. An unclosed quote is closed at the next `>`, but if another tag starts before that, its tag is unfinished.
 - A quote counts as unclosed if the next one is inside a later tag or comment, or comes after the element's own end tag, or comes after a `>` and isn't followed by a space or the tag's end. Otherwise all that's between them is the value, as in a browser, and a `>` there gets no warning.

@@ -5,6 +5,7 @@ import ./helpers { Jumble, jumble, one_line, rule_sets }
 import ./oracle
 import ./reader
 import ./repair
+import ./word_comments
 import ./writer
 
 // Returns what would be saved, and the list of repairs.
@@ -37,6 +38,11 @@ test "text from Word is cleaned, and then opens with nothing to repair" {
   ]
   expect opened(saved) == (saved, [])
   expect opened("a<!--[endif]-->b", rules.parse("top: text")).0 == "ab"
+}
+
+test "an element that held only Word's comments is repaired as an empty one is" {
+  expect opened("<a name=n><!--[endif]--></a>").0 == `<p><a name="n"></a></p>`
+  expect opened("<em onclick=x><!--[endif]--></em>").0 == opened("<em onclick=x></em>").0
 }
 
 test "classes go singly, and those that are allowed stay as they're written" {
@@ -131,7 +137,7 @@ test "opening removes just what isn't allowed, says so, and leaves nothing to re
 ) {
   source = reader.read(with_attributes("<ol><li>a<li>b{jumble(written)}<li>c", seed))
   for site in rule_sets() {
-    uncleaned = repair.repair(site, source.items).items
+    uncleaned = repair.repair(site, word_comments.removed(source).items).items
     (whole, listed) = document.open(site, source)
     (before, after) = (oracle.attributes(uncleaned), oracle.attributes(whole.items))
     expect after == oracle.allowed_attributes(site, uncleaned)
