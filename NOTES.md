@@ -1,8 +1,9 @@
 # Notes
 
 ## Open questions
-- Renaming "also" drops what the new name may not have, so it still drops what it did before, even where the rules allow it: `hidden`, and `headers` when a `th` becomes a `td`. The notice names them. Should they stay?
-- Is `class*` "a required class"? It's taken as a required attribute that may hold any class, and only the likes of `.lead*` are refused.
+- Ctrl-T is a repair, so rule 8 holds for it: when the blank item 2 goes, item 3 still shows 3, by a `value`. Should the list close up instead, as it does when staff delete the item?
+- The `<br>` in `one<b><br></b>two` goes with its blank element, and a space is left for rule 2. Should the line break stay?
+- Is `<p><br id="x"></p>` blank? It's taken not to be, so that links to `x` still work.
 
 ## Rules that must always hold
 1. After opening, and after every edit, my tags are balanced and nested as the site's rules allow.
@@ -20,6 +21,8 @@
 13. After opening, and after every edit, each attribute, class and address is one that the rules allow, and no `id` appears twice.
 14. Cleaning attributes changes no word, no list number and, repeated ids aside, nothing that the rules allow.
 15. A required attribute is never made up.
+16. One Ctrl-Z brings back the fragment as it was before Ctrl-T.
+17. A second Ctrl-T, straight after the first, changes nothing.
 
 ## Other rules
 **Repairs**
@@ -40,6 +43,14 @@
 - Nesting has no limit.
 - A file that isn't all UTF-8 is read wholly as Windows-1252, unless it starts with UTF-8's byte order mark, or its UTF-8 characters beyond ASCII outnumber its stray bytes. Then only the stray bytes are. The listed repair says which.
 - A file that has a zero byte is refused.
+
+**Blank elements**
+- Ctrl-T removes them from the whole fragment, with all that they hold. Only `p`, `h1` to `h6`, `ul`, `ol`, `li`, `blockquote`, `b`, `i`, `strong`, `em`, `sub`, `sup` and `span` can be blank.
+- One is blank if it holds nothing but white space, no-break spaces, `<br>` and other blank elements. Other spaces, such as an em space, are text. Nothing that has an `id`, holds one or is inside a `pre` is blank.
+- Where blank elements were all that kept two words apart, one space is left in their place. If only their no-break spaces stood between the words, one of those is left.
+- The items that stay in a numbered list keep their numbers, by a `start` or else a `value`.
+- The notice counts the elements that went, with those inside others but not `<br>`, and says if numbers had to be set. Ctrl-O lists the same as one repair, even after it's undone. If none went, the notice says so, and there's nothing new to list, undo or save.
+- The caret stays at its place in the text, or is left where its element stood. Nothing stays selected, even if none went.
 
 **Attributes**
 - An attribute that isn't allowed, or whose address isn't, is removed, and its element stays. Classes go singly. An empty `class` goes too, unless any class is allowed.
@@ -70,6 +81,7 @@
 - It can name only HTML's own elements, and not custom ones or those that are removed with their contents.
 - Every name before an `@` line's colon has its own `@`. Groups work on both sides, as in `@$cells: $common`. The line may name an element that the nesting rules leave out.
 - An attribute's name starts with a letter, ends with a letter or a digit, and may have `-`, `_`, `:` and `.` between. So `data-*` is refused, and isn't a wildcard. A class has letters of any alphabet, digits, `-`, `_`, `:` and `/`.
+- `class*` makes the attribute required, and it may hold any class. A single class can't be required, so `.lead*` is refused.
 - `schemes` applies even with no `@` line. If it lists nothing, no scheme is allowed.
 - Loose text at the top gets a `p`, or else a `div` or a `section`. If the rules let none of those hold it, it gets the first block that may, even a heading.
 - It's refused if a phrase, `p` or `pre` may hold a block, if `textarea` may hold any element, if a phrase or its parent may not hold text, or if neither `top` nor a block in it may.
@@ -79,7 +91,7 @@
 - Backspace and Delete refuse to remove a phrase's tags if a line break or a picture in it can't stay without them, as in `pre`. Ctrl-U still unwraps it.
 - They don't join a `pre` to another kind of block before it if it has line breaks, tabs, or spaces in a row or at an end. The caret steps over the tag instead.
 - An element that its text needs, such as a top-level `<p>`, an `<li>` or either kind of cell, can't be unwrapped. Unwrapping a list or a table makes paragraphs.
-- A block can only be renamed to a block, and a phrase to a phrase. It keeps only the attributes that apply to any element, and a cell's spans, and of those only what the new name may have. The notice names what went.
+- A block can only be renamed to a block, and a phrase to a phrase. It keeps only the attributes that apply to any element, such as `hidden`, a cell's spans, and `headers` between the two kinds of cell, and of those only what the new name may have. The notice names what went.
 - A paragraph that's made a list item loses what an item may not have, with the same notice.
 - When an element is split, only the first part keeps its `id`. An `id` that's in use isn't pasted again, and that's listed, for Ctrl-V too.
 - Where a paste replaces an empty block that has an `id`, the first pasted block that keeps its tags takes it. If that has its own, the empty block stays before it. Of several empty blocks inside one another, the innermost with an `id` passes it on. Any other element that has an `id` stays, even if it's empty.
