@@ -7,7 +7,7 @@ import ./wrappers
 
 // These attributes mean the same on any element, or on both kinds of cell.
 const portable_attributes: List<Text> = [
-  "id", "class", "style", "title", "lang", "dir", "colspan", "rowspan",
+  "id", "class", "style", "title", "lang", "dir", "hidden", "colspan", "rowspan",
 ]
 
 // Removes an element's tags. So that a list can be unwrapped, it also removes those of the blocks
@@ -121,6 +121,7 @@ fn renaming(document: Document, start: Size, element: Element, caret: Size) -> C
     portable_attributes.has(each.name)
       or each.name.starts_with("data-")
       or each.name.starts_with("aria-")
+      or (each.name == "headers" and tag.element.is_cell() and element.is_cell())
   })
 
   attributes =

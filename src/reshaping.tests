@@ -1,5 +1,6 @@
 import ./helpers { Jumble, Scene, built_in_with, generated_scenes, marked, scene }
 import ./oracle
+import ./rules
 
 fn innermost(at: Scene) -> Size { at.document.path(at.from).last() else panic("no element") }
 
@@ -71,6 +72,16 @@ test "renaming changes both tags, and keeps the attributes that still apply" {
   at = scene("<p><a href=x class=y data-z=1>a|b</a></p>", built_in_with("@all: href class data-z"))
   expect marked(rename(at.document, 1, :em, at.from)) == "<p><em class=y data-z=1>a|b</em></p>"
   expect rename(at.document, 1, :h2, at.from) fails Refusal { .. }
+}
+
+test "renaming keeps headers only between cells, and only if the new name may have it" {
+  (name, line, expected) = each(
+    (Element.th, "@td @th: headers", "<th headers=y>|</th>"),
+    (Element.th, "@td: headers", "<th>|</th>"),
+    (Element.p, "@all: headers", "<p>|</p>"),
+  )
+  at = scene("<td headers=y>|</td>", rules.parse("top: p td th\np td th: text\n{line}"))
+  expect marked(rename(at.document, 0, name, at.from)) == expected
 }
 
 test "attributes can be replaced" {

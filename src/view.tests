@@ -194,6 +194,15 @@ test "renaming drops what the new name may not have, and names all that went" {
   expect screen.html() == html
 }
 
+test "renaming keeps hidden, and a cell's headers" {
+  expect html_after("<h2 hidden>Old</h2>", "{ctrl('r')}p\r") == `<p hidden="">Old</p>`
+
+  var screen = Screen.new(`<table><tr><th headers="y" scope="col">x</th></tr></table>`)
+  screen.press("{ctrl('r')}td\r")
+  expect screen.html() == `<table><tr><td headers="y">x</td></tr></table>`
+  expect screen.app.notice?.text == "Dropped scope"
+}
+
 test "renaming keeps the classes that both names may have" {
   var screen = Screen.new(
     "<p class='lead note'>a</p><p class=lead>b</p>",
