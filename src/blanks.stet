@@ -1,0 +1,99 @@
+// Removes the elements that hold nothing to read, such as <p>&nbsp;</p> and <b></b>.
+import ./document { Change, Document, Edited }
+import ./element { Element }
+import ./items { Item }
+
+const no_break_space = '\u{a0}'
+
+// `count` includes the elements that were inside others.
+pub data Cleared { edited: Edited, count: Size }
+
+pub fn clear(document: Document, caret: Size) -> Cleared {
+  (is_gone, count) = find(document.items)
+  if count == 0 { return Cleared { edited: Edited { document, caret }, count } }
+
+  Cleared { edited: document.changed_exactly(removal(document.items, is_gone, caret)), count }
+}
+
+// Returns whether each item is part of a blank element, and how many of those elements there are.
+fn find(list: [Item]) -> (List<Bool>, Size) {
+  // `blank_so_far` has the start tags of the open elements that have held only filler.
+  var blank_so_far = List<Size>(), ends = Map<Size, Size>(), is_in_pre = false
+  for at, item in list {
+    if item.element() == :pre { is_in_pre = item is :open(_) }
+    if is_in_pre or not is_filler(item) {
+      blank_so_far.clear()
+    } else if item is :open(_) {
+      blank_so_far.push(at)
+    } else if item is :close(_) and blank_so_far.pop() is some(start) {
+      ends[start] = at + 1
+    }
+  }
+
+  var is_gone = List<Bool>(), blank_until = 0
+  for at in 0..list.size {
+    if ends.get(at) is some(end) { blank_until = max(blank_until, end) }
+    is_gone.push(at < blank_until)
+  }
+
+  (is_gone, ends.size)
+}
+
+// A blank element is made of nothing but these items, its own tags included.
+fn is_filler(item: Item) -> Bool {
+  match item {
+    :char(char) => item.is_space() or char == no_break_space
+    :open(tag) => can_be_blank(tag.element) and tag.id() is none
+    :close(element) => can_be_blank(element)
+    :void(tag) => tag.element is :br and tag.id() is none
+    :comment(_) => false
+  }
+}
+
+fn can_be_blank(element: Element) -> Bool {
+  element is :p | :ul | :ol | :li | :blockquote | :b | :i | :strong | :em | :sub | :sup | :span
+    or element.heading_level() is not none
+}
+
+fn removal(list: [Item], is_gone: [Bool], caret: Size) -> Change {
+  // `last_letter` is the one that was kept last, if nothing has been seen since.
+  var kept = List<Item>(), new_caret = 0, last_letter: Char? = none
+  for at, item in list {
+    role = item.role()
+    if not is_gone[at] {
+      kept.push(item)
+      if role is :letter(char) { last_letter = char }
+      if role is :gap { last_letter = none }
+    } else if role is not :unseen and last_letter is some(letter) {
+      if separator(letter, list, is_gone, at) is some(char) { kept.push(:char(char)) }
+      last_letter = none
+    }
+
+    if at < caret { new_caret = kept.size }
+  }
+
+  Change { from: 0, to: list.size, items: kept, caret: new_caret }
+}
+
+// Returns what has to take the place of the items that go, starting at `from`, so that the letter
+// `before` them stays apart from the next one.
+fn separator(before: Char, list: [Item], is_gone: [Bool], from: Size) -> Char? {
+  var has_gap = false
+  for at in from..list.size {
+    match list[at].role() {
+      :gap if is_gone[at] => has_gap = true
+      :gap => return none
+      :letter(after) if not is_gone[at] => {
+        if has_gap { return ' ' }
+        return if before == no_break_space or after == no_break_space {
+          none
+        } else {
+          no_break_space
+        }
+      }
+      else => {}
+    }
+  }
+
+  none
+}

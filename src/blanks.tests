@@ -1,0 +1,171 @@
+import ./helpers { marked, scene, spelled }
+import ./items { Tag }
+import ./oracle
+import ./reader
+import ./rules { Rules }
+
+fn after_clearing(html: Str, site: Rules = rules.built_in()) -> (Text, Int) {
+  at = scene(html, site)
+  cleared = clear(at.document, at.from)
+  (marked(cleared.edited).replace("\u{a0}", "&nbsp;"), cleared.count)
+}
+
+fn line_after(html: Str) -> Text {
+  after_clearing("<ul><li>{html}</li></ul>").0.trim_prefix("<ul><li>").trim_suffix("</li></ul>")
+}
+
+test "blank elements go, and those inside others are counted" {
+  expect after_clearing("<p>O|ne</p><p>&nbsp;</p><p><b></b></p><h3><br></h3><p>Two</p>")
+    == ("<p>O|ne</p><p>Two</p>", 4)
+  expect after_clearing("<ul><li>a</li><li> </li><li>b</li></ul><ul><li><p>&nbsp;</p></li></ul>")
+    == ("|<ul><li>a</li><li>b</li></ul>", 4)
+  expect after_clearing("<table><tr><td><p>&nbsp;</p></td><td>Fees<em></em></td></tr></table>")
+    == ("|<table><tr><td></td><td>Fees</td></tr></table>", 2)
+}
+
+const may_be_blank = "p h1 h2 h3 h4 h5 h6 ul ol li blockquote b i strong em sub sup span"
+
+test "only the listed elements can be blank" {
+  for element in Element.all.filter(each => not each.is_void()) {
+    name = element.name
+    site = rules.parse("top: text {name}\n{name}: text")
+    expect (name, after_clearing("<{name}> </{name}>", site).1)
+      == (name, if may_be_blank.words().has(name) { 1 } else { 0 })
+  }
+}
+
+test "an id, a pre or anything else that it holds keeps an element" {
+  html = each(
+    "<p id=s></p>",
+    "<ul><li><p><b id=s> </b></p></li></ul>",
+    "<p><br id=s></p>",
+    "<p><a name=t></a></p>",
+    "<p><img src=a.png></p>",
+    "<p>\u{2003}</p>",
+    "<pre><em> </em><strong><em></em></strong></pre>",
+  )
+  expect after_clearing("{html}<p></p>") == ("|{html}", 1)
+  expect after_clearing("<p><!-- check --></p>").1 == 0
+}
+
+test "an element that stays loses only the blank ones in it" {
+  expect after_clearing("<p id=s> <b> </b>&nbsp;<br></p>") == ("|<p id=s> &nbsp;<br></p>", 1)
+}
+
+test "a space is left where only blank elements kept two words apart" {
+  blank = each("<b> </b>", "<b><br></b>", "<p></p>", "<p>&nbsp;</p>", "<b>&nbsp;</b><i> <br></i>")
+  expect line_after("one|{blank}two") == "one| two"
+  expect line_after("<em>one</em>{blank}<a>|two</a>") == "<em>one</em> <a>|two</a>"
+  expect line_after("one&nbsp;{blank}|two") == "one&nbsp; |two"
+  expect line_after("|{blank}one {blank}two{blank}<br>three{blank}") == "|one two<br>three"
+}
+
+test "words that were held together stay so" {
+  expect line_after("|o<b><i></i></b>ne") == "|one"
+  expect line_after("|10<b>&nbsp;&nbsp;</b>kg") == "|10&nbsp;kg"
+  expect line_after(each("|10&nbsp;<b>&nbsp;</b>kg", "|10<b>&nbsp;</b>&nbsp;kg")) == "|10&nbsp;kg"
+}
+
+test "the caret is left where its element stood" {
+  expect after_clearing("<p>a</p><ul><li>&nbsp;|<b></b></li></ul><p>b</p>").0 == "<p>a</p>|<p>b</p>"
+  expect after_clearing("<p>|&nbsp;</p>").0 == "|"
+  expect line_after("a<b>| </b>c") == "a| c" and line_after("a<b> |</b>c") == "a |c"
+}
+
+// The ticket's words, for the element that starts here.
+fn is_blank(whole: Document, start: Size) -> Bool {
+  :open(tag) = whole.items[start] else return false
+  if not may_be_blank.words().has(tag.element.name) or tag.has("id") { return false }
+  if whole.open_at(start).has(:pre) { return false }
+
+  var at = start + 1
+  while whole.items[at] is not :close(_) {
+    is_spacing = match whole.items[at] {
+      :char(char) => char is ' ' | '\n' | '\u{a0}'
+      :void(inner) => inner.element is :br and not inner.has("id")
+      else => false
+    }
+
+    if not is_spacing and not is_blank(whole, at) { return false }
+    at = if is_spacing { at + 1 } else { whole.end_of(at) }
+  }
+
+  true
+}
+
+fn expect_words_kept(before: [Item], after: [Item]) {
+  // A no-break space may be taken for a space, or be overlooked.
+  for stand_in in [Item.char(' '), items.start(Tag { element: :wbr })] {
+    expect oracle.words(after.map(item => if item == :char('\u{a0}') { stand_in } else { item }))
+      == oracle.words(before.map(item => if item == :char('\u{a0}') { stand_in } else { item }))
+  }
+}
+
+// Judges by `is_blank`, and then clears again.
+fn expect_only_blanks_gone(whole: Document, caret: Size) {
+  list = whole.items
+  positions = List.filled_by(list.size, at => at)
+  starts = positions.filter(at => is_blank(whole, at))
+  staying = positions.filter(at => not starts.any(start => start <= at < whole.end_of(start)))
+
+  cleared = clear(whole, caret)
+  Edited { document: after, caret: new_caret } = cleared.edited
+  expect cleared.count == starts.size
+  expect_same_but_for_spaces(
+    after.items[..new_caret],
+    staying.filter(at => at < caret).map(at => copy list[at]),
+  )
+  expect_same_but_for_spaces(
+    after.items[new_caret..],
+    staying.filter(at => at >= caret).map(at => copy list[at]),
+  )
+  expect_words_kept(list, after.items)
+
+  again = clear(after, new_caret)
+  expect again.count == 0 and marked(again.edited) == marked(cleared.edited)
+}
+
+// `found` may have more spaces than `expected`, but has all of its items in order.
+fn expect_same_but_for_spaces(found: [Item], expected: [Item]) {
+  var matched = 0
+  for item in found {
+    if expected.get(matched) == item { matched += 1 } else { expect item is :char(' ' | '\u{a0}') }
+  }
+
+  expect spelled(expected[matched..]) == ""
+}
+
+const pieces: List<Text> = [
+  "x", " ", "&nbsp;", "<b>", "</b>", "<br>", "<p>", "</p>", "<li>", "<em></em>", "<i> </i>", "y",
+  "<b>&nbsp;</b>", "<p></p>", "<ul>", "</ul>", "<h3>", "<a>", "</a>", "<i id=n>", "<img>",
+  "<!--c-->", "<pre>", "</pre>", "<blockquote>", "<td>", "<figure>", "<ol>", "<li></li>", "\n",
+]
+
+type FewChoices = List<u8> where it.size <= 60
+
+test "just the blank elements go, and the words and the caret stay, in any fragment" (
+  choices: FewChoices,
+  place: u8,
+) {
+  var html = ""
+  for position, choice in choices { html.add(pieces[(Int(choice) + position * 7) % pieces.size]) }
+
+  for site in helpers.rule_sets() {
+    whole = document.open(site, reader.read(html)).0
+    expect_only_blanks_gone(whole, Int(place) * 7 % (whole.items.size + 1))
+  }
+}
+
+test "the same holds for any four things in a row, with any caret" {
+  things = [
+    "x", " ", "&nbsp;", "<b></b>", "<b> </b>", "<b>&nbsp;</b>", "<p></p>", "<a><i><br></i></a>",
+  ]
+  site = rules.built_in()
+  start = each(things) + each(things)
+  for third in things {
+    for fourth in things {
+      whole = scene("<ul><li>{start}{third}{fourth}</li></ul>", site).document
+      for caret in 0..=whole.items.size { expect_only_blanks_gone(whole, caret) }
+    }
+  }
+}
