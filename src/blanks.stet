@@ -1,18 +1,29 @@
 // Removes the elements that hold nothing to read, such as <p>&nbsp;</p> and <b></b>.
 import ./document { Change, Document, Edited }
 import ./element { Element }
-import ./items { Item }
+import ./items { Item, retagged }
+import ./numbering
 
 const no_break_space = '\u{a0}'
 
-// `count` includes the elements that were inside others.
-pub data Cleared { edited: Edited, count: Size }
+// `count` includes the elements that were inside others. `has_set_numbers` says that a list or an
+// item needed another start or value, to go on showing the same numbers.
+pub data Cleared { edited: Edited, count: Size, has_set_numbers: Bool = false }
+
+// `origins` has the position that each ol and li had before.
+type Remainder { items: List<Item>, origins: Map<Size, Size>, caret: Size }
 
 pub fn clear(document: Document, caret: Size) -> Cleared {
-  (is_gone, count) = find(document.items)
+  list = document.items
+  (is_gone, count) = find(list)
   if count == 0 { return Cleared { edited: Edited { document, caret }, count } }
 
-  Cleared { edited: document.changed_exactly(removal(document.items, is_gone, caret)), count }
+  left = remainder(list, is_gone, caret)
+
+  // This is a repair, so even the list that the caret is in keeps its numbers.
+  tags = numbering.restore(list, left.items, left.origins, caret: 0)
+  change = Change { from: 0, to: list.size, items: retagged(left.items, tags), caret: left.caret }
+  Cleared { edited: document.changed_exactly(change), count, has_set_numbers: not tags.is_empty() }
 }
 
 // Returns whether each item is part of a blank element, and how many of those elements there are.
@@ -55,12 +66,15 @@ fn can_be_blank(element: Element) -> Bool {
     or element.heading_level() is not none
 }
 
-fn removal(list: [Item], is_gone: [Bool], caret: Size) -> Change {
+fn remainder(list: [Item], is_gone: [Bool], caret: Size) -> Remainder {
+  var kept = List<Item>(), origins = Map<Size, Size>(), new_caret = 0
+
   // `last_letter` is the one that was kept last, if nothing has been seen since.
-  var kept = List<Item>(), new_caret = 0, last_letter: Char? = none
+  var last_letter: Char? = none
   for at, item in list {
     role = item.role()
     if not is_gone[at] {
+      if item is :open(tag) and tag.element is :ol | :li { origins[kept.size] = at }
       kept.push(item)
       if role is :letter(char) { last_letter = char }
       if role is :gap { last_letter = none }
@@ -72,7 +86,7 @@ fn removal(list: [Item], is_gone: [Bool], caret: Size) -> Change {
     if at < caret { new_caret = kept.size }
   }
 
-  Change { from: 0, to: list.size, items: kept, caret: new_caret }
+  Remainder { items: kept, origins, caret: new_caret }
 }
 
 // Returns what has to take the place of the items that go, starting at `from`, so that the letter

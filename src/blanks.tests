@@ -1,3 +1,4 @@
+import ./browser
 import ./helpers { marked, scene, spelled }
 import ./items { Tag }
 import ./oracle
@@ -72,6 +73,42 @@ test "the caret is left where its element stood" {
   expect line_after("a<b>| </b>c") == "a| c" and line_after("a<b> |</b>c") == "a |c"
 }
 
+test "the items that stay keep their numbers, with no start or value to spare" {
+  (html, expected) = each(
+    (
+      "<ol><li>a|</li><li></li><li>b</li><li>c</li></ol>",
+      "<ol><li>a|</li><li value=3>b</li><li>c</li></ol>",
+    ),
+    ("<ol><li>|</li><li>a</li></ol>", "<ol start=2>|<li>a</li></ol>"),
+    ("<ol><li>a|</li><li></li></ol>", "<ol><li>a|</li></ol>"),
+    ("<ol reversed><li>a|</li><li></li></ol>", "<ol reversed= start=2><li>a|</li></ol>"),
+    ("<ol><li hidden></li><li>a|</li></ol>", "<ol><li>a|</li></ol>"),
+    ("<ol><li></li><li value=5>a|</li></ol>", "<ol><li value=5>a|</li></ol>"),
+  )
+  expect after_clearing(html) == (expected, 1)
+}
+
+test "whichever items are blank, a browser shows the same numbers for the others" {
+  list = each("<ol>", "<ol start=7>", "<ol reversed>", "<ol reversed start=9>")
+  entries = [
+    "<li></li>",
+    "<li value=20><br></li>",
+    "<li title=t>a</li>",
+    "<li title=t value=4>a</li>",
+    "<li><ol><li></li></ol></li>",
+    "<li title=t><ol><li></li><li title=t>a</li></ol></li>",
+  ]
+  site = rules.built_in()
+  first = each(entries)
+  for second in entries {
+    for third in entries {
+      whole = scene("{list}{first}{second}{third}</ol>", site).document
+      expect browser.show(clear(whole, 1).edited.document.items).items
+        == browser.show(whole.items).items.filter(item => item.title == "t")
+    }
+  }
+}
+
 // The ticket's words, for the element that starts here.
 fn is_blank(whole: Document, start: Size) -> Bool {
   :open(tag) = whole.items[start] else return false
@@ -120,16 +157,29 @@ fn expect_only_blanks_gone(whole: Document, caret: Size) {
     staying.filter(at => at >= caret).map(at => copy list[at]),
   )
   expect_words_kept(list, after.items)
+  expect numbered_letters(after.items) == numbered_letters(list)
 
   again = clear(after, new_caret)
   expect again.count == 0 and marked(again.edited) == marked(cleared.edited)
+}
+
+fn numbered_letters(list: [Item]) -> List<(Char, browser.Numbered?)> {
+  browser.show(list).letters.filter(((char, _)) => char != '\u{a0}')
+}
+
+fn without_numbers(item: Item) -> Item {
+  if item is :open(tag) { items.start(tag.without("start").without("value")) } else { item }
 }
 
 // `found` may have more spaces than `expected`, but has all of its items in order.
 fn expect_same_but_for_spaces(found: [Item], expected: [Item]) {
   var matched = 0
   for item in found {
-    if expected.get(matched) == item { matched += 1 } else { expect item is :char(' ' | '\u{a0}') }
+    if expected.get(matched) is some(next) and without_numbers(next) == without_numbers(item) {
+      matched += 1
+    } else {
+      expect item is :char(' ' | '\u{a0}')
+    }
   }
 
   expect spelled(expected[matched..]) == ""
