@@ -1,4 +1,5 @@
 // The state of an editing session, and the commands that change it. This knows nothing about keys.
+import ./blanks
 import ./clipboard { Clip }
 import ./deleting
 import ./document { Document, Edited, Refusal }
@@ -127,6 +128,18 @@ pub fn App.copy_selection(edit self) {
 
   @clip = Frozen.of(clipboard.copy_range(@editor.document.value, from, to))
   @tell("Copied")
+}
+
+pub fn App.clear_blanks(edit self) {
+  cleared = blanks.clear(@editor.document.value, @editor.caret)
+  @editor.apply(cleared.edited)
+  if cleared.count == 0 {
+    return @tell("There are no blank elements, so none were removed")
+  }
+
+  message = Fix.removed_blanks(cleared.count, cleared.has_set_numbers).message()
+  @repairs.edit_value(list => list.push(message))
+  @tell(message)
 }
 
 pub fn App.undo(edit self) {

@@ -29,6 +29,7 @@ pub type Fix =
   | removed_address(Attribute)
   | removed_id(Text)
   | removed_word_comments(count: Size)
+  | removed_blanks(count: Size, has_set_numbers: Bool)
 
 // `line` is a line of the text as it was received.
 pub data Repair { line: Int, fix: Fix }
@@ -65,5 +66,9 @@ pub fn Fix.message(self) -> Text {
     :removed_address(address) => "Removed {address.name}=\"{address.value}\", which isn't allowed"
     :removed_id(id) => "Removed id=\"{id}\", which another element has"
     :removed_word_comments(count) => "Removed {count} of Word's comments"
+    :removed_blanks(count, has_set_numbers) => {
+      removed = "Removed {count.with_noun("blank element", "blank elements")}"
+      if has_set_numbers { "{removed}, and kept the other items' numbers" } else { removed }
+    }
   }
 }

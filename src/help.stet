@@ -14,6 +14,7 @@ const entries: List<(Text, Text)> = [
   ("Backspace, Delete", "On a tag, remove its pair or join two blocks"),
   ("Ctrl-X, -C, -V", "Cut, copy, paste"),
   ("Ctrl-Z, -Y", "Undo, redo"),
+  ("Ctrl-T", "Remove all the blank elements"),
   ("Ctrl-O", "List the repairs and warnings"),
   ("Ctrl-S, -Q", "Save, quit"),
 ]

@@ -30,6 +30,7 @@ fn control_key(edit app: App, char: Char) {
     'a' => menus.start_attributes(edit app)
     'u' => app.perform(:unwrap)
     'k' => app.perform(:split)
+    't' => app.clear_blanks()
     'o' => app.dialog = :report(0)
     'g' => app.dialog = :help
     'h' => app.perform(:backspace)  // Some terminals send this for Backspace.

@@ -328,10 +328,78 @@ test "both kinds of warning are counted together" {
   expect screen.shows("2 warnings (^O)") and screen.shows("<a> has no href: Fees")
 }
 
+const none_went = "There are no blank elements, so none were removed"
+
+test "Ctrl-T removes the blank elements as one repair, which one Ctrl-Z undoes" {
+  html = "<p>One</p><p>&nbsp;</p><p><b></b></p><h3><br></h3><p>Two</p>"
+  var screen = Screen.new(html)
+  expect screen.shows("0 repairs, 1 warning") and screen.html() == html
+  screen.press(escape)
+  screen.press("{right}{ctrl('t')}")
+  expect screen.html() == "<p>One</p><p>Two</p>" and screen.app.editor.caret == 2
+  expect screen.shows("Removed 4 blank elements") and screen.shows("not saved")
+  expect not screen.shows("warning")
+  screen.press(ctrl('o'))
+  expect screen.shows("1 repair, 0 warnings") and screen.shows("Removed 4 blank elements")
+  screen.press("\r{ctrl('z')}")
+  expect screen.html() == html and screen.shows("1 heading warning")
+  expect not screen.shows("not saved")
+}
+
+test "a second Ctrl-T adds nothing to list or undo" {
+  html = "<ul><li>a</li><li> </li><li>b</li></ul><ul><li><p>&nbsp;</p></li></ul>"
+  var screen = Screen.new(html)
+  opened = screen.html()
+  screen.press(ctrl('t'))
+  expect screen.html() == "<ul><li>a</li><li>b</li></ul>"
+  screen.press(ctrl('t'))
+  expect screen.shows(none_went) and screen.app.repairs.value == ["Removed 4 blank elements"]
+  screen.press(ctrl('z'))
+  expect screen.html() == opened
+}
+
+test "a Ctrl-T that finds nothing leaves nothing to save, and what was undone can be redone" {
+  var screen = Screen.new(
+    `<p id="s"></p><p><a name="t"></a></p><p><img src="a.png" alt=""></p>`
+      + "<p><!-- check --></p><pre><em> </em></pre>"
+  )
+  screen.press("x{ctrl('z')}{ctrl('t')}")
+  expect screen.shows(none_went) and not screen.shows("not saved") and screen.app.repairs.is_empty()
+  screen.press(ctrl('y'))
+  expect screen.html().starts_with(`<p id="s">x</p>`)
+}
+
+test "typing goes on where the caret's blank element stood" {
+  expect html_after("<p>a</p><p>&nbsp;</p><p>b</p>", "{down}{ctrl('t')}x")
+    == "<p>a</p><p>x</p><p>b</p>"
+  expect html_after("<p>&nbsp;</p>", ctrl('t')) == ""
+  expect html_after("<p>&nbsp;</p>", "{ctrl('t')}x") == "<p>x</p>"
+}
+
+test "Ctrl-T takes no notice of the selection, and leaves none" {
+  blank = each("<p></p>", "")
+  expect html_after("<p>ab</p>{blank}", "{shift_right}{ctrl('t')}x") == "<p>axb</p>"
+}
+
+test "Ctrl-T says when it has set numbers" {
+  var screen = Screen.new("<ol><li>a</li><li></li><li>b</li></ol>")
+  screen.press(ctrl('t'))
+  message = "Removed 1 blank element, and kept the other items' numbers"
+  expect screen.html() == `<ol><li>a</li><li value="3">b</li></ol>`
+  expect screen.shows(message) and screen.app.repairs.value == [message]
+}
+
+test "pasting and saving keep blank elements" {
+  var screen = Screen.new("<p>a</p>")
+  screen.press("\x1b[200~<p>&nbsp;</p><p><b></b></p><hr>\x1b[201~{ctrl('s')}")
+  expect Fs.files["page.html"] == "<p>&nbsp;</p>\n<p><b></b></p>\n<hr>\n<p>a</p>\n".bytes
+}
+
 test "the keys are listed on request" {
   var screen = Screen.new("")
   screen.press(ctrl('g'))
   expect screen.shows("Rename the element")
+  expect screen.shows("Ctrl-T             Remove all the blank elements")
 }
 
 const any_keys: List<Text> = [
@@ -356,6 +424,7 @@ const any_keys: List<Text> = [
   ctrl('e'),
   ctrl('u'),
   ctrl('k'),
+  ctrl('t'),
   ctrl('c'),
   ctrl('x'),
   ctrl('v'),
@@ -387,6 +456,25 @@ test "every key works on a selection that's inside 40,000 elements" {
 
 // Every key rebuilds the document, so these are kept short. test/large.py tries long documents.
 type FewChoices = List<u8> where it.size <= 100
+
+test "after any keys, a second Ctrl-T changes nothing, and one Ctrl-Z undoes the first" (
+  written: FewChoices,
+  choices: FewChoices,
+  which: u8,
+) {
+  var screen = Screen.new("{jumble(written)}<p></p>", (50, 12), rule_sets()[which % 3])
+  screen.press(escape)
+  for choice in choices.first_items(10) { screen.press(any_keys[choice % any_keys.size]) }
+
+  screen.press(escape)
+  before = screen.app.editor.document.items
+  screen.press(ctrl('t'))
+  cleared = copy screen.app
+  screen.press(ctrl('t'))
+  expect screen.app.editor == cleared.editor and screen.app.repairs == cleared.repairs
+  if cleared.notice?.text != none_went { screen.press(ctrl('z')) }
+  expect screen.app.editor.document.items == before
+}
 
 test "after any keys, the text is sound, saves cleanly and can be undone" (
   written: FewChoices,
