@@ -95,6 +95,13 @@ def check(name, html, expected_words=None, expected_numbers=None, encoding="utf-
     return saved.attributes
 
 
+def check_clearing(name, html, expected_numbers=None):
+    """Presses Ctrl-T first, and returns what's saved."""
+    check(name, html, None, expected_numbers, keys=b"\x14")
+    with open("page.html", encoding="utf-8") as file:
+        return file.read()
+
+
 def soup(size):
     pick = random.Random(1)
     names = "p p p h2 ul ol li li table tr td div blockquote a b em font i span".split()
@@ -144,3 +151,13 @@ assert kept["class"][0].split() == ["lead"] * 140_000
 picture = "data:image/png;base64," + "A" * 500_000
 kept = check("long addresses", f'<a href="{picture}">a<img src="{picture}"></a>')
 assert kept["src"] == [picture]
+
+text = check_clearing("blank paragraphs", "<p>a<b> </b>b</p><p>&nbsp;</p><h3><br></h3>" * 24_000)
+assert text.count("<p>a b</p>") == 24_000 and text.count("\n") == 24_001
+text = check_clearing("blank steps", "<ol>" + "<li>a</li><li> </li>" * 50_000, range(1, 100_000, 2))
+assert text.count("<li") == 50_000
+text = check_clearing("deep blanks", "<p>a" + "<b>" * 140_000 + "<br>" + "</b>" * 140_000 + "b")
+assert text.endswith("<p>a b</p>\n")
+text = check_clearing("blanks in a row", "<p>a" + "<b>&nbsp;</b><!---->" * 50_000 + "b")
+assert text.count("&nbsp;") == 1 and "<b>" not in text
+check_clearing("blanks in deep lists", "<ol><li></li><li>x" * 10_000, [2] * 10_000)
