@@ -1,7 +1,9 @@
 // Removes the elements that hold nothing to read, such as <p>&nbsp;</p> and <b></b>.
+part proofs/blanks
+
 import ./document { Change, Document, Edited }
 import ./element { Element }
-import ./items { Item, retagged }
+import ./items { Item, content, ends_in_word, retagged, words }
 import ./numbering
 
 const no_break_space = '\u{a0}'
@@ -14,6 +16,10 @@ pub data Cleared { edited: Edited, count: Size, has_set_numbers: Bool = false }
 type Remainder { items: List<Item>, origins: Map<Size, Size>, caret: Size }
 
 pub fn clear(document: Document, caret: Size) -> Cleared {
+  // No word is lost, added, moved, cut in two or run into the next, and no picture or comment goes.
+  claim words(spaced(result.edited.document.items)) == words(spaced(document.items))
+  claim substance(result.edited.document.items) == substance(document.items)
+
   list = document.items
   (is_gone, count) = find(list)
   if count == 0 { return Cleared { edited: Edited { document, caret }, count } }
@@ -23,14 +29,20 @@ pub fn clear(document: Document, caret: Size) -> Cleared {
   // This is a repair, so even the list that the caret is in keeps its numbers.
   tags = numbering.restore(list, left.items, left.origins, caret: 0)
   change = Change { from: 0, to: list.size, items: retagged(left.items, tags), caret: left.caret }
+  proof same_words_if_same_roles(change.items, left.items)
   Cleared { edited: document.changed_exactly(change), count, has_set_numbers: not tags.is_empty() }
 }
 
 // Returns whether each item is part of a blank element, and how many of those elements there are.
 fn find(list: [Item]) -> (List<Bool>, Size) {
+  claim marks_only_filler(list, result.0)
+
   // `blank_so_far` has the start tags of the open elements that have held only filler.
   var blank_so_far = List<Size>(), ends = Map<Size, Size>(), is_in_pre = false
   for at, item in list {
+    invariant every start in blank_so_far { start < at and are_filler(list, start, at) }
+    invariant every start, end in ends { end <= at and are_filler(list, start, end) }
+
     if item.element() == :pre { is_in_pre = item is :open(_) }
     if is_in_pre or not is_filler(item) {
       blank_so_far.clear()
@@ -43,6 +55,9 @@ fn find(list: [Item]) -> (List<Bool>, Size) {
 
   var is_gone = List<Bool>(), blank_until = 0
   for at in 0..list.size {
+    invariant marks_only_filler(list[..at], is_gone)
+    invariant blank_until <= list.size and are_filler(list, at, blank_until)
+
     if ends.get(at) is some(end) { blank_until = max(blank_until, end) }
     is_gone.push(at < blank_until)
   }
@@ -67,11 +82,24 @@ fn can_be_blank(element: Element) -> Bool {
 }
 
 fn remainder(list: [Item], is_gone: [Bool], caret: Size) -> Remainder {
+  proved require marks_only_filler(list, is_gone)
+  claim words(spaced(result.items)) == words(spaced(list))
+  claim substance(result.items) == substance(list)
+
   var kept = List<Item>(), origins = Map<Size, Size>(), new_caret = 0
 
   // `last_letter` is the one that was kept last, if nothing has been seen since.
   var last_letter: Char? = none
   for at, item in list {
+    invariant words(spaced(kept)) == words(spaced(list[..at]))
+    invariant substance(kept) == substance(list[..at])
+    invariant ends_in_word(spaced(list[..at]))
+      == (last_letter is some(char) and char != no_break_space)
+    invariant if ends_in_word(spaced(list[..at])) { ends_in_word(spaced(kept)) }
+    invariant if ends_in_word(spaced(kept)) and not ends_in_word(spaced(list[..at])) {
+      not is_word_next(list, is_gone, at)
+    }
+
     role = item.role()
     if not is_gone[at] {
       if item is :open(tag) and tag.element is :ol | :li { origins[kept.size] = at }
@@ -92,8 +120,13 @@ fn remainder(list: [Item], is_gone: [Bool], caret: Size) -> Remainder {
 // Returns what has to take the place of the items that go, starting at `from`, so that the letter
 // `before` them stays apart from the next one.
 fn separator(before: Char, list: [Item], is_gone: [Bool], from: Size) -> Char? {
+  claim result is none | some(' ' | '\u{a0}')
+  claim if before != no_break_space and is_word_next(list, is_gone, from) { result is not none }
+
   var has_gap = false
   for at in from..list.size {
+    invariant is_word_next(list, is_gone, from) == is_word_next(list, is_gone, at)
+
     match list[at].role() {
       :gap if is_gone[at] => has_gap = true
       :gap => return none

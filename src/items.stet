@@ -151,11 +151,15 @@ pub fn step_over(edit open: List<Element>, item: Item) {
 pub fn retagged(list: [Item], tags: Map<Size, Tag>) -> List<Item> {
   claim words(result) == words(list)
   claim every rules: Rules { is_sound(rules, result) == is_sound(rules, list) }
+  claim content(result) == content(list)
+  claim result.map(item => item.role()) == list.map(item => item.role())
 
   var done = List<Item>()
   for at, item in list {
     invariant words(done) == words(list[..at]) and ends_in_word(done) == ends_in_word(list[..at])
     invariant left_open(done) == left_open(list[..at])
+    invariant content(done) == content(list[..at])
+    invariant done.map(each => each.role()) == list[..at].map(each => each.role())
     invariant every rules: Rules { is_nested(rules, done) == is_nested(rules, list[..at]) }
 
     if item is :open(tag) and tags.get(at) is some(other) {
