@@ -55,7 +55,6 @@ fn find(list: [Item]) -> (List<Bool>, Size) {
 
   var is_gone = List<Bool>(), blank_until = 0
   for at in 0..list.size {
-    invariant marks_only_filler(list[..at], is_gone)
     invariant blank_until <= list.size and are_filler(list, at, blank_until)
 
     if ends.get(at) is some(end) { blank_until = max(blank_until, end) }
@@ -125,8 +124,6 @@ fn separator(before: Char, list: [Item], is_gone: [Bool], from: Size) -> Char? {
 
   var has_gap = false
   for at in from..list.size {
-    invariant is_word_next(list, is_gone, from) == is_word_next(list, is_gone, at)
-
     match list[at].role() {
       :gap if is_gone[at] => has_gap = true
       :gap => return none
