@@ -67,3 +67,79 @@ These may be deliberate, but each could hurt. I've left out those that earlier t
   `href=` saves `?id=7®_no=5`, with no notice. Should the form decode only references that end in `;`?
 - **Renaming drops attributes that every element may have.** With `@all: translate role tabindex`, renaming
   an `h2` to `h3` drops all three, and says so. Should they stay?
+
+## 2027-01-07, a second review, at c49da03
+
+I looked where the review above didn't, and nothing that it found is repeated here. I ran the built
+program in a terminal, again with no browser, and show saved files in the same way.
+
+- About 200 cases by hand: broken tables, captions, definition lists, odd quotes and encodings, editing and
+  pasting across cells, the attribute form, and rules files that allow much more or are faulty.
+- 1,200 random fragments, each opened as written, with optional end tags left out, and with the end tags of
+  paragraphs, headings and phrases doubled. Leaving tags out changed what 30 of them saved. 16 of those had
+  a table in a table, as in bug 2. In the other 14, a block that follows one that was moved out of a bullet
+  or a definition is moved out too, which loses no words.
+- 24 large fragments of up to 750 KB, most with thousands of unclosed tags or warnings, each opened, typed
+  in, cut, pasted and saved. No step took over 1 s. An 11 MB paste took 3 s, and arrived whole.
+- A paste that stalls for 6 s, keys typed ahead through menus, screens down to 1 by 1, a save that runs out
+  of room, a dangling link, a 255-byte name, file permissions and SIGHUP. Nothing was lost.
+
+### Bugs, worst first
+1. **A misplaced `</td>` or a missing `<tr>` merges a table's cells or rows.**
+   - Input: open `<table><tr><td>Maths<td>9000</td></td></tr><tr><td>Law</td><td>8000</td></tr></table>`.
+   - Right answer: two rows of two cells, as a browser shows, and as it saves without the second `</td>`.
+     NOTES.md says that a block that's never closed "ends no later than it does in a browser".
+   - The first row becomes `<tr><td>Maths 9000</td></tr>`, so the fee leaves its column. It lists only
+     "Removed `<td>`, which isn't allowed there". Pasting the table does the same.
+   - `<table><tr><td>Maths<td>9000<tr><td>Law<td>8000</td></td></tr></td></td></tr></table>` becomes the one
+     cell `Maths 9000 Law 8000`.
+   - `<table><td>Maths</td><td>9000</td></tr><td>Law</td><td>8000</td></tr></table>` is two rows in a browser,
+     and becomes one row of four cells.
+2. **A table inside a cell tears the outer row apart, if that cell has no end tag.**
+   - Input: open `<table><tr><td>Mon<table><tr><td>am</td></tr></table><td>Room 1</td></tr></table>`. That's
+     valid HTML, since `</td>` is optional.
+   - Right answer: `<table><tr><td>Mon am</td><td>Room 1</td></tr></table>`, which it saves if the `</td>` is
+     written. NOTES.md says that a block that doesn't belong in a cell "loses its tags instead".
+   - It saves three rows of one cell each, `Mon`, `am` and `Room 1`, so the room is in the column for days.
+3. **An anchor or a slash adds a cell, and moves the rest of the row under the wrong headings.**
+   - Input: open `<table><tr><th>Course</th><th>Fee</th></tr><tr><a name="law"></a><td>Law</td><td>8000</td></tr></table>`.
+   - Right answer: "Law" stays under "Course", as in a browser, and as it does if the anchor is around the
+     cell. NOTES.md gives a cell to text that stands in a table, but this has none.
+   - The anchor gets a cell of its own, so "Law" is under "Fee", and 8000 is under nothing. It lists only
+     "Added `<td>` around content that needs it".
+   - `<tr><td/>Law</td><td>8000</td></tr>`, which is two cells in a browser, becomes three in the same way.
+4. **Pasting paragraphs in a table's caption adds a row and a second caption, with no notice.**
+   - Input: in `<table><caption>Fees |by course</caption><tr><td>x</td></tr></table>`, with the caret at `|`,
+     paste the plain text `one`, a blank line and `two` from the terminal.
+   - Right answer: one caption, and the same rows. NOTES.md says that a paste "loses any tags that can't go
+     there", and HTML allows a table only one caption.
+   - It saves `<table><caption>Fees</caption><tr><td><p>one</p><p>two</p></td></tr><caption>by course</caption>…`.
+     A browser shows both captions above the table, so "by course" comes before the pasted words.
+   - Pasting `<p>Fees</p>` in an empty caption replaces the caption with a row.
+5. **Enter and then Backspace at the start of a block lose its `id`, with no notice.**
+   - Input: in `<h2 id="fees">|Fees</h2>`, press Enter and then Backspace.
+   - Right answer: the heading as it was. README.md says that Backspace joins the two blocks, and the same
+     keys in the middle of the word keep the `id`.
+   - It saves `<h2>Fees</h2>`, so links to `#fees` break. An `<li value="7">` loses its `value` in the same way.
+6. **Enter at the end of a heading starts no paragraph, where text may stand beside the heading.**
+   - Input: take `top: text p h2` and `p h2: text` as the rules. In `<h2>Fees|</h2>Pay now`, press Enter and
+     type `New`.
+   - Right answer: `<h2>Fees</h2><p>New</p>Pay now`. NOTES.md says that Enter there "starts a paragraph".
+   - It saves `<h2>Fees</h2>NewPay now`.
+
+### For the owner to decide
+- **Deleting can move a table's columns, with no notice.** Backspace in an empty cell removes it, so one
+  press too many puts the rest of the row under the wrong headings. Deleting the selected text of three cells
+  leaves two. Should the cells stay, emptied?
+- **Cutting across cells and pasting straight back merges them.** In `<td>|Law</td><td>8000|</td>`, Ctrl-X
+  and Ctrl-V give `<td>Law 8000</td><td></td>`, with no notice. SPEC.md says that such a paste "closes and
+  reopens" the elements. Should that go for cells?
+- **A paragraph displaces the caption or the term that it's in.** These are valid HTML. On opening,
+  `<caption><p>Fees</p></caption>` becomes a row above the column headings, `<dt><p>Fees</p></dt>` becomes a
+  definition, and the text of `<figcaption><p>Library</p></figcaption>` leaves its figure. The repairs are
+  listed. Should the `p` lose its tags instead, as a block does in a cell?
+- **Ctrl-K in a caption makes a second one**, in a table or a figure, though Enter never does. Should it be
+  refused?
+- **Visible text can become hidden.** A browser shows "Pay by May" in
+  `<p hidden>Draft<h2>Fees</h2>Pay by May</p>`, since the heading ends the paragraph. It's saved in a second
+  `<p hidden="">`, and the listed repair doesn't mention `hidden`. Should it go on showing?
