@@ -1,5 +1,6 @@
-// How a browser nests blocks and numbers list items, written out plainly from the HTML standard,
-// for tests to judge the code by.
+// How a browser nests blocks, numbers list items and lays out tables, written out plainly from the
+// HTML standard, for tests to judge the code by.
+import html
 import ./element { Element }
 import ./items { Item, Tag }
 
@@ -100,5 +101,72 @@ fn end_tag(edit open: List<(Size, Element)>, element: Element) {
     }
 
     if each is :table or (element is :li and each is :ol | :ul) { return }
+  }
+}
+
+// Tests know a cell by its title. Its text has no white space, and takes in that of inner tables.
+pub data Cell { title: Text, row: Int, column: Int, text: Text = "" }
+pub data Grid { rows: Int = 0, cells: List<Cell> = [] }
+
+// `grids` has the tables that aren't inside others. `open` has the tables and their parts that are
+// open, and `taken` has the rows and columns that are covered by cells of the current row group.
+pub data Tables { grids: List<Grid> = [], open: List<Text> = [], taken: Set<(Int, Int)> = Set() }
+
+// This reads with the library's tokenizer, and not ours.
+pub fn Tables.read(edit self, written: Str) {
+  for token in html.tokens(written) {
+    match token {
+      :start(tag) => @start(tag)
+      :end(name) => {
+        table = @open.find_last_where(each => each == "table") else continue
+        if @open[table..].find(name) is some(depth) { @open.truncate(table + depth) }
+      }
+      :text(text) => if @open.get(3) is some("td" | "th") {
+        edit cells = @grids[@grids.size - 1].cells
+        cells[cells.size - 1].text.add(text.words().list().join(""))
+      }
+      :comment(_) => {}
+    }
+  }
+}
+
+pub fn Tables.is_in_cell(self) -> Bool { @open.last() is some("td" | "th") }
+
+fn Tables.start(edit self, tag: html.Tag) {
+  if tag.name == "table" {
+    if not @is_in_cell() and @open.last() != "caption" { @read("</table>") }
+    if @open.is_empty() { @grids.push(Grid {}) }
+    return @open.push("table")
+  }
+
+  // Each part is at its own depth in the table. The tags of what it needs around it are implied.
+  depth = match tag.name {
+    "caption" | "colgroup" | "col" | "thead" | "tbody" | "tfoot" => 1
+    "tr" => 2
+    "td" | "th" => 3
+    else => return
+  }
+
+  table = @open.find_last_where(each => each == "table") else return
+  if depth == 2 and @open.get(table + 1) is none | some("caption" | "colgroup") { @read("<tbody>") }
+  if depth == 3 and @open.get(table + 2) is none { @read("<tr>") }
+  @open.truncate(table + depth)
+  if tag.name != "col" { @open.push(tag.name) }
+  if table == 0 { @lay_out(tag, depth) }
+}
+
+fn Tables.lay_out(edit self, tag: html.Tag, depth: Int) {
+  edit grid = @grids[@grids.size - 1]
+  if depth == 1 { @taken = Set() }
+  if depth == 2 { grid.rows += 1 }
+  if depth < 3 { return }
+
+  var column = 0
+  while @taken.has((grid.rows, column)) { column += 1 }
+  grid.cells.push(Cell { title: tag.get("title") else "", row: grid.rows, column })
+  for down in 0..(tag.get("rowspan")?.to_int() else 1) {
+    for across in 0..(tag.get("colspan")?.to_int() else 1) {
+      @taken.add((grid.rows + down, column + across))
+    }
   }
 }

@@ -1,4 +1,6 @@
 // A repair leaves each cell in the row and column that a browser gives it.
+import random
+import ./browser { Grid }
 import ./clipboard
 import ./document
 import ./helpers { one_line, scene }
@@ -53,4 +55,68 @@ test "an empty row or definition stays without its end tag" {
   expect saved("<table><tr><td rowspan=2>a<tr><tr><td>b</table>")
     == `<table><tr><td rowspan="2">a</td></tr><tr></tr><tr><td>b</td></tr></table>`
   expect saved("<dl><dt>a<dd><dt>b<dd>c</dl>") == "<dl><dt>a</dt><dd></dd><dt>b</dt><dd>c</dd></dl>"
+}
+
+// Returns the tables that have cells.
+fn grids(written: Str) -> List<Grid> {
+  var tables = browser.Tables {}
+  tables.read(written)
+  tables.grids.filter(grid => not grid.cells.is_empty())
+}
+
+// These are the built-in rules, some that allow a table almost anywhere, and some that have no th,
+// no caption, and no text directly in a cell.
+fn sites() -> List<Rules> {
+  generous = """
+    top td th li div: text p h2 hr ol ul div table a b br wbr img
+    p h2 a b caption: text a b br wbr img
+    ol ul: li
+    table: caption colgroup thead tbody tr
+    colgroup: col
+    thead tbody: tr
+    tr: td th
+    """
+  strict = "top: p table\np: text a\na: text\ntable: tbody thead\ntbody thead: tr\ntr: td\ntd: p"
+  [rules.built_in(), rules.parse(generous), rules.parse(strict)]
+}
+
+const part_names: List<Text> =
+  "td td td td td th tr tr tr tbody thead caption colgroup table".words().map(name => copy name)
+
+const other_names: List<Text> = "p h2 ol ul li li div a b font".words().map(name => copy name)
+const spans: List<Text> = ["", "", "", "", " rowspan=2", " rowspan=3", " colspan=2", " /"]
+
+// Draws any tags at all, but no text outside a cell, and no table in a caption.
+fn drawn_table(edit dice: random.Rng, size: Size) -> Text {
+  var written = "", tables = browser.Tables {}
+  for index in 0..size {
+    part = part_names[dice.below(part_names.size)]
+    other = other_names[dice.below(other_names.size)]
+    piece = match dice.below(12) {
+      0..=8 if tables.open.is_empty() => if dice.below(3) == 0 { "<table>" } else { "<{other}>" }
+      0..=3 if part != "table" or tables.open.last() != "caption" =>
+        "<{part} title={index}{spans[dice.below(spans.size)]}>"
+      4..=5 => "</{part}>"
+      _ if not tables.is_in_cell() => " "
+      6 => "<{other}>"
+      7 => "</{other}>"
+      8 => "<hr>"
+      else => "w{index}"
+    }
+
+    tables.read(piece)
+    written.add(piece)
+  }
+
+  written
+}
+
+test "each cell keeps the row, the column and the text that a browser gives it" (seed: u64) {
+  var dice = random.new(seed)
+  for site in sites() {
+    for size in 5..45 {
+      written = drawn_table(edit dice, size)
+      expect (written, grids(saved(written, site))) == (written, grids(written))
+    }
+  }
 }
