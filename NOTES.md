@@ -23,6 +23,7 @@
 15. A required attribute is never made up.
 16. One Ctrl-Z brings back the fragment as it was before Ctrl-T.
 17. A second Ctrl-T, straight after the first, changes nothing.
+18. Loose text, loose pictures and inner tables aside, a repair leaves each cell in the row and column that a browser gives it.
 
 ## Other rules
 **Repairs**
@@ -37,12 +38,19 @@
 - A quote counts as unclosed if the next one is inside a later tag or comment, or comes after the element's own end tag, or comes after a `>` and isn't followed by a space or the tag's end. Otherwise all that's between them is the value, as in a browser, and a `>` there gets no warning.
 - `<a/>` is an empty link, unless the `</a>` that it would have without its slash would otherwise be stray. Then the slash is ignored, and that's listed. Of several that could have that `</a>`, the nearest does. A link that was left open in an earlier block doesn't take it, but one that starts and ends in the same block keeps its end tag, whatever blocks it holds.
 - A phrase such as `<b>` that's never closed ends with its block. One that overlaps others is closed and reopened.
-- A block that's never closed ends no later than it does in a browser. If it's still empty when another block displaces it, it's removed.
+- A block that's never closed ends no later than it does in a browser. If it's still empty when another block displaces it, it's removed, unless it's a cell, a row, or a definition that the next term or definition ends.
 - A block that doesn't belong is moved out of a paragraph or a list, but in a table cell it loses its tags instead.
-- Text that stands directly in a table gets a cell where it was written.
 - Nesting has no limit.
 - A file that isn't all UTF-8 is read wholly as Windows-1252, unless it starts with UTF-8's byte order mark, or its UTF-8 characters beyond ASCII outnumber its stray bytes. Then only the stray bytes are. The listed repair says which.
 - A file that has a zero byte is refused.
+
+**Tables**
+- A table's tags are read as a browser reads them. Missing ones are added, stray ones are removed, and the slash in `<td/>` is ignored, as it is for the table and its other parts.
+- A table that's directly in another ends that one. One that has no end tag doesn't take in the blocks after its last part.
+- Text or a picture outside any cell gets a cell where it was written. Before the table's first part or after its last, a block that a cell can't hold is moved out of the table instead.
+- Where the rules allow only one kind of cell, the other kind is changed to it.
+- Where a stray `</tbody>`, or a part that's removed, ended a `rowspan`, the rows after it get a `tbody`.
+- Rows and cells that have no table are paired as they're written, unless they're pasted in one.
 
 **Blank elements**
 - Ctrl-T removes them from the whole fragment, with all that they hold. Only `p`, `h1` to `h6`, `ul`, `ol`, `li`, `blockquote`, `b`, `i`, `strong`, `em`, `sub`, `sup` and `span` can be blank.

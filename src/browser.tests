@@ -80,6 +80,12 @@ fn start_tag(edit open: List<(Size, Element)>, at: Size, element: Element) {
     open.truncate(table + if is_in_row { 2 } else { 1 })
   }
 
+  if element is :table
+      and open.find_last_where(((_, each)) => each is :table | :td | :th | :caption) is some(depth)
+      and open[depth].1 is :table {
+    open.truncate(depth)
+  }
+
   if element is :li
       and open.find_last_where(((_, each)) => each is not :div | :p) is some(depth)
       and open[depth].1 is :li {

@@ -5,6 +5,7 @@ import ./helpers { Jumble, jumble, one_line, rule_sets }
 import ./oracle
 import ./reader
 import ./repair
+import ./tables
 import ./word_comments
 import ./writer
 
@@ -137,7 +138,8 @@ test "opening removes just what isn't allowed, says so, and leaves nothing to re
 ) {
   source = reader.read(with_attributes("<ol><li>a<li>b{jumble(written)}<li>c", seed))
   for site in rule_sets() {
-    uncleaned = repair.repair(site, word_comments.removed(source).items).items
+    uncleaned =
+      repair.repair(site, tables.written_out(site, word_comments.removed(source)).items).items
     (whole, listed) = document.open(site, source)
     (before, after) = (oracle.attributes(uncleaned), oracle.attributes(whole.items))
     expect after == oracle.allowed_attributes(site, uncleaned)

@@ -9,6 +9,7 @@ import ./reader { Source }
 import ./repair
 import ./rules { Rules }
 import ./spacing
+import ./tables
 import ./word_comments
 
 // A position in a Document is an index into `items`. The caret at a position is before that item.
@@ -37,7 +38,7 @@ pub fn open(rules: Rules, source: Source) -> (Document, List<Repair>) {
 pub fn mended(rules: Rules, received: Source, used: Set<Text>) -> (List<Item>, List<Repair>) {
   claim is_sound(rules, result.0) and words(result.0) == words(received.items)
 
-  source = word_comments.removed(received)
+  source = tables.written_out(rules, word_comments.removed(received))
   repaired = repair.repair(rules, source.items)
   found = repaired.fixes.map(((at, fix)) => Repair { line: source.lines[at], fix })
   removals = cleaning.repairs(rules, repaired.kept_tags, source.lines, copy used)

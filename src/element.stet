@@ -157,6 +157,8 @@ pub fn Element.is_table_part(self) -> Bool {
   @is_cell() or self is :tr | :thead | :tbody | :tfoot | :caption | :colgroup | :col
 }
 
+pub fn Element.is_tabular(self) -> Bool { self is :table or @is_table_part() }
+
 pub fn Element.heading_level(self) -> Int? {
   match self {
     :h1 => 1

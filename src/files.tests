@@ -319,7 +319,7 @@ test "a link keeps its text despite a slash, if it has an end tag" {
   site = rules.built_in()
   (opened, repairs) = document.open(site, reader.read(`<p><a href="x"/>text</a> more</p>`))
   expect one_line(opened.items) == `<p><a href="x">text</a> more</p>`
-  expect repairs[..] is [repair] and repair.fix is :ignored_slash
+  expect repairs[..] is [repair] and repair.fix is :ignored_slash(:a)
   expect saved(site, `<p><a name="x"/>text</p>`).trim() == `<p><a name="x"></a>text</p>`
 }
 

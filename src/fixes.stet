@@ -15,7 +15,8 @@ pub type Fix =
   | rewrote_end_br
   | rewrote_as_pre(Text)
   | expanded(Element)
-  | ignored_slash
+  | ignored_slash(Element)
+  | renamed(from: Element, to: Element)
   | added_end(Element)
   | removed_end(Element)
   | removed(Element)
@@ -48,7 +49,9 @@ pub fn Fix.message(self) -> Text {
     :rewrote_end_br => "Changed </br> to <br>"
     :rewrote_as_pre(name) => "Changed <{name}> to <pre>"
     :expanded(element) => "Gave <{element.name}/> an end tag"
-    :ignored_slash => "Ignored the slash in <a/>, since the link has an end tag"
+    :ignored_slash(:a) => "Ignored the slash in <a/>, since the link has an end tag"
+    :ignored_slash(element) => "Ignored the slash in <{element.name}/>, as a browser does"
+    :renamed(from, to) => "Changed <{from.name}>, which isn't allowed there, to <{to.name}>"
     :added_end(element) => "Added the missing </{element.name}>"
     :removed_end(element) => "Removed a stray </{element.name}>"
     :removed(element) if element.is_void() => "Removed <{element.name}>, which isn't allowed there"

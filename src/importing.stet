@@ -56,9 +56,23 @@ fn repair_blocks(
   first: Element,
   open: [Element],
 ) -> (List<Item>, List<Repair>) {
-  (repaired, repairs) = document.mended(rules, source, used)
-  if not open.any(parent => rules.holds(parent, first)) { return (repaired, repairs) }
+  if not open.any(parent => rules.holds(parent, first)) {
+    return document.mended(rules, source, used)
+  }
+
+  whole = if first.is_table_part() and open.has(:table) { in_table(source) } else { source }
+  (repaired, repairs) = document.mended(rules, whole, used)
   without_wrappers(repaired, repairs, first)
+}
+
+// A browser only reads rows and cells as such inside a table.
+fn in_table(source: Source) -> Source {
+  Source {
+    ..source,
+    items: items.start_tags([:table]) + source.items + items.end_tags([:table]),
+    lines: [1] + source.lines + source.lines.last_items(1),
+    repairs: source.repairs + [Repair { line: 1, fix: :added(:table) }],
+  }
 }
 
 // Takes back the elements that a repair began by adding around the `first` block.
@@ -72,8 +86,8 @@ fn without_wrappers(
   for at, item in list {
     if item is :comment(_) { continue }
     :open(tag) = item else break
-    added = repairs.find_where(repair => repair.fix is :added(_)) else break
-    if tag.element == first or repairs[added].fix != :added(tag.element) { break }
+    if tag.element == first { break }
+    added = repairs.find_where(repair => repair.fix == :added(tag.element)) else break
     _ = repairs.remove(added)
     tags.extend([at, partners[at] else panic("a repair leaves every tag paired")])
   }

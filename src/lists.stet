@@ -90,13 +90,15 @@ fn OpenBlocks.innermost(self, elements: [Element]) -> Size? {
   elements.filter_map(element => @starts.get(element)?.last()).max()
 }
 
-// An item, a heading, a row or a cell ends the one before it.
+// An item, a heading, a row or a cell ends the one before it, and so does a table outside any cell.
 fn OpenBlocks.make_way_for(edit self, at: Size, element: Element) {
   top = @stack.last() else return
   if element is :li and top.item is some(item) {
     @close(item, at)
   } else if family(element) is :h1 and family(top.element) is :h1 {
     @close(top.start, at)
+  } else if element is :table and @innermost([:table]) is some(table) {
+    if (@innermost([:td, :th, :caption]) else 0) <= table { @close(table, at) }
   } else if element.is_table_part() and @innermost([:table]) is not none {
     if @innermost(holders_of(element)) is some(outer) { @close(outer + 1, at) }
   }

@@ -4,8 +4,9 @@ import ./items { Item }
 
 // Returns, for each tag, the position of the other tag in its pair, if it has one.
 //
-// A block's end tag also ends any blocks left open inside it, which stay unpaired. A phrase, such
-// as em, pairs with the next end tag of its name, even across other elements.
+// A block's end tag also ends any blocks left open inside it, which stay unpaired, but only a
+// table's own tags end its parts. A phrase, such as em, pairs with the next end tag of its name,
+// even across other elements.
 //
 // `last_items` has the last item of some lists. An end tag that would end one of those before that
 // item stays unpaired.
@@ -21,20 +22,47 @@ pub fn partners(list: [Item], last_items: Map<Size, Size> = Map()) -> List<Size?
     }
 
     :close(element) = item else continue
-    edit starts = unended.get_or_insert(family(element), [])
-    start = starts.last() else continue
+    start = unended.get(family(element))?.last() else continue
     while unfinished.last() is some((_, last)) and last < at { _ = unfinished.pop() }
     if element.is_block() and unfinished.last() is some((inner, _)) and inner >= start { continue }
 
-    _ = starts.pop()
+    _ = unended[family(element)].pop()
     found[start] = at
     found[at] = start
-    while element.is_block() and blocks.pop() is some((inner, name)) and inner != start {
-      _ = unended.get_or_insert(name, []).pop()
+    if not element.is_block() { continue }
+
+    inner = blocks.split_off(blocks.partition_point(block => block.0 <= start))
+    _ = blocks.pop()
+    for (_, name) in inner { _ = unended[name].pop() }
+
+    is_in_table = unended.get(:table)?.last() is not none
+    for (block, name) in out_of_reach(element, inner, is_in_table, list[at..]) {
+      unended[name].push(block)
+      blocks.push((block, name))
     }
   }
 
   found
+}
+
+// Returns those of the blocks that are open inside an `element` that its end tag can't end.
+fn out_of_reach(
+  element: Element,
+  inner: [(Size, Element)],
+  is_in_table: Bool,
+  rest: [Item],
+) -> [(Size, Element)] {
+  if element.is_tabular() { return [] }
+  first = inner.find_where(((_, name)) => name is :table or (is_in_table and name.is_table_part()))
+    else return []
+  has_open_part = inner[first..].any(((_, name)) => name.is_table_part())
+  if has_open_part or has_more_of_table(rest) { inner[first..] } else { [] }
+}
+
+// A table that has no end tag is taken to end with its last part.
+pub fn has_more_of_table(rest: [Item]) -> Bool {
+  next = rest.first_where(item => item.element()?.is_tabular() == true) else return false
+  next is :close(_) or next.element() != :table
 }
 
 // As in a browser, any heading's end tag ends any heading.

@@ -4,6 +4,7 @@ import ./element { Element }
 import ./fixes { Fix }
 import ./items { Item, Tag, fits, tag_at }
 import ./lists { Lists, is_list }
+import ./pairing
 import ./rules { Rules }
 import ./wrappers
 
@@ -169,15 +170,29 @@ fn Planner.return_to_place(edit self, origin: Size) {
 // If this is an item whose list is open, closes whatever would take it into another list.
 fn Planner.close_to_list(edit self, origin: Size) {
   if @source[origin].element() != :li { return }
-  list = @depth_of(@lists.owners.get(origin) else return) else return
+  owner = @depth_of(@lists.owners.get(origin) else return) else return
 
   // Some rules allow markup that a browser nests differently, and that's still left alone.
   if @fixes.is_empty() and @rules.allows(@open, :li) { return }
 
+  list = @list_in_reach(owner) else return
   inner = list + 1 + (@open[list + 1..].find_where(is_list) else @open.size - list - 1)
   for depth in reverse list + 1..inner + 1 {
     if @accepts(depth, :li) { return @close_early(depth) }
   }
+}
+
+// Returns the depth of the list that stands for this one. A table isn't torn apart for an item
+// that's in one of its cells, so there it's a list that's added in the cell.
+fn Planner.list_in_reach(edit self, list: Size) -> Size? {
+  cell = list + (@open[list..].find_last_where(each => each.is_cell()) else return list)
+  if not @is_paired(cell) { return list }
+  element = @open[list]
+  added = @stack[cell..].find_where(each => each.origin is none and each.tag.element == element)
+  if added is some(offset) { return cell + offset }
+  if not @make_room(element) { return none }
+  @add_wrapper(element, :li)
+  @open.size - 1
 }
 
 // Reopens the elements that a list or an item was in, if they've been closed.
@@ -236,6 +251,10 @@ fn Planner.end_element(edit self, element: Element) {
   if @lists.counted.has(origin) and not @lists.has_ended(origin, @at) { @unended.add(origin) }
 
   if @depth_of(origin) is some(depth) {
+    if not element.is_tabular() and @has_unfinished_table(depth + 1) {
+      return @note(@at, :removed_end(element))
+    }
+
     @close_to(depth + 1)
     if @open[depth] != element {
       @note(@at, :added_end(@open[depth]))
@@ -258,6 +277,12 @@ fn Planner.end_element(edit self, element: Element) {
   }
 
   @leave_out(element)
+}
+
+// A table or a part of one is open at this depth or deeper, and there's more of it to come.
+fn Planner.has_unfinished_table(self, from: Size) -> Bool {
+  depth = from + (@open[from..].find_last_where(Element.is_tabular) else return false)
+  @is_paired(depth) or (@open[depth] is :table and pairing.has_more_of_table(@source[@at..]))
 }
 
 // If the element that's ending is a list item, returns the position of any content that follows it
@@ -466,9 +491,8 @@ fn Planner.give_up_on(edit self, waiting: Waiting) {
 // Like `close_to`, where it's to make room for something else.
 fn Planner.close_early(edit self, depth: Size) {
   for opened in @stack[depth..] {
-    // An empty cell keeps the columns in line.
     is_worth_keeping =
-      opened.tag.element.is_cell() or opened.is_reopened or opened.loose_content is not none
+      @holds_place(opened.tag.element) or opened.is_reopened or opened.loose_content is not none
     if opened.origin is some(origin)
         and opened.content_before == @content_count
         and not is_worth_keeping {
@@ -477,6 +501,15 @@ fn Planner.close_early(edit self, depth: Size) {
   }
 
   @close_to(depth)
+}
+
+// An empty cell keeps the columns in line. So does an empty row that the next one ends, and an
+// empty definition keeps its term from sharing the next one's.
+fn Planner.holds_place(self, element: Element) -> Bool {
+  next = @source[@at].element()
+  element.is_cell()
+    or (element is :tr and next == :tr)
+    or (element is :dd and next is some(:dt | :dd))
 }
 
 // Closes elements until `depth` are open. Those whose end tags are still to come wait to be

@@ -7,8 +7,13 @@ import ./helpers { letters, one_line, rule_sets, spelled }
 import ./oracle
 import ./reader
 
-// Returns the end tag of each element that has one, by the position of its start tag.
-fn ends_as_written(source: [Item], blocks: [List<Size>]) -> Map<Size, Size> {
+// Returns the end tag of each element that has one, by the position of its start tag. With
+// `skips_strays`, a stray one in a table doesn't end the blocks that are open there.
+fn ends_as_written(
+  source: [Item],
+  blocks: [List<Size>],
+  skips_strays: Bool = false,
+) -> Map<Size, Size> {
   var open = List<Size>(), ends = Map<Size, Size>()
   for at, item in source {
     if item is :open(_) { open.push(at) }
@@ -17,7 +22,7 @@ fn ends_as_written(source: [Item], blocks: [List<Size>]) -> Map<Size, Size> {
     if element.is_block() and would_cut_numbered_list(source, blocks, open[depth], at) { continue }
     start = open.remove(depth)
     ends[start] = at
-    if element.is_block() {
+    if element.is_block() and not (skips_strays and is_stray_in_table(source, blocks, start, at)) {
       open.retain(each => each < start or not source[each].is_block())
     }
   }
@@ -37,6 +42,17 @@ fn would_cut_numbered_list(source: [Item], blocks: [List<Size>], start: Size, en
   false
 }
 
+// A browser ignores this end tag, since it's for a block from before the current table or cell.
+fn is_stray_in_table(source: [Item], blocks: [List<Size>], start: Size, end: Size) -> Bool {
+  is_ignored = source[end].is_block() and blocks.get(end + 1) == blocks[end]
+  is_table_tag = source[end].element()?.is_table_part() == true
+  is_ignored
+    and blocks[end].any(block => source[block].element() == :table)
+    and (is_table_tag or blocks[end].any(block => {
+      block > start and source[block].element() is some(:table | :tr | :td)
+    }))
+}
+
 fn is_ended_by(start: Item, end: Element) -> Bool {
   start.element() == end
     or (start.element()?.heading_level() is not none and end.heading_level() is not none)
@@ -47,7 +63,11 @@ fn is_ended_by(start: Item, end: Element) -> Bool {
 fn was_in(source: [Item], blocks: [List<Size>], start: Size, at: Size) -> Bool {
   if blocks[at].has(start) { return true }
   ends = ends_as_written(source, blocks)
-  if ends.get(start) is some(end) { return start < at < end }
+  for reading in [ends, ends_as_written(source, blocks, skips_strays: true)] {
+    if reading.get(start) is some(end) and start < at < end { return true }
+  }
+
+  if ends.has(start) { return false }
   start < at
     and not source[start].is_block()
     and blocks[start].all(
@@ -152,7 +172,8 @@ test "an element that has no end tag doesn't take in the text after its block" {
   expect saved("<div><a href=x></div>b") == "<p>b</p>"
   expect saved("<div><ul><li>a</div>b") == "<ul><li>a</li></ul><p>b</p>"
   expect saved("<ul><li><div><b>a</div>b</li></ul>") == "<ul><li><b>a</b> b</li></ul>"
-  expect saved("<table><tr hidden><tr></tr>a") == "<table><tr></tr><tr><td>a</td></tr></table>"
+  expect saved("<table><tr hidden><tr></tr>a")
+    == `<table><tr hidden=""></tr><tr></tr><tr><td>a</td></tr></table>`
 }
 
 test "an element isn't reopened for a numbered list once a browser has ended it" {

@@ -72,7 +72,7 @@ fn Reader.ignore_slashes(edit self) {
   for at, item in @source.items {
     if @label_edges.has(at) { edges.add(kept.size) }
     if spare.has(at) {
-      @source.repairs[@slashes[at]].fix = :ignored_slash
+      @source.repairs[@slashes[at]].fix = :ignored_slash(:a)
     } else {
       kept.push(item)
       lines.push(@source.lines[at])
@@ -516,11 +516,11 @@ fn Reader.add_start_tag(edit self, name: Str, written: Str) {
   }
 
   @add(items.start(Tag { element, attributes }))
-  if scan.is_self_closing(written.bytes[1..]) and not element.is_void() {
-    if element is :a { @slashes[@source.items.size] = @source.repairs.size }
-    @note(:expanded(element))
-    @add(:close(element))
-  }
+  if element.is_void() or not scan.is_self_closing(written.bytes[1..]) { return }
+  if element.is_tabular() { return @note(:ignored_slash(element)) }
+  if element is :a { @slashes[@source.items.size] = @source.repairs.size }
+  @note(:expanded(element))
+  @add(:close(element))
 }
 
 fn Reader.add_end_tag(edit self, name: Str) {

@@ -46,6 +46,13 @@ test "a table in a cell loses its tags, even if the cell has no end tag" {
     == "<table><tr><td>Mon am</td><td>Room 1</td></tr></table>"
 }
 
+test "an item in a cell keeps its number, and the cell stays whole" {
+  site = rules.parse("top: p ol\nol: li\np: text\nli td: text ol table\ntable: tr\ntr: td")
+  expect saved("<ol><li>a<table><tr><td><li>b<li>c<td>d</table><li>e</ol>", site)
+    == `<ol><li>a<table><tr><td><ol start="2"><li>b</li><li>c</li></ol></td><td>d</td></tr></table>`
+      + `</li><li value="4">e</li></ol>`
+}
+
 test "text outside any cell gets one" {
   expect saved("<table><tr><td>Law</td>8000</td></tr></table>")
     == "<table><tr><td>Law</td><td>8000</td></tr></table>"
@@ -97,9 +104,9 @@ fn drawn_table(edit dice: random.Rng, size: Size) -> Text {
       0..=3 if part != "table" or tables.open.last() != "caption" =>
         "<{part} title={index}{spans[dice.below(spans.size)]}>"
       4..=5 => "</{part}>"
+      6 => "</{other}>"
       _ if not tables.is_in_cell() => " "
-      6 => "<{other}>"
-      7 => "</{other}>"
+      7 => "<{other}>"
       8 => "<hr>"
       else => "w{index}"
     }
@@ -111,12 +118,17 @@ fn drawn_table(edit dice: random.Rng, size: Size) -> Text {
   written
 }
 
+fn misplaced(site: Rules, written: Str) -> Text? {
+  file = saved(written, site)
+  if grids(file) == grids(written) { none } else { "{written} is saved as {file}" }
+}
+
 test "each cell keeps the row, the column and the text that a browser gives it" (seed: u64) {
   var dice = random.new(seed)
   for site in sites() {
     for size in 5..45 {
       written = drawn_table(edit dice, size)
-      expect (written, grids(saved(written, site))) == (written, grids(written))
+      expect misplaced(site, written) is none
     }
   }
 }
