@@ -2,22 +2,14 @@
 import random
 import ./browser
 import ./helpers {
-  Jumble, Scene, generated_scenes, ids, spelled, letters, one_line, rule_sets, scene,
+  Jumble, Scene, app_at, generated_scenes, ids, spelled, letters, one_line, rule_sets, scene,
 }
 import ./items { Item, as_items }
 import ./oracle
 import ./writer
 
 fn performed(at: Scene, action: Edit) -> App {
-  var app = App {
-    editor: Editor.new(at.document),
-    on_disk: none,
-    saved: none,
-    repairs: Frozen.of([]),
-  }
-
-  app.editor.move_to(at.from)
-  app.editor.move_to(at.to, selects: true)
+  var app = app_at(at)
   app.perform(action)
   app
 }

@@ -1,4 +1,6 @@
+import ./app { App }
 import ./document { Change, Document, Edited }
+import ./editor { Editor }
 import ./items { Item }
 import ./reader
 import ./rules { Rules }
@@ -138,4 +140,18 @@ pub fn generated_scenes(written: Jumble, first: u8, second: u8) -> List<Scene> {
       (Int(first) * 7 % (opened.items.size + 1), Int(second) * 11 % (opened.items.size + 1))
     Scene { document: opened, from: min(one, other), to: max(one, other) }
   })
+}
+
+// Returns a session that has this scene's document and selection.
+pub fn app_at(at: Scene) -> App {
+  var app = App {
+    editor: Editor.new(at.document),
+    on_disk: none,
+    saved: none,
+    repairs: Frozen.of([]),
+  }
+
+  app.editor.move_to(at.from)
+  app.editor.move_to(at.to, selects: true)
+  app
 }

@@ -1,10 +1,8 @@
 // A repair leaves each cell in the row and column that a browser gives it.
 import random
 import ./browser { Grid }
-import ./clipboard
 import ./document
-import ./helpers { one_line, scene }
-import ./importing
+import ./helpers { app_at, one_line, scene }
 import ./reader
 import ./rules { Rules }
 import ./writer
@@ -17,9 +15,9 @@ fn saved(written: Str, site: Rules = rules.built_in()) -> Text {
 }
 
 fn pasted(text: Str, target: Str) -> Text {
-  at = scene(target)
-  clip = importing.clip_for(at.document, at.from, text).0
-  one_line(clipboard.paste(at.document, at.from, clip).document.items)
+  var app = app_at(scene(target))
+  app.perform(:paste_text(text))
+  one_line(app.editor.document.items)
 }
 
 test "tags that are missing, stray or written with a slash move no cell" {
@@ -56,6 +54,44 @@ test "an item in a cell keeps its number, and the cell stays whole" {
 test "text outside any cell gets one" {
   expect saved("<table><tr><td>Law</td>8000</td></tr></table>")
     == "<table><tr><td>Law</td><td>8000</td></tr></table>"
+  expect saved("<table><tr><td>a</td>b</td><img></td><h2>c</h2><td>d</table>")
+    == "<table><tr><td>a</td><td>b</td><td><img></td><td>c</td><td>d</td></tr></table>"
+}
+
+test "a heading before the first row or after the last is moved out" {
+  expect saved("<table><h2>a</h2><tr><td>b</td></tr><h2>c</h2>{each("</table>", "")}")
+    == "<h2>a</h2><table><tr><td>b</td></tr></table><h2>c</h2>"
+}
+
+test "an anchor between cells goes in the next cell, and that's listed" {
+  written = `<table><tr><a name="law"></a><td>Law</td><td>8000</td></tr></table>`
+  expect saved(written) == `<table><tr><td><a name="law"></a>Law</td><td>8000</td></tr></table>`
+  expect document.open(rules.built_in(), reader.read(written)).1.map(each => each.fix.message())
+    == ["Moved <a>, which stood outside the table's cells, into one"]
+}
+
+test "after the last cell, an anchor goes at the end of that" {
+  anchor = each("<a id=x></a>", "<a id=x> </a>", "<a id=x>", "<a id='x'/>")
+  ending = each("</td>%</tr></table>", "</tr>%</table>", "</td>%", "</tr>%<caption></caption>")
+  expect saved("<table><tr><td>a<td>b{ending.replace("%", anchor)}")
+    .starts_with(`<table><tr><td>a</td><td>b<a id="x"></a></td></tr>`)
+}
+
+test "an anchor that's pasted between cells gets no cell of its own" {
+  row = "<table><tr><td>a</td>%<td>b</td></tr>#</table>"
+  expect pasted("<a id=x></a>", row.replace("%", "|").replace("#", ""))
+    == `<table><tr><td>a</td><td><a id="x"></a>b</td></tr></table>`
+  expect pasted("<a id=x></a>", row.replace("%", "").replace("#", "|"))
+    == `<table><tr><td>a</td><td>b<a id="x"></a></td></tr></table>`
+}
+
+test "a block with no text adds no cell, and doesn't cut the table" {
+  (loose, before) =
+    each(("<p></p>", ""), ("<ul><li>", ""), ("<hr>", "<hr>"), ("<h2 id=x>", `<h2 id="x"></h2>`))
+  expect saved("<table><tr><td>a</td>{loose}<td>b</td></tr></table>")
+    == "{before}<table><tr><td>a</td><td>b</td></tr></table>"
+  expect saved("<table><caption>c{loose}</caption><tr><td>a</td></tr></table>")
+    == "{before}<table><caption>c</caption><tr><td>a</td></tr></table>"
 }
 
 test "an empty row or definition stays without its end tag" {
