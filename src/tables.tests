@@ -100,11 +100,11 @@ test "an empty row or definition stays without its end tag" {
   expect saved("<dl><dt>a<dd><dt>b<dd>c</dl>") == "<dl><dt>a</dt><dd></dd><dt>b</dt><dd>c</dd></dl>"
 }
 
-// Returns the tables that have cells.
+// Returns the tables that were written with cells.
 fn grids(written: Str) -> List<Grid> {
   var tables = browser.Tables {}
   tables.read(written)
-  tables.grids.filter(grid => not grid.cells.is_empty())
+  tables.grids.filter(grid => grid.cells.any(cell => not cell.title.is_empty()))
 }
 
 // These are the built-in rules, some that allow a table almost anywhere, and some that have no th,
@@ -129,21 +129,26 @@ const part_names: List<Text> =
 const other_names: List<Text> = "p h2 ol ul li li div a b font".words().map(name => copy name)
 const spans: List<Text> = ["", "", "", "", " rowspan=2", " rowspan=3", " colspan=2", " /"]
 
+const textless: List<Text> = [
+  "<hr>", "<br>", "<wbr>", "<!--c-->", "<p></p>", "<p id=%>", "<li id=%></li>", "<a name=%>",
+  "<a id=%></a>", "<a name=%> </a>", "<a href=%></a>", "<b lang=fr>", "<br id=%>", "<input>",
+]
+
 // Draws any tags at all, but no text outside a cell, and no table in a caption.
 fn drawn_table(edit dice: random.Rng, size: Size) -> Text {
   var written = "", tables = browser.Tables {}
   for index in 0..size {
     part = part_names[dice.below(part_names.size)]
     other = other_names[dice.below(other_names.size)]
-    piece = match dice.below(12) {
+    piece = match dice.below(13) {
       0..=8 if tables.open.is_empty() => if dice.below(3) == 0 { "<table>" } else { "<{other}>" }
       0..=3 if part != "table" or tables.open.last() != "caption" =>
         "<{part} title={index}{spans[dice.below(spans.size)]}>"
       4..=5 => "</{part}>"
       6 => "</{other}>"
-      _ if not tables.is_in_cell() => " "
       7 => "<{other}>"
-      8 => "<hr>"
+      8..=9 => textless[dice.below(textless.size)].replace("%", "{index}")
+      _ if not tables.is_in_cell() => " "
       else => "w{index}"
     }
 
