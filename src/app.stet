@@ -1,5 +1,6 @@
 // The state of an editing session, and the commands that change it. This knows nothing about keys.
 import ./blanks
+import ./cells
 import ./clipboard { Clip }
 import ./deleting
 import ./document { Document, Edited, Refusal }
@@ -99,12 +100,12 @@ fn App.insertion(edit self, action: Edit, document: Document, caret: Size) -> Ed
       clip = @clip else fail Refusal { message: "Nothing has been copied yet" }
       repeated = ids_in(clip.items).intersection(ids_in(document.items))
       @list_paste_repairs(repeated.map(id => "Pasted: {Fix.removed_id(id).message()}"))
-      clipboard.paste(document, caret, clip.value)
+      clipboard.paste(document, cells.place_for(document, caret, clip.items), clip.value)
     }
     :paste_text(text) => {
       (clip, repairs) = importing.clip_for(document, caret, text)
       @list_paste_repairs(repairs.map(each => "Pasted line {each.line}: {each.fix.message()}"))
-      clipboard.paste(document, caret, clip)
+      clipboard.paste(document, cells.place_for(document, caret, clip.items), clip)
     }
     else => Edited { document, caret }
   }

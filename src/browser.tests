@@ -78,6 +78,7 @@ fn start_tag(edit open: List<(Size, Element)>, at: Size, element: Element) {
     table = open.find_last_where(((_, each)) => each is :table) else return
     is_in_row = element.is_cell() and open.get(table + 1) is some((_, :tr))
     open.truncate(table + if is_in_row { 2 } else { 1 })
+    if element.is_cell() and not is_in_row { open.push((at, :tr)) }
   }
 
   if element is :table

@@ -23,6 +23,8 @@ pub type Fix =
   | added(Element)
   | interrupted(Element)
   | moved(Element)
+  | moved_into_cell(Element)
+  | moved_out_of_table(Element)
   | removed_empty(Element)
   | joined
   | renumbered(Element)
@@ -59,6 +61,10 @@ pub fn Fix.message(self) -> Text {
     :added(element) => "Added <{element.name}> around content that needs it"
     :interrupted(element) => "Closed <{element.name}> early, and reopened it for any text left"
     :moved(element) => "Moved <{element.name}> to where its text is"
+    :moved_into_cell(element) =>
+      "Moved <{element.name}>, which stood outside the table's cells, into one"
+    :moved_out_of_table(element) =>
+      "Moved <{element.name}>, which stood in no cell, out of the table"
     :removed_empty(element) => "Removed <{element.name}>, which had nothing that it may hold"
     :joined => "Moved content that stood directly in a list into the item before it"
     :renumbered(:ol) => "Set where an <ol> starts counting, so that its items keep their numbers"

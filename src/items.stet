@@ -22,6 +22,11 @@ pub fn Tag.attribute(self, name: Str) -> Attribute? {
 pub fn Tag.has(self, name: Str) -> Bool { @attributes.any(attribute => attribute.name == name) }
 pub fn Tag.id(self) -> Attribute? { @attribute("id") }
 
+// Returns the attributes that a link may lead to.
+pub fn Tag.targets(self) -> List<Attribute> {
+  @attributes.filter(each => each.name == "id" or (each.name == "name" and @element is :a))
+}
+
 // An attribute that's already there keeps its place.
 pub fn Tag.with_attribute(self, name: Str, value: Str) -> Tag {
   var attributes = copy @attributes

@@ -84,6 +84,7 @@ type OpenBlocks {
   stack: List<Block> = [],
   starts: Map<Element, List<Size>> = Map(),
   ends: Map<Size, Size> = Map(),
+  rowless: Set<Size> = Set(),  // the tables and groups that are in a row that has no start tag
 }
 
 fn OpenBlocks.innermost(self, elements: [Element]) -> Size? {
@@ -100,7 +101,10 @@ fn OpenBlocks.make_way_for(edit self, at: Size, element: Element) {
   } else if element is :table and @innermost([:table]) is some(table) {
     if (@innermost([:td, :th, :caption]) else 0) <= table { @close(table, at) }
   } else if element.is_table_part() and @innermost([:table]) is not none {
-    if @innermost(holders_of(element)) is some(outer) { @close(outer + 1, at) }
+    outer = @innermost(holders_of(element)) else return
+    @close(outer + 1, at)
+    is_rowless = element.is_cell() and @innermost([:tr]) != outer
+    if is_rowless { @rowless.add(outer) } else { _ = @rowless.swap_remove(outer) }
   }
 }
 
@@ -125,6 +129,10 @@ fn OpenBlocks.push(edit self, start: Size, element: Element) {
 
 // An end tag can't reach outside the table that it's in, and </li> can't reach outside a list.
 fn OpenBlocks.end(edit self, at: Size, element: Element) {
+  if element is :tr and @innermost(holders_of(:td)) is some(outer) and @rowless.swap_remove(outer) {
+    return @close(outer + 1, at)
+  }
+
   start = @innermost([family(element)]) else return
   barrier = if element is :li { @innermost([:table, :ol, :ul]) } else { @innermost([:table]) }
   if (barrier else 0) <= start { @close(start, at) }

@@ -4,13 +4,17 @@ import ./items { Item }
 
 // Returns, for each tag, the position of the other tag in its pair, if it has one.
 //
-// A block's end tag also ends any blocks left open inside it, which stay unpaired, but only a
-// table's own tags end its parts. A phrase, such as em, pairs with the next end tag of its name,
-// even across other elements.
+// A block's end tag also ends any blocks left open inside it, which stay unpaired. With
+// `keeps_tables`, only a table's own tags end its parts. A phrase, such as em, pairs with the next
+// end tag of its name, even across other elements.
 //
 // `last_items` has the last item of some lists. An end tag that would end one of those before that
 // item stays unpaired.
-pub fn partners(list: [Item], last_items: Map<Size, Size> = Map()) -> List<Size?> {
+pub fn partners(
+  list: [Item],
+  last_items: Map<Size, Size> = Map(),
+  keeps_tables: Bool = true,
+) -> List<Size?> {
   var found: List<Size?> = List.filled(list.size, none)
   var unended = Map<Element, List<Size>>(), blocks = List<(Size, Element)>()
   var unfinished = List<(Size, Size)>()
@@ -35,6 +39,7 @@ pub fn partners(list: [Item], last_items: Map<Size, Size> = Map()) -> List<Size?
     _ = blocks.pop()
     for (_, name) in inner { _ = unended[name].pop() }
 
+    if not keeps_tables { continue }
     is_in_table = unended.get(:table)?.last() is not none
     for (block, name) in out_of_reach(element, inner, is_in_table, list[at..]) {
       unended[name].push(block)

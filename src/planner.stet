@@ -185,8 +185,8 @@ fn Planner.close_to_list(edit self, origin: Size) {
 // Returns the depth of the list that stands for this one. A table isn't torn apart for an item
 // that's in one of its cells, so there it's a list that's added in the cell.
 fn Planner.list_in_reach(edit self, list: Size) -> Size? {
-  cell = list + (@open[list..].find_last_where(each => each.is_cell()) else return list)
-  if not @is_paired(cell) { return list }
+  cell = list + (@open[list..].find_last_where(Element.is_tabular) else return list)
+  if not @has_unfinished_table(list) { return list }
   element = @open[list]
   added = @stack[cell..].find_where(each => each.origin is none and each.tag.element == element)
   if added is some(offset) { return cell + offset }
@@ -281,8 +281,11 @@ fn Planner.end_element(edit self, element: Element) {
 
 // A table or a part of one is open at this depth or deeper, and there's more of it to come.
 fn Planner.has_unfinished_table(self, from: Size) -> Bool {
-  depth = from + (@open[from..].find_last_where(Element.is_tabular) else return false)
-  @is_paired(depth) or (@open[depth] is :table and pairing.has_more_of_table(@source[@at..]))
+  for depth in from..@open.size {
+    if @open[depth].is_tabular() and @is_paired(depth) { return true }
+  }
+
+  @open[from..].has(:table) and pairing.has_more_of_table(@source[@at..])
 }
 
 // If the element that's ending is a list item, returns the position of any content that follows it

@@ -7,13 +7,8 @@ import ./helpers { letters, one_line, rule_sets, spelled }
 import ./oracle
 import ./reader
 
-// Returns the end tag of each element that has one, by the position of its start tag. With
-// `skips_strays`, a stray one in a table doesn't end the blocks that are open there.
-fn ends_as_written(
-  source: [Item],
-  blocks: [List<Size>],
-  skips_strays: Bool = false,
-) -> Map<Size, Size> {
+// Returns the end tag of each element that has one, by the position of its start tag.
+fn ends_as_written(source: [Item], blocks: [List<Size>]) -> Map<Size, Size> {
   var open = List<Size>(), ends = Map<Size, Size>()
   for at, item in source {
     if item is :open(_) { open.push(at) }
@@ -22,7 +17,7 @@ fn ends_as_written(
     if element.is_block() and would_cut_numbered_list(source, blocks, open[depth], at) { continue }
     start = open.remove(depth)
     ends[start] = at
-    if element.is_block() and not (skips_strays and is_stray_in_table(source, blocks, start, at)) {
+    if element.is_block() {
       open.retain(each => each < start or not source[each].is_block())
     }
   }
@@ -42,17 +37,6 @@ fn would_cut_numbered_list(source: [Item], blocks: [List<Size>], start: Size, en
   false
 }
 
-// A browser ignores this end tag, since it's for a block from before the current table or cell.
-fn is_stray_in_table(source: [Item], blocks: [List<Size>], start: Size, end: Size) -> Bool {
-  is_ignored = source[end].is_block() and blocks.get(end + 1) == blocks[end]
-  is_table_tag = source[end].element()?.is_table_part() == true
-  is_ignored
-    and blocks[end].any(block => source[block].element() == :table)
-    and (is_table_tag or blocks[end].any(block => {
-      block > start and source[block].element() is some(:table | :tr | :td)
-    }))
-}
-
 fn is_ended_by(start: Item, end: Element) -> Bool {
   start.element() == end
     or (start.element()?.heading_level() is not none and end.heading_level() is not none)
@@ -62,17 +46,29 @@ fn is_ended_by(start: Item, end: Element) -> Bool {
 // block. A phrase that has no end tag goes no further than a block around it that has one.
 fn was_in(source: [Item], blocks: [List<Size>], start: Size, at: Size) -> Bool {
   if blocks[at].has(start) { return true }
-  ends = ends_as_written(source, blocks)
-  for reading in [ends, ends_as_written(source, blocks, skips_strays: true)] {
-    if reading.get(start) is some(end) and start < at < end { return true }
+  last = source.find_last_where(item => item is :close(name) and is_ended_by(source[start], name))
+  if last is some(end) and start < at < end and is_in_doubt(source, blocks, start, end) {
+    return true
   }
 
-  if ends.has(start) { return false }
-  start < at
-    and not source[start].is_block()
-    and blocks[start].all(
-      block => not (start < (ends.get(block) else at) < at) or blocks[at].has(block)
-    )
+  ends = ends_as_written(source, blocks)
+  if ends.get(start) is some(end) { return start < at < end }
+  start < at and not source[start].is_block() and blocks[start].all(block => {
+    end = ends.get(block) else return true
+    not (start < end < at) or blocks[at].has(block) or is_in_doubt(source, blocks, block, end)
+  })
+}
+
+// After an end tag in a table that a browser ignores, the tags may not pair as they're written.
+fn is_in_doubt(source: [Item], blocks: [List<Size>], start: Size, end: Size) -> Bool {
+  for at in start..=end {
+    is_ignored = source[at] is :close(name) and name.is_block() and blocks.get(at + 1) == blocks[at]
+    if is_ignored and (blocks[at] + [at]).any(each => source[each].element() == :table) {
+      return true
+    }
+  }
+
+  false
 }
 
 // A letter that's in a list may join an earlier item, unless a later one has had any letters.

@@ -34,7 +34,7 @@ pub fn repair(
   claim words(result.items) == words(source)
 
   outline = if is_edit { Lists {} } else { lists.find(source) }
-  partners = pairing.partners(source, outline.last_items())
+  partners = pairing.partners(source, outline.last_items(), keeps_tables: rules.mentions(:table))
   var attempt = rebuild(rules, source, partners, outline, caret, exceptions)
   if not attempt.too_soon.is_empty() {
     // The first try left empty elements behind, as for the b in <p><b><h2>, so open those later.

@@ -1,31 +1,42 @@
 // Writes out the tags of each table as a browser reads them, so that a repair keeps its rows and
 // columns. The planner doesn't move a row or a cell that has both of its tags.
+part outside_cells
+
 import ./element { Element }
 import ./fixes { Fix, Repair }
 import ./items { Item, Tag, fits, step_over, tag_at, words }
+import ./lists { Lists }
 import ./pairing
 import ./reader { Source }
 import ./rules { Rules }
-import ./splicing { Splices }
+import ./splicing { Added, Splices }
 
 // `start` is the position of its start tag, or of the tag that it was added for.
 type Part { element: Element, start: Size, is_added: Bool = false }
 
-// `open` has the table itself, and then its parts that are open. `last_tag` is the position of its
-// latest tag. The other two are about the latest rows that are in no group such as a tbody.
+// `open` has the table itself, and then its parts that are open. The sizes are positions.
 type Table {
   open: List<Part>,
   last_tag: Size,
+  is_in_row: Bool = false,  // to a browser, which gives loose text none
+  last_cell_end: Size? = none,
+  anchors: List<Added> = [],  // these are waiting for a cell
+  // These are about the latest rows that are in no group, such as a tbody.
   has_rowspan: Bool = false,
   is_group_ended: Bool = false,
 }
 
-// `partners` pairs the tags as they're written. `tables` are the open ones, outermost first.
+// `partners` pairs the tags as they're written, and `contents` has the position of each letter and
+// picture. `tables` are the open ones, outermost first.
 type Survey {
   rules: read Rules,
   source: read Source,
   partners: List<Size?>,
+  contents: List<Size>,
+  outline: Lists,
   tables: List<Table> = [],
+  latest_blocks: Map<Element, Size> = Map(),  // the last start tag of each name in a table
+  has_left_one_open: Bool = false,
   splices: Splices = Splices {},
 }
 
@@ -36,17 +47,32 @@ pub fn written_out(rules: Rules, take source: Source) -> Source {
   has_table = rules.mentions(:table) and source.items.any(item => item.element() == :table)
   if not has_table or is_well_nested(rules, source.items) { return source }
 
-  var survey = Survey { rules, source, partners: pairing.partners(source.items) }
+  var contents = List<Size>()
+  for at, item in source.items {
+    if is_content(rules, item) { contents.push(at) }
+  }
+
+  var survey = Survey {
+    rules,
+    source,
+    partners: pairing.partners(source.items),
+    contents,
+    outline: lists.find(source.items),
+  }
+
   for at, item in source.items {
     element = item.element() else continue
     if element is :table and item is :open(_) {
       survey.start_table(at)
     } else if survey.tables.is_empty() {
-      continue
+      // The planner would take this for the end of a table that another has already ended.
+      if element is :table and survey.has_left_one_open { survey.remove_stray(at, element) }
     } else if element.is_tabular() {
       if item is :close(_) { survey.end_part(at, element) } else { survey.start_part(at, element) }
     } else if item is :close(_) and element.is_block() {
       survey.end_block(at, element)
+    } else if element.is_block() {
+      survey.latest_blocks[pairing.family(element)] = at
     }
   }
 
@@ -77,77 +103,24 @@ fn Survey.start_table(edit self, at: Size) {
   @tables.push(Table { open: [Part { element: :table, start: at }], last_tag: at })
 }
 
-// If blocks follow the last part of an outer table, it's left for the planner to end before them.
+// An outer table that has no end tag doesn't take in the blocks after its last part. A browser ends
+// those by the table's rules, so if there's any text, it's left for the planner to end the table.
 fn Survey.end_unclosed_table(edit self, limit: Size) {
-  from = @table().last_tag + 1
-  if @tables.size == 1
-      and not @table().is_in_contents()
-      and @source.items[from..limit].find_where(item => item.is_block()) is some(block) {
-    @reach(from + block)
-    @close_to(1, from + block)
-  } else {
-    @reach(limit)
-    @close_to(0, limit)
-  }
-
-  _ = @tables.pop()
+  is_outer = @tables.size == 1 and not @table().is_in_contents()
+  first = if is_outer { @first_block_after_table(limit) } else { limit }
+  is_left_open = first < limit and @has_content(@table().last_tag, limit)
+  would_hold_next = limit < @source.items.size and not @are_blocks_closed(first, limit)
+  end = if would_hold_next and not is_left_open { limit } else { first }
+  if is_left_open { @has_left_one_open = true }
+  @reach(end)
+  @close_to(if is_left_open { 1 } else { 0 }, end)
+  @leave_table()
 }
 
-// Goes on to the table's next tag, past whatever stands before it.
-fn Survey.reach(edit self, at: Size) {
-  last_tag = replace(edit @table().last_tag, at)
-  if @table().is_in_contents() { return }
-  loose = @source.items[last_tag + 1..at]
-  if not loose.any(item => is_content(@rules, item)) { return }
-
-  // The planner moves a block that can't go in a cell out of the table, which is safe at its ends.
-  cell = @name_for(:td)
-  is_at_end = @source.items.get(at) == :close(:table)
-    or (last_tag == @table().open[0].start and @are_blocks_closed(last_tag + 1, at))
-  if is_at_end and loose.any(item => is_foreign_block(@rules, cell, item)) { return }
-
-  if @table().innermost() is not :tr {
-    @prepare_for_row(last_tag + 1)
-    @add_part(:tr, last_tag + 1)
-  }
-
-  @add_part(cell, last_tag + 1)
-  @close_to(@table().open.size - 1, at)
-}
-
-fn Survey.are_blocks_closed(self, from: Size, to: Size) -> Bool {
-  for at in from..to {
-    item = @source.items[at]
-    if item is :open(_) and item.is_block() and (@partners[at] else to) >= to { return false }
-  }
-
-  true
-}
-
-// Text and pictures are all that get a cell of their own.
-fn is_content(rules: Rules, item: Item) -> Bool {
-  :void(tag) = item else return item.role() is :letter(_)
-  tag.element.kind() is :object and tag.element is not :br and rules.mentions(tag.element)
-}
-
-fn is_foreign_block(rules: Rules, parent: Element, item: Item) -> Bool {
-  :open(tag) | :void(tag) = item else return false
-  tag.element.is_block() and rules.mentions(tag.element) and not rules.holds(parent, tag.element)
-}
-
-// Any part ends those that can't hold it.
 fn Survey.start_part(edit self, at: Size, element: Element) {
   @reach(at)
-  @close_to((@table().open.find_last_where(part => holds(part.element, element)) else 0) + 1, at)
-  if element.is_cell() and @table().innermost() is not :tr {
-    @prepare_for_row(at)
-    @add_part(:tr, at)
-  } else if element is :tr {
-    @prepare_for_row(at)
-  } else if not element.is_cell() {
-    @end_group(is_marked: @rules.holds(:table, element))
-  }
-
+  @make_way_for(element, at)
+  @table().is_in_row = element is :tr or element.is_cell()
   tag = tag_at(@source.items, at)
   if tag.has("rowspan") and @table().open.size == 2 { @table().has_rowspan = true }
   if not element.is_void() { @table().open.push(Part { element, start: at }) }
@@ -156,6 +129,23 @@ fn Survey.start_part(edit self, at: Size, element: Element) {
     @splices.add_before(at, items.start(Tag { ..tag, element: @name_for(element) }), @line(at))
     @note(at, :renamed(element, @name_for(element)))
   }
+
+  if element.is_cell() { @place_anchors(at + 1) }
+}
+
+// A part ends those that can't hold it, and gets those that it needs.
+fn Survey.make_way_for(edit self, element: Element, at: Size) {
+  @close_to((@table().open.find_last_where(part => holds(part.element, element)) else 0) + 1, at)
+  if element is not :tr and not element.is_cell() {
+    return @end_group(is_marked: @rules.holds(:table, element))
+  }
+
+  if @table().is_group_ended and @rules.mentions(:tbody) {
+    @add_part(:tbody, at)
+    @end_group(is_marked: true)
+  }
+
+  if element.is_cell() and @table().innermost() is not :tr { @add_part(:tr, at) }
 }
 
 fn holds(outer: Element, part: Element) -> Bool {
@@ -180,13 +170,6 @@ fn Survey.end_group(edit self, is_marked: Bool) {
   table.has_rowspan = false
 }
 
-fn Survey.prepare_for_row(edit self, at: Size) {
-  if @table().is_group_ended and @rules.mentions(:tbody) {
-    @add_part(:tbody, at)
-    @end_group(is_marked: true)
-  }
-}
-
 fn Survey.add_part(edit self, element: Element, at: Size) {
   @splices.add_before(at, items.start(Tag { element }), @line(at))
   @table().open.push(Part { element, start: at, is_added: true })
@@ -197,8 +180,10 @@ fn Survey.end_part(edit self, at: Size, element: Element) {
   // A stray tag ends loose text, as in `8000</td>`, but not a block that's open around it.
   is_after_block =
     @source.items[@table().last_tag + 1..at].find_last_where(Item.is_block) is not none
-  if not is_after_block or @ends_anything(element) { @reach(at) }
+  if is_after_block and not @ends_anything(element) { return @remove_stray(at, element) }
 
+  @reach(at)
+  if not element.is_cell() and @ends_anything(element) { @table().is_in_row = false }
   depth = @table().open.find_where(part => part.element == element) else {
     if @ends_anything(element) {
       @close_to(1, at)
@@ -210,16 +195,18 @@ fn Survey.end_part(edit self, at: Size, element: Element) {
 
   @close_to(depth + 1, at)
   _ = @table().open.pop()
+  if element.is_cell() { @table().last_cell_end = at }
   if @name_for(element) != element {
     @splices.dropped.add(at)
     @splices.add_before(at, :close(@name_for(element)), @line(at))
   }
 
-  if element is :table { _ = @tables.pop() }
+  if element is :table { @leave_table() }
 }
 
 // A browser gives a tbody to rows that have none, so that one's end tag still ends them.
 fn Survey.ends_anything(self, element: Element) -> Bool {
+  if element is :tr { return @table().is_in_row }
   open = @table().open
   open.any(part => part.element == element)
     or (element is :tbody and open.get(1)?.element is none | some(:tr))
@@ -234,8 +221,9 @@ fn Survey.end_block(edit self, at: Size, element: Element) {
     table.last_tag
   }
 
-  if @partners[at] is some(start)
-      and table.open[0].start < start < since
+  latest = @latest_blocks.get(pairing.family(element)) else return
+  if latest < since
+      and (@partners[at] else latest) > table.open[0].start
       and @rules.mentions(element) {
     @remove_stray(at, element)
   }
@@ -250,6 +238,7 @@ fn Survey.remove_stray(edit self, at: Size, element: Element) {
 fn Survey.close_to(edit self, depth: Size, at: Size) {
   for part in reverse @table().open.split_off(depth) {
     @splices.add_before(at, :close(@name_for(part.element)), @line(part.start))
+    if part.element.is_cell() { @table().last_cell_end = at }
     if not part.is_added and @rules.mentions(part.element) {
       @note(part.start, :added_end(part.element))
     }

@@ -86,8 +86,12 @@ test "an anchor that's pasted between cells gets no cell of its own" {
 }
 
 test "a block with no text adds no cell, and doesn't cut the table" {
-  (loose, before) =
-    each(("<p></p>", ""), ("<ul><li>", ""), ("<hr>", "<hr>"), ("<h2 id=x>", `<h2 id="x"></h2>`))
+  (loose, before) = each(
+    ("<p></p>", ""),
+    ("<blockquote><p>", ""),
+    ("<hr>", "<hr>"),
+    ("<h2 id=x>", `<h2 id="x"></h2>`),
+  )
   expect saved("<table><tr><td>a</td>{loose}<td>b</td></tr></table>")
     == "{before}<table><tr><td>a</td><td>b</td></tr></table>"
   expect saved("<table><caption>c{loose}</caption><tr><td>a</td></tr></table>")

@@ -1,0 +1,162 @@
+// Finds a place for what stands in a table, but outside its cells. Only text and pictures get a
+// cell of their own.
+part of tables
+
+pub fn is_content(rules: Rules, item: Item) -> Bool {
+  :void(tag) = item else return item.role() is :letter(_)
+  tag.element.kind() is :object and tag.element is not :br and rules.mentions(tag.element)
+}
+
+fn Survey.has_content(self, from: Size, to: Size) -> Bool {
+  @contents.get(@contents.partition_point(at => at < from)) is some(first) and first < to
+}
+
+// Goes on to the table's next tag, past whatever stands before it.
+fn Survey.reach(edit self, to: Size) {
+  from = replace(edit @table().last_tag, to) + 1
+  parent = @table().innermost()
+  if parent.is_cell() { return }
+
+  has_content = @has_content(from, to)
+  if has_content and parent is not :caption and not @has_block_to_move_out(from, to) {
+    return @add_cell(from, to)
+  }
+
+  is_bare = not has_content and not (parent is :caption and @rules.mentions(:caption))
+  var at = from
+  while at < to and @source.items[at].element() != :table {
+    if @block_at(at) is some(block) {
+      end = min(@end_of(at, to) + 1, to)
+      if not @has_content(at, end) and not @rules.holds(parent, block) { @clear_block(at, end, to) }
+      at = end
+    } else {
+      if is_bare and @is_anchor(at, to) { @keep_for_cell(at, to) }
+      at += 1
+    }
+  }
+}
+
+fn Survey.add_cell(edit self, from: Size, to: Size) {
+  @make_way_for(:td, from)
+  @add_part(@name_for(:td), from)
+  @place_anchors(from)
+  @close_to(@table().open.size - 1, to)
+}
+
+// The planner moves a block that can't go in a cell out of the table. That only leaves the rows
+// whole after the last of them, or before the first if the block ends there.
+fn Survey.has_block_to_move_out(self, from: Size, to: Size) -> Bool {
+  is_before_rows = from == @table().open[0].start + 1 and @are_blocks_closed(from, to)
+  if not is_before_rows and not @is_end_of_table(to) { return false }
+  for at in from..to {
+    if @block_at(at) is some(block) and not @rules.holds(@name_for(:td), block) { return true }
+  }
+
+  false
+}
+
+fn Survey.are_blocks_closed(self, from: Size, to: Size) -> Bool {
+  for at in from..to {
+    if @block_at(at) is not none and @end_of(at, to) == to { return false }
+  }
+
+  true
+}
+
+fn Survey.is_end_of_table(self, at: Size) -> Bool { @source.items.get(at) == :close(:table) }
+
+// Returns the block that starts here, unless it's one that every repair removes.
+fn Survey.block_at(self, at: Size) -> Element? {
+  :open(tag) | :void(tag) = @source.items[at] else return none
+  if tag.element.is_block() and @rules.mentions(tag.element) { tag.element } else { none }
+}
+
+// Returns the position of an element's last item, or `limit` if it has no end tag before that.
+fn Survey.end_of(self, start: Size, limit: Size) -> Size {
+  if @source.items[start] is :void(_) { start } else { min(@partners[start] else limit, limit) }
+}
+
+// Returns the first block's tag that shows that a table with no end tag is over, or else `limit`.
+fn Survey.first_block_after_table(self, limit: Size) -> Size {
+  has_content = @has_content(@table().last_tag, limit)
+  for at in @table().last_tag + 1..limit {
+    item = @source.items[at]
+    if item is :open(tag) | :void(tag) and item.is_block() {
+      if has_content or @rules.holds(none, tag.element) { return at }
+    } else if @partners[at] is some(start) and start < @table().open[0].start {
+      if @rules.holds(item.element(), :table) { return at }
+    }
+  }
+
+  limit
+}
+
+// Removes the blocks in `start..end`, which has no text or picture. The table goes on at `next`.
+fn Survey.clear_block(edit self, start: Size, end: Size, next: Size) {
+  if @source.items[start..end].any(item => item.element() == :table) { return }
+  outside = if @is_end_of_table(next) { next + 1 } else { @table().open[0].start }
+  for at in start..end {
+    :open(tag) | :void(tag) = @source.items[at] else continue
+    element = tag.element
+
+    // An item is kept as an anchor is, if it has an id or counts in a list around the table.
+    is_counted = @outline.counted.has(at) and (@outline.owners.get(at) else at) < start
+    is_kept_item = @block_at(at) == :li and (is_counted or tag.has("id"))
+    if is_kept_item or @is_anchor(at, end) {
+      @keep_for_cell(at, next)
+    } else if @block_at(at) is not none and (element is :hr or tag.has("id")) {
+      for added in @take_out(at, next) { @splices.add_before(outside, added.item, added.line) }
+      @note(at, :moved_out_of_table(element))
+    } else if @rules.mentions(element) and (element.is_block() or @is_unclosed(at)) {
+      _ = @take_out(at, next)
+      @note(at, :removed_empty(element))
+    }
+  }
+}
+
+fn Survey.is_unclosed(self, at: Size) -> Bool {
+  @source.items[at] is :open(_) and @partners[at] is none
+}
+
+// An anchor that's around text needs no help, since the planner opens it at that text. Nor does a
+// line break, which the planner removes.
+fn Survey.is_anchor(self, at: Size, limit: Size) -> Bool {
+  :open(tag) | :void(tag) = @source.items[at] else return false
+  element = tag.element
+  if element.is_block() or element is :br or not @rules.mentions(element) { return false }
+  if not tag.targets().is_empty() { return not @has_content(at, @partners[at] else at) }
+  element.is_void() or (not tag.attributes.is_empty() and @end_of(at, limit) < limit)
+}
+
+fn Survey.keep_for_cell(edit self, start: Size, limit: Size) {
+  tags = @take_out(start, limit)
+  @table().anchors.extend(tags)
+  @note(start, :moved_into_cell(tag_at(@source.items, start).element))
+}
+
+// Puts the waiting anchors at the start of the cell that has just been opened.
+fn Survey.place_anchors(edit self, at: Size) {
+  for tag in replace(edit @table().anchors, []) { @splices.add_before(at, tag.item, tag.line) }
+}
+
+// The rest go at the end of the last cell. If there's none, the planner gives them one.
+fn Survey.leave_table(edit self) {
+  table = @tables.remove(@tables.size - 1)
+  if table.anchors.is_empty() { return }
+  edit tags = @splices.before.get_or_insert(table.last_cell_end else table.last_tag, [])
+  tags = table.anchors + tags
+}
+
+// Drops an element's tags, and returns them to put elsewhere. An end tag that's past `limit` stays
+// if a browser gives it to another block.
+fn Survey.take_out(edit self, start: Size, limit: Size) -> List<Added> {
+  (item, line) = (@source.items[start], @line(start))
+  element = tag_at(@source.items, start).element
+  @splices.dropped.add(start)
+  if @partners[start] is some(end) and (end < limit or not @outline.outermost_ended.has(end)) {
+    @splices.dropped.add(end)
+  }
+
+  tags: List<Item> = if element.is_void() { [item] } else { [item, :close(element)] }
+  tags.map(tag => Added { item: tag, line })
+}
