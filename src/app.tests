@@ -369,3 +369,31 @@ test "deleting takes only what's chosen, in any fragment" (written: Jumble, from
     }
   }
 }
+
+test "Backspace and Delete step over an empty cell's tags" {
+  var app = performed(scene("<table><tr><td>a</td><td>b|</td><td>c</td></tr></table>"), :backspace)
+  app.perform(each(Edit.backspace, Edit.delete))
+  expect app.html() == "<table><tr><td>a</td><td></td><td>c</td></tr></table>"
+}
+
+test "a cell that's selected with Ctrl-E is deleted" {
+  var app = app_at(scene("<table><tr><td>a</td><td>b|</td><td>c</td></tr></table>"))
+  app.editor.select_more()
+  app.perform(:backspace)
+  expect app.html() == "<table><tr><td>a</td><td>c</td></tr></table>"
+}
+
+test "the cells that a selection covers are emptied, and keep their attributes" {
+  (action, first) = each(
+    (Edit.type_char('x'), "x"),
+    (Edit.paste_text("x"), "x"),
+    (Edit.backspace, ""),
+    (Edit.cut, ""),
+  )
+  table = each(
+    `<table><tr><td>|a</td><td lang="fr">b</td></tr><tr><td>c</td><td>d|</td></tr></table>`,
+    `<table><tr>|<td>a</td><td lang="fr">b</td></tr><tr><td>c</td><td>d</td>|</tr></table>`,
+  )
+  expect saved_after(table, action)
+    == "<table><tr><td>{first}</td><td lang=\"fr\"></td></tr><tr><td></td><td></td></tr></table>"
+}
