@@ -397,3 +397,57 @@ test "the cells that a selection covers are emptied, and keep their attributes" 
   expect saved_after(table, action)
     == "<table><tr><td>{first}</td><td lang=\"fr\"></td></tr><tr><td></td><td></td></tr></table>"
 }
+
+fn cell_starts(list: [Item]) -> List<Int> {
+  List.filled_by(list.size, at => at).filter(at => list[at] is :open(tag) and tag.element.is_cell())
+}
+
+// Each tag has an id of its own, so the cells that are left are known by their start tags.
+fn expect_cells_kept(at: Scene, action: Edit) {
+  (whole, list) = (at.document, at.document.items)
+  kept = cell_starts(list).filter(cell => {
+    row = whole.path(cell).last() else panic("a cell is in a row")
+    is_just_cell = (at.from, at.to) == (cell, whole.end_of(cell))
+    not is_just_cell and not (at.from <= row and whole.end_of(row) <= at.to)
+  })
+
+  after = performed(at, action).editor.document.items
+  (found, added) = (
+    cell_starts(after).map(cell => copy after[cell]).filter(cell => cell.id() is not none),
+    cell_starts(after).filter(cell => after[cell].id() is none),
+  )
+  expect spelled(found) == spelled(kept.map(cell => copy list[cell]))
+
+  // What takes the place of some cells' contents goes in one of them.
+  if kept.any(cell => at.from <= cell < at.to) { expect added == [] }
+}
+
+const deletions: List<Edit> = [:backspace, :delete, :cut, :type_char('x'), :enter, :paste_text("x")]
+
+test "a cell only goes if it's selected alone or with its row, at any caret or selection" {
+  written = each(
+    "<p>a</p><table><caption></caption><tr><th></th><td>b</td><td><p></p></td></tr><tr></tr></table>",
+    "<table><thead><tr><td></td></tr></thead><tr><td><b>a</b></td><!--c--><td></td></tr></table>",
+    "<table><tr><td>a</td><td></td></tr></table><table><tr><td></td><td>b</td></tr></table><p></p>",
+  )
+  (whole, action) = (with_ids(scene(written).document, _ => true), each(deletions))
+  for from in 0..=whole.items.size {
+    for to in from..=whole.items.size {
+      expect_cells_kept(Scene { document: whole, from, to }, action)
+    }
+  }
+}
+
+test "a cell only goes if it's selected alone or with its row, in any fragment" (
+  written: Jumble,
+  from: u8,
+  to: u8,
+) {
+  for at in generated_scenes(written, from, to) {
+    named = Scene { ..at, document: with_ids(at.document, _ => true) }
+    for action in deletions {
+      expect_cells_kept(named, action)
+      expect_cells_kept(Scene { ..named, to: at.from }, action)
+    }
+  }
+}
