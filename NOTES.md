@@ -24,6 +24,7 @@
 16. One Ctrl-Z brings back the fragment as it was before Ctrl-T.
 17. A second Ctrl-T, straight after the first, changes nothing.
 18. Loose text, loose pictures and inner tables aside, a repair leaves each cell in the row and column that a browser gives it.
+19. Deleting never removes a cell unless I selected just that cell, or its whole row.
 
 ## Other rules
 **Repairs**
@@ -99,7 +100,9 @@
 **Editing**
 - Typing where text isn't allowed adds the paragraph, item or cell that it needs.
 - Backspace and Delete refuse to remove a phrase's tags if a line break or a picture in it can't stay without them, as in `pre`. Ctrl-U still unwraps it.
+- They step over an empty cell's tags, as they do a full one's.
 - They don't join a `pre` to another kind of block before it if it has line breaks, tabs, or spaces in a row or at an end. The caret steps over the tag instead.
+- Deleting, cutting, or typing or pasting over a selection empties the cells that it covers, and they keep their attributes. If the selection starts between cells, the caret goes in the first that's emptied.
 - An element that its text needs, such as a top-level `<p>`, an `<li>` or either kind of cell, can't be unwrapped. Unwrapping a list or a table makes paragraphs.
 - A block can only be renamed to a block, and a phrase to a phrase. It keeps only the attributes that apply to any element, such as `hidden`, a cell's spans, and `headers` between the two kinds of cell, and of those only what the new name may have. The notice names what went.
 - A paragraph that's made a list item loses what an item may not have, with the same notice.

@@ -269,23 +269,19 @@ fn each_scene(check: fn(Scene)) {
 fn is_tag(item: Item) -> Bool { item is :open(_) | :close(_) }
 
 fn expect_only_typed(at: Scene, char: Char) {
-  cleared = if at.from == at.to {
-    at.document
-  } else {
-    performed(at, :delete).editor.document.value
-  }
-
-  (before, after) = (cleared.items[..at.from], cleared.items[at.from..])
+  emptied = (if at.from == at.to { app_at(at) } else { performed(at, :delete) }).editor
+  (cleared, caret) = (emptied.document.value, emptied.caret)
+  (before, after) = (cleared.items[..caret], cleared.items[caret..])
   editor = performed(at, :type_char(char)).editor
   found = editor.document.items
   typed = Item.char(char)
-  if cleared.rules.holds_text(cleared.open_at(at.from).last()) {
-    expect spelled(found) == spelled(before + [typed] + after) and editor.caret == at.from + 1
+  if cleared.rules.holds_text(cleared.open_at(caret).last()) {
+    expect spelled(found) == spelled(before + [typed] + after) and editor.caret == caret + 1
   } else if typed.is_space() {
     expect found == cleared.items
   } else {
-    expect found[..at.from] == before and found.last_items(after.size) == after
-    expect found[at.from..found.size - after.size].filter(item => not is_tag(item)) == [typed]
+    expect found[..caret] == before and found.last_items(after.size) == after
+    expect found[caret..found.size - after.size].filter(item => not is_tag(item)) == [typed]
   }
 }
 

@@ -1,4 +1,5 @@
 // Delete and Backspace. An element's two tags only ever go together.
+import ./cells
 import ./characters
 import ./cleaning { is_clean }
 import ./document { Change, Document, Edited, Refusal }
@@ -10,19 +11,26 @@ import ./seams
 import ./spacing
 
 // Deletes a selection. An element that it cuts keeps both of its tags, and two that are left facing
-// each other are joined if they're alike.
+// each other are joined if they're alike. A cell is only emptied, unless it's selected alone or
+// with its row.
 pub fn delete_range(document: Document, from: Size, to: Size) -> Edited {
   claim content(result.document.items)
     == content(document.items[..from]) + content(document.items[to..])
 
   selected = document.items[from..to]
   partners = pairing.partners(selected)
+  emptied = cells.tags_to_keep(selected, partners)
   var before = copy document.items[..from], starts = List<Item>()
   for at, item in selected {
     invariant content(before) == content(document.items[..from]) and content(starts) == []
 
-    if partners[at] is none and item is :close(_) { before.push(item) }
-    if partners[at] is none and item is :open(_) { starts.push(item) }
+    is_cut = partners[at] is none
+    if item is not :open(_) | :close(_) or not (is_cut or emptied.has(at)) { continue }
+    if starts.is_empty() and not (is_cut and item is :open(_)) {
+      before.push(item)
+    } else {
+      starts.push(item)
+    }
   }
 
   var after = starts + document.items[to..]
@@ -33,12 +41,9 @@ pub fn delete_range(document: Document, from: Size, to: Size) -> Edited {
     if not seams.join(edit before, edit after) { break }
   }
 
-  document.changed_exactly(Change {
-    from: 0,
-    to: document.items.size,
-    items: before + after,
-    caret: from,
-  })
+  list = before + after
+  caret = cells.caret_among(document, from, list[from..list.size - (document.items.size - to)])
+  document.changed_exactly(Change { from: 0, to: document.items.size, items: list, caret })
 }
 
 pub fn backspace(document: Document, caret: Size) -> Edited {
@@ -106,17 +111,19 @@ fn without_phrases(list: [Item]) -> List<Item> {
   list.filter(item => item.is_block() or item is not :open(_) | :close(_))
 }
 
-// Leaves the caret inside the block next to the one that's removed, if there is one.
+// Leaves the caret inside the block next to the one that's removed, if there is one. An empty cell
+// stays, to keep the columns in line.
 fn remove_if_empty(document: Document, start: Size, is_backward: Bool) -> Edited? {
   require document.items[start] is :open(_)
   claim if result is some(edited) { content(edited.document.items) == content(document.items) }
 
-  if document.items[start + 1] is not :close(_) { return none }
+  :close(element) = document.items[start + 1] else return none
+  if element.is_cell() { return none }
   edited = delete_range(document, start, start + 2)
   list = edited.document.items
   var caret = edited.caret
   if is_backward {
-    while list.get(caret - 1) is some(:close(element)) and element.is_block() { caret -= 1 }
+    while list.get(caret - 1) is some(:close(block)) and block.is_block() { caret -= 1 }
   } else {
     while list.get(caret) is some(:open(tag)) and tag.element.is_block() { caret += 1 }
   }
@@ -131,7 +138,8 @@ fn join_blocks(document: Document, seam: Size) -> Edited? {
 
   some(:close(left)) = document.items.get(seam - 1) else return none
   some(:open(right)) = document.items.get(seam) else return none
-  if not left.is_block() or not right.element.is_block() or left.is_table_part() { return none }
+  if not left.is_block() or not right.element.is_block() { return none }
+  if left.is_table_part() or right.element.is_cell() { return none }
   if remove_if_empty(document, seams.last_open(document.items[..seam - 1]), false) is some(edited) {
     return edited
   }
