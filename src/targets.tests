@@ -1,7 +1,9 @@
 // No repair or join removes a link target without naming it.
+import random
 import ./app { App, Edit }
 import ./document
-import ./helpers { app_at, one_line, scene }
+import ./helpers { Scene, app_at, one_line, rule_sets, scene }
+import ./items { Item }
 import ./reader
 import ./rules { Rules }
 import ./writer
@@ -60,4 +62,96 @@ test "joined blocks have the first id of the two, and the notice names the other
   expect edited(`<h2>x|</h2><p id="later">y</p>`, [:delete]) == (`<h2 id="later">xy</h2>`, "")
   (saved, told) = edited(`<p id="first">x</p><p id="later">|y</p>`, [:backspace])
   expect saved == `<p id="first">xy</p>` and told.contains(`id="later"`)
+}
+
+const names: List<Text> =
+  "p p h2 ul ol li li blockquote table tr td caption pre div a a a em span my-own br hr img".words()
+    .map(name => copy name)
+
+// Returns markup in which every start tag has a target of its own, and those targets as written.
+fn drawn_markup(edit dice: random.Rng, size: Size, prefix: Str) -> (Text, List<Text>) {
+  var written = "", targets = List<Text>()
+  for index in 0..size {
+    name = names[dice.below(names.size)]
+    target = "{if name == "a" and index % 2 == 0 { "name" } else { "id" }}=\"{prefix}{index}\""
+    pick = dice.below(10)
+    if pick >= 5 { targets.push(target) }
+    written.add(match pick {
+      0 => "x"
+      1 => " "
+      2..=4 => "</{name}>"
+      else => "<{name} {target}>"
+    })
+  }
+
+  (written, targets)
+}
+
+fn unnamed(targets: [Text], saved: Str, told: Str) -> List<Text> {
+  targets.filter(target => not saved.contains(target) and not told.contains(target))
+}
+
+test "opening keeps or names every target, and removes none for being empty" (seed: u64) {
+  var dice = random.new(seed)
+  for site in rule_sets() + [rules.parse("top: p\np: text a\na: text\n@a: href")] {
+    for size in 1..25 {
+      (written, targets) = drawn_markup(edit dice, size, "t")
+      (saved, listed) = opened(written, site)
+      expect (written, unnamed(targets, saved, listed)) == (written, [])
+      expect (written, listed.contains("had nothing")) == (written, false)
+    }
+  }
+}
+
+fn targets_in(list: [Item]) -> List<Text> {
+  list.filter_map(item => {
+    :open(tag) | :void(tag) = item else return none
+    if tag.attributes.is_empty() { none } else { writer.attribute_text(tag.attributes[..1]) }
+  })
+}
+
+// A target only goes unnamed if its whole element was selected.
+fn expect_targets_kept(at: Scene, action: Edit, pasted: [Text]) {
+  (whole, list) = (at.document, at.document.items)
+  starts =
+    List.filled_by(list.size, start => start).filter(start => list[start] is :open(_) | :void(_))
+  spared = starts.filter(start => start < at.from or whole.end_of(start) > at.to)
+  var app = app_at(at)
+  app.perform(action)
+  saved = one_line(app.editor.document.items)
+  expect unnamed(targets_in(spared.map(start => copy list[start])) + pasted, saved, app.told())
+    == []
+}
+
+test "an edit keeps or names every target that isn't selected, and every one that's pasted" (
+  seed: u64,
+) {
+  var dice = random.new(seed)
+  for site in rule_sets() {
+    whole = document.open(site, reader.read(drawn_markup(edit dice, 16, "t").0)).0
+    for from in 0..=whole.items.size {
+      to = if dice.below(2) == 0 { from } else { from + dice.below(whole.items.size - from + 1) }
+      at = Scene { document: whole, from, to }
+      for action in [Edit.backspace, :delete, :cut, :enter, :type_char('x'), :unwrap] {
+        expect_targets_kept(at, action, [])
+      }
+
+      (text, pasted) = drawn_markup(edit dice, 6, "p")
+      expect_targets_kept(at, :paste_text("<!---->{text}"), pasted)
+    }
+  }
+}
+
+test "whichever two blocks are joined, by either key, the result has the first id" {
+  blocks = ["<p%>a</p>", "<p%></p>", "<h2%>b</h2>", "<h2%></h2>"]
+  (left, right) = (each(blocks), each(blocks))
+  (first, second) = (each("", ` id="one"`), each("", ` id="two"`))
+  (action, written) = each(
+    (Edit.backspace, left.replace("%", first) + right.replace("%>", "{second}>|")),
+    (Edit.delete, left.replace("%", first).replace("</", "|</") + right.replace("%", second)),
+  )
+  (saved, told) = edited(written, [action])
+  expect saved.count("</") == 1
+  expect saved.cut('>').0.ends_with(if first.is_empty() { second } else { first })
+  expect told.contains("two") == (not first.is_empty() and not second.is_empty())
 }
