@@ -25,6 +25,7 @@
 17. A second Ctrl-T, straight after the first, changes nothing.
 18. Loose text, loose pictures and inner tables aside, a repair leaves each cell in the row and column that a browser gives it.
 19. Deleting never removes a cell unless I selected just that cell, or its whole row.
+20. No repair or join removes a link target without naming it.
 
 ## Other rules
 **Repairs**
@@ -39,7 +40,7 @@
 - A quote counts as unclosed if the next one is inside a later tag or comment, or comes after the element's own end tag, or comes after a `>` and isn't followed by a space or the tag's end. Otherwise all that's between them is the value, as in a browser, and a `>` there gets no warning.
 - `<a/>` is an empty link, unless the `</a>` that it would have without its slash would otherwise be stray. Then the slash is ignored, and that's listed. Of several that could have that `</a>`, the nearest does. A link that was left open in an earlier block doesn't take it, but one that starts and ends in the same block keeps its end tag, whatever blocks it holds.
 - A phrase such as `<b>` that's never closed ends with its block. One that overlaps others is closed and reopened.
-- A block that's never closed ends no later than it does in a browser. If it's still empty when another block displaces it, it's removed, unless it's a cell, a row, or a definition that the next term or definition ends.
+- A block that's never closed ends no later than it does in a browser. If it's still empty when another block displaces it, it's removed, unless it has an `id`, or is a cell, a row, or a definition that the next term or definition ends.
 - A block that doesn't belong is moved out of a paragraph or a list, but in a table cell it loses its tags instead.
 - Nesting has no limit.
 - A file that isn't all UTF-8 is read wholly as Windows-1252, unless it starts with UTF-8's byte order mark, or its UTF-8 characters beyond ASCII outnumber its stray bytes. Then only the stray bytes are. The listed repair says which.
@@ -71,6 +72,13 @@
 - An empty value counts as given, and an `a` with a `name` or an `id` needs no `href`.
 - Enter on an attribute's warning puts the caret where Ctrl-A edits the element. For one like `<hr>`, that means selecting it.
 - The attribute form refuses the first attribute, class or address that isn't allowed, or `id` that another element has, and stays open. It accepts a tag that lacks a required attribute.
+
+**Link targets**
+- A target is an `id`, or an `a`'s `name`. A repair doesn't remove a phrase or a block that has one for being empty, or holding only white space.
+- Any other target that a repair removes is listed with its value, even if another element has the same. So is one that's lost when a paste is fitted to the caret.
+- When Backspace or Delete joins two blocks, the result has the first `id` of the two. Removing an empty block counts as joining it to the block that the key moves toward, if that's beside it.
+- Enter and then Backspace at the start of a block leave it as it was, with an item's `value`.
+- The notice names any target that a join, unwrapping, Enter, Backspace or Delete drops, unless its whole element was selected and deleted.
 
 **Lists**
 - An item's number is the one that a browser shows, counting `start`, `reversed` and `value` and leaving out `hidden` items. Styles aren't looked at.
@@ -114,7 +122,7 @@
 - In plain text, a blank line starts a new paragraph. White space or a `<br>` at either end of any paste keeps it apart from the text there.
 - An item, a row or a cell that's pasted from the terminal only gets a list or a table of its own if the caret isn't in one that may hold it.
 - A selection brings the elements that it holds or cuts, but not those that it's wholly inside. Where a pasted block is joined to half of the block at the caret, that half keeps its attributes, apart from how a list is counted.
-- What's pasted is fitted to the rules at the caret, and loses any tags that can't go there. Only the repairs to pasted HTML itself are listed, so an `id` that it repeats is listed even if the first element then loses its tags and the second keeps the `id`.
+- What's pasted is fitted to the rules at the caret, and loses any tags that can't go there. Lost link targets aside, only the repairs to pasted HTML itself are listed, so an `id` that it repeats is listed even if the first element then loses its tags and the second keeps the `id`.
 - Ctrl-C copies to the editor's own clipboard, and not the system's.
 
 **Saving**

@@ -12,9 +12,11 @@ import ./menus { Form, Menu }
 import ./reader
 import ./reshaping
 import ./rules { Rules }
+import ./targets
 import ./typing
 import ./viewport { Viewport }
 import ./warnings
+import ./writer
 
 pub type Edit =
   | type_char(Char)
@@ -71,7 +73,17 @@ pub fn App.complain(edit self, text: Str) { @notice = Notice { text, is_problem:
 // An edit that's refused changes nothing, and says why.
 pub fn App.perform(edit self, action: Edit) {
   edited = @result_of(action) catch refusal { return @complain(refusal.message) }
+  if action is not :type_char(_) or @editor.has_selection() { @name_lost_targets(action, edited) }
   @editor.apply(edited, is_typing: action is :type_char(char) and char != ' ')
+}
+
+fn App.name_lost_targets(edit self, action: Edit, edited: Edited) {
+  list = @editor.document.items
+  (from, to) = if action is :unwrap { (0, 0) } else { @editor.selection() }
+  lost = targets.lost_by_edit(list, list[from..to], edited.document.items)
+  if lost.is_empty() { return }
+  dropped = "Dropped {writer.attribute_text(lost)}, which a link may lead to"
+  @tell(if @notice is some(other) { "{dropped}. {other.text}" } else { dropped })
 }
 
 fn App.result_of(edit self, action: Edit) -> Edited {
@@ -97,18 +109,28 @@ fn App.insertion(edit self, action: Edit, document: Document, caret: Size) -> Ed
     :type_char(char) => typing.type_char(document, caret, char)
     :enter => typing.enter(document, caret)
     :paste => {
-      clip = @clip else fail Refusal { message: "Nothing has been copied yet" }
+      clip = (copy @clip) else fail Refusal { message: "Nothing has been copied yet" }
       repeated = ids_in(clip.items).intersection(ids_in(document.items))
-      @list_paste_repairs(repeated.map(id => "Pasted: {Fix.removed_id(id).message()}"))
-      clipboard.paste(document, cells.place_for(document, caret, clip.items), clip.value)
+      entries = repeated.map(id => "Pasted: {Fix.removed_id(id).message()}")
+      @pasted(document, caret, clip.value, entries)
     }
     :paste_text(text) => {
       (clip, repairs) = importing.clip_for(document, caret, text)
-      @list_paste_repairs(repairs.map(each => "Pasted line {each.line}: {each.fix.message()}"))
-      clipboard.paste(document, cells.place_for(document, caret, clip.items), clip)
+      entries = repairs.map(each => "Pasted line {each.line}: {each.fix.message()}")
+      @pasted(document, caret, clip, entries)
     }
     else => Edited { document, caret }
   }
+}
+
+// `repairs` are the entries to list for the clip itself.
+fn App.pasted(edit self, document: Document, caret: Size, clip: Clip, repairs: [Text]) -> Edited {
+  edited = clipboard.paste(document, cells.place_for(document, caret, clip.items), clip)
+  lost = targets.lost_by_paste(clip.items, edited.document)
+  @list_paste_repairs(
+    repairs + lost.map(target => "Pasted: {Fix.removed_target(target).message()}")
+  )
+  edited
 }
 
 fn App.list_paste_repairs(edit self, entries: [Text]) {

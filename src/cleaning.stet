@@ -146,6 +146,10 @@ pub fn repairs(
     line = lines[at]
     for fault in faults(rules, tag.value, used) {
       match fault {
+        :attribute(name)
+            if tag.targets().first_where(each => each.name == name) is some(target) => {
+          found.push(Repair { line, fix: :removed_target(target) })
+        }
         :attribute(name) => lines_by_name.get_or_insert(name, []).push(line)
         :class(_) => lines_by_name.get_or_insert("class", []).push(line)
         :address(attribute) => found.push(Repair { line, fix: :removed_address(attribute) })

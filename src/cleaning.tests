@@ -74,6 +74,7 @@ test "of the elements that keep their tags, the first keeps an id, under any rul
       `<h2 id="s">A</h2><p>B</p>`,
       [
         "1 Removed <div>, which isn't allowed there, and kept any text",
+        `1 Removed id="s", which a link may lead to`,
         `2 Removed id="s", which another element has`,
       ],
     )

@@ -3,7 +3,7 @@ import ./cells
 import ./characters
 import ./cleaning { is_clean }
 import ./document { Change, Document, Edited, Refusal }
-import ./items { Item, content }
+import ./items { Item, Tag, content, retagged }
 import ./pairing
 import ./reshaping
 import ./rules { Rules }
@@ -111,8 +111,8 @@ fn without_phrases(list: [Item]) -> List<Item> {
   list.filter(item => item.is_block() or item is not :open(_) | :close(_))
 }
 
-// Leaves the caret inside the block next to the one that's removed, if there is one. An empty cell
-// stays, to keep the columns in line.
+// Leaves the caret inside the block next to the one that's removed, if there is one, and that's as
+// good as joining the two. An empty cell stays, to keep the columns in line.
 fn remove_if_empty(document: Document, start: Size, is_backward: Bool) -> Edited? {
   require document.items[start] is :open(_)
   claim if result is some(edited) { content(edited.document.items) == content(document.items) }
@@ -128,7 +128,44 @@ fn remove_if_empty(document: Document, start: Size, is_backward: Bool) -> Edited
     while list.get(caret) is some(:open(tag)) and tag.element.is_block() { caret += 1 }
   }
 
-  Edited { ..edited, caret }
+  with_tag(Edited { ..edited, caret }, neighbor_joined(document, start, is_backward))
+}
+
+// Returns the new start tag for the block beside an empty one, and where that is once it's gone.
+fn neighbor_joined(document: Document, empty: Size, is_backward: Bool) -> (Size, Tag)? {
+  list = document.items
+  neighbor = list.get(if is_backward { empty - 1 } else { empty + 2 }) else return none
+  if not neighbor.is_block() or neighbor.element()?.is_table_part() == true { return none }
+
+  gone = document.tag(empty)
+  if is_backward {
+    if neighbor is not :close(_) { return none }
+    return with_id_of(document, seams.last_open(list[..empty - 1]), gone)
+  }
+
+  // Enter at the start of a block leaves its id and its number with the empty half.
+  :open(next) = neighbor else return none
+  if gone != next.value and gone.split_off() == next.value { return (empty, gone) }
+  (empty, next.with_attribute("id", (try gone.id()).value))
+}
+
+// The block at `first` takes the id of the one that joins it, if it has none.
+fn with_id_of(document: Document, first: Size, second: Tag) -> (Size, Tag)? {
+  tag = document.tag(first)
+  if tag.has("id") { none } else { (first, tag.with_attribute("id", (try second.id()).value)) }
+}
+
+fn with_tag(take joined: Edited, replacement: (Size, Tag)?) -> Edited {
+  claim content(result.document.items) == content(old joined.document.items)
+
+  pair = replacement else return joined
+  list = retagged(joined.document.items, Map.of_pairs([pair]))
+  joined.document.changed_exactly(Change {
+    from: 0,
+    to: joined.document.items.size,
+    items: list,
+    caret: joined.caret,
+  })
 }
 
 // Adds the contents of the block that starts at `seam` to the one that ends there, if they may go
@@ -140,9 +177,8 @@ fn join_blocks(document: Document, seam: Size) -> Edited? {
   some(:open(right)) = document.items.get(seam) else return none
   if not left.is_block() or not right.element.is_block() { return none }
   if left.is_table_part() or right.element.is_cell() { return none }
-  if remove_if_empty(document, seams.last_open(document.items[..seam - 1]), false) is some(edited) {
-    return edited
-  }
+  first = seams.last_open(document.items[..seam - 1])
+  if remove_if_empty(document, first, false) is some(edited) { return edited }
 
   if left == right.element { return delete_range(document, seam - 1, seam + 1) }
   end = document.end_of(seam)
@@ -154,7 +190,8 @@ fn join_blocks(document: Document, seam: Size) -> Edited? {
   moved = inner + [Item.close(left)]
   change = Change { from: seam - 1, to: end, items: moved, caret: seam - 1 }
   proof joining_keeps_contents(document.rules, document.items, seam, end)
-  if document.admits(change) { document.changed(change) } else { none }
+  if not document.admits(change) { return none }
+  with_tag(document.changed(change), with_id_of(document, first, right.value))
 }
 
 // The second block's tags go, and the first's end tag moves to where the second ended.

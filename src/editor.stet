@@ -135,7 +135,7 @@ fn Editor.show(edit self, take edited: Edited) {
 }
 
 // Returns the smallest change that turns `source` into `target`.
-fn difference(source: [Item], target: [Item], caret: Size) -> Change {
+pub fn difference(source: [Item], target: [Item], caret: Size) -> Change {
   shorter = min(source.size, target.size)
   var head = 0, tail = 0
   while head < shorter and source[head] == target[head] { head += 1 }

@@ -31,6 +31,7 @@ pub type Fix =
   | removed_unlisted(name: Text, count: Size)
   | removed_address(Attribute)
   | removed_id(Text)
+  | removed_target(Attribute)
   | removed_word_comments(count: Size)
   | removed_blanks(count: Size, has_set_numbers: Bool)
 
@@ -74,6 +75,7 @@ pub fn Fix.message(self) -> Text {
     :removed_unlisted(name, count) => "Removed {count.with_noun("{name} attribute", "{name} attributes")} that the rules don't allow"
     :removed_address(address) => "Removed {address.name}=\"{address.value}\", which isn't allowed"
     :removed_id(id) => "Removed id=\"{id}\", which another element has"
+    :removed_target(target) => "Removed {target.name}=\"{target.value}\", which a link may lead to"
     :removed_word_comments(count) => "Removed {count} of Word's comments"
     :removed_blanks(count, has_set_numbers) => {
       removed = "Removed {count.with_noun("blank element", "blank elements")}"

@@ -86,7 +86,7 @@ fn without_wrappers(
   for at, item in list {
     if item is :comment(_) { continue }
     :open(tag) = item else break
-    if tag.element == first { break }
+    if tag.element == first or not tag.attributes.is_empty() { break }
     added = repairs.find_where(repair => repair.fix == :added(tag.element)) else break
     _ = repairs.remove(added)
     tags.extend([at, partners[at] else panic("a repair leaves every tag paired")])

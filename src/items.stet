@@ -92,6 +92,10 @@ pub fn Item.id(self) -> Text? {
   if self is :open(tag) | :void(tag) { tag.id()?.value } else { none }
 }
 
+pub fn Item.targets(self) -> List<Attribute> {
+  if self is :open(tag) | :void(tag) { tag.targets() } else { [] }
+}
+
 pub fn ids_in(list: [Item]) -> Set<Text> {
   var used = Set<Text>()
   for item in list {

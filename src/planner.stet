@@ -148,9 +148,28 @@ fn Planner.start_element(edit self, tag: Frozen<Tag>) {
   }
 
   if element is :li { @return_to_place(@at) }
-  if @make_room_for(element) { return @push(tag, @at) }
-  @note(@at, :removed(element))
-  @leave_out(element)
+  if not @make_room_for(element) {
+    @note(@at, :removed(element))
+    return @leave_out(element)
+  }
+
+  @push(tag, @at)
+  if element.is_cell() and not @exceptions.anchors.is_empty() { @open_waiting_anchors() }
+}
+
+// An anchor that's around a cell waits for that, so as not to get one of its own.
+fn Planner.open_waiting_anchors(edit self) {
+  for anchor in @waiting.filter(
+    each => not each.was_open and @exceptions.anchors.has(each.origin)
+  ) {
+    if not @waiting.any(each => each.origin == anchor.origin) { continue }
+    @waiting.retain(each => each.origin != anchor.origin)
+    if @make_room_for(anchor.tag.element) {
+      @push(anchor.tag, anchor.origin)
+    } else {
+      @note(anchor.origin, :removed(anchor.tag.element))
+    }
+  }
 }
 
 // Returns the origin of the innermost block, open or waiting, if it may hold this element.
@@ -226,12 +245,20 @@ fn Planner.reopenable(self, origin: Size) -> Waiting? {
 // A phrase between blocks belongs inside whichever block gets its text. An empty one that has
 // attributes can't wait for that, and may be the target of a link.
 fn Planner.should_wait(self, tag: Tag) -> Bool {
-  is_anchor =
-    @exceptions.anchors.has(@at) or (@partners[@at] == @at + 1 and not tag.attributes.is_empty())
+  is_anchor = (@exceptions.anchors.has(@at) and not @is_around_cell())
+    or (@partners[@at] == @at + 1 and not tag.attributes.is_empty())
   not tag.element.is_block()
     and (not @rules.holds_text(@open.last()) or @is_after_item())
     and @rules.mentions(tag.element)
     and not is_anchor
+}
+
+// The element that starts here stands between a table's cells, and reaches into the next.
+fn Planner.is_around_cell(self) -> Bool {
+  @open.last()?.is_tabular() == true
+    and @source[@at..@partners[@at] else @at].any(
+      item => item is :open(tag) and tag.element.is_cell()
+    )
 }
 
 // An item is being held open, and nothing has joined it yet.

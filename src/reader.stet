@@ -320,6 +320,7 @@ fn Reader.read_tag(edit self, rest: Str, name_start: Size) -> Size {
   }
 
   if hidden_elements.has(name) and @hidden_end(rest, name, size) is some(end) {
+    @note_lost_id(rest[..size])
     @note(:removed_hidden(name))
     return end
   }
@@ -496,7 +497,11 @@ fn Reader.add_start_tag(edit self, name: Str, written: Str) {
   claim @source.items.filter(item => item is :char(_))
     == (old @source.items).filter(item => item is :char(_))
 
-  element = element_named(name) else return @note(:removed_unknown(name))
+  element = element_named(name) else {
+    @note(:removed_unknown(name))
+    return @note_lost_id(written)
+  }
+
   if element.name != name { @note(:rewrote_as_pre(name)) }
 
   var attributes = List<Attribute>(), seen = Set<Text>()
@@ -521,6 +526,12 @@ fn Reader.add_start_tag(edit self, name: Str, written: Str) {
   if element is :a { @slashes[@source.items.size] = @source.repairs.size }
   @note(:expanded(element))
   @add(:close(element))
+}
+
+fn Reader.note_lost_id(edit self, start_tag: Str) {
+  if html.tokens(start_tag).first() is some(:start(tag)) and tag.get("id") is some(value) {
+    @note(:removed_target(Attribute { name: "id", value }))
+  }
 }
 
 fn Reader.add_end_tag(edit self, name: Str) {

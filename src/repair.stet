@@ -36,14 +36,29 @@ pub fn repair(
   outline = if is_edit { Lists {} } else { lists.find(source) }
   partners = pairing.partners(source, outline.last_items(), keeps_tables: rules.mentions(:table))
   var attempt = rebuild(rules, source, partners, outline, caret, exceptions)
+  var wanted = copy exceptions
   if not attempt.too_soon.is_empty() {
     // The first try left empty elements behind, as for the b in <p><b><h2>, so open those later.
-    late = attempt.too_soon.difference(exceptions.anchors)
-    attempt = rebuild(rules, source, partners, outline, caret, Exceptions { ..exceptions, late })
+    wanted.late = attempt.too_soon.difference(exceptions.anchors)
+    attempt = rebuild(rules, source, partners, outline, caret, wanted)
+  }
+
+  // Keeping one link target can leave another empty.
+  loop {
+    emptied = emptied_targets(source, attempt.repaired.fixes, is_edit)
+    if wanted.anchors.has_all(emptied) { break }
+    wanted.anchors.add_all(emptied)
+    wanted.late = wanted.late.difference(emptied)
+    attempt = rebuild(rules, source, partners, outline, caret, wanted)
   }
 
   var repaired = take attempt.repaired
   if repaired.fixes.is_empty() { return repaired }
+
+  for at, item in source {
+    if item is not :open(_) | :void(_) or repaired.kept_tags.has(at) { continue }
+    for target in item.targets() { repaired.fixes.push((at, :removed_target(target))) }
+  }
 
   tags = numbering.restore(source, repaired.items, attempt.origins, caret)
   for at, tag in tags {
@@ -54,6 +69,20 @@ pub fn repair(
 
   repaired.items = retagged(repaired.items, tags)
   repaired
+}
+
+// Returns the elements that were removed for being empty, though a link may lead to them. A paste
+// may replace an empty block, and then anchors.stet sees to its id.
+fn emptied_targets(source: [Item], fixes: [(Size, Fix)], is_edit: Bool) -> Set<Size> {
+  var starts = Set<Size>()
+  for (at, fix) in fixes {
+    :removed_empty(element) = fix else continue
+    if not source[at].targets().is_empty() and not (is_edit and element.is_block()) {
+      starts.add(at)
+    }
+  }
+
+  starts
 }
 
 fn rebuild(

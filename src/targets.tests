@@ -1,9 +1,7 @@
 // No repair or join removes a link target without naming it.
 import random
 import ./app { App, Edit }
-import ./document
 import ./helpers { Scene, app_at, one_line, rule_sets, scene }
-import ./items { Item }
 import ./reader
 import ./rules { Rules }
 import ./writer
@@ -97,8 +95,8 @@ test "opening keeps or names every target, and removes none for being empty" (se
     for size in 1..25 {
       (written, targets) = drawn_markup(edit dice, size, "t")
       (saved, listed) = opened(written, site)
-      expect (written, unnamed(targets, saved, listed)) == (written, [])
-      expect (written, listed.contains("had nothing")) == (written, false)
+      is_right = unnamed(targets, saved, listed).is_empty() and not listed.contains("had nothing")
+      expect (if is_right { "" } else { "{written} gives {saved}: {listed}" }) == ""
     }
   }
 }
@@ -106,7 +104,7 @@ test "opening keeps or names every target, and removes none for being empty" (se
 fn targets_in(list: [Item]) -> List<Text> {
   list.filter_map(item => {
     :open(tag) | :void(tag) = item else return none
-    if tag.attributes.is_empty() { none } else { writer.attribute_text(tag.attributes[..1]) }
+    writer.attribute_text([try tag.attributes.first_where(each => each.name is "id" | "name")])
   })
 }
 
@@ -119,8 +117,8 @@ fn expect_targets_kept(at: Scene, action: Edit, pasted: [Text]) {
   var app = app_at(at)
   app.perform(action)
   saved = one_line(app.editor.document.items)
-  expect unnamed(targets_in(spared.map(start => copy list[start])) + pasted, saved, app.told())
-    == []
+  lost = unnamed(targets_in(spared.map(start => copy list[start])) + pasted, saved, app.told())
+  expect (if lost.is_empty() { "" } else { "{action} in {one_line(list)} loses {lost}" }) == ""
 }
 
 test "an edit keeps or names every target that isn't selected, and every one that's pasted" (
