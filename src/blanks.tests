@@ -61,6 +61,29 @@ test "a space is left where only blank elements kept two words apart" {
   expect line_after("|{blank}one {blank}two{blank}<br>three{blank}") == "|one two<br>three"
 }
 
+test "a line break is left where only blank elements put two words on separate lines" {
+  (html, expected, count) = each(
+    (
+      "<p>Admissions Office<strong><br></strong>12 College Road</p>",
+      "<p>Admissions Office<br>12 College Road</p>",
+      1,
+    ),
+    (
+      "<table><tr><td>Mon<p>&nbsp;</p>Tue</td></tr></table>",
+      "<table><tr><td>Mon<br>Tue</td></tr></table>",
+      1,
+    ),
+    ("<p>a<b><br></b></p><p>c<br><b><br></b>d</p>", "<p>a</p><p>c<br>d</p>", 2),
+  )
+  expect after_clearing(html) == ("|{expected}", count)
+  expect after_clearing(expected).1 == 0
+}
+
+test "where the rules allow no line break, a space is left" {
+  site = rules.parse("top: text p img\np: text")
+  expect after_clearing("a<p></p>b<p></p><img> <p></p>c", site) == ("|a b <img> c", 3)
+}
+
 test "words that were held together stay so" {
   expect line_after("|o<b><i></i></b>ne") == "|one"
   expect line_after("|10<b>&nbsp;&nbsp;</b>kg") == "|10&nbsp;kg"
