@@ -161,6 +161,30 @@ fn expect_words_kept(before: [Item], after: [Item]) {
   }
 }
 
+// Returns, for each letter or picture after the first, whether it's on a later line than the last.
+fn new_lines(list: [Item]) -> List<Bool> {
+  var found = List<Bool>(), is_new = false
+  for item in list {
+    if item.is_block() or item.element() == :br {
+      is_new = true
+    } else if item.element() == :img
+        or (item is :char(char) and char is not ' ' | '\n' | '\u{a0}') {
+      found.push(is_new)
+      is_new = false
+    }
+  }
+
+  found.last_items(max(found.size - 1, 0))
+}
+
+// The lines are the same, with just one more <br> than is `staying` for each that would be lost.
+fn expect_lines_kept(before: [Item], staying: [Item], after: [Item]) {
+  expect new_lines(after) == new_lines(before)
+  lost = new_lines(before).count(is_new => is_new) - new_lines(staying).count(is_new => is_new)
+  expect after.count(item => item.element() == :br)
+    == staying.count(item => item.element() == :br) + lost
+}
+
 // Judges by `is_blank`, and then clears again.
 fn expect_only_blanks_gone(whole: Document, caret: Size) {
   list = whole.items
@@ -180,6 +204,7 @@ fn expect_only_blanks_gone(whole: Document, caret: Size) {
     staying.filter(at => at >= caret).map(at => copy list[at]),
   )
   expect_words_kept(list, after.items)
+  expect_lines_kept(list, staying.map(at => copy list[at]), after.items)
   expect numbered_letters(after.items) == numbered_letters(list)
 
   again = clear(after, new_caret)
@@ -194,14 +219,14 @@ fn without_numbers(item: Item) -> Item {
   if item is :open(tag) { items.start(tag.without("start").without("value")) } else { item }
 }
 
-// `found` may have more spaces than `expected`, but has all of its items in order.
+// `found` may have more spaces and line breaks than `expected`, but has all of its items in order.
 fn expect_same_but_for_spaces(found: [Item], expected: [Item]) {
   var matched = 0
   for item in found {
     if expected.get(matched) is some(next) and without_numbers(next) == without_numbers(item) {
       matched += 1
     } else {
-      expect item is :char(' ' | '\u{a0}')
+      expect item is :char(' ' | '\u{a0}') or item.element() == :br
     }
   }
 
