@@ -1,9 +1,8 @@
 # Notes
 
 ## Open questions
-- Ctrl-T is a repair, so rule 8 holds for it: when the blank item 2 goes, item 3 still shows 3, by a `value`. Should the list close up instead, as it does when staff delete the item?
-- The `<br>` in `one<b><br></b>two` goes with its blank element, and a space is left for rule 2. Should the line break stay?
-- Is `<p><br id="x"></p>` blank? It's taken not to be, so that links to `x` still work.
+- An empty row or definition stays without its end tag. An empty `<dt>` or `<li>` that has none still goes, so the definition after such a term comes under the term before. Should an empty term stay too?
+- Ctrl-X over several cells now leaves them empty, and Ctrl-V straight after puts all their text in the first. Should it fill each again?
 
 ## Rules that must always hold
 1. After opening, and after every edit, my tags are balanced and nested as the site's rules allow.
@@ -59,7 +58,8 @@
 **Blank elements**
 - Ctrl-T removes them from the whole fragment, with all that they hold. Only `p`, `h1` to `h6`, `ul`, `ol`, `li`, `blockquote`, `b`, `i`, `strong`, `em`, `sub`, `sup` and `span` can be blank.
 - One is blank if it holds nothing but white space, no-break spaces, `<br>` and other blank elements. Other spaces, such as an em space, are text. Nothing that has an `id`, holds one or is inside a `pre` is blank.
-- Where blank elements were all that kept two words apart, one space is left in their place. If only their no-break spaces stood between the words, one of those is left.
+- Where blank elements were all that put two words or pictures on separate lines, one `<br>` is left in their place, or a space if the rules allow none there.
+- Otherwise, where they were all that kept two words apart, one space is left in their place. If only their no-break spaces stood between the words, one of those is left.
 - The items that stay in a numbered list keep their numbers, by a `start` or else a `value`.
 - The notice counts the elements that went, with those inside others but not `<br>`, and says if numbers had to be set. Ctrl-O lists the same as one repair, even after it's undone. If none went, the notice says so, and there's nothing new to list, undo or save.
 - The caret stays at its place in the text, or is left where its element stood. Nothing stays selected, even if none went.

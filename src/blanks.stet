@@ -5,6 +5,7 @@ import ./document { Change, Document, Edited }
 import ./element { Element }
 import ./items { Item, content, ends_in_word, retagged, words }
 import ./numbering
+import ./stand_ins { StandIn }
 
 const no_break_space = '\u{a0}'
 
@@ -24,7 +25,7 @@ pub fn clear(document: Document, caret: Size) -> Cleared {
   (is_gone, count) = find(list)
   if count == 0 { return Cleared { edited: Edited { document, caret }, count } }
 
-  left = remainder(list, is_gone, caret)
+  left = remainder(list, is_gone, stand_ins.find(document.rules, list, is_gone), caret)
 
   // This is a repair, so even the list that the caret is in keeps its numbers.
   tags = numbering.restore(list, left.items, left.origins, caret: 0)
@@ -80,7 +81,12 @@ fn can_be_blank(element: Element) -> Bool {
     or element.heading_level() is not none
 }
 
-fn remainder(list: [Item], is_gone: [Bool], caret: Size) -> Remainder {
+fn remainder(
+  list: [Item],
+  is_gone: [Bool],
+  replacements: Map<Size, StandIn>,
+  caret: Size,
+) -> Remainder {
   proved require marks_only_filler(list, is_gone)
   claim words(spaced(result.items)) == words(spaced(list))
   claim substance(result.items) == substance(list)
@@ -105,6 +111,9 @@ fn remainder(list: [Item], is_gone: [Bool], caret: Size) -> Remainder {
       kept.push(item)
       if role is :letter(char) { last_letter = char }
       if role is :gap { last_letter = none }
+    } else if role is not :unseen and replacements.get(at) is some(stand_in) {
+      kept.push(stand_in.item())
+      last_letter = none
     } else if role is not :unseen and last_letter is some(letter) {
       if separator(letter, list, is_gone, at) is some(char) { kept.push(:char(char)) }
       last_letter = none

@@ -53,12 +53,19 @@ test "an element that stays loses only the blank ones in it" {
   expect after_clearing("<p id=s> <b> </b>&nbsp;<br></p>") == ("|<p id=s> &nbsp;<br></p>", 1)
 }
 
-test "a space is left where only blank elements kept two words apart" {
-  blank = each("<b> </b>", "<b><br></b>", "<p></p>", "<p>&nbsp;</p>", "<b>&nbsp;</b><i> <br></i>")
-  expect line_after("one|{blank}two") == "one| two"
-  expect line_after("<em>one</em>{blank}<a>|two</a>") == "<em>one</em> <a>|two</a>"
-  expect line_after("one&nbsp;{blank}|two") == "one&nbsp; |two"
-  expect line_after("|{blank}one {blank}two{blank}<br>three{blank}") == "|one two<br>three"
+test "a space or a line break is left where only blank elements kept two words apart" {
+  (blank, left) = each(
+    ("<b> </b>", " "),
+    ("<b><br></b>", "<br>"),
+    ("<p></p>", "<br>"),
+    ("<p>&nbsp;</p>", "<br>"),
+    ("<b>&nbsp;</b><i> <br></i>", "<br>"),
+  )
+  expect line_after("one|{blank}two") == "one|{left}two"
+  expect line_after("<em>one</em>{blank}<a>|two</a>") == "<em>one</em>{left}<a>|two</a>"
+  expect line_after("one&nbsp;{blank}|two") == "one&nbsp;{left}|two"
+  expect line_after("|{blank}one {blank}two{blank}<br>three{blank}")
+    == "|one {left.trim()}two<br>three"
 }
 
 test "a line break is left where only blank elements put two words on separate lines" {

@@ -157,7 +157,7 @@ assert text.count("<p>a b</p>") == 24_000 and text.count("\n") == 24_001
 text = check_clearing("blank steps", "<ol>" + "<li>a</li><li> </li>" * 50_000, range(1, 100_000, 2))
 assert text.count("<li") == 50_000
 text = check_clearing("deep blanks", "<p>a" + "<b>" * 140_000 + "<br>" + "</b>" * 140_000 + "b")
-assert text.endswith("<p>a b</p>\n")
+assert text.endswith("<p>a<br>\n  b</p>\n")
 text = check_clearing("blanks in a row", "<p>a" + "<b>&nbsp;</b><!---->" * 50_000 + "b")
 assert text.count("&nbsp;") == 1 and "<b>" not in text
 check_clearing("blanks in deep lists", "<ol><li></li><li>x" * 10_000, [2] * 10_000)
