@@ -25,6 +25,7 @@
 18. Loose text, loose pictures and inner tables aside, a repair leaves each cell in the row and column that a browser gives it.
 19. Deleting never removes a cell unless I selected just that cell, or its whole row.
 20. No repair or join removes a link target without naming it.
+21. White space inside a hidden element never takes the place of white space outside it, on opening, on saving or after Ctrl-T.
 
 ## Other rules
 **Repairs**
@@ -60,6 +61,7 @@
 - One is blank if it holds nothing but white space, no-break spaces, `<br>` and other blank elements. Other spaces, such as an em space, are text. Nothing that has an `id`, holds one or is inside a `pre` is blank.
 - Where blank elements were all that put two words or pictures on separate lines, one `<br>` is left in their place, or a space if the rules allow none there.
 - Otherwise, where they were all that kept two words apart, one space is left in their place. If only their no-break spaces stood between the words, one of those is left.
+- A line break that's hidden puts nothing on separate lines, so it's never left as a `<br>`.
 - The items that stay in a numbered list keep their numbers, by a `start` or else a `value`.
 - The notice counts the elements that went, with those inside others but not `<br>`, and says if numbers had to be set. Ctrl-O lists the same as one repair, even after it's undone. If none went, the notice says so, and there's nothing new to list, undo or save.
 - The caret stays at its place in the text, or is left where its element stood. Nothing stays selected, even if none went.

@@ -66,13 +66,14 @@ fn gaps(written: Str) -> List<Gap> {
   found
 }
 
-// Counts the places where a reader saw at least such a gap, and now sees less.
-fn narrowed(before: Str, after: Str, least: Gap) -> Int {
+// Wherever a reader saw at least such a gap, there still is one.
+fn expect_gaps_kept(before: Str, after: Str, least: Gap) {
   (old_gaps, new_gaps) = (gaps(before), gaps(after))
   expect new_gaps.size == old_gaps.size
-  List
-    .filled_by(old_gaps.size, at => at)
-    .count(at => Int(old_gaps[at]) >= Int(least) and Int(new_gaps[at]) < Int(least))
+  for at, gap in old_gaps {
+    is_lost = Int(gap) >= Int(least) and Int(new_gaps[at]) < Int(least)
+    expect (if is_lost { "{before} becomes {after}" } else { "" }) == ""
+  }
 }
 
 const leaves: List<Text> = [
@@ -103,9 +104,13 @@ test "words that a reader saw apart stay apart, whatever is hidden around them" 
     line = drawn_line(edit dice, 0)
     written = "<ul><li>x{line}x</li></ul>"
     file = saved(written)
-    expect narrowed(written, file, :space) == 0 and saved(file) == file
-    expect narrowed(file, cleared(written), :space) == 0
-    expect narrowed(file, cleared(written), :line) == 0
-    expect narrowed(written, pasted("<!---->{line}", "<ul><li>x|x</li></ul>"), :space) == 0
+    expect saved(file) == file
+    expect_gaps_kept(written, file, :space)
+    expect_gaps_kept(file, cleared(written), :space)
+    expect_gaps_kept(file, cleared(written), :line)
+
+    // A button only keeps words apart within the HTML that's read, and not at a paste's ends.
+    text = line.replace("button", "b")
+    expect_gaps_kept("<p>x{text}x</p>", pasted("<!---->{text}", "<ul><li>x|x</li></ul>"), :space)
   }
 }

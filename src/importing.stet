@@ -4,6 +4,7 @@ import ./clipboard { Clip }
 import ./document { Document }
 import ./element { Element }
 import ./fixes { Repair }
+import ./hiding
 import ./items { Item, Tag, as_items, first_seen, ids_in, last_seen }
 import ./pairing
 import ./reader { Source }
@@ -98,9 +99,22 @@ fn without_wrappers(
 
 // Adds a space at each end where the `original` would have kept a word apart, and `list` wouldn't.
 fn with_outer_gaps(original: [Item], take list: List<Item>) -> List<Item> {
-  if first_seen(original) is :gap and first_seen(list) is not :gap { list.insert(0, :char(' ')) }
-  if last_seen(original) is :gap and last_seen(list) is not :gap { list.push(:char(' ')) }
+  var lost = lost_gaps(original, list)
+  if list.any(Item.starts_hidden) {
+    shown = lost_gaps(hiding.masked(original), hiding.masked(list))
+    lost = (lost.0 or shown.0, lost.1 or shown.1)
+  }
+
+  if lost.0 { list.insert(0, :char(' ')) }
+  if lost.1 { list.push(:char(' ')) }
   list
+}
+
+fn lost_gaps(original: [Item], list: [Item]) -> (Bool, Bool) {
+  (
+    first_seen(original) is :gap and first_seen(list) is not :gap,
+    last_seen(original) is :gap and last_seen(list) is not :gap,
+  )
 }
 
 // A blank line starts a new block, and any other line break is a space.

@@ -107,6 +107,8 @@ pub fn ids_in(list: [Item]) -> Set<Text> {
 
 pub fn Item.is_block(self) -> Bool { @element() is some(element) and element.is_block() }
 
+pub fn Item.starts_hidden(self) -> Bool { self is :open(tag) | :void(tag) and tag.has("hidden") }
+
 // A browser starts a new line at this item.
 pub fn Item.ends_line(self) -> Bool { @is_block() or @element() == :br }
 

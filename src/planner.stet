@@ -51,6 +51,7 @@ pub type Planner {
   // For an element that's closed early or opened late, the earlier one to put it back in.
   parents: Map<Size, Size> = Map(),
   is_in_word: Bool = false,
+  is_after_hidden: Bool = false,  // what last kept words apart may have been in a hidden phrase
   is_ready_for_text: Bool = false,
   content_count: Int = 0,
   // What to add to the output for the last item. For a letter, these come before it.
@@ -99,6 +100,17 @@ pub fn Planner.plan(edit self, at: Size) {
     :close(element) => @end_element(element)
     :void(tag) => @add_void(tag)
     :comment(_) => @moves.push(item)
+  }
+
+  if role is :gap { @keep_apart_from_hidden() }
+  if role is not :unseen { @is_after_hidden = item is :void(_) and item.starts_hidden() }
+}
+
+// The builder only leaves a space for a tag that's left out if there's none, hidden or not.
+fn Planner.keep_apart_from_hidden(edit self) {
+  is_left_out = not @moves.any(move => move.role() is :gap)
+  if @is_after_hidden and is_left_out and @rules.holds_text(@open.last()) {
+    @moves.push(:char(' '))
   }
 }
 
@@ -584,6 +596,7 @@ fn Planner.keep(edit self, tag: Frozen<Tag>, origin: Size) {
 }
 
 fn Planner.pop(edit self) -> Opened {
+  if @stack[@stack.size - 1].tag.has("hidden") { @is_after_hidden = true }
   @moves.push(:close(@open.remove(@open.size - 1)))
   @stack.remove(@stack.size - 1)
 }

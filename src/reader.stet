@@ -6,6 +6,7 @@ import html
 import html/scan
 import ./element { Element }
 import ./fixes { Fix, Repair }
+import ./hiding
 import ./items { Attribute, Item, Tag, as_items, first_seen, last_seen }
 import ./lists
 
@@ -131,7 +132,11 @@ fn with_words_apart(take source: Source, label_edges: Set<Size>) -> Source {
   claim result.items.filter(item => not item.is_space())
     == (old source.items).filter(item => not item.is_space())
 
-  gaps = missing_gaps(source.items, label_edges)
+  var gaps = missing_gaps(source.items, label_edges)
+  if source.items.any(Item.starts_hidden) {
+    gaps.add_all(missing_gaps(hiding.masked(source.items), label_edges))
+  }
+
   if gaps.is_empty() { return source }
 
   var spaced = List<Item>(), lines = List<Int>()
