@@ -146,8 +146,7 @@ pub fn repairs(
     line = lines[at]
     for fault in faults(rules, tag.value, used) {
       match fault {
-        :attribute(name)
-            if tag.targets().first_where(each => each.name == name) is some(target) => {
+        :attribute("name") if tag.element is :a and tag.attribute("name") is some(target) => {
           found.push(Repair { line, fix: :removed_target(target) })
         }
         :attribute(name) => lines_by_name.get_or_insert(name, []).push(line)
