@@ -11,7 +11,7 @@ from urllib.parse import urlsplit
 PHRASES = {"a", "b", "em", "font", "i", "span"}
 VOIDS = {"br", "hr", "img"}
 # What the built-in rules allow, of the attributes that these fragments have.
-ATTRIBUTES = {"alt", "class", "href", "id", "lang", "src", "start", "value"}
+ATTRIBUTES = {"alt", "class", "hidden", "href", "id", "lang", "name", "src", "start", "value"}
 SECONDS_FOR_EACH_STEP = 60
 
 
@@ -95,11 +95,15 @@ def check(name, html, expected_words=None, expected_numbers=None, encoding="utf-
     return saved.attributes
 
 
+def saved_text():
+    with open("page.html", encoding="utf-8") as file:
+        return file.read()
+
+
 def check_clearing(name, html, expected_numbers=None):
     """Presses Ctrl-T first, and returns what's saved."""
     check(name, html, None, expected_numbers, keys=b"\x14")
-    with open("page.html", encoding="utf-8") as file:
-        return file.read()
+    return saved_text()
 
 
 def soup(size):
@@ -161,3 +165,15 @@ assert text.endswith("<p>a<br>\n  b</p>\n")
 text = check_clearing("blanks in a row", "<p>a" + "<b>&nbsp;</b><!---->" * 50_000 + "b")
 assert text.count("&nbsp;") == 1 and "<b>" not in text
 check_clearing("blanks in deep lists", "<ol><li></li><li>x" * 10_000, [2] * 10_000)
+
+check("a long broken table", "<table>" + "<a name=n></a><td>a<td/>b</td></td><p></p></tr>" * 20_000, ["a", "b"] * 20_000)
+assert saved_text().count("<tr>") == 20_000 and saved_text().count("<td>") == 40_000
+check("tables in cells", "<table><tr><td>a" * 60_000)
+assert saved_text().count("<td>") == 1
+check("stray tags in a cell", "<div>" * 50_000 + "<table><td>" + "a</div></th>" * 50_000 + "<td>b")
+assert saved_text().count("<td>") == 2
+check("unclosed tables", "<table><tr><td>a</td></tr><p>b" * 30_000)
+kept = check("empty targets", "".join(f"<a id=a{n}> </a><p id=p{n}><h2>x</h2>" for n in range(25_000)))
+assert len(kept["id"]) == 50_001
+text = check_clearing("hidden phrases", "<p>" + "a<b><br></b>c<em hidden> b </em> " * 30_000 + "c")
+assert text.count("</em> ") == text.count("<br>") == 30_000
