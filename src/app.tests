@@ -407,7 +407,13 @@ fn expect_cells_kept(at: Scene, action: Edit) {
     not is_just_cell and not (at.from <= row and whole.end_of(row) <= at.to)
   })
 
-  after = performed(at, action).editor.document.items
+  app = performed(at, action)
+  after = app.editor.document.items
+  if action is :enter and app.notice?.is_problem == true {
+    expect after == list
+    return
+  }
+
   (found, added) = (
     cell_starts(after).map(cell => copy after[cell]).filter(cell => cell.id() is not none),
     cell_starts(after).filter(cell => after[cell].id() is none),
