@@ -79,13 +79,17 @@ fn Survey.end_of(self, start: Size, limit: Size) -> Size {
 // Returns the first block's tag that shows that a table with no end tag is over, or else `limit`.
 fn Survey.first_block_after_table(self, limit: Size) -> Size {
   has_content = @has_content(@table().last_tag, limit)
-  for at in @table().last_tag + 1..limit {
+  var at = @table().last_tag + 1
+  while at < limit {
     item = @source.items[at]
     if item is :open(tag) | :void(tag) and item.is_block() {
       if has_content or @rules.holds(none, tag.element) { return at }
+      at = @end_of(at, limit)
     } else if @partners[at] is some(start) and start < @table().open[0].start {
       if @rules.holds(item.element(), :table) { return at }
     }
+
+    at += 1
   }
 
   limit

@@ -180,6 +180,14 @@ test "an element isn't reopened for a numbered list once a browser has ended it"
   for site in rule_sets() { expect misplaced(site, written) is none }
 }
 
+test "empty blocks after a table that has no end tag don't change where others end" {
+  written = each(
+    "<table><tr><td>x</td><li><hr><a></li><table><td>x",
+    "<figure><table><tr><hr></figure><table></table><td></figure><li>x",
+  )
+  for site in rule_sets() { expect misplaced(site, written) is none }
+}
+
 // The built-in rules allow an em wherever they allow text.
 test "text that's between an em's tags stays in it, however the others cut across" (seed: u64) {
   var dice = random.new(seed)

@@ -105,12 +105,12 @@ fn Survey.start_table(edit self, at: Size) {
 
 // An outer table that has no end tag doesn't take in the blocks after its last part. A browser ends
 // those by the table's rules, so if there's any text, it's left for the planner to end the table.
+// If there's none, and another table follows, they're cleared away as in any other place.
 fn Survey.end_unclosed_table(edit self, limit: Size) {
   is_outer = @tables.size == 1 and not @table().is_in_contents()
   first = if is_outer { @first_block_after_table(limit) } else { limit }
   is_left_open = first < limit and @has_content(@table().last_tag, limit)
-  would_hold_next = limit < @source.items.size and not @are_blocks_closed(first, limit)
-  end = if would_hold_next and not is_left_open { limit } else { first }
+  end = if is_left_open or limit == @source.items.size { first } else { limit }
   if is_left_open { @has_left_one_open = true }
   @reach(end)
   @close_to(if is_left_open { 1 } else { 0 }, end)
