@@ -47,21 +47,19 @@ fn is_ended_by(start: Item, end: Element) -> Bool {
 fn was_in(source: [Item], blocks: [List<Size>], start: Size, at: Size) -> Bool {
   if blocks[at].has(start) { return true }
   last = source.find_last_where(item => item is :close(name) and is_ended_by(source[start], name))
-  if last is some(end) and start < at < end and is_in_doubt(source, blocks, start, end) {
-    return true
-  }
+  if last is some(end) and start < at < end and is_in_doubt(source, blocks, end) { return true }
 
   ends = ends_as_written(source, blocks)
   if ends.get(start) is some(end) { return start < at < end }
   start < at and not source[start].is_block() and blocks[start].all(block => {
     end = ends.get(block) else return true
-    not (start < end < at) or blocks[at].has(block) or is_in_doubt(source, blocks, block, end)
+    not (start < end < at) or blocks[at].has(block) or is_in_doubt(source, blocks, end)
   })
 }
 
 // After an end tag in a table that a browser ignores, the tags may not pair as they're written.
-fn is_in_doubt(source: [Item], blocks: [List<Size>], start: Size, end: Size) -> Bool {
-  for at in start..=end {
+fn is_in_doubt(source: [Item], blocks: [List<Size>], end: Size) -> Bool {
+  for at in 0..=end {
     is_ignored = source[at] is :close(name) and name.is_block() and blocks.get(at + 1) == blocks[at]
     if is_ignored and (blocks[at] + [at]).any(each => source[each].element() == :table) {
       return true
