@@ -186,6 +186,11 @@ test "empty blocks after a table that has no end tag don't change where others e
   for site in rule_sets() { expect misplaced(site, written) is none }
 }
 
+test "an item's text doesn't join the item before, if a browser ignores its end tag" {
+  written = "<li><ol><li>x</li><a>x<li><table></li><ul>x"
+  for site in rule_sets() { expect misplaced(site, written) is none }
+}
+
 // The built-in rules allow an em wherever they allow text.
 test "text that's between an em's tags stays in it, however the others cut across" (seed: u64) {
   var dice = random.new(seed)
