@@ -311,11 +311,22 @@ fn Planner.end_element(edit self, element: Element) {
     return
   }
 
-  if @waiting.find_last_where(waiting => waiting.origin == origin) is some(index) {
+  if @waiting.find_last_where(waiting => waiting.origin == origin) is some(index)
+      and not @is_item_around_empty_table(index) {
     @give_up_on(@waiting.remove(index))
   }
 
   @leave_out(element)
+}
+
+// A browser ignores this waiting item's end tag, so the text that follows mustn't join the one
+// before.
+fn Planner.is_item_around_empty_table(self, index: Size) -> Bool {
+  item = @waiting[index]
+  item.tag.element is :li
+    and @lists.counted.has(item.origin)
+    and not @lists.has_ended(item.origin, @at)
+    and @waiting[index..].any(each => each.tag.element is :table and not each.was_open)
 }
 
 // A table or a part of one is open at this depth or deeper, and there's more of it to come.
