@@ -48,7 +48,7 @@
 
 **Tables**
 - A table's tags are read as a browser reads them. Missing ones are added, stray ones are removed, and the slash in `<td/>` is ignored, as it is for the table and its other parts.
-- A table that's directly in another ends that one. One that has no end tag doesn't take in the blocks after its last part.
+- A table that's directly in another ends that one. One that has no end tag doesn't take in the blocks after its last part, unless there's no more text.
 - Text or a picture outside any cell gets a cell where it was written. Before the table's first part or after its last, a block that a cell can't hold is moved out of the table instead.
 - Nothing else adds a cell or a row to a table that has cells. An anchor that stands outside any cell and holds no text goes at the start of the next cell, or else at the end of the last, and that's listed. So does any other empty phrase that has attributes. A paste between cells that has no text, picture or cell goes there too.
 - A block with no text or picture that stands outside any cell is removed. An `<hr>`, or a block that has an `id`, is moved out of the table instead. An item that has an `id` or a number goes where an anchor does.

@@ -165,6 +165,11 @@ test "an end tag that a browser ignores doesn't end a numbered list" {
     == `<ol><li>a</li></ol><table><tr><td>x</td></tr></table><ol start="2"><li>b</li></ol>`
 }
 
+test "nor does one after the last cell of a table that has no end tag" {
+  html = "<ol><li>a<ol start=5><li>b<table><tr><td>c</tr><hr></ol><li title=t></li>"
+  expect browser.show(reader.read(saved(html)).items).items.last()?.number == 6
+}
+
 // Each of these has a place for both kinds of list, and cuts them for its own reasons.
 fn sites() -> List<Rules> {
   written = [

@@ -78,18 +78,12 @@ fn Survey.end_of(self, start: Size, limit: Size) -> Size {
 
 // Returns the first block's tag that shows that a table with no end tag is over, or else `limit`.
 fn Survey.first_block_after_table(self, limit: Size) -> Size {
-  has_content = @has_content(@table().last_tag, limit)
-  var at = @table().last_tag + 1
-  while at < limit {
+  for at in @table().last_tag + 1..limit {
     item = @source.items[at]
-    if item is :open(tag) | :void(tag) and item.is_block() {
-      if has_content or @rules.holds(none, tag.element) { return at }
-      at = @end_of(at, limit)
-    } else if @partners[at] is some(start) and start < @table().open[0].start {
-      if @rules.holds(item.element(), :table) { return at }
-    }
-
-    at += 1
+    is_outer_end = @partners[at] is some(start)
+      and start < @table().open[0].start
+      and @rules.holds(item.element(), :table)
+    if item.is_block() and (item is not :close(_) or is_outer_end) { return at }
   }
 
   limit
@@ -103,10 +97,9 @@ fn Survey.clear_block(edit self, start: Size, end: Size, next: Size) {
     :open(tag) | :void(tag) = @source.items[at] else continue
     element = tag.element
 
-    // An item is kept as an anchor is, if it has an id or counts in a list around the table.
-    is_counted = @outline.counted.has(at) and (@outline.owners.get(at) else at) < start
-    is_kept_item = @block_at(at) == :li and (is_counted or tag.has("id"))
-    if is_kept_item or @is_anchor(at, end) {
+    if @block_at(at) == :li and (tag.has("id") or @counts_outside(at)) {
+      @keep_item(at, next)
+    } else if @is_anchor(at, end) {
       @keep_for_cell(at, next)
     } else if @block_at(at) is not none and (element is :hr or tag.has("id")) {
       for added in @take_out(at, next) { @splices.add_before(outside, added.item, added.line) }
@@ -116,6 +109,21 @@ fn Survey.clear_block(edit self, start: Size, end: Size, next: Size) {
       @note(at, :removed_empty(element))
     }
   }
+}
+
+fn Survey.counts_outside(self, item: Size) -> Bool {
+  @outline.counted.has(item) and @outline.owners[item] < @table().open[0].start
+}
+
+// An item is kept as an anchor is. If it's from a list in the table, it mustn't join an outer one.
+fn Survey.keep_item(edit self, item: Size, limit: Size) {
+  list = @outline.owners.get(item) else return @keep_for_cell(item, limit)
+  if list < @table().open[0].start { return @keep_for_cell(item, limit) }
+
+  (tag, line) = (tag_at(@source.items, list).without_id(), @line(list))
+  @table().anchors.push(Added { item: items.start(copy tag), line })
+  @keep_for_cell(item, limit)
+  @table().anchors.push(Added { item: :close(tag.element), line })
 }
 
 fn Survey.is_unclosed(self, at: Size) -> Bool {

@@ -57,9 +57,18 @@ fn was_in(source: [Item], blocks: [List<Size>], start: Size, at: Size) -> Bool {
   })
 }
 
-// After an end tag in a table that a browser ignores, the tags may not pair as they're written.
+// After an end tag in a table that a browser ignores, or a table that ends another, the tags may
+// not pair as they're written.
 fn is_in_doubt(source: [Item], blocks: [List<Size>], end: Size) -> Bool {
   for at in 0..=end {
+    starts_table = source[at] is :open(tag) and tag.element is :table
+    if starts_table
+        and blocks[at].any(
+          each => source[each].element() == :table and not blocks[at + 1].has(each)
+        ) {
+      return true
+    }
+
     is_ignored = source[at] is :close(name) and name.is_block() and blocks.get(at + 1) == blocks[at]
     if is_ignored and (blocks[at] + [at]).any(each => source[each].element() == :table) {
       return true

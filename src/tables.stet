@@ -103,14 +103,13 @@ fn Survey.start_table(edit self, at: Size) {
   @tables.push(Table { open: [Part { element: :table, start: at }], last_tag: at })
 }
 
-// An outer table that has no end tag doesn't take in the blocks after its last part. A browser ends
-// those by the table's rules, so if there's any text, it's left for the planner to end the table.
-// If there's none, and another table follows, they're cleared away as in any other place.
+// If text follows the last part of an outer table that has no end tag, the table doesn't take in
+// the blocks there. A browser ends those by the table's rules, so the planner has to end the table.
 fn Survey.end_unclosed_table(edit self, limit: Size) {
   is_outer = @tables.size == 1 and not @table().is_in_contents()
-  first = if is_outer { @first_block_after_table(limit) } else { limit }
-  is_left_open = first < limit and @has_content(@table().last_tag, limit)
-  end = if is_left_open or limit == @source.items.size { first } else { limit }
+  has_content = @has_content(@table().last_tag, limit)
+  end = if is_outer and has_content { @first_block_after_table(limit) } else { limit }
+  is_left_open = end < limit
   if is_left_open { @has_left_one_open = true }
   @reach(end)
   @close_to(if is_left_open { 1 } else { 0 }, end)

@@ -51,6 +51,14 @@ test "an item in a cell keeps its number, and the cell stays whole" {
       + `</li><li value="4">e</li></ol>`
 }
 
+test "an empty list between cells doesn't change the numbers of a list around the table" {
+  inner =
+    each("<ol><li></li></ol>", "<ol><li id=x></li></ol>", "<ol><li><ol></li><li></li></ol></ol>")
+  written = "<ol><li>a<table><tr><td>b</td>{inner}<td>c</table><li>d</ol>"
+  expect saved(written).ends_with(`<ol start="2"><li>d</li></ol>`)
+  expect saved(written.replace(inner, "<li></li>")).ends_with(`<ol start="3"><li>d</li></ol>`)
+}
+
 test "text outside any cell gets one" {
   expect saved("<table><tr><td>Law</td>8000</td></tr></table>")
     == "<table><tr><td>Law</td><td>8000</td></tr></table>"
