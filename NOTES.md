@@ -1,9 +1,5 @@
 # Notes
 
-## Open questions
-- An empty row or definition stays without its end tag. An empty `<dt>` or `<li>` that has none still goes, so the definition after such a term comes under the term before. Should an empty term stay too?
-- Ctrl-X over several cells now leaves them empty, and Ctrl-V straight after puts all their text in the first. Should it fill each again?
-
 ## Rules that must always hold
 1. After opening, and after every edit, my tags are balanced and nested as the site's rules allow.
 2. Repairing or unwrapping never loses or reorders my words, and never runs two together or cuts one in half.
@@ -29,63 +25,58 @@
 
 ## Other rules
 **Repairs**
-- White space, a block's tag, `<br>` and `<img>` keep words apart. Where such a tag is removed, a space or a new paragraph takes its place.
+- White space, a block's tag, `<br>`, `<img>` and a `text` tag inside an `svg` keep words apart. Where such a tag is removed, a space or a new paragraph takes its place.
 - Where two words of the HTML that's read meet at a tag of `button`, `canvas`, `iframe`, `video`, `audio` or `object`, a space goes just inside that tag. A browser doesn't show it, and it keeps them apart if the tag is removed.
-- Inside an `svg`, a `text` tag keeps words apart. No other unknown tag does.
-- An element that isn't allowed loses its tags and attributes, but not its text, even if it was marked `hidden`.
 - Markup inside `textarea`, `xmp` or `plaintext` is text, as in a browser, unless a `textarea` or an `xmp` has no end tag. `xmp`, `plaintext` and `listing` become `pre`.
 - `script`, `style`, `title` and `template` are removed with their contents, and doctypes are removed. Word's comments, which start with exactly `[if ` or `[endif]`, are removed first, so an element that held nothing else counts as empty. Its `<![if …]>` has no dashes, and is removed as a doctype is. Other comments are kept, and can be deleted but not edited.
 - If one of those four has no end tag, what follows it is kept. That goes too for a `style`, a `title` or a `script` with a `src`, if another starts before it ends. An unclosed script that has code of its own ends with the next script, as in a browser.
 - An unfinished tag or comment, a tag that has an `=` with no name before it, or something like `</ b>` or `<ann@example.edu>`, is kept as text. An unclosed quote is closed at the next `>`, but if another tag starts before that, its tag is unfinished.
-- A quote counts as unclosed if the next one is inside a later tag or comment, or comes after the element's own end tag, or comes after a `>` and isn't followed by a space or the tag's end. Otherwise all that's between them is the value, as in a browser, and a `>` there gets no warning.
+- A quote counts as unclosed if the next one is inside a later tag or comment, or comes after the element's own end tag, or comes after a `>` and isn't followed by a space or the tag's end. Otherwise all that's between them is the value, as in a browser.
 - `<a/>` is an empty link, unless the `</a>` that it would have without its slash would otherwise be stray. Then the slash is ignored, and that's listed. Of several that could have that `</a>`, the nearest does. A link that was left open in an earlier block doesn't take it, but one that starts and ends in the same block keeps its end tag, whatever blocks it holds.
 - A phrase such as `<b>` that's never closed ends with its block. One that overlaps others is closed and reopened.
-- A block that's never closed ends no later than it does in a browser. If it's still empty when another block displaces it, it's removed, unless it has an `id`, or is a cell, a row, or a definition that the next term or definition ends.
+- A block that's never closed ends no later than it does in a browser. If it's still empty when another block displaces it, it's removed, unless it's a link target, a cell, a row, or a definition that the next term or definition ends.
 - A block that doesn't belong is moved out of a paragraph or a list, but in a table cell it loses its tags instead.
-- Nesting has no limit.
-- A file that isn't all UTF-8 is read wholly as Windows-1252, unless it starts with UTF-8's byte order mark, or its UTF-8 characters beyond ASCII outnumber its stray bytes. Then only the stray bytes are. The listed repair says which.
+- A file is mostly UTF-8 if its UTF-8 characters beyond ASCII outnumber its stray bytes. In such a file, or one that starts with UTF-8's byte order mark, only the stray bytes are read as Windows-1252.
 - A file that has a zero byte is refused.
 
 **Tables**
 - A table's tags are read as a browser reads them. Missing ones are added, stray ones are removed, and the slash in `<td/>` is ignored, as it is for the table and its other parts.
 - A table that's directly in another ends that one. One that has no end tag doesn't take in the blocks after its last part, unless there's no more text.
-- Text or a picture outside any cell gets a cell where it was written. Before the table's first part or after its last, a block that a cell can't hold is moved out of the table instead.
-- Nothing else adds a cell or a row to a table that has cells. An anchor that stands outside any cell and holds no text goes at the start of the next cell, or else at the end of the last, and that's listed. So does any other empty phrase that has attributes. A paste between cells that has no text, picture or cell goes there too.
-- A block with no text or picture that stands outside any cell is removed. An `<hr>`, or a block that has an `id`, is moved out of the table instead. An item that has an `id` or a number goes where an anchor does.
+- Before a table's first part or after its last, a block that a cell can't hold is moved out of the table, and gets no cell.
+- Only loose text or a loose picture adds a cell or a row to a table that has cells. If a phrase that has attributes, or an item that has an `id` or a number, stands outside any cell and holds no text, it goes at the start of the next cell, or else at the end of the last, and that's listed. A paste between cells that has no text, picture or cell goes there too.
+- Any other block with no text or picture that stands outside any cell is removed. An `<hr>`, or a block that has an `id`, is moved out of the table instead.
 - Where the rules allow only one kind of cell, the other kind is changed to it.
 - Where a stray `</tbody>`, or a part that's removed, ended a `rowspan`, the rows after it get a `tbody`.
 - Rows and cells that have no table are paired as they're written, unless they're pasted in one.
 
 **Blank elements**
-- Ctrl-T removes them from the whole fragment, with all that they hold. Only `p`, `h1` to `h6`, `ul`, `ol`, `li`, `blockquote`, `b`, `i`, `strong`, `em`, `sub`, `sup` and `span` can be blank.
-- One is blank if it holds nothing but white space, no-break spaces, `<br>` and other blank elements. Other spaces, such as an em space, are text. Nothing that has an `id`, holds one or is inside a `pre` is blank.
+- Only `p`, `h1` to `h6`, `ul`, `ol`, `li`, `blockquote`, `b`, `i`, `strong`, `em`, `sub`, `sup` and `span` can be blank.
+- One is blank if it holds nothing but white space, no-break spaces, `<br>` and other blank elements, and all that it holds goes with it. Other spaces, such as an em space, are text. Nothing that has an `id`, holds one or is inside a `pre` is blank.
 - Where blank elements were all that put two words or pictures on separate lines, one `<br>` is left in their place, or a space if the rules allow none there.
 - Otherwise, where they were all that kept two words apart, one space is left in their place. If only their no-break spaces stood between the words, one of those is left.
 - A line break that's hidden puts nothing on separate lines, so it's never left as a `<br>`.
-- The items that stay in a numbered list keep their numbers, by a `start` or else a `value`.
 - The notice counts the elements that went, with those inside others but not `<br>`, and says if numbers had to be set. Ctrl-O lists the same as one repair, even after it's undone. If none went, the notice says so, and there's nothing new to list, undo or save.
 - The caret stays at its place in the text, or is left where its element stood. Nothing stays selected, even if none went.
 
 **Attributes**
 - An attribute that isn't allowed, or whose address isn't, is removed, and its element stays. Classes go singly. An empty `class` goes too, unless any class is allowed.
-- Of the elements that keep their tags and share an `id`, the first in the repaired text keeps it.
-- Each `id`, `href`, `src` or `cite` that's removed is listed with its value, whatever the reason. The rest have one entry for each name, and one for Word's comments, with a count and the first line.
+- Each `href`, `src` or `cite` that's removed from an element that stays is listed with its value, whatever the reason. Link targets aside, the rest have one entry for each name, and one for Word's comments, with a count and the first line.
 - Each class that's removed counts as one. An element that a repair splits is counted once, and one that loses its tags isn't counted.
-- An empty value counts as given, and an `a` with a `name` or an `id` needs no `href`.
+- For an attribute that's required, an empty value counts as given.
 - Enter on an attribute's warning puts the caret where Ctrl-A edits the element. For one like `<hr>`, that means selecting it.
 - The attribute form refuses the first attribute, class or address that isn't allowed, or `id` that another element has, and stays open. It accepts a tag that lacks a required attribute.
 
 **Link targets**
-- A target is an `id`, or an `a`'s `name`. A repair doesn't remove a phrase or a block that has one for being empty, or holding only white space.
-- Any other target that a repair removes is listed with its value, even if another element has the same. So is one that's lost when a paste is fitted to the caret.
-- When Backspace or Delete joins two blocks, the result has the first `id` of the two. Removing an empty block counts as joining it to the block that the key moves toward, if that's beside it.
-- Enter and then Backspace at the start of a block leave it as it was, with an item's `value`.
-- The notice names any target that a join, unwrapping, Enter, Backspace or Delete drops, unless its whole element was selected and deleted.
+- A link target is an `id`, or an `a`'s `name`. A repair doesn't remove a phrase or a block that has one for being empty, or holding only white space.
+- Where several elements would have one `id`, the first has it. That's the first part of an element that's split, or the first in the repaired text of those that keep their tags. An `id` that's already in the fragment isn't pasted again.
+- When Backspace or Delete joins two blocks, the result has the first `id` of the two. Removing an empty block counts as joining it to the block that the key moves toward, if that's beside it. Enter and then Backspace at the start of a block leave it as it was, with an item's `value`.
+- Where a paste replaces an empty block that has an `id`, the first pasted block that keeps its tags takes it. If that has its own, the empty block stays before it. Of several empty blocks inside one another, the innermost with an `id` passes it on. Any other element that has an `id` stays, unless its start tag was selected.
+- Each target that a repair, cleaning or either kind of paste removes is listed with its value, even if another element has the same. The notice names any that a join, unwrapping, Enter, Backspace or Delete drops, unless its whole element was selected and deleted.
 
 **Lists**
-- An item's number is the one that a browser shows, counting `start`, `reversed` and `value` and leaving out `hidden` items. Styles aren't looked at.
-- Where a list is closed and reopened, a part gets a `start` if its numbers would otherwise change. An item gets a `value` only where a `start` can't do that. Both are listed as repairs.
-- Where the rules have no place for an `ol`, it loses its tags and so its numbers. The listed repair is the only warning.
+- An item's number is the one that a browser shows, counting `start`, `reversed` and `value` and leaving out `hidden` items.
+- Where cutting a list, or Ctrl-T, would change an item's number, its part of the list gets a `start`. An item gets a `value` only where a `start` can't do that. Both are listed as repairs.
+- Where the rules have no place for an `ol`, it loses its tags and so its numbers.
 - Both halves of an item that a repair or a paste cuts show its number, and an item whose contents are all moved out is still counted.
 - When Enter or Ctrl-K splits an item, only the first part keeps its `value`.
 - Content that stands directly in a list of either kind joins the item before it, if the rules allow it there and that item isn't hidden. That's listed as a repair. A `<br>` between items is removed.
@@ -108,19 +99,15 @@
 - It's refused if a phrase, `p` or `pre` may hold a block, if `textarea` may hold any element, if a phrase or its parent may not hold text, or if neither `top` nor a block in it may.
 
 **Editing**
-- Typing where text isn't allowed adds the paragraph, item or cell that it needs.
 - Backspace and Delete refuse to remove a phrase's tags if a line break or a picture in it can't stay without them, as in `pre`. Ctrl-U still unwraps it.
 - They step over an empty cell's tags, as they do a full one's.
 - They don't join a `pre` to another kind of block before it if it has line breaks, tabs, or spaces in a row or at an end. The caret steps over the tag instead.
-- Deleting, cutting, or typing or pasting over a selection empties the cells that it covers, and they keep their attributes. If the selection starts between cells, the caret goes in the first that's emptied.
+- Cutting, typing or pasting over a selection empties the cells that it covers, as deleting does, and they keep their attributes. If the selection starts between cells, the caret goes in the first that's emptied.
 - An element that its text needs, such as a top-level `<p>`, an `<li>` or either kind of cell, can't be unwrapped. Unwrapping a list or a table makes paragraphs.
 - A block can only be renamed to a block, and a phrase to a phrase. It keeps only the attributes that apply to any element, such as `hidden`, a cell's spans, and `headers` between the two kinds of cell, and of those only what the new name may have. The notice names what went.
 - A paragraph that's made a list item loses what an item may not have, with the same notice.
-- When an element is split, only the first part keeps its `id`. An `id` that's in use isn't pasted again, and that's listed, for Ctrl-V too.
-- Where a paste replaces an empty block that has an `id`, the first pasted block that keeps its tags takes it. If that has its own, the empty block stays before it. Of several empty blocks inside one another, the innermost with an `id` passes it on. Any other element that has an `id` stays, even if it's empty.
-- An `id` is selected if its element's start tag is.
 - Enter at the end of a heading starts a paragraph, in an empty last item leaves the list, and in a cell or a caption adds `<br>`. Directly in a figure, with no word at the caret, it starts a caption. It never splits a figure or starts a second caption, but adds `<br>`, or is refused if the rules allow none there.
-- A paste from the terminal is HTML only if it starts with a tag, a comment or a doctype, white space aside, or holds an HTML end tag, `<br>`, `<hr>` or `<img>`. Even then, it's plain text in `pre` or `code`, or if it has no comment and all its tags are unknown or would be removed with their contents.
+- A paste from the terminal that starts with a doctype, or with white space and then markup, counts as starting with a tag. One that looks like HTML is still plain text in `pre` or `code`, or if it has no comment and all its tags are unknown or would be removed with their contents.
 - In plain text, a blank line starts a new paragraph. White space or a `<br>` at either end of any paste keeps it apart from the text there.
 - An item, a row or a cell that's pasted from the terminal only gets a list or a table of its own if the caret isn't in one that may hold it.
 - A selection brings the elements that it holds or cuts, but not those that it's wholly inside. Where a pasted block is joined to half of the block at the caret, that half keeps its attributes, apart from how a list is counted.
@@ -129,5 +116,4 @@
 
 **Saving**
 - The file is UTF-8, with a line for each block and two spaces for each level of indent. White space is collapsed outside `pre`. Empty elements are kept.
-- A warning doesn't stop a save.
 - If a signal or a closed terminal ends the editor, nobody can be asked. Unsaved text is printed to standard output, with control characters as references, and is lost if that has gone too.
