@@ -2,17 +2,12 @@
 import random
 import ./browser
 import ./helpers {
-  Jumble, Scene, app_at, generated_scenes, ids, spelled, letters, one_line, rule_sets, scene,
+  Jumble, Scene, app_at, generated_scenes, ids, letters, one_line, performed, rule_sets, scene,
+  spelled,
 }
 import ./items { Item, as_items }
 import ./oracle
 import ./writer
-
-fn performed(at: Scene, action: Edit) -> App {
-  var app = app_at(at)
-  app.perform(action)
-  app
-}
 
 fn App.html(self) -> Text { one_line(@editor.document.items) }
 

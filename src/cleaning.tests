@@ -1,7 +1,7 @@
 import random
 import ./browser
 import ./document
-import ./helpers { Jumble, jumble, one_line, rule_sets }
+import ./helpers { Jumble, Outcome, jumble, opened, rule_sets }
 import ./oracle
 import ./reader
 import ./repair
@@ -9,82 +9,85 @@ import ./tables
 import ./word_comments
 import ./writer
 
-// Returns what would be saved, and the list of repairs.
-fn opened(html: Str, site: Rules = rules.built_in()) -> (Text, List<Text>) {
-  (whole, listed) = document.open(site, reader.read(html))
-  (one_line(whole.items), listed.map(each => "{each.line} {each.fix.message()}"))
-}
+fn with_repairs(outcome: Outcome) -> (Text, List<Text>) { (outcome.saved, outcome.repairs) }
 
 test "what isn't allowed is removed, and listed once for each name" {
-  expect opened("<p lang=fr>\n<b style=a dir=rtl onclick=b lang=en>x</b></p>\n<hr style=c>")
+  expect with_repairs(
+    opened("<p lang=fr>\n<b style=a dir=rtl onclick=b lang=en>x</b></p>\n<hr style=c>")
+  )
     == (
       `<p lang="fr"><b dir="rtl" lang="en">x</b></p><hr>`,
       [
-        "2 Removed 2 style attributes that the rules don't allow",
-        "2 Removed 1 onclick attribute that the rules don't allow",
+        "Line 2: Removed 2 style attributes that the rules don't allow",
+        "Line 2: Removed 1 onclick attribute that the rules don't allow",
       ],
     )
 }
 
 test "text from Word is cleaned, and then opens with nothing to repair" {
-  (saved, listed) = opened(
-    `<p class="MsoNormal lead" style="margin:0" lang="fr"><!--[if !supportLists]-->1. <!--[endif]-->`
-      + `Un<!-- check --></p><p class="Lead" style="color:red">Two</p>`
+  (saved, listed) = with_repairs(
+    opened(
+      `<p class="MsoNormal lead" style="margin:0" lang="fr"><!--[if !supportLists]-->1. <!--[endif]-->`
+        + `Un<!-- check --></p><p class="Lead" style="color:red">Two</p>`
+    )
   )
   expect saved == `<p class="lead" lang="fr">1. Un<!-- check --></p><p>Two</p>`
   expect listed == [
-    "1 Removed 2 of Word's comments",
-    "1 Removed 2 class names that the rules don't allow",
-    "1 Removed 2 style attributes that the rules don't allow",
+    "Line 1: Removed 2 of Word's comments",
+    "Line 1: Removed 2 class names that the rules don't allow",
+    "Line 1: Removed 2 style attributes that the rules don't allow",
   ]
-  expect opened(saved) == (saved, [])
-  expect opened("a<!--[endif]-->b", rules.parse("top: text")).0 == "ab"
+  expect with_repairs(opened(saved)) == (saved, [])
+  expect opened("a<!--[endif]-->b", rules.parse("top: text")).saved == "ab"
 }
 
 test "an element that held only Word's comments is repaired as an empty one is" {
-  expect opened("<a name=n><!--[endif]--></a>").0 == `<p><a name="n"></a></p>`
-  expect opened("<em onclick=x><!--[endif]--></em>").0 == opened("<em onclick=x></em>").0
+  expect opened("<a name=n><!--[endif]--></a>").saved == `<p><a name="n"></a></p>`
+  expect opened("<em onclick=x><!--[endif]--></em>").saved == opened("<em onclick=x></em>").saved
 }
 
 test "classes go singly, and those that are allowed stay as they're written" {
-  expect opened("<p class='note x\tLead lead'></p><p class=''></p><p class=' lead  note'></p>")
+  expect with_repairs(
+    opened("<p class='note x\tLead lead'></p><p class=''></p><p class=' lead  note'></p>")
+  )
     == (
       `<p class="note lead"></p><p></p><p class=" lead  note"></p>`,
-      ["1 Removed 3 class names that the rules don't allow"],
+      ["Line 1: Removed 3 class names that the rules don't allow"],
     )
 }
 
 test "each address that's removed is listed with its value" {
   others = `<a href="fees?at=9:30">b</a> <a href="TEL:123">c</a><a name="top"></a></p>`
-  expect opened(`<p><a href=" Java&#9;Script:go()" onclick="x()">a</a> ` + others)
+  expect with_repairs(opened(`<p><a href=" Java&#9;Script:go()" onclick="x()">a</a> ` + others))
     == (
       "<p><a>a</a> {others}",
       [
-        "1 Removed href=\" Java\tScript:go()\", which isn't allowed",
-        "1 Removed 1 onclick attribute that the rules don't allow",
+        "Line 1: Removed href=\" Java\tScript:go()\", which isn't allowed",
+        "Line 1: Removed 1 onclick attribute that the rules don't allow",
       ],
     )
-  expect opened("<p cite=/x></p>").1 == [`1 Removed cite="/x", which isn't allowed`]
+  expect opened("<p cite=/x></p>").repairs == [`Line 1: Removed cite="/x", which isn't allowed`]
 }
 
 test "of the elements that keep their tags, the first keeps an id, under any rules" {
   site = each(rules.built_in(), rules.parse("top: p h2\np h2: text"))
-  expect opened("<div id=s><h2 id=s>A</h2></div>\n<p id=s>B</p>", site)
+  expect with_repairs(opened("<div id=s><h2 id=s>A</h2></div>\n<p id=s>B</p>", site))
     == (
       `<h2 id="s">A</h2><p>B</p>`,
       [
-        "1 Removed <div>, which isn't allowed there, and kept any text",
-        `1 Removed id="s", which a link may lead to`,
-        `2 Removed id="s", which another element has`,
+        "Line 1: Removed <div>, which isn't allowed there, and kept any text",
+        `Line 1: Removed id="s", which a link may lead to`,
+        `Line 2: Removed id="s", which another element has`,
       ],
     )
-  expect opened("<br id=s><p id=s>a</p><p id=S>b</p>", site).0 == `<p id="s">a</p><p id="S">b</p>`
+  expect opened("<br id=s><p id=s>a</p><p id=S>b</p>", site).saved
+    == `<p id="s">a</p><p id="S">b</p>`
 }
 
 test "an element that's split is counted once, and one that loses its tags isn't counted" {
-  listed = opened("<font style=a face=b>\n<b style=c id=s>\n<p>x</p><p>y</p></b></font>").1
+  listed = opened("<font style=a face=b>\n<b style=c id=s>\n<p>x</p><p>y</p></b></font>").repairs
   expect listed.filter(entry => not entry.contains("<"))
-    == ["2 Removed 1 style attribute that the rules don't allow"]
+    == ["Line 2: Removed 1 style attribute that the rules don't allow"]
 }
 
 test "both parts of a list keep their numbers, and their class unless the rules have an @ line" {
@@ -92,8 +95,8 @@ test "both parts of a list keep their numbers, and their class unless the rules 
   file = `<ol type="a" class="x" start="5"><li>a</li><h2>H</h2><li>b</li></ol><p class="x y">c</p>`
   saved = `<ol type="a"% start="5"><li>a</li></ol><h2>H</h2>`
     + `<ol type="a"% start="6"><li>b</li></ol><p class="x y">c</p>`
-  expect opened(file, rules.parse("{nesting}@p: class")).0 == saved.replace("%", "")
-  expect opened(file, rules.parse(nesting)).0 == saved.replace("%", ` class="x"`)
+  expect opened(file, rules.parse("{nesting}@p: class")).saved == saved.replace("%", "")
+  expect opened(file, rules.parse(nesting)).saved == saved.replace("%", ` class="x"`)
 }
 
 const any_attributes: List<Text> = [

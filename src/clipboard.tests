@@ -9,7 +9,8 @@ fn clip_of(html: Str) -> Clip {
   copy_range(at.document, at.from, at.to)
 }
 
-fn pasted(source: Str, target: Str) -> Text {
+// Copies the selection of `source`, and pastes it at the caret of `target`.
+fn copied_to(source: Str, target: Str) -> Text {
   at = scene(target)
   marked(paste(at.document, at.from, clip_of(source)))
 }
@@ -21,70 +22,71 @@ test "a copy is balanced" {
 }
 
 test "part of a phrase is pasted as a whole one" {
-  expect pasted("<p><em>a|b</em>c|</p>", "<p>x|y</p>") == "<p>x<em>b</em>c|y</p>"
-  expect pasted("<p><em>a|b</em>c|</p>", "<p><em>x|y</em></p>") == "<p><em>xb</em>c|<em>y</em></p>"
+  expect copied_to("<p><em>a|b</em>c|</p>", "<p>x|y</p>") == "<p>x<em>b</em>c|y</p>"
+  expect copied_to("<p><em>a|b</em>c|</p>", "<p><em>x|y</em></p>")
+    == "<p><em>xb</em>c|<em>y</em></p>"
 }
 
 test "parts of paragraphs carry on the paragraph that they're pasted in" {
   source = "<p>a|b</p><p>c|d</p>"
-  expect pasted(source, "<p>x|y</p>") == "<p>xb</p><p>c|y</p>"
-  expect pasted(source, "<p>w</p><p>|</p><p>z</p>") == "<p>w</p><p>b</p><p>c</p>|<p>z</p>"
-  expect pasted(source, "<h2><b>x|y</b></h2>")
+  expect copied_to(source, "<p>x|y</p>") == "<p>xb</p><p>c|y</p>"
+  expect copied_to(source, "<p>w</p><p>|</p><p>z</p>") == "<p>w</p><p>b</p><p>c</p>|<p>z</p>"
+  expect copied_to(source, "<h2><b>x|y</b></h2>")
     == "<h2><b>x</b></h2><p><b>b</b></p><p><b>c</b></p>|<h2><b>y</b></h2>"
 }
 
 test "list items bring their list if they need one" {
   source = "<ol><li>a|b</li><li>c|d</li></ol>"
-  expect pasted(source, "<p>x|y</p>") == "<p>x</p><ol><li>b</li><li>c</li></ol>|<p>y</p>"
-  expect pasted(source, "<ul><li>x|y</li></ul>") == "<ul><li>xb</li><li>c|y</li></ul>"
+  expect copied_to(source, "<p>x|y</p>") == "<p>x</p><ol><li>b</li><li>c</li></ol>|<p>y</p>"
+  expect copied_to(source, "<ul><li>x|y</li></ul>") == "<ul><li>xb</li><li>c|y</li></ul>"
 }
 
 test "a picture and its caption bring their figure" {
-  expect pasted("<figure>|<img><figcaption>a</figcaption>|</figure>", "<p>x|y</p>")
+  expect copied_to("<figure>|<img><figcaption>a</figcaption>|</figure>", "<p>x|y</p>")
     == "<p>x</p><figure><img><figcaption>a</figcaption></figure>|<p>y</p>"
-  expect pasted("<figure>|<img>|</figure>", "<p>x|y</p>") == "<p>x<img>|y</p>"
+  expect copied_to("<figure>|<img>|</figure>", "<p>x|y</p>") == "<p>x<img>|y</p>"
 }
 
 test "a numbered list that a paste splits goes on counting" {
   target = "<ol start=4><li>x|y</li><li>z</li></ol>"
-  expect pasted("<ol><li>a|b</li></ol><h2>c|d</h2>", target)
+  expect copied_to("<ol><li>a|b</li></ol><h2>c|d</h2>", target)
     == "<ol start=4><li>xb</li></ol><h2>c</h2>|<ol start=4><li>y</li><li>z</li></ol>"
-  expect pasted("<ol><li>a|b</li><li>c</li></ol><h2>d|e</h2>", target)
+  expect copied_to("<ol><li>a|b</li><li>c</li></ol><h2>d|e</h2>", target)
     == "<ol start=4><li>xb</li><li>c</li></ol><h2>d</h2>|<ol start=6><li>y</li><li>z</li></ol>"
 }
 
 test "an item that's pasted inside another is counted like any other" {
-  expect pasted("<ol>|<li>b</li>|</ol>", "<ol><li>x|y</li><li>z</li></ol>")
+  expect copied_to("<ol>|<li>b</li>|</ol>", "<ol><li>x|y</li><li>z</li></ol>")
     == "<ol><li>x</li><li>b</li>|<li>y</li><li>z</li></ol>"
 }
 
 test "what the rules ban at the caret is moved out, or loses its tags" {
-  expect pasted("<p>|<a href=1>b</a>|</p>", "<p><a href=2>x|y</a></p>")
+  expect copied_to("<p>|<a href=1>b</a>|</p>", "<p><a href=2>x|y</a></p>")
     == "<p><a href=2>x</a><a href=1>b</a>|<a href=2>y</a></p>"
-  expect pasted("<p>|<b>b</b>|</p>", "<pre>x|y</pre>") == "<pre>xb|y</pre>"
+  expect copied_to("<p>|<b>b</b>|</p>", "<pre>x|y</pre>") == "<pre>xb|y</pre>"
 }
 
 test "an id that's in use isn't pasted again" {
-  expect pasted("|<hr id=a><hr id=b>|", "<hr id=a>|") == "<hr id=a><hr><hr id=b>|"
+  expect copied_to("|<hr id=a><hr id=b>|", "<hr id=a>|") == "<hr id=a><hr><hr id=b>|"
 }
 
 test "the text after the caret keeps its block's attributes" {
-  expect pasted("<p>a|b</p><p hidden>c|d</p>", "<p>x|y</p>") == "<p>xb</p><p>c|y</p>"
-  expect pasted("<p>a|b</p><p id=c>c|d</p>", "<p id=y lang=fr>|y</p>")
+  expect copied_to("<p>a|b</p><p hidden>c|d</p>", "<p>x|y</p>") == "<p>xb</p><p>c|y</p>"
+  expect copied_to("<p>a|b</p><p id=c>c|d</p>", "<p id=y lang=fr>|y</p>")
     == "<p>b</p><p id=y lang=fr>c|y</p>"
 }
 
 test "a list or an item that's joined to a pasted one counts on from it" {
-  expect pasted("<ol><li>a|b</li><li>c|d</li></ol>", "<ol><li value=5>x|y</li></ol>")
+  expect copied_to("<ol><li>a|b</li><li>c|d</li></ol>", "<ol><li value=5>x|y</li></ol>")
     == "<ol><li value=5>xb</li><li>c|y</li></ol>"
-  expect pasted(
+  expect copied_to(
     "<ol><li>a|b</li></ol><ol start=7><li>c|d</li></ol>",
     "<ol type=a start=3><li>x|y</li></ol>",
   ) == "<ol type=a start=3><li>xb</li></ol><ol type=a start=7><li>c|y</li></ol>"
 }
 
 test "an empty block keeps its attributes when a paste carries it on" {
-  expect pasted("<p>a|b</p><p>c|d</p>", "<p id=x>|</p>") == "<p id=x>b</p><p>c</p>|"
+  expect copied_to("<p>a|b</p><p>c|d</p>", "<p id=x>|</p>") == "<p id=x>b</p><p>c</p>|"
 }
 
 test "cutting and pasting in the same place changes nothing" {
@@ -170,9 +172,9 @@ test "a paste runs no words together, and only cuts one where it brings a block"
 }
 
 test "words stay apart where a paste takes the place of a paragraph's tag" {
-  expect pasted("<ul><li>a|b</li><li>c|d</li></ul>", "<ul><li>w<p>|y</p></li></ul>")
+  expect copied_to("<ul><li>a|b</li><li>c|d</li></ul>", "<ul><li>w<p>|y</p></li></ul>")
     == "<ul><li>w b</li><li>c|<p>y</p></li></ul>"
-  expect pasted("<ul><li><p>a|b</p>c|d</li></ul>", "<ul><li><p>x|</p>z</li></ul>")
+  expect copied_to("<ul><li><p>a|b</p>c|d</li></ul>", "<ul><li><p>x|</p>z</li></ul>")
     == "<ul><li><p>xb</p>c| z</li></ul>"
 }
 

@@ -4,15 +4,11 @@ import html
 import random
 import ./document
 import ./element { Element }
-import ./helpers { Jumble, jumble, one_line, rule_sets, spelled }
+import ./helpers { Jumble, jumble, one_line, opened, rule_sets, spelled }
 import ./oracle
 import ./reader
 import ./rules { Rules }
 import ./writer
-
-fn saved(site: Rules, file: [u8]) -> Text {
-  writer.write(document.open(site, reader.read_bytes(file)).0.items)
-}
 
 // Each is written as on the left, and shown as on the right. A % stands for a word of its own.
 const whole_pieces: List<(Text, Text)> = [
@@ -92,7 +88,7 @@ fn expect_words_saved(pieces: [(Text, Text)]) {
   file = numbered(pieces.map(piece => copy piece.0).join(""))
   shown = numbered(pieces.map(piece => copy piece.1).join(""))
   for site in rule_sets() {
-    expect oracle.words_of_html(saved(site, file.bytes)) == shown.words().map(word => copy word)
+    expect oracle.words_of_html(opened(file, site).file) == shown.words().map(word => copy word)
   }
 }
 
@@ -143,15 +139,15 @@ test "whatever element text is in, it's saved as a browser shows it" {
     end_tag = if html.is_void(name) { "" } else { "</{name}>" }
     file = "a<{name}>{contents}{end_tag}y<i>&amp;z</i>"
     for site in rule_sets() {
-      expect shown_words(saved(site, file.bytes)) == shown_words(file)
+      expect shown_words(opened(file, site).file) == shown_words(file)
     }
   }
 }
 
 test "two buttons, or the words on either side of a video, don't become one word" {
   site = rules.built_in()
-  expect saved(site, "<button>Yes</button><button>No</button>") == "<p>Yes No</p>\n"
-  expect saved(site, "Watch<iframe src=v></iframe>Apply") == "<p>Watch Apply</p>\n"
+  expect opened("<button>Yes</button><button>No</button>", site).file == "<p>Yes No</p>\n"
+  expect opened("Watch<iframe src=v></iframe>Apply", site).file == "<p>Watch Apply</p>\n"
 }
 
 // A browser would hide the words that come after these.
@@ -182,7 +178,7 @@ const broken_pieces: List<Text> = [
 // Some of the markup may be kept as text too, so this only looks for the numbered words.
 fn expect_no_word_lost(site: Rules, pieces: [Text]) {
   file = numbered(pieces.join(""))
-  shown = oracle.words_of_html(saved(site, file.bytes)).join(" ")
+  shown = oracle.words_of_html(opened(file, site).file).join(" ")
   expect numbers_of_words(shown) == numbers_of_words(file)
 }
 
@@ -231,7 +227,7 @@ test "every word that a browser shows is saved, and the file reopens as it is" (
   for _ in 0..200 {
     inside = List.filled_by(9, _ => copy scraps[dice.below(scraps.size)])
     file = numbered("<a {inside.join("")}>%")
-    text = saved(site, file.bytes)
+    text = opened(file, site).file
     (reopened, repairs) = document.open(site, reader.read(text))
     expect repairs.is_empty() and writer.write(reopened.items) == text
     if has_tag_in_value(file) { continue }
@@ -263,12 +259,12 @@ fn in_windows_1252(text: Str) -> List<u8> {
 
 test "an old file keeps the letters that look like UTF-8" {
   file = each("<p>“CAFÉ”</p>\n", "<p>JOSÉ’S café, „Gruß“</p>\n")
-  expect saved(rules.built_in(), in_windows_1252(file)) == file
+  expect opened(in_windows_1252(file)).file == file
 }
 
 test "a file that's mostly UTF-8 may have a part in Windows-1252" {
   file = concat(["<p>café “x”</p>", in_windows_1252("<p>naïve</p>")])
-  expect saved(rules.built_in(), file) == "<p>café “x”</p>\n<p>naïve</p>\n"
+  expect opened(file).file == "<p>café “x”</p>\n<p>naïve</p>\n"
 }
 
 // In Windows-1252, each word has this many seeming UTF-8 characters, and this many stray bytes.
@@ -317,14 +313,14 @@ test "a file is read wholly as Windows-1252 unless it's mostly UTF-8, or says it
 
 test "a link keeps its text despite a slash, if it has an end tag" {
   site = rules.built_in()
-  (opened, repairs) = document.open(site, reader.read(`<p><a href="x"/>text</a> more</p>`))
-  expect one_line(opened.items) == `<p><a href="x">text</a> more</p>`
+  (whole, repairs) = document.open(site, reader.read(`<p><a href="x"/>text</a> more</p>`))
+  expect one_line(whole.items) == `<p><a href="x">text</a> more</p>`
   expect repairs[..] is [repair] and repair.fix is :ignored_slash(:a)
-  expect saved(site, `<p><a name="x"/>text</p>`).trim() == `<p><a name="x"></a>text</p>`
+  expect opened(`<p><a name="x"/>text</p>`, site).file.trim() == `<p><a name="x"></a>text</p>`
 }
 
 test "an unclosed link in an earlier block leaves a link with a slash its end tag" {
-  expect saved(rules.built_in(), `<p><a href="1">one</p><p><a href="2"/>two</a></p>`).lines()
+  expect opened(`<p><a href="1">one</p><p><a href="2"/>two</a></p>`).file.lines()
     == [`<p><a href="1">one</a></p>`, `<p><a href="2">two</a></p>`]
 }
 
@@ -333,14 +329,14 @@ test "after an unclosed link, a slash changes nothing, however the blocks are wr
   before = each("<p>%</p>", "<p>%", "%", "<h2>%%</h3>", "<ul><li>%", "<table><td>%", "<div>%</div>")
     .replace("%", "<a href=1>one")
   after = each("<p>%</p>", "<p>% %", "<li>%<li>%", "<td>%", "<p>x</p><h2><b>%</b></h2>")
-  expect saved(site, before + after.replace("%", "<a href='2'/>two</a>"))
-    == saved(site, before + after.replace("%", "<a href='2'>two</a>"))
+  expect opened(before + after.replace("%", "<a href='2'/>two</a>"), site).file
+    == opened(before + after.replace("%", "<a href='2'>two</a>"), site).file
 }
 
 test "a figure's picture keeps its link" {
   file = `<figure><a href="big.jpg"><img src="s.jpg" alt="Quad"></a><figcaption>Quad</figcaption></figure>`
-  (opened, repairs) = document.open(rules.built_in(), reader.read(file))
-  expect one_line(opened.items) == file and repairs.is_empty()
+  (whole, repairs) = document.open(rules.built_in(), reader.read(file))
+  expect one_line(whole.items) == file and repairs.is_empty()
 }
 
 test "whatever a paragraph may hold opens in a figure with nothing to repair" (written: Jumble) {
@@ -350,11 +346,11 @@ test "whatever a paragraph may hold opens in a figure with nothing to repair" (w
   contents = one_line(line)
   with_other_ids = contents.replace(` id="`, ` id="other-`)
   file = "<figure>{contents}<figcaption>c</figcaption>{with_other_ids}</figure>"
-  (opened, repairs) = document.open(site, reader.read(file))
-  expect one_line(opened.items) == file and repairs.is_empty()
+  (whole, repairs) = document.open(site, reader.read(file))
+  expect one_line(whole.items) == file and repairs.is_empty()
 }
 
 test "a chart's labels don't become one word" {
   chart = "<svg><text>20<tspan>19</tspan></text><text>2020</text></svg>"
-  expect saved(rules.built_in(), chart) == "<p>2019 2020</p>\n"
+  expect opened(chart).file == "<p>2019 2020</p>\n"
 }

@@ -1,4 +1,5 @@
-import ./app { App }
+// What the tests share: ways to show items, to make up markup and rules, and to open and edit.
+import ./app { App, Edit }
 import ./document { Change, Document, Edited }
 import ./editor { Editor }
 import ./items { Item }
@@ -154,4 +155,39 @@ pub fn app_at(at: Scene) -> App {
   app.editor.move_to(at.from)
   app.editor.move_to(at.to, selects: true)
   app
+}
+
+pub fn performed(at: Scene, action: Edit) -> App {
+  var app = app_at(at)
+  app.perform(action)
+  app
+}
+
+// What a session has come to. `file` is what it would save, and `saved` is that on one line.
+// `marked` has | at the caret, and `repairs` are the entries that Ctrl-O lists.
+pub data Outcome { file: Text, saved: Text, marked: Text, repairs: List<Text> }
+
+fn outcome(app: App) -> Outcome {
+  whole = app.editor.document.value
+  Outcome {
+    file: writer.write(whole.items),
+    saved: one_line(whole.items),
+    marked: marked(Edited { document: whole, caret: app.editor.caret }),
+    repairs: app.repairs.value,
+  }
+}
+
+// Opens a file, and checks that what it saves opens again as it is, with nothing to repair.
+pub fn opened(file: [u8], site: Rules = rules.built_in()) -> Outcome {
+  first = outcome(App.new(site, file))
+  (again, repairs) = document.open(site, reader.read(first.file))
+  expect repairs == [] and writer.write(again.items) == first.file
+  first
+}
+
+pub fn saved(written: Str, site: Rules = rules.built_in()) -> Text { opened(written, site).saved }
+
+// Pastes from the terminal, at the | in `target`.
+pub fn pasted(text: Str, target: Str, site: Rules = rules.built_in()) -> Outcome {
+  outcome(performed(scene(target, site), :paste_text(text)))
 }

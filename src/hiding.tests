@@ -3,29 +3,19 @@ import html
 import random
 import ./blanks
 import ./document
-import ./helpers { app_at, scene }
+import ./helpers { opened, pasted, scene }
 import ./reader
 import ./rules
 import ./writer
-
-fn saved(written: Str) -> Text {
-  writer.write(document.open(rules.built_in(), reader.read(written)).0.items)
-}
 
 fn cleared(written: Str) -> Text {
   whole = document.open(rules.built_in(), reader.read(written)).0
   writer.write(blanks.clear(whole, 0).edited.document.items)
 }
 
-fn pasted(text: Str, target: Str) -> Text {
-  var app = app_at(scene(target))
-  app.perform(:paste_text(text))
-  writer.write(app.editor.document.items)
-}
-
 test "the space after a hidden phrase is kept on opening and on saving" {
   written = `<p>Fees<em hidden=""> (old) </em> apply</p>`
-  expect saved(written) == "{written}\n"
+  expect opened(written).file == "{written}\n"
   expect writer.write(scene(written).document.items) == "{written}\n"
 }
 
@@ -35,7 +25,7 @@ test "Ctrl-T leaves a space beside a hidden phrase" {
 }
 
 test "a paste keeps the space after its hidden phrase" {
-  expect pasted("Fees<em hidden> (old) </em> ", "<p>|apply</p>").trim()
+  expect pasted("Fees<em hidden> (old) </em> ", "<p>|apply</p>").file.trim()
     == `<p>Fees<em hidden=""> (old) </em> apply</p>`
 }
 
@@ -103,14 +93,17 @@ test "words that a reader saw apart stay apart, whatever is hidden around them" 
   for _ in 0..50 {
     line = drawn_line(edit dice, 0)
     written = "<ul><li>x{line}x</li></ul>"
-    file = saved(written)
-    expect saved(file) == file
+    file = opened(written).file
     expect_gaps_kept(written, file, :space)
     expect_gaps_kept(file, cleared(written), :space)
     expect_gaps_kept(file, cleared(written), :line)
 
     // A button only keeps words apart within the HTML that's read, and not at a paste's ends.
     text = line.replace("button", "b")
-    expect_gaps_kept("<p>x{text}x</p>", pasted("<!---->{text}", "<ul><li>x|x</li></ul>"), :space)
+    expect_gaps_kept(
+      "<p>x{text}x</p>",
+      pasted("<!---->{text}", "<ul><li>x|x</li></ul>").file,
+      :space,
+    )
   }
 }

@@ -1,17 +1,13 @@
 import ./browser
 import ./clipboard
 import ./document
-import ./helpers { Jumble, one_line, scene }
+import ./helpers { Jumble, saved, scene }
 import ./items { Item, Tag }
 import ./oracle
 import ./reader
 import ./rules { Rules }
 import ./seams
 import ./writer
-
-fn saved(html: Str, site: Rules = rules.built_in()) -> Text {
-  one_line(document.open(site, reader.read(html)).0.items)
-}
 
 test "a list that's cut in two goes on counting" {
   fee = "<table><tr><td>£50</td></tr></table>"

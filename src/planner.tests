@@ -3,7 +3,7 @@
 import random
 import ./browser
 import ./document
-import ./helpers { letters, one_line, rule_sets, spelled }
+import ./helpers { letters, rule_sets, saved, spelled }
 import ./oracle
 import ./reader
 
@@ -154,10 +154,6 @@ fn drawn_markup(edit dice: random.Rng, size: Size) -> Text {
   }
 
   written
-}
-
-fn saved(written: Str) -> Text {
-  one_line(document.open(rules.built_in(), reader.read(written)).0.items)
 }
 
 test "a repair never puts text in an element that it wasn't in" (seed: u64) {

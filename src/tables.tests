@@ -1,24 +1,8 @@
 // A repair leaves each cell in the row and column that a browser gives it.
 import random
 import ./browser { Grid }
-import ./document
-import ./helpers { app_at, one_line, scene }
-import ./reader
+import ./helpers { opened, pasted, saved }
 import ./rules { Rules }
-import ./writer
-
-// Also checks that the saved file opens again with nothing to repair.
-fn saved(written: Str, site: Rules = rules.built_in()) -> Text {
-  list = document.open(site, reader.read(written)).0.items
-  expect document.open(site, reader.read(writer.write(list))).1 == []
-  one_line(list)
-}
-
-fn pasted(text: Str, target: Str) -> Text {
-  var app = app_at(scene(target))
-  app.perform(:paste_text(text))
-  one_line(app.editor.document.items)
-}
 
 test "tags that are missing, stray or written with a slash move no cell" {
   written = each(
@@ -29,13 +13,13 @@ test "tags that are missing, stray or written with a slash move no cell" {
   )
   fees = "<table><tr><td>Maths</td><td>9000</td></tr><tr><td>Law</td><td>8000</td></tr></table>"
   expect saved(written) == fees
-  expect pasted(written, "|") == fees
+  expect pasted(written, "|").saved == fees
 }
 
 test "rows and cells that are pasted in a table are read as its own would be" {
-  expect pasted("<tr><td>b<td>c</td></td></tr>", "<table><tr><td>a</td></tr>|</table>")
+  expect pasted("<tr><td>b<td>c</td></td></tr>", "<table><tr><td>a</td></tr>|</table>").saved
     == "<table><tr><td>a</td></tr><tr><td>b</td><td>c</td></tr></table>"
-  expect pasted("<td>b<td>c</td></td>", "<table><tr><td>a</td>|</tr></table>")
+  expect pasted("<td>b<td>c</td></td>", "<table><tr><td>a</td>|</tr></table>").saved
     == "<table><tr><td>a</td><td>b</td><td>c</td></tr></table>"
 }
 
@@ -74,8 +58,8 @@ test "a heading before the first row or after the last is moved out" {
 test "an anchor between cells goes in the next cell, and that's listed" {
   written = `<table><tr><a name="law"></a><td>Law</td><td>8000</td></tr></table>`
   expect saved(written) == `<table><tr><td><a name="law"></a>Law</td><td>8000</td></tr></table>`
-  expect document.open(rules.built_in(), reader.read(written)).1.map(each => each.fix.message())
-    == ["Moved <a>, which stood outside the table's cells, into one"]
+  expect opened(written).repairs
+    == ["Line 1: Moved <a>, which stood outside the table's cells, into one"]
 }
 
 test "after the last cell, an anchor goes at the end of that" {
@@ -87,9 +71,9 @@ test "after the last cell, an anchor goes at the end of that" {
 
 test "an anchor that's pasted between cells gets no cell of its own" {
   row = "<table><tr><td>a</td>%<td>b</td></tr>#</table>"
-  expect pasted("<a id=x></a>", row.replace("%", "|").replace("#", ""))
+  expect pasted("<a id=x></a>", row.replace("%", "|").replace("#", "")).saved
     == `<table><tr><td>a</td><td><a id="x"></a>b</td></tr></table>`
-  expect pasted("<a id=x></a>", row.replace("%", "").replace("#", "|"))
+  expect pasted("<a id=x></a>", row.replace("%", "").replace("#", "|")).saved
     == `<table><tr><td>a</td><td>b<a id="x"></a></td></tr></table>`
 }
 

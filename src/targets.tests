@@ -1,17 +1,10 @@
 // No repair or join removes a link target without naming it.
 import random
 import ./app { App, Edit }
-import ./helpers { Scene, app_at, one_line, rule_sets, scene }
+import ./helpers { Scene, app_at, one_line, opened, performed, rule_sets, scene }
 import ./reader
 import ./rules { Rules }
 import ./writer
-
-// Returns what's saved, which has to open again with nothing to repair, and the list of repairs.
-fn opened(written: Str, site: Rules = rules.built_in()) -> (Text, Text) {
-  (whole, repairs) = document.open(site, reader.read(written))
-  expect document.open(site, reader.read(writer.write(whole.items))).1 == []
-  (one_line(whole.items), repairs.map(each => each.fix.message()).join("\n"))
-}
 
 // Returns what's saved, and what the last of the actions had to say.
 fn edited(written: Str, actions: [Edit]) -> (Text, Text) {
@@ -29,7 +22,7 @@ test "an anchor or a block that a link may lead to isn't removed for being empty
     (`<p id="s"><p>x`, `<p id="s"></p><p>x</p>`),
     (`<p><a name="s"><a name="t">x</a>`, `<p><a name="s"></a><a name="t">x</a></p>`),
   )
-  expect opened(written).0 == saved
+  expect opened(written).saved == saved
 }
 
 test "a pasted anchor stays too, and so does one that's at the caret" {
@@ -40,8 +33,8 @@ test "a pasted anchor stays too, and so does one that's at the caret" {
 
 test "a target that goes with its tags is listed with its value" {
   name = each("div", "span", "my-own")
-  (saved, listed) = opened("<{name} id=fees><h2>Costs</h2></{name}>")
-  expect saved == "<h2>Costs</h2>" and listed.contains(`id="fees"`)
+  page = opened("<{name} id=fees><h2>Costs</h2></{name}>")
+  expect page.saved == "<h2>Costs</h2>" and page.repairs.any(entry => entry.contains(`id="fees"`))
   expect edited("<table><tr><td>|</td></tr></table>", [:paste_text("<h2 id=fees>a</h2>")]).1
     .contains(`id="fees"`)
 }
@@ -94,7 +87,8 @@ test "opening keeps or names every target, and removes none for being empty" (se
   for site in rule_sets() + [rules.parse("top: p\np: text a\na: text\n@a: href")] {
     for size in 1..25 {
       (written, targets) = drawn_markup(edit dice, size, "t")
-      (saved, listed) = opened(written, site)
+      page = opened(written, site)
+      (saved, listed) = (page.saved, page.repairs.join("\n"))
       is_right = unnamed(targets, saved, listed).is_empty() and not listed.contains("had nothing")
       expect (if is_right { "" } else { "{written} gives {saved}: {listed}" }) == ""
     }
@@ -114,8 +108,7 @@ fn expect_targets_kept(at: Scene, action: Edit, pasted: [Text]) {
   starts =
     List.filled_by(list.size, start => start).filter(start => list[start] is :open(_) | :void(_))
   spared = starts.filter(start => start < at.from or whole.end_of(start) > at.to)
-  var app = app_at(at)
-  app.perform(action)
+  app = performed(at, action)
   saved = one_line(app.editor.document.items)
   lost = unnamed(targets_in(spared.map(start => copy list[start])) + pasted, saved, app.told())
   expect (if lost.is_empty() { "" } else { "{action} in {one_line(list)} loses {lost}" }) == ""
