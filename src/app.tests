@@ -75,7 +75,7 @@ test "a paste that the rule doesn't call HTML arrives word for word" {
 }
 
 test "plain text arrives word for word at any caret" {
-  site = rule_sets()[each(0..3)]
+  site = each(rule_sets())
   written = "a<h2><a>b</a></h2><ol><li><p>c</p></li></ol><pre>d</pre><table><td><code>e</table>"
   opened = document.open(site, reader.read("{written}<figure><img></figure>")).0
   words = pieces.filter(piece => piece.1 is not :sure).map(piece => copy piece.0)

@@ -1,5 +1,5 @@
 import ./browser
-import ./helpers { marked, scene, spelled }
+import ./helpers { FewChoices, chosen, marked, rule_sets, scene, spelled }
 import ./items { Tag }
 import ./oracle
 import ./reader
@@ -139,7 +139,7 @@ test "whichever items are blank, a browser shows the same numbers for the others
   }
 }
 
-// The ticket's words, for the element that starts here.
+// Says whether the element that starts here is blank, as NOTES.md defines that.
 fn is_blank(whole: Document, start: Size) -> Bool {
   :open(tag) = whole.items[start] else return false
   if not may_be_blank.words().has(tag.element.name) or tag.has("id") { return false }
@@ -246,16 +246,12 @@ const pieces: List<Text> = [
   "<!--c-->", "<pre>", "</pre>", "<blockquote>", "<td>", "<figure>", "<ol>", "<li></li>", "\n",
 ]
 
-type FewChoices = List<u8> where it.size <= 60
-
 test "just the blank elements go, and the words and the caret stay, in any fragment" (
   choices: FewChoices,
   place: u8,
 ) {
-  var html = ""
-  for position, choice in choices { html.add(pieces[(Int(choice) + position * 7) % pieces.size]) }
-
-  for site in helpers.rule_sets() {
+  html = chosen(pieces, choices).join("")
+  for site in rule_sets() {
     whole = document.open(site, reader.read(html)).0
     expect_only_blanks_gone(whole, Int(place) * 7 % (whole.items.size + 1))
   }

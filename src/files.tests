@@ -4,7 +4,7 @@ import html
 import random
 import ./document
 import ./element { Element }
-import ./helpers { Jumble, jumble, one_line, opened, rule_sets, spelled }
+import ./helpers { Jumble, chosen, jumble, one_line, opened, rule_sets, spelled }
 import ./oracle
 import ./reader
 import ./rules { Rules }
@@ -66,12 +66,6 @@ const whole_pieces: List<(Text, Text)> = [
   (`<script>no("<script></" + "script>")</script>`, ""),
   (`<script><!-- no("<script></script>") --></script>`, ""),
 ]
-
-// Returns the pieces that the numbers choose. Generated numbers are mostly small, so this spreads
-// them out.
-fn chosen<T: Copy>(pieces: [T], choices: Jumble) -> List<T> {
-  List.filled_by(choices.size, at => copy pieces[(Int(choices[at]) + at * 7) % pieces.size])
-}
 
 // Replaces each % by a word, so that no two are the same.
 fn numbered(text: Str) -> Text {

@@ -40,6 +40,18 @@ pub fn one_line(list: [Item]) -> Text {
 // Each number picks a piece of markup, so that most are tags that may or may not belong together.
 pub type Jumble = List<u8>
 
+// For tests that do a lot with each number. test/large.py tries long fragments.
+pub type FewChoices = List<u8> where it.size <= 100
+
+// Generated numbers are mostly small, so this moves each by its position in their list. The step is
+// a prime that's larger than any list of pieces, so a run of zeros still reaches them all.
+pub fn spread(number: Int, position: Int) -> Int { number + position * 101 }
+
+// Returns the pieces that the numbers choose.
+pub fn chosen<T: Copy>(pieces: [T], choices: Jumble) -> List<T> {
+  List.filled_by(choices.size, at => copy pieces[spread(choices[at], at) % pieces.size])
+}
+
 const tag_names: List<Text> =
   "p h2 h4 ul ol li blockquote table tr td figure figcaption pre div a em b code font".words()
     .map(name => copy name)
@@ -67,8 +79,7 @@ const other_pieces: List<Text> = [
 pub fn jumble(choices: Jumble) -> Text {
   var html = ""
   for position, choice in choices {
-    // Generated numbers are mostly small, so this spreads them over the pieces.
-    pick = Int(choice) / 3 + position * 7
+    pick = spread(choice / 3, position)
     html.add(match choice % 3 {
       0 => other_pieces[pick % other_pieces.size]
       1 => "<{tag_names[pick % tag_names.size]}>"
@@ -83,15 +94,32 @@ const built_in_file: [u8] = embed "site.rules"
 
 pub fn built_in_with(lines: Str) -> Rules { rules.parse("{built_in_file.utf8_lossy()}{lines}") }
 
-// The built-in rules, some with text at the top, and some awkward ones.
-pub fn rule_sets() -> List<Rules> {
-  loose = """
+pub type RuleSet = built_in | loose | awkward
+
+pub fn RuleSet.rules(self) -> Rules {
+  match self {
+    :built_in => rules.built_in()
+    :loose => loose_rules()
+    :awkward => awkward_rules()
+  }
+}
+
+pub fn rule_sets() -> List<Rules> { RuleSet.all.map(RuleSet.rules) }
+
+// These allow text at the top, and beside blocks.
+fn loose_rules() -> Rules {
+  written = """
     $all = text p div ul h2 a em br wbr img
     top div li: $all
     p h2 a em: text a em wbr
     ul: li
     """
-  awkward = """
+  rules.parse(written)
+}
+
+// These have no p, and allow no text directly in a figure, a cell or an item.
+pub fn awkward_rules() -> Rules {
+  written = """
     top: div figure table ul br
     div: text em !code
     em: text b code
@@ -106,7 +134,7 @@ pub fn rule_sets() -> List<Rules> {
     @div @em: .lead onclick
     @br @em: title*
     """
-  [rules.built_in(), rules.parse(loose), rules.parse(awkward)]
+  rules.parse(written)
 }
 
 // A document with a caret, or a selection in `from..to`.

@@ -92,7 +92,7 @@ const scraps: List<Text> = [
 ]
 
 test "a paste from the terminal runs no words together, and only a block cuts one" {
-  site = rule_sets()[each(0..3)]
+  site = each(rule_sets())
   target = document.open(site, reader.read("xy")).0
   caret = target.items.find(:char('y')) else panic("the y is kept")
   is_early = each(false, true)

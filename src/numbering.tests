@@ -1,7 +1,7 @@
 import ./browser
 import ./clipboard
 import ./document
-import ./helpers { Jumble, saved, scene }
+import ./helpers { FewChoices, Jumble, saved, scene, spread }
 import ./items { Item, Tag }
 import ./oracle
 import ./reader
@@ -211,11 +211,10 @@ const loose_contents: List<Text> = [
 fn nested_lists(choices: Jumble) -> Text {
   var html = "", open = List<Text>()
   for position, choice in choices {
-    // Generated numbers are mostly small, so this spreads them over the pieces.
-    pick = Int(choice) / 8 + position * 3
+    pick = spread(choice / 8, position)
     is_in_list = open.last() is some(name) and name is "ol" | "ul"
     var tag: Text? = none
-    match (Int(choice) + position * 5) % 8 {
+    match spread(choice, position) % 8 {
       _ if open.is_empty() => tag = list_tags[pick % list_tags.size]
       1 | 2 if is_in_list => html.add(loose_contents[pick % loose_contents.size])
       3..=6 if is_in_list => tag = item_tags[pick % item_tags.size]
@@ -292,9 +291,6 @@ fn each_added_number_removed(source: [Item], repaired: [Item]) -> List<List<Item
   copies
 }
 
-// Each is opened ten times, so these are kept short. test/large.py tries long lists.
-type FewChoices = List<u8> where it.size <= 100
-
 test "every item keeps its number, with no item, start or value to spare" (choices: FewChoices) {
   expect_same_numbers(nested_lists(choices))
 }
@@ -307,8 +303,9 @@ const stray_tags: List<Text> = [
 fn broken(html: Str, damage: Jumble) -> Text {
   var text = ""
   for index, piece in html.split('<').list()[1..] {
-    choice = Int(damage.get(index) else 1) + index * 3
-    if choice % 11 == 0 { text.add(stray_tags[choice / 11 % stray_tags.size]) }
+    choice = damage.get(index) else 1
+    pick = spread(choice, index)
+    if pick % 11 == 0 { text.add(stray_tags[pick / 11 % stray_tags.size]) }
     is_left_out = piece.starts_with("/") and choice % 3 == 0
     text.add(if is_left_out { copy piece.cut('>').1 else "" } else { "<{piece}" })
   }

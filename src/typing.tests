@@ -1,4 +1,4 @@
-import ./helpers { Jumble, generated_scenes, letters, marked, rule_sets, scene }
+import ./helpers { Jumble, awkward_rules, generated_scenes, letters, marked, rule_sets, scene }
 import ./oracle
 import ./reader
 import ./rules
@@ -22,7 +22,7 @@ test "a letter gets whatever elements it needs" {
 }
 
 test "a letter makes a caption where the rules let a figure hold no text" {
-  at = scene("<figure>|<img></figure>", rule_sets()[2])
+  at = scene("<figure>|<img></figure>", awkward_rules())
   expect marked(type_char(at.document, at.from, 'x'))
     == "<figure><figcaption>x|</figcaption><img></figure>"
 }
@@ -104,7 +104,7 @@ test "typing and Enter leave the other letters where they were" (written: Jumble
 }
 
 test "Enter can only end a word at the caret, even in an element that's just been inserted" {
-  site = rule_sets()[each(0..3)]
+  site = each(rule_sets())
   written = "ab<ul><li>cd<p>e<em>f</em></p></li></ul><table><tr><td>gh</td></tr></table>"
   opened = document.open(site, reader.read(written)).0
   for caret in 0..=opened.items.size {

@@ -2,7 +2,7 @@
 import system { FakeDisk }
 import extra/tui
 import ./rules
-import ./helpers { built_in_with, jumble, one_line, rule_sets, spelled }
+import ./helpers { FewChoices, RuleSet, built_in_with, chosen, jumble, one_line, spelled }
 import ./oracle
 import ./writer
 
@@ -454,17 +454,14 @@ test "every key works on a selection that's inside 40,000 elements" {
   }
 }
 
-// Every key rebuilds the document, so these are kept short. test/large.py tries long documents.
-type FewChoices = List<u8> where it.size <= 100
-
 test "after any keys, a second Ctrl-T changes nothing, and one Ctrl-Z undoes the first" (
   written: FewChoices,
   choices: FewChoices,
-  which: u8,
+  rule_set: RuleSet,
 ) {
-  var screen = Screen.new("{jumble(written)}<p></p>", (50, 12), rule_sets()[which % 3])
+  var screen = Screen.new("{jumble(written)}<p></p>", (50, 12), rule_set.rules())
   screen.press(escape)
-  for choice in choices.first_items(10) { screen.press(any_keys[choice % any_keys.size]) }
+  for key in chosen(any_keys, choices).first_items(10) { screen.press(key) }
 
   screen.press(escape)
   before = screen.app.editor.document.items
@@ -479,14 +476,14 @@ test "after any keys, a second Ctrl-T changes nothing, and one Ctrl-Z undoes the
 test "after any keys, the text is sound, saves cleanly and can be undone" (
   written: FewChoices,
   choices: FewChoices,
-  which: u8,
+  rule_set: RuleSet,
 ) {
-  site = rule_sets()[which % 3]
+  site = rule_set.rules()
   var screen = Screen.new(jumble(written), (50, 12), site)
   original = screen.app.editor.document
   screen.press(escape)
-  for position, choice in choices {
-    screen.press(any_keys[(Int(choice) + position * 3) % any_keys.size])
+  for key in chosen(any_keys, choices) {
+    screen.press(key)
     expect oracle.is_sound(site, screen.app.editor.document.items)
     expect oracle.is_clean(site, screen.app.editor.document.items)
   }
