@@ -96,6 +96,30 @@ test "an empty row or definition stays without its end tag" {
   expect saved("<dl><dt>a<dd><dt>b<dd>c</dl>") == "<dl><dt>a</dt><dd></dd><dt>b</dt><dd>c</dd></dl>"
 }
 
+test "a kind of cell that the rules don't allow becomes the other kind" {
+  site = rules.parse("top: p table\np td: text\ntable: tr\ntr: td")
+  page = opened("<table><tr><th>Fee</th><td>9000</td></tr></table>", site)
+  expect page.saved == "<table><tr><td>Fee</td><td>9000</td></tr></table>"
+  expect page.repairs == ["Line 1: Changed <th>, which isn't allowed there, to <td>"]
+}
+
+test "where a stray </tbody> ends a rowspan, the next rows get a tbody" {
+  expect saved("<table><tr><td rowspan=2>a</td></tr></tbody><tr><td>b</td></tr></table>")
+    == `<table><tr><td rowspan="2">a</td></tr><tbody><tr><td>b</td></tr></tbody></table>`
+}
+
+test "an <hr> after the last row is moved after the table" {
+  page = opened("<table><tr><td>a</td></tr><hr></table>")
+  expect page.saved == "<table><tr><td>a</td></tr></table><hr>"
+  expect page.repairs == ["Line 1: Moved <hr>, which stood in no cell, out of the table"]
+}
+
+test "a table that's directly in another ends that one" {
+  page = opened("<table><tr><td>a</td></tr><table><tr><td>b</td></tr></table>")
+  expect page.saved == "<table><tr><td>a</td></tr></table><table><tr><td>b</td></tr></table>"
+  expect page.repairs == ["Line 1: Added the missing </table>"]
+}
+
 // Returns the tables that were written with cells.
 fn grids(written: Str) -> List<Grid> {
   var tables = browser.Tables {}

@@ -2,7 +2,9 @@
 import system { FakeDisk }
 import extra/tui
 import ./rules
-import ./helpers { FewChoices, RuleSet, built_in_with, chosen, jumble, one_line, spelled }
+import ./helpers {
+  FewChoices, RuleSet, app_at, built_in_with, chosen, jumble, one_line, scene, spelled,
+}
 import ./oracle
 import ./writer
 
@@ -17,6 +19,7 @@ const end = "\x1b[F"
 const page_down = "\x1b[6~"
 const shift_down = "\x1b[1;2B"
 const shift_right = "\x1b[1;2C"
+const alt_right = "\x1b[1;3C"
 const escape = "\x1b"
 
 fn ctrl(letter: u8) -> Text { "{Char(letter - 'a' + 1)}" }
@@ -48,6 +51,14 @@ fn html_after(html: Str, typed: Str) -> Text {
   var screen = Screen.new(html)
   screen.press(typed)
   screen.html()
+}
+
+// Presses the keys with the caret at the | in `marked`.
+fn screen_after(marked: Str, typed: Str) -> Screen {
+  var screen = Screen.new("")
+  screen.app = app_at(scene(marked))
+  screen.press(typed)
+  screen
 }
 
 test "the screen shows the tags, the caret and its trail" {
@@ -147,6 +158,32 @@ test "keys unwrap and split, or say why they can't" {
   expect screen.shows("The text here needs its <p>")
   screen.press(escape)
   expect not screen.shows("The text here")
+}
+
+test "unwrapping names a link target that it drops" {
+  screen = screen_after(`<p><a name="fees">|Fees</a></p>`, ctrl('u'))
+  expect screen.html() == "<p>Fees</p>"
+  expect screen.app.notice?.text == `Dropped name="fees", which a link may lead to`
+}
+
+test "a key that has nothing to act on says so, and changes nothing" {
+  (written, key, notice) = each(
+    ("<p>|a</p>", ctrl('v'), "Nothing has been copied yet"),
+    ("<p>|a</p>", ctrl('z'), "There's nothing to undo"),
+    ("<p>|a</p>", ctrl('c'), "Nothing is selected: use Shift and the arrows, or Ctrl-E"),
+    ("<p>|a</p>", ctrl('x'), "Nothing is selected: use Shift and the arrows, or Ctrl-E"),
+    ("|<p>a</p>", ctrl('u'), "The caret isn't in an element"),
+    ("|<p>a</p>", ctrl('r'), "The caret isn't in an element"),
+    ("|<p>a</p>", ctrl('a'), "The caret isn't in an element"),
+    ("<ul><li>|a</li></ul>", ctrl('r'), "The rules allow nothing else in place of this <li>"),
+  )
+  screen = screen_after(written, key)
+  expect screen.shows(notice) and screen.html() == written.replace("|", "")
+}
+
+test "Ctrl-H is Backspace, and Alt moves by words as Ctrl does" {
+  expect screen_after("<p>a|b</p>", ctrl('h')).html() == "<p>b</p>"
+  expect screen_after("<p>|one two</p>", "{alt_right}!").html() == "<p>one! two</p>"
 }
 
 test "a screen of any size can be drawn" (columns: u8, rows: u8) {
@@ -387,6 +424,13 @@ test "Ctrl-T says when it has set numbers" {
   message = "Removed 1 blank element, and kept the other items' numbers"
   expect screen.html() == `<ol><li>a</li><li value="3">b</li></ol>`
   expect screen.shows(message) and screen.app.repairs.value == [message]
+}
+
+test "Ctrl-T leaves two pictures on their own lines" {
+  (first, second) = (`<img src="a.png" alt="">`, `<img src="b.png" alt="">`)
+  screen = screen_after("<p>|{first}<b><br></b>{second}</p>", ctrl('t'))
+  expect screen.html() == "<p>{first}<br>{second}</p>"
+  expect screen.app.notice?.text == "Removed 1 blank element"
 }
 
 test "pasting and saving keep blank elements" {
