@@ -7,22 +7,50 @@ import ./helpers { letters, rule_sets, saved, spelled }
 import ./oracle
 import ./reader
 
+// Tags pair as they're written. Reading tables as a browser does makes two differences: an end tag
+// that's stray in a table ends no other block, and one passes over a block that its table has
+// ended.
+type Reading = as_written | with_tables
+
 // Returns the end tag of each element that has one, by the position of its start tag.
-fn ends_as_written(source: [Item], blocks: [List<Size>]) -> Map<Size, Size> {
+fn end_tags_by(reading: Reading, source: [Item], blocks: [List<Size>]) -> Map<Size, Size> {
+  reads_tables = reading is :with_tables
   var open = List<Size>(), ends = Map<Size, Size>()
   for at, item in source {
     if item is :open(_) { open.push(at) }
     :close(element) = item else continue
-    depth = open.find_last_where(each => is_ended_by(source[each], element)) else continue
-    if element.is_block() and would_cut_numbered_list(source, blocks, open[depth], at) { continue }
-    start = open.remove(depth)
-    ends[start] = at
-    if element.is_block() {
+    named = open.filter(each => is_ended_by(source[each], element))
+    start = named.last_where(each => not (reads_tables and has_left_part(source, blocks, each, at)))
+      else named.last()
+      else continue
+
+    if element.is_block() and not (reads_tables and is_stray_by_table(source, blocks, start, at)) {
+      if would_cut_numbered_list(source, blocks, start, at) { continue }
       open.retain(each => each < start or not source[each].is_block())
     }
+
+    open.retain(each => each != start)
+    ends[start] = at
   }
 
   ends
+}
+
+// The block at `start` was in a cell, a row or a table that a browser has ended by `at`.
+fn has_left_part(source: [Item], blocks: [List<Size>], start: Size, at: Size) -> Bool {
+  source[start].is_block()
+    and table_parts(source, blocks[start + 1]).any(part => not blocks[at].has(part))
+}
+
+// This end tag isn't in the same cell, row and table as its start tag, so a browser doesn't end the
+// block here.
+fn is_stray_by_table(source: [Item], blocks: [List<Size>], start: Size, end: Size) -> Bool {
+  is_ended = blocks[end].has(start) and blocks.get(end + 1)?.has(start) != true
+  not is_ended and table_parts(source, blocks[start + 1]) != table_parts(source, blocks[end])
+}
+
+fn table_parts(source: [Item], open: [Size]) -> List<Size> {
+  open.filter(block => source[block].element() is some(:table | :tr | :td))
 }
 
 // An end tag is stray if it would end a numbered list, or a list in one, that has items to come.
@@ -42,46 +70,25 @@ fn is_ended_by(start: Item, end: Element) -> Bool {
     or (start.element()?.heading_level() is not none and end.heading_level() is not none)
 }
 
-// The letter at `at` was in an element if it's between its tags, or if a browser shows it in that
-// block. A phrase that has no end tag goes no further than a block around it that has one.
+// The letter at `at` was in an element if it's between its tags by either reading, or if a browser
+// shows it in that block. A phrase that has no end tag goes no further than a block around it that
+// has one.
 fn was_in(source: [Item], blocks: [List<Size>], start: Size, at: Size) -> Bool {
   if blocks[at].has(start) { return true }
-  last = source.find_last_where(item => item is :close(name) and is_ended_by(source[start], name))
-  if last is some(end) and start < at < end and is_in_doubt(source, blocks, end) { return true }
-
-  ends = ends_as_written(source, blocks)
-  if ends.get(start) is some(end) { return start < at < end }
-  start < at and not source[start].is_block() and blocks[start].all(block => {
-    end = ends.get(block) else return true
-    not (start < end < at) or blocks[at].has(block) or is_in_doubt(source, blocks, end)
+  Reading.all.any(reading => {
+    ends = end_tags_by(reading, source, blocks)
+    if ends.get(start) is some(end) { return start < at < end }
+    start < at and not source[start].is_block() and blocks[start].all(block => {
+      end = ends.get(block) else return true
+      not (start < end < at) or blocks[at].has(block)
+    })
   })
-}
-
-// After an end tag in a table that a browser ignores, or a table that ends another, the tags may
-// not pair as they're written.
-fn is_in_doubt(source: [Item], blocks: [List<Size>], end: Size) -> Bool {
-  for at in 0..=end {
-    starts_table = source[at] is :open(tag) and tag.element is :table
-    if starts_table
-        and blocks[at].any(
-          each => source[each].element() == :table and not blocks[at + 1].has(each)
-        ) {
-      return true
-    }
-
-    is_ignored = source[at] is :close(name) and name.is_block() and blocks.get(at + 1) == blocks[at]
-    if is_ignored and (blocks[at] + [at]).any(each => source[each].element() == :table) {
-      return true
-    }
-  }
-
-  false
 }
 
 // A letter that's in a list may join an earlier item, unless a later one has had any letters.
 fn may_join(source: [Item], blocks: [List<Size>], start: Size, at: Size) -> Bool {
   list = list_of(source, blocks, start) else return false
-  ends = ends_as_written(source, blocks)
+  ends = end_tags_by(:as_written, source, blocks)
   for between in start..=at {
     if source[between].role() is not :letter(_) { continue }
     later = blocks[between].last_where(
@@ -161,6 +168,27 @@ test "a repair never puts text in an element that it wasn't in" (seed: u64) {
   for site in rule_sets() {
     for size in 4..30 {
       expect misplaced(site, drawn_markup(edit dice, size) + "x") is none
+    }
+  }
+}
+
+test "a block keeps the text between its own tags, despite a stray tag or an ended block in a table" {
+  written = each(
+    "<li><table><td><p></li><blockquote>x</p>",
+    "<table><div><td><p><hr></div>x</p>",
+    "<table><p>x<table></table></table>x</p>",
+    "<p><div>x<table>x<p><tr><table></p>",
+  )
+  for site in rule_sets() { expect misplaced(site, written) is none }
+}
+
+test "a stray tag in an earlier table doesn't excuse text that's outside an element's own tags" {
+  rest = each("<a></a>x<a></a>", "<h2></h2>x</h2>", "<div><a></div>x")
+  source = reader.read("<table><td></li></table>{rest}").items
+  letter = source.find(:char('x')) else panic("each case has an x")
+  for start, item in source {
+    if item is :open(_) {
+      expect not was_in(source, browser.blocks_around(source), start, letter)
     }
   }
 }
