@@ -2,7 +2,7 @@
 // a paste.
 import ./counting { Counting }
 import ./items { Item, Tag, tag_at }
-import ./lists { Lists }
+import ./outline { Outline }
 import ./pairing
 
 // The position of a numbered list's start tag, and those of the items that it counts.
@@ -89,7 +89,7 @@ fn numbers_in(source: [Item]) -> Map<Size, i32> {
 
 // A browser doesn't count the items that are hidden.
 fn numbered_lists(source: [Item]) -> List<Part> {
-  lists.find(source).members.filter_map((list, members) => {
+  Outline.of(source).members.filter_map((list, members) => {
     if source[list].element() != :ol { return none }
     Part { list, members: members.filter(item => not tag_at(source, item).has("hidden")) }
   })

@@ -3,7 +3,7 @@
 import ./element { Element }
 import ./fixes { Fix }
 import ./items { Item, Tag, fits, tag_at }
-import ./lists { Lists, is_list }
+import ./outline { Outline, is_list }
 import ./pairing
 import ./rules { Rules }
 import ./wrappers
@@ -40,7 +40,7 @@ pub type Planner {
   rules: read Rules,
   source: [Item],
   partners: [Size?],
-  lists: read Lists,
+  outline: read Outline,
   exceptions: read Exceptions,
   at: Size = 0,
   stack: List<Opened> = [],
@@ -72,10 +72,10 @@ pub fn Planner.new(
   rules: Rules,
   source: [Item],
   partners: [Size?],
-  lists: Lists,
+  outline: Outline,
   exceptions: Exceptions,
 ) -> Planner {
-  Planner { rules, source, partners, lists, exceptions }
+  Planner { rules, source, partners, outline, exceptions }
 }
 
 // Sets `moves` for the item at this position. Call it for each position in turn.
@@ -125,7 +125,7 @@ pub fn Planner.finish(edit self) {
 // take in later text. The tag itself may be one that's left out.
 fn Planner.end_unclosed(edit self) {
   is_end_tag = @source[@at] is :close(_)
-  first_block = @lists.outermost_ended.get(@at) else @at
+  first_block = @outline.outermost_ended.get(@at) else @at
   first_phrase = if is_end_tag { min(first_block, @partners[@at] else @at) } else { first_block }
 
   var kept = @stack.size
@@ -193,7 +193,7 @@ fn Planner.innermost_block_for(self, element: Element) -> Size? {
 
 // Opens and closes elements so that a counted list or item goes back in the one that it came in.
 fn Planner.return_to_place(edit self, origin: Size) {
-  if not @lists.counted.has(origin) { return }
+  if not @outline.counted.has(origin) { return }
   @reopen_around(origin)
   @close_to_list(origin)
 }
@@ -201,7 +201,7 @@ fn Planner.return_to_place(edit self, origin: Size) {
 // If this is an item whose list is open, closes whatever would take it into another list.
 fn Planner.close_to_list(edit self, origin: Size) {
   if @source[origin].element() != :li { return }
-  owner = @depth_of(@lists.owners.get(origin) else return) else return
+  owner = @depth_of(@outline.owners.get(origin) else return) else return
 
   // Some rules allow markup that a browser nests differently, and that's still left alone.
   if @fixes.is_empty() and @rules.allows(@open, :li) { return }
@@ -229,11 +229,11 @@ fn Planner.list_in_reach(edit self, list: Size) -> Size? {
 // Reopens the elements that a list or an item was in, if they've been closed.
 fn Planner.reopen_around(edit self, origin: Size) {
   var closed = List<Waiting>(), inner = origin
-  while (@lists.owners.get(inner) else @parents.get(inner)) is some(outer)
+  while (@outline.owners.get(inner) else @parents.get(inner)) is some(outer)
       and @depth_of(outer) is none {
     waiting = @reopenable(outer) else {
       // An item isn't reopened without its list.
-      if @lists.owners.has(inner) { _ = closed.pop() }
+      if @outline.owners.has(inner) { _ = closed.pop() }
       break
     }
 
@@ -249,7 +249,7 @@ fn Planner.reopen_around(edit self, origin: Size) {
 
 fn Planner.reopenable(self, origin: Size) -> Waiting? {
   if @waiting.last_where(waiting => waiting.origin == origin) is some(waiting) { return waiting }
-  is_over = @lists.ends.get(origin) is some(end) and end <= @at
+  is_over = @outline.ends.get(origin) is some(end) and end <= @at
   if is_over or not @unended.has(origin) { return none }
   Waiting { tag: Frozen.of(tag_at(@source, origin)), origin, was_open: true }
 }
@@ -287,7 +287,7 @@ fn Planner.end_element(edit self, element: Element) {
   }
 
   // A browser ignores an end tag that's inside a table, so more of the list may follow.
-  if @lists.counted.has(origin) and not @lists.has_ended(origin, @at) { @unended.add(origin) }
+  if @outline.counted.has(origin) and not @outline.has_ended(origin, @at) { @unended.add(origin) }
 
   if @depth_of(origin) is some(depth) {
     if not element.is_tabular() and @has_unfinished_table(depth + 1) {
@@ -324,8 +324,8 @@ fn Planner.end_element(edit self, element: Element) {
 fn Planner.is_item_around_empty_table(self, index: Size) -> Bool {
   item = @waiting[index]
   item.tag.element is :li
-    and @lists.counted.has(item.origin)
-    and not @lists.has_ended(item.origin, @at)
+    and @outline.counted.has(item.origin)
+    and not @outline.has_ended(item.origin, @at)
     and @waiting[index..].any(each => each.tag.element is :table and not each.was_open)
 }
 
@@ -343,7 +343,7 @@ fn Planner.has_unfinished_table(self, from: Size) -> Bool {
 fn Planner.loose_content_after(self, origin: Size) -> Size? {
   limit = try @limit_of(origin)
   [.., list, item] = @stack[..] else return none
-  if limit < @at or list.origin != @lists.owners[origin] or item.tag.has("hidden") { return none }
+  if limit < @at or list.origin != @outline.owners[origin] or item.tag.has("hidden") { return none }
 
   rest = @source[@at + 1..limit]
   next = try rest.find_where(each => not each.is_space() and each is not :comment(_))
@@ -353,7 +353,7 @@ fn Planner.loose_content_after(self, origin: Size) -> Size? {
 // For a list item, returns the position of the next one, or else of the list's end tag.
 fn Planner.limit_of(self, origin: Size) -> Size? {
   if @source[origin].element() != :li { return none }
-  @lists.next_items.get(origin) else @partners[try @lists.owners.get(origin)]
+  @outline.next_items.get(origin) else @partners[try @outline.owners.get(origin)]
 }
 
 fn Planner.add_void(edit self, tag: Frozen<Tag>) {
@@ -463,7 +463,7 @@ fn Planner.make_room(edit self, content: Element?) -> Bool {
 fn Planner.add_wrapper(edit self, element: Element, content: Element?) {
   if element is :li
       and @stack.last()?.origin is some(list)
-      and @lists.item_before(list, @at) is some(previous) {
+      and @outline.item_before(list, @at) is some(previous) {
     @origins.push((@moves.size, previous))
   }
 
@@ -533,7 +533,7 @@ fn Planner.reopen(edit self, waiting: Waiting) {
 // A numbered list or item isn't reopened once a browser has ended it, with or without an end tag.
 fn Planner.give_up_on_ended(edit self) {
   for index in reverse 0..@waiting.size {
-    if @lists.has_ended(@waiting[index].origin, @at) { @give_up_on(@waiting.remove(index)) }
+    if @outline.has_ended(@waiting[index].origin, @at) { @give_up_on(@waiting.remove(index)) }
   }
 }
 
@@ -581,7 +581,7 @@ fn Planner.close_to(edit self, depth: Size) {
 
     has_no_end = @partners[origin] is none
     if has_no_end and not opened.is_reopened { @note(origin, :added_end(opened.tag.element)) }
-    goes_on = has_no_end and @lists.counted.has(origin) and (@limit_of(origin) else 0) > @at
+    goes_on = has_no_end and @outline.counted.has(origin) and (@limit_of(origin) else 0) > @at
     if not is_paired and not goes_on {
       @unended.add(origin)
       continue

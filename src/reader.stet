@@ -8,7 +8,7 @@ import ./element { Element }
 import ./fixes { Fix, Repair }
 import ./hiding
 import ./items { Attribute, Item, Tag, as_items, first_seen, last_seen }
-import ./lists
+import ./outline { Outline }
 
 // `lines` has the line that each item came from. `has_end_tag` says whether one was written, for
 // any of HTML's own elements.
@@ -90,7 +90,7 @@ type LinkTag { at: Size, block: Size? }
 
 // Each `</a>` that no open link has a right to belongs to the nearest `<a/>` that has no other.
 fn spare_ends(list: [Item], slashes: Map<Size, Size>) -> Set<Size> {
-  block_ends = lists.find(list).ends
+  block_ends = Outline.of(list).ends
   var blocks = List<Size>(), open = List<LinkTag>(), emptied = List<LinkTag>(), spare = Set<Size>()
   for at, item in list {
     if item.is_block() {

@@ -2,7 +2,7 @@
 import ./builder { Builder }
 import ./fixes { Fix }
 import ./items { Item, Tag, ends_in_word, is_sound, retagged, words }
-import ./lists { Lists }
+import ./outline { Outline }
 import ./numbering
 import ./pairing
 import ./planner { Exceptions, Planner }
@@ -33,7 +33,7 @@ pub fn repair(
   claim is_sound(rules, result.items)
   claim words(result.items) == words(source)
 
-  outline = if is_edit { Lists {} } else { lists.find(source) }
+  outline = if is_edit { Outline {} } else { Outline.of(source) }
   partners = pairing.partners(source, outline.last_items(), keeps_tables: rules.mentions(:table))
   var attempt = rebuild(rules, source, partners, outline, caret, exceptions)
   var wanted = copy exceptions
@@ -89,7 +89,7 @@ fn rebuild(
   rules: Rules,
   source: [Item],
   partners: [Size?],
-  outline: Lists,
+  outline: Outline,
   caret: Size,
   exceptions: Exceptions,
 ) -> Attempt {

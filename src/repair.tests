@@ -105,7 +105,7 @@ test "what's written reads back the same, with nothing to repair" (written: Jumb
 
 test "the builder never has to overrule the planner" (written: Jumble) {
   source = reader.read(jumble(written)).items
-  outline = lists.find(source)
+  outline = Outline.of(source)
   partners = pairing.partners(source, outline.last_items())
   exceptions = Exceptions {}
   for site in rule_sets() {

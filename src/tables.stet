@@ -5,7 +5,7 @@ part outside_cells
 import ./element { Element }
 import ./fixes { Fix, Repair }
 import ./items { Item, Tag, fits, step_over, tag_at, words }
-import ./lists { Lists }
+import ./outline { Outline }
 import ./pairing
 import ./reader { Source }
 import ./rules { Rules }
@@ -33,7 +33,7 @@ type Survey {
   source: read Source,
   partners: List<Size?>,
   contents: List<Size>,
-  outline: Lists,
+  outline: Outline,
   tables: List<Table> = [],
   latest_blocks: Map<Element, Size> = Map(),  // the last start tag of each name in a table
   has_left_one_open: Bool = false,
@@ -57,7 +57,7 @@ pub fn written_out(rules: Rules, take source: Source) -> Source {
     source,
     partners: pairing.partners(source.items),
     contents,
-    outline: lists.find(source.items),
+    outline: Outline.of(source.items),
   }
 
   for at, item in source.items {

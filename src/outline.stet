@@ -1,4 +1,5 @@
-// Works out which list a browser puts each item in, even in broken markup.
+// Works out where a browser ends each block, and which list it puts each item in, even in broken
+// markup.
 import ./element { Element }
 import ./items { Item }
 import ./pairing { family }
@@ -6,7 +7,7 @@ import ./pairing { family }
 const list_elements: List<Element> = [:ol, :ul, :menu]
 
 // Elements are known by the positions of their start tags.
-pub data Lists {
+pub data Outline {
   members: Map<Size, List<Size>> = Map(),  // the items of each list
   next_items: Map<Size, Size> = Map(),
   owners: Map<Size, Size> = Map(),  // the list of each item
@@ -17,8 +18,8 @@ pub data Lists {
 }
 
 // An item belongs to the innermost list around it, whatever stands between them.
-pub fn find(source: [Item]) -> Lists {
-  var found = Lists {}, open = OpenBlocks {}
+pub fn Outline.of(source: [Item]) -> Outline {
+  var found = Outline {}, open = OpenBlocks {}
   for at, item in source {
     // Any block ends a paragraph, so there's never a list in one.
     element = item.element() else continue
@@ -39,25 +40,25 @@ pub fn find(source: [Item]) -> Lists {
 
   for start, end in open.ends { found.outermost_ended[end] = start }
 
-  Lists { ..found, ends: open.ends }
+  Outline { ..found, ends: open.ends }
 }
 
 // Returns whether this is a counted list or item that has ended by the position `at`. An item ends
 // at the next one, even if a browser puts that inside it.
-pub fn Lists.has_ended(self, start: Size, at: Size) -> Bool {
+pub fn Outline.has_ended(self, start: Size, at: Size) -> Bool {
   if not @counted.has(start) { return false }
   (@ends.get(start) is some(end) and end <= at)
     or (@next_items.get(start) is some(next) and next <= at)
 }
 
 // Returns the last item of this list that starts before `at`.
-pub fn Lists.item_before(self, list: Size, at: Size) -> Size? {
+pub fn Outline.item_before(self, list: Size, at: Size) -> Size? {
   members = try @members.get(list)
   members.get(members.partition_point(item => item < at) - 1)
 }
 
 // Returns the last item of each counted list.
-pub fn Lists.last_items(self) -> Map<Size, Size> {
+pub fn Outline.last_items(self) -> Map<Size, Size> {
   var found = Map<Size, Size>()
   for list, members in @members {
     if @counted.has(list) and members.last() is some(item) { found[list] = item }
@@ -68,7 +69,7 @@ pub fn Lists.last_items(self) -> Map<Size, Size> {
 
 pub fn is_list(element: Element) -> Bool { list_elements.has(element) }
 
-fn Lists.add_item(edit self, list: Size, item: Size) {
+fn Outline.add_item(edit self, list: Size, item: Size) {
   if @members[list].last() is some(previous) { @next_items[previous] = item }
   @members[list].push(item)
   @owners[item] = list
