@@ -2,6 +2,7 @@
 // markup.
 import ./element { Element }
 import ./items { Item }
+import ./open_table { OpenTable, Part }
 import ./pairing { family }
 
 const list_elements: List<Element> = [:ol, :ul, :menu]
@@ -21,7 +22,7 @@ pub data Outline {
 pub fn Outline.of(source: [Item]) -> Outline {
   var found = Outline {}, open = OpenBlocks {}
   for at, item in source {
-    // Any block ends a paragraph, so there's never a list in one.
+    // Paragraphs are left out, since any block ends one.
     element = item.element() else continue
     if element.kind() is not :block or element is :p { continue }
     if item is :close(_) {
@@ -85,36 +86,44 @@ type OpenBlocks {
   stack: List<Block> = [],
   starts: Map<Element, List<Size>> = Map(),
   ends: Map<Size, Size> = Map(),
-  rowless: Set<Size> = Set(),  // the tables and groups that are in a row that has no start tag
+  tables: List<OpenTable> = [],
 }
 
 fn OpenBlocks.innermost(self, elements: [Element]) -> Size? {
   elements.filter_map(element => @starts.get(element)?.last()).max()
 }
 
-// An item, a heading, a row or a cell ends the one before it, and so does a table outside any cell.
+// An item or a heading ends the one before it, and a table's tags follow its own rules.
 fn OpenBlocks.make_way_for(edit self, at: Size, element: Element) {
+  if element is :table { return @start_table(at) }
+  if element.is_table_part() and not @tables.is_empty() { return @start_part(at, element) }
+
   top = @stack.last() else return
-  if element is :li and top.item is some(item) {
-    @close(item, at)
-  } else if family(element) is :h1 and family(top.element) is :h1 {
-    @close(top.start, at)
-  } else if element is :table and @innermost([:table]) is some(table) {
-    if (@innermost([:td, :th, :caption]) else 0) <= table { @close(table, at) }
-  } else if element.is_table_part() and @innermost([:table]) is not none {
-    outer = @innermost(holders_of(element)) else return
-    @close(outer + 1, at)
-    is_rowless = element.is_cell() and @innermost([:tr]) != outer
-    if is_rowless { @rowless.add(outer) } else { _ = @rowless.swap_remove(outer) }
-  }
+  if element is :li and top.item is some(item) { @close(item, at) }
+  if family(element) is :h1 and family(top.element) is :h1 { @close(top.start, at) }
 }
 
-fn holders_of(part: Element) -> List<Element> {
-  match part {
-    :td | :th => [:table, :thead, :tbody, :tfoot, :tr]
-    :tr => [:table, :thead, :tbody, :tfoot]
-    else => [:table]
-  }
+fn OpenBlocks.start_table(edit self, at: Size) {
+  if @tables.last() is some(outer) and not outer.is_in_contents() { @end_in_table(at, :table) }
+  @tables.push(OpenTable.new(at))
+}
+
+fn OpenBlocks.start_part(edit self, at: Size, element: Element) {
+  edit table = @tables[@tables.size - 1]
+  _ = table.close_to(table.depth_for(element))
+  holder = table.innermost()
+  if table.needs_row_for(element) { table.push(Part { element: :tr, start: at, is_added: true }) }
+  table.push(Part { element, start: at })
+  @close(holder.contents_start(), at)
+}
+
+// An outline doesn't follow an implied tbody or a col. By the time of a repair, tables.stet has
+// written out the end tags of whatever those ended.
+fn OpenBlocks.end_in_table(edit self, at: Size, element: Element) {
+  edit table = @tables[@tables.size - 1]
+  ended = table.close_to(table.depth_of(element) else return)
+  @close(ended[0].start, at)
+  if element is :table { _ = @tables.pop() }
 }
 
 fn OpenBlocks.push(edit self, start: Size, element: Element) {
@@ -130,9 +139,7 @@ fn OpenBlocks.push(edit self, start: Size, element: Element) {
 
 // An end tag can't reach outside the table that it's in, and </li> can't reach outside a list.
 fn OpenBlocks.end(edit self, at: Size, element: Element) {
-  if element is :tr and @innermost(holders_of(:td)) is some(outer) and @rowless.swap_remove(outer) {
-    return @close(outer + 1, at)
-  }
+  if element.is_tabular() and not @tables.is_empty() { return @end_in_table(at, element) }
 
   start = @innermost([family(element)]) else return
   barrier = if element is :li { @innermost([:table, :ol, :ul]) } else { @innermost([:table]) }

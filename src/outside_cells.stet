@@ -14,7 +14,7 @@ fn Survey.has_content(self, from: Size, to: Size) -> Bool {
 // Goes on to the table's next tag, past whatever stands before it.
 fn Survey.reach(edit self, to: Size) {
   from = replace(edit @table().last_tag, to) + 1
-  parent = @table().innermost()
+  parent = @table().open.innermost().element
   if parent.is_cell() { return }
 
   has_content = @has_content(from, to)
@@ -37,16 +37,17 @@ fn Survey.reach(edit self, to: Size) {
 }
 
 fn Survey.add_cell(edit self, from: Size, to: Size) {
-  @make_way_for(:td, from)
+  if @table().open.needs_row_for(:td) { @table().is_row_for_loose_text = true }
+  @add_implied_tags(:td, from)
   @add_part(@name_for(:td), from)
   @place_anchors(from)
-  @close_to(@table().open.size - 1, to)
+  @close_to(@table().open.parts.size - 1, to)
 }
 
 // The planner moves a block that can't go in a cell out of the table. That only leaves the rows
 // whole after the last of them, or before the first if the block ends there.
 fn Survey.has_block_to_move_out(self, from: Size, to: Size) -> Bool {
-  is_before_rows = from == @table().open[0].start + 1 and @are_blocks_closed(from, to)
+  is_before_rows = from == @table().open.start() + 1 and @are_blocks_closed(from, to)
   if not is_before_rows and not @is_end_of_table(to) { return false }
   for at in from..to {
     if @block_at(at) is some(block) and not @rules.holds(@name_for(:td), block) { return true }
@@ -81,7 +82,7 @@ fn Survey.first_block_after_table(self, limit: Size) -> Size {
   for at in @table().last_tag + 1..limit {
     item = @source.items[at]
     is_outer_end = @partners[at] is some(start)
-      and start < @table().open[0].start
+      and start < @table().open.start()
       and @rules.holds(item.element(), :table)
     if item.is_block() and (item is not :close(_) or is_outer_end) { return at }
   }
@@ -92,7 +93,7 @@ fn Survey.first_block_after_table(self, limit: Size) -> Size {
 // Removes the blocks in `start..end`, which has no text or picture. The table goes on at `next`.
 fn Survey.clear_block(edit self, start: Size, end: Size, next: Size) {
   if @source.items[start..end].any(item => item.element() == :table) { return }
-  outside = if @is_end_of_table(next) { next + 1 } else { @table().open[0].start }
+  outside = if @is_end_of_table(next) { next + 1 } else { @table().open.start() }
   for at in start..end {
     :open(tag) | :void(tag) = @source.items[at] else continue
     element = tag.element
@@ -112,13 +113,13 @@ fn Survey.clear_block(edit self, start: Size, end: Size, next: Size) {
 }
 
 fn Survey.counts_outside(self, item: Size) -> Bool {
-  @outline.counted.has(item) and @outline.owners[item] < @table().open[0].start
+  @outline.counted.has(item) and @outline.owners[item] < @table().open.start()
 }
 
 // An item is kept as an anchor is. If it's from a list in the table, it mustn't join an outer one.
 fn Survey.keep_item(edit self, item: Size, limit: Size) {
   list = @outline.owners.get(item) else return @keep_for_cell(item, limit)
-  if list < @table().open[0].start { return @keep_for_cell(item, limit) }
+  if list < @table().open.start() { return @keep_for_cell(item, limit) }
 
   (tag, line) = (tag_at(@source.items, list).without_id(), @line(list))
   @table().anchors.push(Added { item: items.start(copy tag), line })

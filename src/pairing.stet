@@ -1,6 +1,7 @@
 // Works out which end tag belongs to which start tag, even in broken markup.
 import ./element { Element }
 import ./items { Item }
+import ./open_table
 
 // Returns, for each tag, the position of the other tag in its pair, if it has one.
 //
@@ -60,14 +61,14 @@ fn out_of_reach(
   if element.is_tabular() { return [] }
   first = inner.find_where(((_, name)) => name is :table or (is_in_table and name.is_table_part()))
     else return []
-  has_open_part = inner[first..].any(((_, name)) => name.is_table_part())
-  if has_open_part or has_more_of_table(rest) { inner[first..] } else { [] }
-}
 
-// A table that has no end tag is taken to end with its last part.
-pub fn has_more_of_table(rest: [Item]) -> Bool {
-  next = rest.first_where(item => item.element()?.is_tabular() == true) else return false
-  next is :close(_) or next.element() != :table
+  // End tags aren't known yet, so any part that's open may have more to come.
+  open = inner[first..].map(((_, name)) => name)
+  if open_table.goes_on(open, index => open[index].is_table_part(), rest) {
+    inner[first..]
+  } else {
+    []
+  }
 }
 
 // As in a browser, any heading's end tag ends any heading.

@@ -3,8 +3,8 @@
 import ./element { Element }
 import ./fixes { Fix }
 import ./items { Item, Tag, fits, tag_at }
+import ./open_table
 import ./outline { Outline, is_list }
-import ./pairing
 import ./rules { Rules }
 import ./wrappers
 
@@ -217,7 +217,7 @@ fn Planner.close_to_list(edit self, origin: Size) {
 // that's in one of its cells, so there it's a list that's added in the cell.
 fn Planner.list_in_reach(edit self, list: Size) -> Size? {
   cell = list + (@open[list..].find_last_where(Element.is_tabular) else return list)
-  if not @has_unfinished_table(list) { return list }
+  if not @table_goes_on(list) { return list }
   element = @open[list]
   added = @stack[cell..].find_where(each => each.origin is none and each.tag.element == element)
   if added is some(offset) { return cell + offset }
@@ -290,7 +290,7 @@ fn Planner.end_element(edit self, element: Element) {
   if @outline.counted.has(origin) and not @outline.has_ended(origin, @at) { @unended.add(origin) }
 
   if @depth_of(origin) is some(depth) {
-    if not element.is_tabular() and @has_unfinished_table(depth + 1) {
+    if not element.is_tabular() and @table_goes_on(depth + 1) {
       return @note(@at, :removed_end(element))
     }
 
@@ -330,12 +330,8 @@ fn Planner.is_item_around_empty_table(self, index: Size) -> Bool {
 }
 
 // A table or a part of one is open at this depth or deeper, and there's more of it to come.
-fn Planner.has_unfinished_table(self, from: Size) -> Bool {
-  for depth in from..@open.size {
-    if @open[depth].is_tabular() and @is_paired(depth) { return true }
-  }
-
-  @open[from..].has(:table) and pairing.has_more_of_table(@source[@at..])
+fn Planner.table_goes_on(self, depth: Size) -> Bool {
+  open_table.goes_on(@open[depth..], index => @is_paired(depth + index), @source[@at..])
 }
 
 // If the element that's ending is a list item, returns the position of any content that follows it

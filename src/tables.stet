@@ -5,20 +5,18 @@ part outside_cells
 import ./element { Element }
 import ./fixes { Fix, Repair }
 import ./items { Item, Tag, fits, step_over, tag_at, words }
+import ./open_table { OpenTable, Part }
 import ./outline { Outline }
 import ./pairing
 import ./reader { Source }
 import ./rules { Rules }
 import ./splicing { Added, Splices }
 
-// `start` is the position of its start tag, or of the tag that it was added for.
-type Part { element: Element, start: Size, is_added: Bool = false }
-
-// `open` has the table itself, and then its parts that are open. The sizes are positions.
+// A table that's being written out. The sizes are positions.
 type Table {
-  open: List<Part>,
+  open: OpenTable,
   last_tag: Size,
-  is_in_row: Bool = false,  // to a browser, which gives loose text none
+  is_row_for_loose_text: Bool = false,  // a browser has no such row
   last_cell_end: Size? = none,
   anchors: List<Added> = [],  // these are waiting for a cell
   // These are about the latest rows that are in no group, such as a tbody.
@@ -92,21 +90,17 @@ fn is_well_nested(rules: Rules, list: [Item]) -> Bool {
 }
 
 fn Survey.table(self) -> edit Table { @tables[@tables.size - 1] }
-fn Table.innermost(self) -> Element { @open[@open.size - 1].element }
-
-// A cell or a caption has its own contents, which the table's other parts don't.
-fn Table.is_in_contents(self) -> Bool { @innermost().is_cell() or @innermost() is :caption }
 
 // A table that's directly in another ends that one.
 fn Survey.start_table(edit self, at: Size) {
-  if not @tables.is_empty() and not @table().is_in_contents() { @end_unclosed_table(at) }
-  @tables.push(Table { open: [Part { element: :table, start: at }], last_tag: at })
+  if not @tables.is_empty() and not @table().open.is_in_contents() { @end_unclosed_table(at) }
+  @tables.push(Table { open: OpenTable.new(at), last_tag: at })
 }
 
 // If text follows the last part of an outer table that has no end tag, the table doesn't take in
 // the blocks there. A browser ends those by the table's rules, so the planner has to end the table.
 fn Survey.end_unclosed_table(edit self, limit: Size) {
-  is_outer = @tables.size == 1 and not @table().is_in_contents()
+  is_outer = @tables.size == 1 and not @table().open.is_in_contents()
   has_content = @has_content(@table().last_tag, limit)
   end = if is_outer and has_content { @first_block_after_table(limit) } else { limit }
   is_left_open = end < limit
@@ -118,10 +112,10 @@ fn Survey.end_unclosed_table(edit self, limit: Size) {
 
 fn Survey.start_part(edit self, at: Size, element: Element) {
   @reach(at)
-  @make_way_for(element, at)
-  @table().is_in_row = element is :tr or element.is_cell()
+  @add_implied_tags(element, at)
+  @table().is_row_for_loose_text = false
   tag = tag_at(@source.items, at)
-  if tag.has("rowspan") and @table().open.size == 2 { @table().has_rowspan = true }
+  if tag.has("rowspan") and @table().open.parts.size == 2 { @table().has_rowspan = true }
   if not element.is_void() { @table().open.push(Part { element, start: at }) }
   if @name_for(element) != element {
     @splices.dropped.add(at)
@@ -132,9 +126,9 @@ fn Survey.start_part(edit self, at: Size, element: Element) {
   if element.is_cell() { @place_anchors(at + 1) }
 }
 
-// A part ends those that can't hold it, and gets those that it needs.
-fn Survey.make_way_for(edit self, element: Element, at: Size) {
-  @close_to((@table().open.find_last_where(part => holds(part.element, element)) else 0) + 1, at)
+// Writes the tags that a browser implies before this part.
+fn Survey.add_implied_tags(edit self, element: Element, at: Size) {
+  @close_to(@table().open.depth_for(element), at)
   if element is not :tr and not element.is_cell() {
     return @end_group(is_marked: @rules.holds(:table, element))
   }
@@ -144,16 +138,7 @@ fn Survey.make_way_for(edit self, element: Element, at: Size) {
     @end_group(is_marked: true)
   }
 
-  if element.is_cell() and @table().innermost() is not :tr { @add_part(:tr, at) }
-}
-
-fn holds(outer: Element, part: Element) -> Bool {
-  match outer {
-    :thead | :tbody | :tfoot => part is :tr or part.is_cell()
-    :tr => part.is_cell()
-    :colgroup => part is :col
-    else => false
-  }
+  if @table().open.needs_row_for(element) { @add_part(:tr, at) }
 }
 
 // A cell of a kind that the rules don't allow becomes the other kind, to keep its column.
@@ -182,8 +167,7 @@ fn Survey.end_part(edit self, at: Size, element: Element) {
   if is_after_block and not @ends_anything(element) { return @remove_stray(at, element) }
 
   @reach(at)
-  if not element.is_cell() and @ends_anything(element) { @table().is_in_row = false }
-  depth = @table().open.find_where(part => part.element == element) else {
+  depth = @table().open.depth_of(element) else {
     if @ends_anything(element) {
       @close_to(1, at)
       @end_group(is_marked: false)
@@ -193,7 +177,7 @@ fn Survey.end_part(edit self, at: Size, element: Element) {
   }
 
   @close_to(depth + 1, at)
-  _ = @table().open.pop()
+  _ = @table().open.close_to(depth)
   if element.is_cell() { @table().last_cell_end = at }
   if @name_for(element) != element {
     @splices.dropped.add(at)
@@ -203,26 +187,22 @@ fn Survey.end_part(edit self, at: Size, element: Element) {
   if element is :table { @leave_table() }
 }
 
-// A browser gives a tbody to rows that have none, so that one's end tag still ends them.
+// Returns whether a browser takes any notice of this end tag.
 fn Survey.ends_anything(self, element: Element) -> Bool {
-  if element is :tr { return @table().is_in_row }
-  open = @table().open
-  open.any(part => part.element == element)
-    or (element is :tbody and open.get(1)?.element is none | some(:tr))
+  table = @table()
+  if element is :tr and table.is_row_for_loose_text { return false }
+  table.open.depth_of(element) is not none
+    or (element is :tbody and table.open.is_in_implied_body())
 }
 
 // A block in a table ends at the next row or cell, so a later end tag mustn't go to another block.
 fn Survey.end_block(edit self, at: Size, element: Element) {
   table = @table()
-  since = if table.is_in_contents() {
-    table.open[table.open.size - 1].start
-  } else {
-    table.last_tag
-  }
+  since = if table.open.is_in_contents() { table.open.innermost().start } else { table.last_tag }
 
   latest = @latest_blocks.get(pairing.family(element)) else return
   if latest < since
-      and (@partners[at] else latest) > table.open[0].start
+      and (@partners[at] else latest) > table.open.start()
       and @rules.mentions(element) {
     @remove_stray(at, element)
   }
@@ -235,7 +215,7 @@ fn Survey.remove_stray(edit self, at: Size, element: Element) {
 
 // Adds end tags before the position `at`, until `depth` elements of the table are open.
 fn Survey.close_to(edit self, depth: Size, at: Size) {
-  for part in reverse @table().open.split_off(depth) {
+  for part in reverse @table().open.close_to(depth) {
     @splices.add_before(at, :close(@name_for(part.element)), @line(part.start))
     if part.element.is_cell() { @table().last_cell_end = at }
     if not part.is_added and @rules.mentions(part.element) {
