@@ -2,7 +2,7 @@
 // elements around the caret are closed and reopened when it's pasted.
 part proofs/clipboard
 
-import ./anchors { keeps_ids }
+import ./paste_repair { keeps_ids }
 import ./document { Change, Document, Edited, proposed_by }
 import ./element { Element }
 import ./items {
@@ -109,7 +109,7 @@ pub fn paste(document: Document, caret: Size, clip: Clip) -> Edited {
     with_lists_counted_on(before + after, halved[min(joined_ends, halved.size)..], before.size)
   change = Change { from: 0, to: document.items.size, items: proposed, caret: before.size }
   prove proposed_by(document, change) == change.items
-  anchors.changed_keeping_ids(document, change, paste_start)
+  paste_repair.changed_keeping_ids(document, change, paste_start)
 }
 
 spec fn spliced(

@@ -46,9 +46,9 @@ pub fn mended(rules: Rules, received: Source, used: Set<Text>) -> (List<Item>, L
   (list, (source.repairs + found + removals).sorted_by(each => each.line))
 }
 
-// Makes a change, and repairs whatever it would have broken. `anchors` are positions in the list
+// Makes a change, and repairs whatever it would have broken. `pinned` has positions in the list
 // that results, of elements that have to stay even if they're left empty.
-pub fn Document.changed(self, change: Change, anchors: Set<Size> = Set()) -> Edited {
+pub fn Document.changed(self, change: Change, pinned: Set<Size> = Set()) -> Edited {
   claim identical(result.document.rules, @rules)
   claim words(result.document.items) == words(proposed_by(self, change))
 
@@ -60,7 +60,7 @@ pub fn Document.changed(self, change: Change, anchors: Set<Size> = Set()) -> Edi
 
   proposed = @items_after(change)
   if not @admits(change) {
-    return rebuilt(@rules, proposed, change.caret, Exceptions { anchors })
+    return rebuilt(@rules, proposed, change.caret, Exceptions { pinned })
   }
 
   Edited { document: cleaned(@rules, proposed), caret: change.caret }

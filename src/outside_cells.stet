@@ -30,7 +30,7 @@ fn Survey.reach(edit self, to: Size) {
       if not @has_content(at, end) and not @rules.holds(parent, block) { @clear_block(at, end, to) }
       at = end
     } else {
-      if is_bare and @is_anchor(at, to) { @keep_for_cell(at, to) }
+      if is_bare and @belongs_in_cell(at, to) { @keep_for_cell(at, to) }
       at += 1
     }
   }
@@ -40,7 +40,7 @@ fn Survey.add_cell(edit self, from: Size, to: Size) {
   if @table().open.needs_row_for(:td) { @table().is_row_for_loose_text = true }
   @add_implied_tags(:td, from)
   @add_part(@name_for(:td), from)
-  @place_anchors(from)
+  @place_loose_tags(from)
   @close_to(@table().open.parts.size - 1, to)
 }
 
@@ -100,7 +100,7 @@ fn Survey.clear_block(edit self, start: Size, end: Size, next: Size) {
 
     if @block_at(at) == :li and (tag.has("id") or @counts_outside(at)) {
       @keep_item(at, next)
-    } else if @is_anchor(at, end) {
+    } else if @belongs_in_cell(at, end) {
       @keep_for_cell(at, next)
     } else if @block_at(at) is not none and (element is :hr or tag.has("id")) {
       for added in @take_out(at, next) { @splices.add_before(outside, added.item, added.line) }
@@ -116,24 +116,25 @@ fn Survey.counts_outside(self, item: Size) -> Bool {
   @outline.counted.has(item) and @outline.owners[item] < @table().open.start()
 }
 
-// An item is kept as an anchor is. If it's from a list in the table, it mustn't join an outer one.
+// An item goes in a cell too. If it's from a list in the table, it mustn't join an outer one.
 fn Survey.keep_item(edit self, item: Size, limit: Size) {
   list = @outline.owners.get(item) else return @keep_for_cell(item, limit)
   if list < @table().open.start() { return @keep_for_cell(item, limit) }
 
   (tag, line) = (tag_at(@source.items, list).without_id(), @line(list))
-  @table().anchors.push(Added { item: items.start(copy tag), line })
+  @table().loose_tags.push(Added { item: items.start(copy tag), line })
   @keep_for_cell(item, limit)
-  @table().anchors.push(Added { item: :close(tag.element), line })
+  @table().loose_tags.push(Added { item: :close(tag.element), line })
 }
 
 fn Survey.is_unclosed(self, at: Size) -> Bool {
   @source.items[at] is :open(_) and @partners[at] is none
 }
 
-// An anchor that's around text needs no help, since the planner opens it at that text. Nor does a
-// line break, which the planner removes.
-fn Survey.is_anchor(self, at: Size, limit: Size) -> Bool {
+// Returns whether this is a phrase with no text that's worth keeping, as a link target is. One
+// that's around text needs no help, since the planner opens it at that text. Nor does a line break,
+// which the planner removes.
+fn Survey.belongs_in_cell(self, at: Size, limit: Size) -> Bool {
   :open(tag) | :void(tag) = @source.items[at] else return false
   element = tag.element
   if element.is_block() or element is :br or not @rules.mentions(element) { return false }
@@ -143,21 +144,21 @@ fn Survey.is_anchor(self, at: Size, limit: Size) -> Bool {
 
 fn Survey.keep_for_cell(edit self, start: Size, limit: Size) {
   tags = @take_out(start, limit)
-  @table().anchors.extend(tags)
+  @table().loose_tags.extend(tags)
   @note(start, :moved_into_cell(tag_at(@source.items, start).element))
 }
 
-// Puts the waiting anchors at the start of the cell that has just been opened.
-fn Survey.place_anchors(edit self, at: Size) {
-  for tag in replace(edit @table().anchors, []) { @splices.add_before(at, tag.item, tag.line) }
+// Puts the loose tags at the start of the cell that has just been opened.
+fn Survey.place_loose_tags(edit self, at: Size) {
+  for tag in replace(edit @table().loose_tags, []) { @splices.add_before(at, tag.item, tag.line) }
 }
 
 // The rest go at the end of the last cell. If there's none, the planner gives them one.
 fn Survey.leave_table(edit self) {
   table = @tables.remove(@tables.size - 1)
-  if table.anchors.is_empty() { return }
+  if table.loose_tags.is_empty() { return }
   edit tags = @splices.before.get_or_insert(table.last_cell_end else table.last_tag, [])
-  tags = table.anchors + tags
+  tags = table.loose_tags + tags
 }
 
 // Drops an element's tags, and returns them to put elsewhere. An end tag that's past `limit` stays

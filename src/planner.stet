@@ -28,12 +28,12 @@ type Opened {
 type Waiting { tag: Frozen<Tag>, origin: Size, was_open: Bool }
 
 // Start tags that get special treatment, by their positions. `unwanted` ones are left out, though
-// not their contents. `late` ones wait until there's something to put in them, and `anchors` stay
-// even if there's nothing.
+// not their contents. `late` ones wait until there's something to put in them, and `pinned` ones
+// stay even if there's nothing.
 pub data Exceptions {
   unwanted: Set<Size> = Set(),
   late: Set<Size> = Set(),
-  anchors: Set<Size> = Set(),
+  pinned: Set<Size> = Set(),
 }
 
 pub type Planner {
@@ -166,20 +166,18 @@ fn Planner.start_element(edit self, tag: Frozen<Tag>) {
   }
 
   @push(tag, @at)
-  if element.is_cell() and not @exceptions.anchors.is_empty() { @open_waiting_anchors() }
+  if element.is_cell() and not @exceptions.pinned.is_empty() { @open_pinned_phrases() }
 }
 
-// An anchor that's around a cell waits for that, so as not to get one of its own.
-fn Planner.open_waiting_anchors(edit self) {
-  for anchor in @waiting.filter(
-    each => not each.was_open and @exceptions.anchors.has(each.origin)
-  ) {
-    if not @waiting.any(each => each.origin == anchor.origin) { continue }
-    @waiting.retain(each => each.origin != anchor.origin)
-    if @make_room_for(anchor.tag.element) {
-      @push(anchor.tag, anchor.origin)
+// A pinned phrase that's around a cell waits for that, so as not to get one of its own.
+fn Planner.open_pinned_phrases(edit self) {
+  for phrase in @waiting.filter(each => not each.was_open and @exceptions.pinned.has(each.origin)) {
+    if not @waiting.any(each => each.origin == phrase.origin) { continue }
+    @waiting.retain(each => each.origin != phrase.origin)
+    if @make_room_for(phrase.tag.element) {
+      @push(phrase.tag, phrase.origin)
     } else {
-      @note(anchor.origin, :removed(anchor.tag.element))
+      @note(phrase.origin, :removed(phrase.tag.element))
     }
   }
 }
@@ -257,12 +255,12 @@ fn Planner.reopenable(self, origin: Size) -> Waiting? {
 // A phrase between blocks belongs inside whichever block gets its text. An empty one that has
 // attributes can't wait for that, and may be the target of a link.
 fn Planner.should_wait(self, tag: Tag) -> Bool {
-  is_anchor = (@exceptions.anchors.has(@at) and not @is_around_cell())
+  must_stay = (@exceptions.pinned.has(@at) and not @is_around_cell())
     or (@partners[@at] == @at + 1 and not tag.attributes.is_empty())
   not tag.element.is_block()
     and (not @rules.holds_text(@open.last()) or @is_after_item())
     and @rules.mentions(tag.element)
-    and not is_anchor
+    and not must_stay
 }
 
 // The element that starts here stands between a table's cells, and reaches into the next.
@@ -366,9 +364,9 @@ fn Planner.add_void(edit self, tag: Frozen<Tag>) {
   }
 }
 
-// A line break that's an anchor is kept as a picture is.
+// A line break that's pinned is kept as a picture is.
 fn Planner.is_plain_break(self, element: Element) -> Bool {
-  element is :br and not @exceptions.anchors.has(@at)
+  element is :br and not @exceptions.pinned.has(@at)
 }
 
 // Where a block's tag is left out, a paragraph that has no end tag of its own ends there.

@@ -39,15 +39,15 @@ pub fn repair(
   var wanted = copy exceptions
   if not attempt.too_soon.is_empty() {
     // The first try left empty elements behind, as for the b in <p><b><h2>, so open those later.
-    wanted.late = attempt.too_soon.difference(exceptions.anchors)
+    wanted.late = attempt.too_soon.difference(exceptions.pinned)
     attempt = rebuild(rules, source, partners, outline, caret, wanted)
   }
 
   // Keeping one link target can leave another empty.
   loop {
     emptied = emptied_targets(source, attempt.repaired.fixes, is_edit)
-    if wanted.anchors.has_all(emptied) { break }
-    wanted.anchors.add_all(emptied)
+    if wanted.pinned.has_all(emptied) { break }
+    wanted.pinned.add_all(emptied)
     wanted.late = wanted.late.difference(emptied)
     attempt = rebuild(rules, source, partners, outline, caret, wanted)
   }
@@ -72,7 +72,7 @@ pub fn repair(
 }
 
 // Returns the elements that were removed for being empty, though a link may lead to them. A paste
-// may replace an empty block, and then anchors.stet sees to its id.
+// may replace an empty block, and then paste_repair.stet sees to its id.
 fn emptied_targets(source: [Item], fixes: [(Size, Fix)], is_edit: Bool) -> Set<Size> {
   var starts = Set<Size>()
   for (at, fix) in fixes {

@@ -18,7 +18,7 @@ type Table {
   last_tag: Size,
   is_row_for_loose_text: Bool = false,  // a browser has no such row
   last_cell_end: Size? = none,
-  anchors: List<Added> = [],  // these are waiting for a cell
+  loose_tags: List<Added> = [],  // these stood outside any cell, and are waiting for one
   // These are about the latest rows that are in no group, such as a tbody.
   has_rowspan: Bool = false,
   is_group_ended: Bool = false,
@@ -123,7 +123,7 @@ fn Survey.start_part(edit self, at: Size, element: Element) {
     @note(at, :renamed(element, @name_for(element)))
   }
 
-  if element.is_cell() { @place_anchors(at + 1) }
+  if element.is_cell() { @place_loose_tags(at + 1) }
 }
 
 // Writes the tags that a browser implies before this part.

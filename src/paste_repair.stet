@@ -19,13 +19,13 @@ pub fn changed_keeping_ids(document: Document, change: Change, start: Size) -> E
   lost = lost_ids(document.items, plain.document.items)
   if lost.is_empty() { return plain }
 
-  var anchors = List<Size>()
+  var pinned = List<Size>()
   for at, item in change.items {
-    if item.id() is some(id) and lost.has(id) { anchors.push(at) }
+    if item.id() is some(id) and lost.has(id) { pinned.push(at) }
   }
 
-  edited = with_id_passed_on(document, change, start, anchors)
-    else document.changed(change, Set.of(anchors))
+  edited =
+    with_id_passed_on(document, change, start, pinned) else document.changed(change, Set.of(pinned))
   if not lost_ids(document.items, edited.document.items).is_empty() {
     panic("an element that was in the document can stay there")
   }
@@ -33,17 +33,17 @@ pub fn changed_keeping_ids(document: Document, change: Change, start: Size) -> E
   edited
 }
 
-// If the last of the `anchors` before the paste is a block, this lets the first pasted block
+// If the last `pinned` element before the paste is a block, this lets the first pasted block
 // replace it and take its id. Returns none if that has an id of its own.
-fn with_id_passed_on(document: Document, change: Change, start: Size, anchors: [Size]) -> Edited? {
+fn with_id_passed_on(document: Document, change: Change, start: Size, pinned: [Size]) -> Edited? {
   claim if result is some(edited) {
     words(edited.document.items) == words(proposed_by(document, change))
   }
 
-  replaced = try anchors.last_where(at => at < start)
+  replaced = try pinned.last_where(at => at < start)
   if not change.items[replaced].is_block() { return none }
   id = try tag_at(change.items, replaced).id()
-  others = Set.of(anchors.filter(at => at != replaced))
+  others = Set.of(pinned.filter(at => at != replaced))
   edited = document.changed(change, others)
   list = edited.document.items
 
