@@ -80,7 +80,9 @@ pub fn App.perform(edit self, action: Edit) {
 fn App.name_lost_targets(edit self, action: Edit, edited: Edited) {
   list = @editor.document.items
   (from, to) = if action is :unwrap { (0, 0) } else { @editor.selection() }
-  lost = targets.lost_by_edit(list, list[from..to], edited.document.items)
+  after = edited.document.items
+  undo = editor.difference(after, list, 0)
+  lost = targets.lost_by_edit(undo.items, after[undo.from..undo.to], list[from..to])
   if lost.is_empty() { return }
   dropped = "Dropped {writer.attribute_text(lost)}, which a link may lead to"
   @tell(if @notice is some(other) { "{dropped}. {other.text}" } else { dropped })
@@ -126,7 +128,7 @@ fn App.insertion(edit self, action: Edit, document: Document, caret: Size) -> Ed
 // `repairs` are the entries to list for the clip itself.
 fn App.pasted(edit self, document: Document, caret: Size, clip: Clip, repairs: [Text]) -> Edited {
   edited = clipboard.paste(document, cells.place_for(document, caret, clip.items), clip)
-  lost = targets.lost_by_paste(clip.items, edited.document)
+  lost = targets.lost_by_paste(document.rules, clip.items, edited.document.items)
   @list_paste_repairs(
     repairs + lost.map(target => "Pasted: {Fix.removed_target(target).message()}")
   )

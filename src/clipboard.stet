@@ -2,7 +2,6 @@
 // elements around the caret are closed and reopened when it's pasted.
 part proofs/clipboard
 
-import ./paste_repair { keeps_ids }
 import ./document { Change, Document, Edited, proposed_by }
 import ./element { Element }
 import ./items {
@@ -10,7 +9,9 @@ import ./items {
   starts_in_word, words,
 }
 import ./numbering
+import ./paste_repair
 import ./seams
+import ./targets { keeps_ids }
 
 // `items` are what was selected. `starts` and `ends` are the elements that its two ends cut,
 // outermost first. `context` is the list, table or figure that they were parts of, if any.

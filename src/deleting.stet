@@ -9,6 +9,7 @@ import ./reshaping
 import ./rules { Rules }
 import ./seams
 import ./spacing
+import ./targets
 
 // Deletes a selection. An element that it cuts keeps both of its tags, and two that are left facing
 // each other are joined if they're alike. A cell is only emptied, unless it's selected alone or
@@ -140,26 +141,27 @@ fn neighbor_joined(document: Document, empty: Size, is_backward: Bool) -> (Size,
   gone = document.tag(empty)
   if is_backward {
     if neighbor is not :close(_) { return none }
-    return with_id_of(document, seams.last_open(list[..empty - 1]), gone)
+    return joined_by(document, seams.last_open(list[..empty - 1]), gone)
   }
 
   // Enter at the start of a block leaves its id and its number with the empty half.
   :open(next) = neighbor else return none
   if gone != next.value and gone.split_off() == next.value { return (empty, gone) }
-  (empty, next.with_attribute("id", (try gone.id()).value))
+  (empty, targets.with_first_id(next.value, gone, next.value, :back))
 }
 
-// The block at `first` takes the id of the one that joins it, if it has none.
-fn with_id_of(document: Document, first: Size, second: Tag) -> (Size, Tag)? {
+// Returns the position and the new start tag of the block at `first`, once `second` has joined it.
+fn joined_by(document: Document, first: Size, second: Tag) -> (Size, Tag) {
   tag = document.tag(first)
-  if tag.has("id") { none } else { (first, tag.with_attribute("id", (try second.id()).value)) }
+  (first, targets.with_first_id(tag, tag, second, :back))
 }
 
 fn with_tag(take joined: Edited, replacement: (Size, Tag)?) -> Edited {
   claim content(result.document.items) == content(old joined.document.items)
 
-  pair = replacement else return joined
-  list = retagged(joined.document.items, Map.of_pairs([pair]))
+  (start, tag) = replacement else return joined
+  if joined.document.tag(start) == tag { return joined }
+  list = retagged(joined.document.items, Map.of_pairs([(start, tag)]))
   joined.document.changed_exactly(Change {
     from: 0,
     to: joined.document.items.size,
@@ -191,7 +193,7 @@ fn join_blocks(document: Document, seam: Size) -> Edited? {
   change = Change { from: seam - 1, to: end, items: moved, caret: seam - 1 }
   proof joining_keeps_contents(document.rules, document.items, seam, end)
   if not document.admits(change) { return none }
-  with_tag(document.changed(change), with_id_of(document, first, right.value))
+  with_tag(document.changed(change), joined_by(document, first, right.value))
 }
 
 // The second block's tags go, and the first's end tag moves to where the second ended.

@@ -22,11 +22,6 @@ pub fn Tag.attribute(self, name: Str) -> Attribute? {
 pub fn Tag.has(self, name: Str) -> Bool { @attributes.any(attribute => attribute.name == name) }
 pub fn Tag.id(self) -> Attribute? { @attribute("id") }
 
-// Returns the attributes that a link may lead to.
-pub fn Tag.targets(self) -> List<Attribute> {
-  @attributes.filter(each => each.name == "id" or (each.name == "name" and @element is :a))
-}
-
 // An attribute that's already there keeps its place.
 pub fn Tag.with_attribute(self, name: Str, value: Str) -> Tag {
   var attributes = copy @attributes
@@ -90,10 +85,6 @@ pub fn Item.element(self) -> Element? {
 
 pub fn Item.id(self) -> Text? {
   if self is :open(tag) | :void(tag) { tag.id()?.value } else { none }
-}
-
-pub fn Item.targets(self) -> List<Attribute> {
-  if self is :open(tag) | :void(tag) { tag.targets() } else { [] }
 }
 
 pub fn ids_in(list: [Item]) -> Set<Text> {

@@ -138,7 +138,10 @@ fn Survey.belongs_in_cell(self, at: Size, limit: Size) -> Bool {
   :open(tag) | :void(tag) = @source.items[at] else return false
   element = tag.element
   if element.is_block() or element is :br or not @rules.mentions(element) { return false }
-  if not tag.targets().is_empty() { return not @has_content(at, @partners[at] else at) }
+  if not targets.of(@source.items[at]).is_empty() {
+    return not @has_content(at, @partners[at] else at)
+  }
+
   element.is_void() or (not tag.attributes.is_empty() and @end_of(at, limit) < limit)
 }
 

@@ -1,14 +1,12 @@
-// Keeps a document's ids through a paste, since links may lead to them. Making room for a pasted
-// block removes the elements at the caret that have nothing in them.
+// Repairs the change that a paste proposes, without losing any of the document's ids.
+//
+// A repair pins the link targets that it would empty, but after an edit it leaves blocks unpinned,
+// so that a pasted block can replace an empty one. Only the finished repair shows which that is, so
+// this repairs again if an id has gone, and either passes the id on or pins its element.
 import ./document { Change, Document, Edited, proposed_by }
 import ./items { Item, tag_at, words }
 import ./reshaping
-
-pub spec fn keeps_ids(before: [Item], after: [Item]) -> Bool {
-  every id: Text {
-    after.count(item => item.id() == id) >= before.count(item => item.id() == id)
-  }
-}
+import ./targets { keeps_ids, lost_ids }
 
 // Makes a change to the whole document, in which what's pasted runs from `start` to the caret.
 pub fn changed_keeping_ids(document: Document, change: Change, start: Size) -> Edited {
@@ -42,7 +40,8 @@ fn with_id_passed_on(document: Document, change: Change, start: Size, pinned: [S
 
   replaced = try pinned.last_where(at => at < start)
   if not change.items[replaced].is_block() { return none }
-  id = try tag_at(change.items, replaced).id()
+  gone = tag_at(change.items, replaced)
+  id = try gone.id()
   others = Set.of(pinned.filter(at => at != replaced))
   edited = document.changed(change, others)
   list = edited.document.items
@@ -55,31 +54,6 @@ fn with_id_passed_on(document: Document, change: Change, start: Size, pinned: [S
     + try list[from..edited.caret].find_where(item => item.is_block() and item is not :close(_))
   tag = tag_at(list, first)
   if tag.has("id") { return none }
-  reshaping.set_attributes(edited.document, first, [id] + tag.attributes, edited.caret)
-}
-
-// Returns the ids that fewer elements have `after` than `before`.
-fn lost_ids(before: [Item], after: [Item]) -> Set<Text> {
-  claim if result.is_empty() { keeps_ids(before, after) }
-
-  left = id_counts(after)
-  var lost = Set<Text>()
-  for id, count in id_counts(before) {
-    if (left.get(id) else 0) < count { lost.add(id) }
-  }
-
-  lost
-}
-
-fn id_counts(list: [Item]) -> Map<Text, Int> {
-  claim every id: Text {
-    (result.get(id) else 0) == list.count(item => item.id() == id)
-  }
-
-  var counts = Map<Text, Int>()
-  for item in list {
-    if item.id() is some(id) { counts.increment(id) }
-  }
-
-  counts
+  joined = targets.with_first_id(tag, tag, gone, :front)
+  reshaping.set_attributes(edited.document, first, joined.attributes, edited.caret)
 }

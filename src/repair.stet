@@ -7,6 +7,7 @@ import ./numbering
 import ./pairing
 import ./planner { Exceptions, Planner }
 import ./rules { Rules }
+import ./targets
 
 // Each fix has the position in the source that it's about. `caret` is a position in `items`.
 // `kept_tags` are the planner's.
@@ -45,7 +46,8 @@ pub fn repair(
 
   // Keeping one link target can leave another empty.
   loop {
-    emptied = emptied_targets(source, attempt.repaired.fixes, is_edit)
+    found = targets.emptied(source, attempt.repaired.fixes)
+    emptied = Set.of(found.filter(at => not (is_edit and source[at].is_block())))
     if wanted.pinned.has_all(emptied) { break }
     wanted.pinned.add_all(emptied)
     wanted.late = wanted.late.difference(emptied)
@@ -57,7 +59,7 @@ pub fn repair(
 
   for at, item in source {
     if item is not :open(_) | :void(_) or repaired.kept_tags.has(at) { continue }
-    for target in item.targets() { repaired.fixes.push((at, :removed_target(target))) }
+    for target in targets.of(item) { repaired.fixes.push((at, :removed_target(target))) }
   }
 
   tags = numbering.restore(source, repaired.items, attempt.origins, caret)
@@ -69,20 +71,6 @@ pub fn repair(
 
   repaired.items = retagged(repaired.items, tags)
   repaired
-}
-
-// Returns the elements that were removed for being empty, though a link may lead to them. A paste
-// may replace an empty block, and then paste_repair.stet sees to its id.
-fn emptied_targets(source: [Item], fixes: [(Size, Fix)], is_edit: Bool) -> Set<Size> {
-  var starts = Set<Size>()
-  for (at, fix) in fixes {
-    :removed_empty(element) = fix else continue
-    if not source[at].targets().is_empty() and not (is_edit and element.is_block()) {
-      starts.add(at)
-    }
-  }
-
-  starts
 }
 
 fn rebuild(

@@ -1,5 +1,6 @@
 // Joins two elements that meet at a place where a list of items has been cut in two.
 import ./items { Attribute, Item, Tag, content, tag_at, words }
+import ./targets
 
 pub type Side = left | right
 
@@ -50,9 +51,8 @@ fn joined_attributes(left: Tag, right: Tag, kept: Side) -> List<Attribute> {
     }
   }
 
-  // Links to either half should still lead somewhere.
-  if tag.id() is none and (left.id() else right.id()) is some(id) { return [id] + tag.attributes }
-  tag.attributes
+  // The side that's kept comes first, so that a paste never displaces an id of the document's.
+  targets.with_first_id(tag, tag, if kept is :left { right } else { left }, :front).attributes
 }
 
 // Joining cells or rows would move a table's columns, and joining two links would change one.

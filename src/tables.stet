@@ -11,6 +11,7 @@ import ./pairing
 import ./reader { Source }
 import ./rules { Rules }
 import ./splicing { Added, Splices }
+import ./targets
 
 // A table that's being written out. The sizes are positions.
 type Table {

@@ -1,9 +1,9 @@
 // No repair or join removes a link target without naming it.
 import random
 import ./app { App, Edit }
+import ./document
 import ./helpers { Scene, app_at, one_line, opened, performed, rule_sets, scene }
 import ./reader
-import ./rules { Rules }
 import ./writer
 
 // Returns what's saved, and what the last of the actions had to say.
