@@ -42,8 +42,7 @@ pub fn mended(rules: Rules, received: Source, used: Set<Text>) -> (List<Item>, L
   repaired = repair.repair(rules, source.items)
   found = repaired.fixes.map(((at, fix)) => Repair { line: source.lines[at], fix })
   removals = cleaning.repairs(rules, repaired.kept_tags, source.lines, copy used)
-  list = repair.repair(rules, spacing.tidy(repaired.items), is_edit: true).items
-  (list, (source.repairs + found + removals).sorted_by(each => each.line))
+  (spacing.tidy(repaired.items), (source.repairs + found + removals).sorted_by(each => each.line))
 }
 
 // Makes a change, and repairs whatever it would have broken. `pinned` has positions in the list

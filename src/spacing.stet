@@ -1,10 +1,15 @@
 // Removes the white space that a browser wouldn't show.
-import ./items { Item, ends_in_word, words }
+import ./items { Item, ends_in_word, is_nested, is_sound, left_open, words }
+import ./rules { Rules }
 
 // Outside pre, each run of white space becomes one space, and none is left at either end of a line.
 // A space in a hidden element isn't part of a run that goes on after it.
 pub fn tidy(list: [Item]) -> List<Item> {
   claim words(result) == words(list)
+  claim every rules: Rules {
+    if is_sound(rules, list) { is_sound(rules, result) }
+  }
+
   claim result.filter(item => not item.is_space()) == list.filter(item => not item.is_space())
 
   var kept = List<Item>(), is_in_pre = false, needs_no_space = true, owes_space = false
@@ -14,6 +19,12 @@ pub fn tidy(list: [Item]) -> List<Item> {
   for at, item in list {
     invariant ends_in_word(list[..at]) == (ends_in_word(kept) and not owes_space)
     invariant if needs_no_space { not ends_in_word(kept) }
+    invariant left_open(kept) == left_open(list[..at])
+    invariant every rules: Rules {
+      if is_nested(rules, list[..at]) {
+        is_nested(rules, kept) and (not owes_space or rules.holds_text(left_open(kept).last()))
+      }
+    }
 
     if item.is_space() and not is_in_pre {
       owes_space = not needs_no_space
