@@ -99,7 +99,7 @@ pub fn Document.without_tags(self, starts: Set<Size>, caret: Size) -> Edited {
 fn rebuilt(rules: Rules, list: [Item], caret: Size, exceptions: Exceptions) -> Edited {
   claim identical(result.document.rules, rules) and words(result.document.items) == words(list)
 
-  repaired = repair.repair(rules, list, caret, exceptions, is_edit: true)
+  repaired = repair.repair_edit(rules, list, caret, exceptions)
   Edited { document: cleaned(rules, repaired.items), caret: repaired.caret }
 }
 

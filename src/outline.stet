@@ -44,20 +44,6 @@ pub fn Outline.of(source: [Item]) -> Outline {
   Outline { ..found, ends: open.ends }
 }
 
-// Returns whether this is a counted list or item that has ended by the position `at`. An item ends
-// at the next one, even if a browser puts that inside it.
-pub fn Outline.has_ended(self, start: Size, at: Size) -> Bool {
-  if not @counted.has(start) { return false }
-  (@ends.get(start) is some(end) and end <= at)
-    or (@next_items.get(start) is some(next) and next <= at)
-}
-
-// Returns the last item of this list that starts before `at`.
-pub fn Outline.item_before(self, list: Size, at: Size) -> Size? {
-  members = try @members.get(list)
-  members.get(members.partition_point(item => item < at) - 1)
-}
-
 // Returns the last item of each counted list.
 pub fn Outline.last_items(self) -> Map<Size, Size> {
   var found = Map<Size, Size>()

@@ -3,8 +3,9 @@
 import ./element { Element }
 import ./fixes { Fix }
 import ./items { Item, Tag, fits, tag_at }
+import ./markup { Markup }
 import ./open_table
-import ./outline { Outline, is_list }
+import ./outline { is_list }
 import ./rules { Rules }
 import ./wrappers
 
@@ -38,9 +39,7 @@ pub data Exceptions {
 
 pub type Planner {
   rules: read Rules,
-  source: [Item],
-  partners: [Size?],
-  outline: read Outline,
+  source: read Markup,
   exceptions: read Exceptions,
   at: Size = 0,
   stack: List<Opened> = [],
@@ -68,14 +67,8 @@ pub type Planner {
   pub readonly opened_too_soon: Set<Size> = Set(),
 }
 
-pub fn Planner.new(
-  rules: Rules,
-  source: [Item],
-  partners: [Size?],
-  outline: Outline,
-  exceptions: Exceptions,
-) -> Planner {
-  Planner { rules, source, partners, outline, exceptions }
+pub fn Planner.new(rules: Rules, source: Markup, exceptions: Exceptions) -> Planner {
+  Planner { rules, source, exceptions }
 }
 
 // Sets `moves` for the item at this position. Call it for each position in turn.
@@ -83,7 +76,7 @@ pub fn Planner.plan(edit self, at: Size) {
   @at = at
   @moves.clear()
   @origins.clear()
-  item = @source[at]
+  item = @source.items[at]
   role = item.role()
   if role is :gap { @is_in_word = false }
   if item is not :char(_) { @is_ready_for_text = false }
@@ -124,15 +117,19 @@ pub fn Planner.finish(edit self) {
 // At a block's tag, ends the elements that have no end tag and reach no further, so that they can't
 // take in later text. The tag itself may be one that's left out.
 fn Planner.end_unclosed(edit self) {
-  is_end_tag = @source[@at] is :close(_)
-  first_block = @outline.outermost_ended.get(@at) else @at
-  first_phrase = if is_end_tag { min(first_block, @partners[@at] else @at) } else { first_block }
+  is_end_tag = @source.items[@at] is :close(_)
+  first_block = @source.outermost_ended(@at) else @at
+  first_phrase = if is_end_tag {
+    min(first_block, @source.partners[@at] else @at)
+  } else {
+    first_block
+  }
 
   var kept = @stack.size
   for depth, opened in reverse @stack {
     if opened.latest_origin < first_phrase { break }
     first = if opened.tag.element.is_block() { first_block } else { first_phrase }
-    if opened.origin is some(origin) and origin >= first and not @awaits_end(origin) {
+    if opened.origin is some(origin) and origin >= first and not @source.has_end_from(origin, @at) {
       kept = depth
     }
   }
@@ -145,7 +142,7 @@ fn Planner.end_unclosed(edit self) {
 
     // Any other block ends a paragraph, so one that's still open is the last block here.
     is_over = origin >= first or (element is :p and not is_end_tag)
-    if is_over and not @awaits_end(origin) { @give_up_on(@waiting.remove(index)) }
+    if is_over and not @source.has_end_from(origin, @at) { @give_up_on(@waiting.remove(index)) }
     if element.is_block() and origin < first_phrase { break }
   }
 }
@@ -186,20 +183,20 @@ fn Planner.open_pinned_phrases(edit self) {
 fn Planner.innermost_block_for(self, element: Element) -> Size? {
   waiting = @waiting.last_where(each => each.tag.element.is_block())?.origin
   block = try [@stack.last()?.origin, waiting].filter_map(origin => origin).max()
-  if @rules.holds(@source[block].element(), element) { block } else { none }
+  if @rules.holds(@source.items[block].element(), element) { block } else { none }
 }
 
 // Opens and closes elements so that a counted list or item goes back in the one that it came in.
 fn Planner.return_to_place(edit self, origin: Size) {
-  if not @outline.counted.has(origin) { return }
+  if not @source.is_counted(origin) { return }
   @reopen_around(origin)
   @close_to_list(origin)
 }
 
 // If this is an item whose list is open, closes whatever would take it into another list.
 fn Planner.close_to_list(edit self, origin: Size) {
-  if @source[origin].element() != :li { return }
-  owner = @depth_of(@outline.owners.get(origin) else return) else return
+  if @source.items[origin].element() != :li { return }
+  owner = @depth_of(@source.list_of(origin) else return) else return
 
   // Some rules allow markup that a browser nests differently, and that's still left alone.
   if @fixes.is_empty() and @rules.allows(@open, :li) { return }
@@ -227,11 +224,11 @@ fn Planner.list_in_reach(edit self, list: Size) -> Size? {
 // Reopens the elements that a list or an item was in, if they've been closed.
 fn Planner.reopen_around(edit self, origin: Size) {
   var closed = List<Waiting>(), inner = origin
-  while (@outline.owners.get(inner) else @parents.get(inner)) is some(outer)
+  while (@source.list_of(inner) else @parents.get(inner)) is some(outer)
       and @depth_of(outer) is none {
     waiting = @reopenable(outer) else {
       // An item isn't reopened without its list.
-      if @outline.owners.has(inner) { _ = closed.pop() }
+      if @source.list_of(inner) is not none { _ = closed.pop() }
       break
     }
 
@@ -247,16 +244,16 @@ fn Planner.reopen_around(edit self, origin: Size) {
 
 fn Planner.reopenable(self, origin: Size) -> Waiting? {
   if @waiting.last_where(waiting => waiting.origin == origin) is some(waiting) { return waiting }
-  is_over = @outline.ends.get(origin) is some(end) and end <= @at
+  is_over = @source.end_in_browser(origin) is some(end) and end <= @at
   if is_over or not @unended.has(origin) { return none }
-  Waiting { tag: Frozen.of(tag_at(@source, origin)), origin, was_open: true }
+  Waiting { tag: Frozen.of(tag_at(@source.items, origin)), origin, was_open: true }
 }
 
 // A phrase between blocks belongs inside whichever block gets its text. An empty one that has
 // attributes can't wait for that, and may be the target of a link.
 fn Planner.should_wait(self, tag: Tag) -> Bool {
   must_stay = (@exceptions.pinned.has(@at) and not @is_around_cell())
-    or (@partners[@at] == @at + 1 and not tag.attributes.is_empty())
+    or (@source.partners[@at] == @at + 1 and not tag.attributes.is_empty())
   not tag.element.is_block()
     and (not @rules.holds_text(@open.last()) or @is_after_item())
     and @rules.mentions(tag.element)
@@ -266,7 +263,7 @@ fn Planner.should_wait(self, tag: Tag) -> Bool {
 // The element that starts here stands between a table's cells, and reaches into the next.
 fn Planner.is_around_cell(self) -> Bool {
   @open.last()?.is_tabular() == true
-    and @source[@at..@partners[@at] else @at].any(
+    and @source.items[@at..@source.partners[@at] else @at].any(
       item => item is :open(tag) and tag.element.is_cell()
     )
 }
@@ -279,13 +276,15 @@ fn Planner.is_after_item(self) -> Bool {
 }
 
 fn Planner.end_element(edit self, element: Element) {
-  origin = @partners[@at] else {
+  origin = @source.partners[@at] else {
     @note(@at, :removed_end(element))
     return @leave_out(element)
   }
 
   // A browser ignores an end tag that's inside a table, so more of the list may follow.
-  if @outline.counted.has(origin) and not @outline.has_ended(origin, @at) { @unended.add(origin) }
+  if @source.is_counted(origin) and not @source.has_stopped_counting(origin, @at) {
+    @unended.add(origin)
+  }
 
   if @depth_of(origin) is some(depth) {
     if not element.is_tabular() and @table_goes_on(depth + 1) {
@@ -322,32 +321,26 @@ fn Planner.end_element(edit self, element: Element) {
 fn Planner.is_item_around_empty_table(self, index: Size) -> Bool {
   item = @waiting[index]
   item.tag.element is :li
-    and @outline.counted.has(item.origin)
-    and not @outline.has_ended(item.origin, @at)
+    and @source.is_counted(item.origin)
+    and not @source.has_stopped_counting(item.origin, @at)
     and @waiting[index..].any(each => each.tag.element is :table and not each.was_open)
 }
 
 // A table or a part of one is open at this depth or deeper, and there's more of it to come.
 fn Planner.table_goes_on(self, depth: Size) -> Bool {
-  open_table.goes_on(@open[depth..], index => @is_paired(depth + index), @source[@at..])
+  open_table.goes_on(@open[depth..], index => @is_paired(depth + index), @source.items[@at..])
 }
 
 // If the element that's ending is a list item, returns the position of any content that follows it
 // and can't stand directly in the list. Joining a hidden item would hide that content.
 fn Planner.loose_content_after(self, origin: Size) -> Size? {
-  limit = try @limit_of(origin)
+  limit = try @source.limit_of(origin)
   [.., list, item] = @stack[..] else return none
-  if limit < @at or list.origin != @outline.owners[origin] or item.tag.has("hidden") { return none }
+  if limit < @at or list.origin != @source.list_of(origin) or item.tag.has("hidden") { return none }
 
-  rest = @source[@at + 1..limit]
+  rest = @source.items[@at + 1..limit]
   next = try rest.find_where(each => not each.is_space() and each is not :comment(_))
   if fits(@rules, @open[..@open.size - 1], rest[next]) { none } else { @at + 1 + next }
-}
-
-// For a list item, returns the position of the next one, or else of the list's end tag.
-fn Planner.limit_of(self, origin: Size) -> Size? {
-  if @source[origin].element() != :li { return none }
-  @outline.next_items.get(origin) else @partners[try @outline.owners.get(origin)]
 }
 
 fn Planner.add_void(edit self, tag: Frozen<Tag>) {
@@ -457,7 +450,7 @@ fn Planner.make_room(edit self, content: Element?) -> Bool {
 fn Planner.add_wrapper(edit self, element: Element, content: Element?) {
   if element is :li
       and @stack.last()?.origin is some(list)
-      and @outline.item_before(list, @at) is some(previous) {
+      and @source.item_before(list, @at) is some(previous) {
     @origins.push((@moves.size, previous))
   }
 
@@ -527,7 +520,9 @@ fn Planner.reopen(edit self, waiting: Waiting) {
 // A numbered list or item isn't reopened once a browser has ended it, with or without an end tag.
 fn Planner.give_up_on_ended(edit self) {
   for index in reverse 0..@waiting.size {
-    if @outline.has_ended(@waiting[index].origin, @at) { @give_up_on(@waiting.remove(index)) }
+    if @source.has_stopped_counting(@waiting[index].origin, @at) {
+      @give_up_on(@waiting.remove(index))
+    }
   }
 }
 
@@ -553,7 +548,7 @@ fn Planner.close_early(edit self, depth: Size) {
 // An empty cell keeps the columns in line. So does an empty row that the next one ends, and an
 // empty definition keeps its term from sharing the next one's.
 fn Planner.holds_place(self, element: Element) -> Bool {
-  next = @source[@at].element()
+  next = @source.items[@at].element()
   element.is_cell()
     or (element is :tr and next == :tr)
     or (element is :dd and next is some(:dt | :dd))
@@ -573,9 +568,9 @@ fn Planner.close_to(edit self, depth: Size) {
     outer = @stack.last_where(each => each.origin is some(start) and start < origin)
     if outer?.origin is some(parent) { @parents[origin] = parent }
 
-    has_no_end = @partners[origin] is none
+    has_no_end = @source.partners[origin] is none
     if has_no_end and not opened.is_reopened { @note(origin, :added_end(opened.tag.element)) }
-    goes_on = has_no_end and @outline.counted.has(origin) and (@limit_of(origin) else 0) > @at
+    goes_on = has_no_end and @source.is_counted(origin) and (@source.limit_of(origin) else 0) > @at
     if not is_paired and not goes_on {
       @unended.add(origin)
       continue
@@ -611,11 +606,8 @@ fn Planner.block_depth(self) -> Size { @open.partition_point(element => element.
 
 // The open element at this depth has an end tag still to come.
 fn Planner.is_paired(self, depth: Size) -> Bool {
-  @stack[depth].origin is some(origin) and @partners[origin] is some(end) and end > @at
+  @stack[depth].origin is some(origin) and @source.has_end_from(origin, @at + 1)
 }
-
-// The end tag of the element that starts here is this item, or a later one.
-fn Planner.awaits_end(self, origin: Size) -> Bool { @partners[origin] is some(end) and end >= @at }
 
 fn Planner.depth_of(self, origin: Size) -> Size? {
   @stack.find_last_where(opened => opened.origin == origin)

@@ -2,9 +2,8 @@
 import ./builder { Builder }
 import ./fixes { Fix }
 import ./items { Item, Tag, ends_in_word, is_sound, retagged, words }
-import ./outline { Outline }
+import ./markup { Markup }
 import ./numbering
-import ./pairing
 import ./planner { Exceptions, Planner }
 import ./rules { Rules }
 import ./targets
@@ -22,36 +21,62 @@ pub data Repaired {
 // has the start tags that were opened too soon.
 type Attempt { repaired: Repaired, origins: Map<Size, Size>, too_soon: Set<Size> }
 
-// `caret` is a position in the source to keep track of. `is_edit` says that the source is an edit
-// to a sound document, so content between a list's items is a new item.
-pub fn repair(
-  rules: Rules,
-  source: [Item],
-  caret: Size = 0,
-  exceptions: Exceptions = Exceptions {},
-  is_edit: Bool = false,
-) -> Repaired {
+// Repairs HTML from a file or another program. No link target is removed for being empty. `caret`
+// is a position in the source to keep track of.
+pub fn repair(rules: Rules, source: [Item], caret: Size = 0) -> Repaired {
   claim is_sound(rules, result.items)
   claim words(result.items) == words(source)
 
-  outline = if is_edit { Outline {} } else { Outline.of(source) }
-  partners = pairing.partners(source, outline.last_items(), keeps_tables: rules.mentions(:table))
-  var attempt = rebuild(rules, source, partners, outline, caret, exceptions)
-  var wanted = copy exceptions
+  markup = Markup.as_a_browser_reads(rules, source)
+  finished(source, settled(rules, markup, caret, Exceptions {}, _ => true), caret)
+}
+
+// Repairs an edit to a sound document. Its tags are meant as they stand, so content between a
+// list's items is a new item. A paste may replace an empty block, and paste_repair.stet sees to its
+// id.
+pub fn repair_edit(rules: Rules, source: [Item], caret: Size, exceptions: Exceptions) -> Repaired {
+  claim is_sound(rules, result.items)
+  claim words(result.items) == words(source)
+
+  markup = Markup.as_written(rules, source)
+  finished(source, settled(rules, markup, caret, exceptions, tag => not tag.is_block()), caret)
+}
+
+// Rebuilds the source until that leaves no empty element behind, and removes no link target that it
+// `may_pin`.
+fn settled(
+  rules: Rules,
+  source: Markup,
+  caret: Size,
+  take exceptions: Exceptions,
+  may_pin: fn(Item) -> Bool,
+) -> Attempt {
+  claim is_sound(rules, result.repaired.items)
+  claim words(result.repaired.items) == words(source.items)
+
+  var attempt = rebuild(rules, source, caret, exceptions)
   if not attempt.too_soon.is_empty() {
     // The first try left empty elements behind, as for the b in <p><b><h2>, so open those later.
-    wanted.late = attempt.too_soon.difference(exceptions.pinned)
-    attempt = rebuild(rules, source, partners, outline, caret, wanted)
+    exceptions.late = attempt.too_soon.difference(exceptions.pinned)
+    attempt = rebuild(rules, source, caret, exceptions)
   }
 
   // Keeping one link target can leave another empty.
   loop {
-    found = targets.emptied(source, attempt.repaired.fixes)
-    emptied = Set.of(found.filter(at => not (is_edit and source[at].is_block())))
-    if wanted.pinned.has_all(emptied) { break }
-    wanted.pinned.add_all(emptied)
-    wanted.late = wanted.late.difference(emptied)
-    attempt = rebuild(rules, source, partners, outline, caret, wanted)
+    emptied = targets.emptied(source.items, attempt.repaired.fixes)
+    wanted = Set.of(emptied.filter(at => may_pin(source.items[at])))
+    if exceptions.pinned.has_all(wanted) { return attempt }
+    exceptions.pinned.add_all(wanted)
+    exceptions.late = exceptions.late.difference(wanted)
+    attempt = rebuild(rules, source, caret, exceptions)
+  }
+}
+
+// Lists the link targets that went with their tags, and gives list items back their numbers.
+fn finished(source: [Item], take attempt: Attempt, caret: Size) -> Repaired {
+  claim words(result.items) == words(old attempt.repaired.items)
+  claim every rules: Rules {
+    is_sound(rules, result.items) == is_sound(rules, old attempt.repaired.items)
   }
 
   var repaired = take attempt.repaired
@@ -73,21 +98,15 @@ pub fn repair(
   repaired
 }
 
-fn rebuild(
-  rules: Rules,
-  source: [Item],
-  partners: [Size?],
-  outline: Outline,
-  caret: Size,
-  exceptions: Exceptions,
-) -> Attempt {
-  claim is_sound(rules, result.repaired.items) and words(result.repaired.items) == words(source)
+fn rebuild(rules: Rules, source: Markup, caret: Size, exceptions: Exceptions) -> Attempt {
+  claim is_sound(rules, result.repaired.items)
+  claim words(result.repaired.items) == words(source.items)
 
-  var plan = Planner.new(rules, source, partners, outline, exceptions), output = Builder.new(rules)
+  var plan = Planner.new(rules, source, exceptions), output = Builder.new(rules)
   var new_caret = 0, origins = Map<Size, Size>()
-  for at, item in source {
-    invariant words(output.built) == words(source[..at])
-    invariant output.is_in_word == ends_in_word(source[..at])
+  for at, item in source.items {
+    invariant words(output.built) == words(source.items[..at])
+    invariant output.is_in_word == ends_in_word(source.items[..at])
 
     plan.plan(at)
     for (move, origin) in plan.origins { origins[output.built.size + move] = origin }

@@ -105,11 +105,10 @@ test "what's written reads back the same, with nothing to repair" (written: Jumb
 
 test "the builder never has to overrule the planner" (written: Jumble) {
   source = reader.read(jumble(written)).items
-  outline = Outline.of(source)
-  partners = pairing.partners(source, outline.last_items())
   exceptions = Exceptions {}
   for site in rule_sets() {
-    var plan = Planner.new(site, source, partners, outline, exceptions), output = Builder.new(site)
+    markup = Markup.as_a_browser_reads(site, source)
+    var plan = Planner.new(site, markup, exceptions), output = Builder.new(site)
     for at, item in source {
       plan.plan(at)
       for move in plan.moves { expect output.offer(move, item.role() is :gap) }
