@@ -1,5 +1,6 @@
 // Decides which tags to open and close around each item, so that broken markup keeps as much of its
 // meaning as the rules allow. Markup that's already sound is left exactly as it is.
+import ./draft { Draft }
 import ./element { Element }
 import ./fixes { Fix }
 import ./items { Item, Tag, fits, tag_at }
@@ -8,21 +9,6 @@ import ./open_table
 import ./outline { is_list }
 import ./rules { Rules }
 import ./wrappers
-
-// An element from the source has the position of its start tag as its `origin`. One that the
-// planner added has none. `content_before` is the planner's `content_count` when it was opened.
-//
-// A list item is held open after its end tag if content follows it directly in the list. Then
-// `loose_content` is where that starts, and `content_before` is the count at the end tag.
-type Opened {
-  tag: Frozen<Tag>,
-  origin: Size?,
-  is_reopened: Bool,
-  content_before: Int,
-  latest_origin: Int,  // of this element and those around it, or -1
-  loose_content: Size? = none,
-  is_for_part: Bool = false,  // it was added, as a figure is around a caption
-}
 
 // An element that the source has open, but that the output doesn't for now. It's opened when
 // there's something to put in it.
@@ -42,74 +28,49 @@ pub type Planner {
   source: read Markup,
   exceptions: read Exceptions,
   at: Size = 0,
-  stack: List<Opened> = [],
-  open: List<Element> = [],     // the elements of `stack`
+  pub readonly draft: Draft,
   waiting: List<Waiting> = [],  // in the source's order
-  // Elements that were closed with no end tag to wait for. A later item of a list may reopen them.
-  unended: Set<Size> = Set(),
-  // For an element that's closed early or opened late, the earlier one to put it back in.
-  parents: Map<Size, Size> = Map(),
-  is_in_word: Bool = false,
-  is_after_hidden: Bool = false,  // what last kept words apart may have been in a hidden phrase
+  closed: Closed = Closed {},
   is_ready_for_text: Bool = false,
-  content_count: Int = 0,
-  // What to add to the output for the last item. For a letter, these come before it.
-  pub readonly moves: List<Item> = [],
-  // The lists and items that `moves` open: each has its index there, and its position in the
-  // source.
-  pub readonly origins: List<(Size, Size)> = [],
-  // The start tags that were kept and have attributes, by their positions in the source. They're in
-  // the output's order, and an element that's reopened is only here once.
-  pub readonly kept_tags: Map<Size, Frozen<Tag>> = Map(),
   // Each fix has the position in the source that it's about.
   pub readonly fixes: List<(Size, Fix)> = [],
   // The start tags of elements that had to be closed while they were still empty.
   pub readonly opened_too_soon: Set<Size> = Set(),
 }
 
-pub fn Planner.new(rules: Rules, source: Markup, exceptions: Exceptions) -> Planner {
-  Planner { rules, source, exceptions }
+// What's remembered of closed elements, so that a later item of a list can reopen them.
+type Closed {
+  unended: Set<Size> = Set(),  // those that had no end tag to wait for
+  // For an element that's closed early or opened late, the earlier one to put it back in.
+  parents: Map<Size, Size> = Map(),
 }
 
-// Sets `moves` for the item at this position. Call it for each position in turn.
+pub fn Planner.new(rules: Rules, source: Markup, exceptions: Exceptions) -> Planner {
+  Planner { rules, source, exceptions, draft: Draft.new(rules) }
+}
+
+// Sets the draft's `moves` for the item at this position. Call it for each position in turn.
 pub fn Planner.plan(edit self, at: Size) {
   @at = at
-  @moves.clear()
-  @origins.clear()
   item = @source.items[at]
-  role = item.role()
-  if role is :gap { @is_in_word = false }
+  @draft.start_item(item.role())
   if item is not :char(_) { @is_ready_for_text = false }
   if item.is_block() { @end_unclosed() }
 
   match item {
-    :char(_) if role is :gap => if @rules.holds_text(@open.last()) { @moves.push(item) }
-    :char(_) => {
-      @prepare_for_text()
-      @is_in_word = true
-      @content_count += 1
-    }
+    :char(char) => if item.is_space() { @draft.add_space(char) } else { @prepare_for_text() }
     :open(tag) => @start_element(tag)
     :close(element) => @end_element(element)
     :void(tag) => @add_void(tag)
-    :comment(_) => @moves.push(item)
+    :comment(text) => @draft.add_comment(text)
   }
 
-  if role is :gap { @keep_apart_from_hidden() }
-  if role is not :unseen { @is_after_hidden = item is :void(_) and item.starts_hidden() }
+  @draft.finish_item(item)
 }
 
-// The builder only leaves a space for a tag that's left out if there's none, hidden or not.
-fn Planner.keep_apart_from_hidden(edit self) {
-  is_left_out = not @moves.any(move => move.role() is :gap)
-  if @is_after_hidden and is_left_out and @rules.holds_text(@open.last()) {
-    @moves.push(:char(' '))
-  }
-}
-
-// Sets `moves` to close whatever the source left open.
+// Sets the draft's `moves` to close whatever the source left open.
 pub fn Planner.finish(edit self) {
-  @moves.clear()
+  @draft.start_item(:gap)
   @close_to(0)
   for element in replace(edit @waiting, []) { @give_up_on(element) }
 }
@@ -125,8 +86,8 @@ fn Planner.end_unclosed(edit self) {
     first_block
   }
 
-  var kept = @stack.size
-  for depth, opened in reverse @stack {
+  var kept = @draft.stack.size
+  for depth, opened in reverse @draft.stack {
     if opened.latest_origin < first_phrase { break }
     first = if opened.tag.element.is_block() { first_block } else { first_phrase }
     if opened.origin is some(origin) and origin >= first and not @source.has_end_from(origin, @at) {
@@ -152,7 +113,10 @@ fn Planner.start_element(edit self, tag: Frozen<Tag>) {
   if @exceptions.unwanted.has(@at) { return @leave_out(element) }
   if @exceptions.late.has(@at) or @should_wait(tag.value) {
     @leave_out(element)
-    if is_list(element) and @innermost_block_for(element) is some(parent) { @parents[@at] = parent }
+    if is_list(element) and @innermost_block_for(element) is some(parent) {
+      @closed.parents[@at] = parent
+    }
+
     return @waiting.push(Waiting { tag, origin: @at, was_open: false })
   }
 
@@ -162,7 +126,7 @@ fn Planner.start_element(edit self, tag: Frozen<Tag>) {
     return @leave_out(element)
   }
 
-  @push(tag, @at)
+  @draft.push(tag, @at)
   if element.is_cell() and not @exceptions.pinned.is_empty() { @open_pinned_phrases() }
 }
 
@@ -172,7 +136,7 @@ fn Planner.open_pinned_phrases(edit self) {
     if not @waiting.any(each => each.origin == phrase.origin) { continue }
     @waiting.retain(each => each.origin != phrase.origin)
     if @make_room_for(phrase.tag.element) {
-      @push(phrase.tag, phrase.origin)
+      @draft.push(phrase.tag, phrase.origin)
     } else {
       @note(phrase.origin, :removed(phrase.tag.element))
     }
@@ -182,7 +146,7 @@ fn Planner.open_pinned_phrases(edit self) {
 // Returns the origin of the innermost block, open or waiting, if it may hold this element.
 fn Planner.innermost_block_for(self, element: Element) -> Size? {
   waiting = @waiting.last_where(each => each.tag.element.is_block())?.origin
-  block = try [@stack.last()?.origin, waiting].filter_map(origin => origin).max()
+  block = try [@draft.stack.last()?.origin, waiting].filter_map(origin => origin).max()
   if @rules.holds(@source.items[block].element(), element) { block } else { none }
 }
 
@@ -196,36 +160,37 @@ fn Planner.return_to_place(edit self, origin: Size) {
 // If this is an item whose list is open, closes whatever would take it into another list.
 fn Planner.close_to_list(edit self, origin: Size) {
   if @source.items[origin].element() != :li { return }
-  owner = @depth_of(@source.list_of(origin) else return) else return
+  owner = @draft.depth_of(@source.list_of(origin) else return) else return
 
   // Some rules allow markup that a browser nests differently, and that's still left alone.
-  if @fixes.is_empty() and @rules.allows(@open, :li) { return }
+  if @fixes.is_empty() and @draft.allows(:li) { return }
 
   list = @list_in_reach(owner) else return
-  inner = list + 1 + (@open[list + 1..].find_where(is_list) else @open.size - list - 1)
+  inner = list + 1 + (@draft.open[list + 1..].find_where(is_list) else @draft.open.size - list - 1)
   for depth in reverse list + 1..inner + 1 {
-    if @accepts(depth, :li) { return @close_early(depth) }
+    if @draft.accepts(depth, :li) { return @close_early(depth) }
   }
 }
 
 // Returns the depth of the list that stands for this one. A table isn't torn apart for an item
 // that's in one of its cells, so there it's a list that's added in the cell.
 fn Planner.list_in_reach(edit self, list: Size) -> Size? {
-  cell = list + (@open[list..].find_last_where(Element.is_tabular) else return list)
+  cell = list + (@draft.open[list..].find_last_where(Element.is_tabular) else return list)
   if not @table_goes_on(list) { return list }
-  element = @open[list]
-  added = @stack[cell..].find_where(each => each.origin is none and each.tag.element == element)
+  element = @draft.open[list]
+  added =
+    @draft.stack[cell..].find_where(each => each.origin is none and each.tag.element == element)
   if added is some(offset) { return cell + offset }
   if not @make_room(element) { return none }
   @add_wrapper(element, :li)
-  @open.size - 1
+  @draft.open.size - 1
 }
 
 // Reopens the elements that a list or an item was in, if they've been closed.
 fn Planner.reopen_around(edit self, origin: Size) {
   var closed = List<Waiting>(), inner = origin
-  while (@source.list_of(inner) else @parents.get(inner)) is some(outer)
-      and @depth_of(outer) is none {
+  while (@source.list_of(inner) else @closed.parents.get(inner)) is some(outer)
+      and @draft.depth_of(outer) is none {
     waiting = @reopenable(outer) else {
       // An item isn't reopened without its list.
       if @source.list_of(inner) is not none { _ = closed.pop() }
@@ -245,7 +210,7 @@ fn Planner.reopen_around(edit self, origin: Size) {
 fn Planner.reopenable(self, origin: Size) -> Waiting? {
   if @waiting.last_where(waiting => waiting.origin == origin) is some(waiting) { return waiting }
   is_over = @source.end_in_browser(origin) is some(end) and end <= @at
-  if is_over or not @unended.has(origin) { return none }
+  if is_over or not @closed.unended.has(origin) { return none }
   Waiting { tag: Frozen.of(tag_at(@source.items, origin)), origin, was_open: true }
 }
 
@@ -255,24 +220,17 @@ fn Planner.should_wait(self, tag: Tag) -> Bool {
   must_stay = (@exceptions.pinned.has(@at) and not @is_around_cell())
     or (@source.partners[@at] == @at + 1 and not tag.attributes.is_empty())
   not tag.element.is_block()
-    and (not @rules.holds_text(@open.last()) or @is_after_item())
+    and (not @draft.holds_text() or @draft.is_after_item())
     and @rules.mentions(tag.element)
     and not must_stay
 }
 
 // The element that starts here stands between a table's cells, and reaches into the next.
 fn Planner.is_around_cell(self) -> Bool {
-  @open.last()?.is_tabular() == true
+  @draft.open.last()?.is_tabular() == true
     and @source.items[@at..@source.partners[@at] else @at].any(
       item => item is :open(tag) and tag.element.is_cell()
     )
-}
-
-// An item is being held open, and nothing has joined it yet.
-fn Planner.is_after_item(self) -> Bool {
-  @stack.last() is some(opened)
-    and opened.loose_content is not none
-    and opened.content_before == @content_count
 }
 
 fn Planner.end_element(edit self, element: Element) {
@@ -283,29 +241,21 @@ fn Planner.end_element(edit self, element: Element) {
 
   // A browser ignores an end tag that's inside a table, so more of the list may follow.
   if @source.is_counted(origin) and not @source.has_stopped_counting(origin, @at) {
-    @unended.add(origin)
+    @closed.unended.add(origin)
   }
 
-  if @depth_of(origin) is some(depth) {
+  if @draft.depth_of(origin) is some(depth) {
     if not element.is_tabular() and @table_goes_on(depth + 1) {
       return @note(@at, :removed_end(element))
     }
 
     @close_to(depth + 1)
-    if @open[depth] != element {
-      @note(@at, :added_end(@open[depth]))
+    if @draft.open[depth] != element {
+      @note(@at, :added_end(@draft.open[depth]))
       @note(@at, :removed_end(element))
     }
 
-    @content_count += 1
-    if @loose_content_after(origin) is some(at) {
-      @stack[depth].loose_content = at
-      @stack[depth].content_before = @content_count
-    } else {
-      _ = @pop()
-    }
-
-    return
+    return @draft.complete(@loose_content_after(origin))
   }
 
   if @waiting.find_last_where(waiting => waiting.origin == origin) is some(index)
@@ -328,29 +278,27 @@ fn Planner.is_item_around_empty_table(self, index: Size) -> Bool {
 
 // A table or a part of one is open at this depth or deeper, and there's more of it to come.
 fn Planner.table_goes_on(self, depth: Size) -> Bool {
-  open_table.goes_on(@open[depth..], index => @is_paired(depth + index), @source.items[@at..])
+  open_table.goes_on(@draft.open[depth..], index => @is_paired(depth + index), @source.items[@at..])
 }
 
 // If the element that's ending is a list item, returns the position of any content that follows it
 // and can't stand directly in the list. Joining a hidden item would hide that content.
 fn Planner.loose_content_after(self, origin: Size) -> Size? {
   limit = try @source.limit_of(origin)
-  [.., list, item] = @stack[..] else return none
+  [.., list, item] = @draft.stack[..] else return none
   if limit < @at or list.origin != @source.list_of(origin) or item.tag.has("hidden") { return none }
 
   rest = @source.items[@at + 1..limit]
   next = try rest.find_where(each => not each.is_space() and each is not :comment(_))
-  if fits(@rules, @open[..@open.size - 1], rest[next]) { none } else { @at + 1 + next }
+  if fits(@rules, @draft.open[..@draft.open.size - 1], rest[next]) { none } else { @at + 1 + next }
 }
 
 fn Planner.add_void(edit self, tag: Frozen<Tag>) {
   // A line break between blocks is only there for spacing, and doesn't deserve a paragraph.
   is_spacing = @is_plain_break(tag.element)
-    and (@is_after_item() or not (@rules.holds_text(@open.last()) or @rules.allows(@open, :br)))
+    and (@draft.is_after_item() or not (@draft.holds_text() or @draft.allows(:br)))
   if not is_spacing and @make_room_for(tag.element) {
-    @keep(tag, @at)
-    @moves.push(:void(tag))
-    @content_count += 1
+    @draft.add_void(tag, @at)
   } else {
     @note(@at, :removed(tag.element))
     @leave_out(tag.element)
@@ -365,11 +313,11 @@ fn Planner.is_plain_break(self, element: Element) -> Bool {
 // Where a block's tag is left out, a paragraph that has no end tag of its own ends there.
 fn Planner.leave_out(edit self, element: Element) {
   if not element.is_block() { return }
-  depth = @block_depth()
+  depth = @draft.block_depth()
   if depth == 0 { return }
-  block = @open[depth - 1]
+  block = @draft.open[depth - 1]
   is_paragraph = block is :p or block.heading_level() is not none
-  is_added_for_text = @stack[depth - 1].origin is none and @rules.holds_text(block)
+  is_added_for_text = @draft.stack[depth - 1].origin is none and @rules.holds_text(block)
   if is_added_for_text or (is_paragraph and not @is_paired(depth - 1)) { @close_to(depth - 1) }
 }
 
@@ -377,8 +325,10 @@ fn Planner.prepare_for_text(edit self) {
   if @is_ready_for_text { return }
 
   // What was only added for a caption or the like doesn't take in the text that follows.
-  depth = @block_depth()
-  if depth > 0 and @stack[depth - 1].is_for_part and @rules.holds_text(@open[depth - 1]) {
+  depth = @draft.block_depth()
+  if depth > 0
+      and @draft.stack[depth - 1].is_for_part
+      and @rules.holds_text(@draft.open[depth - 1]) {
     @close_early(depth - 1)
   }
 
@@ -390,7 +340,7 @@ fn Planner.prepare_for_text(edit self) {
 
 // Opens and closes elements until `element` may come next, or returns false if it can't.
 fn Planner.make_room_for(edit self, element: Element) -> Bool {
-  if @waiting.is_empty() and @rules.allows(@open, element) { return true }
+  if @waiting.is_empty() and @draft.allows(element) { return true }
   if not @rules.mentions(element) { return false }
   if element.is_block() {
     @reopen_blocks(element)
@@ -403,13 +353,13 @@ fn Planner.make_room_for(edit self, element: Element) -> Bool {
     @reopen_blocks(none)
     if not @make_room(element) { return false }
     @reopen_phrases()
-  } else if not @rules.allows(@open, element) or @rules.holds_text(@open.last()) {
+  } else if not @draft.allows(element) or @draft.holds_text() {
     @prepare_for_text()
     @is_ready_for_text = false
   }
 
-  for depth in reverse @block_depth()..@open.size + 1 {
-    if @rules.allows(@open[..depth], element) {
+  for depth in reverse @draft.block_depth()..@draft.open.size + 1 {
+    if @draft.accepts(depth, element) {
       @close_early(depth)
       return true
     }
@@ -421,19 +371,19 @@ fn Planner.make_room_for(edit self, element: Element) -> Bool {
 // Prefers to close elements that may only be missing their end tags, then to add wrappers, and last
 // to close a container such as a list. A content of none stands for text.
 fn Planner.make_room(edit self, content: Element?) -> Bool {
-  for depth in reverse 0..@open.size + 1 {
-    if @accepts(depth, content) {
+  for depth in reverse 0..@draft.open.size + 1 {
+    if @draft.accepts(depth, content) {
       @close_early(depth)
       return true
     }
 
     if depth == 0 or @keeps_in(depth - 1, content) { break }
-    if @is_paired(depth - 1) and not @rules.holds_text(@open[depth - 1]) { break }
+    if @is_paired(depth - 1) and not @rules.holds_text(@draft.open[depth - 1]) { break }
   }
 
-  for depth in reverse 0..@block_depth() + 1 {
-    is_added = depth > 0 and @stack[depth - 1].origin is none
-    if not is_added and wrappers.find(@rules, @open[..depth], content) is some(path) {
+  for depth in reverse 0..@draft.block_depth() + 1 {
+    is_added = depth > 0 and @draft.stack[depth - 1].origin is none
+    if not is_added and wrappers.find(@rules, @draft.open[..depth], content) is some(path) {
       @close_early(depth)
       for element in path { @add_wrapper(element, content) }
 
@@ -449,33 +399,28 @@ fn Planner.make_room(edit self, content: Element?) -> Bool {
 // An item that's added after another is the rest of that one, and has its number.
 fn Planner.add_wrapper(edit self, element: Element, content: Element?) {
   if element is :li
-      and @stack.last()?.origin is some(list)
+      and @draft.stack.last()?.origin is some(list)
       and @source.item_before(list, @at) is some(previous) {
-    @origins.push((@moves.size, previous))
+    @draft.number_as(previous)
   }
 
   @note(@at, :added(element))
-  @push(Frozen.of(Tag { element }), none)
-  @stack[@stack.size - 1].is_for_part = wrappers.containers_for(content).has(element)
-}
-
-fn Planner.accepts(self, depth: Size, content: Element?) -> Bool {
-  element = content else return @rules.holds_text(@open[..depth].last())
-  @rules.allows(@open[..depth], element)
+  @draft.push_wrapper(element, is_for_part: wrappers.containers_for(content).has(element))
 }
 
 // A table isn't torn apart for an element that's in one of its cells. The element gives way.
 fn Planner.keeps_in(self, depth: Size, content: Element?) -> Bool {
   element = content else return false
-  @open[depth].is_cell() and (@is_paired(depth) or not element.is_table_part())
+  @draft.open[depth].is_cell() and (@is_paired(depth) or not element.is_table_part())
 }
 
 // Opens the waiting blocks that the source's position is directly in. For a block, it only opens
 // them as far as one that can hold it.
 fn Planner.reopen_blocks(edit self, block: Element?) {
-  if @waiting.is_empty() or @is_in_word { return }
+  if @waiting.is_empty() or @draft.is_in_word { return }
   @give_up_on_ended()
-  innermost = @stack[..@block_depth()].last_where(opened => opened.origin is not none)?.origin
+  innermost =
+    @draft.stack[..@draft.block_depth()].last_where(opened => opened.origin is not none)?.origin
   candidates = @waiting.filter(waiting => {
     waiting.tag.element.is_block() and waiting.origin > (innermost else -1)
   })
@@ -494,7 +439,7 @@ fn Planner.reopen_blocks(edit self, block: Element?) {
 fn Planner.reopen_phrases(edit self) {
   for waiting in replace(edit @waiting, []) {
     element = waiting.tag.element
-    if not element.is_block() and @rules.allows(@open, element) {
+    if not element.is_block() and @draft.allows(element) {
       @reopen(waiting)
     } else {
       @waiting.push(waiting)
@@ -505,16 +450,17 @@ fn Planner.reopen_phrases(edit self) {
 fn Planner.reopen(edit self, waiting: Waiting) {
   @waiting.retain(other => other.origin != waiting.origin)
   if waiting.was_open {
-    return @push(Frozen.of(waiting.tag.without_id()), waiting.origin, is_reopened: true)
+    return @draft.push(Frozen.of(waiting.tag.without_id()), waiting.origin, is_reopened: true)
   }
 
   // If all that it waited for was a paragraph or an item, that's the whole repair.
-  has_own_wrapper = (@stack.last() is some(parent) and parent.origin is none) or @is_after_item()
+  has_own_wrapper =
+    (@draft.stack.last() is some(parent) and parent.origin is none) or @draft.is_after_item()
   if not has_own_wrapper or @exceptions.late.has(waiting.origin) {
     @note(waiting.origin, :moved(waiting.tag.element))
   }
 
-  @push(waiting.tag, waiting.origin)
+  @draft.push(waiting.tag, waiting.origin)
 }
 
 // A numbered list or item isn't reopened once a browser has ended it, with or without an end tag.
@@ -532,12 +478,10 @@ fn Planner.give_up_on(edit self, waiting: Waiting) {
 
 // Like `close_to`, where it's to make room for something else.
 fn Planner.close_early(edit self, depth: Size) {
-  for opened in @stack[depth..] {
+  for opened in @draft.stack[depth..] {
     is_worth_keeping =
       @holds_place(opened.tag.element) or opened.is_reopened or opened.loose_content is not none
-    if opened.origin is some(origin)
-        and opened.content_before == @content_count
-        and not is_worth_keeping {
+    if opened.origin is some(origin) and not @draft.has_filled(opened) and not is_worth_keeping {
       @opened_too_soon.add(origin)
     }
   }
@@ -557,22 +501,20 @@ fn Planner.holds_place(self, element: Element) -> Bool {
 // Closes elements until `depth` are open. Those whose end tags are still to come wait to be
 // reopened, and so does an item of a numbered list, until the next one.
 fn Planner.close_to(edit self, depth: Size) {
-  while @stack.size > depth {
-    is_paired = @is_paired(@stack.size - 1)
-    opened = @pop()
+  while @draft.stack.size > depth {
+    is_paired = @is_paired(@draft.stack.size - 1)
+    opened = @draft.pop()
     origin = opened.origin else continue
-    if opened.loose_content is some(at) and opened.content_before != @content_count {
-      @note(at, :joined)
-    }
+    if opened.loose_content is some(at) and @draft.has_filled(opened) { @note(at, :joined) }
 
-    outer = @stack.last_where(each => each.origin is some(start) and start < origin)
-    if outer?.origin is some(parent) { @parents[origin] = parent }
+    outer = @draft.stack.last_where(each => each.origin is some(start) and start < origin)
+    if outer?.origin is some(parent) { @closed.parents[origin] = parent }
 
     has_no_end = @source.partners[origin] is none
     if has_no_end and not opened.is_reopened { @note(origin, :added_end(opened.tag.element)) }
     goes_on = has_no_end and @source.is_counted(origin) and (@source.limit_of(origin) else 0) > @at
     if not is_paired and not goes_on {
-      @unended.add(origin)
+      @closed.unended.add(origin)
       continue
     }
 
@@ -582,35 +524,9 @@ fn Planner.close_to(edit self, depth: Size) {
   }
 }
 
-fn Planner.push(edit self, tag: Frozen<Tag>, origin: Size?, is_reopened: Bool = false) {
-  if tag.element is :ol | :li and origin is some(at) { @origins.push((@moves.size, at)) }
-  if origin is some(at) { @keep(tag, at) }
-  @moves.push(:open(tag))
-  @open.push(tag.element)
-  latest_origin = max(origin else -1, @stack.last()?.latest_origin else -1)
-  @stack.push(Opened { tag, origin, is_reopened, content_before: @content_count, latest_origin })
-}
-
-fn Planner.keep(edit self, tag: Frozen<Tag>, origin: Size) {
-  if not tag.attributes.is_empty() and not @kept_tags.has(origin) { @kept_tags[origin] = tag }
-}
-
-fn Planner.pop(edit self) -> Opened {
-  if @stack[@stack.size - 1].tag.has("hidden") { @is_after_hidden = true }
-  @moves.push(:close(@open.remove(@open.size - 1)))
-  @stack.remove(@stack.size - 1)
-}
-
-// Returns how many of the open elements are blocks. They always come before the phrases.
-fn Planner.block_depth(self) -> Size { @open.partition_point(element => element.is_block()) }
-
 // The open element at this depth has an end tag still to come.
 fn Planner.is_paired(self, depth: Size) -> Bool {
-  @stack[depth].origin is some(origin) and @source.has_end_from(origin, @at + 1)
-}
-
-fn Planner.depth_of(self, origin: Size) -> Size? {
-  @stack.find_last_where(opened => opened.origin == origin)
+  @draft.stack[depth].origin is some(origin) and @source.has_end_from(origin, @at + 1)
 }
 
 fn Planner.note(edit self, at: Size, take fix: Fix) { @fixes.push((at, fix)) }

@@ -9,7 +9,7 @@ import ./rules { Rules }
 import ./targets
 
 // Each fix has the position in the source that it's about. `caret` is a position in `items`.
-// `kept_tags` are the planner's.
+// `kept_tags` are the draft's.
 pub data Repaired {
   items: List<Item>,
   fixes: List<(Size, Fix)>,
@@ -109,10 +109,10 @@ fn rebuild(rules: Rules, source: Markup, caret: Size, exceptions: Exceptions) ->
     invariant output.is_in_word == ends_in_word(source.items[..at])
 
     plan.plan(at)
-    for (move, origin) in plan.origins { origins[output.built.size + move] = origin }
+    for (move, origin) in plan.draft.origins { origins[output.built.size + move] = origin }
 
     role = item.role()
-    output.offer_all(plan.moves, may_end_word: role is :gap)
+    output.offer_all(plan.draft.moves, may_end_word: role is :gap)
     match role {
       :letter(char) => output.add_letter(char)
       :gap => output.end_word()
@@ -123,11 +123,11 @@ fn rebuild(rules: Rules, source: Markup, caret: Size, exceptions: Exceptions) ->
   }
 
   plan.finish()
-  output.offer_all(plan.moves, may_end_word: true)
+  output.offer_all(plan.draft.moves, may_end_word: true)
   repaired = Repaired {
     items: output.finish(),
     fixes: plan.fixes,
-    kept_tags: plan.kept_tags,
+    kept_tags: plan.draft.kept_tags,
     caret: new_caret,
   }
 

@@ -111,7 +111,7 @@ test "the builder never has to overrule the planner" (written: Jumble) {
     var plan = Planner.new(site, markup, exceptions), output = Builder.new(site)
     for at, item in source {
       plan.plan(at)
-      for move in plan.moves { expect output.offer(move, item.role() is :gap) }
+      for move in plan.draft.moves { expect output.offer(move, item.role() is :gap) }
       size = output.built.size
       if item.role() is :gap { output.end_word() }
       if item.role() is :letter(char) { output.add_letter(char) }
