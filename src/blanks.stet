@@ -1,11 +1,11 @@
 // Removes the elements that hold nothing to read, such as <p>&nbsp;</p> and <b></b>.
-part proofs/blanks
+part stand_ins, proofs/blanks
 
 import ./document { Change, Document, Edited }
 import ./element { Element }
-import ./items { Item, content, ends_in_word, retagged, words }
+import ./items { Item, Role, Tag, content, ends_in_word, retagged, step_over, words }
 import ./numbering
-import ./stand_ins { StandIn }
+import ./rules { Rules }
 
 const no_break_space = '\u{a0}'
 
@@ -25,7 +25,7 @@ pub fn clear(document: Document, caret: Size) -> Cleared {
   (is_gone, count) = find(list)
   if count == 0 { return Cleared { edited: Edited { document, caret }, count } }
 
-  left = remainder(list, is_gone, stand_ins.find(document.rules, list, is_gone), caret)
+  left = remainder(document.rules, list, is_gone, caret)
 
   // This is a repair, so even the list that the caret is in keeps its numbers.
   tags = numbering.restore(list, left.items, left.origins, caret: 0)
@@ -81,72 +81,30 @@ fn can_be_blank(element: Element) -> Bool {
     or element.heading_level() is not none
 }
 
-fn remainder(
-  list: [Item],
-  is_gone: [Bool],
-  replacements: Map<Size, StandIn>,
-  caret: Size,
-) -> Remainder {
+fn remainder(rules: Rules, list: [Item], is_gone: [Bool], caret: Size) -> Remainder {
   proved require marks_only_filler(list, is_gone)
   claim words(spaced(result.items)) == words(spaced(list))
   claim substance(result.items) == substance(list)
 
+  replacements = stand_ins(rules, list, is_gone)
   var kept = List<Item>(), origins = Map<Size, Size>(), new_caret = 0
-
-  // `last_letter` is the one that was kept last, if nothing has been seen since.
-  var last_letter: Char? = none
   for at, item in list {
     invariant words(spaced(kept)) == words(spaced(list[..at]))
     invariant substance(kept) == substance(list[..at])
-    invariant ends_in_word(spaced(list[..at]))
-      == (last_letter is some(char) and char != no_break_space)
     invariant if ends_in_word(spaced(list[..at])) { ends_in_word(spaced(kept)) }
     invariant if ends_in_word(spaced(kept)) and not ends_in_word(spaced(list[..at])) {
       not is_word_next(list, is_gone, at)
     }
 
-    role = item.role()
     if not is_gone[at] {
       if item is :open(tag) and tag.element is :ol | :li { origins[kept.size] = at }
       kept.push(item)
-      if role is :letter(char) { last_letter = char }
-      if role is :gap { last_letter = none }
-    } else if role is not :unseen and replacements.get(at) is some(stand_in) {
+    } else if item.role() is not :unseen and replacements.get(at) is some(stand_in) {
       kept.push(stand_in.item())
-      last_letter = none
-    } else if role is not :unseen and last_letter is some(letter) {
-      if separator(letter, list, is_gone, at) is some(char) { kept.push(:char(char)) }
-      last_letter = none
     }
 
     if at < caret { new_caret = kept.size }
   }
 
   Remainder { items: kept, origins, caret: new_caret }
-}
-
-// Returns what has to take the place of the items that go, starting at `from`, so that the letter
-// `before` them stays apart from the next one.
-fn separator(before: Char, list: [Item], is_gone: [Bool], from: Size) -> Char? {
-  claim result is none | some(' ' | '\u{a0}')
-  claim if before != no_break_space and is_word_next(list, is_gone, from) { result is not none }
-
-  var has_gap = false
-  for at in from..list.size {
-    match list[at].role() {
-      :gap if is_gone[at] => has_gap = true
-      :gap => return none
-      :letter(after) if not is_gone[at] => {
-        if has_gap { return ' ' }
-        return if before == no_break_space or after == no_break_space {
-          none
-        } else {
-          no_break_space
-        }
-      }
-      else => {}
-    }
-  }
-
-  none
 }

@@ -1,13 +1,9 @@
-// Finds what has to take the place of blank elements, so that a page's lines read as they did.
-import ./element { Element }
-import ./items { Item, Tag, step_over }
-import ./rules { Rules }
+// Finds what has to take the place of blank elements, so that the text reads as it did.
+part of blanks
 
-const no_break_space = '\u{a0}'
+type StandIn = line_break | space | no_break_space
 
-pub type StandIn = line_break | space | no_break_space
-
-pub fn StandIn.item(self) -> Item {
+fn StandIn.item(self) -> Item {
   match self {
     :line_break => :void(Frozen.of(Tag { element: :br }))
     :space => :char(' ')
@@ -15,20 +11,79 @@ pub fn StandIn.item(self) -> Item {
   }
 }
 
+// Each is listed at the first item that's seen of those that it replaces. The text is read twice,
+// since words have to stay apart whether or not what's hidden is shown. If both readings need
+// something in one place, the page's is used.
+fn stand_ins(rules: Rules, list: [Item], is_gone: [Bool]) -> Map<Size, StandIn> {
+  proved require marks_only_filler(list, is_gone)
+  claim every at in 0..list.size {
+    if parts_words(list, is_gone, at) { result.has(at) }
+  }
+
+  var found = between_words(list, is_gone)
+  for at, stand_in in on_the_page(rules, list, is_gone) { found[at] = stand_in }
+  found
+}
+
+// What has gone since the last item that stays and is seen, which may have been a letter.
+type Gap { last_letter: Char? = none, start: Size? = none, has_space: Bool = false }
+
+fn Gap.widen(edit self, gone: Item, place: Size) {
+  @start = @start else place
+  if gone.role() is :gap { @has_space = true }
+}
+
+// Goes on to an item that stays and is seen. Between two letters, a gap becomes a space. If it had
+// only no-break spaces it becomes one of those, unless there's one beside it.
+fn Gap.end(edit self, role: Role, edit found: Map<Size, StandIn>) {
+  letter = if role is :letter(char) { some(char) } else { none }
+  if @start is some(place) and @last_letter is some(before) and letter is some(after) {
+    if @has_space {
+      found[place] = :space
+    } else if before != no_break_space and after != no_break_space {
+      found[place] = :no_break_space
+    }
+  }
+
+  self = Gap { last_letter: letter }
+}
+
+// This reads hidden elements like any others.
+fn between_words(list: [Item], is_gone: [Bool]) -> Map<Size, StandIn> {
+  proved require marks_only_filler(list, is_gone)
+  claim every at in 0..list.size {
+    if parts_words(list, is_gone, at) { result.has(at) }
+  }
+
+  var found = Map<Size, StandIn>(), gap = Gap {}
+  for at, item in list {
+    invariant if ends_in_word(spaced(list[..at])) { follows_word(gap) and gap.start is none }
+    invariant every place in 0..at {
+      if parts_words(list, is_gone, place) and not found.has(place) {
+        follows_word(gap) and gap.start == place and is_word_next(list, is_gone, at)
+      }
+    }
+
+    role = item.role()
+    if role is :unseen { continue }
+    if is_gone[at] { gap.widen(item, at) } else { gap.end(role, edit found) }
+  }
+
+  found
+}
+
 // What a reader has seen lately. Nothing in a hidden element counts once that has ended.
 type Stretch {
+  gap: Gap = Gap {},
   // These are about the last word or picture, if there's one on this line. `line_end` is where
   // blank elements have ended the line since, and what may stand there instead.
   follows_word: Bool = false,
   has_space: Bool = false,
   line_end: (Size, StandIn)? = none,
-  // These are about the last letter, if all that's been seen since is blank elements.
-  last_letter: Char? = none,
-  gap: (Size, StandIn)? = none,
 }
 
-// Each is listed at the first item that's seen of those that it replaces.
-pub fn find(rules: Rules, list: [Item], is_gone: [Bool]) -> Map<Size, StandIn> {
+// This reads past hidden elements, and keeps lines apart as well as words.
+fn on_the_page(rules: Rules, list: [Item], is_gone: [Bool]) -> Map<Size, StandIn> {
   var found = Map<Size, StandIn>(), open = List<Element>(), place: Size? = none
 
   // For each open element that's hidden, this has the stretch to go back to.
@@ -36,7 +91,7 @@ pub fn find(rules: Rules, list: [Item], is_gone: [Bool]) -> Map<Size, StandIn> {
   for at, item in list {
     if item.starts_hidden() {
       outside.push(stretch)
-      stretch = Stretch { last_letter: stretch.last_letter }
+      stretch = Stretch { gap: Gap { last_letter: stretch.gap.last_letter } }
     } else if item is :open(_) | :void(_) {
       outside.push(none)
     }
@@ -47,7 +102,7 @@ pub fn find(rules: Rules, list: [Item], is_gone: [Bool]) -> Map<Size, StandIn> {
       stretch.pass(item, edit found)
     } else if item.role() is not :unseen {
       place = place else at
-      stretch.lose_gap(item, place else at)
+      stretch.gap.widen(item, place else at)
       if item.ends_line() { stretch.lose_line_end(rules, open, place else at) }
     }
 
@@ -55,16 +110,11 @@ pub fn find(rules: Rules, list: [Item], is_gone: [Bool]) -> Map<Size, StandIn> {
       stretch = before
 
       // A hidden block or line break is saved with white space after it.
-      if is_gone[at] and item.ends_line() { stretch.lose_gap(item, place else at) }
+      if is_gone[at] and item.ends_line() { stretch.gap.widen(item, place else at) }
     }
   }
 
   found
-}
-
-fn Stretch.lose_gap(edit self, item: Item, place: Size) {
-  is_space = item.role() is :gap or @gap is some((_, :space))
-  @gap = (@gap?.0 else place, if is_space { :space } else { :no_break_space })
 }
 
 fn Stretch.lose_line_end(edit self, rules: Rules, open: [Element], place: Size) {
@@ -80,12 +130,7 @@ fn Stretch.lose_line_end(edit self, rules: Rules, open: [Element], place: Size) 
 fn Stretch.pass(edit self, item: Item, edit found: Map<Size, StandIn>) {
   role = item.role()
   if role is :unseen { return }
-  if role is :letter(after) and @last_letter is some(before) and @gap is some((place, stand_in)) {
-    if stand_in is :space or (before != no_break_space and after != no_break_space) {
-      found[place] = stand_in
-    }
-  }
-
+  @gap.end(role, edit found)
   if item.ends_line() {
     self = Stretch {}
   } else if item.is_space() {
@@ -95,9 +140,6 @@ fn Stretch.pass(edit self, item: Item, edit found: Map<Size, StandIn>) {
       found[place] = stand_in
     }
 
-    self = Stretch { follows_word: true }
+    self = Stretch { gap: @gap, follows_word: true }
   }
-
-  @last_letter = if role is :letter(char) { char } else { none }
-  @gap = none
 }

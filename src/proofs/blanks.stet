@@ -36,6 +36,18 @@ spec fn is_word_next(list: [Item], is_gone: [Bool], at: Int) -> Bool {
   item.role() is :letter(char) and char != '\u{a0}'
 }
 
+// The item at `at` ends a word, and is the first of some that go and are all that's before the
+// next.
+spec fn parts_words(list: [Item], is_gone: [Bool], at: Int) -> Bool {
+  item = list.get(at) else return false
+  is_gone.get(at) == true
+    and item.role() is not :unseen
+    and ends_in_word(spaced(list[..at]))
+    and is_word_next(list, is_gone, at)
+}
+
+spec fn follows_word(gap: Gap) -> Bool { gap.last_letter is some(char) and char != '\u{a0}' }
+
 proof fn same_words_if_same_roles(one: [Item], other: [Item]) {
   require one.map(item => item.role()) == other.map(item => item.role())
   claim words(spaced(one)) == words(spaced(other))
