@@ -5,9 +5,9 @@ import ./element { Element }
 import ./fixes { Repair }
 import ./items { Item, Tag, fits, is_sound, left_open, step_over, words }
 import ./planner { Exceptions }
-import ./reader { Source }
 import ./repair
 import ./rules { Rules }
+import ./source { Source }
 import ./spacing
 import ./tables
 import ./word_comments

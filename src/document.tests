@@ -1,5 +1,6 @@
 import ./helpers { Jumble, generated_scenes, marked, one_line, scene }
 import ./oracle
+import ./reader
 
 test "opening lists each repair by the line that it's about" {
   (opened, repairs) = open(rules.built_in(), reader.read("<p>one\n  two <b>three\n<x></i></p>"))

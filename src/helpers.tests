@@ -147,7 +147,7 @@ pub fn scene(marked: Str, site: Rules = rules.built_in()) -> Scene {
     if item == :char('|') { marks.push(list.size) } else { list.push(item) }
   }
 
-  empty = document.open(site, reader.Source {}).0
+  empty = document.open(site, reader.read("")).0
   built = empty.changed(Change { from: 0, to: 0, items: list, caret: 0 }).document
   if built.items != list { panic("the scene isn't sound: {marked}") }
   Scene { document: built, from: marks.first() else 0, to: marks.last() else 0 }

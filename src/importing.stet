@@ -7,8 +7,9 @@ import ./fixes { Repair }
 import ./hiding
 import ./items { Item, Tag, as_items, first_seen, ids_in, last_seen }
 import ./pairing
-import ./reader { Source }
+import ./reader
 import ./rules { Rules }
+import ./source { Source }
 
 // HTML is read and repaired, unless it's going in a code sample.
 pub fn clip_for(target: Document, caret: Size, pasted: Str) -> (Clip, List<Repair>) {
@@ -42,8 +43,7 @@ fn is_html(text: Str, source: Source) -> Bool {
 // Part of a line doesn't need the paragraph that it gets. A letter stands in for the text before
 // it, so that a <br> at its start is kept.
 fn repair_line(rules: Rules, source: Source, used: Set<Text>) -> (List<Item>, List<Repair>) {
-  line = Source { ..source, items: as_items("x") + source.items, lines: [1] + source.lines }
-  (repaired, repairs) = document.mended(rules, line, used)
+  (repaired, repairs) = document.mended(rules, source.between(as_items("x"), []), used)
   list = repaired.filter(item => not item.is_block())
   (list[1..], repairs.filter(repair => repair.fix is not :added(_)))
 }
@@ -68,12 +68,9 @@ fn repair_blocks(
 
 // A browser only reads rows and cells as such inside a table.
 fn in_table(source: Source) -> Source {
-  Source {
-    ..source,
-    items: items.start_tags([:table]) + source.items + items.end_tags([:table]),
-    lines: [1] + source.lines + source.lines.last_items(1),
-    repairs: source.repairs + [Repair { line: 1, fix: :added(:table) }],
-  }
+  var whole = source.between(items.start_tags([:table]), items.end_tags([:table]))
+  whole.repairs.push(Repair { line: 1, fix: :added(:table) })
+  whole
 }
 
 // Takes back the elements that a repair began by adding around the `first` block.

@@ -117,9 +117,16 @@ const neutral_blocks: List<Element> = [:p, :div, :ul, :li, :table, :tr, :td, :fi
 
 // Returns a description of the first letter that a repair puts in the wrong element.
 fn misplaced(site: Rules, written: Str) -> Text? {
-  var source = reader.read(written)
-  for at, edit item in source.items {
-    if item is :open(tag) { item = items.start(tag.with_attribute("title", "{at}")) }
+  untitled = reader.read(written)
+  var source = untitled.emptied()
+  for at, item in untitled.items {
+    titled = if item is :open(tag) {
+      items.start(tag.with_attribute("title", "{at}"))
+    } else {
+      item
+    }
+
+    source.add(titled, untitled.lines[at])
   }
 
   list = source.items

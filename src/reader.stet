@@ -9,15 +9,7 @@ import ./fixes { Fix, Repair }
 import ./hiding
 import ./items { Attribute, Item, Tag, as_items, first_seen, last_seen }
 import ./outline { Outline }
-
-// `lines` has the line that each item came from. `has_end_tag` says whether one was written, for
-// any of HTML's own elements.
-pub data Source {
-  items: List<Item> = [],
-  lines: List<Int> = [],
-  repairs: List<Repair> = [],
-  has_end_tag: Bool = false,
-}
+import ./source { Source }
 
 // Readers never see what's in these elements.
 const hidden_elements: List<Text> = ["script", "style", "title", "template"]
@@ -40,7 +32,7 @@ const between_attributes = ascii_set(" \t\n\x0c/")
 // `unended` has the elements, and `<!--`, that are known to have no end in the rest of the text.
 // `sample` is the one that's being read, if any.
 type Reader {
-  source: Source = Source {},
+  source: Source = Source.new(),
   line: Int = 1,
   unended: Set<Text> = Set(),
   sample: Sample? = none,
@@ -69,19 +61,17 @@ fn Reader.ignore_slashes(edit self) {
   if @slashes.is_empty() { return }
 
   spare = spare_ends(@source.items, @slashes)
-  var kept = List<Item>(), lines = List<Int>(), edges = Set<Size>()
+  var kept = @source.emptied(), edges = Set<Size>()
   for at, item in @source.items {
-    if @label_edges.has(at) { edges.add(kept.size) }
+    if @label_edges.has(at) { edges.add(kept.items.size) }
     if spare.has(at) {
-      @source.repairs[@slashes[at]].fix = :ignored_slash(:a)
+      kept.repairs[@slashes[at]].fix = :ignored_slash(:a)
     } else {
-      kept.push(item)
-      lines.push(@source.lines[at])
+      kept.add(item, @source.lines[at])
     }
   }
 
-  @source.items = kept
-  @source.lines = lines
+  @source = kept
   @label_edges = edges
 }
 
@@ -139,18 +129,13 @@ fn with_words_apart(take source: Source, label_edges: Set<Size>) -> Source {
 
   if gaps.is_empty() { return source }
 
-  var spaced = List<Item>(), lines = List<Int>()
+  var spaced = source.emptied()
   for at, item in source.items {
-    if gaps.has(at) {
-      spaced.push(:char(' '))
-      lines.push(source.lines[at])
-    }
-
-    spaced.push(item)
-    lines.push(source.lines[at])
+    if gaps.has(at) { spaced.add(:char(' '), source.lines[at]) }
+    spaced.add(item, source.lines[at])
   }
 
-  Source { ..source, items: spaced, lines }
+  spaced
 }
 
 fn missing_gaps(list: [Item], label_edges: Set<Size>) -> Set<Size> {
@@ -553,9 +538,6 @@ fn Reader.keep_bracket(edit self) -> Size {
   1
 }
 
-fn Reader.add(edit self, take item: Item) {
-  @source.items.push(item)
-  @source.lines.push(@line)
-}
+fn Reader.add(edit self, take item: Item) { @source.add(item, @line) }
 
 fn Reader.note(edit self, take fix: Fix) { @source.repairs.push(Repair { line: @line, fix }) }

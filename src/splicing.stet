@@ -1,7 +1,7 @@
 // Adds and removes tags in HTML that has been read. Whichever it's asked for, no word changes.
 import ./fixes { Repair }
 import ./items { Item, ends_in_word, words }
-import ./reader { Source }
+import ./source { Source }
 
 pub data Added { item: Item, line: Int } where item is not :char(_)
 
@@ -21,35 +21,31 @@ pub fn Splices.add_before(edit self, at: Size, take item: Item, line: Int) {
 pub fn Splices.applied(self, source: Source) -> Source {
   claim words(result.items) == words(source.items)
 
-  var list = List<Item>(), lines = List<Int>(), is_in_word = false
+  var spliced = source.emptied(), is_in_word = false
   for at, item in source.items {
-    invariant words(list) == words(source.items[..at])
-    invariant is_in_word == ends_in_word(list) and is_in_word == ends_in_word(source.items[..at])
+    invariant words(spliced.items) == words(source.items[..at])
+    invariant is_in_word == ends_in_word(spliced.items)
+      and is_in_word == ends_in_word(source.items[..at])
 
     is_gap = item.role() is :gap
     is_kept = item is :char(_) or not @dropped.has(at)
-    if (is_gap or not is_in_word) and @before.get(at) is some(tags) {
-      add_tags(edit list, edit lines, tags)
-    }
+    if (is_gap or not is_in_word) and @before.get(at) is some(tags) { add_tags(edit spliced, tags) }
 
     if is_kept or is_gap {
-      list.push(if is_kept { item } else { :char(' ') })
-      lines.push(source.lines[at])
+      spliced.add(if is_kept { item } else { :char(' ') }, source.lines[at])
     }
 
     if item.role() is not :unseen { is_in_word = not is_gap }
   }
 
-  if @before.get(source.items.size) is some(tags) { add_tags(edit list, edit lines, tags) }
-  Source { ..source, items: list, lines, repairs: source.repairs + @repairs }
+  if @before.get(source.items.size) is some(tags) { add_tags(edit spliced, tags) }
+  spliced.repairs.extend(@repairs)
+  spliced
 }
 
-fn add_tags(edit list: List<Item>, edit lines: List<Int>, tags: [Added]) {
-  claim words(list) == words(old list)
-  claim if ends_in_word(list) { ends_in_word(old list) }
+fn add_tags(edit spliced: Source, tags: [Added]) {
+  claim words(spliced.items) == words(old spliced.items)
+  claim if ends_in_word(spliced.items) { ends_in_word(old spliced.items) }
 
-  for tag in tags {
-    list.push(tag.item)
-    lines.push(tag.line)
-  }
+  for tag in tags { spliced.add(tag.item, tag.line) }
 }

@@ -8,8 +8,8 @@ import ./items { Item, Tag, fits, step_over, tag_at, words }
 import ./open_table { OpenTable, Part }
 import ./outline { Outline }
 import ./pairing
-import ./reader { Source }
 import ./rules { Rules }
+import ./source { Source }
 import ./splicing { Added, Splices }
 import ./targets
 
