@@ -348,3 +348,8 @@ test "a chart's labels don't become one word" {
   chart = "<svg><text>20<tspan>19</tspan></text><text>2020</text></svg>"
   expect opened(chart).file == "<p>2019 2020</p>\n"
 }
+
+test "a chart's labels stay apart after a link with a slash" {
+  chart = "<svg><text>2019</text><text>2020</text></svg>"
+  expect opened("<a href='x'/>In</a>{chart}").saved == `<p><a href="x">In</a> 2019 2020</p>`
+}

@@ -5,11 +5,12 @@
 import html
 import html/scan
 import ./element { Element }
+import ./encodings { byte_order_mark }
 import ./fixes { Fix, Repair }
-import ./hiding
-import ./items { Attribute, Item, Tag, as_items, first_seen, last_seen }
-import ./outline { Outline }
+import ./items { Attribute, Item, Tag, as_items }
+import ./link_slashes
 import ./source { Source }
+import ./word_gaps { Labels }
 
 // Readers never see what's in these elements.
 const hidden_elements: List<Text> = ["script", "style", "title", "template"]
@@ -24,7 +25,6 @@ table Sample | has_references: Bool | has_end_tag: Bool {
   plaintext  | false                | false
 }
 
-const byte_order_mark = "\u{feff}"
 const name_chars = ascii_set_where(c => c is 'a'..='z' | 'A'..='Z' | '0'..='9' | '-' | '_' | ':')
 const blanks = ascii_set(" \t\n\x0c")
 const between_attributes = ascii_set(" \t\n\x0c/")
@@ -38,9 +38,7 @@ type Reader {
   sample: Sample? = none,
   // The position of the end tag that each `<a/>` was given, and that of its repair.
   slashes: Map<Size, Size> = Map(),
-  svg_depth: Size = 0,
-  // The positions among the items where SVG's text tags were.
-  label_edges: Set<Size> = Set(),
+  labels: Labels = Labels.new(),
 }
 
 pub fn read(written: Str) -> Source {
@@ -52,143 +50,17 @@ pub fn read(written: Str) -> Source {
     rest = rest[size..]
   }
 
-  reader.ignore_slashes()
-  with_words_apart(take reader.source, reader.label_edges)
+  gone = link_slashes.take_back_ends(edit reader.source, reader.slashes)
+  word_gaps.with_words_apart(take reader.source, reader.labels.edges_without(gone))
 }
 
-// Takes back the end tag that an `<a/>` was given, if its own would otherwise be stray.
-fn Reader.ignore_slashes(edit self) {
-  if @slashes.is_empty() { return }
-
-  spare = spare_ends(@source.items, @slashes)
-  var kept = @source.emptied(), edges = Set<Size>()
-  for at, item in @source.items {
-    if @label_edges.has(at) { edges.add(kept.items.size) }
-    if spare.has(at) {
-      kept.repairs[@slashes[at]].fix = :ignored_slash(:a)
-    } else {
-      kept.add(item, @source.lines[at])
-    }
-  }
-
-  @source = kept
-  @label_edges = edges
-}
-
-// The position of a link's tag, and that of the innermost block around it.
-type LinkTag { at: Size, block: Size? }
-
-// Each `</a>` that no open link has a right to belongs to the nearest `<a/>` that has no other.
-fn spare_ends(list: [Item], slashes: Map<Size, Size>) -> Set<Size> {
-  block_ends = Outline.of(list).ends
-  var blocks = List<Size>(), open = List<LinkTag>(), emptied = List<LinkTag>(), spare = Set<Size>()
-  for at, item in list {
-    if item.is_block() {
-      while blocks.last() is some(last)
-          and (list[last].element() == :p or block_ends.get(last) == at) {
-        _ = blocks.pop()
-      }
-
-      if item is :open(_) { blocks.push(at) }
-    }
-
-    if item.element() != :a { continue }
-    tag = LinkTag { at, block: blocks.last() }
-    if item is :open(_) {
-      open.push(tag)
-    } else if slashes.has(at) {
-      _ = open.pop()
-      emptied.push(tag)
-    } else if open.last() is some(link) and takes_end(link, tag, emptied.last()) {
-      emptied.truncate(emptied.partition_point(given => given.at < link.at))
-      _ = open.pop()
-    } else if emptied.pop() is some(given) {
-      spare.add(given.at)
-    }
-  }
-
-  spare
-}
-
-// An open link takes the next end tag, unless that and a later `<a/>` are both in other blocks.
-fn takes_end(link: LinkTag, end: LinkTag, emptied: LinkTag?) -> Bool {
-  rival = emptied else return true
-  rival.at < link.at or rival.block == link.block or end.block == link.block
-}
-
-// Adds a space wherever only the tag of a box or a label parts two words, so that they stay apart
-// if that's removed. The space goes inside a box, where a browser doesn't show it.
-fn with_words_apart(take source: Source, label_edges: Set<Size>) -> Source {
-  claim result.items.filter(item => not item.is_space())
-    == (old source.items).filter(item => not item.is_space())
-
-  var gaps = missing_gaps(source.items, label_edges)
-  if source.items.any(Item.starts_hidden) {
-    gaps.add_all(missing_gaps(hiding.masked(source.items), label_edges))
-  }
-
-  if gaps.is_empty() { return source }
-
-  var spaced = source.emptied()
-  for at, item in source.items {
-    if gaps.has(at) { spaced.add(:char(' '), source.lines[at]) }
-    spaced.add(item, source.lines[at])
-  }
-
-  spaced
-}
-
-fn missing_gaps(list: [Item], label_edges: Set<Size>) -> Set<Size> {
-  var gaps = Set<Size>(), start = 0
-  for at, item in list {
-    is_box = item.element()?.is_box() == true
-    if not is_box and not label_edges.has(at) { continue }
-    if last_seen(list[start..at]) is :letter(_) and first_seen(list[at..]) is :letter(_) {
-      gaps.add(if is_box and item is :open(_) { at + 1 } else { at })
-    }
-
-    start = at
-  }
-
-  gaps
-}
-
-// Like `read`, for a file that may be in Windows-1252, wholly or in parts. A few of that encoding's
-// bytes can pass for UTF-8, so a file is only taken for a mixture if it's mostly UTF-8, or says so.
+// Like `read`, for a file that may not be in UTF-8.
 pub fn read_bytes(bytes: [u8]) -> Source {
   if bytes.utf8() is some(text) { return read(text) }
-
-  var mixture = "", at = 0, beyond_ascii = 0, strays = List<Size>()
-  while at < bytes.size {
-    if bytes.decode_char(at) is some((char, size)) {
-      mixture.push_char(char)
-      if size > 1 { beyond_ascii += 1 }
-      at += size
-    } else {
-      mixture.add(from_windows_1252(bytes[at..at + 1]))
-      strays.push(at)
-      at += 1
-    }
-  }
-
-  is_mixture = beyond_ascii > strays.size or bytes.starts_with(byte_order_mark)
-  var source = read(if is_mixture { mixture } else { from_windows_1252(bytes) })
-  source.repairs.push(Repair {
-    line: bytes[..strays[0]].count(b => b == '\n') + 1,
-    fix: if is_mixture { :reencoded_strays } else { :reencoded_file },
-  })
-
+  (text, repair) = encodings.guess(bytes)
+  var source = read(text)
+  source.repairs.push(repair)
   source
-}
-
-fn from_windows_1252(bytes: [u8]) -> Text {
-  var text = ""
-  for byte in bytes {
-    // HTML reads a numeric reference below 256 as a byte of Windows-1252.
-    if byte < 128 { text.push(byte) } else { text.add(html.unescape("&#{byte};")) }
-  }
-
-  text
 }
 
 // Reads the attributes of a start tag, such as `href="/" class=wide`. Returns none if any is
@@ -302,7 +174,7 @@ fn Reader.read_tag(edit self, rest: Str, name_start: Size) -> Size {
   name = tag_name(rest[name_start..]) else return @keep_bracket()
   name_end = name_start + name.size
   (size, open_quote) = tag_end(rest, name, name_end) else return @keep_bracket()
-  @follow_svg(name, rest[..size])
+  @labels.follow(name, rest[..size], @source.items.size)
   if name_start == 2 {
     @add_end_tag(name)
     if not rest[name_end..size - 1].is_blank() { @note(:trimmed_end(name)) }
@@ -330,17 +202,6 @@ fn Reader.read_tag(edit self, rest: Str, name_start: Size) -> Size {
 
   // As in a browser, a line break straight after <pre> isn't part of its text.
   if element_named(name) == :pre and rest.get(size) == '\n' { size + 1 } else { size }
-}
-
-// Outside an svg, a text tag means nothing to a browser, and may be in the middle of a word.
-fn Reader.follow_svg(edit self, name: Str, tag: Str) {
-  if name == "text" and @svg_depth > 0 { @label_edges.add(@source.items.size) }
-  if name != "svg" { return }
-  if tag.starts_with("</") {
-    if @svg_depth > 0 { @svg_depth -= 1 }
-  } else if not scan.is_self_closing(tag.bytes[1..]) {
-    @svg_depth += 1
-  }
 }
 
 // Returns the name that the text starts with, if it could be a tag's. An address in angle brackets,
