@@ -104,13 +104,13 @@ const players: List<Text> = ["audio", "video", "object"]
 
 // Returns the words by the library's tokenizer, for any elements at all.
 fn shown_words(file: Str) -> List<Text> {
-  var text = "", is_hidden = false
+  var text = "", is_left_out = false
   for token in html.tokens(file) {
     match token {
-      :text(part) => if not is_hidden { text.add(part) }
+      :text(part) => if not is_left_out { text.add(part) }
       :start(html.Tag { name, .. }) | :end(name) => {
         if never_shown.has(name) {
-          is_hidden = token is :start(_)
+          is_left_out = token is :start(_)
         } else if oracle.keeps_words_apart(name) or players.has(name) {
           text.push(' ')
         }

@@ -9,7 +9,7 @@ pub type Fix =
   | closed_quote(Text)
   | removed_declaration
   | removed_unknown(Text)
-  | removed_hidden(Text)
+  | removed_whole(Text)
   | removed_attribute(Text)
   | trimmed_end(Text)
   | rewrote_end_br
@@ -46,7 +46,7 @@ pub fn Fix.message(self) -> Text {
     :closed_quote(name) => "Closed a quote in <{name}>"
     :removed_declaration => "Removed a declaration"
     :removed_unknown(name) => "Removed the unknown tag <{name}>, and kept any text"
-    :removed_hidden(name) => "Removed <{name}> with its contents, which readers don't see"
+    :removed_whole(name) => "Removed <{name}> with its contents, which readers don't see"
     :removed_attribute(name) => "Removed the broken or repeated attribute {name}"
     :trimmed_end(name) => "Removed what followed the name in </{name}>"
     :rewrote_end_br => "Changed </br> to <br>"

@@ -12,8 +12,8 @@ import ./link_slashes
 import ./source { Source }
 import ./word_gaps { Labels }
 
-// Readers never see what's in these elements.
-const hidden_elements: List<Text> = ["script", "style", "title", "template"]
+// Readers never see what's in these elements, so they're removed whole.
+const script_like: List<Text> = ["script", "style", "title", "template"]
 
 // These are obsolete, and a browser shows each as it does a pre.
 const other_names_for_pre: List<Text> = ["listing", "xmp", "plaintext"]
@@ -127,13 +127,13 @@ fn Reader.read_next(edit self, rest: Str) -> Size {
   size
 }
 
-// A `<` is kept as text, unless it starts markup that's finished, or a hidden element that's listed
-// as removed. Markup leaves the characters that were read before it as they are, and adds none.
+// A `<` is kept as text, unless it starts markup that's finished, or an element that's listed as
+// removed whole. Markup leaves the characters that were read before it as they are, and adds none.
 spec fn is_kept_or_markup(before: Source, after: Source, piece: [u8]) -> Bool {
   if piece.size == 1 { return after.items == before.items + [Item.char('<')] }
   is_finished = piece.last() == '>' or (piece.last() == '\n' and piece.get(piece.size - 2) == '>')
   is_listed = after.repairs.size > before.repairs.size
-    and after.repairs.last()?.fix is some(:removed_hidden(_))
+    and after.repairs.last()?.fix is some(:removed_whole(_))
   (is_finished or is_listed)
     and after.items.filter(item => item is :char(_))
       == before.items.filter(item => item is :char(_))
@@ -181,9 +181,9 @@ fn Reader.read_tag(edit self, rest: Str, name_start: Size) -> Size {
     return size
   }
 
-  if hidden_elements.has(name) and @hidden_end(rest, name, size) is some(end) {
+  if script_like.has(name) and @script_end(rest, name, size) is some(end) {
     @note_lost_id(rest[..size])
-    @note(:removed_hidden(name))
+    @note(:removed_whole(name))
     return end
   }
 
@@ -297,9 +297,9 @@ fn is_cut_short(markup: Str) -> Bool {
   has_value and scan.tag(tag.bytes, 0, edit attributes) is none
 }
 
-// Returns the end of a hidden element's end tag. Without one, there's no telling where the hidden
-// part stops, so it's all kept as text.
-fn Reader.hidden_end(edit self, rest: Str, name: Str, contents_start: Size) -> Size? {
+// Returns the end of a script-like element's end tag. Without one, there's no telling where the
+// element stops, so it's all kept as text.
+fn Reader.script_end(edit self, rest: Str, name: Str, contents_start: Size) -> Size? {
   if not may_hold_own_tag(name, rest[..contents_start])
       and starts_again(rest[contents_start..], name) {
     return none
@@ -386,7 +386,7 @@ fn Reader.note_lost_id(edit self, start_tag: Str) {
 }
 
 fn Reader.add_end_tag(edit self, name: Str) {
-  if element_named(name) is not none or hidden_elements.has(name) { @source.has_end_tag = true }
+  if element_named(name) is not none or script_like.has(name) { @source.has_end_tag = true }
   element = element_named(name) else return @note(:removed_unknown("/{name}"))
   if element is not :br { return @add(:close(element)) }
   @note(:rewrote_end_br)

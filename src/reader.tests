@@ -73,28 +73,28 @@ test "a broken end tag that's kept as text is listed" {
 }
 
 test "what readers don't see is removed, and listed" {
-  expect reading("a<script>if (a<b) x</SCRIPT>b") == ("ab", [:removed_hidden("script")])
+  expect reading("a<script>if (a<b) x</SCRIPT>b") == ("ab", [:removed_whole("script")])
   expect reading("<style>no end") == ("no end", [:removed_unknown("style")])
   expect reading("<style>a</style one<p>")
-    == ("</style one[p]", [:removed_hidden("style"), :escaped_bracket])
+    == ("</style one[p]", [:removed_whole("style"), :escaped_bracket])
   expect reading("<!DOCTYPE html>a") == ("a", [:removed_declaration])
   expect reading("<o:p>a</o:p>") == ("a", [:removed_unknown("o:p"), :removed_unknown("/o:p")])
 }
 
-test "a hidden element that has no end tag doesn't take a later one's" {
+test "a script or the like that has no end tag doesn't take a later one's" {
   for (name, first) in [
     ("style", "<style>"),
     ("title", "<TITLE>"),
     ("script", `<script src="a"/>`),
   ] {
     expect reading("{first}one<{name}>no</{name}>")
-      == ("one", [:removed_unknown(name), :removed_hidden(name)])
+      == ("one", [:removed_unknown(name), :removed_whole(name)])
   }
 }
 
 test "a script that writes another is removed whole" {
   expect reading(`<script><!-- write("<script></script>") //--></script>a`)
-    == ("a", [:removed_hidden("script")])
+    == ("a", [:removed_whole("script")])
 }
 
 test "the text in xml is kept, since a browser shows it" {

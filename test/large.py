@@ -126,7 +126,7 @@ check("deep blocks", "<blockquote>x" * 20_000 + "<h2>y</h2>")
 check("unfinished tags", "<a <!-- " * 50_000, ["<a", "<!--"] * 50_000)
 check("unclosed quotes", '<a href="/x>one</a> <img alt=" "> ' * 25_000, ["one"] * 25_000)
 check("unclosed elements", "<blockquote>" * 10_000 + "<div><ul><li><b>a</div>b " * 30_000, ["a", "b"] * 30_000)
-check("unclosed hidden elements", "<style>a " * 50_000 + "<style>no</style>", ["a"] * 50_000)
+check("unclosed styles", "<style>a " * 50_000 + "<style>no</style>", ["a"] * 50_000)
 check("unclosed samples", "<textarea>a<xmp>b" * 30_000, ["a", "b"] * 30_000)
 check("buttons", "<button>a</button>" * 50_000)
 check("a heading in each step", "<ol>" + "<li><h2>Step</h2>Do it" * 45_000, None, range(1, 45_001))
