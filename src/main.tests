@@ -138,3 +138,34 @@ test "the terminal is put back after SIGTERM"
   _ = main()
   expect Terminal.mode is :normal and Signals.exit_signal == :term
 }
+
+const demo: [u8] = embed "../demo/department.html"
+
+test "the example in README.md runs as it's shown" with scenarios {
+  scenarios.run(main, autostart: false, () => {
+    write_file("page.html", demo)
+    editor = start()
+    for shown in [
+      "21 repairs, 1 warning",
+      "<h4> skips a level: expected <h3> or higher: What to bring",
+      "Line 2: Removed <div>, which isn't allowed there, and kept any text",
+      "Line 2: Added the missing </h2>",
+      "Line 2: Removed a stray </h3>",
+    ] {
+      expect screen(editor).contains(shown)
+    }
+
+    press(editor, "\r", "top › h4")
+    press(editor, "\x12h3\r", "top › h3")
+    press(editor, save, "Saved")
+    editor.type_text(quit)
+    expect editor.wait_for_exit(5s) == 0
+    excerpt = """
+      <h3>What to bring</h3>
+      <ul>
+        <li>Boots &amp; waterproofs</li>
+        <li>A hand lens, from <a href="/shop">the campus shop</a>
+      """
+    expect read_file("page.html") is some(file) and file.contains(excerpt)
+  })
+}
