@@ -45,8 +45,8 @@ pub fn Draft.start_item(edit self, role: Role) {
   if role is :gap { @is_in_word = false }
 }
 
-pub fn Draft.finish_item(edit self, item: Item) {
-  match item.role() {
+pub inline fn Draft.finish_item(edit self, item: Item, role: Role) {
+  match role {
     :letter(_) => {
       @is_in_word = true
       @is_gap_hidden = false

@@ -48,22 +48,23 @@ pub fn Planner.new(rules: Rules, source: Markup, exceptions: Exceptions) -> Plan
 }
 
 // Sets the draft's `moves` for the item at this position. Call it for each position in turn.
-pub fn Planner.plan(edit self, at: Size) {
+pub inline fn Planner.plan(edit self, at: Size) {
   @at = at
   item = @source.items[at]
-  @draft.start_item(item.role())
+  role = item.role()
+  @draft.start_item(role)
   if item is not :char(_) { @is_ready_for_text = false }
   if item.is_block() { @end_unclosed() }
 
   match item {
-    :char(char) => if item.is_space() { @draft.add_space(char) } else { @prepare_for_text() }
+    :char(char) => if role is :gap { @draft.add_space(char) } else { @prepare_for_text() }
     :open(tag) => @start_element(tag)
     :close(element) => @end_element(element)
     :void(tag) => @add_void(tag)
     :comment(text) => @draft.add_comment(text)
   }
 
-  @draft.finish_item(item)
+  @draft.finish_item(item, role)
 }
 
 // Sets the draft's `moves` to close whatever the source left open.

@@ -2,7 +2,7 @@
 // opening the elements that were waiting for it.
 part of planner
 
-fn Planner.prepare_for_text(edit self) {
+inline fn Planner.prepare_for_text(edit self) {
   if @is_ready_for_text { return }
 
   // What was only added for a caption or the like doesn't take in the text that follows.
