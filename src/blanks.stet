@@ -58,7 +58,7 @@ fn find(list: [Item]) -> (List<Bool>, Size) {
   for at in 0..list.size {
     invariant blank_until <= list.size and are_filler(list, at, blank_until)
 
-    if ends.get(at) is some(end) { blank_until = max(blank_until, end) }
+    if list[at] is :open(_) and ends.get(at) is some(end) { blank_until = max(blank_until, end) }
     is_gone.push(at < blank_until)
   }
 

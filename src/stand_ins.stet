@@ -12,16 +12,32 @@ fn StandIn.item(self) -> Item {
 }
 
 // Each is listed at the first item that's seen of those that it replaces. The text is read twice,
-// since words have to stay apart whether or not what's hidden is shown. If both readings need
-// something in one place, the page's is used.
+// since words have to stay apart whether or not what's hidden is shown. The page's needs come
+// first, and then this adds what's missing, reading hidden elements like any others.
 fn stand_ins(rules: Rules, list: [Item], is_gone: [Bool]) -> Map<Size, StandIn> {
   proved require marks_only_filler(list, is_gone)
   claim every at in 0..list.size {
     if parts_words(list, is_gone, at) { result.has(at) }
   }
 
-  var found = between_words(list, is_gone)
-  for at, stand_in in on_the_page(rules, list, is_gone) { found[at] = stand_in }
+  var found = on_the_page(rules, list, is_gone), gap = Gap {}
+  for at, item in list {
+    invariant if ends_in_word(spaced(list[..at])) { follows_word(gap) and gap.start is none }
+    invariant every place in 0..at {
+      if parts_words(list, is_gone, place) and not found.has(place) {
+        follows_word(gap) and gap.start == place and is_word_next(list, is_gone, at)
+      }
+    }
+
+    role = item.role()
+    if role is :unseen { continue }
+    if is_gone[at] {
+      gap.widen(item, at)
+    } else if gap.end(role) is some((place, stand_in)) and not found.has(place) {
+      found[place] = stand_in
+    }
+  }
+
   found
 }
 
@@ -33,43 +49,15 @@ fn Gap.widen(edit self, gone: Item, place: Size) {
   if gone.role() is :gap { @has_space = true }
 }
 
-// Goes on to an item that stays and is seen. Between two letters, a gap becomes a space. If it had
-// only no-break spaces it becomes one of those, unless there's one beside it.
-fn Gap.end(edit self, role: Role, edit found: Map<Size, StandIn>) {
+// Goes on to an item that stays and is seen, and returns what has to stand for the gap. Between two
+// letters that's a space, but for only no-break spaces it's one of those, if none is beside it.
+fn Gap.end(edit self, role: Role) -> (Size, StandIn)? {
   letter = if role is :letter(char) { some(char) } else { none }
-  if @start is some(place) and @last_letter is some(before) and letter is some(after) {
-    if @has_space {
-      found[place] = :space
-    } else if before != no_break_space and after != no_break_space {
-      found[place] = :no_break_space
-    }
-  }
-
-  self = Gap { last_letter: letter }
-}
-
-// This reads hidden elements like any others.
-fn between_words(list: [Item], is_gone: [Bool]) -> Map<Size, StandIn> {
-  proved require marks_only_filler(list, is_gone)
-  claim every at in 0..list.size {
-    if parts_words(list, is_gone, at) { result.has(at) }
-  }
-
-  var found = Map<Size, StandIn>(), gap = Gap {}
-  for at, item in list {
-    invariant if ends_in_word(spaced(list[..at])) { follows_word(gap) and gap.start is none }
-    invariant every place in 0..at {
-      if parts_words(list, is_gone, place) and not found.has(place) {
-        follows_word(gap) and gap.start == place and is_word_next(list, is_gone, at)
-      }
-    }
-
-    role = item.role()
-    if role is :unseen { continue }
-    if is_gone[at] { gap.widen(item, at) } else { gap.end(role, edit found) }
-  }
-
-  found
+  ended = replace(edit self, Gap { last_letter: letter })
+  (place, before, after) = (try ended.start, try ended.last_letter, try letter)
+  if ended.has_space { return (place, :space) }
+  if before == no_break_space or after == no_break_space { return none }
+  (place, :no_break_space)
 }
 
 // What a reader has seen lately. Nothing in a hidden element counts once that has ended.
@@ -130,7 +118,7 @@ fn Stretch.lose_line_end(edit self, rules: Rules, open: [Element], place: Size) 
 fn Stretch.pass(edit self, item: Item, edit found: Map<Size, StandIn>) {
   role = item.role()
   if role is :unseen { return }
-  @gap.end(role, edit found)
+  if @gap.end(role) is some((place, stand_in)) { found[place] = stand_in }
   if item.ends_line() {
     self = Stretch {}
   } else if item.is_space() {
